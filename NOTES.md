@@ -1,0 +1,35 @@
+# Notes
+
+## Open questions
+The brief leaves these open. Each has the answer that the app gives today.
+
+- **What happens at a terminus?** A bus that turns round under dead wire crosses the same stretch twice without charging, and on a ring the last section runs into the first. So the dispatcher says, for each route, whether its buses charge at both ends, turn back without charging, or go round a ring. Only the first counts a stretch at the end just once. The other two always need one live section.
+- **What if a crew is late?** Its wire stays off, and counts as off at every later hour, until it's released or extended. A neighbor whose booking was accepted earlier then has to wait. So a booking is a place in the plan, and the wire goes off only when someone switches it off in the app, which checks again.
+- **Does a battery need time to recharge?** The app takes any live section between two stretches, however short, to be enough. A dispatcher who doubts that should enter a shorter battery distance.
+- **Do buses run all night?** The app takes every route to run at every hour.
+
+## Rules that must always hold
+### The wire
+1. No continuous dead stretch is ever longer than the battery distance of a route that runs through it. That holds for the wire that's really off, and for every hour of the plan from now on.
+2. Rule 1 holds when two crews book or switch off at the same moment, and when a dispatcher changes a section or a route.
+3. A request that's blocked is told which route blocks it, and which other bookings.
+4. A section that several crews share is shown as off until the last of them has released it. The clock never releases anything.
+5. Wire is switched off only during the hours that were booked for it.
+6. Wire that's off leaves its booking only by being released. The booking can't be canceled, moved to other sections or given to another crew.
+7. Every step of a booking is recorded, with who took it and when. Nothing is ever erased from the book.
+
+### Who may do what
+8. Someone who has only made an account sees nothing of the network, the crews or the book, until a dispatcher puts them in a crew.
+9. A crew's members see the whole book, and change only their own crew's bookings.
+10. Only a dispatcher changes sections, routes and crews. A dispatcher may also act on any crew's booking, in their own name.
+11. Only dispatchers see email addresses. Only an admin gives out roles, and an admin is a dispatcher too.
+
+## Other rules that a user would notice
+- All times are Prague's, whatever the device says. Bookings start and end on a quarter hour.
+- A time that the clocks skip in March is refused. One that comes twice in October is read so that the booking is longer.
+- A booking may start in the quarter hour that's under way, but no earlier. One may start at the moment when another ends.
+- A stretch that's exactly as long as the battery distance is allowed.
+- Sections are neighbors when a route lists one straight after the other. Stop names are only for reading, and a route whose stops don't join up is saved with a warning.
+- A booking that's never switched off lapses at its end.
+- A section can't be removed while a route or an open booking has it. Old bookings still name it afterward.
+- The diagram shows what really happened for past hours, and the plan for later ones, both on today's routes.
