@@ -1,0 +1,23 @@
+// These run after every change, whichever mutation made it. If one is broken, nothing is saved. A
+// rule that has a `proved require` line is also proved for every mutation.
+part of state
+
+pub State is saved_state.Stored {
+  keeps_members = true
+  keeps_jobs = true
+  staff_role = Role.dispatcher.rank()  // The lowest rank for an export that takes `Staff`.
+
+  fn rules(before: State, after: State, edit tx: saved_state.Tx) {
+    // A new table won't compile until it's listed here.
+    State { names, sections } = after
+    is_dispatcher = tx.role >= Role.dispatcher.rank()
+
+    only_own_name = names.all_changes(before.names, (member_id, _, _) => member_id == tx.user_id)
+    tx.guard_rule("only a dispatcher can set someone else's name", only_own_name or is_dispatcher)
+
+    same_network = sections.all_changes(before.sections, (_, _, _) => false)
+    kept_network =
+      tx.keeps_rule("only a dispatcher changes the network", same_network or is_dispatcher)
+    proved require kept_network
+  }
+}

@@ -1,0 +1,29 @@
+// The dispatcher's list of the sections of wire.
+import calls { Edit, Seen }
+import server/backend { Staff, Tx }
+import ../share/network { Section, SectionDetails }
+import ./state { SavedSection, State }
+
+export mutation add(staff: Staff, edit db: State, edit tx: Tx, details: SectionDetails) -> Text {
+  id = tx.new_id()
+  db.put_section(staff, id, SavedSection { details })
+  id
+}
+
+export mutation change(
+  staff: Staff,
+  edit db: State,
+  id: Text,
+  typed: Edit<SectionDetails>,
+) -> SectionDetails {
+  details = typed.over(db.section_to_change(staff, id))
+  db.put_section(staff, id, SavedSection { details })
+  details
+}
+
+export mutation remove(staff: Staff, edit db: State, seen: Seen<Section>) {
+  id = seen.value.id
+  details = db.section_to_change(staff, id)
+  seen.check_unchanged(Section { id, details })
+  db.put_section(staff, id, SavedSection { details, is_removed: true })
+}

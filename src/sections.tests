@@ -1,0 +1,66 @@
+import test_tabs { BrowserTab, css }
+import server/scenarios
+import ./account { signed_in }
+import ./main { play }
+
+with scenarios
+
+fn type_section(tab: BrowserTab, code: Str, to: Str, meters: Str) {
+  tab.type("Section number", code)
+  tab.type("To", to)
+  tab.type("Length in meters", meters)
+  tab.click("Add section")
+}
+
+test "a dispatcher lists sections along a street, changes one and removes one" with test_tabs {
+  play(() => {
+    tab = signed_in("admin").open_tab("/")
+    expect tab.is_visible("No sections have been listed yet.")
+    tab.click("Add sections")
+    tab.type("From", "Nádraží")
+    type_section(tab, "10", "Divadlo", "1200")
+    type_section(tab, "9", "Náměstí", "450")
+    tab.click("Done")
+    expect tab.texts(css("tbody td:nth-child(2)")) == ["Divadlo", "Nádraží"]
+    expect tab.has_text(css("main"), "2 sections, 1,650 m of wire")
+
+    tab.click("Change section 9")
+    tab.type("Length in meters", "500")
+    tab.click("Save")
+    expect tab.texts(css("tbody td:nth-child(4)")) == ["500 m", "1,200 m"]
+
+    tab.click("Change section 10")
+    tab.click("Remove")
+    tab.click("Remove it")
+    expect tab.has_text(css("main"), "1 section, 500 m of wire")
+  })
+}
+
+test "a section needs a length, and a number of its own" with test_tabs {
+  play(() => {
+    tab = signed_in("admin").open_tab("/")
+    tab.click("Add sections")
+    tab.type("From", "Nádraží")
+    type_section(tab, "A4", "Divadlo", "0")
+    expect tab.is_visible("Enter whole meters, from 1 to 1,000,000.")
+    type_section(tab, "A4", "Divadlo", "300")
+    type_section(tab, "a4", "Náměstí", "300")
+    expect tab.is_visible("There's already a section a4.")
+  })
+}
+
+test "a section that has changed isn't saved over or removed from a screen that's behind" {
+  play(() => {
+    admin = signed_in("admin")
+    first = SectionDetails { code: "1", from: "Here", to: "There", meters: 100 }
+    id = admin.send(Server.sections.add(first))
+    lengthening = Edit.of(first, SectionDetails { ..first, meters: 200 })
+    _ = admin.send(Server.sections.change(id, lengthening))
+
+    renaming = Edit.of(first, SectionDetails { ..first, to: "Yonder" })
+    expect admin.send(Server.sections.change(id, renaming)) fails e
+      and e.code == "changed_elsewhere"
+    expect admin.send(Server.sections.remove(Seen.of(Section { id, details: first }))) fails e
+      and e.code == "changed_elsewhere"
+  })
+}
