@@ -15,3 +15,8 @@
 .sign-in-again > .row { order: -1 }
 .sign-in-again::backdrop { background: var(--background) }
 fieldset[name=code] { display: contents }
+
+.cards { display: grid; grid-template-columns: repeat(auto-fill, minmax(min(20rem, 100%), 1fr)); gap: 1rem; padding: 0; list-style: none }
+.cards > li { min-width: 0; overflow-wrap: anywhere }
+.two-lines { display: grid }
+.two-lines > small { color: var(--muted-foreground) }

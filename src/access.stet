@@ -3,12 +3,55 @@
 part of state
 
 // A caller who may read the book. Only this module can make one, so a query can't skip the check.
-pub check Viewer { pub readonly is_dispatcher: Bool }
+pub check Viewer { pub readonly is_dispatcher: Bool, pub readonly crew_id: Text? }
 
 pub fn State.viewer(self, user: User) -> Viewer {
+  claim succeeds == (user.role >= Role.dispatcher.rank() or @crew_ids.row(user.id) is not none)
+
   is_dispatcher = user.role >= Role.dispatcher.rank()
-  if not is_dispatcher { fail calls.forbidden("A dispatcher hasn't let you in yet.") }
-  Viewer { is_dispatcher }
+  crew_id = @crew_ids.get(user.id)
+  if not is_dispatcher and crew_id is none {
+    fail calls.forbidden("Ask a dispatcher to put you in a crew.").with_code("no_crew")
+  }
+
+  Viewer { is_dispatcher, crew_id }
+}
+
+// ## Crews
+// Every viewer may read them, so that one crew can ring another. Only a dispatcher changes them.
+
+pub fn State.all_crews(self, _viewer: Viewer) -> List<Crew> {
+  @crews.all().map(row => Crew { id: row.key(), details: row.value().details })
+}
+
+pub fn State.own_crew(self, user: User) -> Crew? {
+  id = try @crew_ids.get(user.id)
+  Crew { id, details: try @crews.get(id)?.details }
+}
+
+pub fn State.crew_id_of(self, _dispatcher: Staff, person_id: Str) -> Text? {
+  @crew_ids.get(person_id)
+}
+
+pub fn State.crew_to_change(self, _dispatcher: Staff, id: Str) -> CrewDetails {
+  @crews.get(id)?.details else fail calls.not_found("There's no such crew.")
+}
+
+pub fn State.put_crew(edit self, _dispatcher: Staff, id: Str, take crew: CrewDetails) {
+  if @crews.find(it => it.name, unicode.name_key(crew.name)) is some((other, _)) and other != id {
+    fail calls.invalid("There's already a crew with that name.", field: "name")
+  }
+
+  @crews.put(id, SavedCrew { details: crew })
+}
+
+pub fn State.set_crew_of(edit self, _dispatcher: Staff, person_id: Str, crew_id: Text?) {
+  if crew_id is some(id) {
+    if not @crews.has(id) { fail calls.not_found("There's no such crew.") }
+    @crew_ids.put(person_id, id)
+  } else {
+    @crew_ids.remove(person_id)
+  }
 }
 
 // ## The network

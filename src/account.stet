@@ -1,6 +1,7 @@
 // Joining, signing in, and a user's own account.
 import calls
 import server/backend { Password, Session, User }
+import ../share/crew { Crew }
 import ../share/joining { anyone_may_join }
 import ./account_mail
 import ./roles { Role }
@@ -10,10 +11,16 @@ pub type UserName = state.UserName
 
 pub fn name_of(db: State, user_id: Str) -> Text { db.names.get(user_id) else "" }
 
-export query my_name(user: User, db: State) -> Text { name_of(db, user.id) }
+pub data Me { name: Text, crew: Crew?, is_dispatcher: Bool, is_admin: Bool }
 
-export query is_dispatcher(user: User) -> Bool { user.role >= Role.dispatcher.rank() }
-export query is_admin(user: User) -> Bool { user.role >= Role.admin.rank() }
+export query me(user: User, db: State) -> Me {
+  Me {
+    name: name_of(db, user.id),
+    crew: db.own_crew(user),
+    is_dispatcher: user.role >= Role.dispatcher.rank(),
+    is_admin: user.role >= Role.admin.rank(),
+  }
+}
 
 // The page calls this twice: the first call mails a code, and the second brings it. Without that, a
 // stranger could take someone's address, and be given their records by staff who go by it. The

@@ -2,7 +2,11 @@
 // in place of `User` refuses anyone whose rank is below a dispatcher's.
 import calls
 
-pub type Role = member | dispatcher | admin
+pub table Role | label: Str {
+  member       | "Crew member"
+  dispatcher   | "Dispatcher"
+  admin        | "Admin"
+}
 
 // The gap is for roles that you add later, since a saved rank can't change its meaning.
 pub table Role.rank(self) -> Int {

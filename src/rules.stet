@@ -9,11 +9,16 @@ pub State is saved_state.Stored {
 
   fn rules(before: State, after: State, edit tx: saved_state.Tx) {
     // A new table won't compile until it's listed here.
-    State { names, sections } = after
+    State { names, crews, crew_ids, sections } = after
     is_dispatcher = tx.role >= Role.dispatcher.rank()
 
     only_own_name = names.all_changes(before.names, (member_id, _, _) => member_id == tx.user_id)
     tx.guard_rule("only a dispatcher can set someone else's name", only_own_name or is_dispatcher)
+
+    same_crews = crews.all_changes(before.crews, (_, _, _) => false)
+      and crew_ids.all_changes(before.crew_ids, (_, _, _) => false)
+    kept_crews = tx.keeps_rule("only a dispatcher changes the crews", same_crews or is_dispatcher)
+    proved require kept_crews
 
     same_network = sections.all_changes(before.sections, (_, _, _) => false)
     kept_network =

@@ -9,6 +9,7 @@ import server/backend { Staff, User }
 import server/members
 import server/saved_state
 import server/store
+import ../share/crew { Crew, CrewDetails }
 import ../share/network { Network, Section, SectionDetails }
 import ./roles { Role }
 
@@ -27,9 +28,21 @@ SectionIndexes is store.Indexes<Text, SavedSection> {
   }
 }
 
+data SavedCrew { details: CrewDetails }
+
+data CrewIndexes { name: store.Index<Text> }
+
+CrewIndexes is store.Indexes<Text, SavedCrew> {
+  fn add_keys(edit self, _id: Text, crew: SavedCrew) {
+    @name.add_unique(unicode.name_key(crew.details.name))
+  }
+}
+
 pub type State {
   // By user id. Show these to others, and not email addresses.
   pub names: store.Table<Text, UserName> = store.Table(),
+  crews: store.Table<Text, SavedCrew, store.InMemory, CrewIndexes> = store.Table(),
+  crew_ids: store.Table<Text, Text> = store.Table(),  // each person's crew, by user id
   sections: store.Table<Text, SavedSection, store.InMemory, SectionIndexes> = store.Table(),
 }
 

@@ -8,6 +8,14 @@ fn section(code: Str, meters: Int) -> SavedSection {
 fn sample_state() -> State {
   var sample = State {}
   for code in ["1", "2", "3"] { sample.sections.insert(code, section(code, 600)) }
+  for (person, crew) in [("ann", "wires"), ("bo", "trees")] {
+    sample.crews.insert(crew, SavedCrew {
+      details: CrewDetails { name: crew, trade: :other, phone: "" },
+    })
+
+    sample.crew_ids.insert(person, crew)
+  }
+
   sample
 }
 
@@ -25,6 +33,13 @@ test "only a dispatcher can set someone else's name" {
   expect broken_rule(each("ann", "dana"), db => db.names.put("ann", "Ann")) is none
   expect broken_rule("bo", db => db.names.put("ann", "Ann"))
     == "only a dispatcher can set someone else's name"
+}
+
+test "only a dispatcher changes the crews" {
+  expect broken_rule("dana", db => db.crew_ids.put("cy", "wires")) is none
+  expect broken_rule("cy", db => db.crew_ids.put("cy", "wires"))
+    == "only a dispatcher changes the crews"
+  expect broken_rule("ann", db => db.crews.remove("trees")) == "only a dispatcher changes the crews"
 }
 
 test "only a dispatcher changes the network" {

@@ -18,6 +18,12 @@ view ErrorPage(error: CallError) at else in Layout {
   // If a session has just ended, the layout is already offering a sign-in.
   if error.kind is :signed_out and not Server.session_ended {
     <SignInForm/>
+  } else if error.code == "no_crew" {
+    <main class="flow narrow">
+      <h1>"You're nearly in"</h1>
+      <p>"{error.message} This page will open by itself when they have."</p>
+      <p><button on.click={Server.sign_out("/")}>"Sign out"</button></p>
+    </main>
   } else {
     <main class="flow narrow">
       <h1>{error.message}</h1>

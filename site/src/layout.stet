@@ -24,8 +24,7 @@ pub view Outside(children: view()) in Layout { <main class="flow narrow">childre
 
 // Goes around the screens that need an account.
 pub view Shell(children: view()) in Layout {
-  live name = await Server.account.my_name()
-  live is_dispatcher = await Server.account.is_dispatcher()
+  live me = await Server.account.me()
 
   task live { await Server.follow_changes() }
 
@@ -34,13 +33,13 @@ pub view Shell(children: view()) in Layout {
       <a class="brand" href="/"><Icon name={icons.zap_off}/>"Wires Off"</a>
       <nav>
         <NavLink href="/" place=""><Icon name={icons.route}/>"Network"</NavLink>
-        if @is_dispatcher {
+        if @me.is_dispatcher {
           <NavLink href="/people" place="people"><Icon name={icons.users}/>"People"</NavLink>
         }
       </nav>
       <a class="me" href="/account" aria-label="Your account">
-        <Avatar name={@name}/>
-        <span class="wide-only">{@name}</span>
+        <Avatar name={@me.name}/>
+        <span class="wide-only">{@me.name}</span>
       </a>
     </header>
     <main class="flow">children()</main>

@@ -6,9 +6,9 @@ import ./section_table { SectionTable }
 
 view NetworkScreen() at "/" in Shell {
   live network = await Server.wires.whole_network()
-  live is_dispatcher = await Server.account.is_dispatcher()
+  live me = await Server.account.me()
 
   <title>"Network"</title>
   <h1>"Network"</h1>
-  <SectionTable network={@network} may_change={@is_dispatcher}/>
+  <SectionTable network={@network} may_change={@me.is_dispatcher}/>
 }
