@@ -13,6 +13,33 @@ pub data SectionDetails { code: Code, from: Stop, to: Stop, meters: Length }
 
 pub data Section { key id: Text, details: SectionDetails }
 
-pub data Network { sections: List<Section> }
+// It's 0 for buses that have no batteries.
+pub type BatteryDistance = Int where 0 <= it <= 1_000_000, "Enter whole meters, up to 1,000,000."
 
-pub fn Section.ends(self) -> Text { "{@details.from} – {@details.to}" }
+pub type SectionIds = List<Text> where it.size <= 500, "Choose no more than 500 sections."
+
+// What a route's buses do after its last section, which decides how a stretch there is measured.
+pub table Ends | label: Str                    | effect: Str {
+  charge       | "Charges at both ends"        | "A dead stretch at a terminus counts once."
+  turn_back    | "Turns back without charging" | "A dead stretch at a terminus counts twice: in, and out again."
+  ring         | "Goes round a ring"           | "The last section runs straight into the first."
+}
+
+// The sections are in the order that a bus drives them, and one may come more than once.
+pub data RouteDetails { name: Code, battery: BatteryDistance, ends: Ends, section_ids: SectionIds }
+
+pub data Route { key id: Text, details: RouteDetails }
+
+pub data Network { sections: List<Section>, routes: List<Route> }
+
+pub fn Network.section(self, id: Str) -> read Section? { @sections.first_where(it => it.id == id) }
+
+pub fn Network.sections_with(self, ids: [Text]) -> List<Section> {
+  ids.filter_map(id => copy @section(id))
+}
+
+pub fn Network.routes_through(self, section_id: Str) -> List<Route> {
+  @routes.filter(route => route.details.section_ids.has(section_id))
+}
+
+pub fn Section.span(self) -> Text { "{@details.from} – {@details.to}" }

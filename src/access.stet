@@ -57,7 +57,11 @@ pub fn State.set_crew_of(edit self, _dispatcher: Staff, person_id: Str, crew_id:
 // ## The network
 // Every viewer may read it, and only a dispatcher may change it.
 
-pub fn State.network(self, _viewer: Viewer) -> Network {
+pub fn State.network(self, _viewer: Viewer) -> Network { @current_network() }
+
+pub fn State.network_to_change(self, _dispatcher: Staff) -> Network { @current_network() }
+
+fn State.current_network(self) -> Network {
   var sections = List<Section>()
   for row in @sections.all() {
     saved = row.value()
@@ -66,7 +70,10 @@ pub fn State.network(self, _viewer: Viewer) -> Network {
     }
   }
 
-  Network { sections }
+  Network {
+    sections,
+    routes: @routes.all().map(row => Route { id: row.key(), details: row.value().details }),
+  }
 }
 
 pub fn State.section_to_change(self, _dispatcher: Staff, id: Str) -> SectionDetails {
@@ -82,3 +89,17 @@ pub fn State.put_section(edit self, _dispatcher: Staff, id: Str, take section: S
 
   @sections.put(id, section)
 }
+
+pub fn State.route_to_change(self, _dispatcher: Staff, id: Str) -> RouteDetails {
+  @routes.get(id)?.details else fail calls.not_found("That route has been removed.")
+}
+
+pub fn State.put_route(edit self, _dispatcher: Staff, id: Str, take route: RouteDetails) {
+  if @routes.find(it => it.name, unicode.name_key(route.name)) is some((other, _)) and other != id {
+    fail calls.invalid("There's already a route {route.name}.", field: "name")
+  }
+
+  @routes.put(id, SavedRoute { details: route })
+}
+
+pub fn State.remove_route(edit self, _dispatcher: Staff, id: Str) { @routes.remove(id) }

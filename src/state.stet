@@ -10,7 +10,7 @@ import server/members
 import server/saved_state
 import server/store
 import ../share/crew { Crew, CrewDetails }
-import ../share/network { Network, Section, SectionDetails }
+import ../share/network { Network, Route, RouteDetails, Section, SectionDetails }
 import ./roles { Role }
 
 // A form shows the message that follows each `where`.
@@ -25,6 +25,16 @@ data SectionIndexes { code: store.Index<Text> }
 SectionIndexes is store.Indexes<Text, SavedSection> {
   fn add_keys(edit self, _id: Text, section: SavedSection) {
     if not section.is_removed { @code.add_unique(unicode.name_key(section.details.code)) }
+  }
+}
+
+data SavedRoute { details: RouteDetails }
+
+data RouteIndexes { name: store.Index<Text> }
+
+RouteIndexes is store.Indexes<Text, SavedRoute> {
+  fn add_keys(edit self, _id: Text, route: SavedRoute) {
+    @name.add_unique(unicode.name_key(route.details.name))
   }
 }
 
@@ -44,6 +54,7 @@ pub type State {
   crews: store.Table<Text, SavedCrew, store.InMemory, CrewIndexes> = store.Table(),
   crew_ids: store.Table<Text, Text> = store.Table(),  // each person's crew, by user id
   sections: store.Table<Text, SavedSection, store.InMemory, SectionIndexes> = store.Table(),
+  routes: store.Table<Text, SavedRoute, store.InMemory, RouteIndexes> = store.Table(),
 }
 
 pub State is store.Tables

@@ -5,9 +5,14 @@ fn section(code: Str, meters: Int) -> SavedSection {
   SavedSection { details: SectionDetails { code, from: "Here", to: "There", meters } }
 }
 
+fn route(battery: Int, section_ids: List<Text>) -> SavedRoute {
+  SavedRoute { details: RouteDetails { name: "7", battery, ends: :charge, section_ids } }
+}
+
 fn sample_state() -> State {
   var sample = State {}
   for code in ["1", "2", "3"] { sample.sections.insert(code, section(code, 600)) }
+  sample.routes.insert("7", route(1_200, ["1", "2", "3"]))
   for (person, crew) in [("ann", "wires"), ("bo", "trees")] {
     sample.crews.insert(crew, SavedCrew {
       details: CrewDetails { name: crew, trade: :other, phone: "" },
@@ -47,4 +52,17 @@ test "only a dispatcher changes the network" {
   expect broken_rule("dana", db => db.sections.put(id, section(id, 500))) is none
   expect broken_rule("ann", db => db.sections.put(id, section(id, 500)))
     == "only a dispatcher changes the network"
+}
+
+test "only a dispatcher changes a route" {
+  expect broken_rule("dana", db => db.routes.remove("7")) is none
+  expect broken_rule("ann", db => db.routes.remove("7")) == "only a dispatcher changes the network"
+}
+
+test "a route's sections are listed, and stay so" {
+  expect broken_rule("dana", db => db.routes.put("7", route(1_200, ["1", "9"])))
+    == "a route's sections are listed"
+  removed = SavedSection { ..section("3", 600), is_removed: true }
+  expect broken_rule("dana", db => db.sections.put("3", removed))
+    == "a section that's in use isn't removed"
 }

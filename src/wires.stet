@@ -7,5 +7,6 @@ import ./state { State }
 export query whole_network(user: User, db: State) -> Network {
   var found = db.network(db.viewer(user))
   text_order.sort_by(edit found.sections, section => section.details.code)
+  text_order.sort_by(edit found.routes, route => route.details.name)
   found
 }

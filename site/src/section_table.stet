@@ -11,13 +11,14 @@ import ../../share/words
 import ../../src/sections
 import ./layout { Field }
 
-data Row { id: Text, code: Text, from: Text, to: Text, meters: Int }
+data Row { id: Text, code: Text, from: Text, to: Text, meters: Int, routes: Text }
 
 Row is fields.Fields
 
-fn row_for(section: Section) -> Row {
+fn row_for(network: Network, section: Section) -> Row {
   SectionDetails { code, from, to, meters } = section.details
-  Row { id: section.id, code, from, to, meters }
+  routes = network.routes_through(section.id).map(route => route.details.name).join(", ")
+  Row { id: section.id, code, from, to, meters, routes }
 }
 
 pub view SectionTable(network: Network, may_change: Bool) {
@@ -29,9 +30,11 @@ pub view SectionTable(network: Network, may_change: Bool) {
     data_table.column("from", "From"),
     data_table.column("to", "To"),
     data_table.column("meters", "Length"),
+    data_table.column("routes", "Routes"),
     data_table.Column { ..data_table.actions_column("Change"), hidden: not may_change },
   ]
-  live table = data_table.table(network.sections.map(row_for), row => row.id, @columns)
+  live rows = network.sections.map(section => row_for(network, section))
+  live table = data_table.table(@rows, row => row.id, @columns)
   live total = network.sections.sum(section => section.details.meters)
 
   <section>

@@ -1,0 +1,38 @@
+// The dispatcher's list of trolleybus routes.
+import calls { Edit, Seen }
+import server/backend { Staff, Tx }
+import ../share/network { Route, RouteDetails }
+import ./state { State }
+
+export mutation add(staff: Staff, edit db: State, edit tx: Tx, details: RouteDetails) -> Text {
+  id = tx.new_id()
+  save(staff, edit db, id, details)
+  id
+}
+
+export mutation change(
+  staff: Staff,
+  edit db: State,
+  id: Text,
+  typed: Edit<RouteDetails>,
+) -> RouteDetails {
+  details = typed.over(db.route_to_change(staff, id))
+  save(staff, edit db, id, details)
+  details
+}
+
+export mutation remove(staff: Staff, edit db: State, seen: Seen<Route>) {
+  id = seen.value.id
+  seen.check_unchanged(Route { id, details: db.route_to_change(staff, id) })
+  db.remove_route(staff, id)
+}
+
+fn save(staff: Staff, edit db: State, id: Str, details: RouteDetails) {
+  if details.section_ids.is_empty() { fail calls.invalid("A route needs at least one section.") }
+  listed = db.network_to_change(staff)
+  if details.section_ids.any(section_id => listed.section(section_id) is none) {
+    fail calls.invalid("One of those sections has been removed. Take it off the route.")
+  }
+
+  db.put_route(staff, id, details)
+}
