@@ -1,0 +1,191 @@
+// The battery rule. The spec functions say what it means, and the checks are proved to agree with
+// them exactly, so they neither pass a stretch that's too long nor refuse one that isn't.
+import ./network { BatteryDistance, Ends, Length, Network, Route }
+
+pub data Leg { section_id: Text, meters: Length }
+
+// A route with its sections' lengths looked up.
+pub data Line { route: Text, battery: BatteryDistance, ends: Ends, legs: List<Leg> }
+
+// Sections that are dead from `start` up to, but not including, `end`.
+pub data Outage { section_ids: List<Text>, start: Moment, end: Moment }
+
+pub fn line_for(network: Network, route: Route) -> Line {
+  legs = route.details.section_ids.map(section_id => {
+    section = network.section(section_id) else panic("a route's sections are listed")
+    Leg { section_id, meters: section.details.meters }
+  })
+
+  Line { route: route.details.name, battery: route.details.battery, ends: route.details.ends, legs }
+}
+
+pub fn lines_of(network: Network) -> List<Line> {
+  network.routes.map(route => line_for(network, route))
+}
+
+// ## What the rule means
+
+// The legs that a bus drives without a charge at a terminus, far enough to meet each stretch whole.
+spec fn drive(line: Line) -> [Leg] {
+  match line.ends {
+    :charge => line.legs
+    :turn_back => line.legs + line.legs.reversed() + line.legs
+    :ring => line.legs + line.legs
+  }
+}
+
+// Wherever the legs from one place to another are all dead, they add up to no more than `battery`.
+spec fn stretches_fit(legs: [Leg], battery: Int, dead: [Text]) -> Bool {
+  every last in 0..=legs.size {
+    every first in 0..=last {
+      if every at in first..last { dead.has(legs[at].section_id) } {
+        legs[first..last].sum(leg => leg.meters) <= battery
+      }
+    }
+  }
+}
+
+spec fn is_passable(line: Line, dead: [Text]) -> Bool {
+  charges = line.ends is :charge or any leg in line.legs { not dead.has(leg.section_id) }
+  charges and stretches_fit(drive(line), line.battery, dead)
+}
+
+spec fn is_dead(outages: [Outage], section_id: Text, moment: Moment) -> Bool {
+  any outage in outages {
+    outage.start <= moment < outage.end and outage.section_ids.has(section_id)
+  }
+}
+
+spec fn dead_then(outages: [Outage], moment: Moment) -> [Text] {
+  claim every id: Text { result.has(id) == is_dead(outages, id, moment) }
+
+  outages.flat_map(outage => outage.section_ids).filter(id => is_dead(outages, id, moment))
+}
+
+spec fn is_safe_at(lines: [Line], outages: [Outage], moment: Moment) -> Bool {
+  every line in lines { is_passable(line, dead_then(outages, moment)) }
+}
+
+// ## The checks
+
+fn can_cross(legs: [Leg], battery: BatteryDistance, dead: [Text]) -> Bool {
+  claim result == stretches_fit(legs, battery, dead)
+
+  var used = 0
+  spec var start = 0
+  for at, leg in legs {
+    invariant 0 <= start <= at and (start == 0 or not dead.has(legs[start - 1].section_id))
+    invariant every k in start..at { dead.has(legs[k].section_id) }
+    invariant used == legs[start..at].sum(it => it.meters) and 0 <= used <= battery
+    invariant stretches_fit(legs[..at], battery, dead)
+
+    if dead.has(leg.section_id) {
+      used += leg.meters
+      if used > battery { return false }
+    } else {
+      used = 0
+      spec start = at + 1
+    }
+  }
+
+  true
+}
+
+fn can_run(line: Line, dead: [Text]) -> Bool {
+  claim result == is_passable(line, dead)
+
+  legs = line.legs
+  if line.ends is not :charge and legs.all(leg => dead.has(leg.section_id)) { return false }
+  match line.ends {
+    :charge => can_cross(legs, line.battery, dead)
+    :turn_back => can_cross(legs + legs.reversed() + legs, line.battery, dead)
+    :ring => can_cross(legs + legs, line.battery, dead)
+  }
+}
+
+// Whether every route can run while these sections are dead.
+pub fn all_can_run(lines: [Line], dead: [Text]) -> Bool {
+  claim result == every line in lines { is_passable(line, dead) }
+
+  lines.all(line => can_run(line, dead))
+}
+
+pub fn dead_at(outages: [Outage], moment: Moment) -> List<Text> {
+  claim every id: Text { result.has(id) == is_dead(outages, id, moment) }
+
+  outages
+    .filter(outage => outage.start <= moment < outage.end)
+    .flat_map(outage => outage.section_ids)
+}
+
+fn can_run_at(lines: [Line], outages: [Outage], moment: Moment) -> Bool {
+  claim result == is_safe_at(lines, outages, moment)
+
+  dead = dead_at(outages, moment)
+  prove every line in lines {
+    is_passable(line, dead) == is_passable(line, dead_then(outages, moment))
+  } by {
+    less_dead_wire_is_safe(line, dead, dead_then(outages, moment))
+    less_dead_wire_is_safe(line, dead_then(outages, moment), dead)
+  }
+
+  all_can_run(lines, dead)
+}
+
+// Whether every route can run at every moment from `now` on. A stretch only grows when an outage
+// starts, so those are the moments to try.
+pub fn is_safe_plan(lines: [Line], outages: [Outage], now: Moment) -> Bool {
+  claim result == every moment: Moment {
+    if moment >= now { is_safe_at(lines, outages, moment) }
+  }
+
+  if not can_run_at(lines, outages, now) { return false }
+  for at, outage in outages {
+    invariant every earlier in outages[..at] {
+      earlier.start <= now or is_safe_at(lines, outages, earlier.start)
+    }
+
+    if outage.start > now and not can_run_at(lines, outages, outage.start) { return false }
+  }
+
+  prove every moment: Moment {
+    if moment >= now { is_safe_at(lines, outages, moment) }
+  } by {
+    safe_until_next_start(lines, outages, last_start(outages, now, moment), moment)
+  }
+
+  true
+}
+
+// ## Lemmas
+
+// The latest moment up to `moment` at which an outage starts, or else `now`.
+spec fn last_start(outages: [Outage], now: Moment, moment: Moment) -> Moment {
+  decreases outages.size
+  claim result == now
+    or (now < result <= moment and any outage in outages { outage.start == result })
+  claim every outage in outages { not (result < outage.start <= moment) }
+
+  last = outages.last() else return now
+  earlier = last_start(outages[..outages.size - 1], now, moment)
+  if earlier < last.start <= moment { last.start } else { earlier }
+}
+
+proof fn safe_until_next_start(lines: [Line], outages: [Outage], earlier: Moment, later: Moment) {
+  require earlier <= later and every outage in outages { not (earlier < outage.start <= later) }
+  claim if is_safe_at(lines, outages, earlier) { is_safe_at(lines, outages, later) }
+
+  prove every line in lines {
+    if is_passable(line, dead_then(outages, earlier)) {
+      is_passable(line, dead_then(outages, later))
+    }
+  } by {
+    less_dead_wire_is_safe(line, dead_then(outages, earlier), dead_then(outages, later))
+  }
+}
+
+// Switching wire back on never strands a bus, so a release or a cancellation needs no check.
+pub proof fn less_dead_wire_is_safe(line: Line, more: [Text], fewer: [Text]) {
+  require every id in fewer { more.has(id) }
+  claim if is_passable(line, more) { is_passable(line, fewer) }
+}
