@@ -1,0 +1,67 @@
+import ./battery { FewSections, Hundreds, SectionNumber, ids, is_safe_plan, small_line }
+import ./network { Ends }
+
+type Hour = Int where 0 <= it <= 6
+
+data Job { first: SectionNumber, second: SectionNumber, start: Hour, more_hours: Hour }
+
+fn hour(number: Int) -> Moment { Moment.epoch() + 1h * number }
+
+fn outage(sections: [SectionNumber], start: Int, end: Int) -> Outage {
+  Outage { section_ids: ids(sections), start: hour(start), end: hour(end) }
+}
+
+// The sections are 100 to 600 m long, and the buses can go 1,000 m.
+const six_sections = [small_line([0, 1, 2, 3, 4, 5], 10, :charge)]
+
+fn found(others: [Outage], wanted: Outage) -> List<Text> {
+  holds = List.filled_by(others.size, at => Hold { number: at + 1, outage: others[at] })
+  blocks_for(six_sections, holds, wanted).map(block => {
+    numbers = block.numbers.map(number => " #{number}").join("")
+    "{block.stretch.meters} m at {block.at.seconds() / 3600}{numbers}"
+  })
+}
+
+test "a request that bridges two bookings names both, but not one that only shares its section" {
+  others = [outage([2], 0, 9), outage([3], 0, 9), outage([4], 5, 9), outage([0], 0, 9)]
+  expect found(others, outage([3], 2, 8)) == ["1200 m at 5 #1 #3"]
+}
+
+test "each booking that blocks at a different time is named" {
+  others = [outage([5], 6, 8), outage([2, 3], 1, 3)]
+  expect found(others, outage([4], 2, 9)) == ["1200 m at 2 #2", "1100 m at 6 #1"]
+}
+
+test "a request that's too long by itself blames nobody" {
+  expect found([outage([3], 0, 9)], outage([4, 5], 2, 4)) == ["1100 m at 2"]
+}
+
+test "a stretch that's too long elsewhere on the route doesn't block" {
+  expect found([outage([4], 0, 9), outage([5], 0, 9)], outage([0], 2, 4)).is_empty()
+}
+
+test "the next free start skips a gap that's too short" {
+  others = [
+    Hold { number: 1, outage: outage([5], 0, 3) },
+    Hold { number: 2, outage: outage([5], 4, 6) },
+  ]
+  expect next_free_start(six_sections, others, outage([4], 1, 2), hour(99)) == hour(3)
+  expect next_free_start(six_sections, others, outage([4], 1, 3), hour(99)) == hour(6)
+  expect next_free_start(six_sections, others, outage([4], 1, 3), hour(5)) is none
+}
+
+test "a request is blocked just when the proved check would refuse it" (
+  jobs: List<Job>,
+  other_route: FewSections,
+  battery: Hundreds,
+  ends: Ends,
+) {
+  lines = [small_line([0, 1, 2, 3, 4, 5], battery, ends), small_line(other_route, 12, :charge)]
+  var accepted = List<Hold>()
+  for number, job in jobs {
+    wanted = outage([job.first, job.second], job.start, job.start + job.more_hours + 1)
+    is_safe = is_safe_plan(lines, accepted.map(hold => hold.outage) + [wanted], hour(0))
+    expect blocks_for(lines, accepted, wanted).is_empty() == is_safe
+    if is_safe { accepted.push(Hold { number, outage: wanted }) }
+  }
+}
