@@ -61,6 +61,10 @@ pub fn next_free_start(lines: [Line], others: [Hold], wanted: Outage, horizon: M
   length = wanted.end - wanted.start
   ends = others.map(other => other.outage.end).filter(end => wanted.start < end <= horizon)
   ends.sorted().first_where(start => {
-    blocks_for(lines, others, Outage { ..wanted, start, end: start + length }).is_empty()
+    blocks_for(lines, others, Outage {
+      section_ids: copy wanted.section_ids,
+      start,
+      end: start + length,
+    }).is_empty()
   })
 }

@@ -20,3 +20,17 @@ fieldset[name=code] { display: contents }
 .cards > li { min-width: 0; overflow-wrap: anywhere }
 .two-lines { display: grid }
 .two-lines > small { color: var(--muted-foreground) }
+
+.route-title { display: flex; align-items: center; gap: 0.625rem; min-width: 0 }
+.route-title :is(h2, h3) { margin: 0; font-size: 1rem }
+.route-number {
+  flex: none; min-width: 2rem; padding: 0.125rem 0.4rem; border-radius: 0.375rem;
+  background: var(--primary); color: var(--primary-foreground); font-weight: 700; text-align: center;
+}
+.route-card { align-content: start }
+.codes { display: flex; flex-wrap: wrap; gap: 0.25rem; align-items: center }
+.code { padding: 0 0.4rem; border: 1px solid var(--border); border-radius: 0.25rem; background: var(--muted); font-size: 0.85em; font-weight: 600 }
+.choices > label { align-items: start }
+.step { display: flex; flex: 1; align-items: center; gap: 0.75rem; min-width: 0 }
+.step > span { flex: 1 }
+.step > small { white-space: nowrap }

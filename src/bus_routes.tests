@@ -1,3 +1,4 @@
+import test_tabs { BrowserTab, css }
 import server/scenarios
 import ./depot { Depot }
 import ./main { play }
@@ -30,5 +31,62 @@ test "a section can only be removed once no route has it" {
     for route in listed.routes { depot.office.send(Server.bus_routes.remove(Seen.of(route))) }
     depot.office.send(removing)
     expect depot.ann.send(Server.wires.whole_network()).sections.size == 6
+  })
+}
+
+fn add_section(tab: BrowserTab, typed: Str) {
+  tab.type("Add the next section", typed)
+  tab.press("enter")
+}
+
+test "a dispatcher builds a route from its sections, and is warned of a break in it"
+    with test_tabs {
+  play(() => {
+    tab = Depot().office.open_tab("/")
+    tab.click("Add a route")
+    tab.type("Route number", "10")
+    tab.type("Meters on batteries", "2000")
+    tab.click("Turns back without charging")
+    for code in ["E", "D", "G"] { add_section(tab, code) }
+    expect tab.is_visible("Section G doesn't start at Náměstí. Is one missing, or out of order?")
+    tab.click("Take off section G")
+    add_section(tab, "lazne")
+    expect tab.texts(css(".step > span")) == ["Zoo → Škola", "Škola → Náměstí", "Náměstí → Lázně"]
+    tab.click("Save")
+
+    expect tab.texts(css(".route-card h2"))
+      == ["Nádraží – Zoo", "Divadlo – Sídliště", "Zoo – Lázně"]
+    expect tab.is_visible("1,450 m long · Turns back without charging")
+    expect tab.texts(css("tbody td:nth-child(5)"))
+      == ["1", "1", "1, 2", "1, 10", "1, 10", "2, 10", "2"]
+  })
+}
+
+test "a dispatcher puts a route's sections in another order, and removes the route" with test_tabs {
+  play(() => {
+    depot = Depot()
+    tab = depot.office.open_tab("/")
+    tab.click("Change route 2")
+    tab.focus(css("[aria-label='Sections in order'] li:first-child > button"))
+    for key in ["space", "down", "space"] { tab.press(key) }
+    tab.type("Meters on batteries", "1100")
+    tab.click("Save")
+    expect depot.ann.send(Server.wires.whole_network()).routes[1].details
+      == depot.route("2", 1_100, "FCG")
+
+    tab.click("Change route 2")
+    tab.click("Remove")
+    tab.click("Remove it")
+    expect tab.texts(css(".route-number")) == ["1"]
+  })
+}
+
+test "a crew reads the network, and is offered no way to change it" with test_tabs {
+  play(() => {
+    tab = Depot().ann.open_tab("/")
+    expect tab.is_visible("1,500 m on batteries")
+    for label in ["Add a route", "Change route 1", "Add sections", "Change section A"] {
+      expect not tab.is_visible(label)
+    }
   })
 }

@@ -1,14 +1,65 @@
 // The network as the dispatcher has listed it.
+import icons { Icon }
+import ../../share/network { Network, Route }
+import ../../share/words
 import ../../src/account
 import ../../src/wires
 import ./layout { Shell }
 import ./section_table { SectionTable }
+import ./stops
 
 view NetworkScreen() at "/" in Shell {
   live network = await Server.wires.whole_network()
   live me = await Server.account.me()
 
   <title>"Network"</title>
-  <h1>"Network"</h1>
+  <header>
+    <hgroup>
+      <h1>"Network"</h1>
+      <p>"Every request is checked against these routes."</p>
+    </hgroup>
+    if @me.is_dispatcher and not @network.sections.is_empty() {
+      <a class="button primary" href="/network/new-route"><Icon name={icons.plus}/>"Add a route"</a>
+    }
+  </header>
+  if @network.routes.is_empty() {
+    <p class="empty">
+      "There are no routes yet. The sections come first, and then the routes over them."
+    </p>
+  }
+  <ul class="cards">
+    for route in @network.routes {
+      <RouteCard network={@network} route={route} may_change={@me.is_dispatcher}/>
+    }
+  </ul>
   <SectionTable network={@network} may_change={@me.is_dispatcher}/>
+}
+
+view RouteCard(network: Network, route: Route, may_change: Bool) {
+  live walked = stops.passes(network.sections_with(route.details.section_ids))
+  live length = @walked.sum(pass => pass.section.details.meters)
+
+  <li class="card stack route-card">
+    <div class="route-title">
+      <span class="route-number">{route.details.name}</span>
+      <h2>{stops.termini(@walked)}</h2>
+      if may_change {
+        <a
+          class="button ghost icon small end"
+          href="/network/routes/{route.id}"
+          aria-label="Change route {route.details.name}"
+        >
+          <Icon name={icons.pencil}/>
+        </a>
+      }
+    </div>
+    <p class="codes">
+      for at, pass in @walked key at { <span class="code">{pass.section.details.code}</span> }
+    </p>
+    <p class="two-lines">
+      <span><b>{words.distance(route.details.battery)}</b> " on batteries"</span>
+      <small>"{words.distance(@length)} long · {route.details.ends.label}"</small>
+    </p>
+    if stops.break_in(@walked) is some(warning) { <p class="alert warning">{warning}</p> }
+  </li>
 }

@@ -1,0 +1,47 @@
+// Works out which way a bus drives each section, since a section is listed just one way round.
+import text_search
+import ../../share/network { Section }
+
+pub data Pass { section: Section, from: Text, to: Text, joins_previous: Bool }
+
+pub fn passes(sections: [Section]) -> List<Pass> {
+  var found = List<Pass>()
+  for at, section in sections {
+    (from, to) = (section.details.from, section.details.to)
+    arrival = found.last().map(previous => copy previous.to)
+    joins_previous = arrival is not some(stop) or touches(section, stop)
+    is_reversed = if joins_previous and arrival is some(start) {
+      not is_same_stop(from, start)
+    } else {
+      sections.get(at + 1) is some(next) and touches(next, from) and not touches(next, to)
+    }
+
+    found.push(Pass {
+      section,
+      from: if is_reversed { to } else { from },
+      to: if is_reversed { from } else { to },
+      joins_previous,
+    })
+  }
+
+  found
+}
+
+pub fn touches(section: Section, stop: Str) -> Bool {
+  is_same_stop(section.details.from, stop) or is_same_stop(section.details.to, stop)
+}
+
+fn is_same_stop(first: Str, second: Str) -> Bool {
+  text_search.fold(first.trim()) == text_search.fold(second.trim())
+}
+
+// A section that's left out or out of order would hide a stretch, so the dispatcher is told.
+pub fn break_in(walked: [Pass]) -> Text? {
+  at = try walked.find_where(pass => not pass.joins_previous)
+  "Section {walked[at].section.details.code} doesn't start at {walked[at - 1].to}. Is one missing, or out of order?"
+}
+
+pub fn termini(walked: [Pass]) -> Text {
+  (some(first), some(last)) = (walked.first(), walked.last()) else return ""
+  if is_same_stop(first.from, last.to) { "{first.from} ring" } else { "{first.from} – {last.to}" }
+}
