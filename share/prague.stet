@@ -1,0 +1,50 @@
+// Every time in the app is Prague's, so that a phone that's set to another zone can't put a crew
+// under live wire.
+import time
+import tzdata
+import zone
+
+const local_zone = tzdata.load("Europe/Prague") else panic("the tz database has Prague")
+
+pub const quarter_hour = 15m
+
+pub fn day_of(moment: Moment) -> time.Date { local_zone.to_local(moment).date }
+
+pub fn time_of(moment: Moment) -> time.TimeOfDay { local_zone.to_local(moment).time }
+
+// A day lasts from `start` up to `end`, which is 23 or 25 hours when the clocks change.
+pub data DaySpan { start: Moment, end: Moment }
+
+pub fn span_of(day: time.Date) -> DaySpan {
+  start = local_zone.start_of_day(day)
+  end = day.plus_days(1).map(next => local_zone.start_of_day(next)) else (start + 24h)
+  DaySpan { start, end }
+}
+
+// The first and the last moment at which the clocks show this time. They differ for one hour in
+// October, and there are none for one hour in March.
+pub fn moments_at(date: time.Date, clock: time.TimeOfDay) -> (Moment, Moment)? {
+  match local_zone.to_moment(zone.LocalTime { date, time: clock }) {
+    :unique(only) => (only, only)
+    :ambiguous(first, last) => (first, last)
+    :skipped(..) => none
+  }
+}
+
+pub fn clock_text(moment: Moment) -> Text { local_zone.format("%H:%M", moment) }
+
+pub fn day_text(moment: Moment) -> Text { local_zone.format("%a %-d %b", moment) }
+
+pub fn long_day_text(moment: Moment) -> Text { local_zone.format("%A %-d %B %Y", moment) }
+
+// The year is only given if it isn't this one, which makes a mistyped year stand out.
+pub fn text(moment: Moment, now: Moment) -> Text {
+  year = day_of(moment).year
+  year_text = if year == day_of(now).year { "" } else { " {year}" }
+  "{day_text(moment)}{year_text} {clock_text(moment)}"
+}
+
+pub fn period_text(start: Moment, end: Moment, now: Moment) -> Text {
+  end_text = if day_of(start) == day_of(end) { clock_text(end) } else { text(end, now) }
+  "{text(start, now)} – {end_text}"
+}

@@ -1,0 +1,67 @@
+// What a crew types to reserve wire. The page reads it for its preview as the server does.
+import calls
+import time
+import ./booking { Plan, Work }
+import ./network { SectionIds }
+import ./prague { quarter_hour }
+
+pub data Hours {
+  start_day: time.Date,
+  start_time: time.TimeOfDay,
+  end_day: time.Date,
+  end_time: time.TimeOfDay,
+}
+
+pub data Request { section_ids: SectionIds, hours: Hours, work: Work }
+
+pub fn Hours.new(start: Moment, end: Moment) -> Hours {
+  Hours {
+    start_day: prague.day_of(start),
+    start_time: prague.time_of(start),
+    end_day: prague.day_of(end),
+    end_time: prague.time_of(end),
+  }
+}
+
+pub fn Request.new(plan: Plan) -> Request {
+  Request { section_ids: plan.section_ids, hours: Hours(plan.start, plan.end), work: plan.work }
+}
+
+// `kept_start` is the start of a booking that's being changed, which may be in the past by now.
+pub fn Hours.read(self, now: Moment, kept_start: Moment? = none) -> (Moment, Moment) {
+  claim if succeeds { result.0 < result.1 and now < result.1 }
+
+  (start, _) = read_time(@start_day, @start_time)
+  if start < now.round_down(quarter_hour) and start != kept_start {
+    fail calls.invalid("That start has already passed.")
+  }
+
+  end = read_end(@end_day, @end_time, now)
+  if end <= start { fail calls.invalid("The end has to be after the start.") }
+  (start, end)
+}
+
+pub fn read_end(day: time.Date, clock: time.TimeOfDay, now: Moment) -> Moment {
+  (_, end) = read_time(day, clock)
+  if end <= now { fail calls.invalid("That end has already passed.") }
+  end
+}
+
+fn read_time(day: time.Date, clock: time.TimeOfDay) -> (Moment, Moment) {
+  if clock.ms_since_midnight() % quarter_hour.ms() != 0 {
+    fail calls.invalid("Times go by quarter hours, such as 08:00 or 08:15.")
+  }
+
+  prague.moments_at(day, clock)
+    else fail calls.invalid("The clocks skip from 02:00 to 03:00 that night. Choose another time.")
+}
+
+pub fn Request.read(self, now: Moment, kept_start: Moment? = none) -> Plan {
+  if @section_ids.is_empty() { fail calls.invalid("Choose at least one section.") }
+  if Set.of(@section_ids).size != @section_ids.size {
+    fail calls.invalid("Choose each section just once.")
+  }
+
+  (start, end) = @hours.read(now, kept_start)
+  Plan { section_ids: @section_ids, start, end, work: @work }
+}
