@@ -13,6 +13,16 @@ pub type Status = booked | off(since: Moment) | released(since: Moment, until: M
 
 pub data Booking { key number: Int, crew_id: Text, plan: Plan, status: Status }
 
+// What someone did to a booking, for its history.
+pub table Step | label: Str {
+  reserved     | "Reserved"
+  changed      | "Changed"
+  switched_off | "Switched off"
+  extended     | "End moved"
+  released     | "Released"
+  canceled     | "Canceled"
+}
+
 // A booking's status as people speak of it, which also depends on the time.
 pub table Phase | label: Str {
   overdue       | "Overdue"

@@ -5,11 +5,16 @@ part of state
 // A caller who may read the book. Only this module can make one, so a query can't skip the check.
 pub check Viewer { pub readonly is_dispatcher: Bool, pub readonly crew_id: Text? }
 
-pub fn State.viewer(self, user: User) -> Viewer {
-  claim succeeds == (user.role >= Role.dispatcher.rank() or @crew_ids.row(user.id) is not none)
+pub fn State.viewer(self, user: User) -> Viewer { @let_in(user.id, user.role) }
 
-  is_dispatcher = user.role >= Role.dispatcher.rank()
-  crew_id = @crew_ids.get(user.id)
+// The same inside a change, where a proof knows that this is who the rules are about.
+pub fn State.changer(self, tx: saved_state.Tx) -> Viewer { @let_in(tx.user_id, tx.role) }
+
+fn State.let_in(self, user_id: Str, rank: Int) -> Viewer {
+  claim succeeds == (rank >= Role.dispatcher.rank() or @crew_ids.row(user_id) is not none)
+
+  is_dispatcher = rank >= Role.dispatcher.rank()
+  crew_id = @crew_ids.get(user_id)
   if not is_dispatcher and crew_id is none {
     fail calls.forbidden("Ask a dispatcher to put you in a crew.").with_code("no_crew")
   }

@@ -1,28 +1,30 @@
+import calls { Seen }
 import server/access_test { Customer }
-import server/scenarios { anonymous }
+import server/scenarios { TestClient, anonymous }
 import server/two_worlds
+import ../share/network { Route, RouteDetails, SectionDetails }
+import ../share/request { Hours, Request }
 import ./account { joined, signed_in }
+import ./depot { Depot, crew_of, hour, in_new_crew }
 import ./main { play }
 import ./people { invited }
+import ./bookings
+import ./sections
+import ./bus_routes
 
-// This fails if a user can see or change what's another's, or use what's only for staff. It finds
-// each export by itself, so keep it when you replace the example. If the app is meant to share
-// something, list that here.
-test "each route keeps users apart" with scenarios {
+// Everyone who has been let in shares one book, so this tests the roles. It finds each export by
+// itself, and fails if someone can use one that isn't listed for them.
+test "each role is refused what isn't meant for it" with scenarios {
   set_time_limit(5m)
-  access_test.run(play, set_up_users, [
-    :shared("/_calls/account/join"),
-    :shared("/_calls/reset/*"),
-  ])
+  access_test.run(play, set_up_users, [:shared("/*")])
 }
 
 // The test above lets a `:shared` route send anything. This one plays a scene twice, changing only
-// a secret, and fails if any route then sends an outsider something different. Copy it for each
-// thing that your app hides, such as a private title or a bid.
-test "only staff can tell what a member's email address is" with scenarios {
+// a secret, and fails if any route then sends an outsider something different.
+test "only a dispatcher can tell what a member's email address is" with scenarios {
   set_time_limit(5m)
   two_worlds.run(play, worlds => {
-    (admin, (bo, _)) = (signed_in("admin"), invited("bo"))
+    (admin, bo) = (signed_in("admin"), in_new_crew("bo", "Trees"))
     _ = worlds.secretly_either(
       owner: admin,
       outsiders: [bo, anonymous()],
@@ -32,27 +34,61 @@ test "only staff can tell what a member's email address is" with scenarios {
   })
 }
 
-// List what a lower role may use after `except`, so that a route that's added later is refused too.
+test "someone who isn't in a crew can't tell that wire is booked" with scenarios {
+  set_time_limit(5m)
+  two_worlds.run(play, worlds => {
+    (depot, stranger) = (Depot(), joined("mal"))
+    asking = Server.bookings.reserve(crew_of(depot.ann), depot.request("C", 10, 14))
+    _ = worlds.secretly(
+      owner: depot.ann,
+      outsiders: [stranger, anonymous()],
+      () => depot.ann.post_call(asking),
+    )
+  })
+}
+
+// Each list says what a role may use after `except`, so a route that's added later is refused too.
 const only_for_admins = """
   /_calls/people/* except /_calls/people/list /_calls/people/invite /_calls/people/withdraw
   /_calls/people/set_disabled
   """
 
+const for_everyone = "/_calls/account/* /_calls/reset/* /_calls/session /_calls/sign_out"
+const for_crews = "/_calls/wires/* /_calls/bookings/* /_calls/crews/list"
+
 // This is called for each of two users, on one server. If the test can't make an export work, it
 // prints a line to add here, and a release waits for that.
 fn set_up_users(name: Str) -> Customer {
-  (user, signed_out, admin) = (joined(name), joined("old-{name}"), signed_in("admin"))
+  (admin, member) = (signed_in("admin"), in_new_crew(name, "Crew of {name}"))
+  (newcomer, signed_out) = (joined("new-{name}"), joined("old-{name}"))
   expect signed_out.post("/_calls/sign_out", "").status() == 204
   ((clerk, _), (leaver, leaver_id)) =
     (invited("clerk-{name}", :dispatcher), invited("left-{name}", :dispatcher))
+  admin.send(Server.people.set_disabled(leaver_id, true))
+  use_the_book(admin, member, name)
   Customer {
-    people: [user],
-    staff: [copy admin, copy clerk],  // They may see every user's data.
-    staff_only: [
-      "/_calls/people/*", "/_calls/bus_routes/*", "/_calls/crews/*", "/_calls/sections/*",
-      "/_calls/wires/*",
+    people: [copy member, copy newcomer],
+    staff: [copy admin, copy clerk],
+    staff_only: ["/_calls/people/*", "/_calls/sections/*", "/_calls/bus_routes/*"],
+    refused: [
+      (signed_out, "/_calls/account/me /_calls/wires/*"),
+      (leaver, "/_calls/account/me /_calls/wires/*"),
+      (newcomer, "/_calls/* except {for_everyone}"),
+      (member, "/_calls/* except {for_everyone} {for_crews}"),
+      (clerk, only_for_admins),
     ],
-    refused: [(signed_out, "/_calls/account/me"), (clerk, only_for_admins)],
-    leavers: [(leaver, admin.new_call(Server.people.set_disabled(leaver_id, true)))],
   }
+}
+
+fn use_the_book(admin: TestClient, member: TestClient, name: Str) {
+  code = name.first_bytes(4)
+  section_id =
+    admin.send(Server.sections.add(SectionDetails { code, from: name, to: name, meters: 100 }))
+  details = RouteDetails { name: code, battery: 500, ends: :charge, section_ids: [section_id] }
+  id = admin.send(Server.bus_routes.add(details))
+  admin.send(Server.bus_routes.remove(Seen.of(Route { id, details })))
+  _ = admin.send(Server.bus_routes.add(details))
+
+  request = Request { section_ids: [section_id], hours: Hours(hour(10), hour(14)), work: name }
+  _ = member.send(Server.bookings.reserve(crew_of(member), request))
 }

@@ -2,7 +2,11 @@
 //
 //     route 1, 1,500 m on batteries:   A 400 - B 700 - C 800 - D 900 - E 300
 //     route 2, 1,000 m on batteries:                   C 800 - F 250 - G 500
+import calls { Seen }
+import time
 import server/scenarios { TestClient }
+import ../share/booking { Booking }
+import ../share/request { Hours, Request }
 import ../share/crew { CrewDetails }
 import ../share/network { Ends, RouteDetails, SectionDetails }
 import ./account { joined, signed_in }
@@ -10,6 +14,8 @@ import ./people { id_of }
 import ./sections
 import ./bus_routes
 import ./crews
+import ./bookings
+import ./wires
 
 // Ann is in the crew Wires, and Bo in Trees.
 pub data Depot { office: TestClient, ann: TestClient, bo: TestClient, section_ids: Map<Text, Text> }
@@ -65,4 +71,32 @@ pub fn in_new_crew(name: Str, crew_name: Str) -> TestClient {
   details = CrewDetails { name: crew_name, trade: :maintenance, phone: "602 000 111" }
   office.send(Server.crews.assign(id_of(office, name), office.send(Server.crews.add(details))))
   member
+}
+
+// A scene starts on Monday 1 March at 10:00 in Prague. Hours from 24 on are on the following days.
+pub fn hour(number: Int) -> Moment {
+  (time.parse("2027-02-28T23:00:00Z") else never) + 1h * number
+}
+
+pub fn Depot.request(self, codes: Str, start: Int, end: Int) -> Request {
+  Request {
+    section_ids: @ids(codes),
+    hours: Hours(hour(start), hour(end)),
+    work: "Work on {codes}",
+  }
+}
+
+pub fn crew_of(member: TestClient) -> Text { (member.send(Server.account.me()).crew else never).id }
+
+pub fn Depot.reserve(self, member: TestClient, codes: Str, start: Int, end: Int) -> Int {
+  member.send(Server.bookings.reserve(crew_of(member), @request(codes, start, end)))
+}
+
+pub fn Depot.open_numbers(self) -> List<Int> {
+  @office.send(Server.wires.open_book()).open.map(it => it.booking.number)
+}
+
+// An open booking, as it would be on a screen that's up to date.
+pub fn Depot.seen(self, number: Int) -> Seen<Booking> {
+  Seen.of((@office.send(Server.wires.open_book()).shutdown(number) else never).booking)
 }

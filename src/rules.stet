@@ -9,7 +9,7 @@ pub State is saved_state.Stored {
 
   fn rules(before: State, after: State, edit tx: saved_state.Tx) {
     // A new table won't compile until it's listed here.
-    State { names, crews, crew_ids, sections, routes } = after
+    State { names, crews, crew_ids, sections: _, routes: _, bookings: _ } = after
     is_dispatcher = tx.role >= Role.dispatcher.rank()
 
     only_own_name = names.all_changes(before.names, (member_id, _, _) => member_id == tx.user_id)
@@ -20,34 +20,33 @@ pub State is saved_state.Stored {
     kept_crews = tx.keeps_rule("only a dispatcher changes the crews", same_crews or is_dispatcher)
     proved require kept_crews
 
-    same_network = sections.all_changes(before.sections, (_, _, _) => false)
-      and routes.all_changes(before.routes, (_, _, _) => false)
+    same_network = has_same_network(before, after)
     kept_network =
       tx.keeps_rule("only a dispatcher changes the network", same_network or is_dispatcher)
     proved require kept_network
+
+    // A route that lacks a section can't be measured.
+    is_measurable = same_network or after.has_whole_routes()
+    tx.guard_rule("a route's sections are listed", is_measurable)
+    if is_measurable { battery_rule(before, after, edit tx) }
+
+    booking_rules(before, after, edit tx)
   }
 
   // A release also tests these on the rows that it starts with.
   fn invariants(before: State, after: State, edit checks: saved_state.Checks) {
-    State { sections, routes, .. } = after
-
-    are_listed = routes.all_new_values(
-      before.routes,
-      route => route.details.section_ids,
-      ids => ids.all(id => after.has_section(id)),
-    )
+    are_listed = has_same_network(before, after) or after.has_whole_routes()
     checks.guard_rule("a route's sections are listed", are_listed)
-
-    are_unused = sections.all_changes(
-      before.sections,
-      (id, _, _) => after.has_section(id) or not after.uses_section(id),
-    )
-    checks.guard_rule("a section that's in use isn't removed", are_unused)
   }
 }
 
-fn State.has_section(self, id: Str) -> Bool { @sections.get(id)?.is_removed == false }
+fn has_same_network(before: State, after: State) -> Bool {
+  after.sections.all_changes(before.sections, (_, _, _) => false)
+    and after.routes.all_changes(before.routes, (_, _, _) => false)
+}
 
-fn State.uses_section(self, id: Str) -> Bool {
-  @routes.all().values().any(route => route.details.section_ids.has(id))
+fn State.has_whole_routes(self) -> Bool {
+  @routes.all().values().all(route => {
+    route.details.section_ids.all(id => @sections.get(id)?.is_removed == false)
+  })
 }

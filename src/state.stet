@@ -1,6 +1,9 @@
 // What the server saves. The tables are private to this module, so the rest of the server reaches
-// them only through access.stet. rules.stet says what every change has to keep true.
+// them only through access.stet and booking_access.stet. rules.stet says what every change has to
+// keep true.
 part access
+part booking_access
+part booking_rules
 part rules
 
 import calls
@@ -9,6 +12,9 @@ import server/backend { Staff, User }
 import server/members
 import server/saved_state
 import server/store
+import ../share/battery { Outage }
+import ../share/book { Book, Shutdown }
+import ../share/booking { Booking, Plan, Status, Step, forever }
 import ../share/crew { Crew, CrewDetails }
 import ../share/network { Network, Route, RouteDetails, Section, SectionDetails }
 import ./roles { Role }
@@ -48,6 +54,25 @@ CrewIndexes is store.Indexes<Text, SavedCrew> {
   }
 }
 
+// `plan` is as it was after the step.
+pub data Event { step: Step, at: Moment, user_id: Text, plan: Plan }
+
+pub data SavedBooking { booking: Booking, history: List<Event> }
+
+// `over_at` is when a booking ceases to matter, so that a check needn't read the whole book.
+data BookingIndexes { over_at: store.Index<Moment> }
+
+BookingIndexes is store.Indexes<Int, SavedBooking> {
+  fn add_keys(edit self, _number: Int, saved: SavedBooking) {
+    match saved.booking.status {
+      :booked => @over_at.add(saved.booking.plan.end)
+      :off(_) => @over_at.add(forever)
+      :released(_, until) => @over_at.add(until)
+      :canceled => {}
+    }
+  }
+}
+
 pub type State {
   // By user id. Show these to others, and not email addresses.
   pub names: store.Table<Text, UserName> = store.Table(),
@@ -55,6 +80,7 @@ pub type State {
   crew_ids: store.Table<Text, Text> = store.Table(),  // each person's crew, by user id
   sections: store.Table<Text, SavedSection, store.InMemory, SectionIndexes> = store.Table(),
   routes: store.Table<Text, SavedRoute, store.InMemory, RouteIndexes> = store.Table(),
+  bookings: store.Table<Int, SavedBooking, store.InMemory, BookingIndexes> = store.Table(),
 }
 
 pub State is store.Tables

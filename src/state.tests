@@ -9,6 +9,16 @@ fn route(battery: Int, section_ids: List<Text>) -> SavedRoute {
   SavedRoute { details: RouteDetails { name: "7", battery, ends: :charge, section_ids } }
 }
 
+fn hour(number: Int) -> Moment { Moment.epoch() + 1h * number }
+
+fn plan(section_id: Str, start: Int, end: Int) -> Plan {
+  Plan { section_ids: [section_id], start: hour(start), end: hour(end), work: "Work" }
+}
+
+fn tx_of(user_id: Str) -> saved_state.Tx { saved_state.fake_tx(user_id, hour(10), 0) }
+
+// It's 10:00. Any two of the route's three sections may be dead. Ann's crew has booked the first
+// from 9:00 to 12:00, and Bo's the second from 11:00 to 14:00.
 fn sample_state() -> State {
   var sample = State {}
   for code in ["1", "2", "3"] { sample.sections.insert(code, section(code, 600)) }
@@ -21,6 +31,8 @@ fn sample_state() -> State {
     sample.crew_ids.insert(person, crew)
   }
 
+  _ = sample.add_booking(tx_of("ann"), "wires", plan("1", 9, 12))
+  _ = sample.add_booking(tx_of("bo"), "trees", plan("2", 11, 14))
   sample
 }
 
@@ -28,7 +40,7 @@ fn sample_state() -> State {
 fn broken_rule(user_id: Str, make_edit: fn(edit State)) -> Text? {
   before = sample_state()
   role = if user_id == "dana" { Role.dispatcher } else { Role.member }
-  var after = copy before, tx = saved_state.fake_tx(user_id, Moment.epoch(), role.rank())
+  var after = copy before, tx = saved_state.fake_tx(user_id, hour(10), role.rank())
   make_edit(edit after)
   saved_state.run_rules(before, after, edit tx)
   tx.broken_rule.map(error => "{error.text()}")
@@ -63,6 +75,38 @@ test "a route's sections are listed, and stay so" {
   expect broken_rule("dana", db => db.routes.put("7", route(1_200, ["1", "9"])))
     == "a route's sections are listed"
   removed = SavedSection { ..section("3", 600), is_removed: true }
-  expect broken_rule("dana", db => db.sections.put("3", removed))
-    == "a section that's in use isn't removed"
+  expect broken_rule("dana", db => db.sections.put("3", removed)) == "a route's sections are listed"
+}
+
+test "no stretch in the plan is too long" {
+  too_long = "no stretch in the plan is too long"
+  expect broken_rule("bo", db => { _ = db.add_booking(tx_of("bo"), "trees", plan("3", 12, 13)) })
+    is none
+  expect broken_rule("bo", db => { _ = db.add_booking(tx_of("bo"), "trees", plan("3", 10, 13)) })
+    == too_long
+  expect broken_rule("dana", db => db.sections.put("1", section("1", 601))) == too_long
+  expect broken_rule("dana", db => db.routes.put("7", route(1_199, ["1", "2", "3"]))) == too_long
+}
+
+test "only its crew or a dispatcher changes a booking" {
+  user_id = each("ann", "dana", "bo", "stranger")
+  broken =
+    broken_rule(user_id, db => db.record(tx_of(user_id), 1, :canceled, plan("1", 9, 12), :canceled))
+  if user_id is "ann" | "dana" {
+    expect broken is none
+  } else {
+    expect broken == "only its crew or a dispatcher changes a booking"
+  }
+}
+
+test "every step is recorded, and nothing is erased" {
+  unrecorded = "every step is recorded, and nothing is erased"
+  expect broken_rule("dana", db => db.bookings.remove(1)) == unrecorded
+  expect broken_rule(
+    "dana",
+    db => db.record(tx_of("ann"), 1, :canceled, plan("1", 9, 12), :canceled),
+  ) == unrecorded
+  expect broken_rule("ann", db => {
+    _ = db.bookings.update(1, saved => { saved.booking.status = :canceled })
+  }) == unrecorded
 }

@@ -88,6 +88,7 @@ view NewSections(on.close) {
   }
 
   <dialog.Dialog aria-label="Add sections" on.close={on.close()}>
+    // allow(unchecked-edit): this only adds, and "From" is a suggestion.
     <form
       on.submit={
         await add(form)

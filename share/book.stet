@@ -1,0 +1,65 @@
+// The open bookings, and whether there's room among them for another. The server decides with
+// this, and the page uses it to say so beforehand.
+import ./battery { Outage, lines_of }
+import ./blocks { Block, Hold, blocks_for }
+import ./booking { Booking }
+import ./crew { CrewDetails }
+import ./network { Network }
+import ./prague
+import ./words
+
+// A booking as someone is shown it. `may_act` says whether it's theirs to change.
+pub data Shutdown { booking: Booking, crew: CrewDetails, may_act: Bool }
+
+pub data Book { network: Network, open: List<Shutdown>, now: Moment }
+
+pub fn Book.shutdown(self, number: Int) -> read Shutdown? {
+  @open.first_where(it => it.booking.number == number)
+}
+
+// `except` is the booking that's being changed, which mustn't stand in its own way.
+pub fn Book.holds(self, except: Int? = none) -> List<Hold> {
+  @open
+    .filter(it => it.booking.number != except)
+    .map(it => Hold { number: it.booking.number, outage: it.booking.expected_outage(@now) })
+}
+
+pub fn Book.blocks(self, wanted: Outage, except: Int? = none) -> List<Block> {
+  blocks_for(lines_of(@network), @holds(except), wanted)
+}
+
+// ## In words
+
+pub fn Book.explain(self, block: Block) -> Text {
+  cause = if block.numbers.is_empty() {
+    "These sections are too much by themselves."
+  } else {
+    "It joins up with {words.list(block.numbers.map(number => @mention(number)))}."
+  }
+
+  "{@describe(block)} {cause}"
+}
+
+pub fn Book.describe(self, block: Block) -> Text {
+  when = if block.at <= @now { "now" } else { "from {prague.text(block.at, @now)}" }
+  if block.stretch.is_endless {
+    return "Route {block.route} would have no live wire to charge on {when}."
+  }
+
+  codes = @network.sections_with(block.stretch.section_ids).map(section => section.details.code)
+  twice = if block.stretch.is_driven_twice { ", there and back" } else { "" }
+  stretch =
+    "{words.distance(block.stretch.meters)} of dead wire ({words.named("section", codes)}{twice})"
+  "Route {block.route} would have {stretch} {when}, but its buses can go only {words.distance(block.battery)} on batteries."
+}
+
+pub fn Book.mention(self, number: Int) -> Text {
+  other = @shutdown(number) else panic("a block names only open bookings")
+  when = if other.booking.phase(@now) is :overdue {
+    "overdue and not released"
+  } else {
+    "until {prague.text(other.booking.plan.end, @now)}"
+  }
+
+  "booking #{number} ({other.crew.name}, {when})"
+}

@@ -1,0 +1,63 @@
+// Every viewer may read every booking, since any of them may block theirs. A booking is changed
+// only by its own crew or by a dispatcher.
+part of state
+
+fn Viewer.acts_for(self, crew_id: Str) -> Bool { @is_dispatcher or @crew_id == crew_id }
+
+pub fn State.book(self, viewer: Viewer, now: Moment) -> Book {
+  open = @open_bookings(now).map(booking => @shutdown_for(viewer, booking))
+  Book { network: @current_network(), open, now }
+}
+
+fn State.shutdown_for(self, viewer: Viewer, booking: Booking) -> Shutdown {
+  crew = @crews.get(booking.crew_id) else panic("a booking's crew exists")
+  Shutdown { booking, crew: crew.details, may_act: viewer.acts_for(booking.crew_id) }
+}
+
+// These are in the order of their numbers.
+fn State.open_bookings(self, now: Moment) -> List<Booking> {
+  @bookings
+    .all_by(it => it.over_at)
+    .after(now)
+    .map(row => row.value().booking)
+    .filter(booking => booking.is_open(now))
+    .sorted_by(booking => booking.number)
+}
+
+pub fn State.check_acts_for(self, viewer: Viewer, crew_id: Str) {
+  if not viewer.acts_for(crew_id) {
+    fail calls.forbidden("Only that crew or a dispatcher can do that.")
+  }
+
+  if not @crews.has(crew_id) { fail calls.invalid("Choose a crew.") }
+}
+
+pub fn State.booking_to_change(self, viewer: Viewer, number: Int) -> Booking {
+  saved = @bookings.get(number) else fail calls.not_found("There's no booking #{number}.")
+  @check_acts_for(viewer, saved.booking.crew_id)
+  saved.booking
+}
+
+// No booking is ever removed, so they're numbered in order.
+pub fn State.add_booking(edit self, tx: saved_state.Tx, crew_id: Str, take plan: Plan) -> Int {
+  number = @bookings.size() + 1
+  event = Event { step: :reserved, at: tx.now, user_id: tx.user_id, plan }
+  booking = Booking { number, crew_id, plan, status: :booked }
+  @bookings.insert(number, SavedBooking { booking, history: [event] })
+  number
+}
+
+pub fn State.record(
+  edit self,
+  tx: saved_state.Tx,
+  number: Int,
+  step: Step,
+  take plan: Plan,
+  status: Status,
+) {
+  var saved = @bookings.get(number) else panic("it has just been read")
+  saved.history.push(Event { step, at: tx.now, user_id: tx.user_id, plan })
+  saved.booking.plan = plan
+  saved.booking.status = status
+  @bookings.put(number, saved)
+}

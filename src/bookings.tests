@@ -1,0 +1,144 @@
+import tasks
+import server/scenarios { kill, start, wait }
+import ./depot { Depot, crew_of, hour, in_new_crew }
+import ./main { play }
+
+with scenarios
+
+test "a blocked request is told the route and the other booking" {
+  play(() => {
+    depot = Depot()
+    expect depot.reserve(depot.ann, "BC", 32, 38) == 1
+    expect depot.reserve(depot.bo, "D", 30, 34) fails e
+      and e.message
+        == "Route 1 would have 2,400 m of dead wire (sections B, C and D) from Tue 2 Mar 08:00, but its buses can go only 1,500 m on batteries. It joins up with booking #1 (Wires, until Tue 2 Mar 14:00)."
+    expect depot.reserve(depot.bo, "F", 37, 40) fails e
+      and e.message.starts_with(
+        "Route 2 would have 1,050 m of dead wire (sections C and F) from Tue 2 Mar 13:00"
+      )
+    expect depot.open_numbers() == [1]
+  })
+}
+
+test "there's room before, after, beyond a live section, and on the same sections" {
+  play(() => {
+    depot = Depot()
+    _ = depot.reserve(depot.ann, "BC", 32, 38)
+    for (codes, from, until) in [("D", 30, 32), ("D", 38, 40), ("EG", 32, 38), ("C", 33, 35)] {
+      _ = depot.reserve(depot.bo, codes, from, until)
+    }
+
+    expect depot.open_numbers() == [1, 2, 3, 4, 5]
+  })
+}
+
+test "every route that blocks a request is named" {
+  play(() => {
+    depot = Depot()
+    expect depot.reserve(depot.ann, "CDF", 12, 13) fails e
+      and e.message.contains("Route 1 would have 1,700 m")
+      and e.message.contains("Route 2 would have 1,050 m")
+      and e.message.ends_with("These sections are too much by themselves.")
+  })
+}
+
+test "three crews ask for adjoining sections at once, and only two get theirs" {
+  play(() => {
+    depot = Depot()
+    members = [copy depot.ann, copy depot.bo, in_new_crew("cy", "Lamps")]
+    asking = List.filled_by(
+      3,
+      at => Server.bookings.reserve(crew_of(members[at]), depot.request("ABC"[at..at + 1], 12, 14)),
+    )
+    simulate(only: [], () => {
+      replies = tasks.map_index(3, at => members[at].post_call(asking[at]))
+      expect replies.count(reply => reply.status() == 200) == 2
+      expect replies.count(reply => reply.contains("Route 1 would have 1,900 m")) == 1
+      expect depot.open_numbers() == [1, 2]
+    })
+  })
+}
+
+test "a request with no sections, a removed one or past hours is refused" {
+  play(() => {
+    depot = Depot()
+    expect depot.reserve(depot.ann, "", 12, 13) fails e
+      and e.message == "Choose at least one section."
+    expect depot.reserve(depot.ann, "AA", 12, 13) fails e
+      and e.message == "Choose each section just once."
+    expect depot.reserve(depot.ann, "A", 9, 13) fails e
+      and e.message == "That start has already passed."
+    unlisted = Request { ..depot.request("A", 12, 13), section_ids: ["gone"] }
+    expect depot.ann.send(Server.bookings.reserve(crew_of(depot.ann), unlisted)) fails e
+      and e.message.contains("has been removed")
+  })
+}
+
+test "a booking that's moved is checked against the others, but not against itself" {
+  play(() => {
+    depot = Depot()
+    _ = depot.reserve(depot.ann, "C", 12, 14)
+    _ = depot.reserve(depot.bo, "D", 14, 16)
+    was = depot.request("C", 12, 14)
+    expect depot.ann.send(
+      Server.bookings.change(1, Edit.of(was, depot.request("C", 12, 15)))
+    ) fails e and e.message.contains("booking #2 (Trees")
+    _ = depot.ann.send(Server.bookings.change(1, Edit.of(was, depot.request("D", 12, 15))))
+    expect depot.seen(1).value.plan.end == hour(15)
+  })
+}
+
+test "canceling makes room, but not from a screen that's behind" {
+  play(() => {
+    depot = Depot()
+    _ = depot.reserve(depot.ann, "C", 12, 14)
+    stale = depot.seen(1)
+    _ = depot.ann.send(
+      Server.bookings.change(1, Edit.of(depot.request("C", 12, 14), depot.request("C", 12, 15)))
+    )
+    expect depot.ann.send(Server.bookings.cancel(stale)) fails e and e.code == "changed_elsewhere"
+    depot.ann.send(Server.bookings.cancel(depot.seen(1)))
+    expect depot.reserve(depot.bo, "D", 12, 14) == 2
+    expect depot.ann.send(Server.bookings.cancel(stale)) fails e
+      and e.message == "That booking has been canceled."
+  })
+}
+
+test "a crew can't book for another or touch its bookings, and a dispatcher can" {
+  play(() => {
+    depot = Depot()
+    for_wires = Server.bookings.reserve(crew_of(depot.ann), depot.request("A", 12, 14))
+    expect depot.bo.send(for_wires) fails e and e.kind is :forbidden
+    expect depot.office.send(for_wires) == 1
+
+    moving = Edit.of(depot.request("A", 12, 14), depot.request("A", 13, 14))
+    expect depot.bo.send(Server.bookings.change(1, moving)) fails e and e.kind is :forbidden
+    expect depot.bo.send(Server.bookings.cancel(depot.seen(1))) fails e and e.kind is :forbidden
+    depot.office.send(Server.bookings.cancel(depot.seen(1)))
+  })
+}
+
+test "a booking that's never switched off lapses" {
+  play(() => {
+    depot = Depot()
+    seen = depot.seen(depot.reserve(depot.ann, "C", 10, 11))
+    wait(1h)
+    expect depot.open_numbers().is_empty()
+    expect depot.ann.send(Server.bookings.cancel(seen)) fails e
+      and e.message.contains("hours are over")
+  })
+}
+
+test "a request is saved once through crashes, and still blocks after a restart" {
+  play(() => {
+    depot = Depot()
+    asking = Server.bookings.reserve(crew_of(depot.ann), depot.request("C", 12, 14))
+    same_call = depot.ann.with_header("idempotency-key", "first-request")
+    _ = simulate(() => same_call.post_call(asking))
+    expect same_call.send(asking) == 1
+    kill()
+    start([])
+    expect depot.open_numbers() == [1]
+    expect depot.reserve(depot.bo, "D", 13, 15) fails e and e.code == "blocked"
+  })
+}
