@@ -2,7 +2,7 @@
 // this, and the page uses it to say so beforehand.
 import ./battery { Outage, lines_of }
 import ./blocks { Block, Hold, blocks_for }
-import ./booking { Booking }
+import ./booking { Booking, forever }
 import ./crew { CrewDetails }
 import ./network { Network }
 import ./prague
@@ -26,6 +26,18 @@ pub fn Book.holds(self, except: Int? = none) -> List<Hold> {
 
 pub fn Book.blocks(self, wanted: Outage, except: Int? = none) -> List<Block> {
   blocks_for(lines_of(@network), @holds(except), wanted)
+}
+
+// What would be too long if this booking's wire went off now, beside the wire that already is.
+pub fn Book.switching_blocks(self, booking: Booking) -> List<Block> {
+  already_off = @open
+    .filter(it => it.booking.status is :off(_) and it.booking.number != booking.number)
+    .map(it => Hold { number: it.booking.number, outage: @from_now_on(it.booking) })
+  blocks_for(lines_of(@network), already_off, @from_now_on(booking))
+}
+
+fn Book.from_now_on(self, booking: Booking) -> Outage {
+  Outage { section_ids: booking.plan.section_ids, start: @now, end: forever }
 }
 
 // ## In words

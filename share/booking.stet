@@ -18,7 +18,7 @@ pub table Step | label: Str {
   reserved     | "Reserved"
   changed      | "Changed"
   switched_off | "Switched off"
-  extended     | "End moved"
+  extended     | "Extended"
   released     | "Released"
   canceled     | "Canceled"
 }

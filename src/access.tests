@@ -1,16 +1,17 @@
-import calls { Seen }
+import calls { Edit, Seen }
 import server/access_test { Customer }
 import server/scenarios { TestClient, anonymous }
 import server/two_worlds
 import ../share/network { Route, RouteDetails, SectionDetails }
 import ../share/request { Hours, Request }
 import ./account { joined, signed_in }
-import ./depot { Depot, crew_of, hour, in_new_crew }
+import ./depot { Depot, crew_of, hour, in_new_crew, seen_by }
 import ./main { play }
 import ./people { invited }
 import ./bookings
 import ./sections
 import ./bus_routes
+import ./switching
 
 // Everyone who has been let in shares one book, so this tests the roles. It finds each export by
 // itself, and fails if someone can use one that isn't listed for them.
@@ -54,7 +55,7 @@ const only_for_admins = """
   """
 
 const for_everyone = "/_calls/account/* /_calls/reset/* /_calls/session /_calls/sign_out"
-const for_crews = "/_calls/wires/* /_calls/bookings/* /_calls/crews/list"
+const for_crews = "/_calls/wires/* /_calls/bookings/* /_calls/switching/* /_calls/crews/list"
 
 // This is called for each of two users, on one server. If the test can't make an export work, it
 // prints a line to add here, and a release waits for that.
@@ -90,5 +91,13 @@ fn use_the_book(admin: TestClient, member: TestClient, name: Str) {
   _ = admin.send(Server.bus_routes.add(details))
 
   request = Request { section_ids: [section_id], hours: Hours(hour(10), hour(14)), work: name }
+  number = member.send(Server.bookings.reserve(crew_of(member), request))
+  shorter = Request { ..request, hours: Hours(hour(10), hour(13)) }
+  _ = member.send(Server.bookings.change(number, Edit.of(request, shorter)))
+  member.send(Server.switching.switch_off(seen_by(member, number)))
+  member.send(
+    Server.switching.extend(seen_by(member, number), request.hours.end_day, request.hours.end_time)
+  )
+  member.send(Server.switching.release(seen_by(member, number)))
   _ = member.send(Server.bookings.reserve(crew_of(member), request))
 }

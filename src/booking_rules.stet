@@ -37,9 +37,55 @@ fn booking_rules(before: State, after: State, edit tx: saved_state.Tx) {
 
   kept_recorded = tx.keeps_rule("every step is recorded, and nothing is erased", is_recorded)
   proved require kept_recorded
+
+  stays_off = bookings.all_changes(before.bookings, (_, old_row, new_row) => {
+    old_row is not some(was)
+      or was.booking.status is not :off(_)
+      or (new_row is some(saved) and is_still_off_or_released(was.booking, saved.booking, tx.now))
+  })
+
+  kept_off = tx.keeps_rule("wire that's off stays off until it's released", stays_off)
+  proved require kept_off
+
+  is_in_hours = bookings.all_changes(before.bookings, (_, old_row, new_row) => {
+    new_row?.booking.status is not some(:off(_))
+      or old_row?.booking.status is some(:off(_))
+      or (old_row is some(was)
+        and may_go_off(was.booking, tx.now)
+        and new_row?.booking.plan == was.booking.plan)
+  })
+
+  kept_hours = tx.keeps_rule("wire is only switched off as it was booked", is_in_hours)
+  proved require kept_hours
+
+  stays_closed =
+    bookings.all_old_rows(before.bookings, was => was.booking.status is :booked | :off(_))
+  kept_closed = tx.keeps_rule("a released or canceled booking never changes", stays_closed)
+  proved require kept_closed
 }
 
-// This reads every row that could matter for itself, so a slip in `Booking.phase` can't fool it.
+fn is_still_off_or_released(was: Booking, booking: Booking, now: Moment) -> Bool {
+  booking.crew_id == was.crew_id
+    and booking.plan.section_ids == was.plan.section_ids
+    and match booking.status {
+      :off(_) => booking.status == was.status
+      :released(since, until) => was.status == :off(since) and until == now
+      :booked | :canceled => false
+    }
+}
+
+fn may_go_off(was: Booking, now: Moment) -> Bool {
+  was.status is :booked and was.plan.start <= now < was.plan.end
+}
+
+// Unlike the plan, this counts a late crew's wire.
+fn State.has_safe_wire(self) -> Bool {
+  switched_off = @bookings.all_with_key(it => it.over_at, forever).values()
+  dead = switched_off.flat_map(saved => saved.booking.plan.section_ids)
+  battery.all_can_run(battery.lines_of(@current_network()), dead)
+}
+
+// This doesn't use `Booking.phase`, so a slip there can't fool both a mutation and this rule.
 fn State.has_safe_plan(self, now: Moment) -> Bool {
   outages = @bookings
     .all_by(it => it.over_at)

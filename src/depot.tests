@@ -6,6 +6,7 @@ import calls { Seen }
 import time
 import server/scenarios { TestClient }
 import ../share/booking { Booking }
+import ../share/prague
 import ../share/request { Hours, Request }
 import ../share/crew { CrewDetails }
 import ../share/network { Ends, RouteDetails, SectionDetails }
@@ -16,6 +17,7 @@ import ./bus_routes
 import ./crews
 import ./bookings
 import ./wires
+import ./switching
 
 // Ann is in the crew Wires, and Bo in Trees.
 pub data Depot { office: TestClient, ann: TestClient, bo: TestClient, section_ids: Map<Text, Text> }
@@ -97,6 +99,21 @@ pub fn Depot.open_numbers(self) -> List<Int> {
 }
 
 // An open booking, as it would be on a screen that's up to date.
-pub fn Depot.seen(self, number: Int) -> Seen<Booking> {
-  Seen.of((@office.send(Server.wires.open_book()).shutdown(number) else never).booking)
+pub fn Depot.seen(self, number: Int) -> Seen<Booking> { seen_by(@office, number) }
+
+pub fn seen_by(viewer: TestClient, number: Int) -> Seen<Booking> {
+  Seen.of((viewer.send(Server.wires.open_book()).shutdown(number) else never).booking)
+}
+
+pub fn Depot.switch_off(self, member: TestClient, number: Int) {
+  member.send(Server.switching.switch_off(@seen(number)))
+}
+
+pub fn Depot.release(self, member: TestClient, number: Int) {
+  member.send(Server.switching.release(@seen(number)))
+}
+
+pub fn Depot.extend(self, member: TestClient, number: Int, end: Int) {
+  (day, clock) = (prague.day_of(hour(end)), prague.time_of(hour(end)))
+  member.send(Server.switching.extend(@seen(number), day, clock))
 }

@@ -10,6 +10,7 @@ import ./people
 import ./reset
 import ./sections
 import ./state { database }
+import ./switching
 import ./wires
 
 // To keep one user from filling the server, add `calls_per_tenant` (`stet doc OVERLOAD`).
@@ -28,6 +29,7 @@ pub fn add(edit router: backend.Router) {
   people.add_routes(edit router)
   reset.add_routes(edit router)
   sections.add_routes(edit router)
+  switching.add_routes(edit router)
   wires.add_routes(edit router)
   backend.add_sign_out(edit router, database)
   router.background(() => account_mail.send_codes(database))

@@ -37,6 +37,10 @@ pub State is saved_state.Stored {
   fn invariants(before: State, after: State, edit checks: saved_state.Checks) {
     are_listed = has_same_network(before, after) or after.has_whole_routes()
     checks.guard_rule("a route's sections are listed", are_listed)
+    checks.guard_rule(
+      "no stretch that's switched off is too long",
+      not are_listed or after.has_safe_wire(),
+    )
   }
 }
 

@@ -38,7 +38,10 @@ fn sample_state() -> State {
 
 // Returns the name of the rule that this edit breaks. Dana is the only dispatcher.
 fn broken_rule(user_id: Str, make_edit: fn(edit State)) -> Text? {
-  before = sample_state()
+  broken_from(sample_state(), user_id, make_edit)
+}
+
+fn broken_from(before: State, user_id: Str, make_edit: fn(edit State)) -> Text? {
   role = if user_id == "dana" { Role.dispatcher } else { Role.member }
   var after = copy before, tx = saved_state.fake_tx(user_id, hour(10), role.rank())
   make_edit(edit after)
@@ -109,4 +112,48 @@ test "every step is recorded, and nothing is erased" {
   expect broken_rule("ann", db => {
     _ = db.bookings.update(1, saved => { saved.booking.status = :canceled })
   }) == unrecorded
+}
+
+// In these, the sample's first booking has been switched off.
+fn broken_once_off(make_edit: fn(edit State)) -> Text? {
+  var before = sample_state()
+  before.record(tx_of("ann"), 1, :switched_off, plan("1", 9, 12), :off(hour(9)))
+  broken_from(before, "dana", make_edit)
+}
+
+fn set(edit db: State, number: Int, new_plan: Plan, status: Status) {
+  db.record(tx_of("dana"), number, :changed, new_plan, status)
+}
+
+test "wire that's off stays off until it's released" {
+  stays_off = "wire that's off stays off until it's released"
+  expect broken_once_off(db => set(edit db, 1, plan("1", 9, 13), :off(hour(9)))) is none
+  expect broken_once_off(db => set(edit db, 1, plan("1", 9, 12), :released(hour(9), hour(10))))
+    is none
+  expect broken_once_off(db => set(edit db, 1, plan("1", 9, 12), each(:booked, :canceled)))
+    == stays_off
+  expect broken_once_off(db => set(edit db, 1, plan("2", 9, 12), :off(hour(9)))) == stays_off
+}
+
+test "wire is only switched off as it was booked" {
+  as_booked = "wire is only switched off as it was booked"
+  expect broken_rule("dana", db => set(edit db, 1, plan("1", 9, 12), :off(hour(10)))) is none
+  expect broken_rule("dana", db => set(edit db, 2, plan("2", 11, 14), :off(hour(10)))) == as_booked
+  expect broken_rule("dana", db => set(edit db, 1, plan("3", 9, 12), :off(hour(10)))) == as_booked
+}
+
+test "a released or canceled booking never changes" {
+  var before = sample_state()
+  set(edit before, 1, plan("1", 9, 12), each(:canceled, :released(hour(9), hour(10))))
+  expect broken_from(before, "dana", db => set(edit db, 1, plan("1", 9, 12), :booked))
+    == "a released or canceled booking never changes"
+}
+
+test "no stretch that's switched off is too long, even if the plan says that it's over" {
+  var before = sample_state()
+  set(edit before, 2, plan("2", 5, 6), :off(hour(5)))
+  third = before.add_booking(tx_of("bo"), "trees", plan("3", 5, 6))
+  set(edit before, third, plan("3", 5, 6), :off(hour(5)))
+  expect broken_from(before, "dana", db => set(edit db, 1, plan("1", 9, 12), :off(hour(10))))
+    == "no stretch that's switched off is too long"
 }

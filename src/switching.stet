@@ -1,0 +1,65 @@
+// Switching a booking's wire off, and handing it back.
+import calls { Seen }
+import time
+import server/backend { Tx }
+import ../share/booking { Booking, Plan }
+import ../share/prague
+import ../share/request
+import ./bookings { check_not_begun, check_room, refuse_if_blocked }
+import ./state { State }
+
+// The plan had room for this, but a neighbor may be late, so it's checked against the real wire.
+export mutation switch_off(edit db: State, edit tx: Tx, seen: Seen<Booking>) {
+  (viewer, number) = (db.changer(tx), seen.value.number)
+  saved = db.booking_to_change(viewer, number)
+  check_not_begun(saved, tx.now)
+  seen.check_unchanged(saved)
+  if tx.now < saved.plan.start {
+    fail calls.invalid(
+      "It's too early. That booking starts {prague.text(saved.plan.start, tx.now)}."
+    )
+  }
+
+  book = db.book(viewer, tx.now)
+  refuse_if_blocked(book, book.switching_blocks(saved))
+  db.record(tx, number, :switched_off, saved.plan, :off(tx.now))
+}
+
+export mutation extend(
+  edit db: State,
+  edit tx: Tx,
+  seen: Seen<Booking>,
+  day: time.Date,
+  clock: time.TimeOfDay,
+) {
+  (viewer, number) = (db.changer(tx), seen.value.number)
+  saved = db.booking_to_change(viewer, number)
+  _ = off_since(saved)
+  seen.check_unchanged(saved)
+  end = request.read_end(day, clock, tx.now)
+  if end <= saved.plan.end {
+    fail calls.invalid("Choose a later end. To finish early, just release the wire.")
+  }
+
+  // The hours that it already has aren't in question.
+  added = Plan { ..saved.plan, start: saved.plan.end, end }
+  check_room(db.book(viewer, tx.now), added, except: number)
+  db.record(tx, number, :extended, Plan { ..saved.plan, end }, saved.status)
+}
+
+// A section that another crew has off too stays off.
+export mutation release(edit db: State, edit tx: Tx, seen: Seen<Booking>) {
+  number = seen.value.number
+  saved = db.booking_to_change(db.changer(tx), number)
+  since = off_since(saved)
+  seen.check_unchanged(saved)
+  db.record(tx, number, :released, saved.plan, :released(since, tx.now))
+}
+
+fn off_since(saved: Booking) -> Moment {
+  match saved.status {
+    :off(since) => since
+    :released(..) => fail calls.invalid("That booking has already been released.")
+    else => fail calls.invalid("That booking's wire hasn't been switched off.")
+  }
+}

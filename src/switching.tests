@@ -1,0 +1,116 @@
+import tasks
+import server/scenarios { kill, start, wait }
+import ./depot { Depot, hour }
+import ./main { play }
+
+with scenarios
+
+// Ann has C until 11:00 and hasn't released it. Bo has D, which adjoins it, from 11:00.
+pub fn with_late_crew() -> Depot {
+  depot = Depot()
+  depot.switch_off(depot.ann, depot.reserve(depot.ann, "C", 10, 11))
+  _ = depot.reserve(depot.bo, "D", 11, 14)
+  wait(70m)
+  depot
+}
+
+test "a crew can't switch off beside a late neighbor, until that one has released" {
+  play(() => {
+    depot = with_late_crew()
+    kill()
+    start([])
+    expect depot.switch_off(depot.bo, 2) fails e
+      and e.message.starts_with("Route 1 would have 1,700 m of dead wire (sections C and D) now,")
+      and e.message.ends_with("booking #1 (Wires, overdue and not released).")
+    depot.release(depot.ann, 1)
+    depot.switch_off(depot.bo, 2)
+  })
+}
+
+test "a late crew blocks new requests beside it on any day, and none elsewhere" {
+  play(() => {
+    depot = with_late_crew()
+    expect depot.reserve(depot.bo, "F", 100, 101) fails e and e.message.contains("overdue")
+    expect depot.reserve(depot.bo, "A", 12, 13) == 3
+  })
+}
+
+test "a crew extends its hours only as far as there's room" {
+  play(() => {
+    depot = Depot()
+    depot.switch_off(depot.ann, depot.reserve(depot.ann, "C", 10, 12))
+    _ = depot.reserve(depot.bo, "D", 13, 14)
+    expect depot.extend(depot.ann, 1, 14) fails e and e.message.contains("booking #2 (Trees")
+    expect depot.extend(depot.ann, 1, 11) fails e and e.message.starts_with("Choose a later end.")
+    wait(150m)
+    depot.extend(depot.ann, 1, 13)
+    expect depot.seen(1).value.plan.end == hour(13)
+  })
+}
+
+test "releasing early makes room at once" {
+  play(() => {
+    depot = Depot()
+    depot.switch_off(depot.ann, depot.reserve(depot.ann, "C", 10, 18))
+    depot.release(depot.ann, 1)
+    depot.switch_off(depot.bo, depot.reserve(depot.bo, "D", 10, 12))
+  })
+}
+
+test "steps that are out of turn are explained" {
+  play(() => {
+    depot = Depot()
+    _ = depot.reserve(depot.ann, "C", 11, 12)
+    expect depot.switch_off(depot.ann, 1) fails e
+      and e.message == "It's too early. That booking starts Mon 1 Mar 11:00."
+    expect depot.release(depot.ann, 1) fails e and e.message.contains("hasn't been switched off")
+    expect depot.extend(depot.ann, 1, 13) fails e and e.message.contains("hasn't been switched off")
+
+    wait(1h)
+    depot.switch_off(depot.ann, 1)
+    off = depot.seen(1)
+    expect depot.ann.send(Server.bookings.cancel(off)) fails e and e.message.contains("already off")
+    depot.release(depot.ann, 1)
+    expect depot.ann.send(Server.switching.release(off)) fails e
+      and e.message.contains("already been released")
+  })
+}
+
+test "a crew can't switch, extend or release another's wire, and a dispatcher can" {
+  play(() => {
+    depot = Depot()
+    _ = depot.reserve(depot.ann, "C", 10, 12)
+    expect depot.switch_off(depot.bo, 1) fails e and e.kind is :forbidden
+    depot.switch_off(depot.office, 1)
+    expect depot.extend(depot.bo, 1, 13) fails e and e.kind is :forbidden
+    expect depot.release(depot.bo, 1) fails e and e.kind is :forbidden
+    depot.release(depot.office, 1)
+  })
+}
+
+test "a dispatcher doesn't release a crew that has just asked for longer" {
+  play(() => {
+    depot = Depot()
+    depot.switch_off(depot.ann, depot.reserve(depot.ann, "C", 10, 11))
+    stale = depot.seen(1)
+    depot.extend(depot.ann, 1, 13)
+    expect depot.office.send(Server.switching.release(stale)) fails e
+      and e.code == "changed_elsewhere"
+  })
+}
+
+test "two crews switch off at once on either side of a late one, and only one may" {
+  play(() => {
+    depot = Depot()
+    depot.switch_off(depot.ann, depot.reserve(depot.ann, "B", 10, 11))
+    numbers = [depot.reserve(depot.ann, "A", 11, 12), depot.reserve(depot.bo, "C", 11, 12)]
+    members = [copy depot.ann, copy depot.bo]
+    wait(70m)
+    switching = numbers.map(number => Server.switching.switch_off(depot.seen(number)))
+    simulate(only: [], () => {
+      replies = tasks.map_index(2, at => members[at].post_call(switching[at]))
+      expect replies.count(reply => reply.status() == 200) == 1
+      expect replies.count(reply => reply.contains("Route 1 would have 1,900 m")) == 1
+    })
+  })
+}
