@@ -40,13 +40,32 @@ fn Book.from_now_on(self, booking: Booking) -> Outage {
   Outage { section_ids: booking.plan.section_ids, start: @now, end: forever }
 }
 
+// Finds bookings that no longer fit after the network has changed. A late crew holding up a
+// neighbor isn't the change's doing, so late crews only count against wire that's off.
+pub fn Book.misfit(self) -> Block? {
+  on_time = Book { ..self, open: @open.filter(it => it.booking.phase(@now) is not :overdue) }
+  for shutdown in @open {
+    booking = shutdown.booking
+    var found = if booking.status is :off(_) { @switching_blocks(booking) } else { [] }
+    if on_time.shutdown(booking.number) is not none {
+      found.append(on_time.blocks(booking.expected_outage(@now), except: booking.number))
+    }
+
+    if found.first() is some(block) {
+      return Block { ..block, numbers: [booking.number] + block.numbers }
+    }
+  }
+
+  none
+}
+
 // ## In words
 
 pub fn Book.explain(self, block: Block) -> Text {
   cause = if block.numbers.is_empty() {
     "These sections are too much by themselves."
   } else {
-    "It joins up with {words.list(block.numbers.map(number => @mention(number)))}."
+    "It joins up with {@mention_all(block.numbers)}."
   }
 
   "{@describe(block)} {cause}"
@@ -65,7 +84,11 @@ pub fn Book.describe(self, block: Block) -> Text {
   "Route {block.route} would have {stretch} {when}, but its buses can go only {words.distance(block.battery)} on batteries."
 }
 
-pub fn Book.mention(self, number: Int) -> Text {
+pub fn Book.mention_all(self, numbers: [Int]) -> Text {
+  words.list(numbers.map(number => @mention(number)))
+}
+
+fn Book.mention(self, number: Int) -> Text {
   other = @shutdown(number) else panic("a block names only open bookings")
   when = if other.booking.phase(@now) is :overdue {
     "overdue and not released"

@@ -62,3 +62,12 @@ pub fn refuse_if_blocked(book: Book, blocks: [Block]) {
   if blocks.is_empty() { return }
   fail calls.invalid(blocks.map(block => book.explain(block)).join(" ")).with_code("blocked")
 }
+
+// A mutation that changes the network calls this afterward. If it fails, the change is undone.
+pub fn check_all_still_fit(db: State, tx: Tx) {
+  book = db.book(db.changer(tx), tx.now)
+  block = book.misfit() else return
+  fail calls.invalid(
+    "That leaves no room for {book.mention_all(block.numbers)}. {book.describe(block)}"
+  ).with_code("blocked")
+}

@@ -2,22 +2,24 @@
 import calls { Edit, Seen }
 import server/backend { Staff, Tx }
 import ../share/network { Route, RouteDetails }
+import ./bookings { check_all_still_fit }
 import ./state { State }
 
 export mutation add(staff: Staff, edit db: State, edit tx: Tx, details: RouteDetails) -> Text {
   id = tx.new_id()
-  save(staff, edit db, id, details)
+  save(staff, edit db, tx, id, details)
   id
 }
 
 export mutation change(
   staff: Staff,
   edit db: State,
+  edit tx: Tx,
   id: Text,
   typed: Edit<RouteDetails>,
 ) -> RouteDetails {
   details = typed.over(db.route_to_change(staff, id))
-  save(staff, edit db, id, details)
+  save(staff, edit db, tx, id, details)
   details
 }
 
@@ -27,7 +29,7 @@ export mutation remove(staff: Staff, edit db: State, seen: Seen<Route>) {
   db.remove_route(staff, id)
 }
 
-fn save(staff: Staff, edit db: State, id: Str, details: RouteDetails) {
+fn save(staff: Staff, edit db: State, tx: Tx, id: Str, details: RouteDetails) {
   if details.section_ids.is_empty() { fail calls.invalid("A route needs at least one section.") }
   listed = db.network_to_change(staff)
   if details.section_ids.any(section_id => listed.section(section_id) is none) {
@@ -35,4 +37,5 @@ fn save(staff: Staff, edit db: State, id: Str, details: RouteDetails) {
   }
 
   db.put_route(staff, id, details)
+  check_all_still_fit(db, tx)
 }

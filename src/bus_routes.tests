@@ -2,6 +2,7 @@ import test_tabs { BrowserTab, css }
 import server/scenarios
 import ./depot { Depot }
 import ./main { play }
+import ./switching { with_late_crew }
 import ./wires
 import ./sections
 
@@ -88,5 +89,39 @@ test "a crew reads the network, and is offered no way to change it" with test_ta
     for label in ["Add a route", "Change route 1", "Add sections", "Change section A"] {
       expect not tab.is_visible(label)
     }
+  })
+}
+
+test "a route can't be added or changed so that booked wire would strand its buses" {
+  play(() => {
+    depot = Depot()
+    _ = depot.reserve(depot.ann, "A", 12, 14)
+    _ = depot.reserve(depot.bo, "G", 13, 15)
+    expect depot.office.send(Server.bus_routes.add(depot.route("3", 800, "AG"))) fails e
+      and e.message.starts_with(
+        "That leaves no room for booking #1 (Wires, until Mon 1 Mar 14:00) and booking #2 (Trees, until Mon 1 Mar 15:00). Route 3 would have 900 m"
+      )
+    expect depot.office.send(
+      Server.bus_routes.add(depot.route("3", 800, "ABG", ends: :ring))
+    ) fails e and e.message.contains("(sections G and A)")
+    expect depot.office.send(
+      Server.bus_routes.add(depot.route("3", 9_000, "AG", ends: :ring))
+    ) fails e and e.message.contains("no live wire to charge on")
+
+    second = copy depot.office.send(Server.wires.whole_network()).routes[1]
+    turning = Edit.of(second.details, depot.route("2", 999, "CFG", ends: :turn_back))
+    expect depot.office.send(Server.bus_routes.change(second.id, turning)) fails e
+      and e.message.contains("1,000 m of dead wire (section G, there and back)")
+    expect depot.office.send(Server.wires.whole_network()).routes.map(it => it.details.battery)
+      == [1_500, 1_000]
+  })
+}
+
+test "a late crew's wire counts against a route's change, but the wait that it causes doesn't" {
+  play(() => {
+    depot = with_late_crew()
+    expect depot.office.send(Server.bus_routes.add(depot.route("3", 799, "BC"))) fails e
+      and e.message.contains("overdue and not released")
+    _ = depot.office.send(Server.bus_routes.add(depot.route("3", 900, "CD")))
   })
 }

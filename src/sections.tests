@@ -1,7 +1,10 @@
 import test_tabs { BrowserTab, css }
 import server/scenarios
 import ./account { signed_in }
+import ./depot { Depot }
 import ./main { play }
+import ./wires
+import ./bus_routes
 
 with scenarios
 
@@ -62,5 +65,27 @@ test "a section that has changed isn't saved over or removed from a screen that'
       and e.code == "changed_elsewhere"
     expect admin.send(Server.sections.remove(Seen.of(Section { id, details: first }))) fails e
       and e.code == "changed_elsewhere"
+  })
+}
+
+test "a section can't grow past what its bookings allow" {
+  play(() => {
+    depot = Depot()
+    _ = depot.reserve(depot.ann, "BC", 12, 14)
+    section = copy depot.office.send(Server.wires.whole_network()).sections[1]
+    growing = Edit.of(section.details, SectionDetails { ..section.details, meters: 701 })
+    expect depot.office.send(Server.sections.change(section.id, growing)) fails e
+      and e.message.contains("Route 1 would have 1,501 m")
+  })
+}
+
+test "a section that's booked can't be removed" {
+  play(() => {
+    depot = Depot()
+    _ = depot.reserve(depot.ann, "A", 12, 14)
+    listed = depot.office.send(Server.wires.whole_network())
+    depot.office.send(Server.bus_routes.remove(Seen.of(listed.routes[0])))
+    expect depot.office.send(Server.sections.remove(Seen.of(listed.sections[0]))) fails e
+      and e.message == "This section is still in booking #1 (Wires, until Mon 1 Mar 14:00)."
   })
 }
