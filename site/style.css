@@ -1,4 +1,5 @@
 @import "stet/look";
+@import "./diagram.css";
 
 /* Trolleybus blue is for live wire and for controls. Amber and red are kept for wire that's off. */
 @palette { color: #14569b; gray: cool }

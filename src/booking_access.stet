@@ -9,6 +9,15 @@ pub fn State.book(self, viewer: Viewer, now: Moment) -> Book {
   Book { network: @current_network(), open, now }
 }
 
+pub fn State.released_during(self, viewer: Viewer, span: DaySpan) -> List<Shutdown> {
+  @bookings
+    .all_by(it => it.over_at)
+    .after(span.start)
+    .map(row => row.value().booking)
+    .filter(booking => booking.status is :released(since, _) and since < span.end)
+    .map(booking => @shutdown_for(viewer, booking))
+}
+
 fn State.shutdown_for(self, viewer: Viewer, booking: Booking) -> Shutdown {
   crew = @crews.get(booking.crew_id) else panic("a booking's crew exists")
   Shutdown { booking, crew: crew.details, may_act: viewer.acts_for(booking.crew_id) }

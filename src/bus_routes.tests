@@ -43,7 +43,7 @@ fn add_section(tab: BrowserTab, typed: Str) {
 test "a dispatcher builds a route from its sections, and is warned of a break in it"
     with test_tabs {
   play(() => {
-    tab = Depot().office.open_tab("/")
+    tab = Depot().office.open_tab("/network")
     tab.click("Add a route")
     tab.type("Route number", "10")
     tab.type("Meters on batteries", "2000")
@@ -66,7 +66,7 @@ test "a dispatcher builds a route from its sections, and is warned of a break in
 test "a dispatcher puts a route's sections in another order, and removes the route" with test_tabs {
   play(() => {
     depot = Depot()
-    tab = depot.office.open_tab("/")
+    tab = depot.office.open_tab("/network")
     tab.click("Change route 2")
     tab.focus(css("[aria-label='Sections in order'] li:first-child > button"))
     for key in ["space", "down", "space"] { tab.press(key) }
@@ -84,7 +84,7 @@ test "a dispatcher puts a route's sections in another order, and removes the rou
 
 test "a crew reads the network, and is offered no way to change it" with test_tabs {
   play(() => {
-    tab = Depot().ann.open_tab("/")
+    tab = Depot().ann.open_tab("/network")
     expect tab.is_visible("1,500 m on batteries")
     for label in ["Add a route", "Change route 1", "Add sections", "Change section A"] {
       expect not tab.is_visible(label)

@@ -17,7 +17,7 @@ fn type_section(tab: BrowserTab, code: Str, to: Str, meters: Str) {
 
 test "a dispatcher lists sections along a street, changes one and removes one" with test_tabs {
   play(() => {
-    tab = signed_in("admin").open_tab("/")
+    tab = signed_in("admin").open_tab("/network")
     expect tab.is_visible("No sections have been listed yet.")
     tab.click("Add sections")
     tab.type("From", "Nádraží")
@@ -41,7 +41,7 @@ test "a dispatcher lists sections along a street, changes one and removes one" w
 
 test "a section needs a length, and a number of its own" with test_tabs {
   play(() => {
-    tab = signed_in("admin").open_tab("/")
+    tab = signed_in("admin").open_tab("/network")
     tab.click("Add sections")
     tab.type("From", "Nádraží")
     type_section(tab, "A4", "Divadlo", "0")

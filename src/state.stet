@@ -17,6 +17,7 @@ import ../share/book { Book, Shutdown }
 import ../share/booking { Booking, Plan, Status, Step, forever }
 import ../share/crew { Crew, CrewDetails }
 import ../share/network { Network, Route, RouteDetails, Section, SectionDetails }
+import ../share/prague { DaySpan }
 import ./roles { Role }
 
 // A form shows the message that follows each `where`.

@@ -1,15 +1,34 @@
 // What everyone who has been let in can read about the wire.
+import time
 import extra/text_order
 import server/backend { Now, User }
-import ../share/book { Book }
+import ../share/book { Book, Shutdown }
 import ../share/network { Network }
-import ./state { State }
+import ../share/prague
+import ./state { State, Viewer }
 
 export query whole_network(user: User, db: State) -> Network { sorted(db.network(db.viewer(user))) }
 
-// The time goes by whole minutes, so that a page isn't redrawn each time that it asks.
 export query open_book(user: User, db: State, now: Now) -> Book {
-  var found = db.book(db.viewer(user), now.round_down(1m))
+  book_for(db, db.viewer(user), now)
+}
+
+// `finished` is the released bookings whose wire was off at some time that day.
+pub data DayView { day: time.Date, book: Book, finished: List<Shutdown> }
+
+export query day_view(user: User, db: State, now: Now, wanted: time.Date?) -> DayView {
+  viewer = db.viewer(user)
+  day = wanted else prague.day_of(now)
+  DayView {
+    day,
+    book: book_for(db, viewer, now),
+    finished: db.released_during(viewer, prague.span_of(day)),
+  }
+}
+
+// The time goes by whole minutes, so that a page isn't redrawn each time that it asks.
+pub fn book_for(db: State, viewer: Viewer, now: Moment) -> Book {
+  var found = db.book(viewer, now.round_down(1m))
   found.network = sorted(found.network)
   found
 }

@@ -4,6 +4,7 @@ import icons { Icon }
 import router
 import widgets/dialog
 import widgets/toasts
+import widgets/tooltips
 import ../../src/account
 import ./sign_in { SignInAgain }
 
@@ -32,7 +33,8 @@ pub view Shell(children: view()) in Layout {
     <header>
       <a class="brand" href="/"><Icon name={icons.zap_off}/>"Wires Off"</a>
       <nav>
-        <NavLink href="/" place=""><Icon name={icons.route}/>"Network"</NavLink>
+        <NavLink href="/" place=""><Icon name={icons.cable}/>"Diagram"</NavLink>
+        <NavLink href="/network" place="network"><Icon name={icons.route}/>"Network"</NavLink>
         if @me.is_dispatcher {
           <NavLink href="/people" place="people"><Icon name={icons.users}/>"People"</NavLink>
         }
@@ -46,6 +48,7 @@ pub view Shell(children: view()) in Layout {
   </div>
   <dialog.ConfirmDialog/>
   <toasts.ToastList/>
+  <tooltips.Tooltips/>
 }
 
 // `place` is the first segment of the paths that the link stands for.

@@ -8,7 +8,7 @@ import ./layout { Shell }
 import ./section_table { SectionTable }
 import ./stops
 
-view NetworkScreen() at "/" in Shell {
+view NetworkScreen() at "/network" in Shell {
   live network = await Server.wires.whole_network()
   live me = await Server.account.me()
 

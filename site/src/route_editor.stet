@@ -25,7 +25,7 @@ view NewRoute() at "/network/new-route" in Shell {
     key={1}
     on.submit={
       _ = await Server.bus_routes.add(form)
-      router.push("/")
+      router.push("/network")
     }
   >
     <RouteFields network={@network} route={edit @draft}/>
@@ -53,7 +53,7 @@ view RouteEditor(network: Network, route: Route) {
     detail = "Shutdowns will no longer be checked against its buses."
     if await dialog.confirm(question, detail: detail, accept: "Remove it", is_destructive: true) {
       await Server.bus_routes.remove(@decision.seen)
-      router.push("/")
+      router.push("/network")
     }
   }
 
@@ -63,7 +63,7 @@ view RouteEditor(network: Network, route: Route) {
     key={route.id}
     on.submit={
       await Server.bus_routes.change(route.id, form)
-      router.push("/")
+      router.push("/network")
     }
   >
     <RouteFields network={network} route={edit @draft}/>
@@ -75,7 +75,7 @@ view RouteEditor(network: Network, route: Route) {
 }
 
 view FormButtons() {
-  <button type="button" on.click={router.push("/")}>"Cancel"</button>
+  <button type="button" on.click={router.push("/network")}>"Cancel"</button>
   <button class="primary">"Save"</button>
 }
 

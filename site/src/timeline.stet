@@ -1,0 +1,83 @@
+// Chooses the moment that the diagram shows.
+import icons { Icon }
+import time
+import ../../share/book { Shutdown }
+import ../../share/prague { DaySpan, quarter_hour }
+
+fn quarter_of(span: DaySpan, moment: Moment) -> Int {
+  (moment - span.start).ms() / quarter_hour.ms()
+}
+
+fn last_quarter(span: DaySpan) -> Int { quarter_of(span, span.end) - 1 }
+
+// The quarter hour that's under way stands for now, so that it shows the wire as it is.
+pub fn chosen_moment(day: time.Date, quarter: Int?, now: Moment) -> Moment {
+  span = prague.span_of(day)
+  wanted = quarter else quarter_of(prague.span_of(prague.day_of(now)), now)
+  moment = span.start + quarter_hour * wanted.clamp(0, last_quarter(span))
+  if moment == now.round_down(quarter_hour) { now } else { moment }
+}
+
+// `on.choose` gets a day and a quarter hour, or neither for now.
+pub view Timeline(
+  day: time.Date,
+  at: Moment,
+  now: Moment,
+  shutdowns: List<Shutdown>,
+  on.choose: (time.Date?, Int?),
+) {
+  live span = prague.span_of(day)
+  live quarter = quarter_of(@span, at)
+
+  <div class="card timeline">
+    <div class="row">
+      <button
+        class="icon"
+        aria-label="Day before"
+        on.click={on.choose((day.plus_days(-1), @quarter))}
+      >
+        <Icon name={icons.chevron_left}/>
+      </button>
+      <input type="date" aria-label="Day" value={day} on.change={on.choose((value, @quarter))}/>
+      <button
+        class="icon"
+        aria-label="Day after"
+        on.click={on.choose((day.plus_days(1), @quarter))}
+      >
+        <Icon name={icons.chevron_right}/>
+      </button>
+      <button disabled={at == now} on.click={on.choose((none, none))}>"Now"</button>
+      <small class="muted end wide-only">
+        if at < now {
+          "What really happened"
+        } else if at > now {
+          "The plan"
+        } else {
+          "Drag along the day to see another hour"
+        }
+      </small>
+    </div>
+    <div class="track">
+      <input
+        type="range"
+        aria-label="Time of day"
+        aria-valuetext={prague.clock_text(at)}
+        min="0"
+        max={last_quarter(@span) + 1}
+        value={@quarter}
+        on.input={on.choose((day, min(value, last_quarter(@span))))}
+      />
+      <div class="day">
+        <Ticks span={@span}/>
+      </div>
+    </div>
+  </div>
+}
+
+view Ticks(span: DaySpan) {
+  <div class="ticks" aria-hidden="true">
+    for hour in 0..(last_quarter(span) + 1) / 4 {
+      <span>{prague.time_of(span.start + 1h * hour).hour.zero_pad(2)}</span>
+    }
+  </div>
+}

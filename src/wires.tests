@@ -1,0 +1,101 @@
+// The diagram, read back from the page.
+import test_tabs { BrowserTab, css, open_blank_tab }
+import server/scenarios { becomes_true, wait }
+import ./account { sign_in_by_form, signed_in }
+import ./depot { Depot }
+import ./main { play }
+import ./switching { with_late_crew }
+import ./bus_routes
+
+with scenarios
+
+pub fn legs(tab: BrowserTab, route: Str, standing: Str) -> Text {
+  tab.texts(css("[aria-label='Route {route}'] .leg.{standing} .wire")).join("")
+}
+
+pub fn gaps(tab: BrowserTab, route: Str) -> List<Text> {
+  tab.texts(css("[aria-label='Route {route}'] .brace small"))
+}
+
+fn slide_to(tab: BrowserTab, hour: Int) { tab.type("Time of day", "{hour * 4}") }
+
+test "the diagram joins neighboring shutdowns, at whichever hour is chosen" with test_tabs {
+  play(() => {
+    depot = Depot()
+    _ = depot.reserve(depot.ann, "BE", 32, 36)
+    _ = depot.reserve(depot.bo, "C", 34, 38)
+    tab = open_blank_tab()
+    tab.set_time_zone("America/Denver")
+    tab.visit("/")
+    sign_in_by_form(tab, "ann", "a-password")
+    expect tab.is_visible("The wires now, 10:00")
+      and tab.is_visible("Monday 1 March 2027 · All wire live")
+
+    tab.click("Day after")
+    expect tab.is_visible("Tuesday 2 March 2027 · 3 sections reserved")
+    expect legs(tab, "1", "reserved") == "BCE" and gaps(tab, "1") == ["1,500 m", "300 m"]
+    expect tab.texts(css(".gauge"))
+      == ["1,500 m of 1,500 m on batteries", "800 m of 1,000 m on batteries"]
+
+    slide_to(tab, 9)
+    expect gaps(tab, "1") == ["700 m", "300 m"] and gaps(tab, "2").is_empty()
+    slide_to(tab, 12)
+    tab.reload()
+    expect tab.is_visible("The wires at 12:00") and legs(tab, "1", "reserved") == "C"
+    tab.click("Now")
+    expect gaps(tab, "1").is_empty() and tab.address() == "/"
+  })
+}
+
+test "a shared section is shown as off until the last crew has released it" with test_tabs {
+  play(() => {
+    depot = Depot()
+    depot.switch_off(depot.ann, depot.reserve(depot.ann, "BC", 10, 12))
+    depot.switch_off(depot.bo, depot.reserve(depot.bo, "C", 10, 11))
+    tab = depot.office.open_tab("/")
+    expect legs(tab, "1", "off") == "BC"
+      and tab.is_visible("Monday 1 March 2027 · 2 sections off (1,500 m)")
+
+    depot.release(depot.ann, 1)
+    expect becomes_true(5s, () => legs(tab, "1", "off") == "C")
+
+    tab.close()
+    wait(3h)
+    later = depot.office.open_tab("/")
+    expect legs(later, "1", "off") == "C" and legs(later, "2", "off") == "C"
+    depot.release(depot.bo, 2)
+    expect becomes_true(5s, () => legs(later, "1", "off") == "")
+
+    slide_to(later, 12)
+    expect legs(later, "1", "off") == "C"
+    slide_to(later, 9)
+    expect legs(later, "1", "off") == ""
+  })
+}
+
+test "a booking beside a late crew is drawn as held up, and not as dead" with test_tabs {
+  play(() => {
+    tab = with_late_crew().bo.open_tab("/")
+    expect legs(tab, "1", "off") == "C" and legs(tab, "1", "held-up") == "D"
+    expect gaps(tab, "1") == ["800 m"]
+  })
+}
+
+test "stretches at a terminus and round a ring are drawn as the bus meets them" with test_tabs {
+  play(() => {
+    depot = Depot()
+    _ = depot.office.send(Server.bus_routes.add(depot.route("3", 900, "ABCDE", ends: :ring)))
+    _ = depot.office.send(Server.bus_routes.add(depot.route("4", 900, "ABC", ends: :turn_back)))
+    _ = depot.reserve(depot.ann, "AE", 10, 11)
+    tab = depot.ann.open_tab("/")
+    expect gaps(tab, "3") == ["700 m ↻"] and gaps(tab, "4") == ["2 × 400 m"]
+  })
+}
+
+test "an empty network says what to do first" with test_tabs {
+  play(() => {
+    tab = signed_in("admin").open_tab("/")
+    tab.click("Go to the network")
+    expect tab.is_visible("Add sections")
+  })
+}
