@@ -70,7 +70,9 @@ fn set_up_users(name: Str) -> Customer {
   Customer {
     people: [copy member, copy newcomer],
     staff: [copy admin, copy clerk],
-    staff_only: ["/_calls/people/*", "/_calls/sections/*", "/_calls/bus_routes/*"],
+    staff_only: [
+      "/_calls/people/*", "/_calls/sections/*", "/_calls/bus_routes/*", "/_calls/sample/*",
+    ],
     refused: [
       (signed_out, "/_calls/account/me /_calls/wires/*"),
       (leaver, "/_calls/account/me /_calls/wires/*"),

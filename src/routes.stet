@@ -8,6 +8,7 @@ import ./bus_routes
 import ./crews
 import ./people
 import ./reset
+import ./sample
 import ./sections
 import ./state { database }
 import ./switching
@@ -28,6 +29,7 @@ pub fn add(edit router: backend.Router) {
   crews.add_routes(edit router)
   people.add_routes(edit router)
   reset.add_routes(edit router)
+  sample.add_routes(edit router)
   sections.add_routes(edit router)
   switching.add_routes(edit router)
   wires.add_routes(edit router)

@@ -3,6 +3,7 @@ import icons { Icon }
 import ../../share/network { Network, Route }
 import ../../share/words
 import ../../src/account
+import ../../src/sample
 import ../../src/wires
 import ./layout { Shell }
 import ./section_table { SectionTable }
@@ -23,9 +24,12 @@ view NetworkScreen() at "/network" in Shell {
     }
   </header>
   if @network.routes.is_empty() {
-    <p class="empty">
-      "There are no routes yet. The sections come first, and then the routes over them."
-    </p>
+    <div class="empty">
+      <p>"There are no routes yet. The sections come first, and then the routes over them."</p>
+      if @me.is_dispatcher and @network.sections.is_empty() {
+        <button on.click={await Server.sample.load()}>"Load a sample network"</button>
+      }
+    </div>
   }
   <ul class="cards">
     for route in @network.routes {
