@@ -7,6 +7,8 @@
 .me { display: flex; align-items: center; gap: 0.5rem; color: inherit; text-decoration: none }
 .small-form { max-width: 26rem }
 .field-pair { display: grid; grid-template-columns: 1fr 1fr; gap: 1rem; align-items: start }
+.full-width { max-width: none }
+.search { width: 14rem; max-width: 100% }
 .apart { margin-inline-end: auto }
 
 .sign-in { width: 100%; max-width: 24rem; margin-inline: auto }
@@ -17,7 +19,7 @@
 .sign-in-again::backdrop { background: var(--background) }
 fieldset[name=code] { display: contents }
 
-.cards { display: grid; grid-template-columns: repeat(auto-fill, minmax(min(20rem, 100%), 1fr)); gap: 1rem; padding: 0; list-style: none }
+.cards { display: grid; grid-template-columns: repeat(auto-fill, minmax(min(var(--card-width, 16rem), 100%), 1fr)); gap: 1rem; padding: 0; list-style: none }
 .cards > li { min-width: 0; overflow-wrap: anywhere }
 .two-lines { display: grid }
 .two-lines > small { color: var(--muted-foreground) }

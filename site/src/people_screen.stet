@@ -41,12 +41,12 @@ view PeopleScreen() at "/people" in Shell {
   </header>
   <div class="columns">
     <section class="wide">
-      <header><h2>"People"</h2><data_table.Search table={@table}/></header>
+      <header><h2>"People"</h2><div class="search"><data_table.Search table={@table}/></div></header>
       <data_table.Table table={@table} label="People">
         view cell(row, field) {
           match field {
             "name" => <div class="two-lines"><b>{row.name}</b><small>{row.email}</small></div>
-            "role" => <Standing person={row.person}/>
+            "role" => <div class="row"><Standing person={row.person}/></div>
             "crew" => <CrewChoice person={row.person} all={@all_crews}/>
             else => <PersonMenu person={row.person} is_admin={@me.is_admin}/>
           }
@@ -62,7 +62,7 @@ view PeopleScreen() at "/people" in Shell {
 }
 
 view Standing(person: Person) {
-  "{person.role.label} "
+  <span>{person.role.label}</span>
   if person.is_disabled {
     <span class="badge">"Disabled"</span>
   } else if person.role is :member and person.crew_id is none {

@@ -21,6 +21,7 @@ view NewRoute() at "/network/new-route" in Shell {
   <title>"Add a route"</title>
   <h1>"Add a route"</h1>
   <form
+    class="full-width"
     edits={edit @draft}
     key={1}
     on.submit={
@@ -59,6 +60,7 @@ view RouteEditor(network: Network, route: Route) {
 
   <h1>"Route {route.details.name}"</h1>
   <form
+    class="full-width"
     edits={edit @draft}
     key={route.id}
     on.submit={

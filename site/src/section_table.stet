@@ -45,7 +45,7 @@ pub view SectionTable(network: Network, may_change: Bool) {
           "{network.sections.size.with_noun("section", "sections")}, {words.distance(@total)} of wire"
         </p>
       </hgroup>
-      <data_table.Search table={@table}/>
+      <div class="search"><data_table.Search table={@table}/></div>
       if may_change {
         <button on.click={@is_adding = true}><Icon name={icons.plus}/>"Add sections"</button>
       }
