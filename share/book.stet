@@ -40,6 +40,24 @@ fn Book.from_now_on(self, booking: Booking) -> Outage {
   Outage { section_ids: booking.plan.section_ids, start: @now, end: forever }
 }
 
+// What keeps an accepted booking from being switched off. Only a late crew can.
+pub fn Book.obstacles(self, booking: Booking) -> List<Block> {
+  if not @open.any(it => it.booking.phase(@now) is :overdue) { return [] }
+  match booking.phase(@now) {
+    :due => @switching_blocks(booking)
+    :upcoming => @blocks(booking.expected_outage(@now), except: booking.number)
+    else => []
+  }
+}
+
+pub fn Book.others_holding_off(self, section_id: Str, except: Int) -> List<Shutdown> {
+  @open.filter(
+    it => it.booking.number != except
+      and it.booking.status is :off(_)
+      and it.booking.plan.section_ids.has(section_id)
+  )
+}
+
 // Finds bookings that no longer fit after the network has changed. A late crew holding up a
 // neighbor isn't the change's doing, so late crews only count against wire that's off.
 pub fn Book.misfit(self) -> Block? {
@@ -77,7 +95,7 @@ pub fn Book.describe(self, block: Block) -> Text {
     return "Route {block.route} would have no live wire to charge on {when}."
   }
 
-  codes = @network.sections_with(block.stretch.section_ids).map(section => section.details.code)
+  codes = @network.codes(block.stretch.section_ids)
   twice = if block.stretch.is_driven_twice { ", there and back" } else { "" }
   stretch =
     "{words.distance(block.stretch.meters)} of dead wire ({words.named("section", codes)}{twice})"

@@ -38,6 +38,10 @@ pub fn Network.sections_with(self, ids: [Text]) -> List<Section> {
   ids.filter_map(id => copy @section(id))
 }
 
+pub fn Network.codes(self, ids: [Text]) -> List<Text> {
+  @sections_with(ids).map(section => section.details.code)
+}
+
 pub fn Network.routes_through(self, section_id: Str) -> List<Route> {
   @routes.filter(route => route.details.section_ids.has(section_id))
 }

@@ -37,3 +37,21 @@ fieldset[name=code] { display: contents }
 .step { display: flex; flex: 1; align-items: center; gap: 0.75rem; min-width: 0 }
 .step > span { flex: 1 }
 .step > small { white-space: nowrap }
+
+.shutdowns { --card-width: 21rem }
+.shutdown { display: flex; flex-direction: column; gap: 0.5rem; min-width: 0; overflow-wrap: anywhere }
+.shutdown.is-off { box-shadow: inset 4px 0 var(--dead) }
+.shutdown.is-overdue { box-shadow: inset 4px 0 var(--alarm) }
+.shutdown > * { margin: 0 }
+.shutdown > .top { display: flex; align-items: start; justify-content: space-between; gap: 0.75rem }
+.shutdown > .top > .badge { flex: none }
+.shutdown h3 { margin: 0; font-size: 1rem }
+.shutdown h3 a { color: inherit; text-decoration: none }
+.shutdown h3 a:hover { text-decoration: underline }
+.shutdown > .actions { margin-top: auto; padding-top: 0.5rem }
+.sections { display: grid; gap: 0.25rem; padding: 0; list-style: none }
+.sections > li { display: flex; align-items: baseline; gap: 0.5rem; margin: 0 }
+.sections .code { flex: none }
+.with-icon { display: flex; align-items: center; gap: 0.5rem }
+.with-icon > svg { flex: none; color: var(--muted-foreground) }
+.phone { white-space: nowrap }

@@ -1,5 +1,6 @@
 import tasks
-import server/scenarios { kill, start, wait }
+import test_tabs { css }
+import server/scenarios { becomes_true, kill, start, wait }
 import ./depot { Depot, hour }
 import ./main { play }
 
@@ -112,5 +113,62 @@ test "two crews switch off at once on either side of a late one, and only one ma
       expect replies.count(reply => reply.status() == 200) == 1
       expect replies.count(reply => reply.contains("Route 1 would have 1,900 m")) == 1
     })
+  })
+}
+
+// ## Through the page
+
+test "a crew switches off, extends and releases its wire" with test_tabs {
+  play(() => {
+    depot = Depot()
+    _ = depot.reserve(depot.ann, "BC", 10, 12)
+    depot.switch_off(depot.bo, depot.reserve(depot.bo, "C", 10, 12))
+    tab = depot.ann.open_tab("/work")
+    expect tab.texts(css("article h3")) == ["#1 Work on BC"]
+    tab.click("Switch off #1")
+    expect tab.is_visible("Switch off sections B and C?")
+    tab.click("Switch it off")
+    expect tab.is_visible("Divadlo – Náměstí · off for Trees")
+
+    tab.click("Extend #1")
+    tab.type("New end", "13:30")
+    tab.click("Extend it")
+    expect tab.texts(css(".period")) == ["Mon 1 Mar 10:00 – 13:30"]
+
+    tab.click("Release #1")
+    expect tab.has_text(css("dialog"), "Another crew still has section C off")
+    tab.set_network(each(:ok, :lost_reply(1)))
+    tab.click("All clear, release it")
+    expect becomes_true(45s, () => tab.is_visible("Booking #1 has been released."))
+    expect tab.is_visible("No wire is off or reserved.") and depot.open_numbers() == [2]
+  })
+}
+
+test "a crew that's held up is told by whom, and can go on as soon as they release" with test_tabs {
+  play(() => {
+    depot = with_late_crew()
+    tab = depot.bo.open_tab("/work")
+    expect tab.is_disabled("Switch off #2")
+      and tab.has_text(css("article .alert"), "booking #1 (Wires, overdue")
+    depot.release(depot.ann, 1)
+    expect becomes_true(5s, () => tab.is_enabled("Switch off #2"))
+  })
+}
+
+test "a dispatcher sees every crew's work, the most urgent first, and cancels one" with test_tabs {
+  play(() => {
+    depot = Depot()
+    _ = depot.reserve(depot.bo, "G", 40, 41)
+    _ = depot.reserve(depot.bo, "G", 30, 31)
+    _ = depot.reserve(depot.ann, "E", 11, 12)
+    depot.switch_off(depot.ann, depot.reserve(depot.ann, "A", 10, 11))
+    wait(61m)
+    tab = depot.office.open_tab("/work")
+    expect tab.texts(css("article h3")).map(title => Text(title[..2])) == ["#4", "#3", "#2", "#1"]
+    expect tab.texts(css(".stats dd")) == ["1", "0", "1", "2"]
+      and not tab.is_visible("Switch off #2")
+    tab.click("Cancel #2")
+    tab.click("Cancel it")
+    expect depot.open_numbers() == [1, 3, 4]
   })
 }

@@ -10,6 +10,7 @@ import ./people_screen
 import ./reset_screens
 import ./route_editor
 import ./sign_in { SignInForm }
+import ./work_screen
 
 // The page's settings, which an ordinary app leaves as they are.
 const config = site.Config {}

@@ -34,6 +34,7 @@ pub view Shell(children: view()) in Layout {
       <a class="brand" href="/"><Icon name={icons.zap_off}/>"Wires Off"</a>
       <nav>
         <NavLink href="/" place=""><Icon name={icons.cable}/>"Diagram"</NavLink>
+        <NavLink href="/work" place="work"><Icon name={icons.hard_hat}/>"Work"</NavLink>
         <NavLink href="/network" place="network"><Icon name={icons.route}/>"Network"</NavLink>
         if @me.is_dispatcher {
           <NavLink href="/people" place="people"><Icon name={icons.users}/>"People"</NavLink>

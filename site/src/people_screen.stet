@@ -41,7 +41,9 @@ view PeopleScreen() at "/people" in Shell {
   </header>
   <div class="columns">
     <section class="wide">
-      <header><h2>"People"</h2><div class="search"><data_table.Search table={@table}/></div></header>
+      <header>
+        <h2>"People"</h2><div class="search"><data_table.Search table={@table}/></div>
+      </header>
       <data_table.Table table={@table} label="People">
         view cell(row, field) {
           match field {

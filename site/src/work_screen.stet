@@ -1,0 +1,41 @@
+// The open bookings that someone can act on: their crew's, or for a dispatcher everyone's.
+import ../../share/book { Book, Shutdown }
+import ../../share/booking { Phase }
+import ../../src/account
+import ../../src/wires
+import ./layout { Shell }
+import ./shutdown_card { ShutdownCard }
+
+view WorkScreen() at "/work" in Shell {
+  live book = await Server.wires.open_book()
+  live me = await Server.account.me()
+
+  // One list keeps each card's state as its booking goes from one phase to the next.
+  live mine = @book.open
+    .filter(it => it.may_act)
+    .sorted_by(it => (Int(it.booking.phase(@book.now)), it.booking.plan.start))
+
+  <title>"Work"</title>
+  <header>
+    <hgroup>
+      <h1>
+        if @me.is_dispatcher { "All crews' work" } else { "{@me.crew?.details.name else ""}" }
+      </h1>
+      <p>"Switch off before you start, and release when everyone is clear."</p>
+    </hgroup>
+  </header>
+  <dl class="stats">
+    for phase in [Phase.overdue, :off, :due, :upcoming] key phase {
+      count = @mine.count(it => it.booking.phase(@book.now) == phase)
+      <div>
+        <dt>{phase.label}</dt><dd class.danger={phase is :overdue and count > 0}>"{count}"</dd>
+      </div>
+    }
+  </dl>
+  if @mine.is_empty() { <p class="empty">"No wire is off or reserved."</p> }
+  <div class="cards shutdowns">
+    for shutdown in @mine key shutdown.booking.number {
+      <ShutdownCard book={@book} shutdown={shutdown}/>
+    }
+  </div>
+}
