@@ -1,7 +1,9 @@
 import tasks
-import server/scenarios { kill, start, wait }
+import test_tabs { BrowserTab, css }
+import server/scenarios { becomes_true, kill, start, wait }
 import ./depot { Depot, crew_of, hour, in_new_crew }
 import ./main { play }
+import ./wires { gaps, legs }
 
 with scenarios
 
@@ -140,5 +142,97 @@ test "a request is saved once through crashes, and still blocks after a restart"
     start([])
     expect depot.open_numbers() == [1]
     expect depot.reserve(depot.bo, "D", 13, 15) fails e and e.code == "blocked"
+  })
+}
+
+// ## Through the page
+
+fn pick(tab: BrowserTab, route: Str, code: Str) {
+  tab.click(css("[aria-label='Route {route}'] [aria-label='Section {code}']"))
+}
+
+test "a crew is told what blocks it while it chooses, and takes the next free time" with test_tabs {
+  play(() => {
+    depot = Depot()
+    _ = depot.reserve(depot.ann, "C", 35, 38)
+    tab = depot.bo.open_tab("/")
+    tab.click("Day after")
+    tab.click("Reserve wire")
+    expect tab.value("First day") == "2027-03-02" and tab.value("End") == "12:00"
+
+    pick(tab, "1", "B")
+    expect tab.is_visible("Every bus can get through, for all 2h.")
+    expect gaps(tab, "1") == ["1,500 m"] and tab.has_text(css(".caption"), "Tue 2 Mar 11:00")
+
+    pick(tab, "1", "A")
+    expect tab.has_text(
+      css(".verdict"),
+      "Route 1 would have 1,900 m of dead wire (sections A, B and C)",
+    )
+    expect tab.has_text(css(".verdict"), "Wires · 602 000 111")
+      and tab.count(css(".gauge.too-long")) == 1
+
+    tab.click("Move it to Tue 2 Mar 14:00, when there's room")
+    tab.type("What's the work?", "Limes")
+    tab.click("Reserve")
+    expect tab.is_visible("#2 Limes") and tab.texts(css(".period")) == ["Tue 2 Mar 14:00 – 16:00"]
+    expect tab.texts(css(".sections .code")) == ["A", "B"]
+  })
+}
+
+test "of two crews that both see room, the slower is told who took it" with test_tabs {
+  play(() => {
+    depot = Depot()
+    (ann, bo) = (depot.ann.open_tab("/reserve"), depot.bo.open_tab("/reserve"))
+    for (tab, code) in [(ann, "C"), (bo, "D")] {
+      pick(tab, "1", code)
+      tab.type("What's the work?", "Limes")
+      expect tab.count(css(".verdict .success")) == 1
+    }
+
+    bo.set_network(:late_request(2s))
+    bo.click("Reserve")
+    ann.click("Reserve")
+    expect becomes_true(10s, () => bo.count(css(".form-error")) == 1)
+    expect bo.has_text(css(".form-error"), "booking #1 (Wires")
+      and bo.value("What's the work?") == "Limes"
+    expect depot.open_numbers() == [1]
+  })
+}
+
+test "a dispatcher reserves for a crew, and it's saved once on a bad network" with test_tabs {
+  play(() => {
+    depot = Depot()
+    tab = depot.office.open_tab("/reserve")
+    tab.type("Sections", "zoo")
+    tab.click("E Škola – Zoo")
+    tab.type("First day", "2027-02-27")
+    expect tab.is_visible("That start has already passed.")
+    tab.type("First day", "2027-03-05")
+    tab.type("What's the work?", "Limes")
+    tab.type("For which crew?", "Trees")
+    tab.set_network(each(:lost_request(1), :lost_reply(1), :repeat(5s)))
+    tab.click("Reserve")
+    wait(45s)
+    expect depot.open_numbers() == [1]
+    expect depot.bo.open_tab("/work").texts(css(".period")) == ["Fri 5 Mar 10:00 – 12:00"]
+  })
+}
+
+test "a crew changes its booking, which another crew can't" with test_tabs {
+  play(() => {
+    depot = Depot()
+    _ = depot.reserve(depot.ann, "C", 12, 14)
+    expect not depot.bo.open_tab("/book/1/change").is_visible("Save")
+
+    tab = depot.ann.open_tab("/work")
+    tab.click("Change #1")
+    pick(tab, "2", "C")
+    pick(tab, "1", "D")
+    expect legs(tab, "1", "picked") == "D" and gaps(tab, "1") == ["900 m"]
+    tab.type("End", "15:15")
+    tab.click("Save")
+    expect tab.texts(css(".period")) == ["Mon 1 Mar 12:00 – 15:15"]
+      and tab.texts(css(".sections .code")) == ["D"]
   })
 }

@@ -7,6 +7,7 @@ import ./account_screen
 import ./diagram_screen
 import ./network_screen
 import ./people_screen
+import ./reserve_screens
 import ./reset_screens
 import ./route_editor
 import ./sign_in { SignInForm }

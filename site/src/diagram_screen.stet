@@ -32,6 +32,14 @@ view DiagramScreen(edit day: time.Date? = none, edit quarter: Int? = none) at "/
       </h1>
       <p>"{prague.long_day_text(@at)} · {summary(@book, @picture)}"</p>
     </hgroup>
+    if not @book.network.routes.is_empty() {
+      <a
+        class="button primary"
+        href="/reserve?day={@shown.day}&quarter={timeline.quarter_of(prague.span_of(@shown.day), @at)}"
+      >
+        <Icon name={icons.plus}/>"Reserve wire"
+      </a>
+    }
   </header>
   if @book.network.routes.is_empty() {
     <div class="empty">

@@ -70,6 +70,7 @@ pub view Actions(book: Book, shutdown: Shutdown, is_held_up: Bool) {
           <Icon name={icons.zap_off}/>"Switch off"
         </button>
       }
+      <a class="button" href="/book/{@number}/change" aria-label="Change #{@number}">"Change"</a>
       <button class="ghost" aria-label="Cancel #{@number}" on.click={await cancel()}>
         "Cancel"
       </button>

@@ -4,7 +4,7 @@ import time
 import ../../share/book { Shutdown }
 import ../../share/prague { DaySpan, quarter_hour }
 
-fn quarter_of(span: DaySpan, moment: Moment) -> Int {
+pub fn quarter_of(span: DaySpan, moment: Moment) -> Int {
   (moment - span.start).ms() / quarter_hour.ms()
 }
 

@@ -1,4 +1,5 @@
 // The open bookings that someone can act on: their crew's, or for a dispatcher everyone's.
+import icons { Icon }
 import ../../share/book { Book, Shutdown }
 import ../../share/booking { Phase }
 import ../../src/account
@@ -23,6 +24,7 @@ view WorkScreen() at "/work" in Shell {
       </h1>
       <p>"Switch off before you start, and release when everyone is clear."</p>
     </hgroup>
+    <a class="button primary" href="/reserve"><Icon name={icons.plus}/>"Reserve wire"</a>
   </header>
   <dl class="stats">
     for phase in [Phase.overdue, :off, :due, :upcoming] key phase {

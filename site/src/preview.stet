@@ -1,0 +1,71 @@
+// What the reservation form says about a request before it's sent. The server decides again.
+import ../../share/battery { Outage, dead_at, lines_of }
+import ../../share/blocks { Block, next_free_start }
+import ../../share/book { Book }
+import ../../share/booking { Booking }
+import ../../share/picture { Picture, off_sections }
+import ../../share/request { Hours }
+import ../../share/stretches { stretches_on }
+
+// A free slot that's further off than this is no help to anyone.
+const search_limit = 24h * 14
+
+pub type Verdict =
+  | incomplete(reason: Text)
+  | fits(length: Duration)
+  | blocked(blocks: List<Block>, free: Outage?)
+
+// `picture` is the other bookings at the moment `at`, when the request has the least room.
+pub data Preview { verdict: Verdict, at: Moment, picture: Picture }
+
+// `changing` is the booking that the request would replace.
+pub fn preview_of(book: Book, section_ids: [Text], hours: Hours?, changing: Booking?) -> Preview {
+  except = changing?.number
+  typed = hours
+    else return preview_at(book, except, book.now, :incomplete("Fill in the start and the end."))
+  (start, end) = typed.read(book.now, changing?.plan.start) catch refusal {
+    return preview_at(book, except, book.now, :incomplete(refusal.message))
+  }
+
+  wanted = Outage { section_ids, start: max(start, book.now), end }
+  if section_ids.is_empty() {
+    return preview_at(book, except, wanted.start, :incomplete("Choose the sections that you need."))
+  }
+
+  found = book.blocks(wanted, except)
+  first = found.first()
+    else return preview_at(book, except, tightest_moment(book, except, wanted), :fits(end - start))
+  free = free_slot(book, except, Outage { section_ids, start, end })
+  preview_at(book, except, first.at, :blocked(found, free))
+}
+
+fn preview_at(book: Book, except: Int?, at: Moment, take verdict: Verdict) -> Preview {
+  off = off_sections(book.open.map(it => it.booking), at, book.now)
+  dead = dead_at(book.holds(except).map(hold => hold.outage), at)
+  Preview { verdict, at, picture: Picture { off, dead, present: [] } }
+}
+
+fn free_slot(book: Book, except: Int?, wanted: Outage) -> Outage? {
+  start = try next_free_start(
+    lines_of(book.network),
+    book.holds(except),
+    wanted,
+    wanted.start + search_limit,
+  )
+  Outage { ..wanted, start, end: start + (wanted.end - wanted.start) }
+}
+
+// When the stretches that the request is part of are longest.
+fn tightest_moment(book: Book, except: Int?, wanted: Outage) -> Moment {
+  (lines, outages) = (lines_of(book.network), book.holds(except).map(hold => hold.outage))
+  starts = outages.map(it => it.start).filter(start => wanted.start < start < wanted.end)
+  tightest = ([wanted.start] + starts.sorted()).min_by(at => {
+    dead = dead_at(outages, at) + wanted.section_ids
+    gaps = lines.flat_map(line => stretches_on(line, dead))
+    0 - gaps
+      .filter(gap => gap.section_ids.any(id => wanted.section_ids.has(id)))
+      .sum(gap => gap.meters)
+  })
+
+  tightest else wanted.start
+}

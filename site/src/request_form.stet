@@ -1,0 +1,140 @@
+// The fields of a request for wire, beside a diagram that shows what it would do.
+import calls
+import editing { Draft }
+import icons { Icon }
+import locale
+import text_search
+import time
+import widgets/combobox { MultiSelect, Option }
+import ../../share/book { Book }
+import ../../share/booking { Booking }
+import ../../share/network { Network, Section, SectionIds }
+import ../../share/prague
+import ../../share/request { Hours, Request }
+import ./layout { Field }
+import ./preview { Verdict, preview_of }
+import ./shutdown_card { CrewLine }
+import ./strip { Legend, RouteStrip }
+
+// `children` is the form's last fields and its buttons.
+pub view RequestFields(
+  book: Book,
+  edit request: Draft<Request>,
+  changing: Booking? = none,
+  children: view(),
+) {
+  live picked = @request.section_ids.value() else []
+  live preview = preview_of(book, @picked, @request.hours.value(), changing)
+
+  fn choose(ids: List<Text>) {
+    @request.section_ids.set(
+      SectionIds.of(ids) else fail calls.invalid("That's too many sections.")
+    )
+  }
+
+  fn toggle(id: Text) {
+    choose(if @picked.has(id) { @picked.filter(other => other != id) } else { @picked + [id] })
+  }
+
+  <div class="request">
+    <div class="card stack">
+      <SectionChips network={book.network} picked={@picked} on.change={choose(value)}/>
+      <HoursFields hours={edit @request.hours}/>
+      <Field label="What's the work?" value={edit @request.work} required/>
+      <VerdictNote book={book} verdict={@preview.verdict} on.move={@request.hours.set(value)}/>
+      children()
+    </div>
+    <div class="stack">
+      <p class="muted caption">
+        "Press a section to add it. Other bookings are shown as at {prague.text(@preview.at, book.now)}."
+      </p>
+      <div class="card strips">
+        for route in book.network.routes {
+          <RouteStrip
+            network={book.network}
+            route={route}
+            picture={@preview.picture}
+            picked={@picked}
+            on.pick={toggle(value)}
+          />
+        }
+      </div>
+      <Legend><li class="picked"><i></i>"This request"</li></Legend>
+    </div>
+  </div>
+}
+
+fn option_for(section: Section) -> Option {
+  Option { value: section.id, label: "{section.details.code} {section.span()}" }
+}
+
+view SectionChips(network: Network, picked: List<Text>, on.change: List<Text>) {
+  var typed = ""
+
+  <div class="chips">
+    <label for="sections">"Sections"</label>
+    <MultiSelect
+      id="sections"
+      placeholder="A number or a stop"
+      chosen={network.sections_with(picked).map(option_for)}
+      options={network.sections.map(option_for)
+        .filter(it => text_search.contains(it.label, @typed))}
+      on.search={@typed = value}
+      on.change={on.change(value.map(option => option.value))}
+    />
+  </div>
+}
+
+view HoursFields(edit hours: Draft<Hours>) {
+  // The last day moves with the first, so that choosing another day doesn't stretch the booking.
+  fn move_to(day: time.Date?) {
+    first_day = day else return
+    nights = match (@hours.start_day.value(), @hours.end_day.value()) {
+      (some(first), some(last)) => max(0, time.days_between(first, last))
+      else => 0
+    }
+
+    @hours.start_day.set(first_day)
+    @hours.end_day.set(first_day.plus_days(nights) else first_day)
+  }
+
+  <div class="field-pair">
+    <Field
+      label="First day"
+      type="date"
+      value={@hours.start_day.value()}
+      on.change={move_to(value)}
+      required
+    />
+    <Field label="Start" type="time" step="900" value={edit @hours.start_time} required/>
+    <Field label="Last day" type="date" value={edit @hours.end_day} required/>
+    <Field label="End" type="time" step="900" value={edit @hours.end_time} required/>
+  </div>
+}
+
+view VerdictNote(book: Book, verdict: Verdict, on.move: Hours) {
+  <div class="verdict stack" role="status">
+    match verdict {
+      :incomplete(reason) => <p class="alert">{reason}</p>
+      :fits(length) => <p class="alert success">
+        "Every bus can get through, for all {locale.duration(length)}."
+      </p>
+      :blocked(blocks, free) => {
+        for at, block in blocks key at {
+          <div class="alert danger blocked">
+            <p>{book.explain(block)}</p>
+            for number in block.numbers {
+              if book.shutdown(number) is some(other) { <CrewLine crew={other.crew}/> }
+            }
+          </div>
+        }
+        if free is some(slot) {
+          <button type="button" on.click={on.move(Hours(slot.start, slot.end))}>
+            <Icon name={icons.calendar_clock}/>
+            "Move it to {prague.text(slot.start, book.now)}, when there's room"
+          </button>
+        }
+      }
+    }
+  </div>
+}
