@@ -21,6 +21,11 @@ pub fn span_of(day: time.Date) -> DaySpan {
   DaySpan { start, end }
 }
 
+// How many whole quarter hours of its day have gone by.
+pub fn quarter_of_day(moment: Moment) -> Int {
+  (moment - span_of(day_of(moment)).start).ms() / quarter_hour.ms()
+}
+
 // The first and the last moment at which the clocks show this time. They differ for one hour in
 // October, and there are none for one hour in March.
 pub fn moments_at(date: time.Date, clock: time.TimeOfDay) -> (Moment, Moment)? {

@@ -68,3 +68,5 @@ fieldset[name=code] { display: contents }
   .request { grid-template-columns: minmax(0, 1fr) }
   .request .leg { min-width: 2.5rem }
 }
+
+.booking { --column-width: 20rem; align-items: start }

@@ -81,6 +81,14 @@ fn State.current_network(self) -> Network {
   }
 }
 
+// This also finds sections that have been removed.
+pub fn State.sections_ever(self, _viewer: Viewer, ids: [Text]) -> List<Section> {
+  ids.map(id => Section {
+    id,
+    details: @sections.get(id)?.details else panic("a section keeps its row"),
+  })
+}
+
 pub fn State.section_to_change(self, _dispatcher: Staff, id: Str) -> SectionDetails {
   if @sections.get(id) is some(saved) and not saved.is_removed { return saved.details }
   fail calls.not_found("That section has been removed.")

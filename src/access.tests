@@ -55,7 +55,9 @@ const only_for_admins = """
   """
 
 const for_everyone = "/_calls/account/* /_calls/reset/* /_calls/session /_calls/sign_out"
-const for_crews = "/_calls/wires/* /_calls/bookings/* /_calls/switching/* /_calls/crews/list"
+
+const for_crews =
+  "/_calls/wires/* /_calls/bookings/* /_calls/switching/* /_calls/history/* /_calls/crews/list"
 
 // This is called for each of two users, on one server. If the test can't make an export work, it
 // prints a line to add here, and a release waits for that.

@@ -18,6 +18,19 @@ pub fn State.released_during(self, viewer: Viewer, span: DaySpan) -> List<Shutdo
     .map(booking => @shutdown_for(viewer, booking))
 }
 
+pub fn State.starting_between(self, viewer: Viewer, start: Moment, end: Moment) -> List<Shutdown> {
+  @bookings
+    .all_by(it => it.start)
+    .from(start)
+    .before(end)
+    .map(row => @shutdown_for(viewer, row.value().booking))
+}
+
+pub fn State.with_history(self, viewer: Viewer, number: Int) -> (Shutdown, List<Event>) {
+  saved = @bookings.get(number) else fail calls.not_found("There's no booking #{number}.")
+  (@shutdown_for(viewer, saved.booking), saved.history)
+}
+
 fn State.shutdown_for(self, viewer: Viewer, booking: Booking) -> Shutdown {
   crew = @crews.get(booking.crew_id) else panic("a booking's crew exists")
   Shutdown { booking, crew: crew.details, may_act: viewer.acts_for(booking.crew_id) }

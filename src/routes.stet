@@ -6,6 +6,7 @@ import ./account_mail
 import ./bookings
 import ./bus_routes
 import ./crews
+import ./history
 import ./people
 import ./reset
 import ./sample
@@ -27,6 +28,7 @@ pub fn add(edit router: backend.Router) {
   bookings.add_routes(edit router)
   bus_routes.add_routes(edit router)
   crews.add_routes(edit router)
+  history.add_routes(edit router)
   people.add_routes(edit router)
   reset.add_routes(edit router)
   sample.add_routes(edit router)

@@ -61,10 +61,11 @@ pub data Event { step: Step, at: Moment, user_id: Text, plan: Plan }
 pub data SavedBooking { booking: Booking, history: List<Event> }
 
 // `over_at` is when a booking ceases to matter, so that a check needn't read the whole book.
-data BookingIndexes { over_at: store.Index<Moment> }
+data BookingIndexes { start: store.Index<Moment>, over_at: store.Index<Moment> }
 
 BookingIndexes is store.Indexes<Int, SavedBooking> {
   fn add_keys(edit self, _number: Int, saved: SavedBooking) {
+    @start.add(saved.booking.plan.start)
     match saved.booking.status {
       :booked => @over_at.add(saved.booking.plan.end)
       :off(_) => @over_at.add(forever)

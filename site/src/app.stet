@@ -4,6 +4,7 @@ import calls { CallError }
 import site
 import ./layout { Layout }
 import ./account_screen
+import ./book_screens
 import ./diagram_screen
 import ./network_screen
 import ./people_screen

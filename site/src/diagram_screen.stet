@@ -35,7 +35,7 @@ view DiagramScreen(edit day: time.Date? = none, edit quarter: Int? = none) at "/
     if not @book.network.routes.is_empty() {
       <a
         class="button primary"
-        href="/reserve?day={@shown.day}&quarter={timeline.quarter_of(prague.span_of(@shown.day), @at)}"
+        href="/reserve?day={@shown.day}&quarter={prague.quarter_of_day(@at)}"
       >
         <Icon name={icons.plus}/>"Reserve wire"
       </a>

@@ -35,6 +35,7 @@ pub view Shell(children: view()) in Layout {
       <nav>
         <NavLink href="/" place=""><Icon name={icons.cable}/>"Diagram"</NavLink>
         <NavLink href="/work" place="work"><Icon name={icons.hard_hat}/>"Work"</NavLink>
+        <NavLink href="/book" place="book"><Icon name={icons.book_open}/>"Book"</NavLink>
         <NavLink href="/network" place="network"><Icon name={icons.route}/>"Network"</NavLink>
         if @me.is_dispatcher {
           <NavLink href="/people" place="people"><Icon name={icons.users}/>"People"</NavLink>

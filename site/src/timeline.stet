@@ -4,16 +4,12 @@ import time
 import ../../share/book { Shutdown }
 import ../../share/prague { DaySpan, quarter_hour }
 
-pub fn quarter_of(span: DaySpan, moment: Moment) -> Int {
-  (moment - span.start).ms() / quarter_hour.ms()
-}
-
-fn last_quarter(span: DaySpan) -> Int { quarter_of(span, span.end) - 1 }
+fn last_quarter(span: DaySpan) -> Int { (span.end - span.start).ms() / quarter_hour.ms() - 1 }
 
 // The quarter hour that's under way stands for now, so that it shows the wire as it is.
 pub fn chosen_moment(day: time.Date, quarter: Int?, now: Moment) -> Moment {
   span = prague.span_of(day)
-  wanted = quarter else quarter_of(prague.span_of(prague.day_of(now)), now)
+  wanted = quarter else prague.quarter_of_day(now)
   moment = span.start + quarter_hour * wanted.clamp(0, last_quarter(span))
   if moment == now.round_down(quarter_hour) { now } else { moment }
 }
@@ -27,7 +23,7 @@ pub view Timeline(
   on.choose: (time.Date?, Int?),
 ) {
   live span = prague.span_of(day)
-  live quarter = quarter_of(@span, at)
+  live quarter = prague.quarter_of_day(at)
 
   <div class="card timeline">
     <div class="row">

@@ -1,0 +1,74 @@
+// The whole book, a month at a time, and each booking's own history.
+import fields
+import time
+import server/backend { Now, User }
+import ../share/book { Book, Shutdown }
+import ../share/booking { Phase, Plan, Step }
+import ../share/prague
+import ./account
+import ./state { State, Viewer }
+import ./wires { book_for }
+
+pub data Entry {
+  number: Int,
+  start: Moment,
+  period: Text,
+  sections: Text,
+  work: Text,
+  crew: Text,
+  phase: Phase,
+}
+
+pub Entry is fields.Fields
+
+pub data Month { month: time.YearMonth, entries: List<Entry> }
+
+// A booking is listed in the month that it starts in.
+export query month(user: User, db: State, now: Now, wanted: time.YearMonth?) -> Month {
+  viewer = db.viewer(user)
+  chosen = wanted else prague.day_of(now).year_month()
+  (start, end) = (prague.span_of(chosen.first_day()).start, prague.span_of(chosen.last_day()).end)
+  entries = db.starting_between(viewer, start, end).map(shutdown => {
+    plan = shutdown.booking.plan
+    Entry {
+      number: shutdown.booking.number,
+      start: plan.start,
+      period: prague.period_text(plan.start, plan.end, now),
+      sections: codes(db, viewer, plan),
+      work: plan.work,
+      crew: shutdown.crew.name,
+      phase: shutdown.booking.phase(now),
+    }
+  })
+
+  Month { month: chosen, entries }
+}
+
+// `plan` is as it was after the step.
+pub data Happening { step: Step, at: Moment, by: Text, sections: Text, plan: Plan }
+
+pub data Story { book: Book, shutdown: Shutdown, happenings: List<Happening> }
+
+export query story(user: User, db: State, now: Now, number: Int) -> Story {
+  viewer = db.viewer(user)
+  (shutdown, events) = db.with_history(viewer, number)
+  happenings = events.map(event => Happening {
+    step: event.step,
+    at: event.at,
+    by: account.name_of(db, event.user_id),
+    sections: codes(db, viewer, event.plan),
+    plan: event.plan,
+  })
+
+  // An old booking may have sections that have since been removed.
+  var book = book_for(db, viewer, now)
+  for section in db.sections_ever(viewer, shutdown.booking.plan.section_ids) {
+    if book.network.section(section.id) is none { book.network.sections.push(section) }
+  }
+
+  Story { book, shutdown, happenings }
+}
+
+fn codes(db: State, viewer: Viewer, plan: Plan) -> Text {
+  db.sections_ever(viewer, plan.section_ids).map(section => section.details.code).join(", ")
+}
