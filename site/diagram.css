@@ -71,6 +71,18 @@ button.wire:hover > b { border-color: var(--foreground) }
 .day { position: relative; margin-inline: 8px }
 .ticks { display: grid; grid-auto-flow: column; grid-auto-columns: minmax(0, 1fr); font-size: 0.7rem; color: var(--muted-foreground) }
 .ticks > span { padding-inline-start: 3px; border-inline-start: 1px solid var(--border) }
+.lane { position: relative; height: 1.4rem; margin-top: 3px }
+.bar {
+  position: absolute; inset-block: 0; min-width: 4px; overflow: hidden; border: 1px solid var(--dead); border-radius: 4px;
+  color: var(--dead-text); font-size: 0.72rem; line-height: 1.3rem; text-decoration: none; text-indent: 0.35rem; text-overflow: ellipsis; white-space: nowrap;
+}
+.bar:is(.is-upcoming, .is-due) { border-style: dashed; background: var(--dead-soft) }
+.bar.is-off { background: var(--dead); color: #241500 }
+.bar.is-overdue { border-color: var(--alarm); background: var(--alarm); color: var(--background) }
+.bar.is-released { border-color: var(--border); background: var(--muted); color: var(--muted-foreground) }
+.cursor { position: absolute; inset-block: -0.25rem; width: 2px; margin-left: -1px; background: var(--primary); pointer-events: none }
+.holders > li { flex-wrap: wrap }
+.holders .badge { text-decoration: none }
 
 @media (max-width: 40rem) {
   .ticks > span:not(:nth-child(3n + 1)) { visibility: hidden }

@@ -56,8 +56,11 @@ test "a shared section is shown as off until the last crew has released it" with
     expect legs(tab, "1", "off") == "BC"
       and tab.is_visible("Monday 1 March 2027 · 2 sections off (1,500 m)")
 
+    expect tab.texts(css(".holders .badge")) == ["#1 Wires: off", "#1 Wires: off", "#2 Trees: off"]
+
     depot.release(depot.ann, 1)
     expect becomes_true(5s, () => legs(tab, "1", "off") == "C")
+    expect tab.texts(css(".holders .badge")) == ["#2 Trees: off"]
 
     tab.close()
     wait(3h)
@@ -78,6 +81,7 @@ test "a booking beside a late crew is drawn as held up, and not as dead" with te
     tab = with_late_crew().bo.open_tab("/")
     expect legs(tab, "1", "off") == "C" and legs(tab, "1", "held-up") == "D"
     expect gaps(tab, "1") == ["800 m"]
+    expect tab.is_visible("Booking #1 was due back Mon 1 Mar 11:00. Wires still has section C off.")
   })
 }
 
@@ -97,5 +101,22 @@ test "an empty network says what to do first" with test_tabs {
     tab = signed_in("admin").open_tab("/")
     tab.click("Go to the network")
     expect tab.is_visible("Add sections")
+  })
+}
+
+test "the day's bookings are bars that are cut at midnight, and share a lane where they can"
+    with test_tabs {
+  play(() => {
+    depot = Depot()
+    _ = depot.reserve(depot.ann, "A", 22, 30)
+    _ = depot.reserve(depot.bo, "G", 27, 33)
+    _ = depot.reserve(depot.bo, "DE", 30, 42)
+    _ = depot.reserve(depot.bo, "G", 12, 24)
+    tab = depot.ann.open_tab("/?day=2027-03-02")
+    expect tab.texts(css(".lane:nth-child(2) .bar")) == ["#1 Wires · A", "#3 Trees · D, E"]
+    expect tab.texts(css(".lane:nth-child(3) .bar")) == ["#2 Trees · G"]
+      and tab.count(css(".bar")) == 3
+    expect tab.attribute(css(".bar[href='/book/1']"), "style") == "left: 0%; width: 25%;"
+    expect tab.attribute(css(".bar[href='/book/3']"), "style") == "left: 25%; width: 50%;"
   })
 }

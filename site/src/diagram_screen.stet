@@ -8,7 +8,7 @@ import ../../share/prague { quarter_hour }
 import ../../share/words
 import ../../src/wires
 import ./layout { Shell }
-import ./strip { Legend, RouteStrip }
+import ./strip { Legend, RouteStrip, standing_text }
 import ./timeline { Timeline }
 
 // `quarter` counts quarter hours from midnight. With neither it nor a day, this follows the clock.
@@ -50,10 +50,14 @@ view DiagramScreen(edit day: time.Date? = none, edit quarter: Int? = none) at "/
     return
   }
 
+  for late in @book.open.filter(it => it.booking.phase(@book.now) is :overdue) key late.booking.number {
+    <LateNotice book={@book} late={late}/>
+  }
   <Timeline
     day={@shown.day}
     at={@at}
     now={@book.now}
+    network={@book.network}
     shutdowns={@shutdowns}
     on.choose={(@day, @quarter) = value}
   />
@@ -63,6 +67,45 @@ view DiagramScreen(edit day: time.Date? = none, edit quarter: Int? = none) at "/
     }
   </div>
   <Legend><li class="held-up"><i></i>"Held up by a late crew"</li></Legend>
+  <WhoIsThere book={@book} shutdowns={@shutdowns} picture={@picture}/>
+}
+
+view LateNotice(book: Book, late: Shutdown) {
+  live booking = late.booking
+
+  <p class="alert danger">
+    <span>
+      <a href="/book/{@booking.number}">"Booking #{@booking.number}"</a>
+      " was due back {prague.text(@booking.plan.end, book.now)}. {late.crew.name} still has {words.named("section", book.network.codes(@booking.plan.section_ids))} off."
+    </span>
+  </p>
+}
+
+// This also has any section that's on no route, and so on no diagram.
+view WhoIsThere(book: Book, shutdowns: List<Shutdown>, picture: Picture) {
+  live taken = book.network.sections.filter(it => picture.standing_of(it.id) is not none)
+
+  if @taken.is_empty() { return }
+  <section>
+    <h2>"Who has which section"</h2>
+    <ul class="list holders">
+      for section in @taken {
+        <li>
+          <span class="code">{section.details.code}</span>
+          <div>{section.span()}<small>{words.distance(section.details.meters)}</small></div>
+          <span class="row">
+            for presence in picture.present.filter(it => it.booking.plan.section_ids.has(section.id)) key presence.booking.number {
+              number = presence.booking.number
+              holder = shutdowns.first_where(it => it.booking.number == number) else continue
+              <a class="badge" class.warning={presence.standing is :off} class.danger={presence.standing is :held_up} href="/book/{number}">
+                "#{number} {holder.crew.name}: {standing_text(presence.standing)}"
+              </a>
+            }
+          </span>
+        </li>
+      }
+    </ul>
+  </section>
 }
 
 fn summary(book: Book, picture: Picture) -> Text {

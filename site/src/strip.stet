@@ -6,7 +6,7 @@ import ../../share/stretches { Stretch, stretches_on }
 import ../../share/words
 import ./stops { Pass }
 
-table standing_text(standing: Standing?) -> Str {
+pub table standing_text(standing: Standing?) -> Str {
   none            => "live"
   some(:off)      => "off"
   some(:reserved) => "reserved"

@@ -1,8 +1,10 @@
-// Chooses the moment that the diagram shows.
+// A day's bookings, and the slider that chooses which moment the diagram shows.
 import icons { Icon }
 import time
 import ../../share/book { Shutdown }
+import ../../share/network { Network }
 import ../../share/prague { DaySpan, quarter_hour }
+import ./lanes { Bar, lanes_for, percent_of }
 
 fn last_quarter(span: DaySpan) -> Int { (span.end - span.start).ms() / quarter_hour.ms() - 1 }
 
@@ -19,7 +21,7 @@ pub view Timeline(
   day: time.Date,
   at: Moment,
   now: Moment,
-  shutdowns: List<Shutdown>,
+  network: Network, shutdowns: List<Shutdown>,
   on.choose: (time.Date?, Int?),
 ) {
   live span = prague.span_of(day)
@@ -65,6 +67,12 @@ pub view Timeline(
       />
       <div class="day">
         <Ticks span={@span}/>
+        for number, lane in lanes_for(shutdowns, @span, now) key number {
+          <div class="lane">
+            for bar in lane key bar.shutdown.booking.number { <BookingBar network={network} span={@span} now={now} bar={bar}/> }
+          </div>
+        }
+        <span class="cursor" style.left="{percent_of(@span, at - @span.start)}%"></span>
       </div>
     </div>
   </div>
@@ -76,4 +84,19 @@ view Ticks(span: DaySpan) {
       <span>{prague.time_of(span.start + 1h * hour).hour.zero_pad(2)}</span>
     }
   </div>
+}
+
+view BookingBar(network: Network, span: DaySpan, now: Moment, bar: Bar) {
+  live booking = bar.shutdown.booking
+  live label = "#{@booking.number} {bar.shutdown.crew.name} · {network.codes(@booking.plan.section_ids).join(", ")}"
+
+  <a
+    class="bar is-{@booking.phase(now).name}"
+    href="/book/{@booking.number}"
+    data-tip="{@label} · {@booking.phase(now).label}"
+    style.left="{percent_of(span, bar.start - span.start)}%"
+    style.width="{percent_of(span, bar.end - bar.start)}%"
+  >
+    {@label}
+  </a>
 }
