@@ -27,7 +27,7 @@ pub table Step | label: Str {
 pub table Phase | label: Str {
   overdue       | "Overdue"
   off           | "Wire off"
-  due           | "Ready to switch off"
+  due           | "Due to start"
   upcoming      | "Reserved"
   released      | "Released"
   lapsed        | "Not used"

@@ -56,10 +56,10 @@ button.wire:hover > b { border-color: var(--foreground) }
 /* A phone has no room for the stops, and it matters more to see the whole route. */
 @media (max-width: 40rem) {
   .stop { display: none }
-  .strip li { grid-template-rows: 2.5rem 1.6rem }
-  .leg { min-width: 2.5rem }
+  .strip li { grid-template-rows: 2.5rem 1.6rem; padding-top: 0.25rem }
+  .leg { min-width: 2.1rem }
   .terminus { min-width: 12px }
-  .wire > b { padding-inline: 0.15rem }
+  .wire > b { top: -1.05rem; padding: 0; border: 0; background: none }
   .brace > small { font-size: 0.68rem }
 }
 
@@ -81,7 +81,8 @@ button.wire:hover > b { border-color: var(--foreground) }
 .bar.is-overdue { border-color: var(--alarm); background: var(--alarm); color: var(--background) }
 .bar.is-released { border-color: var(--border); background: var(--muted); color: var(--muted-foreground) }
 .cursor { position: absolute; inset-block: -0.25rem; width: 2px; margin-left: -1px; background: var(--primary); pointer-events: none }
-.holders > li { flex-wrap: wrap }
+.holders { display: grid; grid-template-columns: repeat(auto-fill, minmax(min(28rem, 100%), 1fr)); column-gap: 3rem }
+.holders > li { flex-wrap: wrap; padding-block: 0.5rem; border: 0; border-bottom: 1px solid var(--border) }
 .holders .badge { text-decoration: none }
 
 @media (max-width: 40rem) {

@@ -11,6 +11,20 @@
 .search { width: 14rem; max-width: 100% }
 .apart { margin-inline-end: auto }
 
+.notice { max-width: 36rem; margin: 3rem auto; padding-inline: 1rem }
+
+.welcome {
+  display: grid; grid-template-columns: repeat(auto-fit, minmax(min(20rem, 100%), 1fr)); gap: 2rem 4rem;
+  place-content: center; align-items: center; max-width: 56rem; min-height: 100dvh; margin-inline: auto; padding: 1.5rem;
+}
+.welcome svg { width: 100%; fill: var(--foreground) }
+.welcome path { fill: none; stroke-width: 4 }
+.welcome .live { stroke: var(--live) }
+.welcome .dead { stroke: var(--dead); stroke-dasharray: 8 5 }
+.welcome .mast { stroke: var(--muted-foreground); stroke-width: 2 }
+.welcome .bus { fill: var(--primary) }
+.welcome .windows { stroke: var(--background); stroke-width: 16; stroke-dasharray: 16.5 4 }
+
 .sign-in { width: 100%; max-width: 24rem; margin-inline: auto }
 .signed-out { visibility: hidden }
 .sign-in-again { width: 26rem; border: 0; background: none; box-shadow: none }
@@ -66,7 +80,7 @@ fieldset[name=code] { display: contents }
 
 @media (max-width: 60rem) {
   .request { grid-template-columns: minmax(0, 1fr) }
-  .request .leg { min-width: 2.5rem }
+  .request .leg { min-width: 2.1rem }
 }
 
 .booking { --column-width: 20rem; align-items: start }

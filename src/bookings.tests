@@ -3,6 +3,7 @@ import test_tabs { BrowserTab, css }
 import server/scenarios { becomes_true, kill, start, wait }
 import ./depot { Depot, crew_of, hour, in_new_crew }
 import ./main { play }
+import ./switching { with_late_crew }
 import ./wires { gaps, legs }
 
 with scenarios
@@ -161,7 +162,7 @@ test "a crew is told what blocks it while it chooses, and takes the next free ti
     expect tab.value("First day") == "2027-03-02" and tab.value("End") == "12:00"
 
     pick(tab, "1", "B")
-    expect tab.is_visible("Every bus can get through, for all 2h.")
+    expect tab.is_visible("There's room. Every bus can get through for the whole 2h.")
     expect gaps(tab, "1") == ["1,500 m"] and tab.has_text(css(".caption"), "Tue 2 Mar 11:00")
 
     pick(tab, "1", "A")
@@ -172,7 +173,7 @@ test "a crew is told what blocks it while it chooses, and takes the next free ti
     expect tab.has_text(css(".verdict"), "Wires · 602 000 111")
       and tab.count(css(".gauge.too-long")) == 1
 
-    tab.click("Move it to Tue 2 Mar 14:00, when there's room")
+    tab.click("Move to Tue 2 Mar 14:00")
     tab.type("What's the work?", "Limes")
     tab.click("Reserve")
     expect tab.is_visible("#2 Limes") and tab.texts(css(".period")) == ["Tue 2 Mar 14:00 – 16:00"]
@@ -234,5 +235,15 @@ test "a crew changes its booking, which another crew can't" with test_tabs {
     tab.click("Save")
     expect tab.texts(css(".period")) == ["Mon 1 Mar 12:00 – 15:15"]
       and tab.texts(css(".sections .code")) == ["D"]
+  })
+}
+
+test "the preview only draws a held-up booking as dead where it blocks the request" with test_tabs {
+  play(() => {
+    tab = with_late_crew().bo.open_tab("/reserve")
+    pick(tab, "1", "A")
+    expect gaps(tab, "1") == ["400 m", "800 m"] and tab.count(css(".too-long")) == 0
+    pick(tab, "1", "E")
+    expect gaps(tab, "1") == ["400 m", "2,000 m"]
   })
 }

@@ -22,20 +22,41 @@ const config = site.Config {}
 view ErrorPage(error: CallError) at else in Layout {
   // If a session has just ended, the layout is already offering a sign-in.
   if error.kind is :signed_out and not Server.session_ended {
-    <SignInForm/>
+    <Welcome/>
   } else if error.code == "no_crew" {
-    <main class="flow narrow">
+    <div class="notice stack">
       <h1>"You're nearly in"</h1>
       <p>"{error.message} This page will open by itself when they have."</p>
       <p><button on.click={Server.sign_out("/")}>"Sign out"</button></p>
-    </main>
+    </div>
   } else {
-    <main class="flow narrow">
+    <div class="notice stack">
       <h1>{error.message}</h1>
       <p class="row">
-        <a class="button" href="/">"Go to the first page"</a>
+        <a class="button" href="/">"Go to the diagram"</a>
         <button class="ghost" on.click={Server.sign_out("/")}>"Sign out"</button>
       </p>
-    </main>
+    </div>
   }
+}
+
+view Welcome() {
+  <main class="welcome">
+    <div class="stack">
+      <h1>"Hours with the Wires Off"</h1>
+      <p class="muted">
+        "The book of power shutdowns, which lets crews work only where buses can still cross the dead stretch on batteries."
+      </p>
+      <svg viewBox="0 0 320 120" aria-hidden="true">
+        <path class="live" d="M0 14H96M224 14H320"/>
+        <path class="dead" d="M102 14H218"/>
+        <path class="mast" d="M99 6V112M221 6V112M0 112H320M168 58L124 46"/>
+        <rect class="bus" x="114" y="58" width="94" height="44" rx="8"/>
+        <path class="windows" d="M122 74H202"/>
+        <circle cx="136" cy="103" r="8"/>
+        <circle cx="188" cy="103" r="8"/>
+      </svg>
+    </div>
+    <SignInForm/>
+  </main>
 }

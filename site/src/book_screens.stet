@@ -2,7 +2,7 @@
 import icons { Icon }
 import time
 import extra/data_table { DataTable, FilterOption }
-import ../../share/booking { Phase }
+import ../../share/booking { Booking, Phase }
 import ../../share/prague
 import ../../src/history { Happening }
 import ./layout { Shell }
@@ -54,13 +54,13 @@ view BookScreen(edit month: time.YearMonth? = none) at "/book" in Shell {
 
 view BookingScreen(number: Int) at "/book/{number}" in Shell {
   live story = await Server.history.story(number)
-  live start = @story.shutdown.booking.plan.start
+  live start = first_seen(@story.shutdown.booking, @story.book.now)
 
   <title>"Booking #{number}"</title>
   <header>
     <h1>"Booking #{number}"</h1>
     <a class="button" href="/?day={prague.day_of(@start)}&quarter={prague.quarter_of_day(@start)}">
-      <Icon name={icons.cable}/>"Its start on the diagram"
+      <Icon name={icons.cable}/>"See it on the diagram"
     </a>
   </header>
   <div class="columns booking">
@@ -74,6 +74,15 @@ view BookingScreen(number: Int) at "/book/{number}" in Shell {
       </ol>
     </section>
   </div>
+}
+
+// The diagram's first quarter hour that has this booking in it.
+fn first_seen(booking: Booking, now: Moment) -> Moment {
+  match booking.status {
+    :off(since) | :released(since, _) => since.round_up(prague.quarter_hour)
+    :booked if booking.is_open(now) => max(booking.plan.start, now)
+    else => booking.plan.start
+  }
 }
 
 view HistoryRow(happening: Happening, now: Moment) {

@@ -50,7 +50,8 @@ view DiagramScreen(edit day: time.Date? = none, edit quarter: Int? = none) at "/
     return
   }
 
-  for late in @book.open.filter(it => it.booking.phase(@book.now) is :overdue) key late.booking.number {
+  for late in @book.open.filter(it => it.booking.phase(@book.now) is :overdue)
+      key late.booking.number {
     <LateNotice book={@book} late={late}/>
   }
   <Timeline
@@ -73,7 +74,7 @@ view DiagramScreen(edit day: time.Date? = none, edit quarter: Int? = none) at "/
 view LateNotice(book: Book, late: Shutdown) {
   live booking = late.booking
 
-  <p class="alert danger">
+  <p class="alert danger full-width">
     <span>
       <a href="/book/{@booking.number}">"Booking #{@booking.number}"</a>
       " was due back {prague.text(@booking.plan.end, book.now)}. {late.crew.name} still has {words.named("section", book.network.codes(@booking.plan.section_ids))} off."
@@ -94,10 +95,18 @@ view WhoIsThere(book: Book, shutdowns: List<Shutdown>, picture: Picture) {
           <span class="code">{section.details.code}</span>
           <div>{section.span()}<small>{words.distance(section.details.meters)}</small></div>
           <span class="row">
-            for presence in picture.present.filter(it => it.booking.plan.section_ids.has(section.id)) key presence.booking.number {
+            for presence in picture.present.filter(
+              it => it.booking.plan.section_ids.has(section.id)
+            )
+                key presence.booking.number {
               number = presence.booking.number
               holder = shutdowns.first_where(it => it.booking.number == number) else continue
-              <a class="badge" class.warning={presence.standing is :off} class.danger={presence.standing is :held_up} href="/book/{number}">
+              <a
+                class="badge"
+                class.warning={presence.standing is :off}
+                class.danger={presence.standing is :held_up}
+                href="/book/{number}"
+              >
                 "#{number} {holder.crew.name}: {standing_text(presence.standing)}"
               </a>
             }

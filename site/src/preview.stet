@@ -3,7 +3,7 @@ import ../../share/battery { Outage, dead_at, lines_of }
 import ../../share/blocks { Block, next_free_start }
 import ../../share/book { Book }
 import ../../share/booking { Booking }
-import ../../share/picture { Picture, off_sections }
+import ../../share/picture { Picture, picture_at }
 import ../../share/request { Hours }
 import ../../share/stretches { stretches_on }
 
@@ -40,9 +40,15 @@ pub fn preview_of(book: Book, section_ids: [Text], hours: Hours?, changing: Book
 }
 
 fn preview_at(book: Book, except: Int?, at: Moment, take verdict: Verdict) -> Preview {
-  off = off_sections(book.open.map(it => it.booking), at, book.now)
-  dead = dead_at(book.holds(except).map(hold => hold.outage), at)
-  Preview { verdict, at, picture: Picture { off, dead, present: [] } }
+  others = book.open.map(it => it.booking).filter(booking => booking.number != except)
+  var drawn = picture_at(lines_of(book.network), others, at, book.now)
+
+  // A booking that's held up keeps its place, so it's drawn as dead where it blocks this one.
+  if verdict is :blocked(found, _) {
+    drawn.dead.append(found.filter(it => it.at == at).flat_map(it => it.stretch.section_ids))
+  }
+
+  Preview { verdict, at, picture: drawn }
 }
 
 fn free_slot(book: Book, except: Int?, wanted: Outage) -> Outage? {

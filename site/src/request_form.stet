@@ -75,7 +75,7 @@ view SectionChips(network: Network, picked: List<Text>, on.change: List<Text>) {
     <label for="sections">"Sections"</label>
     <MultiSelect
       id="sections"
-      placeholder="A number or a stop"
+      placeholder={if picked.is_empty() { "A number or a stop" } else { "" }}
       chosen={network.sections_with(picked).map(option_for)}
       options={network.sections.map(option_for)
         .filter(it => text_search.contains(it.label, @typed))}
@@ -117,7 +117,7 @@ view VerdictNote(book: Book, verdict: Verdict, on.move: Hours) {
     match verdict {
       :incomplete(reason) => <p class="alert">{reason}</p>
       :fits(length) => <p class="alert success">
-        "Every bus can get through, for all {locale.duration(length)}."
+        "There's room. Every bus can get through for the whole {locale.duration(length)}."
       </p>
       :blocked(blocks, free) => {
         for at, block in blocks key at {
@@ -129,9 +129,12 @@ view VerdictNote(book: Book, verdict: Verdict, on.move: Hours) {
           </div>
         }
         if free is some(slot) {
+          <small class="muted">
+            "There's room later, for the same sections and length of time."
+          </small>
           <button type="button" on.click={on.move(Hours(slot.start, slot.end))}>
             <Icon name={icons.calendar_clock}/>
-            "Move it to {prague.text(slot.start, book.now)}, when there's room"
+            "Move to {prague.text(slot.start, book.now)}"
           </button>
         }
       }

@@ -21,7 +21,7 @@ pub view Actions(book: Book, shutdown: Shutdown, is_held_up: Bool) {
 
   fn switch_off() {
     question = "Switch off {words.named("section", book.network.codes(@booking.plan.section_ids))}?"
-    detail = "Buses will cross on batteries until {shutdown.crew.name} has released the wire."
+    detail = "It will be in the book as off until {shutdown.crew.name} has released it. The book doesn't cut the power, so test and earth the wire as always."
     if await dialog.confirm(question, detail: detail, accept: "Switch it off") {
       await Server.switching.switch_off(@decision.seen)
       toasts.show("Booking #{@number} is now off.", kind: :success)

@@ -21,7 +21,8 @@ pub view Timeline(
   day: time.Date,
   at: Moment,
   now: Moment,
-  network: Network, shutdowns: List<Shutdown>,
+  network: Network,
+  shutdowns: List<Shutdown>,
   on.choose: (time.Date?, Int?),
 ) {
   live span = prague.span_of(day)
@@ -69,7 +70,9 @@ pub view Timeline(
         <Ticks span={@span}/>
         for number, lane in lanes_for(shutdowns, @span, now) key number {
           <div class="lane">
-            for bar in lane key bar.shutdown.booking.number { <BookingBar network={network} span={@span} now={now} bar={bar}/> }
+            for bar in lane key bar.shutdown.booking.number {
+              <BookingBar network={network} span={@span} now={now} bar={bar}/>
+            }
           </div>
         }
         <span class="cursor" style.left="{percent_of(@span, at - @span.start)}%"></span>
