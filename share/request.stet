@@ -31,8 +31,10 @@ pub fn Request.new(plan: Plan) -> Request {
 pub fn Hours.read(self, now: Moment, kept_start: Moment? = none) -> (Moment, Moment) {
   claim if succeeds { result.0 < result.1 and now < result.1 }
 
-  (start, _) = read_time(@start_day, @start_time)
-  if start < now.round_down(quarter_hour) and start != kept_start {
+  earliest = now.round_down(quarter_hour)
+  (first, last) = read_time(@start_day, @start_time)
+  start = if first >= earliest or first == kept_start { first } else { last }
+  if start < earliest and start != kept_start {
     fail calls.invalid("That start has already passed.")
   }
 

@@ -50,3 +50,8 @@ test "a period names its second day and its year only where they differ" {
   expect prague.period_text(now, now + 14h, now) == "Mon 1 Mar 10:20 – Tue 2 Mar 00:20"
   expect prague.period_text(now, now + 24h * 366, now) == "Mon 1 Mar 10:20 – Wed 1 Mar 2028 10:20"
 }
+
+test "a booking can start during the hour that comes twice, the second time round" {
+  second_time = time.parse("2027-10-31T01:15:00Z") else never
+  expect hours("2027-10-31 02:15", "2027-10-31 04:00").read(second_time + 5m).0 == second_time
+}

@@ -5,6 +5,8 @@ import ./depot { Depot, crew_of, hour, in_new_crew }
 import ./main { play }
 import ./switching { with_late_crew }
 import ./wires { gaps, legs }
+import ./bus_routes
+import ./sections
 
 with scenarios
 
@@ -245,5 +247,21 @@ test "the preview only draws a held-up booking as dead where it blocks the reque
     expect gaps(tab, "1") == ["400 m", "800 m"] and tab.count(css(".too-long")) == 0
     pick(tab, "1", "E")
     expect gaps(tab, "1") == ["400 m", "2,000 m"]
+  })
+}
+
+test "a crew is told if a section that it has chosen is removed meanwhile" with test_tabs {
+  play(() => {
+    depot = Depot()
+    tab = depot.ann.open_tab("/reserve")
+    for code in ["A", "G"] { tab.click("Section {code}") }
+    tab.type("What's the work?", "Limes")
+    listed = depot.office.send(Server.wires.whole_network())
+    depot.office.send(Server.bus_routes.remove(Seen.of(listed.routes[0])))
+    depot.office.send(Server.sections.remove(Seen.of(listed.sections[0])))
+    wait(5s)
+    tab.click("Go on without it")
+    tab.click("Reserve")
+    expect tab.texts(css(".sections .code")) == ["G"]
   })
 }

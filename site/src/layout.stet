@@ -5,6 +5,7 @@ import router
 import widgets/dialog
 import widgets/toasts
 import widgets/tooltips
+import ../../share/network { Network }
 import ../../src/account
 import ./sign_in { SignInAgain }
 
@@ -58,6 +59,20 @@ view NavLink(place: Str, children: view(), ...a) {
   <a aria-current={if (router.segments().first() else "") == place { "page" }} ...>
     children()
   </a>
+}
+
+// A section may be removed while a form has it. It's then no longer drawn, but stops the save.
+pub view RemovedSections(network: Network, ids: List<Text>, on.change: List<Text>) {
+  live listed = network.sections_with(ids).map(section => section.id)
+
+  if @listed.size < ids.size {
+    <p class="alert warning">
+      <span>
+        "A section that you chose has been removed from the network. "
+        <button type="button" class="link" on.click={on.change(@listed)}>"Go on without it"</button>
+      </span>
+    </p>
+  }
 }
 
 // An input and its label. If what's typed is refused, Stet puts the reason after the label, inside

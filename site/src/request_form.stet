@@ -11,7 +11,7 @@ import ../../share/booking { Booking }
 import ../../share/network { Network, Section, SectionIds }
 import ../../share/prague
 import ../../share/request { Hours, Request }
-import ./layout { Field }
+import ./layout { Field, RemovedSections }
 import ./preview { Verdict, preview_of }
 import ./shutdown_card { CrewLine }
 import ./strip { Legend, RouteStrip }
@@ -39,6 +39,7 @@ pub view RequestFields(
   <div class="request">
     <div class="card stack">
       <SectionChips network={book.network} picked={@picked} on.change={choose(value)}/>
+      <RemovedSections network={book.network} ids={@picked} on.change={choose(value)}/>
       <HoursFields hours={edit @request.hours}/>
       <Field label="What's the work?" value={edit @request.work} required/>
       <VerdictNote book={book} verdict={@preview.verdict} on.move={@request.hours.set(value)}/>

@@ -11,7 +11,7 @@ import ../../share/network { Ends, Network, Route, RouteDetails, Section, Sectio
 import ../../share/words
 import ../../src/bus_routes
 import ../../src/wires
-import ./layout { Field, Shell }
+import ./layout { Field, RemovedSections, Shell }
 import ./stops { Pass }
 
 view NewRoute() at "/network/new-route" in Shell {
@@ -174,6 +174,7 @@ view SectionOrder(network: Network, ids: List<Text>, on.change: SectionIds) {
       }
     </Sortable>
     if stops.break_in(@walked) is some(warning) { <p class="alert warning">{warning}</p> }
+    <RemovedSections network={network} ids={ids} on.change={set(value)}/>
     <combobox.Combobox
       aria-label="Add the next section"
       placeholder="Add the next section, by its number or a stop"
