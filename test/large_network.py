@@ -1,0 +1,100 @@
+#!/usr/bin/env python3
+"""Runs the built server with a network the size of a large city's, and a season of bookings.
+
+Eight clients book at once. The script then measures every accepted stretch for itself.
+"""
+import datetime, http.client, json, os, random, subprocess, tempfile, time, uuid
+from concurrent.futures import ThreadPoolExecutor
+
+SECTIONS, ROUTES, ROUTE_SIZE, REQUESTS, DAYS = 300, 30, 25, 1000, 60
+METERS, BATTERY = 600, 2000
+PORT = int(os.environ["PORT"])
+headers = {"content-type": "application/json", "origin": f"http://127.0.0.1:{PORT}"}
+slowest = {}
+
+
+def post(name, **arguments):
+    connection = http.client.HTTPConnection("127.0.0.1", PORT, timeout=60)
+    began = time.monotonic()
+    key = {"idempotency-key": str(uuid.uuid4())}
+    connection.request("POST", f"/_calls/{name}", json.dumps(arguments), headers | key)
+    reply = connection.getresponse()
+    body = reply.read()
+    slowest[name] = max(slowest.get(name, 0), time.monotonic() - began)
+    return reply, json.loads(body or "null")
+
+
+def call(name, **arguments):
+    reply, result = post(name, **arguments)
+    assert reply.status < 300, (name, reply.status, result)
+    return result
+
+
+def sign_in():
+    for _ in range(300):
+        try:
+            reply, _ = post("account/sign_in", email="admin@example.com", password="a-long-password")
+            headers["cookie"] = reply.getheader("set-cookie").split(";")[0]
+            return
+        except ConnectionError:
+            time.sleep(0.1)
+    raise SystemExit("the server didn't start")
+
+
+def add_network():
+    ids = [
+        call("sections/add", details={"code": f"{n}", "from": f"Stop {n}", "to": f"Stop {n + 1}", "meters": METERS})
+        for n in range(SECTIONS)
+    ]
+    routes = [(ids + ids)[n * 10 :][:ROUTE_SIZE] for n in range(ROUTES)]
+    for n, section_ids in enumerate(routes):
+        details = {"name": f"{n}", "battery": BATTERY, "ends": "charge", "section_ids": section_ids}
+        call("bus_routes/add", details=details)
+    return ids, routes
+
+
+def reserve(crew_id, ids, seed):
+    dice = random.Random(seed)
+    day = str(datetime.date.today() + datetime.timedelta(days=2 + dice.randrange(DAYS)))
+    first, start = dice.randrange(SECTIONS - 1), dice.randrange(6, 16)
+    hours = {"start_day": day, "start_time": f"{start:02}:00:00", "end_day": day, "end_time": f"{start + 6:02}:00:00"}
+    request = {"section_ids": ids[first : first + 2], "hours": hours, "work": "Trimming"}
+    reply, result = post("bookings/reserve", crew_id=crew_id, request=request)
+    assert reply.status == 200 or result.get("code") == "blocked", (reply.status, result)
+    return reply.status == 200
+
+
+def check_stretches(routes, plans):
+    for moment in {plan["start"] for plan in plans}:
+        dead = {id for plan in plans if plan["start"] <= moment < plan["end"] for id in plan["section_ids"]}
+        for route in routes:
+            length = 0
+            for id in route:
+                length = length + METERS if id in dead else 0
+                assert length <= BATTERY, moment
+
+
+def run():
+    sign_in()
+    ids, routes = add_network()
+    crew_id = call("crews/add", details={"name": "Trees", "trade": "trimming", "phone": ""})
+    with ThreadPoolExecutor(8) as clients:
+        accepted = sum(clients.map(lambda seed: reserve(crew_id, ids, seed), range(REQUESTS)))
+
+    plans = [shutdown["booking"]["plan"] for shutdown in call("wires/open_book")["open"]]
+    assert REQUESTS * 0.9 < len(plans) == accepted < REQUESTS, (len(plans), accepted)
+    check_stretches(routes, plans)
+
+    # A change to the network is checked against every booking.
+    call("bus_routes/add", details={"name": "X", "battery": BATTERY, "ends": "charge", "section_ids": routes[0]})
+    print(f"{accepted} accepted. Slowest calls:", {name: round(seconds, 2) for name, seconds in slowest.items()})
+
+
+with tempfile.TemporaryDirectory() as folder:
+    settings = {"DATA": f"{folder}/data", "ADMIN_EMAIL": "admin@example.com", "ADMIN_PASSWORD": "a-long-password"}
+    server = subprocess.Popen([os.environ["PROGRAM"]], env=os.environ | settings, cwd=folder, stderr=subprocess.DEVNULL)
+    try:
+        run()
+    finally:
+        server.terminate()
+        server.wait()
