@@ -177,6 +177,17 @@ test "a dispatcher sees every crew's work, the most urgent first, and cancels on
   })
 }
 
+test "a long list of work comes a part at a time, and is all counted" with test_tabs {
+  play(() => {
+    depot = Depot()
+    for start in 11..36 { _ = depot.reserve(depot.ann, "A", start, start + 1) }
+    tab = depot.ann.open_tab("/work")
+    expect tab.count(css("article")) == 24 and tab.texts(css(".stats dd")) == ["0", "0", "0", "25"]
+    tab.click("Show later bookings")
+    expect tab.count(css("article")) == 25 and not tab.is_visible("Show later bookings")
+  })
+}
+
 // ## A day of random steps
 // Each step has to be saved or refused in words, and never run into a rule. The wire is then
 // measured here, without any of the app's own functions.

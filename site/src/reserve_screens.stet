@@ -33,7 +33,7 @@ view ReserveScreen(day: time.Date? = none, quarter: Int? = none) at "/reserve" i
     on.submit={
       number = await Server.bookings.reserve(form)
       toasts.show("Booking #{number} is in the book.", kind: :success)
-      router.push("/work")
+      router.push("/book/{number}")
     }
   >
     <RequestFields book={@book} request={edit @draft}>
@@ -80,13 +80,15 @@ view ChangeForm(book: Book, booking: Booking) {
     key={booking.number}
     on.submit={
       await Server.bookings.change(booking.number, form)
-      router.push("/work")
+      router.push("/book/{booking.number}")
     }
   >
     <RequestFields book={book} request={edit @draft} changing={booking}>
       <div class="row">
         <button class="primary">"Save"</button>
-        <button type="button" on.click={router.push("/work")}>"Leave it as it was"</button>
+        <button type="button" on.click={router.push("/book/{booking.number}")}>
+          "Leave it as it was"
+        </button>
       </div>
     </RequestFields>
   </form>

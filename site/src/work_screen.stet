@@ -7,9 +7,12 @@ import ../../src/wires
 import ./layout { Shell }
 import ./shutdown_card { ShutdownCard }
 
+const cards_at_a_time = 24
+
 view WorkScreen() at "/work" in Shell {
   live book = await Server.wires.open_book()
   live me = await Server.account.me()
+  var card_count = cards_at_a_time
 
   // One list keeps each card's state as its booking goes from one phase to the next.
   live mine = @book.open
@@ -36,8 +39,11 @@ view WorkScreen() at "/work" in Shell {
   </dl>
   if @mine.is_empty() { <p class="empty">"No wire is off or reserved."</p> }
   <div class="cards shutdowns">
-    for shutdown in @mine key shutdown.booking.number {
+    for shutdown in @mine[..min(@card_count, @mine.size)] key shutdown.booking.number {
       <ShutdownCard book={@book} shutdown={shutdown}/>
     }
   </div>
+  if @mine.size > @card_count {
+    <p><button on.click={@card_count += cards_at_a_time}>"Show later bookings"</button></p>
+  }
 }
