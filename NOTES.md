@@ -5,8 +5,10 @@ The brief leaves these open. Each has the answer that the app gives today.
 
 - **What happens at a terminus?** A bus that turns round under dead wire crosses the same stretch twice without charging, and on a ring the last section runs into the first. So the dispatcher says, for each route, whether its buses charge at both ends, turn back without charging, or go round a ring. Only the first counts a stretch at the end just once. The other two always need one live section.
 - **What if a crew is late?** Its wire stays off, and counts as off at every later hour, until it's released or extended. A neighbor whose booking was accepted earlier then has to wait. So a booking is a place in the plan, and the wire goes off only when someone switches it off in the app, which checks again.
+- **Who throws the switch?** The app only keeps the book. A booking's crew or a dispatcher records that its wire is off, and either may release it. If only the dispatcher should do one of those, that's a rule to add.
 - **Does a battery need time to recharge?** The app takes any live section between two stretches, however short, to be enough. A dispatcher who doubts that should enter a shorter battery distance.
 - **Do buses run all night?** The app takes every route to run at every hour.
+- **Should it be in Czech?** The brief is in English, and so is the app.
 
 ## Rules that must always hold
 ### The wire
@@ -26,10 +28,14 @@ The brief leaves these open. Each has the answer that the app gives today.
 
 ## Other rules that a user would notice
 - All times are Prague's, whatever the device says. Bookings start and end on a quarter hour.
-- A time that the clocks skip in March is refused. One that comes twice in October is read so that the booking is longer.
+- A time that the clocks skip in March is refused. One that comes twice in October is read so that the booking is longer, unless that start has passed.
 - A booking may start in the quarter hour that's under way, but no earlier. One may start at the moment when another ends.
 - A stretch that's exactly as long as the battery distance is allowed.
 - Sections are neighbors when a route lists one straight after the other. Stop names are only for reading, and a route whose stops don't join up is saved with a warning.
-- A booking that's never switched off lapses at its end.
+- A booking that's never switched off lapses at its end. One that's held up by a late crew keeps its place, and isn't drawn as dead.
+- Wire that's off is extended only as far as there's room. Releasing it early makes room at once.
+- A change to a section or a route is refused if a booking would no longer fit, so that booking has to be changed or ended first.
+- Section numbers, route numbers and crews' names are each unique. A person is in one crew at most, and a crew can be renamed but not removed.
+- The book lists a booking under the month that it starts in.
 - A section can't be removed while a route or an open booking has it. Old bookings still name it afterward.
-- The diagram shows what really happened for past hours, and the plan for later ones, both on today's routes.
+- The diagram shows what really happened for past hours, and the plan for later ones, both on today's routes. In the plan, a crew that isn't late yet is taken to finish on time.
