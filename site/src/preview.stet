@@ -66,7 +66,7 @@ fn tightest_moment(book: Book, except: Int?, wanted: Outage) -> Moment {
   (lines, outages) = (lines_of(book.network), book.holds(except).map(hold => hold.outage))
   starts = outages.map(it => it.start).filter(start => wanted.start < start < wanted.end)
   tightest = ([wanted.start] + starts.sorted()).min_by(at => {
-    dead = dead_at(outages, at) + wanted.section_ids
+    dead = dead_at(outages, at) + copy wanted.section_ids
     gaps = lines.flat_map(line => stretches_on(line, dead))
     0 - gaps
       .filter(gap => gap.section_ids.any(id => wanted.section_ids.has(id)))

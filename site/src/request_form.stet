@@ -26,7 +26,7 @@ pub view RequestFields(
   live picked = @request.section_ids.value() else []
   live preview = preview_of(book, @picked, @request.hours.value(), changing)
 
-  fn choose(ids: List<Text>) {
+  fn choose(take ids: List<Text>) {
     @request.section_ids.set(
       SectionIds.of(ids) else fail calls.invalid("That's too many sections.")
     )

@@ -83,7 +83,7 @@ view ChangeForm(book: Book, booking: Booking) {
       router.push("/book/{booking.number}")
     }
   >
-    <RequestFields book={book} request={edit @draft} changing={booking}>
+    <RequestFields book={book} request={edit @draft} changing={copy booking}>
       <div class="row">
         <button class="primary">"Save"</button>
         <button type="button" on.click={router.push("/book/{booking.number}")}>
