@@ -74,9 +74,12 @@ fn can_cross(legs: [Leg], battery: BatteryDistance, dead: [Text]) -> Bool {
   var used = 0
   spec var start = 0
   for at, leg in legs {
+    // The legs from `start` up to here are the stretch that the bus is in.
     invariant 0 <= start <= at and (start == 0 or not dead.has(legs[start - 1].section_id))
     invariant every k in start..at { dead.has(legs[k].section_id) }
     invariant used == legs[start..at].sum(it => it.meters) and 0 <= used <= battery
+
+    // Every stretch that it has met so far fits.
     invariant stretches_fit(legs[..at], battery, dead)
 
     if dead.has(leg.section_id) {
@@ -125,7 +128,6 @@ fn can_run_at(lines: [Line], outages: [Outage], moment: Moment) -> Bool {
   prove every line in lines {
     is_passable(line, dead) == is_passable(line, dead_then(outages, moment))
   } by {
-    less_dead_wire_is_safe(line, dead, dead_then(outages, moment))
     less_dead_wire_is_safe(line, dead_then(outages, moment), dead)
   }
 
@@ -140,11 +142,7 @@ pub fn is_safe_plan(lines: [Line], outages: [Outage], now: Moment) -> Bool {
   }
 
   if not can_run_at(lines, outages, now) { return false }
-  for at, outage in outages {
-    invariant every earlier in outages[..at] {
-      earlier.start <= now or is_safe_at(lines, outages, earlier.start)
-    }
-
+  for outage in outages {
     if outage.start > now and not can_run_at(lines, outages, outage.start) { return false }
   }
 

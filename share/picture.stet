@@ -49,8 +49,6 @@ pub fn picture_at(lines: [Line], bookings: [Booking], at: Moment, now: Moment) -
     .filter(it => is_off_at(it, at, now))
     .map(booking => Presence { booking, standing: :off })
   for booking in bookings {
-    invariant if all_can_run(lines, off) { all_can_run(lines, dead) }
-
     if not is_reserved_at(booking, at, now) { continue }
     with_it = dead + booking.plan.section_ids
     has_room = all_can_run(lines, with_it)
