@@ -1,7 +1,9 @@
 import calls { Edit, Seen }
+import time
 import server/access_test { Customer }
 import server/scenarios { TestClient, anonymous }
 import server/two_worlds
+import ../share/booking { Booking }
 import ../share/network { Route, RouteDetails, SectionDetails }
 import ../share/request { Hours, Request }
 import ./account { joined, signed_in }
@@ -12,6 +14,7 @@ import ./bookings
 import ./sections
 import ./bus_routes
 import ./switching
+import ./history
 
 // Everyone who has been let in shares one book, so this tests the roles. It finds each export by
 // itself, and fails if someone can use one that isn't listed for them.
@@ -45,6 +48,18 @@ test "someone who isn't in a crew can't tell that wire is booked" with scenarios
       outsiders: [stranger, anonymous()],
       () => depot.ann.post_call(asking),
     )
+
+    // These would be blocked by that booking, or would find it.
+    beside = depot.request("D", 10, 14)
+    guess =
+      Seen.of(Booking { number: 1, crew_id: "", plan: beside.read(hour(10)), status: :booked })
+    for outsider in [copy stranger, anonymous()] {
+      _ = outsider.post_call(Server.bookings.reserve(crew_of(depot.bo), beside))
+      _ = outsider.post_call(Server.bookings.change(1, Edit.of(beside, beside)))
+      _ = outsider.post_call(
+        Server.switching.extend(guess, beside.hours.end_day, beside.hours.end_time)
+      )
+    }
   })
 }
 
@@ -93,6 +108,7 @@ fn use_the_book(admin: TestClient, member: TestClient, name: Str) {
   id = admin.send(Server.bus_routes.add(details))
   admin.send(Server.bus_routes.remove(Seen.of(Route { id, details })))
   _ = admin.send(Server.bus_routes.add(details))
+  _ = member.send(Server.history.month(time.date(hour(10)).year_month()))
 
   request = Request { section_ids: [section_id], hours: Hours(hour(10), hour(14)), work: name }
   number = member.send(Server.bookings.reserve(crew_of(member), request))
