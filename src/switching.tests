@@ -159,6 +159,16 @@ test "a crew that's held up is told by whom, and can go on as soon as they relea
   })
 }
 
+test "a crew is warned before its hours begin if a neighbor is late" with test_tabs {
+  play(() => {
+    depot = Depot()
+    depot.switch_off(depot.ann, depot.reserve(depot.ann, "C", 10, 11))
+    for codes in ["D", "A"] { _ = depot.reserve(depot.bo, codes, 13, 14) }
+    wait(70m)
+    expect depot.bo.open_tab("/work").texts(css("article .badge")) == ["Held up", "Reserved"]
+  })
+}
+
 test "a dispatcher sees every crew's work, the most urgent first, and cancels one" with test_tabs {
   play(() => {
     depot = Depot()

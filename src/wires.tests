@@ -120,3 +120,35 @@ test "the day's bookings are bars that are cut at midnight, and share a lane whe
     expect tab.attribute(css(".bar[href='/book/3']"), "style") == "left: 25%; width: 50%;"
   })
 }
+
+test "sections and the battery are drawn to scale" with test_tabs {
+  play(() => {
+    depot = Depot()
+    _ = depot.reserve(depot.ann, "C", 10, 11)
+    tab = depot.ann.open_tab("/")
+    expect tab.attribute(css("[aria-label='Route 2'] .leg:nth-child(2)"), "style")
+      == "flex-grow: 250;"
+    expect tab.attribute(css("[aria-label='Route 2'] .cell > span"), "style") == "width: 80%;"
+  })
+}
+
+test "a late crew's bar goes on into the next day" with test_tabs {
+  play(() => {
+    tab = with_late_crew().ann.open_tab("/?day=2027-03-02")
+    expect tab.attribute(css(".bar.is-overdue"), "style") == "left: 0%; width: 100%;"
+  })
+}
+
+test "a booking's page links to an hour at which its wire was off" with test_tabs {
+  play(() => {
+    depot = Depot()
+    _ = depot.reserve(depot.ann, "C", 10, 12)
+    wait(20m)
+    depot.switch_off(depot.ann, 1)
+    wait(30m)
+    depot.release(depot.ann, 1)
+    tab = depot.bo.open_tab("/book/1")
+    tab.click("See it on the diagram")
+    expect tab.is_visible("The wires at 10:30") and legs(tab, "1", "off") == "C"
+  })
+}
