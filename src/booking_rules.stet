@@ -51,31 +51,69 @@ fn booking_rules(before: State, after: State, edit tx: saved_state.Tx) {
     new_row?.booking.status is not some(:off(_))
       or old_row?.booking.status is some(:off(_))
       or (old_row is some(was)
-        and may_go_off(was.booking, tx.now)
-        and new_row?.booking.plan == was.booking.plan)
+        and new_row is some(saved)
+        and goes_off_as_booked(was.booking, saved.booking, tx.now))
   })
 
   kept_hours = tx.keeps_rule("wire is only switched off as it was booked", is_in_hours)
   proved require kept_hours
 
-  stays_closed =
-    bookings.all_old_rows(before.bookings, was => was.booking.status is :booked | :off(_))
-  kept_closed = tx.keeps_rule("a released or canceled booking never changes", stays_closed)
+  was_off = bookings.all_changes(before.bookings, (_, old_row, new_row) => {
+    new_row?.booking.status is not some(:released(..)) or old_row?.booking.status is some(:off(_))
+  })
+
+  kept_release = tx.keeps_rule("only wire that's off is released", was_off)
+  proved require kept_release
+
+  stays_closed = bookings.all_old_rows(before.bookings, was => is_unfinished(was.booking, tx.now))
+  kept_closed = tx.keeps_rule("a released, canceled or lapsed booking never changes", stays_closed)
   proved require kept_closed
+
+  is_truthful = bookings.all_changes(before.bookings, (_, old_row, new_row) => {
+    new_row is some(saved)
+      and saved.history.last() is some(event)
+      and event.plan == saved.booking.plan
+      and describes(event.step, old_row?.booking, saved.booking)
+  })
+
+  kept_truthful = tx.keeps_rule("the history says what was done", is_truthful)
+  proved require kept_truthful
 }
 
 fn is_still_off_or_released(was: Booking, booking: Booking, now: Moment) -> Bool {
   booking.crew_id == was.crew_id
     and booking.plan.section_ids == was.plan.section_ids
+    and booking.plan.start == was.plan.start
     and match booking.status {
-      :off(_) => booking.status == was.status
-      :released(since, until) => was.status == :off(since) and until == now
+      :off(_) => booking.status == was.status and booking.plan.end >= was.plan.end
+      :released(since, until) =>
+        was.status == :off(since) and until == now and booking.plan.end == was.plan.end
       :booked | :canceled => false
     }
 }
 
-fn may_go_off(was: Booking, now: Moment) -> Bool {
-  was.status is :booked and was.plan.start <= now < was.plan.end
+fn goes_off_as_booked(was: Booking, booking: Booking, now: Moment) -> Bool {
+  was.status is :booked
+    and was.plan.start <= now < was.plan.end
+    and booking == Booking { ..was, status: :off(now) }
+}
+
+// This doesn't use `Booking.phase`, so a slip there can't fool both a mutation and a rule.
+fn is_unfinished(booking: Booking, now: Moment) -> Bool {
+  booking.status is :off(_) or (booking.status is :booked and now < booking.plan.end)
+}
+
+// Whether `step` is the word for turning `earlier` into `booking`.
+fn describes(step: Step, earlier: Booking?, booking: Booking) -> Bool {
+  was = earlier else return step is :reserved and booking.status is :booked
+  match step {
+    :reserved => false
+    :changed => was.status is :booked and booking.status is :booked
+    :switched_off => was.status is :booked and booking.status is :off(_)
+    :extended => booking.status is :off(_) and booking.plan.end > was.plan.end
+    :released => booking.status is :released(..)
+    :canceled => booking.status is :canceled and booking.plan == was.plan
+  }
 }
 
 // Unlike the plan, this counts a late crew's wire.

@@ -121,39 +121,113 @@ fn broken_once_off(make_edit: fn(edit State)) -> Text? {
   broken_from(before, "dana", make_edit)
 }
 
-fn set(edit db: State, number: Int, new_plan: Plan, status: Status) {
-  db.record(tx_of("dana"), number, :changed, new_plan, status)
+fn set(edit db: State, number: Int, step: Step, new_plan: Plan, status: Status) {
+  db.record(tx_of("dana"), number, step, new_plan, status)
 }
 
+const stays_off = "wire that's off stays off until it's released"
+
 test "wire that's off stays off until it's released" {
-  stays_off = "wire that's off stays off until it's released"
-  expect broken_once_off(db => set(edit db, 1, plan("1", 9, 13), :off(hour(9)))) is none
-  expect broken_once_off(db => set(edit db, 1, plan("1", 9, 12), :released(hour(9), hour(10))))
-    is none
-  expect broken_once_off(db => set(edit db, 1, plan("1", 9, 12), each(:booked, :canceled)))
+  (booked, released) = (plan("1", 9, 12), Status.released(hour(9), hour(10)))
+  expect broken_once_off(db => set(edit db, 1, :extended, plan("1", 9, 13), :off(hour(9)))) is none
+  expect broken_once_off(db => set(edit db, 1, :released, booked, released)) is none
+  expect broken_once_off(db => set(edit db, 1, :changed, booked, each(:booked, :canceled)))
     == stays_off
-  expect broken_once_off(db => set(edit db, 1, plan("2", 9, 12), :off(hour(9)))) == stays_off
+  expect broken_once_off(db => set(edit db, 1, :changed, plan("2", 9, 12), :off(hour(9))))
+    == stays_off
+  expect broken_once_off(db => {
+    set(edit db, 1, :extended, plan("1", 9, 13), :off(hour(9)))
+    _ = db.bookings.update(1, saved => { saved.booking.crew_id = "trees" })
+  }) == stays_off
+}
+
+test "wire that's off keeps its hours, apart from a later end" {
+  (start, end) = each((7, 8), (8, 12), (10, 13), (9, 11))
+  status = each(Status.off(hour(9)), :released(hour(9), hour(10)))
+  expect broken_once_off(db => set(edit db, 1, :extended, plan("1", start, end), status))
+    == stays_off
+}
+
+test "the times at which wire went off and came back aren't rewritten" {
+  status = each(Status.off(hour(10)), :released(hour(8), hour(10)), :released(hour(9), hour(11)))
+  expect broken_once_off(db => set(edit db, 1, :released, plan("1", 9, 12), status)) == stays_off
+  expect broken_once_off(db => {
+    set(edit db, 1, :released, plan("1", 9, 13), :released(hour(9), hour(10)))
+  }) == stays_off
+}
+
+fn broken_by_switching(number: Int, new_plan: Plan, since: Int) -> Text? {
+  broken_rule("dana", db => set(edit db, number, :switched_off, new_plan, :off(hour(since))))
 }
 
 test "wire is only switched off as it was booked" {
   as_booked = "wire is only switched off as it was booked"
-  expect broken_rule("dana", db => set(edit db, 1, plan("1", 9, 12), :off(hour(10)))) is none
-  expect broken_rule("dana", db => set(edit db, 2, plan("2", 11, 14), :off(hour(10)))) == as_booked
-  expect broken_rule("dana", db => set(edit db, 1, plan("3", 9, 12), :off(hour(10)))) == as_booked
+  expect broken_by_switching(1, plan("1", 9, 12), 10) is none
+  expect broken_by_switching(2, plan("2", 11, 14), 10) == as_booked
+  expect broken_by_switching(1, plan("3", 9, 12), 10) == as_booked
+  expect broken_by_switching(1, plan("1", 9, 12), each(9, 11)) == as_booked
 }
 
-test "a released or canceled booking never changes" {
+test "only wire that's off is released" {
+  made_up = Status.released(hour(9), hour(10))
+  expect broken_rule("dana", db => set(edit db, 1, :released, plan("1", 9, 12), made_up))
+    == "only wire that's off is released"
+}
+
+test "a released, canceled or lapsed booking never changes" {
   var before = sample_state()
-  set(edit before, 1, plan("1", 9, 12), each(:canceled, :released(hour(9), hour(10))))
-  expect broken_from(before, "dana", db => set(edit db, 1, plan("1", 9, 12), :booked))
-    == "a released or canceled booking never changes"
+  (end, status) = each((12, Status.canceled), (12, :released(hour(9), hour(10))), (10, :booked))
+  set(edit before, 1, :changed, plan("1", 9, end), status)
+  expect broken_from(before, "dana", db => set(edit db, 1, :changed, plan("1", 9, 12), :booked))
+    == "a released, canceled or lapsed booking never changes"
+}
+
+const untrue = "the history says what was done"
+
+test "the history has the plan that was saved" {
+  expect broken_rule("dana", db => {
+    set(edit db, 1, :changed, plan("1", 9, 13), :booked)
+    _ = db.bookings.update(1, saved => { saved.booking.plan = plan("1", 9, 14) })
+  }) == untrue
+
+  expect broken_rule("dana", db => set(edit db, 1, :canceled, plan("3", 9, 12), :canceled))
+    == untrue
+}
+
+test "the history names the step that was taken, and no other" {
+  for step in Step.all {
+    for (taken, end, status) in [
+      (Step.changed, 13, Status.booked),
+      (:switched_off, 12, :off(hour(10))),
+      (:canceled, 12, :canceled),
+    ] {
+      broken = broken_rule("dana", db => set(edit db, 1, step, plan("1", 9, end), status))
+      if step == taken { expect broken is none } else { expect broken == untrue }
+    }
+
+    for (taken, end, status) in [
+      (Step.extended, 13, Status.off(hour(9))),
+      (:released, 12, :released(hour(9), hour(10))),
+    ] {
+      broken = broken_once_off(db => set(edit db, 1, step, plan("1", 9, end), status))
+      if step == taken { expect broken is none } else { expect broken == untrue }
+    }
+  }
+}
+
+test "a new booking begins as reserved" {
+  expect broken_rule("dana", db => {
+    number = db.add_booking(tx_of("dana"), "trees", plan("3", 12, 13))
+    _ = db.bookings.update(number, saved => { saved.booking.status = :canceled })
+  }) == untrue
 }
 
 test "no stretch that's switched off is too long, even if the plan says that it's over" {
   var before = sample_state()
-  set(edit before, 2, plan("2", 5, 6), :off(hour(5)))
+  set(edit before, 2, :switched_off, plan("2", 5, 6), :off(hour(5)))
   third = before.add_booking(tx_of("bo"), "trees", plan("3", 5, 6))
-  set(edit before, third, plan("3", 5, 6), :off(hour(5)))
-  expect broken_from(before, "dana", db => set(edit db, 1, plan("1", 9, 12), :off(hour(10))))
-    == "no stretch that's switched off is too long"
+  set(edit before, third, :switched_off, plan("3", 5, 6), :off(hour(5)))
+  expect broken_from(before, "dana", db => {
+    set(edit db, 1, :switched_off, plan("1", 9, 12), :off(hour(10)))
+  }) == "no stretch that's switched off is too long"
 }
