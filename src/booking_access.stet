@@ -38,12 +38,33 @@ fn State.shutdown_for(self, viewer: Viewer, booking: Booking) -> Shutdown {
 
 // These are in the order of their numbers.
 fn State.open_bookings(self, now: Moment) -> List<Booking> {
-  @bookings
-    .all_by(it => it.over_at)
-    .after(now)
-    .map(row => row.value().booking)
-    .filter(booking => booking.is_open(now))
-    .sorted_by(booking => booking.number)
+  // It finds every booking that's off, or whose hours aren't over, and no other.
+  claim every number: Int {
+    if now < forever
+        and @bookings.row(number) is some(saved)
+        and is_unfinished(saved.booking, now) {
+      result.has(saved.booking)
+    }
+  }
+
+  claim every booking in result {
+    is_unfinished(booking, now) and any number: Int { @bookings.row(number)?.booking == booking }
+  }
+
+  recent = @bookings.all_by(it => it.over_at).after(now).values().map(saved => saved.booking)
+  prove every number: Int {
+    if now < forever
+        and @bookings.row(number) is some(saved)
+        and is_unfinished(saved.booking, now) {
+      recent.has(saved.booking)
+    }
+  }
+
+  prove every booking in recent {
+    any number: Int { @bookings.row(number)?.booking == booking }
+  }
+
+  recent.filter(booking => booking.is_open(now)).sorted_by(booking => booking.number)
 }
 
 pub fn State.check_acts_for(self, viewer: Viewer, crew_id: Str) {

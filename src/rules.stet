@@ -31,26 +31,27 @@ pub State is saved_state.Stored {
     if is_measurable { battery_rule(before, after, edit tx) }
 
     booking_rules(before, after, edit tx)
+    listed_section_rules(before, after, edit tx)
   }
 
   // A release also tests these on the rows that it starts with.
   fn invariants(before: State, after: State, edit checks: saved_state.Checks) {
+    reference_invariants(before, after, edit checks)
+
     are_listed = has_same_network(before, after) or after.has_whole_routes()
     checks.guard_rule("a route's sections are listed", are_listed)
     checks.guard_rule(
       "no stretch that's switched off is too long",
       not are_listed or after.has_safe_wire(),
     )
+
+    proved require if before.has_readable_book() and checks.have_passed() {
+      after.has_readable_book()
+    }
   }
 }
 
 fn has_same_network(before: State, after: State) -> Bool {
   after.sections.all_changes(before.sections, (_, _, _) => false)
     and after.routes.all_changes(before.routes, (_, _, _) => false)
-}
-
-fn State.has_whole_routes(self) -> Bool {
-  @routes.all().values().all(route => {
-    route.details.section_ids.all(id => @sections.get(id)?.is_removed == false)
-  })
 }

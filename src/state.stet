@@ -4,6 +4,7 @@
 part access
 part booking_access
 part booking_rules
+part reference_rules
 part rules
 
 import calls

@@ -231,3 +231,57 @@ test "no stretch that's switched off is too long, even if the plan says that it'
     set(edit db, 1, :switched_off, plan("1", 9, 12), :off(hour(10)))
   }) == "no stretch that's switched off is too long"
 }
+
+test "a crew or a section keeps its row" {
+  keeps_row = "a crew or a section keeps its row"
+  expect broken_rule("dana", db => db.crews.remove("trees")) == keeps_row
+
+  var before = sample_state()
+  before.sections.put("9", SavedSection { ..section("9", 100), is_removed: true })
+  expect broken_from(before, "dana", db => db.sections.remove("9")) == keeps_row
+}
+
+test "a person's crew exists" {
+  expect broken_rule("dana", db => db.crew_ids.put(each("ann", "cy"), "lamps"))
+    == "a person's crew exists"
+}
+
+const unreal = "a booking's number, crew and sections are real"
+
+test "a booking's number and crew are real" {
+  expect broken_rule("dana", db => {
+    _ = db.add_booking(tx_of("dana"), "lamps", plan("3", 12, 13))
+  }) == unreal
+
+  expect broken_rule("dana", db => {
+    set(edit db, 1, :changed, plan("1", 9, 13), :booked)
+    _ = db.bookings.update(1, saved => { saved.booking.number = 2 })
+  }) == unreal
+}
+
+const unlisted = "an open booking's sections are listed"
+
+test "a booking can't take a section that doesn't exist, or has been removed" {
+  var before = sample_state()
+  before.sections.put("8", SavedSection { ..section("8", 100), is_removed: true })
+  wanted = plan(each("8", "9"), 12, 13)
+  expect broken_from(before, "dana", db => { _ = db.add_booking(tx_of("dana"), "trees", wanted) })
+    == unlisted
+  expect broken_from(before, "dana", db => set(edit db, 1, :changed, wanted, :booked)) == unlisted
+}
+
+test "a section isn't removed until its bookings are over, even if no route has it" {
+  (end, status, is_over) = each<(Int, Status, Bool)>(
+    (11, :booked, false),
+    (9, :off(hour(8)), false),
+    (10, :booked, true),
+    (11, :canceled, true),
+    (11, :released(hour(8), hour(9)), true),
+  )
+  var before = sample_state()
+  before.routes.remove("7")
+  set(edit before, 1, :changed, plan("1", 8, end), status)
+  removed = SavedSection { ..section("1", 600), is_removed: true }
+  broken = broken_from(before, "dana", db => db.sections.put("1", removed))
+  if is_over { expect broken is none } else { expect broken == unlisted }
+}
