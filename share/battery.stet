@@ -11,6 +11,8 @@ pub data Line { route: Text, battery: BatteryDistance, ends: Ends, legs: List<Le
 pub data Outage { section_ids: List<Text>, start: Moment, end: Moment }
 
 pub fn line_for(network: Network, route: Route) -> Line {
+  claim is_line_for(network, route, result)
+
   legs = route.details.section_ids.map(section_id => {
     section = network.section(section_id) else panic("a route's sections are listed")
     Leg { section_id, meters: section.details.meters }
@@ -20,17 +22,33 @@ pub fn line_for(network: Network, route: Route) -> Line {
 }
 
 pub fn lines_of(network: Network) -> List<Line> {
+  claim result.size == network.routes.size
+  claim every at, line in result { is_line_for(network, network.routes[at], line) }
+
   network.routes.map(route => line_for(network, route))
+}
+
+// The line has the route's own number, battery and ends, and each of its sections, in order, with
+// the length that the network gives it.
+pub spec fn is_line_for(network: Network, route: Route, line: Line) -> Bool {
+  details = route.details
+  (line.route, line.battery, line.ends) == (details.name, details.battery, details.ends)
+    and line.legs.size == details.section_ids.size
+    and every at, leg in line.legs {
+      leg.section_id == details.section_ids[at] and any section in network.sections {
+        section.id == leg.section_id and section.details.meters == leg.meters
+      }
+    }
 }
 
 // ## What the rule means
 
 // The legs that a bus drives without a charge at a terminus, far enough to meet each stretch whole.
-spec fn drive(line: Line) -> [Leg] {
-  match line.ends {
-    :charge => line.legs
-    :turn_back => line.legs + line.legs.reversed() + line.legs
-    :ring => line.legs + line.legs
+spec fn drive(legs: [Leg], ends: Ends) -> [Leg] {
+  match ends {
+    :charge => legs
+    :turn_back => legs + legs.reversed() + legs
+    :ring => legs + legs
   }
 }
 
@@ -45,24 +63,28 @@ spec fn stretches_fit(legs: [Leg], battery: Int, dead: [Text]) -> Bool {
   }
 }
 
-spec fn is_passable(line: Line, dead: [Text]) -> Bool {
-  charges = line.ends is :charge or any leg in line.legs { not dead.has(leg.section_id) }
-  charges and stretches_fit(drive(line), line.battery, dead)
+pub spec fn gets_through(legs: [Leg], ends: Ends, battery: Int, dead: [Text]) -> Bool {
+  charges = ends is :charge or any leg in legs { not dead.has(leg.section_id) }
+  charges and stretches_fit(drive(legs, ends), battery, dead)
 }
 
-spec fn is_dead(outages: [Outage], section_id: Text, moment: Moment) -> Bool {
+pub spec fn is_passable(line: Line, dead: [Text]) -> Bool {
+  gets_through(line.legs, line.ends, line.battery, dead)
+}
+
+pub spec fn is_dead(outages: [Outage], section_id: Text, moment: Moment) -> Bool {
   any outage in outages {
     outage.start <= moment < outage.end and outage.section_ids.has(section_id)
   }
 }
 
-spec fn dead_then(outages: [Outage], moment: Moment) -> [Text] {
+pub spec fn dead_then(outages: [Outage], moment: Moment) -> [Text] {
   claim every id: Text { result.has(id) == is_dead(outages, id, moment) }
 
   outages.flat_map(outage => outage.section_ids).filter(id => is_dead(outages, id, moment))
 }
 
-spec fn is_safe_at(lines: [Line], outages: [Outage], moment: Moment) -> Bool {
+pub spec fn is_safe_at(lines: [Line], outages: [Outage], moment: Moment) -> Bool {
   every line in lines { is_passable(line, dead_then(outages, moment)) }
 }
 

@@ -1,21 +1,6 @@
 // The rules about bookings, which rules.stet runs after every change.
 part of state
 
-fn battery_rule(before: State, after: State, edit tx: saved_state.Tx) {
-  bookings = after.bookings
-
-  // Ending a booking only brings wire back, which battery.less_dead_wire_is_safe proves is safe.
-  only_ends_bookings = has_same_network(before, after)
-    and bookings.all_changes(
-      before.bookings,
-      (_, _, new) => new?.booking.status is some(:released(..) | :canceled),
-    )
-  tx.guard_rule(
-    "no stretch in the plan is too long",
-    only_ends_bookings or after.has_safe_plan(tx.now),
-  )
-}
-
 fn booking_rules(before: State, after: State, edit tx: saved_state.Tx) {
   bookings = after.bookings
 
@@ -114,29 +99,6 @@ fn describes(step: Step, earlier: Booking?, booking: Booking) -> Bool {
     :released => booking.status is :released(..)
     :canceled => booking.status is :canceled and booking.plan == was.plan
   }
-}
-
-// Unlike the plan, this counts a late crew's wire.
-fn State.has_safe_wire(self) -> Bool {
-  switched_off = @bookings.all_with_key(it => it.over_at, forever).values()
-  dead = switched_off.flat_map(saved => saved.booking.plan.section_ids)
-  battery.all_can_run(battery.lines_of(@current_network()), dead)
-}
-
-// This doesn't use `Booking.phase`, so a slip there can't fool both a mutation and this rule.
-fn State.has_safe_plan(self, now: Moment) -> Bool {
-  outages = @bookings
-    .all_by(it => it.over_at)
-    .after(now)
-    .map(row => row.value().booking)
-    .filter(booking => booking.status is :booked | :off(_))
-    .map(booking => Outage {
-      section_ids: booking.plan.section_ids,
-      start: booking.plan.start,
-      end: booking.plan.end,
-    })
-
-  battery.is_safe_plan(battery.lines_of(@current_network()), outages, now)
 }
 
 fn adds_event(earlier: [Event], history: [Event], tx: saved_state.Tx) -> Bool {

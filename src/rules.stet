@@ -32,11 +32,36 @@ pub State is saved_state.Stored {
 
     booking_rules(before, after, edit tx)
     listed_section_rules(before, after, edit tx)
+
+    // The invariants look at the rows that changed, and this is about the whole book.
+    if not tx.skips_proof {
+      proved require if before.has_readable_book() { after.has_readable_book() }
+    }
   }
 
   // A release also tests these on the rows that it starts with.
   fn invariants(before: State, after: State, edit checks: saved_state.Checks) {
-    reference_invariants(before, after, edit checks)
+    State { crews, crew_ids, sections, bookings, .. } = after
+
+    are_kept = crews.all_changes(before.crews, (id, _, _) => crews.has(id))
+      and sections.all_changes(before.sections, (id, _, _) => sections.has(id))
+    kept_rows = checks.keeps_rule("a crew or a section keeps its row", are_kept)
+    proved require kept_rows
+
+    are_in_crews = crew_ids.all_new_values(before.crew_ids, id => copy id, id => crews.has(id))
+    kept_members = checks.keeps_rule("a person's crew exists", are_in_crews)
+    proved require kept_members
+
+    // A proof starts from any rows at all, so it can't ask a change to mend one that was wrong.
+    are_readable = bookings.all_changes(before.bookings, (number, old_row, new_row) => {
+      new_row is not some(saved)
+        or after.can_read(number, saved)
+        or (old_row is some(was) and not before.can_read(number, was))
+    })
+
+    kept_readable =
+      checks.keeps_rule("a booking's number, crew and sections are real", are_readable)
+    proved require kept_readable
 
     are_listed = has_same_network(before, after) or after.has_whole_routes()
     checks.guard_rule("a route's sections are listed", are_listed)
@@ -44,14 +69,15 @@ pub State is saved_state.Stored {
       "no stretch that's switched off is too long",
       not are_listed or after.has_safe_wire(),
     )
-
-    proved require if before.has_readable_book() and checks.have_passed() {
-      after.has_readable_book()
-    }
   }
 }
 
 fn has_same_network(before: State, after: State) -> Bool {
   after.sections.all_changes(before.sections, (_, _, _) => false)
     and after.routes.all_changes(before.routes, (_, _, _) => false)
+}
+
+pub proof fn new_state_is_valid() {
+  claim State {}.has_readable_book()
+  claim State {}.is_wire_safe() and every now: Moment { State {}.is_plan_safe_from(now) }
 }

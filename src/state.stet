@@ -2,6 +2,7 @@
 // them only through access.stet and booking_access.stet. rules.stet says what every change has to
 // keep true.
 part access
+part battery_rules
 part booking_access
 part booking_rules
 part reference_rules
@@ -13,7 +14,7 @@ import server/backend { Staff, User }
 import server/members
 import server/saved_state
 import server/store
-import ../share/battery { Outage }
+import ../share/battery { Leg, Line, Outage }
 import ../share/book { Book, Shutdown }
 import ../share/booking { Booking, Plan, Status, Step, forever }
 import ../share/crew { Crew, CrewDetails }

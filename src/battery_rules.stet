@@ -1,0 +1,232 @@
+// The battery rule, as it applies to the saved rows. The spec functions read the tables directly,
+// with no index and none of the code that fetches for a mutation, and the checks are proved to
+// agree with them exactly.
+part of state
+
+fn battery_rule(before: State, after: State, edit tx: saved_state.Tx) {
+  only_ends_bookings = has_same_network(before, after)
+    and after.bookings.all_changes(
+      before.bookings,
+      (_, _, new) => new?.booking.status is some(:released(..) | :canceled),
+    )
+  tx.guard_rule(
+    "no stretch in the plan is too long",
+    only_ends_bookings or after.has_safe_plan(tx.now),
+  )
+
+  // The guard skips those, since `ending_keeps_plan_safe` proves that they can't spoil the plan.
+  if not tx.skips_proof {
+    proved require if only_ends_bookings { after.has_only_ended_bookings_of(before) }
+  }
+}
+
+// ## What the rule means
+
+spec fn State.legs_of(self, route: RouteDetails) -> [Leg] {
+  route.section_ids.map(id => Leg {
+    section_id: id,
+    meters: @sections.row(id)?.details.meters else 1,
+  })
+}
+
+spec fn State.lets_buses_through(self, dead: [Text]) -> Bool {
+  opaque
+
+  every id: Text {
+    if @routes.row(id)?.details is some(route) {
+      battery.gets_through(@legs_of(route), route.ends, route.battery, dead)
+    }
+  }
+}
+
+spec fn State.is_off(self, section_id: Text) -> Bool {
+  any number: Int {
+    @bookings.row(number)?.booking is some(booking)
+      and booking.status is :off(_)
+      and booking.plan.section_ids.has(section_id)
+  }
+}
+
+spec fn State.is_planned(self, section_id: Text, moment: Moment) -> Bool {
+  any number: Int {
+    @bookings.row(number)?.booking is some(booking)
+      and booking.status is :booked | :off(_)
+      and booking.plan.start <= moment < booking.plan.end
+      and booking.plan.section_ids.has(section_id)
+  }
+}
+
+spec fn State.ever_booked(self) -> [Text] {
+  @bookings.entries().flat_map(entry => entry.1.booking.plan.section_ids)
+}
+
+spec fn State.off_wire(self) -> [Text] {
+  claim every id: Text { result.has(id) == @is_off(id) }
+
+  @ever_booked().filter(id => @is_off(id))
+}
+
+spec fn State.planned_wire(self, moment: Moment) -> [Text] {
+  claim every id: Text { result.has(id) == @is_planned(id, moment) }
+
+  @ever_booked().filter(id => @is_planned(id, moment))
+}
+
+spec fn State.is_wire_safe(self) -> Bool {
+  opaque
+
+  @lets_buses_through(@off_wire())
+}
+
+spec fn State.is_plan_safe_from(self, now: Moment) -> Bool {
+  opaque
+
+  every moment: Moment {
+    if moment >= now { @lets_buses_through(@planned_wire(moment)) }
+  }
+}
+
+// The harm, in the brief's own words and with nothing from battery.stet: wherever a route's
+// sections are dead one after another, their saved lengths add up to no more than its battery.
+pub proof fn no_stretch_exceeds_a_battery(state: State, dead: [Text], route_id: Text) {
+  require state.lets_buses_through(dead)
+  claim if state.routes.row(route_id)?.details is some(route) {
+    every last in 0..=route.section_ids.size {
+      every first in 0..=last {
+        if every at in first..last { dead.has(route.section_ids[at]) } {
+          route.section_ids[first..last].sum(id => state.sections.row(id)?.details.meters else 0)
+            <= route.battery
+        }
+      }
+    }
+  }
+}
+
+// ## The checks
+
+// Unlike the plan, this counts a late crew's wire.
+fn State.has_safe_wire(self) -> Bool {
+  claim result == @is_wire_safe()
+
+  switched_off = @bookings.all_with_key(it => it.over_at, forever).values()
+  dead = switched_off
+    .filter(saved => saved.booking.status is :off(_))
+    .flat_map(saved => saved.booking.plan.section_ids)
+  prove every id: Text { dead.has(id) == @is_off(id) }
+  lines = @current_lines()
+  proof lines_agree(self, lines, dead, @off_wire())
+  battery.all_can_run(lines, dead)
+}
+
+fn State.has_safe_plan(self, now: Moment) -> Bool {
+  proved require now < forever
+  claim result == @is_plan_safe_from(now)
+
+  outages = @open_bookings(now).map(booking => Outage {
+    section_ids: booking.plan.section_ids,
+    start: booking.plan.start,
+    end: booking.plan.end,
+  })
+
+  lines = @current_lines()
+  prove every moment: Moment {
+    if moment >= now {
+      battery.is_safe_at(lines, outages, moment) == @lets_buses_through(@planned_wire(moment))
+    }
+  } by {
+    prove every id: Text {
+      battery.is_dead(outages, id, moment) == @is_planned(id, moment)
+    }
+
+    lines_agree(self, lines, battery.dead_then(outages, moment), @planned_wire(moment))
+  }
+
+  battery.is_safe_plan(lines, outages, now)
+}
+
+fn State.current_lines(self) -> List<Line> {
+  claim @has_lines(result)
+
+  battery.lines_of(@current_network())
+}
+
+spec fn State.is_line_of(self, route: RouteDetails, line: Line) -> Bool {
+  (line.route, line.battery, line.ends) == (route.name, route.battery, route.ends)
+    and line.legs == @legs_of(route)
+}
+
+// Every route has a line, and every line is a route's.
+spec fn State.has_lines(self, lines: [Line]) -> Bool {
+  (every id: Text {
+    if @routes.row(id)?.details is some(route) {
+      any line in lines { @is_line_of(route, line) }
+    }
+  })
+    and every line in lines {
+      any id: Text {
+        @routes.row(id)?.details is some(route) and @is_line_of(route, line)
+      }
+    }
+}
+
+proof fn lines_agree(state: State, lines: [Line], dead: [Text], same: [Text]) {
+  require state.has_lines(lines) and every id: Text { dead.has(id) == same.has(id) }
+  claim (every line in lines { battery.is_passable(line, dead) }) == state.lets_buses_through(same)
+
+  prove every line in lines {
+    battery.is_passable(line, dead) == battery.is_passable(line, same)
+  } by {
+    battery.less_dead_wire_is_safe(line, dead, same)
+    battery.less_dead_wire_is_safe(line, same, dead)
+  }
+}
+
+spec fn State.has_network_of(self, before: State) -> Bool {
+  every id: Text {
+    @sections.row(id) == before.sections.row(id) and @routes.row(id) == before.routes.row(id)
+  }
+}
+
+proof fn less_wire_lets_buses_through(before: State, after: State, more: [Text], fewer: [Text]) {
+  require after.has_network_of(before)
+  require before.lets_buses_through(more) and every id in fewer { more.has(id) }
+  claim after.lets_buses_through(fewer)
+
+  prove every id: Text {
+    if after.routes.row(id)?.details is some(route) {
+      battery.gets_through(after.legs_of(route), route.ends, route.battery, fewer)
+    }
+  } by {
+    if after.routes.row(id)?.details is some(route) {
+      prove after.legs_of(route) == before.legs_of(route)
+    }
+  }
+}
+
+spec fn State.has_only_ended_bookings_of(self, before: State) -> Bool {
+  every number: Int {
+    @bookings.row(number) == before.bookings.row(number)
+      or @bookings.row(number)?.booking.status is some(:released(..) | :canceled)
+  }
+}
+
+pub proof fn ending_keeps_plan_safe(before: State, after: State, now: Moment) {
+  require after.has_network_of(before) and after.has_only_ended_bookings_of(before)
+  require before.is_plan_safe_from(now)
+  claim after.is_plan_safe_from(now)
+
+  prove every moment: Moment {
+    if moment >= now { after.lets_buses_through(after.planned_wire(moment)) }
+  } by {
+    prove every id: Text {
+      if after.is_planned(id, moment) { before.is_planned(id, moment) }
+    }
+
+    less_wire_lets_buses_through(
+      before,
+      after,
+      before.planned_wire(moment),
+      after.planned_wire(moment),
+    )
+  }
+}
