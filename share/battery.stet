@@ -44,7 +44,7 @@ pub spec fn is_line_for(network: Network, route: Route, line: Line) -> Bool {
 // ## What the rule means
 
 // The legs that a bus drives without a charge at a terminus, far enough to meet each stretch whole.
-spec fn drive(legs: [Leg], ends: Ends) -> [Leg] {
+pub spec fn drive(legs: [Leg], ends: Ends) -> [Leg] {
   match ends {
     :charge => legs
     :turn_back => legs + legs.reversed() + legs
@@ -53,7 +53,7 @@ spec fn drive(legs: [Leg], ends: Ends) -> [Leg] {
 }
 
 // Wherever the legs from one place to another are all dead, they add up to no more than `battery`.
-spec fn stretches_fit(legs: [Leg], battery: Int, dead: [Text]) -> Bool {
+pub spec fn stretches_fit(legs: [Leg], battery: Int, dead: [Text]) -> Bool {
   every last in 0..=legs.size {
     every first in 0..=last {
       if every at in first..last { dead.has(legs[at].section_id) } {
