@@ -180,7 +180,7 @@ pub fn is_safe_plan(lines: [Line], outages: [Outage], now: Moment) -> Bool {
 // ## Lemmas
 
 // The latest moment up to `moment` at which an outage starts, or else `now`.
-spec fn last_start(outages: [Outage], now: Moment, moment: Moment) -> Moment {
+pub spec fn last_start(outages: [Outage], now: Moment, moment: Moment) -> Moment {
   decreases outages.size
   claim result == now
     or (now < result <= moment and any outage in outages { outage.start == result })

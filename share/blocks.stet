@@ -1,6 +1,6 @@
 // Finds what stands in a request's way: the route, the stretch, and the other bookings in it.
-import ./battery { Line, Outage, dead_at }
-import ./stretches { Stretch, stretches_on }
+import ./battery { Line, Outage, dead_at, is_passable }
+import ./stretches { Stretch, is_measured, stretches_on }
 
 // The wire that a booking takes, and when.
 pub data Hold { number: Int, outage: Outage }
@@ -15,11 +15,57 @@ pub data Block {
 
 // Only a stretch that `wanted` is part of can block it, so a late crew across town doesn't.
 pub fn blocks_for(lines: [Line], others: [Hold], wanted: Outage) -> List<Block> {
+  // Every block is real, and names its route and exactly the other bookings in it.
+  claim if wanted.start < wanted.end {
+    every block in result {
+      any line in lines { is_block(line, others, wanted, block) }
+    }
+  }
+
+  // Every route on which the request would be part of a stretch that's too long is named.
+  claim every line in lines {
+    if is_blocked(line, others, wanted) {
+      any block in result { block.route == line.route }
+    }
+  }
+
   meanwhile = others.filter(it => it.outage.start < wanted.end and wanted.start < it.outage.end)
-  lines.filter(line => runs_through(line, wanted)).flat_map(line => {
-    alone = line_blocks(line, [], wanted)
-    if alone.is_empty() { line_blocks(line, meanwhile, wanted) } else { alone }
-  })
+  prove every line in lines {
+    if is_blocked(line, others, wanted) { is_blocked(line, meanwhile, wanted) }
+  }
+
+  var found = List<Block>()
+  for done, line in lines {
+    invariant if wanted.start < wanted.end {
+      every block in found {
+        any each_line in lines { is_block(each_line, others, wanted, block) }
+      }
+    }
+
+    invariant every earlier in lines[..done] {
+      if is_blocked(earlier, meanwhile, wanted) {
+        any block in found { block.route == earlier.route }
+      }
+    }
+
+    found.append(route_blocks(line, meanwhile, wanted))
+  }
+
+  found
+}
+
+fn route_blocks(line: Line, others: [Hold], wanted: Outage) -> List<Block> {
+  proved require every other in others { other.outage.start < wanted.end }
+  claim if wanted.start < wanted.end {
+    every block in result { is_block(line, others, wanted, block) }
+  }
+
+  claim if is_blocked(line, others, wanted) { not result.is_empty() }
+
+  if not runs_through(line, wanted) { return [] }
+  alone = line_blocks(line, [], wanted)
+  if not alone.is_empty() { return alone }
+  line_blocks(line, others.filter(other => runs_through(line, other.outage)), wanted)
 }
 
 fn runs_through(line: Line, outage: Outage) -> Bool {
@@ -27,30 +73,102 @@ fn runs_through(line: Line, outage: Outage) -> Bool {
 }
 
 fn line_blocks(line: Line, others: [Hold], wanted: Outage) -> List<Block> {
-  nearby = others.filter(other => runs_through(line, other.outage))
-  outages = nearby.map(other => other.outage) + [wanted]
-  var found = List<Block>()
-  for at in outages.map(outage => max(outage.start, wanted.start)).sorted() {
-    for stretch in stretches_on(line, dead_at(outages, at)) {
-      if not stretch.is_too_long(line) { continue }
-      if not stretch.section_ids.any(id => wanted.section_ids.has(id)) { continue }
+  proved require every other in others { other.outage.start < wanted.end }
+  claim if wanted.start < wanted.end {
+    every block in result { is_block(line, others, wanted, block) }
+  }
 
-      // A crew that only shares the wanted sections adds nothing to the stretch.
-      added = stretch.section_ids.filter(id => not wanted.section_ids.has(id))
-      numbers = holders(nearby, added, at)
-      if not found.any(earlier => numbers.all(number => earlier.numbers.has(number))) {
-        found.push(Block { route: line.route, battery: line.battery, stretch, at, numbers })
+  claim if is_blocked(line, others, wanted) { not result.is_empty() }
+
+  // A stretch only grows when an outage starts, so those are the moments to try.
+  outages = others.map(other => other.outage) + [wanted]
+  starts = outages.map(outage => max(outage.start, wanted.start)).sorted()
+  var found = List<Block>()
+  for done, at in starts {
+    invariant if wanted.start < wanted.end {
+      every block in found { is_block(line, others, wanted, block) }
+    }
+
+    invariant if found.is_empty() {
+      every earlier in starts[..done] { not is_blocked_at(line, others, wanted, earlier) }
+    }
+
+    blocks = blocks_at(line, others, outages, wanted, at)
+    spec was_empty = found.is_empty()
+    for seen, block in blocks {
+      invariant if wanted.start < wanted.end {
+        every kept in found { is_block(line, others, wanted, kept) }
+      }
+
+      invariant found.is_empty() == (was_empty and seen == 0)
+
+      if not found.any(earlier => block.numbers.all(number => earlier.numbers.has(number))) {
+        found.push(block)
       }
     }
+  }
+
+  prove every at: Moment {
+    if is_blocked_at(line, others, wanted, at) { not found.is_empty() }
+  } by {
+    start = battery.last_start(outages, wanted.start, at)
+    prove starts.has(start)
+    prove every hold in others { not (start < hold.outage.start <= at) }
+    blocked_since_last_start(line, others, wanted, start, at)
   }
 
   found
 }
 
-fn holders(holds: [Hold], section_ids: [Text], at: Moment) -> List<Int> {
-  holds
+// `outages` is the others' and the wanted one.
+fn blocks_at(
+  line: Line,
+  others: [Hold],
+  outages: [Outage],
+  wanted: Outage,
+  at: Moment,
+) -> List<Block> {
+  proved require outages == others.map(other => other.outage) + [wanted]
+  claim if wanted.start <= at < wanted.end {
+    every block in result { is_block(line, others, wanted, block) }
+  }
+
+  claim if is_blocked_at(line, others, wanted, at) { not result.is_empty() }
+
+  dead = dead_at(outages, at)
+  prove every id: Text {
+    if wanted.start <= at < wanted.end {
+      dead.has(id) == (wanted.section_ids.has(id) or any hold in others { hold.has(id, at) })
+    }
+  }
+
+  too_long = stretches_on(line, dead).filter(stretch => {
+    stretch.is_too_long(line) and stretch.section_ids.any(id => wanted.section_ids.has(id))
+  })
+
+  prove every piece: Stretch {
+    if strands(line, others, wanted, at, piece) { not too_long.is_empty() }
+  } by {
+    prove stretches.is_too_long_and_dead(line, dead, piece)
+  }
+
+  too_long.map(stretch => Block {
+    route: line.route,
+    battery: line.battery,
+    stretch,
+    at,
+    numbers: culprits(others, wanted, stretch, at),
+  })
+}
+
+// A crew that only shares the wanted sections adds nothing to the stretch.
+fn culprits(others: [Hold], wanted: Outage, stretch: Stretch, at: Moment) -> List<Int> {
+  claim are_culprits(result, others, wanted, stretch, at)
+
+  added = stretch.section_ids.filter(id => not wanted.section_ids.has(id))
+  others
     .filter(hold => hold.outage.start <= at < hold.outage.end)
-    .filter(hold => hold.outage.section_ids.any(id => section_ids.has(id)))
+    .filter(hold => hold.outage.section_ids.any(id => added.has(id)))
     .map(hold => hold.number)
     .sorted()
 }
@@ -67,4 +185,115 @@ pub fn next_free_start(lines: [Line], others: [Hold], wanted: Outage, horizon: M
       end: start + length,
     }).is_empty()
   })
+}
+
+// ## What blocks a request
+
+spec fn Hold.has(self, section_id: Text, at: Moment) -> Bool {
+  @outage.start <= at < @outage.end and @outage.section_ids.has(section_id)
+}
+
+// At that moment in the request's hours, it would be part of this stretch, which is too long.
+pub spec fn strands(
+  line: Line,
+  others: [Hold],
+  wanted: Outage,
+  at: Moment,
+  stretch: Stretch,
+) -> Bool {
+  wanted.start <= at < wanted.end
+    and is_measured(line, stretch)
+    and stretch.is_too_long(line)
+    and (any id in stretch.section_ids { wanted.section_ids.has(id) })
+    and every id in stretch.section_ids {
+      wanted.section_ids.has(id) or any hold in others { hold.has(id, at) }
+    }
+}
+
+pub spec fn is_blocked_at(line: Line, others: [Hold], wanted: Outage, at: Moment) -> Bool {
+  any stretch: Stretch { strands(line, others, wanted, at, stretch) }
+}
+
+pub spec fn is_blocked(line: Line, others: [Hold], wanted: Outage) -> Bool {
+  any at: Moment { is_blocked_at(line, others, wanted, at) }
+}
+
+pub spec fn is_block(line: Line, others: [Hold], wanted: Outage, block: Block) -> Bool {
+  block.route == line.route
+    and block.battery == line.battery
+    and strands(line, others, wanted, block.at, block.stretch)
+    and are_culprits(block.numbers, others, wanted, block.stretch, block.at)
+}
+
+// These are the bookings that add a section to the stretch, and no others.
+spec fn are_culprits(
+  numbers: [Int],
+  others: [Hold],
+  wanted: Outage,
+  stretch: Stretch,
+  at: Moment,
+) -> Bool {
+  every number: Int {
+    numbers.has(number) == any hold in others {
+      hold.number == number
+        and any id in stretch.section_ids { not wanted.section_ids.has(id) and hold.has(id, at) }
+    }
+  }
+}
+
+// ## Lemmas
+
+// Where a route could run without the request, it's blocked exactly when the battery rule would
+// fail with it. So a request is refused only when it has to be, and always with a reason.
+pub proof fn blocks_agree_with_the_rule(
+  line: Line,
+  others: [Hold],
+  wanted: Outage,
+  at: Moment,
+  held: [Text],
+) {
+  require every id: Text {
+    held.has(id) == any hold in others { hold.has(id, at) }
+  }
+
+  require wanted.start <= at < wanted.end and is_passable(line, held)
+  claim every dead: List<Text> {
+    if (every id: Text { dead.has(id) == (held.has(id) or wanted.section_ids.has(id)) })
+        and stretches_on(line, dead) returns _ {
+      is_blocked_at(line, others, wanted, at) == not is_passable(line, dead)
+    }
+  } by {
+    prove every stretch: Stretch {
+      if strands(line, others, wanted, at, stretch) { not is_passable(line, dead) }
+    } by {
+      stretches.too_long_strands_a_bus(line, dead, stretch)
+    }
+
+    if not is_passable(line, dead) {
+      prove not line.legs.is_empty()
+      stretch = stretches_on(line, dead).first_where(it => it.is_too_long(line)) else never
+      prove stretches.is_whole_stretch(line, dead, stretch)
+      if every id in stretch.section_ids { held.has(id) } {
+        stretches.too_long_strands_a_bus(line, held, stretch)
+      }
+
+      prove strands(line, others, wanted, at, stretch)
+    }
+  }
+}
+
+proof fn blocked_since_last_start(
+  line: Line,
+  others: [Hold],
+  wanted: Outage,
+  start: Moment,
+  at: Moment,
+) {
+  require wanted.start <= start <= at
+    and every hold in others { not (start < hold.outage.start <= at) }
+  claim if is_blocked_at(line, others, wanted, at) { is_blocked_at(line, others, wanted, start) }
+
+  prove every stretch: Stretch {
+    if strands(line, others, wanted, at, stretch) { strands(line, others, wanted, start, stretch) }
+  }
 }

@@ -193,13 +193,31 @@ proof fn dead_legs_fit(line: Line, dead: [Text], runs: [Run], first: Int, last: 
   prove dead.has(twice[first].section_id) and twice[first] == line.legs[first]
   run = runs.first_where(it => it.covers(first, size)) else never
   prove run.is_whole(line, dead) and run.fits(line)
-  if run.start <= first < run.end {
+  if run.end - run.start < size {
+    dead_legs_are_inside(line, dead, run, first, last)
+  } else {
+    prove line.ends is :charge and run.start == 0
+    prove meters_of(twice[first..last]) <= meters_of(twice[run.start..run.end])
+  }
+}
+
+proof fn dead_legs_are_inside(line: Line, dead: [Text], run: Run, first: Int, last: Int) {
+  require run.is_whole(line, dead)
+    and run.end - run.start < line.legs.size
+    and run.covers(first, line.legs.size)
+  require are_dead(line.legs + line.legs, dead, first, last)
+  require first < last and first < line.legs.size and (line.ends is :ring or last <= line.legs.size)
+  claim last + (if run.start <= first { 0 } else { line.legs.size }) <= run.end
+  claim meters_of((line.legs + line.legs)[first..last])
+    <= meters_of((line.legs + line.legs)[run.start..run.end])
+
+  (size, twice) = (line.legs.size, line.legs + line.legs)
+  if run.start <= first {
     prove if run.end < last {
       dead.has(twice[run.end].section_id) and is_dead_leg(line, dead, run.end)
     }
 
     prove last <= run.end
-    prove meters_of(twice[first..last]) <= meters_of(twice[run.start..run.end])
   } else {
     prove if run.end - size < last {
       dead.has(twice[run.end - size].section_id) and is_dead_leg(line, dead, run.end)
@@ -208,6 +226,28 @@ proof fn dead_legs_fit(line: Line, dead: [Text], runs: [Run], first: Int, last: 
     prove last + size <= run.end
     prove twice[first..last] == twice[first + size..last + size]
     prove meters_of(twice[first + size..last + size]) <= meters_of(twice[run.start..run.end])
+  }
+}
+
+proof fn piece_is_inside(line: Line, dead: [Text], run: Run, stretch: Stretch, piece: Stretch) {
+  require run.is_whole(line, dead) and is_stretch_of(line, run, stretch)
+  require is_too_long_and_dead(line, dead, piece) and run.covers(piece.positions[0], line.legs.size)
+  claim stretch.is_too_long(line) and includes(stretch, piece)
+
+  (size, twice) = (line.legs.size, line.legs + line.legs)
+  first = piece.positions[0]
+  last = first + piece.positions.size
+  prove every at in first..last { twice[at].section_id == piece.section_ids[at - first] }
+  prove are_dead(twice, dead, first, last)
+  if run.end - run.start < size {
+    dead_legs_are_inside(line, dead, run, first, last)
+  } else if line.ends is :charge {
+    prove meters_of(twice[first..last]) <= meters_of(twice[run.start..run.end])
+  }
+
+  prove stretch.is_too_long(line)
+  prove every at, id in piece.section_ids {
+    id == stretch.section_ids[wrapped(first + at - run.start, size)]
   }
 }
 

@@ -34,6 +34,13 @@ pub fn stretches_on(line: Line, dead: [Text]) -> List<Stretch> {
     is_passable(line, dead) == every stretch in result { not stretch.is_too_long(line) }
   }
 
+  // Any dead legs that are too long by themselves are inside a stretch that's too long.
+  claim every piece: Stretch {
+    if is_too_long_and_dead(line, dead, piece) {
+      any stretch in result { stretch.is_too_long(line) and includes(stretch, piece) }
+    }
+  }
+
   runs = whole_runs(line, dead)
   found = runs.map(run => measure(line, run))
   prove every at, stretch in found { is_stretch_of(line, runs[at], stretch) }
@@ -58,6 +65,15 @@ pub fn stretches_on(line: Line, dead: [Text]) -> List<Stretch> {
   prove every at, stretch in found { stretch.is_too_long(line) == not runs[at].fits(line) }
   proof if not line.legs.is_empty() and every run in runs { run.fits(line) } {
     short_runs_are_passable(line, dead, runs)
+  }
+
+  prove every piece: Stretch {
+    if is_too_long_and_dead(line, dead, piece) {
+      any stretch in found { stretch.is_too_long(line) and includes(stretch, piece) }
+    }
+  } by {
+    at = runs.find_where(run => run.covers(piece.positions[0], line.legs.size)) else never
+    piece_is_inside(line, dead, runs[at], found[at], piece)
   }
 
   found
@@ -141,6 +157,8 @@ fn measure(line: Line, run: Run) -> Stretch {
 
 // The stretch is legs that come one after another, with their sections and their length.
 pub spec fn is_measured(line: Line, stretch: Stretch) -> Bool {
+  opaque
+
   (size, count) = (line.legs.size, stretch.positions.size)
   start = stretch.positions.first() else return false
   end = start + count
@@ -172,4 +190,14 @@ pub spec fn is_whole_stretch(line: Line, dead: [Text], stretch: Stretch) -> Bool
 spec fn is_dead_leg(line: Line, dead: [Text], position: Int) -> Bool {
   at = if line.ends is :ring { wrapped(position, line.legs.size) } else { position }
   0 <= at < line.legs.size and dead.has(line.legs[at].section_id)
+}
+
+pub spec fn is_too_long_and_dead(line: Line, dead: [Text], piece: Stretch) -> Bool {
+  is_measured(line, piece)
+    and piece.is_too_long(line)
+    and every id in piece.section_ids { dead.has(id) }
+}
+
+pub spec fn includes(stretch: Stretch, piece: Stretch) -> Bool {
+  every id in piece.section_ids { stretch.section_ids.has(id) }
 }
