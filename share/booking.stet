@@ -56,6 +56,17 @@ pub const forever = Moment.from_seconds(300_000_000_000)
 // The wire that an open booking keeps from now on. Nobody knows when a late crew will be done, so
 // it keeps its sections for good.
 pub fn Booking.expected_outage(self, now: Moment) -> Outage {
+  claim result.section_ids == @plan.section_ids
+  claim every at: Moment {
+    if now <= at < forever {
+      is_kept = result.start <= at < result.end
+      match @status {
+        :off(_) => is_kept == (at < @plan.end or @plan.end <= now)
+        else => is_kept == (@plan.start <= at < @plan.end)
+      }
+    }
+  }
+
   match @phase(now) {
     :overdue => Outage { section_ids: @plan.section_ids, start: now, end: forever }
     :off => Outage { section_ids: @plan.section_ids, start: now, end: @plan.end }

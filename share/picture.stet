@@ -1,7 +1,7 @@
 // What the diagram shows at one moment: what really happened if that's past, and otherwise the wire
 // that's off now, with what's booked to follow.
-import ./battery { Line, all_can_run }
-import ./booking { Booking }
+import ./battery { Line, all_can_run, is_passable }
+import ./booking { Booking, Status }
 
 // Whether this booking has its wire off at `at`. Until it's released it's off now, whatever its
 // hours were. For later hours, a crew that's on time is taken to finish on time.
@@ -9,6 +9,11 @@ pub fn is_off_at(booking: Booking, at: Moment, now: Moment) -> Bool {
   claim if at == now { result == (booking.status is :off(_)) }
   claim if booking.status is :off(_) and booking.plan.end <= now <= at { result }
   claim if booking.status is :off(_) and now <= at < booking.plan.end { result }
+  claim if now < booking.plan.end <= at { not result }
+  claim if booking.status is not :off(_) and now <= at { not result }
+
+  // The past is what happened, so the hours that were booked play no part in it.
+  claim if at < now { result == was_off_at(booking.status, at) }
 
   match booking.status {
     :off(since) if at < now => since <= at
@@ -16,6 +21,11 @@ pub fn is_off_at(booking: Booking, at: Moment, now: Moment) -> Bool {
     :released(since, until) => at < now and since <= at < until
     :booked | :canceled => false
   }
+}
+
+spec fn was_off_at(status: Status, at: Moment) -> Bool {
+  (status is :off(since) and since <= at)
+    or (status is :released(from, until) and from <= at < until)
 }
 
 pub fn off_sections(bookings: [Booking], at: Moment, now: Moment) -> List<Text> {
@@ -28,7 +38,23 @@ pub fn off_sections(bookings: [Booking], at: Moment, now: Moment) -> List<Text> 
     }
   }
 
+  claim every id: Text { result.has(id) == is_any_off(bookings, id, at, now) }
+
   bookings.filter(it => is_off_at(it, at, now)).flat_map(it => it.plan.section_ids)
+}
+
+spec fn is_any_off(bookings: [Booking], section_id: Text, at: Moment, now: Moment) -> Bool {
+  any booking in bookings {
+    is_off_at(booking, at, now) and booking.plan.section_ids.has(section_id)
+  }
+}
+
+spec fn is_any_reserved(bookings: [Booking], section_id: Text, at: Moment, now: Moment) -> Bool {
+  now <= at and any booking in bookings {
+    booking.status is :booked
+      and booking.plan.start <= at < booking.plan.end
+      and booking.plan.section_ids.has(section_id)
+  }
 }
 
 pub type Standing = off | reserved | held_up
@@ -43,20 +69,62 @@ pub fn picture_at(lines: [Line], bookings: [Booking], at: Moment, now: Moment) -
   // Adding what's reserved never draws a stretch that's too long.
   claim if all_can_run(lines, result.off) { all_can_run(lines, result.dead) }
 
+  // All the wire that's off is drawn as dead, and no other wire is unless it's reserved.
+  claim every id: Text { result.off.has(id) == is_any_off(bookings, id, at, now) }
+  claim every id in result.off { result.dead.has(id) }
+  claim every id in result.dead { result.off.has(id) or is_any_reserved(bookings, id, at, now) }
+
+  // Reserved wire is only left out if there isn't room for all of it.
+  claim every id: Text {
+    if is_any_reserved(bookings, id, at, now) and has_room_for_all(lines, bookings, at, now) {
+      result.dead.has(id)
+    }
+  }
+
   off = off_sections(bookings, at, now)
   var dead = copy off
   var present = bookings
     .filter(it => is_off_at(it, at, now))
     .map(booking => Presence { booking, standing: :off })
-  for booking in bookings {
+  for done, booking in bookings {
+    invariant if all_can_run(lines, off) { all_can_run(lines, dead) }
+    invariant every id in off { dead.has(id) }
+    invariant every id in dead { off.has(id) or is_any_reserved(bookings, id, at, now) }
+    invariant every id: Text {
+      if is_any_reserved(bookings[..done], id, at, now)
+          and has_room_for_all(lines, bookings, at, now) {
+        dead.has(id)
+      }
+    }
+
     if not is_reserved_at(booking, at, now) { continue }
     with_it = dead + booking.plan.section_ids
     has_room = all_can_run(lines, with_it)
+    prove every line in lines {
+      if is_passable(line, all_wanted(bookings, at, now)) { is_passable(line, with_it) }
+    } by {
+      battery.less_dead_wire_is_safe(line, all_wanted(bookings, at, now), with_it)
+    }
+
     if has_room { dead = with_it }
     present.push(Presence { booking, standing: if has_room { :reserved } else { :held_up } })
   }
 
   Picture { off, dead, present }
+}
+
+spec fn has_room_for_all(lines: [Line], bookings: [Booking], at: Moment, now: Moment) -> Bool {
+  every line in lines { is_passable(line, all_wanted(bookings, at, now)) }
+}
+
+spec fn all_wanted(bookings: [Booking], at: Moment, now: Moment) -> [Text] {
+  claim every id: Text {
+    result.has(id) == (is_any_off(bookings, id, at, now) or is_any_reserved(bookings, id, at, now))
+  }
+
+  bookings
+    .flat_map(booking => booking.plan.section_ids)
+    .filter(id => is_any_off(bookings, id, at, now) or is_any_reserved(bookings, id, at, now))
 }
 
 fn is_reserved_at(booking: Booking, at: Moment, now: Moment) -> Bool {

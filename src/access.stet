@@ -67,22 +67,7 @@ pub fn State.network(self, _viewer: Viewer) -> Network { @current_network() }
 pub fn State.network_to_change(self, _dispatcher: Staff) -> Network { @current_network() }
 
 fn State.current_network(self) -> Network {
-  // It has every section that hasn't been removed and every route, as they were saved, and no
-  // other.
-  claim every section in result.sections {
-    @sections.row(section.id) == SavedSection { details: section.details }
-  }
-
-  claim every id: Text {
-    if @sections.row(id) is some(saved) and not saved.is_removed {
-      result.sections.has(Section { id, details: saved.details })
-    }
-  }
-
-  claim every route in result.routes { @routes.row(route.id)?.details == route.details }
-  claim every id: Text {
-    if @routes.row(id) is some(saved) { result.routes.has(Route { id, details: saved.details }) }
-  }
+  claim @is_shown_by(result)
 
   var sections = List<Section>()
   for row in @sections.all() {
@@ -96,6 +81,22 @@ fn State.current_network(self) -> Network {
     sections,
     routes: @routes.all().map(row => Route { id: row.key(), details: row.value().details }),
   }
+}
+
+// It has every section that hasn't been removed and every route, as they were saved, and no other.
+spec fn State.is_shown_by(self, network: Network) -> Bool {
+  (every section in network.sections {
+    @sections.row(section.id) == SavedSection { details: section.details }
+  })
+    and (every id: Text {
+      if @sections.row(id) is some(saved) and not saved.is_removed {
+        network.sections.has(Section { id, details: saved.details })
+      }
+    })
+    and (every route in network.routes { @routes.row(route.id)?.details == route.details })
+    and every id: Text {
+      if @routes.row(id) is some(saved) { network.routes.has(Route { id, details: saved.details }) }
+    }
 }
 
 // This also finds sections that have been removed.

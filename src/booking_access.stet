@@ -5,17 +5,57 @@ part of state
 fn Viewer.acts_for(self, crew_id: Str) -> Bool { @is_dispatcher or @crew_id == crew_id }
 
 pub fn State.book(self, viewer: Viewer, now: Moment) -> Book {
+  // Whoever is looking, the book has the whole network, and every booking that isn't over.
+  claim @is_shown_by(result.network)
+  claim every number: Int {
+    if now < forever
+        and @bookings.row(number) is some(saved)
+        and is_unfinished(saved.booking, now) {
+      any shutdown in result.open { shutdown.booking == saved.booking }
+    }
+  }
+
+  claim every shutdown in result.open {
+    is_unfinished(shutdown.booking, now) and @is_saved(shutdown.booking)
+  }
+
   open = @open_bookings(now).map(booking => @shutdown_for(viewer, booking))
   Book { network: @current_network(), open, now }
 }
 
+spec fn State.is_saved(self, booking: Booking) -> Bool {
+  any number: Int { @bookings.row(number)?.booking == booking }
+}
+
 pub fn State.released_during(self, viewer: Viewer, span: DaySpan) -> List<Shutdown> {
-  @bookings
-    .all_by(it => it.over_at)
-    .after(span.start)
-    .map(row => row.value().booking)
-    .filter(booking => booking.status is :released(since, _) and since < span.end)
-    .map(booking => @shutdown_for(viewer, booking))
+  // It finds every released booking whose wire was off at some time in the span, and no other.
+  claim every number: Int {
+    if @bookings.row(number) is some(saved) and was_released_after_work_in(saved.booking, span) {
+      any shutdown in result { shutdown.booking == saved.booking }
+    }
+  }
+
+  claim every shutdown in result {
+    was_released_after_work_in(shutdown.booking, span) and @is_saved(shutdown.booking)
+  }
+
+  recent = @bookings.all_by(it => it.over_at).after(span.start).values().map(saved => saved.booking)
+  prove every number: Int {
+    if @bookings.row(number) is some(saved) and was_released_after_work_in(saved.booking, span) {
+      recent.has(saved.booking)
+    }
+  }
+
+  prove every booking in recent { @is_saved(booking) }
+
+  finished = recent.filter(
+    booking => booking.status is :released(since, until) and span.start < until and since < span.end
+  )
+  finished.map(booking => @shutdown_for(viewer, booking))
+}
+
+spec fn was_released_after_work_in(booking: Booking, span: DaySpan) -> Bool {
+  booking.status is :released(since, until) and since < span.end and span.start < until
 }
 
 pub fn State.starting_between(self, viewer: Viewer, start: Moment, end: Moment) -> List<Shutdown> {
@@ -47,9 +87,7 @@ fn State.open_bookings(self, now: Moment) -> List<Booking> {
     }
   }
 
-  claim every booking in result {
-    is_unfinished(booking, now) and any number: Int { @bookings.row(number)?.booking == booking }
-  }
+  claim every booking in result { is_unfinished(booking, now) and @is_saved(booking) }
 
   recent = @bookings.all_by(it => it.over_at).after(now).values().map(saved => saved.booking)
   prove every number: Int {
