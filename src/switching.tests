@@ -1,12 +1,8 @@
-import calls { Edit }
 import tasks
 import test_tabs { css }
 import server/scenarios { becomes_true, kill, start, wait }
-import ../share/booking { Booking }
 import ./depot { Depot, hour }
 import ./main { play }
-import ./wires
-import ./bus_routes
 
 with scenarios
 
@@ -195,77 +191,5 @@ test "a long list of work comes a part at a time, and is all counted" with test_
     expect tab.count(css("article")) == 24 and tab.texts(css(".stats dd")) == ["0", "0", "0", "25"]
     tab.click("Show later bookings")
     expect tab.count(css("article")) == 25 and not tab.is_visible("Show later bookings")
-  })
-}
-
-// ## A day of random steps
-// Each step has to be saved or refused in words, and never run into a rule. The wire is then
-// measured here, without any of the app's own functions.
-
-type Small = Int where 0 <= it <= 4
-
-type Deed =
-  | reserve(section: Small, delay: Small, more_hours: Small)
-  | start_now(section: Small)
-  | switch_off(Small)
-  | extend(Small)
-  | release(Small)
-  | set_battery(Small)
-  | wait_an_hour
-
-type Deeds = List<Deed> where it.size <= 25
-
-const first_route_meters = [400, 700, 800, 900, 300]
-
-fn try_deed(depot: Depot, deed: Deed, now: Int) {
-  open = depot.open_numbers()
-  match deed {
-    :reserve(at, delay, more) =>
-      _ = depot.reserve(depot.ann, "ABCDE"[at..at + 1], now + delay, now + delay + more + 1)
-    :start_now(at) =>
-      depot.switch_off(depot.bo, depot.reserve(depot.bo, "ABCDE"[at..at + 1], now, now + 1))
-    :switch_off(at) => depot.switch_off(depot.office, open.get(at) else return)
-    :extend(at) => depot.extend(depot.office, open.get(at) else return, now + 2)
-    :release(at) => depot.release(depot.office, open.get(at) else return)
-    :set_battery(steps) => {
-      route = copy depot.office.send(Server.wires.whole_network()).routes[0]
-      details = depot.route("1", 800 + steps * 400, "ABCDE")
-      _ = depot.office.send(Server.bus_routes.change(route.id, Edit.of(route.details, details)))
-    }
-    :wait_an_hour => wait(1h)
-  }
-}
-
-fn longest_stretch(depot: Depot, taking: [Booking]) -> Int {
-  var longest = 0, length = 0
-  for at, id in depot.ids("ABCDE") {
-    is_dead = taking.any(booking => booking.plan.section_ids.has(id))
-    length = if is_dead { length + first_route_meters[at] } else { 0 }
-    longest = max(longest, length)
-  }
-
-  longest
-}
-
-fn expect_safe(depot: Depot, now: Int) {
-  book = depot.office.send(Server.wires.open_book())
-  (open, battery) = (book.open.map(it => it.booking), book.network.routes[0].details.battery)
-  expect longest_stretch(depot, open.filter(it => it.status is :off(_))) <= battery
-  for later in now..now + 10 {
-    expect longest_stretch(depot, open.filter(it => it.plan.start <= hour(later) < it.plan.end))
-      <= battery
-  }
-}
-
-test "whatever people do, in whatever order, no stretch is too long" (deeds: Deeds) {
-  set_time_limit(5m)
-  play(() => {
-    depot = Depot()
-    var now = 10
-    for deed in deeds {
-      try_deed(depot, deed, now) catch refusal { expect refusal.kind is :invalid }
-      if deed is :wait_an_hour { now += 1 }
-      expect_safe(depot, now)
-    }
   })
 }

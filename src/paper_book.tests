@@ -1,0 +1,107 @@
+// A slow, plain model of the book, written from SPEC.md and NOTES.md. It goes by whole hours and by
+// the depot's letters, and uses none of the app's functions. random_day.tests holds the server to
+// it.
+import ../share/network { Ends }
+
+pub data PaperRoute { name: Text, battery: Int, ends: Ends, codes: Text }
+
+pub type Mark = booked | off | released | canceled
+
+pub data Entry { number: Int, owner: Text, codes: Text, start: Int, end: Int, mark: Mark = :booked }
+
+pub data PaperBook {
+  now: Int = 10,
+  meters: List<Int> = [400, 700, 800, 900, 300, 250, 500],  // of the sections from A on
+  routes: List<PaperRoute> = [
+    PaperRoute { name: "1", battery: 1_500, ends: :charge, codes: "ABCDE" },
+    PaperRoute { name: "2", battery: 1_000, ends: :charge, codes: "CFG" },
+  ],
+  entries: List<Entry> = [],
+}
+
+pub type Verdict =
+  | saved
+  | forbidden
+  | out_of_turn
+  | blocked(routes: List<Text>, numbers: List<Int>)
+  | no_room
+
+pub fn PaperBook.is_open(self, entry: Entry) -> Bool {
+  entry.mark is :off or (entry.mark is :booked and @now < entry.end)
+}
+
+// Sends a bus along the route, and gives the dead sections behind it each time that it's stranded.
+// Its battery is topped up by any live section. Sixty trips flatten any battery here.
+fn PaperBook.strandings(self, route: PaperRoute, dead: Str) -> List<Text> {
+  var found = List<Text>(), behind = "", used = 0
+  for trip in 0..if route.codes.bytes.all(code => dead.has(code)) { 60 } else { 3 } {
+    if route.ends is :charge { (behind, used) = ("", 0) }
+    is_coming_back = route.ends is not :ring and trip % 2 == 1
+    for at in 0..route.codes.size {
+      code = route.codes[if is_coming_back { route.codes.size - 1 - at } else { at }]
+      if not dead.has(code) {
+        (behind, used) = ("", 0)
+        continue
+      }
+
+      if not behind.has(code) { behind.push(code) }
+      used += @meters[code - 'A']
+      if used > route.battery { found.push(copy behind) }
+    }
+  }
+
+  found
+}
+
+fn codes_of(entries: [Entry]) -> Text { entries.map(entry => entry.codes).join("") }
+
+fn PaperBook.switched_off(self) -> List<Entry> { @entries.filter(entry => entry.mark is :off) }
+
+fn PaperBook.planned_at(self, hour: Int) -> List<Entry> {
+  @entries.filter(entry => @is_open(entry) and entry.start <= hour < entry.end)
+}
+
+// The rule that the app is for.
+pub fn PaperBook.is_safe(self) -> Bool {
+  last = @entries.map(entry => entry.end).max() else @now
+  var dead: List<Text> = [codes_of(@switched_off())]
+  for hour in @now..last { dead.push(codes_of(@planned_at(hour))) }
+  dead.all(codes => @routes.all(route => @strandings(route, codes).is_empty()))
+}
+
+// A late crew counts as off at every hour.
+pub fn PaperBook.room_for(self, wanted: Entry) -> Verdict {
+  late = @switched_off().filter(entry => entry.end <= @now)
+  var company = List<List<Entry>>()
+  for hour in max(wanted.start, @now)..wanted.end { company.push(@planned_at(hour) + late) }
+  @room_among(wanted, company)
+}
+
+pub fn PaperBook.room_to_switch_off(self, wanted: Entry) -> Verdict {
+  @room_among(wanted, [@switched_off()])
+}
+
+// `company` has, for each hour that matters, the bookings whose wire is dead then.
+fn PaperBook.room_among(self, wanted: Entry, company: [List<Entry>]) -> Verdict {
+  var routes = Set<Text>(), numbers = Set<Int>()
+  for route in @routes {
+    if not @strandings(route, wanted.codes).is_empty() {
+      routes.add(route.name)
+      continue
+    }
+
+    for everyone in company {
+      others = everyone.filter(entry => entry.number != wanted.number)
+      for behind in @strandings(route, codes_of(others) + wanted.codes) {
+        if not behind.bytes.any(code => wanted.codes.has(code)) { continue }
+        routes.add(route.name)
+        added = behind.bytes.filter(code => not wanted.codes.has(code))
+        for other in others {
+          if added.any(code => other.codes.has(code)) { numbers.add(other.number) }
+        }
+      }
+    }
+  }
+
+  if routes.is_empty() { :saved } else { :blocked(routes.keys().sorted(), numbers.keys().sorted()) }
+}

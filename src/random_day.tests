@@ -1,0 +1,355 @@
+// People take random steps, on the server and in a paper book. The server has to save each step
+// that the paper has room for, refuse each other one in words, and name the same routes and
+// bookings.
+import calls { CallError, Edit, Seen }
+import random
+import server/scenarios { TestClient, kill, start, wait }
+import ../share/booking { Booking }
+import ../share/network { Ends, SectionDetails }
+import ../share/prague
+import ../share/request { Request }
+import ./depot { Depot, crew_of, hour }
+import ./main { play }
+import ./paper_book { Entry, Mark, PaperBook, PaperRoute, Verdict }
+import ./bookings
+import ./bus_routes
+import ./history
+import ./sections
+import ./switching
+import ./wires
+
+with scenarios
+
+type Small = Int where 0 <= it <= 3
+type Wire = Int where 0 <= it <= 11
+type Back = u8  // how many bookings before the newest, counting round again if there are fewer
+type Who = ann | bo | office
+
+const choices_of_wire: [Str] = ["C", "D", "B", "A", "E", "F", "G", "BC", "AB", "AE", "FG", "CD"]
+const layouts: [Str] = ["ABCDE", "CFG", "EGA", "BCFCD"]
+
+data Asking { wire: Wire, delay: Small, more_hours: Small }
+
+type Deed =
+  | reserve(Who, Asking)
+  | start_now(Who, Wire)
+  | hand_over(Wire, Wire, is_late: Bool)
+  | change(Who, Back, Asking)
+  | cancel(Who, Back)
+  | switch_off(Who, Back)
+  | extend(Who, Back, hours: Small)
+  | release(Who, Back)
+  | set_length(Wire, Small)
+  | set_route(Small, layout: Small, Ends, battery: Small)
+  | remove_route(Small)
+  | wait_an_hour
+  | restart
+
+type Deeds = List<Deed> where it.size <= 25
+
+// `outcomes` has each kind of step with each way that it has ended.
+data Day { depot: Depot, paper: PaperBook = PaperBook {}, outcomes: Set<Text> = Set() }
+
+fn Day.client(self, who: Who) -> TestClient {
+  match who {
+    :ann => @depot.ann
+    :bo => @depot.bo
+    :office => @depot.office
+  }
+}
+
+fn Day.take_step(edit self, deed: Deed) {
+  match deed {
+    :reserve(who, asking) => @reserve(who, asking)
+    :start_now(who, wire) => {
+      count = @paper.entries.size
+      @reserve(who, Asking { wire, delay: 0, more_hours: 0 })
+      if @paper.entries.size > count { @step_on(who, 0, :switch_off(who, 0)) }
+    }
+    :hand_over(first, next, is_late) => {
+      // One crew has wire for an hour, and another after it. The first then overruns, or asks to.
+      @take_step(:start_now(:ann, first))
+      @take_step(:reserve(:bo, Asking { wire: next, delay: 1, more_hours: 1 }))
+      if is_late { @take_step(:wait_an_hour) }
+      @take_step(if is_late { :switch_off(:bo, 0) } else { :extend(:ann, 1, 1) })
+    }
+    :change(who, back, _)
+      | :cancel(who, back)
+      | :switch_off(who, back)
+      | :extend(who, back, _)
+      | :release(who, back) => @step_on(who, back, deed)
+    :set_length(wire, steps) => @set_length(wire % 7, 200 + steps * 300)
+    :set_route(number, layout, ends, steps) => @set_route(PaperRoute {
+      name: "{number + 1}",
+      battery: 900 + steps * 400,
+      ends,
+      codes: layouts[layout],
+    })
+    :remove_route(number) => @remove_route("{number + 1}")
+    :wait_an_hour => {
+      wait(1h)
+      @paper.now += 1
+    }
+    :restart => {
+      kill()
+      start([])
+    }
+  }
+
+  @expect_same_book()
+  expect @paper.is_safe()
+}
+
+// ## Bookings
+
+fn Day.asked(self, entry: Entry, asking: Asking) -> Entry {
+  from = @paper.now + asking.delay
+  Entry {
+    ..entry,
+    codes: choices_of_wire[asking.wire],
+    start: from,
+    end: from + 1 + asking.more_hours,
+  }
+}
+
+fn Day.request(self, entry: Entry) -> Request {
+  @depot.request(entry.codes, entry.start, entry.end)
+}
+
+// The dispatcher reserves for Bo's crew.
+fn Day.reserve(edit self, who: Who, asking: Asking) {
+  owner: Who = if who is :ann { :ann } else { :bo }
+  blank = Entry { number: @paper.entries.size + 1, owner: owner.name, codes: "", start: 0, end: 0 }
+  entry = @asked(blank, asking)
+  refusal = refusal_of(() => {
+    call = Server.bookings.reserve(crew_of(@client(owner)), @request(entry))
+    number = @client(who).send(call)
+    expect number == entry.number
+  })
+
+  if @agree("reserve", @paper.room_for(entry), refusal) { @paper.entries.push(entry) }
+}
+
+fn Day.step_on(edit self, who: Who, back: Int, deed: Deed) {
+  count = @paper.entries.size
+  if count == 0 { return }
+  was = copy @paper.entries[count - 1 - back % count]
+  (client, now) = (@client(who), @paper.now)
+  seen = Seen.of(client.send(Server.history.story(was.number)).shutdown.booking)
+  is_waiting = was.mark is :booked and now < was.end
+  var entry = copy was
+  (name, verdict, refusal): (Str, Verdict, CallError?) = match deed {
+    :change(_, _, asking) => {
+      entry = @asked(was, asking)
+      call = Server.bookings.change(was.number, Edit.of(@request(was), @request(entry)))
+      room: Verdict = if entry == was { :saved } else { @paper.room_for(entry) }
+      ("change", in_turn(is_waiting, room), refusal_of(() => { _ = client.send(call) }))
+    }
+    :cancel(..) => {
+      entry.mark = :canceled
+      (
+        "cancel",
+        in_turn(is_waiting, :saved),
+        refusal_of(() => client.send(Server.bookings.cancel(seen))),
+      )
+    }
+    :switch_off(..) => {
+      entry.mark = :off
+      room = in_turn(is_waiting and was.start <= now, @paper.room_to_switch_off(was))
+      ("switch off", room, refusal_of(() => client.send(Server.switching.switch_off(seen))))
+    }
+    :extend(_, _, hours) => {
+      entry.end = now + 1 + hours
+      call = Server.switching.extend(
+        seen,
+        prague.day_of(hour(entry.end)),
+        prague.time_of(hour(entry.end)),
+      )
+      room = @paper.room_for(Entry { ..entry, start: was.end })
+      (
+        "extend",
+        in_turn(was.mark is :off and entry.end > was.end, room),
+        refusal_of(() => client.send(call)),
+      )
+    }
+    else => {
+      entry.mark = :released
+      (
+        "release",
+        in_turn(was.mark is :off, :saved),
+        refusal_of(() => client.send(Server.switching.release(seen))),
+      )
+    }
+  }
+
+  is_allowed = who is :office or who.name == was.owner
+  if @agree(name, if is_allowed { verdict } else { :forbidden }, refusal) {
+    @paper.entries[was.number - 1] = entry
+  }
+}
+
+fn in_turn(is_in_turn: Bool, verdict: Verdict) -> Verdict {
+  if is_in_turn { verdict } else { :out_of_turn }
+}
+
+// ## The network
+
+fn Day.set_length(edit self, at: Int, meters: Int) {
+  office = copy @depot.office
+  section = copy office.send(Server.wires.whole_network()).sections[at]
+  change = Edit.of(section.details, SectionDetails { ..section.details, meters })
+  var changed = copy @paper
+  changed.meters[at] = meters
+  @change_network("set length", changed, refusal_of(() => {
+    _ = office.send(Server.sections.change(section.id, change))
+  }))
+}
+
+fn Day.set_route(edit self, route: PaperRoute) {
+  office = copy @depot.office
+  details = @depot.route(route.name, route.battery, route.codes, ends: route.ends)
+  listed = office.send(Server.wires.whole_network()).routes
+  refusal = refusal_of(() => {
+    if listed.first_where(it => it.details.name == route.name) is some(was) {
+      _ = office.send(Server.bus_routes.change(was.id, Edit.of(was.details, details)))
+    } else {
+      _ = office.send(Server.bus_routes.add(details))
+    }
+  })
+
+  routes = @paper.routes.filter(it => it.name != route.name) + [route]
+  @change_network(
+    "set route",
+    PaperBook { ..@paper, routes: routes.sorted_by(it => it.name) },
+    refusal,
+  )
+}
+
+fn Day.remove_route(edit self, name: Str) {
+  listed = @depot.office.send(Server.wires.whole_network()).routes
+  route = listed.first_where(it => it.details.name == name) else return
+  @depot.office.send(Server.bus_routes.remove(Seen.of(route)))
+  @paper.routes.retain(it => it.name != name)
+}
+
+fn Day.change_network(edit self, name: Str, changed: PaperBook, refusal: CallError?) {
+  if @agree(name, if changed.is_safe() { :saved } else { :no_room }, refusal) { @paper = changed }
+}
+
+// ## Comparing
+
+fn refusal_of(call: fn() fails CallError) -> CallError? {
+  call() catch refusal { return refusal }
+  none
+}
+
+// Returns whether the step was saved. One that runs into a rule gets a 500, which fits no verdict.
+fn Day.agree(edit self, step: Str, expected: Verdict, refusal: CallError?) -> Bool {
+  expect @verdict_in(refusal) == expected
+  @outcomes.add(match expected {
+    :saved => "{step}: saved"
+    :blocked(..) | :no_room => "{step}: blocked"
+    :forbidden | :out_of_turn => "{step}: refused"
+  })
+
+  expected is :saved
+}
+
+fn Day.verdict_in(self, refusal: CallError?) -> Verdict {
+  error = refusal else return :saved
+  if error.kind is :forbidden { return :forbidden }
+  expect error.kind is :invalid
+  if error.code != "blocked" { return :out_of_turn }
+  if error.message.starts_with("That leaves no room") { return :no_room }
+  :blocked(
+    @paper.routes.map(it => it.name).filter(name => error.message.contains("Route {name} would")),
+    @paper.entries
+      .map(it => it.number)
+      .filter(number => error.message.contains("booking #{number} (")),
+  )
+}
+
+fn mark_of(booking: Booking) -> Mark {
+  match booking.status {
+    :booked => :booked
+    :off(_) => :off
+    :released(..) => :released
+    :canceled => :canceled
+  }
+}
+
+fn Day.expect_same_book(self) {
+  book = @depot.ann.send(Server.wires.open_book())
+  expect book.network.sections.map(it => Int(it.details.meters)) == @paper.meters
+  expect book.network.routes.map(it => it.details)
+    == @paper.routes.map(it => @depot.route(it.name, it.battery, it.codes, ends: it.ends))
+
+  open = @paper.entries.filter(entry => @paper.is_open(entry))
+  expect book.open.map(
+    it => (it.booking.number, mark_of(it.booking), Request(it.booking.plan), it.may_act)
+  ) == open.map(it => (it.number, it.mark, @request(it), it.owner == "ann"))
+}
+
+test "whatever people do, in whatever order, the server agrees with a paper book" (deeds: Deeds) {
+  set_time_limit(5m)
+  play(() => {
+    var day = Day { depot: Depot() }
+    for deed in deeds { day.take_step(deed) }
+  })
+}
+
+// ## Longer days
+// Generated lists are short, and seldom get as far as a late crew that holds up a neighbor.
+
+fn likely_deed(paper: PaperBook, edit dice: random.Rng) -> Deed {
+  who: Who = if dice.below(3) == 0 { Who.all[dice.below(2)] } else { :office }
+  (wire, first, second, third) = (dice.below(12), dice.below(4), dice.below(4), dice.below(4))
+  (booked, off) = (likely_target(paper, :booked, edit dice), likely_target(paper, :off, edit dice))
+  asking = Asking { wire, delay: first, more_hours: second }
+  match dice.below(30) {
+    0..=5 => :reserve(who, asking)
+    6 => :start_now(who, wire)
+    7 => :hand_over(1, if second == 0 { wire } else { 0 }, third < 2)  // usually D and then C
+    8..=10 => :change(who, booked, asking)
+    11 => :cancel(who, booked)
+    12..=15 => :switch_off(who, booked)
+    16..=18 => :extend(who, off, first)
+    19..=21 => :release(who, off)
+    22 => :set_length(wire, first)
+    23..=24 => :set_route(third, first, Ends.all[wire % 3], second)
+    25 => if wire < 6 { :restart } else { :remove_route(third) }
+    else => :wait_an_hour
+  }
+}
+
+// This is usually an open booking with that mark, and otherwise any recent one.
+fn likely_target(paper: PaperBook, mark: Mark, edit dice: random.Rng) -> Back {
+  suited = paper.entries.filter(entry => paper.is_open(entry) and entry.mark == mark)
+  if suited.is_empty() or dice.below(6) == 0 { return u8(dice.below(6)) }
+  u8(paper.entries.size - suited[dice.below(suited.size)].number)
+}
+
+fn long_day(seed: Int, steps: Int) -> Set<Text> {
+  var dice = random.new(seed), day = Day { depot: Depot() }
+  for _ in 0..steps { day.take_step(likely_deed(day.paper, edit dice)) }
+  day.outcomes
+}
+
+test "the server agrees with a paper book through a long day" (seed: u32) {
+  set_time_limit(5m)
+  play(() => { _ = long_day(seed, 60) })
+}
+
+test "in several days on end, each kind of step is saved, and each is turned down" {
+  set_time_limit(5m)
+  play(() => {
+    outcomes = long_day(1, 600)
+    for step in ["reserve", "change", "switch off", "extend", "set length", "set route"] {
+      expect outcomes.has("{step}: saved") and outcomes.has("{step}: blocked")
+    }
+
+    for step in ["change", "cancel", "switch off", "extend", "release"] {
+      expect outcomes.has("{step}: saved") and outcomes.has("{step}: refused")
+    }
+  })
+}
