@@ -1,20 +1,23 @@
 import calls { Edit, Seen }
 import time
 import server/access_test { Customer }
-import server/scenarios { TestClient, anonymous }
+import server/scenarios { Reply, TestClient, anonymous, checkpoint }
 import server/two_worlds
 import ../share/booking { Booking }
-import ../share/network { Route, RouteDetails, SectionDetails }
+import ../share/network { Ends, Route, RouteDetails, SectionDetails }
 import ../share/request { Hours, Request }
-import ./account { joined, signed_in }
+import ./account { joined, mailed_code, signed_in }
 import ./depot { Depot, crew_of, hour, in_new_crew, seen_by }
 import ./main { play }
-import ./people { invited }
+import ./people { id_of, invited }
 import ./bookings
 import ./sections
 import ./bus_routes
 import ./switching
 import ./history
+import ./reset
+import ./crews
+import ./sample
 
 // Everyone who has been let in shares one book, so this tests the roles. It finds each export by
 // itself, and fails if someone can use one that isn't listed for them.
@@ -28,14 +31,64 @@ test "each role is refused what isn't meant for it" with scenarios {
 test "only a dispatcher can tell what a member's email address is" with scenarios {
   set_time_limit(5m)
   two_worlds.run(play, worlds => {
-    (admin, bo) = (signed_in("admin"), in_new_crew("bo", "Trees"))
+    depot = Depot()
+    outsiders = [copy depot.bo, anonymous()]
     _ = worlds.secretly_either(
-      owner: admin,
-      outsiders: [bo, anonymous()],
-      () => admin.post_call(Server.people.invite("Ann", "ann@example.com", :member)),
-      () => admin.post_call(Server.people.invite("Ann", "amy@example.com", :member)),
+      owner: depot.office,
+      outsiders: outsiders,
+      () => ida_switches_off(depot, "ida"),
+      () => ida_switches_off(depot, "iva"),
     )
+
+    // Bo has a booking of his own. He's told of Ida's as he asks for wire beside it, and tries
+    // hers.
+    wires_crew = crew_of(depot.ann)
+    number = depot.reserve(depot.bo, "E", 10, 11)
+    (own, blocked) = (depot.request("E", 10, 11), depot.request("D", 10, 14))
+    for outsider in outsiders {
+      for crew_id in [crew_of(depot.bo), wires_crew] {
+        _ = outsider.post_call(Server.bookings.reserve(crew_id, blocked))
+      }
+
+      _ = outsider.post_call(Server.bookings.change(number, Edit.of(own, blocked)))
+      _ = outsider.post_call(Server.bookings.cancel(depot.seen(1)))
+      _ = outsider.post_call(Server.bookings.change(1, Edit.of(depot.request("C", 10, 14), own)))
+    }
+
+    depot.switch_off(depot.bo, number)
+    for outsider in outsiders {
+      _ = outsider.post_call(Server.sample.load())
+      for seen in [depot.seen(1), depot.seen(number)] {
+        _ = outsider.post_call(
+          Server.switching.extend(seen, blocked.hours.end_day, blocked.hours.end_time)
+        )
+      }
+    }
+
+    accept_invitations(depot, outsiders)
   })
+}
+
+// Setting a password takes a mailed code, which the test can't make up.
+fn accept_invitations(depot: Depot, outsiders: [TestClient]) {
+  for at, outsider in outsiders {
+    since = checkpoint()
+    depot.office.send(Server.people.invite("Guest", "guest{at}@example.com", :member))
+    outsider.send(Server.reset.set_password(mailed_code("guest{at}", since), "a-password"))
+  }
+}
+
+// She joins Ann's crew with that address, and takes section C. She then changes her password, which
+// the outsiders would otherwise sign in with. A second invitation stays unused.
+fn ida_switches_off(depot: Depot, mailbox: Str) -> Reply {
+  (office, since) = (copy depot.office, checkpoint())
+  office.send(Server.people.invite("Ida", "{mailbox}@example.com", :member))
+  anonymous().send(Server.reset.set_password(mailed_code(mailbox, since), "a-password"))
+  office.send(Server.crews.assign(id_of(office, mailbox), crew_of(depot.ann)))
+  ida = signed_in(mailbox)
+  depot.switch_off(ida, depot.reserve(ida, "C", 10, 14))
+  ida.send(Server.account.change_password("a-password", "one-that-bo-lacks"))
+  office.post_call(Server.people.invite("Eva", "{mailbox}.too@example.com", :member))
 }
 
 test "someone who isn't in a crew can't tell that wire is booked" with scenarios {
@@ -60,6 +113,8 @@ test "someone who isn't in a crew can't tell that wire is booked" with scenarios
         Server.switching.extend(guess, beside.hours.end_day, beside.hours.end_time)
       )
     }
+
+    accept_invitations(depot, [copy stranger, anonymous()])
   })
 }
 
@@ -105,8 +160,12 @@ fn use_the_book(admin: TestClient, member: TestClient, name: Str) {
   section_id =
     admin.send(Server.sections.add(SectionDetails { code, from: name, to: name, meters: 100 }))
   details = RouteDetails { name: code, battery: 500, ends: :charge, section_ids: [section_id] }
-  id = admin.send(Server.bus_routes.add(details))
-  admin.send(Server.bus_routes.remove(Seen.of(Route { id, details })))
+  for ends in Ends.all {
+    trial = RouteDetails { ..details, ends }
+    id = admin.send(Server.bus_routes.add(trial))
+    admin.send(Server.bus_routes.remove(Seen.of(Route { id, details: trial })))
+  }
+
   _ = admin.send(Server.bus_routes.add(details))
   _ = member.send(Server.history.month(time.date(hour(10)).year_month()))
 
