@@ -22,6 +22,12 @@ fn State.let_in(self, user_id: Str, rank: Int) -> Viewer {
   Viewer { is_dispatcher, crew_id }
 }
 
+// This is for privacy.stet. It doesn't call `let_in`, or a slip there would change the proof's rule
+// too.
+pub fn State.is_stranger(self, user_id: Str, rank: Int) -> Bool {
+  rank < Role.dispatcher.rank() and not @crew_ids.has(user_id)
+}
+
 // ## Crews
 // Every viewer may read them, so that one crew can ring another. Only a dispatcher changes them.
 
