@@ -30,6 +30,9 @@ pub fn Request.new(plan: Plan) -> Request {
 // `kept_start` is the start of a booking that's being changed, which may be in the past by now.
 pub fn Hours.read(self, now: Moment, kept_start: Moment? = none) -> (Moment, Moment) {
   claim if succeeds { result.0 < result.1 and now < result.1 }
+  claim if succeeds {
+    now.round_down(quarter_hour) <= result.0 or result.0 == kept_start
+  }
 
   earliest = now.round_down(quarter_hour)
   (first, last) = read_time(@start_day, @start_time)

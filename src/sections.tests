@@ -1,7 +1,8 @@
+import tasks
 import test_tabs { BrowserTab, css }
 import server/scenarios
 import ./account { signed_in }
-import ./depot { Depot }
+import ./depot { Depot, crew_of }
 import ./main { play }
 import ./wires
 import ./bus_routes
@@ -76,6 +77,37 @@ test "a section can't grow past what its bookings allow" {
     growing = Edit.of(section.details, SectionDetails { ..section.details, meters: 701 })
     expect depot.office.send(Server.sections.change(section.id, growing)) fails e
       and e.message.contains("Route 1 would have 1,501 m")
+  })
+}
+
+test "a dispatcher lengthens or removes a section just as a crew books it, and only one may" {
+  is_removing = each(false, true)
+  play(() => {
+    depot = Depot()
+    listed = depot.office.send(Server.wires.whole_network())
+    if is_removing {
+      depot.office.send(Server.bus_routes.remove(Seen.of(listed.routes[0])))
+    }
+
+    section = copy listed.sections[1]
+    growing = Edit.of(section.details, SectionDetails { ..section.details, meters: 701 })
+    asking = Server.bookings.reserve(crew_of(depot.ann), depot.request("BC", 12, 14))
+    simulate(only: [], () => {
+      replies = tasks.map_index(2, at => {
+        if at == 0 { return depot.ann.post_call(asking) }
+        if is_removing {
+          return depot.office.post_call(Server.sections.remove(Seen.of(section)))
+        }
+
+        depot.office.post_call(Server.sections.change(section.id, growing))
+      })
+
+      expect replies.map(reply => reply.status()).sorted() == [200, 400]
+      book = depot.office.send(Server.wires.open_book())
+      is_booked = replies[0].status() == 200
+      expect book.open.size == if is_booked { 1 } else { 0 }
+      expect (book.network.section(section.id)?.details == section.details) == is_booked
+    })
   })
 }
 

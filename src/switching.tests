@@ -116,6 +116,23 @@ test "two crews switch off at once on either side of a late one, and only one ma
   })
 }
 
+test "one crew releases a shared section just as another switches it off, and it stays off" {
+  play(() => {
+    depot = Depot()
+    depot.switch_off(depot.ann, depot.reserve(depot.ann, "C", 10, 11))
+    (first, second) = (depot.seen(1), depot.seen(depot.reserve(depot.bo, "C", 10, 11)))
+    simulate(only: [], () => {
+      replies = tasks.map_index(2, at => {
+        if at == 0 { return depot.ann.post_call(Server.switching.release(first)) }
+        depot.bo.post_call(Server.switching.switch_off(second))
+      })
+
+      expect replies.all(reply => reply.status() == 200)
+      expect depot.open_numbers() == [2] and depot.seen(2).value.status is :off(_)
+    })
+  })
+}
+
 // ## Through the page
 
 test "a crew switches off, extends and releases its wire" with test_tabs {
