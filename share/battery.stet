@@ -53,7 +53,7 @@ pub spec fn drive(legs: [Leg], ends: Ends) -> [Leg] {
 }
 
 // Wherever the legs from one place to another are all dead, they add up to no more than `battery`.
-pub spec fn stretches_fit(legs: [Leg], battery: Int, dead: [Text]) -> Bool {
+spec fn stretches_fit(legs: [Leg], battery: Int, dead: [Text]) -> Bool {
   every last in 0..=legs.size {
     every first in 0..=last {
       if every at in first..last { dead.has(legs[at].section_id) } {

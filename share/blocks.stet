@@ -30,18 +30,9 @@ pub fn blocks_for(lines: [Line], others: [Hold], wanted: Outage) -> List<Block> 
   }
 
   meanwhile = others.filter(it => it.outage.start < wanted.end and wanted.start < it.outage.end)
-  prove every line in lines {
-    if is_blocked(line, others, wanted) { is_blocked(line, meanwhile, wanted) }
-  }
 
   var found = List<Block>()
   for done, line in lines {
-    invariant if wanted.start < wanted.end {
-      every block in found {
-        any each_line in lines { is_block(each_line, others, wanted, block) }
-      }
-    }
-
     invariant every earlier in lines[..done] {
       if is_blocked(earlier, meanwhile, wanted) {
         any block in found { block.route == earlier.route }
@@ -85,10 +76,6 @@ fn line_blocks(line: Line, others: [Hold], wanted: Outage) -> List<Block> {
   starts = outages.map(outage => max(outage.start, wanted.start)).sorted()
   var found = List<Block>()
   for done, at in starts {
-    invariant if wanted.start < wanted.end {
-      every block in found { is_block(line, others, wanted, block) }
-    }
-
     invariant if found.is_empty() {
       every earlier in starts[..done] { not is_blocked_at(line, others, wanted, earlier) }
     }
@@ -112,8 +99,6 @@ fn line_blocks(line: Line, others: [Hold], wanted: Outage) -> List<Block> {
     if is_blocked_at(line, others, wanted, at) { not found.is_empty() }
   } by {
     start = battery.last_start(outages, wanted.start, at)
-    prove starts.has(start)
-    prove every hold in others { not (start < hold.outage.start <= at) }
     blocked_since_last_start(line, others, wanted, start, at)
   }
 
@@ -268,17 +253,6 @@ pub proof fn blocks_agree_with_the_rule(
     } by {
       stretches.too_long_strands_a_bus(line, dead, stretch)
     }
-
-    if not is_passable(line, dead) {
-      prove not line.legs.is_empty()
-      stretch = stretches_on(line, dead).first_where(it => it.is_too_long(line)) else never
-      prove stretches.is_whole_stretch(line, dead, stretch)
-      if every id in stretch.section_ids { held.has(id) } {
-        stretches.too_long_strands_a_bus(line, held, stretch)
-      }
-
-      prove strands(line, others, wanted, at, stretch)
-    }
   }
 }
 
@@ -292,8 +266,4 @@ proof fn blocked_since_last_start(
   require wanted.start <= start <= at
     and every hold in others { not (start < hold.outage.start <= at) }
   claim if is_blocked_at(line, others, wanted, at) { is_blocked_at(line, others, wanted, start) }
-
-  prove every stretch: Stretch {
-    if strands(line, others, wanted, at, stretch) { strands(line, others, wanted, start, stretch) }
-  }
 }

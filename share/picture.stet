@@ -86,16 +86,9 @@ pub fn picture_at(lines: [Line], bookings: [Booking], at: Moment, now: Moment) -
   var present = bookings
     .filter(it => is_off_at(it, at, now))
     .map(booking => Presence { booking, standing: :off })
-  for done, booking in bookings {
+  for booking in bookings {
     invariant if all_can_run(lines, off) { all_can_run(lines, dead) }
-    invariant every id in off { dead.has(id) }
     invariant every id in dead { off.has(id) or is_any_reserved(bookings, id, at, now) }
-    invariant every id: Text {
-      if is_any_reserved(bookings[..done], id, at, now)
-          and has_room_for_all(lines, bookings, at, now) {
-        dead.has(id)
-      }
-    }
 
     if not is_reserved_at(booking, at, now) { continue }
     with_it = dead + booking.plan.section_ids

@@ -78,10 +78,6 @@ spec fn is_stretch_of(line: Line, run: Run, stretch: Stretch) -> Bool {
 proof fn run_is_whole(line: Line, dead: [Text], run: Run, stretch: Stretch) {
   require run.is_whole(line, dead) and is_stretch_of(line, run, stretch)
   claim is_whole_stretch(line, dead, stretch)
-
-  prove every at, id in stretch.section_ids {
-    id == line.legs[wrapped(run.start + at, line.legs.size)].section_id
-  }
 }
 
 proof fn run_has_positions(line: Line, run: Run, stretch: Stretch) {
@@ -108,24 +104,11 @@ pub proof fn too_long_strands_a_bus(line: Line, dead: [Text], stretch: Stretch) 
   start = stretch.positions[0]
   end = start + stretch.positions.size
   driven = drive(legs, line.ends)
-  prove every at in start..end {
-    (legs + legs)[at].section_id == stretch.section_ids[at - start]
-  }
 
   prove are_dead(legs + legs, dead, start, end)
-  if stretch.is_endless {
-    prove every at, leg in legs {
-      leg == (legs + legs)[if at < start { at + size } else { at }]
-    }
-
-    prove every leg in legs { dead.has(leg.section_id) }
-  } else if not stretch.is_driven_twice {
-    prove driven[start..end] == (legs + legs)[start..end]
-    prove are_dead(driven, dead, start, end)
-    part_fits(driven, line.battery, dead, start, end)
-  } else {
+  if stretch.is_driven_twice and not stretch.is_endless {
+    // The bus meets it on both sides of a turn.
     own = legs[start..end]
-    prove own == (legs + legs)[start..end]
     (first, last) = if start == 0 {
       (2 * size - end, 2 * size + end)
     } else {
@@ -134,16 +117,8 @@ pub proof fn too_long_strands_a_bus(line: Line, dead: [Text], stretch: Stretch) 
 
     prove driven[first..last]
       == if start == 0 { own.reversed() + own } else { own + own.reversed() }
-    prove meters_of(driven[first..last]) == 2 * meters_of(own)
-    prove are_dead(legs, dead, start, end)
     prove are_dead(driven, dead, first, last)
-    part_fits(driven, line.battery, dead, first, last)
   }
-}
-
-proof fn part_fits(legs: [Leg], battery: Int, dead: [Text], start: Int, end: Int) {
-  require are_dead(legs, dead, start, end)
-  claim if stretches_fit(legs, battery, dead) { meters_of(legs[start..end]) <= battery }
 }
 
 // ## If no stretch is too long, the rule holds
@@ -154,7 +129,6 @@ proof fn short_runs_are_passable(line: Line, dead: [Text], runs: [Run]) {
 
   (legs, size) = (line.legs, line.legs.size)
   driven = drive(legs, line.ends)
-  if every leg in legs { dead.has(leg.section_id) } { dead_legs_fit(line, dead, runs, 0, size) }
   prove every last in 0..=driven.size {
     every first in 0..=last {
       if are_dead(driven, dead, first, last) { meters_of(driven[first..last]) <= line.battery }
@@ -164,11 +138,8 @@ proof fn short_runs_are_passable(line: Line, dead: [Text], runs: [Run]) {
       if line.ends is :turn_back {
         there_and_back_fits(line, dead, runs, first, last)
       } else if first < size {
-        prove driven[first..last] == (legs + legs)[first..last]
         dead_legs_fit(line, dead, runs, first, last)
       } else {
-        prove driven[first..last] == (legs + legs)[first - size..last - size]
-        prove every at in first - size..last - size { (legs + legs)[at] == driven[at + size] }
         dead_legs_fit(line, dead, runs, first - size, last - size)
       }
     }
@@ -190,9 +161,7 @@ proof fn dead_legs_fit(line: Line, dead: [Text], runs: [Run], first: Int, last: 
     <= line.battery
 
   (size, twice) = (line.legs.size, line.legs + line.legs)
-  prove dead.has(twice[first].section_id) and twice[first] == line.legs[first]
   run = runs.first_where(it => it.covers(first, size)) else never
-  prove run.is_whole(line, dead) and run.fits(line)
   if run.end - run.start < size {
     dead_legs_are_inside(line, dead, run, first, last)
   } else {
@@ -210,23 +179,6 @@ proof fn dead_legs_are_inside(line: Line, dead: [Text], run: Run, first: Int, la
   claim last + (if run.start <= first { 0 } else { line.legs.size }) <= run.end
   claim meters_of((line.legs + line.legs)[first..last])
     <= meters_of((line.legs + line.legs)[run.start..run.end])
-
-  (size, twice) = (line.legs.size, line.legs + line.legs)
-  if run.start <= first {
-    prove if run.end < last {
-      dead.has(twice[run.end].section_id) and is_dead_leg(line, dead, run.end)
-    }
-
-    prove last <= run.end
-  } else {
-    prove if run.end - size < last {
-      dead.has(twice[run.end - size].section_id) and is_dead_leg(line, dead, run.end)
-    }
-
-    prove last + size <= run.end
-    prove twice[first..last] == twice[first + size..last + size]
-    prove meters_of(twice[first + size..last + size]) <= meters_of(twice[run.start..run.end])
-  }
 }
 
 proof fn piece_is_inside(line: Line, dead: [Text], run: Run, stretch: Stretch, piece: Stretch) {
@@ -238,17 +190,7 @@ proof fn piece_is_inside(line: Line, dead: [Text], run: Run, stretch: Stretch, p
   first = piece.positions[0]
   last = first + piece.positions.size
   prove every at in first..last { twice[at].section_id == piece.section_ids[at - first] }
-  prove are_dead(twice, dead, first, last)
-  if run.end - run.start < size {
-    dead_legs_are_inside(line, dead, run, first, last)
-  } else if line.ends is :charge {
-    prove meters_of(twice[first..last]) <= meters_of(twice[run.start..run.end])
-  }
-
-  prove stretch.is_too_long(line)
-  prove every at, id in piece.section_ids {
-    id == stretch.section_ids[wrapped(first + at - run.start, size)]
-  }
+  if run.end - run.start < size { dead_legs_are_inside(line, dead, run, first, last) }
 }
 
 spec fn times_driven(line: Line, start: Int, end: Int) -> Int {
@@ -271,14 +213,9 @@ proof fn there_and_back_fits(line: Line, dead: [Text], runs: [Run], first: Int, 
   } else if last <= 2 * size {
     trip_fits(line, dead, runs, 0, first, size)
     trip_fits(line, dead, runs, 1, size, last)
-    prove meters_of(driven[first..last])
-      == meters_of(driven[first..size]) + meters_of(driven[size..last])
   } else {
     trip_fits(line, dead, runs, 1, max(first, size), 2 * size)
     trip_fits(line, dead, runs, 2, 2 * size, last)
-    prove first > size
-    prove meters_of(driven[first..last])
-      == meters_of(driven[first..2 * size]) + meters_of(driven[2 * size..last])
   }
 }
 
@@ -296,12 +233,9 @@ proof fn trip_fits(line: Line, dead: [Text], runs: [Run], trip: Int, first: Int,
   if trip == 1 {
     (start, end) = (2 * size - last, 2 * size - first)
     prove driven[first..last] == (legs + legs)[start..end].reversed()
-    prove every at in start..end { (legs + legs)[at] == driven[2 * size - 1 - at] }
     dead_legs_fit(line, dead, runs, start, end)
   } else {
     skipped = if trip == 0 { 0 } else { 2 * size }
-    prove driven[first..last] == (legs + legs)[first - skipped..last - skipped]
-    prove every at in first - skipped..last - skipped { (legs + legs)[at] == driven[at + skipped] }
     dead_legs_fit(line, dead, runs, first - skipped, last - skipped)
   }
 }

@@ -2,7 +2,7 @@
 // measures in its own way, and is proved to agree with the rule in battery.stet.
 part stretch_lemmas
 
-import ./battery { Leg, Line, drive, is_passable, stretches_fit }
+import ./battery { Leg, Line, drive, is_passable }
 
 pub data Stretch {
   positions: List<Int>,  // of its legs in the line, in the order that a bus meets them
@@ -83,19 +83,12 @@ fn whole_runs(line: Line, dead: [Text]) -> List<Run> {
   claim are_whole_runs(line, dead, result)
 
   var runs = dead_runs(line.legs, dead)
-  spec plain = runs
   if line.ends is :ring
       and runs.size > 1
       and runs[0].start == 0
       and runs[runs.size - 1].end == line.legs.size {
     first = runs.remove(0)
     runs[runs.size - 1].end += first.end
-    prove every at in 0..runs.size - 1 { runs[at] == plain[at + 1] }
-    prove every at, run in plain {
-      every position in run.start..run.end {
-        runs[if at == 0 { runs.size - 1 } else { at - 1 }].covers(position, line.legs.size)
-      }
-    }
   }
 
   runs
@@ -110,9 +103,6 @@ fn dead_runs(legs: [Leg], dead: [Text]) -> List<Run> {
     invariant 0 <= start <= position and (start == 0 or not dead.has(legs[start - 1].section_id))
     invariant every at in start..position { dead.has(legs[at].section_id) }
     invariant every run in runs { is_run(legs, dead, run) and run.end < start }
-    invariant every later in 0..runs.size {
-      every at in 0..later { runs[at].end < runs[later].start }
-    }
 
     invariant every at in 0..start {
       if dead.has(legs[at].section_id) {

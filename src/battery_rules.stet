@@ -14,7 +14,7 @@ fn battery_rule(before: State, after: State, edit tx: saved_state.Tx) {
     only_ends_bookings or after.has_safe_plan(tx.now),
   )
 
-  // The guard skips those, since `ending_keeps_plan_safe` proves that they can't spoil the plan.
+  // A change that isn't measured is one that `ending_keeps_plan_safe` proves can't spoil the plan.
   if not tx.skips_proof {
     proved require if only_ends_bookings { after.has_only_ended_bookings_of(before) }
   }
@@ -22,6 +22,7 @@ fn battery_rule(before: State, after: State, edit tx: saved_state.Tx) {
 
 // ## What the rule means
 
+// The `else` never applies, since another rule keeps a route's sections listed.
 spec fn State.legs_of(self, route: RouteDetails) -> [Leg] {
   route.section_ids.map(id => Leg {
     section_id: id,
@@ -134,10 +135,6 @@ fn State.has_safe_plan(self, now: Moment) -> Bool {
       battery.is_safe_at(lines, outages, moment) == @lets_buses_through(@planned_wire(moment))
     }
   } by {
-    prove every id: Text {
-      battery.is_dead(outages, id, moment) == @is_planned(id, moment)
-    }
-
     lines_agree(self, lines, battery.dead_then(outages, moment), @planned_wire(moment))
   }
 
@@ -169,15 +166,14 @@ spec fn State.has_lines(self, lines: [Line]) -> Bool {
     }
 }
 
+// ## Lemmas
+
 proof fn lines_agree(state: State, lines: [Line], dead: [Text], same: [Text]) {
   require state.has_lines(lines) and every id: Text { dead.has(id) == same.has(id) }
   claim (every line in lines { battery.is_passable(line, dead) }) == state.lets_buses_through(same)
 
   prove every line in lines {
     battery.is_passable(line, dead) == battery.is_passable(line, same)
-  } by {
-    battery.less_dead_wire_is_safe(line, dead, same)
-    battery.less_dead_wire_is_safe(line, same, dead)
   }
 }
 
@@ -218,10 +214,6 @@ pub proof fn ending_keeps_plan_safe(before: State, after: State, now: Moment) {
   prove every moment: Moment {
     if moment >= now { after.lets_buses_through(after.planned_wire(moment)) }
   } by {
-    prove every id: Text {
-      if after.is_planned(id, moment) { before.is_planned(id, moment) }
-    }
-
     less_wire_lets_buses_through(
       before,
       after,

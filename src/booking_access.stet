@@ -98,9 +98,7 @@ fn State.open_bookings(self, now: Moment) -> List<Booking> {
     }
   }
 
-  prove every booking in recent {
-    any number: Int { @bookings.row(number)?.booking == booking }
-  }
+  prove every booking in recent { @is_saved(booking) }
 
   recent.filter(booking => booking.is_open(now)).sorted_by(booking => booking.number)
 }
