@@ -16,15 +16,16 @@ The brief leaves these open. Each has the answer that the app gives today.
 2. Rule 1 holds when two crews book or switch off at the same moment, and when a dispatcher changes a section or a route.
 3. A request that's blocked is told which route blocks it, and which other bookings.
 4. A section that several crews share is shown as off until the last of them has released it. The clock never releases anything.
-5. Wire is switched off only during the hours that were booked for it.
-6. Wire that's off leaves its booking only by being released. The booking can't be canceled, moved to other sections or given to another crew.
-7. Every step of a booking is recorded, with who took it and when. Nothing is ever erased from the book.
+5. Wire is switched off only during the hours that were booked for it, and only wire that's off is released. The book has the times at which those really happened.
+6. Wire that's off leaves its booking only by being released. The booking can't be canceled, moved to other sections or given to another crew, and its hours only change by getting a later end.
+7. Every step of a booking is recorded, with who took it, when, and the plan that it left. Nothing is ever erased from the book, and a booking that's released, canceled or lapsed never changes.
+8. A booking's crew and sections stay on record, and an open booking's sections stay in the network.
 
 ### Who may do what
-8. Someone who has only made an account sees nothing of the network, the crews or the book, until a dispatcher puts them in a crew.
-9. A crew's members see the whole book, and change only their own crew's bookings.
-10. Only a dispatcher changes sections, routes and crews. A dispatcher may also act on any crew's booking, in their own name.
-11. Only dispatchers see email addresses. Only an admin gives out roles, and an admin is a dispatcher too.
+9. Someone who has only made an account sees nothing of the network, the crews or the book, until a dispatcher puts them in a crew.
+10. A crew's members see the whole book, and change only their own crew's bookings.
+11. Only a dispatcher changes sections, routes and crews. A dispatcher may also act on any crew's booking, in their own name.
+12. Only dispatchers see email addresses. Only an admin gives out roles, and an admin is a dispatcher too.
 
 ## Other rules that a user would notice
 - All times are Prague's, whatever the device says. Bookings start and end on a quarter hour.

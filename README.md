@@ -11,17 +11,41 @@ It's written in Stet, and its tests and `stet run --watch` need Node 22.15 or la
 Sign in as that admin. On **Network**, list your sections and routes, or load the sample. On **People**, add crews and put people in them. Anyone can make an account, with a code that's mailed to them (`stet run` prints the mail), but sees nothing until then. Admins make dispatchers, and can demote or disable each other.
 
 ## What's proved, and what's only tested
-**Checked on every change, by a check that's proved.** A change to the network or to an open booking isn't saved if it would leave a stretch too long, either in the wire that's off or at any moment of the plan from now on. Given the routes and the bookings, that check is proved to pass exactly when every stretch fits (share/battery.stet). It's also proved that bringing wire back never makes a stretch too long. Fetching the routes and bookings for the check is only tested, and so is its idea of how a bus turns back or goes round a ring, against a simulated bus.
+The proofs take Stet's store at its word, and say nothing of a call that panics.
 
-**Proved for every mutation** (src/rules.stet and src/booking_rules.stet):
-- Wire that's off stays off, on the same sections and for the same crew, until it's released. A released or canceled booking never changes.
-- Wire is only switched off within its booked hours.
+**The battery rule is checked on every change, by a check that's proved** (src/battery_rules.stet). A change isn't saved if it would leave a stretch too long, either in the wire that's off or at any moment of the plan from now on. The check is proved to pass exactly when every stretch fits, going by every saved route, length and booking. Releasing or canceling a booking skips the plan's check, and is proved not to need it. A new version of the app also checks the wire that's off before it starts.
+- That the check is run whenever the network changes is only tested, in src/state.tests, which breaks each rule on purpose.
+- It isn't proved that a mutation always refuses before that check does. If one didn't, the caller would get a server error in place of a reason.
+- How a bus turns back or goes round a ring is written into the rule, and tested against a simulated bus.
+- In the plan, the check takes each booking at its booked hours. That a late crew also keeps new bookings away is only tested.
+
+Two more rules are checked on every change, and not proved: a route's sections are listed, and only a dispatcher sets someone else's name.
+
+**Proved for every mutation** (src/rules.stet, booking_rules.stet and reference_rules.stet):
+- Wire is only switched off within its booked hours, and the time that's saved is the time of that change.
+- Wire that's off stays off, on the same sections and for the same crew, until it's released. Its hours only change by getting a later end. Nothing else can be released, and a release saves the true times.
+- A released, canceled or lapsed booking never changes.
 - Only its crew or a dispatcher changes a booking, and only a dispatcher changes the network or the crews.
-- Every change to a booking adds a line to its history, with who made it and when, and no booking or line is erased. That the line names the right step is only tested.
+- Every change to a booking adds a line to its history, with who made it, when, the right step and the plan as it was saved. No booking or line is erased.
+- A booking never names a crew or a section that has no row. It can't take a removed section, and a section isn't removed while an open booking has it.
 
-**Proved of the diagram's logic** (share/picture.stet): of the bookings that it's given, a section is off now exactly when one that has it is switched off and not yet released. Adding reserved wire to the picture never makes a stretch too long. Fetching those bookings, and drawing them, are only tested.
+**Proved of a refusal's reasons** (share/blocks.stet). Given the routes and the other bookings, a route is named exactly when the request would be part of a stretch on it that's too long. Each stretch that's named is real, and comes with exactly the bookings that add to it. Where the route could run without the request, that agrees with the battery rule. Choosing which open bookings count, naming all of them when different ones block at different hours, and putting it into words are only tested.
 
-**Only tested:** that a request with room is accepted, and that a refusal names the right route and bookings; the lengths on the screen; Prague's clock changes; who may read what; and races, lost replies and restarts. test/large_network.py runs the built server with 300 sections, 30 routes and 1,000 requests.
+**Proved of the diagram's logic** (share/picture.stet, share/stretches.stet and src/booking_access.stet):
+- The server fetches the whole network, every open booking, and every released one whose wire was off that day.
+- A section is off now exactly when some booking that has it is switched off and not yet released. Past hours show what happened. At later hours, a crew that's on time is gone after its end, and a late one stays.
+- All the wire that's off is drawn as dead, and no other unless it's reserved for that moment. Reserved wire never makes a stretch too long, and is only left out if there isn't room for all of it.
+- Each stretch is a whole run of dead sections with its true length, none is left out, and one is too long exactly when the battery rule fails.
+
+The page's own code, which hands those their arguments and draws the answers, is only tested.
+
+**Proved of privacy** (src/privacy.stet). Someone who isn't a dispatcher or in a crew is refused each of the twelve calls that crews use, in the same words whatever the book holds. The compiler checks that none of those calls looks up a member's record, which is where email addresses are, and that only the dispatchers' list of people fetches them all. A new call has to be added to that file by hand. Until it is, src/access.tests covers it, by playing a scene with and without each secret and comparing every reply.
+
+**Only tested:**
+- That a step with room is saved. src/random_day.tests takes random steps on the server and in a plain model, which have to agree on what's saved, and on which routes and bookings a refusal names.
+- Who may use the dispatchers' and admins' calls, and the accounts.
+- Prague's clock changes, the next free time, and the month's list.
+- Races, lost replies and restarts. Each race tries only a few orders, so test/large_network.py adds eight real clients, with 300 sections, 30 routes and 1,000 requests.
 
 ## Reading the code
 - share/ is the logic that the server and the page both use. Start with battery.stet, and then booking.stet, blocks.stet and book.stet.
