@@ -63,6 +63,21 @@ test "a dispatcher builds a route from its sections, and is warned of a break in
   })
 }
 
+test "a dispatcher is warned of a ring that doesn't get back to its start" with test_tabs {
+  play(() => {
+    depot = Depot()
+    _ = depot.office.send(Server.bus_routes.add(depot.route("3", 900, "ABC", ends: :ring)))
+    warning = "The ring starts at Nádraží, but ends at Náměstí. Is a section missing?"
+    tab = depot.office.open_tab("/network")
+    expect tab.texts(css(".route-card .alert")) == [warning]
+
+    tab.click("Change route 3")
+    expect tab.is_visible(warning)
+    tab.click("Charges at both ends")
+    expect tab.count(css(".alert")) == 0
+  })
+}
+
 test "a dispatcher puts a route's sections in another order, and removes the route" with test_tabs {
   play(() => {
     depot = Depot()
