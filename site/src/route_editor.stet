@@ -112,6 +112,7 @@ view RouteFields(network: Network, edit route: Draft<RouteDetails>) {
     <SectionOrder
       network={network}
       ids={@route.section_ids.value() else []}
+      ends={@route.ends.value() else :charge}
       on.change={@route.section_ids.set(value)}
     />
   </div>
@@ -139,7 +140,7 @@ fn suggestions(network: Network, walked: [Pass], typed: Str) -> List<Section> {
   })
 }
 
-view SectionOrder(network: Network, ids: List<Text>, on.change: SectionIds) {
+view SectionOrder(network: Network, ids: List<Text>, ends: Ends, on.change: SectionIds) {
   var typed = ""
   live walked = stops.passes(network.sections_with(ids))
   live steps = steps_for(@walked)
@@ -173,7 +174,7 @@ view SectionOrder(network: Network, ids: List<Text>, on.change: SectionIds) {
         />
       }
     </Sortable>
-    if stops.break_in(@walked) is some(warning) { <p class="alert warning">{warning}</p> }
+    if stops.break_in(@walked, ends) is some(warning) { <p class="alert warning">{warning}</p> }
     <RemovedSections network={network} ids={ids} on.change={set(value)}/>
     <combobox.Combobox
       aria-label="Add the next section"

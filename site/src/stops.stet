@@ -1,6 +1,6 @@
 // Works out which way a bus drives each section, since a section is listed just one way round.
 import text_search
-import ../../share/network { Section }
+import ../../share/network { Ends, Section }
 
 pub data Pass { section: Section, from: Text, to: Text, joins_previous: Bool }
 
@@ -36,7 +36,7 @@ fn is_same_stop(first: Str, second: Str) -> Bool {
 }
 
 // A section that's left out or out of order would hide a stretch, so the dispatcher is told.
-pub fn break_in(walked: [Pass]) -> Text? {
+pub fn break_in(walked: [Pass], _ends: Ends) -> Text? {
   at = try walked.find_where(pass => not pass.joins_previous)
   "Section {walked[at].section.details.code} doesn't start at {walked[at - 1].to}. Is one missing, or out of order?"
 }

@@ -11,10 +11,34 @@ fn walk(route: Str) -> List<Pass> {
 test "sections are turned to face the way that the bus drives" {
   walked = walk("ba bc dc dc")
   expect walked.map(pass => "{pass.from}{pass.to}") == ["ab", "bc", "cd", "dc"]
-  expect break_in(walked) is none
+  expect break_in(walked, :charge) is none
 }
 
 test "a section that's left out is noticed" {
-  expect break_in(walk("ab cd de"))
+  expect break_in(walk("ab cd de"), :charge)
     == "Section cd doesn't start at b. Is one missing, or out of order?"
+}
+
+type Count = Int where 3 <= it <= 8
+
+// Each section of a real street is listed either way round.
+test "a whole route gets no warning, and one that lacks a section does" (
+  count: Count,
+  ends: Ends,
+  flips: u8,
+) {
+  stop_count = if ends is :ring { count } else { count + 1 }
+  street = List.filled_by(count, at => {
+    (here, next) = (Char(u8('a' + at)), Char(u8('a' + (at + 1) % stop_count)))
+    if (flips >> at) & 1 == 1 { "{next}{here}" } else { "{here}{next}" }
+  })
+
+  expect break_in(walk(street.join(" ")), ends) is none
+
+  // A route with two ends that lacks its first or last section is just a shorter route.
+  margin = if ends is :ring { 0 } else { 1 }
+  for lacking in margin..count - margin {
+    listed = street[..lacking] + street[lacking + 1..]
+    expect break_in(walk(listed.join(" ")), ends) is not none
+  }
 }
