@@ -36,9 +36,14 @@ fn is_same_stop(first: Str, second: Str) -> Bool {
 }
 
 // A section that's left out or out of order would hide a stretch, so the dispatcher is told.
-pub fn break_in(walked: [Pass], _ends: Ends) -> Text? {
-  at = try walked.find_where(pass => not pass.joins_previous)
-  "Section {walked[at].section.details.code} doesn't start at {walked[at - 1].to}. Is one missing, or out of order?"
+pub fn break_in(walked: [Pass], ends: Ends) -> Text? {
+  if walked.find_where(pass => not pass.joins_previous) is some(at) {
+    return "Section {walked[at].section.details.code} doesn't start at {walked[at - 1].to}. Is one missing, or out of order?"
+  }
+
+  (first, last) = (try walked.first(), try walked.last())
+  if ends is not :ring or is_same_stop(first.from, last.to) { return none }
+  "The ring starts at {first.from}, but ends at {last.to}. Is a section missing?"
 }
 
 pub fn termini(walked: [Pass]) -> Text {
