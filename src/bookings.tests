@@ -240,6 +240,29 @@ test "a crew changes its booking, which another crew can't" with test_tabs {
   })
 }
 
+test "a request that's half typed is still there after a reload or Back, until it's saved"
+    with test_tabs {
+  (opener, button, picked) = each(("Reserve wire", "Reserve", "A"), ("Change #1", "Save", "AE"))
+  play(() => {
+    depot = Depot()
+    _ = depot.reserve(depot.ann, "E", 12, 14)
+    tab = depot.ann.open_tab("/work")
+    tab.click(opener)
+    pick(tab, "1", "A")
+    tab.type("First day", "2027-03-09")
+    tab.type("What's the work?", "Limes")
+    tab.reload()
+    tab.click("Diagram")
+    tab.back()
+    expect legs(tab, "1", "picked") == picked and tab.value("First day") == "2027-03-09"
+
+    tab.click(button)
+    expect tab.has_text(css("article"), "Limes") and tab.has_text(css(".period"), "Tue 9 Mar")
+    tab.visit("/reserve")
+    expect legs(tab, "1", "picked") == "" and tab.value("What's the work?") == ""
+  })
+}
+
 test "the preview only draws a held-up booking as dead where it blocks the request" with test_tabs {
   play(() => {
     tab = with_late_crew().bo.open_tab("/reserve")

@@ -40,6 +40,8 @@ fn add_section(tab: BrowserTab, typed: Str) {
   tab.press("enter")
 }
 
+fn steps(tab: BrowserTab) -> Text { tab.texts(css(".step > b")).join("") }
+
 test "a dispatcher builds a route from its sections, and is warned of a break in it"
     with test_tabs {
   play(() => {
@@ -94,6 +96,27 @@ test "a dispatcher puts a route's sections in another order, and removes the rou
     tab.click("Remove")
     tab.click("Remove it")
     expect tab.texts(css(".route-number")) == ["1"]
+  })
+}
+
+test "a route that's half typed is still there after a reload or Back, until it's canceled"
+    with test_tabs {
+  (opener, saved) = each(("Add a route", ""), ("Change route 2", "CFG"))
+  play(() => {
+    tab = Depot().office.open_tab("/network")
+    tab.click(opener)
+    tab.type("Route number", "10")
+    for code in ["E", "D"] { add_section(tab, code) }
+    tab.reload()
+    expect tab.value("Route number") == "10" and steps(tab) == "{saved}ED"
+
+    tab.click("Network")
+    tab.back()
+    expect tab.value("Route number") == "10" and steps(tab) == "{saved}ED"
+
+    tab.click("Cancel")
+    tab.click(opener)
+    expect steps(tab) == saved
   })
 }
 

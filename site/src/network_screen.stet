@@ -64,6 +64,8 @@ view RouteCard(network: Network, route: Route, may_change: Bool) {
       <span><b>{words.distance(route.details.battery)}</b> " on batteries"</span>
       <small>"{words.distance(@length)} long · {route.details.ends.label}"</small>
     </p>
-    if stops.break_in(@walked, route.details.ends) is some(warning) { <p class="alert warning">{warning}</p> }
+    if stops.break_in(@walked, route.details.ends) is some(warning) {
+      <p class="alert warning">{warning}</p>
+    }
   </li>
 }
