@@ -37,6 +37,7 @@ The brief leaves these open. Each has the answer that the app gives today.
 - Wire that's off is extended only as far as there's room. Releasing it early makes room at once.
 - A change to a section or a route is refused if a booking would no longer fit, so that booking has to be changed or ended first.
 - Section numbers, route numbers and crews' names are each unique. A person is in one crew at most, and a crew can be renamed but not removed.
+- A request or a route that's half typed stays on that device, for that account, until it's saved or discarded.
 - The book lists a booking under the month that it starts in.
 - A section can't be removed while a route or an open booking has it. Old bookings still name it afterward.
 - The diagram shows what really happened for past hours, and the plan for later ones, both on today's routes. In the plan, a crew that isn't late yet is taken to finish on time.

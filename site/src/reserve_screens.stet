@@ -1,4 +1,5 @@
 // The screens to reserve wire and to change a reservation.
+import drafts
 import editing { Draft }
 import router
 import time
@@ -36,6 +37,7 @@ view ReserveScreen(day: time.Date? = none, quarter: Int? = none) at "/reserve" i
       router.push("/book/{number}")
     }
   >
+    <drafts.Autosave name="request"/>
     <RequestFields book={@book} request={edit @draft}>
       if @me.is_dispatcher {
         <div>
@@ -83,10 +85,11 @@ view ChangeForm(book: Book, booking: Booking) {
       router.push("/book/{booking.number}")
     }
   >
+    <drafts.Autosave name="change"/>
     <RequestFields book={book} request={edit @draft} changing={copy booking}>
       <div class="row">
         <button class="primary">"Save"</button>
-        <button type="button" on.click={router.push("/book/{booking.number}")}>
+        <button type="button" on.click={form.reset(); router.push("/book/{booking.number}")}>
           "Leave it as it was"
         </button>
       </div>

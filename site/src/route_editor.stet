@@ -1,5 +1,6 @@
 // The dispatcher's screens to add a route and to change one.
 import calls
+import drafts
 import editing { Draft }
 import icons { Icon }
 import router
@@ -30,7 +31,11 @@ view NewRoute() at "/network/new-route" in Shell {
     }
   >
     <RouteFields network={@network} route={edit @draft}/>
-    <footer><FormButtons/></footer>
+    <drafts.Autosave name="new route"/>
+    <footer>
+      <button type="button" on.click={form.reset(); router.push("/network")}>"Cancel"</button>
+      <button class="primary">"Save"</button>
+    </footer>
   </form>
 }
 
@@ -69,16 +74,13 @@ view RouteEditor(network: Network, route: Route) {
     }
   >
     <RouteFields network={network} route={edit @draft}/>
+    <drafts.Autosave name="route"/>
     <footer>
       <button type="button" class="ghost danger apart" on.click={await remove()}>"Remove"</button>
-      <FormButtons/>
+      <button type="button" on.click={form.reset(); router.push("/network")}>"Cancel"</button>
+      <button class="primary">"Save"</button>
     </footer>
   </form>
-}
-
-view FormButtons() {
-  <button type="button" on.click={router.push("/network")}>"Cancel"</button>
-  <button class="primary">"Save"</button>
 }
 
 view RouteFields(network: Network, edit route: Draft<RouteDetails>) {
