@@ -1,11 +1,15 @@
 // The diagram, read back from the page.
+import calls { Seen }
 import test_tabs { BrowserTab, css, open_blank_tab }
 import server/scenarios { becomes_true, wait }
+import ../share/request { Hours, Request }
 import ./account { sign_in_by_form, signed_in }
-import ./depot { Depot }
+import ./depot { Depot, crew_of, hour }
 import ./main { play }
 import ./switching { with_late_crew }
+import ./bookings
 import ./bus_routes
+import ./sections
 
 with scenarios
 
@@ -17,7 +21,7 @@ pub fn gaps(tab: BrowserTab, route: Str) -> List<Text> {
   tab.texts(css("[aria-label='Route {route}'] .brace small"))
 }
 
-fn slide_to(tab: BrowserTab, hour: Int) { tab.type("Time of day", "{hour * 4}") }
+fn slide_to(tab: BrowserTab, hours: Int) { tab.type("Time of day", "{hours * 4}") }
 
 test "the diagram joins neighboring shutdowns, at whichever hour is chosen" with test_tabs {
   play(() => {
@@ -150,5 +154,59 @@ test "a booking's page links to an hour at which its wire was off" with test_tab
     tab = depot.bo.open_tab("/book/1")
     tab.click("See it on the diagram")
     expect tab.is_visible("The wires at 10:30") and legs(tab, "1", "off") == "C"
+  })
+}
+
+// ## Wire that's off is never left out
+
+fn remove_routes(depot: Depot, count: Int) {
+  for route in depot.office.send(Server.wires.whole_network()).routes[..count] {
+    depot.office.send(Server.bus_routes.remove(Seen.of(route)))
+  }
+}
+
+fn remove_section_a(depot: Depot) {
+  listed = depot.office.send(Server.wires.whole_network())
+  depot.office.send(Server.sections.remove(Seen.of(listed.sections[0])))
+}
+
+// Ann's crew has section A from 10:00.
+fn reserve_a(depot: Depot, length: Duration) -> Int {
+  request = Request { ..depot.request("A", 10, 11), hours: Hours(hour(10), hour(10) + length) }
+  depot.ann.send(Server.bookings.reserve(crew_of(depot.ann), request))
+}
+
+test "a late crew is shown even while there are no routes" with test_tabs {
+  play(() => {
+    depot = with_late_crew()
+    remove_routes(depot, 2)
+    tab = depot.bo.open_tab("/")
+    expect tab.is_visible("Booking #1 was due back Mon 1 Mar 11:00. Wires still has section C off.")
+    expect tab.texts(css(".holders .badge")) == ["#1 Wires: off", "#2 Trees: reserved"]
+  })
+}
+
+test "a past hour shows a section that was off then, and has since been removed" with test_tabs {
+  play(() => {
+    depot = Depot()
+    depot.switch_off(depot.ann, reserve_a(depot, 1h))
+    wait(50m)
+    depot.release(depot.ann, 1)
+    remove_routes(depot, 1)
+    remove_section_a(depot)
+    tab = depot.bo.open_tab("/?quarter=42")
+    expect tab.is_visible("Monday 1 March 2027 · 1 section off (400 m)")
+    expect tab.texts(css(".bar")) == ["#1 Wires · A"]
+  })
+}
+
+test "a booking that has just been switched off links to the wire as it is now" with test_tabs {
+  play(() => {
+    depot = Depot()
+    wait(5m)
+    depot.switch_off(depot.ann, reserve_a(depot, 15m))
+    tab = depot.bo.open_tab("/book/1")
+    tab.click("See it on the diagram")
+    expect tab.is_visible("The wires now, 10:05") and legs(tab, "1", "off") == "A"
   })
 }
