@@ -210,3 +210,35 @@ test "a booking that has just been switched off links to the wire as it is now" 
     expect tab.is_visible("The wires now, 10:05") and legs(tab, "1", "off") == "A"
   })
 }
+
+type Minutes = Int where 0 <= it <= 14
+type Few = Int where 0 <= it <= 2
+
+test "a booking's link shows its wire as off, whenever it's followed and whatever has been removed" (
+  minutes_late: Minutes,
+  more_quarters: Few,
+  quarters_worked: Few,
+  is_released: Bool,
+  routes_removed: Few,
+) with test_tabs {
+  play(() => {
+    depot = Depot()
+    _ = reserve_a(depot, 15m * (1 + more_quarters))
+    wait(1m * minutes_late)
+    depot.switch_off(depot.ann, 1)
+    wait(15m * quarters_worked)
+    remove_routes(depot, routes_removed)
+    if is_released {
+      // The diagram goes by quarter hours, so the work has to last until one, and be past.
+      wait(16m)
+      depot.release(depot.ann, 1)
+      wait(15m)
+      if routes_removed > 0 { remove_section_a(depot) }
+    }
+
+    tab = depot.bo.open_tab("/book/1")
+    tab.click("See it on the diagram")
+    expect tab.is_visible("Monday 1 March 2027 · 1 section off (400 m)")
+    expect tab.texts(css(".holders .badge")) == ["#1 Wires: off"]
+  })
+}
