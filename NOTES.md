@@ -40,4 +40,4 @@ The brief leaves these open. Each has the answer that the app gives today.
 - A request or a route that's half typed stays on that device, for that account, until it's saved or discarded.
 - The book lists a booking under the month that it starts in.
 - A section can't be removed while a route or an open booking has it. Old bookings still name it afterward.
-- The diagram shows what really happened for past hours, and the plan for later ones, both on today's routes. In the plan, a crew that isn't late yet is taken to finish on time.
+- The diagram shows what really happened for past hours, and the plan for later ones, both on today's routes. Wire that went off and came back between two quarter hours is only shown on the day's timeline. In the plan, a crew that isn't late yet is taken to finish on time.

@@ -60,13 +60,7 @@ export query story(user: User, db: State, now: Now, number: Int) -> Story {
     plan: event.plan,
   })
 
-  // An old booking may have sections that have since been removed.
-  var book = book_for(db, viewer, now)
-  for section in db.sections_ever(viewer, shutdown.booking.plan.section_ids) {
-    if book.network.section(section.id) is none { book.network.sections.push(section) }
-  }
-
-  Story { book, shutdown, happenings }
+  Story { book: book_for(db, viewer, now, [shutdown]), shutdown, happenings }
 }
 
 fn codes(db: State, viewer: Viewer, plan: Plan) -> Text {

@@ -10,7 +10,7 @@ import ./state { State, Viewer }
 export query whole_network(user: User, db: State) -> Network { sorted(db.network(db.viewer(user))) }
 
 export query open_book(user: User, db: State, now: Now) -> Book {
-  book_for(db, db.viewer(user), now)
+  book_for(db, db.viewer(user), now, [])
 }
 
 // `finished` is the released bookings whose wire was off at some time that day.
@@ -19,16 +19,17 @@ pub data DayView { day: time.Date, book: Book, finished: List<Shutdown> }
 export query day_view(user: User, db: State, now: Now, wanted: time.Date?) -> DayView {
   viewer = db.viewer(user)
   day = wanted else prague.day_of(now)
-  DayView {
-    day,
-    book: book_for(db, viewer, now),
-    finished: db.released_during(viewer, prague.span_of(day)),
-  }
+  finished = db.released_during(viewer, prague.span_of(day))
+  DayView { day, book: book_for(db, viewer, now, finished), finished }
 }
 
 // The time goes by whole minutes, so that a page isn't redrawn each time that it asks.
-pub fn book_for(db: State, viewer: Viewer, now: Moment) -> Book {
+// `also_shown` is any old bookings that are sent with it, whose sections may have been removed.
+pub fn book_for(db: State, viewer: Viewer, now: Moment, also_shown: [Shutdown]) -> Book {
   var found = db.book(viewer, now.round_down(1m))
+  named = Set.of(also_shown.flat_map(it => it.booking.plan.section_ids)).keys()
+  removed = named.filter(id => found.network.section(id) is none)
+  found.network.sections.append(db.sections_ever(viewer, removed))
   found.network = sorted(found.network)
   found
 }

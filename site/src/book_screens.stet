@@ -79,7 +79,7 @@ view BookingScreen(number: Int) at "/book/{number}" in Shell {
 // The diagram's first quarter hour that has this booking in it.
 fn first_seen(booking: Booking, now: Moment) -> Moment {
   match booking.status {
-    :off(since) | :released(since, _) => since.round_up(prague.quarter_hour)
+    :off(since) | :released(since, _) => min(since.round_up(prague.quarter_hour), now)
     :booked if booking.is_open(now) => max(booking.plan.start, now)
     else => booking.plan.start
   }

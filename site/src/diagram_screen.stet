@@ -41,15 +41,6 @@ view DiagramScreen(edit day: time.Date? = none, edit quarter: Int? = none) at "/
       </a>
     }
   </header>
-  if @book.network.routes.is_empty() {
-    <div class="empty">
-      <Icon name={icons.route}/>
-      <p>"There's nothing to draw until a dispatcher has listed the sections and the routes."</p>
-      <a class="button" href="/network">"Go to the network"</a>
-    </div>
-    return
-  }
-
   for late in @book.open.filter(it => it.booking.phase(@book.now) is :overdue)
       key late.booking.number {
     <LateNotice book={@book} late={late}/>
@@ -62,12 +53,20 @@ view DiagramScreen(edit day: time.Date? = none, edit quarter: Int? = none) at "/
     shutdowns={@shutdowns}
     on.choose={(@day, @quarter) = value}
   />
-  <div class="card strips">
-    for route in @book.network.routes {
-      <RouteStrip network={@book.network} route={route} picture={@picture}/>
-    }
-  </div>
-  <Legend><li class="held-up"><i></i>"Held up by a late crew"</li></Legend>
+  if @book.network.routes.is_empty() {
+    <div class="empty">
+      <Icon name={icons.route}/>
+      <p>"There's nothing to draw until a dispatcher has listed the sections and the routes."</p>
+      <a class="button" href="/network">"Go to the network"</a>
+    </div>
+  } else {
+    <div class="card strips">
+      for route in @book.network.routes {
+        <RouteStrip network={@book.network} route={route} picture={@picture}/>
+      }
+    </div>
+    <Legend><li class="held-up"><i></i>"Held up by a late crew"</li></Legend>
+  }
   <WhoIsThere book={@book} shutdowns={@shutdowns} picture={@picture}/>
 }
 
