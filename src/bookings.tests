@@ -183,6 +183,24 @@ test "a crew is told what blocks it while it chooses, and takes the next free ti
   })
 }
 
+test "the next free time isn't in the hour that comes twice, where it would be misread"
+    with test_tabs {
+  play(() => {
+    depot = Depot()
+    night = depot.ann.open_tab("/reserve?day=2027-10-31&quarter=0")
+    pick(night, "1", "C")
+    night.type("End", "02:30")
+    night.type("What's the work?", "Insulators")
+    night.click("Reserve")
+
+    tab = depot.bo.open_tab("/reserve?day=2027-10-31&quarter=0")
+    pick(tab, "1", "D")
+    tab.click(css(".verdict button"))
+    expect tab.is_visible("There's room. Every bus can get through for the whole 2h.")
+    expect tab.value("Start") == "03:00"
+  })
+}
+
 test "of two crews that both see room, the slower is told who took it" with test_tabs {
   play(() => {
     depot = Depot()
