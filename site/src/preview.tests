@@ -1,0 +1,52 @@
+import time
+import ../../share/book { Shutdown }
+import ../../share/booking { Plan }
+import ../../share/crew { CrewDetails }
+import ../../share/network { Network, Route, RouteDetails, Section, SectionDetails }
+
+type Quarters = Int where 0 <= it <= 23
+
+data Job { start: Quarters, more_quarters: Quarters }
+
+type Jobs = List<Job> where it.size <= 4
+
+// Buses can cross either section, but not both.
+const street = Network {
+  sections: ["A", "B"].map(code => Section {
+    id: code,
+    details: SectionDetails { code, from: "Here", to: "There", meters: 600 },
+  }),
+  routes: [
+    Route {
+      id: "1",
+      details: RouteDetails { name: "1", battery: 1_000, ends: :charge, section_ids: ["A", "B"] },
+    },
+  ],
+}
+
+fn Job.hours(self, evening: Moment) -> Hours {
+  start = evening + 15m * @start
+  Hours(start, start + 15m * (1 + @more_quarters))
+}
+
+// The clocks go forward on the first of these nights, and back on the second.
+test "a blocked request is offered hours that fit, and that are no shorter" (jobs: Jobs, own: Job) {
+  evening = time.parse(each("2027-03-27T22:00:00Z", "2027-10-30T22:00:00Z")) else never
+  var book = Book { network: street, open: [], now: evening - 1h }
+  for number, job in jobs {
+    (start, end) = job.hours(evening).read(book.now)
+    plan = Plan { section_ids: ["A"], start, end, work: "Work" }
+    book.open.push(Shutdown {
+      booking: Booking { number, crew_id: "", plan, status: :booked },
+      crew: CrewDetails { name: "Wires", trade: :other, phone: "" },
+      may_act: false,
+    })
+  }
+
+  if preview_of(book, ["B"], own.hours(evening), none).verdict is :blocked(_, free) {
+    (start, end) = own.hours(evening).read(book.now)
+    expect free is some(slot)
+      and preview_of(book, ["B"], Hours(slot.start, slot.end), none).verdict is :fits(length)
+      and length >= end - start
+  }
+}
