@@ -1,5 +1,6 @@
 // Finds what stands in a request's way: the route, the stretch, and the other bookings in it.
 import ./battery { Line, Outage, dead_at, is_passable }
+import ./request { typable_end, typable_start }
 import ./stretches { Stretch, is_measured, stretches_on }
 
 // The wire that a booking takes, and when.
@@ -163,11 +164,11 @@ fn culprits(others: [Hold], wanted: Outage, stretch: Stretch, at: Moment) -> Lis
 pub fn next_free_start(lines: [Line], others: [Hold], wanted: Outage, horizon: Moment) -> Moment? {
   length = wanted.end - wanted.start
   ends = others.map(other => other.outage.end).filter(end => wanted.start < end <= horizon)
-  ends.sorted().first_where(start => {
+  ends.map(typable_start).sorted().first_where(start => {
     blocks_for(lines, others, Outage {
       section_ids: copy wanted.section_ids,
       start,
-      end: start + length,
+      end: typable_end(start + length),
     }).is_empty()
   })
 }

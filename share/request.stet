@@ -61,6 +61,19 @@ fn read_time(day: time.Date, clock: time.TimeOfDay) -> (Moment, Moment) {
     else fail calls.invalid("The clocks skip from 02:00 to 03:00 that night. Choose another time.")
 }
 
+// In the hour that comes twice, a start is read as the first time round and an end as the second.
+// These move a start or an end later, if they have to, so that it's read back as itself.
+pub fn typable_start(moment: Moment) -> Moment {
+  if readings_of(moment).0 == moment { moment } else { moment.round_down(1h) + 1h }
+}
+
+pub fn typable_end(moment: Moment) -> Moment { readings_of(moment).1 }
+
+fn readings_of(moment: Moment) -> (Moment, Moment) {
+  prague.moments_at(prague.day_of(moment), prague.time_of(moment))
+    else panic("the clocks show some time at every moment")
+}
+
 pub fn Request.read(self, now: Moment, kept_start: Moment? = none) -> Plan {
   if @section_ids.is_empty() { fail calls.invalid("Choose at least one section.") }
   if Set.of(@section_ids).size != @section_ids.size {

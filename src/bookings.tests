@@ -196,7 +196,7 @@ test "the next free time isn't in the hour that comes twice, where it would be m
     tab = depot.bo.open_tab("/reserve?day=2027-10-31&quarter=0")
     pick(tab, "1", "D")
     tab.click(css(".verdict button"))
-    expect tab.is_visible("There's room. Every bus can get through for the whole 2h.")
+    expect tab.is_visible("There's room. Every bus can get through for the whole 3h.")
     expect tab.value("Start") == "03:00"
   })
 }
