@@ -1,13 +1,15 @@
 #!/usr/bin/env python3
 """Runs the built server with a network the size of a large city's, and a season of bookings.
 
-Eight clients book at once. The script then measures every accepted stretch for itself.
+Eight clients book at once. The script then measures every accepted stretch for itself. Last, one
+crew piles up wide bookings that all overlap, which mustn't keep anyone else from their work.
 """
 import datetime, http.client, json, os, random, subprocess, tempfile, time, uuid
 from concurrent.futures import ThreadPoolExecutor
 
 SECTIONS, ROUTES, ROUTE_SIZE, REQUESTS, DAYS = 300, 30, 25, 1000, 60
 METERS, BATTERY = 600, 2000
+PILE = 120
 PORT = int(os.environ["PORT"])
 headers = {"content-type": "application/json", "origin": f"http://127.0.0.1:{PORT}"}
 slowest = {}
@@ -64,6 +66,28 @@ def reserve(crew_id, ids, seed):
     return reply.status == 200
 
 
+def pile_up(crew_id, ids):
+    """Each of these has every other section, and starts a day after the one before."""
+    first_day = datetime.date.today() + datetime.timedelta(days=DAYS + 5)
+    last_day = str(first_day + datetime.timedelta(days=PILE))
+    for n in range(PILE):
+        day = str(first_day + datetime.timedelta(days=n))
+        hours = {"start_day": day, "start_time": "08:00:00", "end_day": last_day, "end_time": "08:00:00"}
+        call("bookings/reserve", crew_id=crew_id, request={"section_ids": ids[::2], "hours": hours, "work": "Masts"})
+    return hours | {"start_day": str(first_day)}
+
+
+def check_beside_pile(crew_id, ids, routes, hours):
+    details = {"name": "Y", "battery": METERS, "ends": "charge", "section_ids": routes[0]}
+    reply, result = post("bus_routes/add", details=details)
+    assert result.get("code") == "blocked", (reply.status, result)
+    call("bus_routes/add", details=details | {"battery": BATTERY})
+
+    request = {"section_ids": [ids[1], ids[3]], "hours": hours, "work": "Trimming"}
+    reply, result = post("bookings/reserve", crew_id=crew_id, request=request)
+    assert result.get("code") == "blocked", (reply.status, result)
+
+
 def check_stretches(routes, plans):
     for moment in {plan["start"] for plan in plans}:
         dead = {id for plan in plans if plan["start"] <= moment < plan["end"] for id in plan["section_ids"]}
@@ -87,6 +111,7 @@ def run():
 
     # A change to the network is checked against every booking.
     call("bus_routes/add", details={"name": "X", "battery": BATTERY, "ends": "charge", "section_ids": routes[0]})
+    check_beside_pile(crew_id, ids, routes, pile_up(crew_id, ids))
     print(f"{accepted} accepted. Slowest calls:", {name: round(seconds, 2) for name, seconds in slowest.items()})
 
 
