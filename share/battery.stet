@@ -135,37 +135,69 @@ pub fn all_can_run(lines: [Line], dead: [Text]) -> Bool {
   lines.all(line => can_run(line, dead))
 }
 
-pub fn dead_at(outages: [Outage], moment: Moment) -> List<Text> {
-  claim every id: Text { result.has(id) == is_dead(outages, id, moment) }
+// The sections that are dead at a moment when a stretch may have just grown.
+pub data Peak { at: Moment, dead: List<Text> }
 
-  outages
-    .filter(outage => outage.start <= moment < outage.end)
-    .flat_map(outage => outage.section_ids)
-}
-
-fn can_run_at(lines: [Line], outages: [Outage], moment: Moment) -> Bool {
-  claim result == is_safe_at(lines, outages, moment)
-
-  dead = dead_at(outages, moment)
-  prove every line in lines {
-    is_passable(line, dead) == is_passable(line, dead_then(outages, moment))
-  } by {
-    less_dead_wire_is_safe(line, dead_then(outages, moment), dead)
+// A stretch only grows when an outage starts, so the moments to try are `from` and each later
+// start. This goes through the outages once, however many of them overlap.
+pub fn peaks_of(outages: [Outage], from: Moment) -> List<Peak> {
+  claim every peak in result {
+    is_true_to(outages, peak) and is_start(outages, from, peak.at)
   }
 
-  all_can_run(lines, dead)
+  claim every at: Moment {
+    if is_start(outages, from, at) {
+      any peak in result { peak.at == at }
+    }
+  }
+
+  in_order = outages.sorted_by(outage => outage.start)
+  var peaks = List<Peak>(), at = from, dead_until = Map<Text, Moment>()
+  for outage in in_order {
+    if outage.start > at {
+      peaks.push(peak_at(dead_until, at))
+      at = outage.start
+    }
+
+    keep_dead(edit dead_until, outage)
+  }
+
+  peaks.push(peak_at(dead_until, at))
+  peaks
 }
 
-// Whether every route can run at every moment from `now` on. A stretch only grows when an outage
-// starts, so those are the moments to try.
+fn keep_dead(edit dead_until: Map<Text, Moment>, outage: Outage) {
+  for id in outage.section_ids {
+    edit end = dead_until.get_or_insert(id, outage.end)
+    end = max(end, outage.end)
+  }
+}
+
+fn peak_at(dead_until: Map<Text, Moment>, at: Moment) -> Peak {
+  var dead = List<Text>()
+  for id, end in dead_until {
+    if at < end { dead.push(id) }
+  }
+
+  Peak { at, dead }
+}
+
+pub spec fn is_true_to(outages: [Outage], peak: Peak) -> Bool {
+  every id: Text { peak.dead.has(id) == is_dead(outages, id, peak.at) }
+}
+
+pub spec fn is_start(outages: [Outage], from: Moment, at: Moment) -> Bool {
+  at == from or (from < at and any outage in outages { outage.start == at })
+}
+
+// Whether every route can run at every moment from `now` on.
 pub fn is_safe_plan(lines: [Line], outages: [Outage], now: Moment) -> Bool {
   claim result == every moment: Moment {
     if moment >= now { is_safe_at(lines, outages, moment) }
   }
 
-  if not can_run_at(lines, outages, now) { return false }
-  for outage in outages {
-    if outage.start > now and not can_run_at(lines, outages, outage.start) { return false }
+  for peak in peaks_of(outages, now) {
+    if not all_can_run(lines, peak.dead) { return false }
   }
 
   prove every moment: Moment {

@@ -1,5 +1,5 @@
 // Finds what stands in a request's way: the route, the stretch, and the other bookings in it.
-import ./battery { Line, Outage, dead_at, is_passable }
+import ./battery { Line, Outage, Peak, is_passable, peaks_of }
 import ./request { typable_end, typable_start }
 import ./stretches { Stretch, is_measured, stretches_on }
 
@@ -72,16 +72,15 @@ fn line_blocks(line: Line, others: [Hold], wanted: Outage) -> List<Block> {
 
   claim if is_blocked(line, others, wanted) { not result.is_empty() }
 
-  // A stretch only grows when an outage starts, so those are the moments to try.
   outages = others.map(other => other.outage) + [wanted]
-  starts = outages.map(outage => max(outage.start, wanted.start)).sorted()
+  peaks = peaks_of(outages, wanted.start)
   var found = List<Block>()
-  for done, at in starts {
+  for done, peak in peaks {
     invariant if found.is_empty() {
-      every earlier in starts[..done] { not is_blocked_at(line, others, wanted, earlier) }
+      every earlier in peaks[..done] { not is_blocked_at(line, others, wanted, earlier.at) }
     }
 
-    blocks = blocks_at(line, others, outages, wanted, at)
+    blocks = blocks_at(line, others, wanted, peak)
     spec was_empty = found.is_empty()
     for seen, block in blocks {
       invariant if wanted.start < wanted.end {
@@ -106,22 +105,15 @@ fn line_blocks(line: Line, others: [Hold], wanted: Outage) -> List<Block> {
   found
 }
 
-// `outages` is the others' and the wanted one.
-fn blocks_at(
-  line: Line,
-  others: [Hold],
-  outages: [Outage],
-  wanted: Outage,
-  at: Moment,
-) -> List<Block> {
-  proved require outages == others.map(other => other.outage) + [wanted]
-  claim if wanted.start <= at < wanted.end {
+fn blocks_at(line: Line, others: [Hold], wanted: Outage, peak: Peak) -> List<Block> {
+  proved require battery.is_true_to(others.map(other => other.outage) + [wanted], peak)
+  claim if wanted.start <= peak.at < wanted.end {
     every block in result { is_block(line, others, wanted, block) }
   }
 
-  claim if is_blocked_at(line, others, wanted, at) { not result.is_empty() }
+  claim if is_blocked_at(line, others, wanted, peak.at) { not result.is_empty() }
 
-  dead = dead_at(outages, at)
+  Peak { at, dead } = peak
   prove every id: Text {
     if wanted.start <= at < wanted.end {
       dead.has(id) == (wanted.section_ids.has(id) or any hold in others { hold.has(id, at) })
@@ -151,12 +143,28 @@ fn blocks_at(
 fn culprits(others: [Hold], wanted: Outage, stretch: Stretch, at: Moment) -> List<Int> {
   claim are_culprits(result, others, wanted, stretch, at)
 
-  added = stretch.section_ids.filter(id => not wanted.section_ids.has(id))
-  others
+  holders_of(others, stretch.section_ids.filter(id => not wanted.section_ids.has(id)), at)
+}
+
+fn holders_of(holds: [Hold], section_ids: [Text], at: Moment) -> List<Int> {
+  holds
     .filter(hold => hold.outage.start <= at < hold.outage.end)
-    .filter(hold => hold.outage.section_ids.any(id => added.has(id)))
+    .filter(hold => hold.outage.section_ids.any(id => section_ids.has(id)))
     .map(hold => hold.number)
     .sorted()
+}
+
+// The first stretch from `now` on that's too long, with every booking that's in it.
+pub fn first_misfit(lines: [Line], holds: [Hold], now: Moment) -> Block? {
+  for peak in peaks_of(holds.map(hold => hold.outage), now) {
+    for line in lines {
+      stretch = stretches_on(line, peak.dead).first_where(it => it.is_too_long(line)) else continue
+      numbers = holders_of(holds, stretch.section_ids, peak.at)
+      return Block { route: line.route, battery: line.battery, stretch, at: peak.at, numbers }
+    }
+  }
+
+  none
 }
 
 // The first start after `wanted`'s at which the same work would fit. Room is only made when

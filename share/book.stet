@@ -1,7 +1,7 @@
 // The open bookings, and whether there's room among them for another. The server decides with
 // this, and the page uses it to say so beforehand.
 import ./battery { Outage, lines_of }
-import ./blocks { Block, Hold, blocks_for }
+import ./blocks { Block, Hold, blocks_for, first_misfit }
 import ./booking { Booking, forever }
 import ./crew { CrewDetails }
 import ./network { Network }
@@ -30,10 +30,14 @@ pub fn Book.blocks(self, wanted: Outage, except: Int? = none) -> List<Block> {
 
 // What would be too long if this booking's wire went off now, beside the wire that already is.
 pub fn Book.switching_blocks(self, booking: Booking) -> List<Block> {
-  already_off = @open
-    .filter(it => it.booking.status is :off(_) and it.booking.number != booking.number)
+  others = @switched_off().filter(hold => hold.number != booking.number)
+  blocks_for(lines_of(@network), others, @from_now_on(booking))
+}
+
+fn Book.switched_off(self) -> List<Hold> {
+  @open
+    .filter(it => it.booking.status is :off(_))
     .map(it => Hold { number: it.booking.number, outage: @from_now_on(it.booking) })
-  blocks_for(lines_of(@network), already_off, @from_now_on(booking))
 }
 
 fn Book.from_now_on(self, booking: Booking) -> Outage {
@@ -61,20 +65,10 @@ pub fn Book.others_holding_off(self, section_id: Str, except: Int) -> List<Shutd
 // Finds bookings that no longer fit after the network has changed. A late crew holding up a
 // neighbor isn't the change's doing, so late crews only count against wire that's off.
 pub fn Book.misfit(self) -> Block? {
+  lines = lines_of(@network)
   on_time = Book { ..self, open: @open.filter(it => it.booking.phase(@now) is not :overdue) }
-  for shutdown in @open {
-    booking = shutdown.booking
-    var found = if booking.status is :off(_) { @switching_blocks(booking) } else { [] }
-    if on_time.shutdown(booking.number) is not none {
-      found.append(on_time.blocks(booking.expected_outage(@now), except: booking.number))
-    }
-
-    if found.first() is some(block) {
-      return Block { ..block, numbers: [booking.number] + block.numbers }
-    }
-  }
-
-  none
+  if first_misfit(lines, @switched_off(), @now) is some(block) { return block }
+  first_misfit(lines, on_time.holds(), @now)
 }
 
 // ## In words

@@ -1,5 +1,5 @@
 // What the reservation form says about a request before it's sent. The server decides again.
-import ../../share/battery { Outage, dead_at, lines_of }
+import ../../share/battery { Line, Outage, lines_of, peaks_of }
 import ../../share/blocks { Block, next_free_start }
 import ../../share/book { Book }
 import ../../share/booking { Booking }
@@ -64,14 +64,17 @@ fn free_slot(book: Book, except: Int?, wanted: Outage) -> Outage? {
 // When the stretches that the request is part of are longest.
 fn tightest_moment(book: Book, except: Int?, wanted: Outage) -> Moment {
   (lines, outages) = (lines_of(book.network), book.holds(except).map(hold => hold.outage))
-  starts = outages.map(it => it.start).filter(start => wanted.start < start < wanted.end)
-  tightest = ([wanted.start] + starts.sorted()).min_by(at => {
-    dead = dead_at(outages, at) + copy wanted.section_ids
-    gaps = lines.flat_map(line => stretches_on(line, dead))
-    0 - gaps
-      .filter(gap => gap.section_ids.any(id => wanted.section_ids.has(id)))
-      .sum(gap => gap.meters)
-  })
+  peaks = peaks_of(outages, wanted.start).filter(peak => peak.at < wanted.end)
+  tightest = peaks.min_by(peak => -dead_meters(lines, peak.dead, wanted))
+    else panic("the request's start is a peak")
+  tightest.at
+}
 
-  tightest else wanted.start
+// The length of all the stretches that the request is part of.
+fn dead_meters(lines: [Line], others: [Text], wanted: Outage) -> Int {
+  dead = wanted.section_ids + others
+  lines
+    .flat_map(line => stretches_on(line, dead))
+    .filter(gap => gap.section_ids.any(id => wanted.section_ids.has(id)))
+    .sum(gap => gap.meters)
 }

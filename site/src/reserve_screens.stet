@@ -89,7 +89,13 @@ view ChangeForm(book: Book, booking: Booking) {
     <RequestFields book={book} request={edit @draft} changing={copy booking}>
       <div class="row">
         <button class="primary">"Save"</button>
-        <button type="button" on.click={form.reset(); router.push("/book/{booking.number}")}>
+        <button
+          type="button"
+          on.click={
+            form.reset()
+            router.push("/book/{booking.number}")
+          }
+        >
           "Leave it as it was"
         </button>
       </div>

@@ -33,7 +33,15 @@ view NewRoute() at "/network/new-route" in Shell {
     <RouteFields network={@network} route={edit @draft}/>
     <drafts.Autosave name="new route"/>
     <footer>
-      <button type="button" on.click={form.reset(); router.push("/network")}>"Cancel"</button>
+      <button
+        type="button"
+        on.click={
+          form.reset()
+          router.push("/network")
+        }
+      >
+        "Cancel"
+      </button>
       <button class="primary">"Save"</button>
     </footer>
   </form>
@@ -77,7 +85,15 @@ view RouteEditor(network: Network, route: Route) {
     <drafts.Autosave name="route"/>
     <footer>
       <button type="button" class="ghost danger apart" on.click={await remove()}>"Remove"</button>
-      <button type="button" on.click={form.reset(); router.push("/network")}>"Cancel"</button>
+      <button
+        type="button"
+        on.click={
+          form.reset()
+          router.push("/network")
+        }
+      >
+        "Cancel"
+      </button>
       <button class="primary">"Save"</button>
     </footer>
   </form>
