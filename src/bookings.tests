@@ -47,6 +47,20 @@ test "every route that blocks a request is named" {
   })
 }
 
+test "crews that share a section are each named once, with the hour that they start" {
+  play(() => {
+    depot = Depot()
+    for from in [12, 13] { _ = depot.reserve(depot.ann, "C", from, 18) }
+    expect depot.reserve(depot.bo, "D", 11, 20) fails e
+      and e.message.contains(
+        "12:00, but its buses can go only 1,500 m on batteries. It joins up with booking #1 (Wires, until Mon 1 Mar 18:00). Route 1"
+      )
+      and e.message.ends_with(
+        "13:00, but its buses can go only 1,500 m on batteries. It joins up with booking #2 (Wires, until Mon 1 Mar 18:00)."
+      )
+  })
+}
+
 test "three crews ask for adjoining sections at once, and only two get theirs" {
   play(() => {
     depot = Depot()
