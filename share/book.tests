@@ -66,3 +66,12 @@ test "a check's work keeps in step with the number of bookings, however they ove
   check = each(Check.plan, :request, :network)
   expect work_of(check, book_of(shape, 120)) <= 5 * work_of(check, book_of(shape, 30))
 }
+
+test "a refusal names each booking in the way once, however they overlap" (shape: Shape) {
+  book = book_of(shape, 30)
+  wanted = Outage { section_ids: ["1", "2", "3"], start: hour(0), end: hour(2_000) }
+  in_the_way = book.open
+    .filter(it => it.booking.plan.section_ids.any(id => id is "0" | "4"))
+    .map(it => it.booking.number)
+  expect book.blocks(wanted).flat_map(block => block.numbers).sorted() == in_the_way
+}
