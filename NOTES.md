@@ -31,6 +31,7 @@ The brief leaves these open. Each has the answer that the app gives today.
 - All times are Prague's, whatever the device says. Bookings start and end on a quarter hour.
 - A time that the clocks skip in March is refused. One that comes twice in October is read so that the booking is longer, unless that start has passed.
 - A booking may start in the quarter hour that's under way, but no earlier. One may start at the moment when another ends.
+- A refusal names each booking once for each route, at the first hour when it's in the way. If a request is too long for a route by itself, no booking is named for that route.
 - A stretch that's exactly as long as the battery distance is allowed.
 - Sections are neighbors when a route lists one straight after the other. Stop names are only for reading, and a route whose stops don't join up is saved with a warning.
 - A booking that's never switched off lapses at its end. One that's held up by a late crew keeps its place, and isn't drawn as dead.

@@ -74,27 +74,7 @@ fn line_blocks(line: Line, others: [Hold], wanted: Outage) -> List<Block> {
 
   outages = others.map(other => other.outage) + [wanted]
   peaks = peaks_of(outages, wanted.start)
-  var found = List<Block>()
-  for done, peak in peaks {
-    invariant if found.is_empty() {
-      every earlier in peaks[..done] { not is_blocked_at(line, others, wanted, earlier.at) }
-    }
-
-    blocks = blocks_at(line, others, wanted, peak)
-    spec was_empty = found.is_empty()
-    for seen, block in blocks {
-      invariant if wanted.start < wanted.end {
-        every kept in found { is_block(line, others, wanted, kept) }
-      }
-
-      invariant found.is_empty() == (was_empty and seen == 0)
-
-      if not found.any(earlier => block.numbers.all(number => earlier.numbers.has(number))) {
-        found.push(block)
-      }
-    }
-  }
-
+  found = peaks.flat_map(peak => blocks_at(line, others, wanted, peak))
   prove every at: Moment {
     if is_blocked_at(line, others, wanted, at) { not found.is_empty() }
   } by {
@@ -147,11 +127,51 @@ fn culprits(others: [Hold], wanted: Outage, stretch: Stretch, at: Moment) -> Lis
 }
 
 fn holders_of(holds: [Hold], section_ids: [Text], at: Moment) -> List<Int> {
-  holds
-    .filter(hold => hold.outage.start <= at < hold.outage.end)
-    .filter(hold => hold.outage.section_ids.any(id => section_ids.has(id)))
-    .map(hold => hold.number)
-    .sorted()
+  var numbers = List<Int>()
+  for hold in holds {
+    outage = hold.outage
+    if outage.start <= at < outage.end and outage.section_ids.any(id => section_ids.has(id)) {
+      numbers.push(hold.number)
+    }
+  }
+
+  numbers.sorted()
+}
+
+// A booking that's in a route's way at several hours is only named at the first, and a block that
+// has nobody new to name is left out.
+pub fn without_repeats(blocks: [Block]) -> List<Block> {
+  // No route or booking goes unnamed.
+  claim every block in blocks {
+    any kept in result { kept.route == block.route }
+  }
+
+  claim every block in blocks {
+    every number in block.numbers {
+      any kept in result { kept.route == block.route and kept.numbers.has(number) }
+    }
+  }
+
+  // Nothing is made up, and a block never loses all of its bookings, which would blame the request.
+  claim every kept in result {
+    any block in blocks { is_cut_from(kept, block) }
+  }
+
+  var found = List<Block>(), named = Set<(Text, Int)>()
+  for block in blocks {
+    numbers = block.numbers.filter(number => not named.has((block.route, number)))
+    if numbers.is_empty() and not block.numbers.is_empty() { continue }
+    for number in numbers { named.add((block.route, number)) }
+    found.push(Block { ..block, numbers })
+  }
+
+  found
+}
+
+spec fn is_cut_from(kept: Block, block: Block) -> Bool {
+  kept == Block { ..block, numbers: kept.numbers }
+    and kept.numbers.is_empty() == block.numbers.is_empty()
+    and every number in kept.numbers { block.numbers.has(number) }
 }
 
 // The first stretch from `now` on that's too long, with every booking that's in it.

@@ -1,7 +1,7 @@
 // The open bookings, and whether there's room among them for another. The server decides with
 // this, and the page uses it to say so beforehand.
 import ./battery { Outage, lines_of }
-import ./blocks { Block, Hold, blocks_for, first_misfit }
+import ./blocks { Block, Hold, blocks_for, first_misfit, without_repeats }
 import ./booking { Booking, forever }
 import ./crew { CrewDetails }
 import ./network { Network }
@@ -25,13 +25,13 @@ pub fn Book.holds(self, except: Int? = none) -> List<Hold> {
 }
 
 pub fn Book.blocks(self, wanted: Outage, except: Int? = none) -> List<Block> {
-  blocks_for(lines_of(@network), @holds(except), wanted)
+  without_repeats(blocks_for(lines_of(@network), @holds(except), wanted))
 }
 
 // What would be too long if this booking's wire went off now, beside the wire that already is.
 pub fn Book.switching_blocks(self, booking: Booking) -> List<Block> {
   others = @switched_off().filter(hold => hold.number != booking.number)
-  blocks_for(lines_of(@network), others, @from_now_on(booking))
+  without_repeats(blocks_for(lines_of(@network), others, @from_now_on(booking)))
 }
 
 fn Book.switched_off(self) -> List<Hold> {
