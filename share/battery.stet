@@ -153,7 +153,28 @@ pub fn peaks_of(outages: [Outage], from: Moment) -> List<Peak> {
 
   in_order = outages.sorted_by(outage => outage.start)
   var peaks = List<Peak>(), at = from, dead_until = Map<Text, Moment>()
-  for outage in in_order {
+  for done, outage in in_order {
+    invariant is_start(outages, from, at)
+    invariant every earlier in in_order[..done] { earlier.start <= at }
+    invariant at == from or every later in in_order[done..] { at <= later.start }
+    invariant every id: Text {
+      every moment: Moment {
+        if moment >= at {
+          is_kept(dead_until, id, moment) == is_dead(in_order[..done], id, moment)
+        }
+      }
+    }
+
+    invariant every peak in peaks {
+      is_true_to(outages, peak) and is_start(outages, from, peak.at)
+    }
+
+    invariant every start: Moment {
+      if is_start(in_order[..done], from, start) {
+        start == at or any peak in peaks { peak.at == start }
+      }
+    }
+
     if outage.start > at {
       peaks.push(peak_at(dead_until, at))
       at = outage.start
@@ -167,19 +188,41 @@ pub fn peaks_of(outages: [Outage], from: Moment) -> List<Peak> {
 }
 
 fn keep_dead(edit dead_until: Map<Text, Moment>, outage: Outage) {
-  for id in outage.section_ids {
+  claim every id: Text {
+    every moment: Moment {
+      is_kept(dead_until, id, moment)
+        == (is_kept(old dead_until, id, moment)
+          or (moment < outage.end and outage.section_ids.has(id)))
+    }
+  }
+
+  for done, id in outage.section_ids {
+    invariant every other: Text {
+      every moment: Moment {
+        is_kept(dead_until, other, moment)
+          == (is_kept(old dead_until, other, moment)
+            or (moment < outage.end and outage.section_ids[..done].has(other)))
+      }
+    }
+
     edit end = dead_until.get_or_insert(id, outage.end)
     end = max(end, outage.end)
   }
 }
 
 fn peak_at(dead_until: Map<Text, Moment>, at: Moment) -> Peak {
+  claim result.at == at and every id: Text { result.dead.has(id) == is_kept(dead_until, id, at) }
+
   var dead = List<Text>()
   for id, end in dead_until {
     if at < end { dead.push(id) }
   }
 
   Peak { at, dead }
+}
+
+spec fn is_kept(dead_until: Map<Text, Moment>, section_id: Text, moment: Moment) -> Bool {
+  dead_until.get(section_id) is some(end) and moment < end
 }
 
 pub spec fn is_true_to(outages: [Outage], peak: Peak) -> Bool {
@@ -190,6 +233,19 @@ pub spec fn is_start(outages: [Outage], from: Moment, at: Moment) -> Bool {
   at == from or (from < at and any outage in outages { outage.start == at })
 }
 
+fn can_run_at(lines: [Line], outages: [Outage], peak: Peak) -> Bool {
+  proved require is_true_to(outages, peak)
+  claim result == is_safe_at(lines, outages, peak.at)
+
+  prove every line in lines {
+    is_passable(line, peak.dead) == is_passable(line, dead_then(outages, peak.at))
+  } by {
+    less_dead_wire_is_safe(line, dead_then(outages, peak.at), peak.dead)
+  }
+
+  all_can_run(lines, peak.dead)
+}
+
 // Whether every route can run at every moment from `now` on.
 pub fn is_safe_plan(lines: [Line], outages: [Outage], now: Moment) -> Bool {
   claim result == every moment: Moment {
@@ -197,7 +253,7 @@ pub fn is_safe_plan(lines: [Line], outages: [Outage], now: Moment) -> Bool {
   }
 
   for peak in peaks_of(outages, now) {
-    if not all_can_run(lines, peak.dead) { return false }
+    if not can_run_at(lines, outages, peak) { return false }
   }
 
   prove every moment: Moment {

@@ -74,11 +74,20 @@ fn line_blocks(line: Line, others: [Hold], wanted: Outage) -> List<Block> {
 
   outages = others.map(other => other.outage) + [wanted]
   peaks = peaks_of(outages, wanted.start)
-  found = peaks.flat_map(peak => blocks_at(line, others, wanted, peak))
+  var found = List<Block>()
+  for done, peak in peaks {
+    invariant if found.is_empty() {
+      every earlier in peaks[..done] { not is_blocked_at(line, others, wanted, earlier.at) }
+    }
+
+    found.append(blocks_at(line, others, wanted, peak))
+  }
+
   prove every at: Moment {
     if is_blocked_at(line, others, wanted, at) { not found.is_empty() }
   } by {
     start = battery.last_start(outages, wanted.start, at)
+    prove battery.is_start(outages, wanted.start, start)
     blocked_since_last_start(line, others, wanted, start, at)
   }
 
@@ -127,6 +136,12 @@ fn culprits(others: [Hold], wanted: Outage, stretch: Stretch, at: Moment) -> Lis
 }
 
 fn holders_of(holds: [Hold], section_ids: [Text], at: Moment) -> List<Int> {
+  claim every number: Int {
+    result.has(number) == any hold in holds {
+      hold.number == number and any id in section_ids { hold.has(id, at) }
+    }
+  }
+
   var numbers = List<Int>()
   for hold in holds {
     outage = hold.outage
@@ -159,6 +174,14 @@ pub fn without_repeats(blocks: [Block]) -> List<Block> {
 
   var found = List<Block>(), named = Set<(Text, Int)>()
   for block in blocks {
+    invariant every route: Text {
+      every number: Int {
+        if named.has((route, number)) {
+          any kept in found { kept.route == route and kept.numbers.has(number) }
+        }
+      }
+    }
+
     numbers = block.numbers.filter(number => not named.has((block.route, number)))
     if numbers.is_empty() and not block.numbers.is_empty() { continue }
     for number in numbers { named.add((block.route, number)) }
