@@ -2,6 +2,7 @@ import sim
 import ./battery { is_safe_plan }
 import ./booking { Plan }
 import ./network { Route, RouteDetails, Section, SectionDetails }
+import ./picture { picture_at }
 
 type Width = Int where 1 <= it <= 6
 type Hours = Int where 0 <= it <= 3
@@ -40,18 +41,21 @@ fn book_of(shape: Shape, count: Int) -> Book {
   Book { network: Network { sections, routes: [Route { id: "1", details }] }, open, now: hour(0) }
 }
 
-type Check = plan | request | network
+type Check = plan | request | network | diagram
 
 // The bytes that a check allocates stand for its work, since they're the same on every machine.
 fn work_of(check: Check, book: Book) -> Int {
   (lines, outages) = (lines_of(book.network), book.holds().map(hold => hold.outage))
   wanted = Outage { section_ids: ["5"], start: hour(0), end: hour(2_000) }
+  bookings = book.open.map(it => it.booking)
   var has_room = false
   bytes = sim.bytes_allocated(() => {
     has_room = match check {
       :plan => is_safe_plan(lines, outages, book.now)
       :request => book.blocks(wanted).is_empty()
       :network => book.misfit() is none
+      :diagram =>
+        picture_at(lines, bookings, hour(500), book.now).present.all(it => it.standing is :reserved)
     }
   })
 
@@ -63,7 +67,7 @@ fn work_of(check: Check, book: Book) -> Int {
 test "a check's work keeps in step with the number of bookings, however they overlap" (
   shape: Shape,
 ) {
-  check = each(Check.plan, :request, :network)
+  check = each(Check.plan, :request, :network, :diagram)
   expect work_of(check, book_of(shape, 120)) <= 5 * work_of(check, book_of(shape, 30))
 }
 
