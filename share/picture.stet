@@ -40,7 +40,7 @@ pub fn off_sections(bookings: [Booking], at: Moment, now: Moment) -> List<Text> 
 
   claim every id: Text { result.has(id) == is_any_off(bookings, id, at, now) }
 
-  bookings.filter(it => is_off_at(it, at, now)).flat_map(it => it.plan.section_ids)
+  Set.of(bookings.filter(it => is_off_at(it, at, now)).flat_map(it => it.plan.section_ids)).keys()
 }
 
 spec fn is_any_off(bookings: [Booking], section_id: Text, at: Moment, now: Moment) -> Bool {
@@ -91,7 +91,7 @@ pub fn picture_at(lines: [Line], bookings: [Booking], at: Moment, now: Moment) -
     invariant every id in dead { off.has(id) or is_any_reserved(bookings, id, at, now) }
 
     if not is_reserved_at(booking, at, now) { continue }
-    with_it = dead + booking.plan.section_ids
+    with_it = dead + booking.plan.section_ids.filter(id => not dead.has(id))
     has_room = all_can_run(lines, with_it)
     prove every line in lines {
       if is_passable(line, all_wanted(bookings, at, now)) { is_passable(line, with_it) }
