@@ -81,12 +81,26 @@ pub fn picture_at(lines: [Line], bookings: [Booking], at: Moment, now: Moment) -
     }
   }
 
+  // One booking that's held up doesn't hide another: each is drawn unless it has no room itself.
+  claim every booking in bookings {
+    if is_reserved_at(booking, at, now) { is_drawn_or_has_no_room(lines, result.dead, booking) }
+  }
+
+  // The list of who is there has every crew whose wire is off, and calls no other off.
+  claim every booking in bookings {
+    is_off_at(booking, at, now) == result.present.has(Presence { booking, standing: :off })
+  }
+
   off = off_sections(bookings, at, now)
   var dead = copy off
   var present = bookings
     .filter(it => is_off_at(it, at, now))
     .map(booking => Presence { booking, standing: :off })
-  for booking in bookings {
+  for done, booking in bookings {
+    invariant every earlier in bookings[..done] {
+      if is_reserved_at(earlier, at, now) { is_drawn_or_has_no_room(lines, dead, earlier) }
+    }
+
     invariant if all_can_run(lines, off) { all_can_run(lines, dead) }
     invariant every id in dead { off.has(id) or is_any_reserved(bookings, id, at, now) }
 
@@ -99,11 +113,28 @@ pub fn picture_at(lines: [Line], bookings: [Booking], at: Moment, now: Moment) -
       battery.less_dead_wire_is_safe(line, all_wanted(bookings, at, now), with_it)
     }
 
+    prove every earlier in bookings[..=done] {
+      every line in lines {
+        if is_passable(line, with_it + earlier.plan.section_ids) {
+          is_passable(line, dead + earlier.plan.section_ids)
+        }
+      }
+    }
+
+    prove every line in lines {
+      if is_passable(line, dead + booking.plan.section_ids) { is_passable(line, with_it) }
+    }
+
     if has_room { dead = with_it }
     present.push(Presence { booking, standing: if has_room { :reserved } else { :held_up } })
   }
 
   Picture { off, dead, present }
+}
+
+spec fn is_drawn_or_has_no_room(lines: [Line], dead: [Text], booking: Booking) -> Bool {
+  (every id in booking.plan.section_ids { dead.has(id) })
+    or any line in lines { not is_passable(line, dead + booking.plan.section_ids) }
 }
 
 spec fn has_room_for_all(lines: [Line], bookings: [Booking], at: Moment, now: Moment) -> Bool {
