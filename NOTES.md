@@ -18,7 +18,7 @@ The brief leaves these open. Each has the answer that the app gives today.
 4. A section that several crews share is shown as off until the last of them has released it. The clock never releases anything.
 5. Wire is switched off only during the hours that were booked for it, and only wire that's off is released. The book has the times at which those really happened.
 6. Wire that's off leaves its booking only by being released. The booking can't be canceled, moved to other sections or given to another crew, and its hours only change by getting a later end.
-7. Every step of a booking is recorded, with who took it, when, and the plan that it left. Nothing is ever erased from the book, and a booking that's released, canceled or lapsed never changes.
+7. Every step of a booking is recorded, with who took it, when, and the plan that it left. Nothing is ever erased from the book, a booking keeps its crew, and a booking that's released, canceled or lapsed never changes.
 8. A booking's crew and sections stay on record, and an open booking's sections stay in the network.
 
 ### Who may do what

@@ -91,6 +91,9 @@ fn is_unfinished(booking: Booking, now: Moment) -> Bool {
 // Whether `step` is the word for turning `earlier` into `booking`.
 fn describes(step: Step, earlier: Booking?, booking: Booking) -> Bool {
   was = earlier else return step is :reserved and booking.status is :booked
+
+  // A line of the history doesn't name the crew, so no step could say that it had changed.
+  if booking.crew_id != was.crew_id { return false }
   match step {
     :reserved => false
     :changed => was.status is :booked and booking.status is :booked

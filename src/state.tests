@@ -215,6 +215,14 @@ test "the history names the step that was taken, and no other" {
   }
 }
 
+test "a booking isn't given to another crew, since its history wouldn't show that" {
+  (step, status) = each((Step.changed, Status.booked), (:canceled, :canceled))
+  expect broken_rule("dana", db => {
+    set(edit db, 1, step, plan("1", 9, 12), status)
+    _ = db.bookings.update(1, saved => { saved.booking.crew_id = "trees" })
+  }) == untrue
+}
+
 test "a new booking begins as reserved" {
   expect broken_rule("dana", db => {
     number = db.add_booking(tx_of("dana"), "trees", plan("3", 12, 13))
