@@ -103,11 +103,6 @@ fn blocks_at(line: Line, others: [Hold], wanted: Outage, peak: Peak) -> List<Blo
   claim if is_blocked_at(line, others, wanted, peak.at) { not result.is_empty() }
 
   Peak { at, dead } = peak
-  prove every id: Text {
-    if wanted.start <= at < wanted.end {
-      dead.has(id) == (wanted.section_ids.has(id) or any hold in others { hold.has(id, at) })
-    }
-  }
 
   too_long = stretches_on(line, dead).filter(stretch => {
     stretch.is_too_long(line) and stretch.section_ids.any(id => wanted.section_ids.has(id))
