@@ -10,6 +10,7 @@
 .full-width { max-width: none }
 .search { width: 14rem; max-width: 100% }
 .apart { margin-inline-end: auto }
+.draft > button + button { margin-inline-start: 0.5rem }
 
 .notice { max-width: 36rem; margin: 3rem auto; padding-inline: 1rem }
 
