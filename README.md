@@ -24,17 +24,17 @@ Two more rules are checked on every change, and not proved: a route's sections a
 **Proved for every mutation** (src/rules.stet, booking_rules.stet and reference_rules.stet):
 - Wire is only switched off within its booked hours, and the time that's saved is the time of that change.
 - Wire that's off stays off, on the same sections and for the same crew, until it's released. Its hours only change by getting a later end. Nothing else can be released, and a release saves the true times.
-- A released, canceled or lapsed booking never changes.
+- A released, canceled or lapsed booking never changes, and no booking is given to another crew.
 - Only its crew or a dispatcher changes a booking, and only a dispatcher changes the network or the crews.
 - Every change to a booking adds a line to its history, with who made it, when, the right step and the plan as it was saved. No booking or line is erased.
 - A booking never names a crew or a section that has no row. It can't take a removed section, and a section isn't removed while an open booking has it.
 
-**Proved of a refusal's reasons** (share/blocks.stet). Given the routes and the other bookings, a route is named exactly when the request would be part of a stretch on it that's too long. Each stretch that's named is real, and comes with exactly the bookings that add to it. Where the route could run without the request, that agrees with the battery rule. Choosing which open bookings count, naming all of them when different ones block at different hours, and putting it into words are only tested.
+**Proved of a refusal's reasons** (share/blocks.stet). Given the routes and the other bookings, a route is named exactly when the request would be part of a stretch on it that's too long. Each stretch that's named is real, and is found with exactly the bookings that add to it. A booking that has already been named for that route is then left out, which is proved to leave no route or booking unnamed. Where the route could run without the request, that agrees with the battery rule. Choosing which open bookings count, naming all of them when different ones block at different hours, explaining a refused change to the network, and putting it into words are only tested.
 
 **Proved of the diagram's logic** (share/picture.stet, share/stretches.stet and src/booking_access.stet):
 - The server fetches the whole network, every open booking, and every released one whose wire was off that day.
 - A section is off now exactly when some booking that has it is switched off and not yet released. Past hours show what happened. At later hours, a crew that's on time is gone after its end, and a late one stays.
-- All the wire that's off is drawn as dead, and no other unless it's reserved for that moment. Reserved wire never makes a stretch too long, and is only left out if there isn't room for all of it.
+- All the wire that's off is drawn as dead, and no other unless it's reserved for that moment. Reserved wire never makes a stretch too long, and a booking is only left out if it has no room beside what's drawn. The list of who has which section has every booking whose wire is off, and calls no other off. Its other entries are only tested.
 - Each stretch is a whole run of dead sections with its true length, none is left out, and one is too long exactly when the battery rule fails.
 
 The page's own code, which hands those their arguments and draws the answers, is only tested.
@@ -44,8 +44,9 @@ The page's own code, which hands those their arguments and draws the answers, is
 **Only tested:**
 - That a step with room is saved. src/random_day.tests takes random steps on the server and in a plain model, which have to agree on what's saved, and on which routes and bookings a refusal names.
 - Who may use the dispatchers' and admins' calls, and the accounts.
-- Prague's clock changes, the next free time, and the month's list.
-- Races, lost replies and restarts. Each race tries only a few orders, so test/large_network.py adds eight real clients, with 300 sections, 30 routes and 1,000 requests.
+- Prague's clock changes, the next free time, the month's list, and the warning that a route lacks a section.
+- That a check's work keeps in step with the number of open bookings, however they overlap (share/book.tests). Finding the next free time, and explaining a refusal, can still grow with its square.
+- Races, lost replies and restarts. Each race tries only a few orders, so test/large_network.py adds eight real clients, with 300 sections, 30 routes and 1,000 requests, and then 120 wide bookings that all overlap.
 
 ## Reading the code
 - share/ is the logic that the server and the page both use. Start with battery.stet, and then booking.stet, blocks.stet and book.stet.
@@ -53,7 +54,7 @@ The page's own code, which hands those their arguments and draws the answers, is
 - site/ is the page, which starts in site/src/app.stet. The page's scenes are beside the exports that they use, in src/*.tests.
 - Run `stet accept` after changing a saved type.
 
-The page uses Stet's look, data_table, sortable, combobox, dialog, menus, toasts and tooltips. It leaves out zoomable, since a line diagram's sections are buttons that reflow to fit, and a very long one scrolls sideways. It leaves out range_slider too, since the diagram shows one moment, and a booking may span several days.
+The page uses Stet's look, data_table, sortable, combobox, dialog, drafts, menus, toasts and tooltips. It leaves out zoomable, since a line diagram's sections are buttons that reflow to fit, and a very long one scrolls sideways. It leaves out range_slider too, since the diagram shows one moment, and a booking may span several days.
 
 ## Putting it online
 Stet's pages are experimental.
