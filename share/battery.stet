@@ -187,6 +187,7 @@ pub fn peaks_of(outages: [Outage], from: Moment) -> List<Peak> {
   peaks
 }
 
+// `dead_until` has, for each section, the latest end of the outages that have started.
 fn keep_dead(edit dead_until: Map<Text, Moment>, outage: Outage) {
   claim every id: Text {
     every moment: Moment {
