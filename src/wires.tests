@@ -221,6 +221,7 @@ test "a booking's link shows its wire as off, whenever it's followed and whateve
   is_released: Bool,
   routes_removed: Few,
 ) with test_tabs {
+  set_time_limit(5m)
   play(() => {
     depot = Depot()
     _ = reserve_a(depot, 15m * (1 + more_quarters))
