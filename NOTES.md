@@ -3,17 +3,9 @@
 ## Open questions
 The brief leaves these open. Each has the answer that the app gives today.
 
-- **What happens at a terminus?** A bus that turns round under dead wire crosses the same stretch twice without charging, and on a ring the last section runs into the first. So the dispatcher says, for each route, whether its buses charge at both ends, turn back without charging, or go round a ring. Only the first counts a stretch at the end just once. The other two always need one live section.
-- **What if a crew is late?** Its wire stays off, and counts as off at every later hour, until it's released or extended. A neighbor whose booking was accepted earlier then has to wait. So a booking is a place in the plan, and the wire goes off only when someone switches it off in the app, which checks again.
 - **May a booking that's held up by a late crew be made smaller?** Not today. Any change is checked as a new request would be, so until the late crew has released, a neighbor can't shorten next week's booking or correct its words, and can only cancel it. The alternative is to let through a change that asks for no new wire or hours.
-- **If a late crew leaves room for only one of two neighbors, who gets it?** Whoever switches off first. The diagram draws the earlier booking as reserved and the later as held up, but either crew may switch off, and the other then waits. The alternative is to keep the room for the earlier booking.
 - **How much may one crew book?** There's no limit on a booking's length, or on how many a crew has. So a mistyped year keeps neighbors away until someone notices, and once that wire is off it's never shown as late. Thousands of wide bookings would also slow every change and every screen, and would have to be canceled one by one. The alternative is a longest booking, and a most for each crew.
 - **Should a route whose stops don't join up be refused?** It's saved with a warning, since a stop may just be spelled in two ways. But if a section really is missing, that route's buses aren't protected there.
-- **Who throws the switch?** The app only keeps the book. A booking's crew or a dispatcher records that its wire is off, and either may release it. If only the dispatcher should do one of those, that's a rule to add.
-- **Does a battery need time to recharge?** The app takes any live section between two stretches, however short, to be enough. A dispatcher who doubts that should enter a shorter battery distance.
-- **Do buses run all night?** The app takes every route to run at every hour.
-- **May two people have the same name?** They may, and each chooses their own, so a booking's history can't always tell them apart for a reader. It saves the account too. The alternative is for a dispatcher to set the names.
-- **Should it be in Czech?** The brief is in English, and so is the app.
 
 ## Rules that must always hold
 ### The wire
@@ -33,16 +25,23 @@ The brief leaves these open. Each has the answer that the app gives today.
 12. Only dispatchers see email addresses. Only an admin gives out roles, and an admin is a dispatcher too.
 
 ## Other rules that a user would notice
+- The app is in English.
 - All times are Prague's, whatever the device says. Bookings start and end on a quarter hour.
 - A time that the clocks skip in March is refused. One that comes twice in October is read so that the booking is longer, unless that start has passed. So the next free time that's offered never starts in the second of those hours.
 - A booking may start in the quarter hour that's under way, but no earlier. One may start at the moment when another ends.
 - A refusal names each booking once for each route, at the first hour when it's in the way. If a request is too long for a route by itself, no booking is named for that route.
 - A stretch that's exactly as long as the battery distance is allowed.
+- Any live section between two stretches, however short, recharges a bus. Every route is taken to run at every hour.
+- The dispatcher says, for each route, whether its buses charge at both ends, turn back without charging, or go round a ring. A bus that turns back crosses a stretch at the terminus twice, and on a ring the last section runs into the first. Both of those always need one live section.
 - Sections are neighbors when a route lists one straight after the other. Stop names are only for reading, and for the warning that a route's stops don't join up, or that a ring doesn't get back to its start.
+- A booking is a place in the plan. Its wire goes off only when its crew or a dispatcher records that, which is checked again. Either may release it, so a dispatcher may release any crew's wire.
+- A late crew's wire counts as off at every later hour, until it's released or extended. A neighbor has to wait, even if its booking was accepted earlier.
+- If a late crew leaves room for only one of two neighbors, the first to switch off gets it. Until then the diagram draws the earlier booking as reserved, and the later as held up.
 - A booking that's never switched off lapses at its end. One that's held up by a late crew keeps its place, and isn't drawn as dead.
 - Wire that's off is extended only as far as there's room. Releasing it early makes room at once.
 - A change to a section or a route is refused if a booking would no longer fit, so that booking has to be changed or ended first. The refusal names the earliest stretch that would be too long, and every booking in it.
 - Section numbers, route numbers and crews' names are each unique. A person is in one crew at most, and a crew can be renamed but not removed.
+- People choose their own names, and two may have the same one. A booking's history saves the account too.
 - A request or a route that's half typed stays on that device, for that account, until it's saved or discarded.
 - The book lists a booking under the month that it starts in.
 - A section can't be removed while a route or an open booking has it. Old bookings still name it afterward.

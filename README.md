@@ -10,6 +10,10 @@ It's written in Stet, and its tests and `stet run --watch` need Node 22.15 or la
 
 Sign in as that admin. On **Network**, list your sections and routes, or load the sample. On **People**, add crews and put people in them. Anyone can make an account, with a code that's mailed to them (`stet run` prints the mail), but sees nothing until then. Admins make dispatchers, and can demote or disable each other.
 
+## Its limits
+- A dispatcher may release any crew's wire. The app can't tell whether that crew is clear of it.
+- Any live section, however short, is taken to recharge a bus fully. A dispatcher who doubts that should enter a shorter battery distance.
+
 ## What's proved, and what's only tested
 The proofs take Stet's store at its word, and say nothing of a call that panics.
 
