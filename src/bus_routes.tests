@@ -1,5 +1,6 @@
 import test_tabs { BrowserTab, css }
 import server/scenarios
+import ../share/network { Ends }
 import ./depot { Depot }
 import ./main { play }
 import ./switching { with_late_crew }
@@ -62,6 +63,21 @@ test "a dispatcher builds a route from its sections, and is warned of a break in
     expect tab.is_visible("1,450 m long · Turns back without charging")
     expect tab.texts(css("tbody td:nth-child(5)"))
       == ["1", "1", "1, 2", "1, 10", "1, 10", "2, 10", "2"]
+  })
+}
+
+test "choosing any one kind of ends is enough to save a route" with test_tabs {
+  ends = each(Ends.charge, :turn_back, :ring)
+  play(() => {
+    depot = Depot()
+    tab = depot.office.open_tab("/network/new-route")
+    tab.type("Route number", "3")
+    tab.type("Meters on batteries", "900")
+    tab.click(ends.label)
+    for code in ["A", "A"] { add_section(tab, code) }
+    tab.click("Save")
+    expect depot.ann.send(Server.wires.whole_network()).routes.last()?.details
+      == depot.route("3", 900, "AA", ends: ends)
   })
 }
 
