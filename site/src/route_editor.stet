@@ -117,6 +117,7 @@ view RouteFields(network: Network, edit route: Draft<RouteDetails>) {
           <label>
             <input
               type="radio"
+              name="ends"
               value={ends.name}
               aria-label={ends.label}
               checked={edit @route.ends}
