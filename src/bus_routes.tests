@@ -179,3 +179,62 @@ test "a late crew's wire counts against a route's change, but the wait that it c
     _ = depot.office.send(Server.bus_routes.add(depot.route("3", 900, "CD")))
   })
 }
+
+// ## Routes that don't join up
+
+const lacks_12 = "Section 13 doesn't start at Poliklinika. Is one missing, or out of order?"
+
+test "a route that lacks a section is refused, and a whole one protects its buses" {
+  play(() => {
+    depot = Depot.with_sample()
+    expect depot.office.send(Server.bus_routes.add(depot.route("9", 1_000, "11 13 14"))) fails e
+      and e.message == lacks_12
+    _ = depot.office.send(Server.bus_routes.add(depot.route("9", 1_000, "11 12 13 14")))
+    expect depot.reserve(depot.ann, "11 12", 12, 14) fails e
+      and e.message.starts_with("Route 9 would have 1,700 m")
+
+    expect depot.change_route(depot.route("4", 1_800, "16 31 32 33 23 14", ends: :ring)) fails e
+      and e.message == "The ring starts at Tržnice, but ends at Náměstí Míru. Is a section missing?"
+    expect depot.change_route(depot.route("9", 1_000, "11 12 13 14", ends: :ring)) fails e
+      and e.message.starts_with("The ring starts at Sídliště Sever, but ends at Náměstí Míru.")
+  })
+}
+
+test "a route that's refused for a break stays in the form, to be put right" with test_tabs {
+  play(() => {
+    tab = Depot.with_sample().office.open_tab("/network/new-route")
+    tab.type("Route number", "9")
+    tab.type("Meters on batteries", "1000")
+    tab.click("Charges at both ends")
+    for code in ["11", "13", "14"] { add_section(tab, code) }
+    tab.click("Save")
+    expect tab.texts(css(".form-error")) == [lacks_12]
+    expect tab.value("Route number") == "9" and tab.value("Meters on batteries") == "1000"
+    expect steps(tab) == "111314"
+
+    for code in ["13", "14"] { tab.click("Take off section {code}") }
+    for code in ["12", "13", "14"] { add_section(tab, code) }
+    tab.click("Save")
+    expect tab.texts(css(".route-number")) == ["1", "2", "4", "7", "9"]
+  })
+}
+
+test "while a stop is half renamed, a route is warned of and protected, and keeps its sections"
+    with test_tabs {
+  play(() => {
+    depot = Depot.with_sample()
+    depot.rename_stops("11", "Sídliště Sever", "Klinika")
+    warning = "Section 12 doesn't start at Klinika. Is one missing, or out of order?"
+    expect depot.office.open_tab("/network").texts(css(".route-card .alert")) == [warning]
+
+    depot.change_route(depot.route("1", 1_900, "11 12 13 14 15 16 17 18"))
+    expect depot.reserve(depot.ann, "17 18", 12, 14) fails e
+      and e.message.starts_with("Route 1 would have 1,960 m")
+    without_18 = depot.route("1", 1_900, "11 12 13 14 15 16 17")
+    expect depot.change_route(without_18) fails e and e.message == warning
+
+    depot.rename_stops("12", "Klinika", "Lipová alej")
+    expect depot.office.open_tab("/network").count(css(".route-card .alert")) == 0
+    depot.change_route(without_18)
+  })
+}

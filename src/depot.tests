@@ -2,7 +2,7 @@
 //
 //     route 1, 1,500 m on batteries:   A 400 - B 700 - C 800 - D 900 - E 300
 //     route 2, 1,000 m on batteries:                   C 800 - F 250 - G 500
-import calls { Seen }
+import calls { Edit, Seen }
 import time
 import server/scenarios { TestClient }
 import ../share/booking { Booking }
@@ -18,6 +18,7 @@ import ./crews
 import ./bookings
 import ./wires
 import ./switching
+import ./sample
 
 // Ann is in the crew Wires, and Bo in Trees.
 pub data Depot { office: TestClient, ann: TestClient, bo: TestClient, section_ids: Map<Text, Text> }
@@ -50,12 +51,21 @@ pub fn Depot.new() -> Depot {
   depot
 }
 
-// Each letter is a section's number.
+// The same people, on the sample network.
+pub fn Depot.with_sample() -> Depot {
+  office = signed_in("admin")
+  office.send(Server.sample.load())
+  sections = office.send(Server.wires.whole_network()).sections
+  section_ids = Map.of(sections, it => (Text(it.details.code), it.id))
+  Depot { office, ann: in_new_crew("ann", "Wires"), bo: in_new_crew("bo", "Trees"), section_ids }
+}
+
+// Each letter is a section's number. On the sample network each word is, as in "11 12".
 pub fn Depot.ids(self, codes: Str) -> List<Text> {
-  List.filled_by(
-    codes.size,
-    at => @section_ids.get(codes[at..at + 1]) else panic("no such section"),
-  )
+  codes.words().list().flat_map(word => {
+    if @section_ids.get(word) is some(id) { return [id] }
+    List.filled_by(word.size, at => @section_ids.get(word[at..at + 1]) else panic("no such section"))
+  })
 }
 
 pub fn Depot.route(
@@ -66,6 +76,19 @@ pub fn Depot.route(
   ends: Ends = :charge,
 ) -> RouteDetails {
   RouteDetails { name, battery, ends, section_ids: @ids(codes) }
+}
+
+pub fn Depot.change_route(self, details: RouteDetails) {
+  routes = @office.send(Server.wires.whole_network()).routes
+  was = routes.first_where(it => it.details.name == details.name) else panic("no such route")
+  _ = @office.send(Server.bus_routes.change(was.id, Edit.of(was.details, details)))
+}
+
+pub fn Depot.rename_stops(self, code: Str, from: Str, to: Str) {
+  network = @office.send(Server.wires.whole_network())
+  was = network.section(@ids(code)[0]) else panic("no such section")
+  renaming = Edit.of(was.details, SectionDetails { ..was.details, from, to })
+  _ = @office.send(Server.sections.change(was.id, renaming))
 }
 
 pub fn in_new_crew(name: Str, crew_name: Str) -> TestClient {
