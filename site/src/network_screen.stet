@@ -1,13 +1,13 @@
 // The network as the dispatcher has listed it.
 import icons { Icon }
 import ../../share/network { Network, Route }
+import ../../share/stops
 import ../../share/words
 import ../../src/account
 import ../../src/sample
 import ../../src/wires
 import ./layout { Shell }
 import ./section_table { SectionTable }
-import ./stops
 
 view NetworkScreen() at "/network" in Shell {
   live network = await Server.wires.whole_network()

@@ -9,11 +9,11 @@ import extra/sortable { Sortable }
 import widgets/combobox
 import widgets/dialog
 import ../../share/network { Ends, Network, Route, RouteDetails, Section, SectionIds }
+import ../../share/stops { Pass }
 import ../../share/words
 import ../../src/bus_routes
 import ../../src/wires
 import ./layout { Field, RemovedSections, Shell }
-import ./stops { Pass }
 
 view NewRoute() at "/network/new-route" in Shell {
   live network = await Server.wires.whole_network()

@@ -2,9 +2,9 @@
 import ../../share/battery { Line, line_for }
 import ../../share/network { Network, Route }
 import ../../share/picture { Picture, Standing }
+import ../../share/stops { Pass }
 import ../../share/stretches { Stretch, stretches_on }
 import ../../share/words
-import ./stops { Pass }
 
 pub table standing_text(standing: Standing?) -> Str {
   none            => "live"

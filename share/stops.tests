@@ -1,4 +1,4 @@
-import ../../share/network { SectionDetails }
+import ./network { SectionDetails }
 
 // Each word is a section, and its two letters are its ends.
 fn walk(route: Str) -> List<Pass> {

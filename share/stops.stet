@@ -1,6 +1,6 @@
 // Works out which way a bus drives each section, since a section is listed just one way round.
 import text_search
-import ../../share/network { Ends, Section }
+import ./network { Ends, Section }
 
 pub data Pass { section: Section, from: Text, to: Text, joins_previous: Bool }
 
