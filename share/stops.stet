@@ -5,6 +5,13 @@ import ./network { Ends, Section }
 pub data Pass { section: Section, from: Text, to: Text, joins_previous: Bool }
 
 pub fn passes(sections: [Section]) -> List<Pass> {
+  // Each section is driven in its turn, from one of its ends to the other.
+  claim result.size == sections.size
+  claim every at, pass in result { pass.section == sections[at] and pass.goes_end_to_end() }
+  claim every at in 1..result.size {
+    result[at].joins_previous == is_same_stop(result[at].from, result[at - 1].to)
+  }
+
   var found = List<Pass>()
   for at, section in sections {
     (from, to) = (section.details.from, section.details.to)
@@ -27,6 +34,11 @@ pub fn passes(sections: [Section]) -> List<Pass> {
   found
 }
 
+spec fn Pass.goes_end_to_end(self) -> Bool {
+  (from, to) = (@section.details.from, @section.details.to)
+  (@from, @to) == (from, to) or (@from, @to) == (to, from)
+}
+
 pub fn touches(section: Section, stop: Str) -> Bool {
   is_same_stop(section.details.from, stop) or is_same_stop(section.details.to, stop)
 }
@@ -44,6 +56,16 @@ pub fn break_in(walked: [Pass], ends: Ends) -> Text? {
   (first, last) = (try walked.first(), try walked.last())
   if ends is not :ring or is_same_stop(first.from, last.to) { return none }
   "The ring starts at {first.from}, but ends at {last.to}. Is a section missing?"
+}
+
+// With no warning, a bus never has to jump from one stop to another.
+pub proof fn unbroken_routes_join_up(sections: [Section], ends: Ends) {
+  claim if passes(sections) returns walked and break_in(walked, ends) returns none {
+    (every at in 1..walked.size { is_same_stop(walked[at].from, walked[at - 1].to) })
+      and if ends is :ring and not walked.is_empty() {
+        is_same_stop(walked[0].from, walked[walked.size - 1].to)
+      }
+  }
 }
 
 pub fn termini(walked: [Pass]) -> Text {

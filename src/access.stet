@@ -107,6 +107,10 @@ spec fn State.is_shown_by(self, network: Network) -> Bool {
 
 // This also finds sections that have been removed.
 pub fn State.sections_ever(self, _viewer: Viewer, ids: [Text]) -> List<Section> {
+  @saved_sections(ids)
+}
+
+fn State.saved_sections(self, ids: [Text]) -> List<Section> {
   ids.map(id => Section {
     id,
     details: @sections.get(id)?.details else panic("a section keeps its row"),

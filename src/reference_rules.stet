@@ -62,3 +62,19 @@ fn State.has_whole_routes(self) -> Bool {
 
   @routes.all().values().all(route => route.details.section_ids.all(id => @is_listed(id)))
 }
+
+// This isn't an invariant, since a stop is renamed one section at a time.
+fn joined_route_rule(before: State, after: State, edit tx: saved_state.Tx) {
+  are_joined = after.routes.all_new_values(
+    before.routes,
+    saved => (saved.details.section_ids, saved.details.ends),
+    ((ids, ends)) => after.break_along(ids, ends) is none,
+  )
+
+  kept_joined = tx.keeps_rule("a route only gets sections and ends that join up", are_joined)
+  proved require kept_joined
+}
+
+fn State.break_along(self, section_ids: [Text], ends: Ends) -> Text? {
+  stops.break_in(stops.passes(@saved_sections(section_ids)), ends)
+}

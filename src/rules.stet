@@ -32,6 +32,7 @@ pub State is saved_state.Stored {
 
     booking_rules(before, after, edit tx)
     listed_section_rules(before, after, edit tx)
+    if is_measurable { joined_route_rule(before, after, edit tx) }
 
     // The invariants look at the rows that changed, and this is about the whole book.
     if not tx.skips_proof {

@@ -18,8 +18,9 @@ import ../share/battery { Leg, Line, Outage }
 import ../share/book { Book, Shutdown }
 import ../share/booking { Booking, Plan, Status, Step, forever }
 import ../share/crew { Crew, CrewDetails }
-import ../share/network { Network, Route, RouteDetails, Section, SectionDetails }
+import ../share/network { Ends, Network, Route, RouteDetails, Section, SectionDetails }
 import ../share/prague { DaySpan }
+import ../share/stops
 import ./roles { Role }
 
 // A form shows the message that follows each `where`.

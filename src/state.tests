@@ -81,6 +81,29 @@ test "a route's sections are listed, and stay so" {
   expect broken_rule("dana", db => db.sections.put("3", removed)) == "a route's sections are listed"
 }
 
+const unjoined = "a route only gets sections and ends that join up"
+
+test "a route only gets sections and ends that join up" {
+  var before = sample_state()
+  elsewhere = SectionDetails { code: "3", from: "Hither", to: "Yon", meters: 600 }
+  before.sections.put("3", SavedSection { details: elsewhere })
+  saved = route(1_200, ["1", "2", "3"]).details
+  for (details, is_allowed) in [
+    (RouteDetails { ..saved, name: "8" }, true),
+    (RouteDetails { ..saved, section_ids: ["2", "1"] }, true),
+    (RouteDetails { ..saved, section_ids: ["1", "3"] }, false),
+    (RouteDetails { ..saved, ends: :turn_back }, false),
+    (RouteDetails { ..saved, section_ids: ["3"], ends: :ring }, false),
+  ] {
+    roomy = RouteDetails { ..details, battery: 9_000 }
+    broken = broken_from(before, "dana", db => db.routes.put("7", SavedRoute { details: roomy }))
+    if is_allowed { expect broken is none } else { expect broken == unjoined }
+  }
+
+  twin = SavedRoute { details: RouteDetails { ..saved, name: "8" } }
+  expect broken_from(before, "dana", db => db.routes.put("8", twin)) == unjoined
+}
+
 test "no stretch in the plan is too long" {
   too_long = "no stretch in the plan is too long"
   expect broken_rule("bo", db => { _ = db.add_booking(tx_of("bo"), "trees", plan("3", 12, 13)) })
