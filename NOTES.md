@@ -5,7 +5,6 @@ The brief leaves these open. Each has the answer that the app gives today.
 
 - **May a booking that's held up by a late crew be made smaller?** Not today. Any change is checked as a new request would be, so until the late crew has released, a neighbor can't shorten next week's booking or correct its words, and can only cancel it. The alternative is to let through a change that asks for no new wire or hours.
 - **How much may one crew book?** There's no limit on a booking's length, or on how many a crew has. So a mistyped year keeps neighbors away until someone notices, and once that wire is off it's never shown as late. Thousands of wide bookings would also slow every change and every screen, and would have to be canceled one by one. The alternative is a longest booking, and a most for each crew.
-- **Should a route whose stops don't join up be refused?** It's saved with a warning, since a stop may just be spelled in two ways. But if a section really is missing, that route's buses aren't protected there.
 
 ## Rules that must always hold
 ### The wire
@@ -17,12 +16,13 @@ The brief leaves these open. Each has the answer that the app gives today.
 6. Wire that's off leaves its booking only by being released. The booking can't be canceled, moved to other sections or given to another crew, and its hours only change by getting a later end.
 7. Every step of a booking is recorded, with who took it, when, and the plan that it left. Nothing is ever erased from the book, a booking keeps its crew, and a booking that's released, canceled or lapsed never changes.
 8. A booking's crew and sections stay on record, and an open booking's sections stay in the network.
+9. No route is added, or given other sections or ends, unless its stops join up.
 
 ### Who may do what
-9. Someone who has only made an account sees nothing of the network, the crews or the book, until a dispatcher puts them in a crew.
-10. A crew's members see the whole book, and change only their own crew's bookings.
-11. Only a dispatcher changes sections, routes and crews. A dispatcher may also act on any crew's booking, in their own name.
-12. Only dispatchers see email addresses. Only an admin gives out roles, and an admin is a dispatcher too.
+10. Someone who has only made an account sees nothing of the network, the crews or the book, until a dispatcher puts them in a crew.
+11. A crew's members see the whole book, and change only their own crew's bookings.
+12. Only a dispatcher changes sections, routes and crews. A dispatcher may also act on any crew's booking, in their own name.
+13. Only dispatchers see email addresses. Only an admin gives out roles, and an admin is a dispatcher too.
 
 ## Other rules that a user would notice
 - The app is in English.
@@ -33,7 +33,8 @@ The brief leaves these open. Each has the answer that the app gives today.
 - A stretch that's exactly as long as the battery distance is allowed.
 - Any live section between two stretches, however short, recharges a bus. Every route is taken to run at every hour.
 - The dispatcher says, for each route, whether its buses charge at both ends, turn back without charging, or go round a ring. A bus that turns back crosses a stretch at the terminus twice, and on a ring the last section runs into the first. Both of those always need one live section.
-- Sections are neighbors when a route lists one straight after the other. Stop names are only for reading, and for the warning that a route's stops don't join up, or that a ring doesn't get back to its start.
+- Sections are neighbors when a route lists one straight after the other. Stop names only decide whether a route joins up, which for a ring includes getting back to its start. Their case and accents don't count.
+- A stop is renamed one section at a time, so a saved route may not join up. It then has a warning, its buses are still protected as it's listed, and its number and battery distance can still be changed. Any other change has to mend it, or is refused in the warning's words.
 - A booking is a place in the plan. Its wire goes off only when its crew or a dispatcher records that, which is checked again. Either may release it, so a dispatcher may release any crew's wire.
 - A late crew's wire counts as off at every later hour, until it's released or extended. A neighbor has to wait, even if its booking was accepted earlier.
 - If a late crew leaves room for only one of two neighbors, the first to switch off gets it. Until then the diagram draws the earlier booking as reserved, and the later as held up.

@@ -11,6 +11,7 @@ It's written in Stet, and its tests and `stet run --watch` need Node 22.15 or la
 Sign in as that admin. On **Network**, list your sections and routes, or load the sample. On **People**, add crews and put people in them. Anyone can make an account, with a code that's mailed to them (`stet run` prints the mail), but sees nothing until then. Admins make dispatchers, and can demote or disable each other.
 
 ## Its limits
+- A route is refused unless its stops join up. But a missing first or last section can't be noticed, except on a ring, and that route's buses aren't protected there.
 - A dispatcher may release any crew's wire. The app can't tell whether that crew is clear of it.
 - Any live section, however short, is taken to recharge a bus fully. A dispatcher who doubts that should enter a shorter battery distance.
 
@@ -31,6 +32,7 @@ Two more rules are checked on every change, and not proved: a route's sections a
 - A released, canceled or lapsed booking never changes, and no booking is given to another crew.
 - Only its crew or a dispatcher changes a booking, and only a dispatcher changes the network or the crews.
 - Every change to a booking adds a line to its history, with who made it, when, the right step and the plan as it was saved. No booking or line is erased.
+- A route is only added, or given other sections or ends, if it gets no warning. Such a route is proved to drive each section from the stop where the last one ended, and a ring to get back to its start (share/stops.stet). That a whole route gets no warning is only tested.
 - A booking never names a crew or a section that has no row. It can't take a removed section, and a section isn't removed while an open booking has it.
 
 **Proved of a refusal's reasons** (share/blocks.stet). Given the routes and the other bookings, a route is named exactly when the request would be part of a stretch on it that's too long. Each stretch that's named is real, and is found with exactly the bookings that add to it. A booking that has already been named for that route is then left out, which is proved to leave no route or booking unnamed. Where the route could run without the request, that agrees with the battery rule. Choosing which open bookings count, naming all of them when different ones block at different hours, explaining a refused change to the network, and putting it into words are only tested.
@@ -48,7 +50,7 @@ The page's own code, which hands those their arguments and draws the answers, is
 **Only tested:**
 - That a step with room is saved. src/random_day.tests takes random steps on the server and in a plain model, which have to agree on what's saved, and on which routes and bookings a refusal names.
 - Who may use the dispatchers' and admins' calls, and the accounts.
-- Prague's clock changes, the next free time, the month's list, and the warning that a route lacks a section.
+- Prague's clock changes, the next free time, the month's list, and the words of a route's warning.
 - That a check's work keeps in step with the number of open bookings, however they overlap (share/book.tests). Finding the next free time, and explaining a refusal, can still grow with its square.
 - Races, lost replies and restarts. Each race tries only a few orders, so test/large_network.py adds eight real clients, with 300 sections, 30 routes and 1,000 requests, and then 120 wide bookings that all overlap.
 

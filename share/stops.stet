@@ -47,7 +47,8 @@ fn is_same_stop(first: Str, second: Str) -> Bool {
   text_search.fold(first.trim()) == text_search.fold(second.trim())
 }
 
-// A section that's left out or out of order would hide a stretch, so the dispatcher is told.
+// A section that's left out or out of order would hide a stretch. The page warns in these words,
+// and the server refuses in them.
 pub fn break_in(walked: [Pass], ends: Ends) -> Text? {
   if walked.find_where(pass => not pass.joins_previous) is some(at) {
     return "Section {walked[at].section.details.code} doesn't start at {walked[at - 1].to}. Is one missing, or out of order?"

@@ -140,6 +140,14 @@ pub fn State.put_route(edit self, _dispatcher: Staff, id: Str, take route: Route
     fail calls.invalid("There's already a route {route.name}.", field: "name")
   }
 
+  // A renamed stop can break a route, whose number and battery distance may still need changing.
+  is_same_way = @routes.get(id)?.details is some(was)
+    and was.section_ids == route.section_ids
+    and was.ends == route.ends
+  if not is_same_way and @break_along(route.section_ids, route.ends) is some(warning) {
+    fail calls.invalid(warning)
+  }
+
   @routes.put(id, SavedRoute { details: route })
 }
 

@@ -84,7 +84,9 @@ test "choosing any one kind of ends is enough to save a route" with test_tabs {
 test "a dispatcher is warned of a ring that doesn't get back to its start" with test_tabs {
   play(() => {
     depot = Depot()
+    depot.set_stops_alike(true)
     _ = depot.office.send(Server.bus_routes.add(depot.route("3", 900, "ABC", ends: :ring)))
+    depot.set_stops_alike(false)
     warning = "The ring starts at Nádraží, but ends at Náměstí. Is a section missing?"
     tab = depot.office.open_tab("/network")
     expect tab.texts(css(".route-card .alert")) == [warning]
@@ -99,6 +101,7 @@ test "a dispatcher is warned of a ring that doesn't get back to its start" with 
 test "a dispatcher puts a route's sections in another order, and removes the route" with test_tabs {
   play(() => {
     depot = Depot()
+    depot.set_stops_alike(true)
     tab = depot.office.open_tab("/network")
     tab.click("Change route 2")
     tab.focus(css("[aria-label='Sections in order'] li:first-child > button"))
@@ -149,6 +152,7 @@ test "a crew reads the network, and is offered no way to change it" with test_ta
 test "a route can't be added or changed so that booked wire would strand its buses" {
   play(() => {
     depot = Depot()
+    depot.set_stops_alike(true)
     _ = depot.reserve(depot.ann, "A", 12, 14)
     _ = depot.reserve(depot.bo, "G", 13, 15)
     expect depot.office.send(Server.bus_routes.add(depot.route("3", 800, "AG"))) fails e

@@ -64,7 +64,10 @@ pub fn Depot.with_sample() -> Depot {
 pub fn Depot.ids(self, codes: Str) -> List<Text> {
   codes.words().list().flat_map(word => {
     if @section_ids.get(word) is some(id) { return [id] }
-    List.filled_by(word.size, at => @section_ids.get(word[at..at + 1]) else panic("no such section"))
+    List.filled_by(
+      word.size,
+      at => @section_ids.get(word[at..at + 1]) else panic("no such section"),
+    )
   })
 }
 
@@ -89,6 +92,13 @@ pub fn Depot.rename_stops(self, code: Str, from: Str, to: Str) {
   was = network.section(@ids(code)[0]) else panic("no such section")
   renaming = Edit.of(was.details, SectionDetails { ..was.details, from, to })
   _ = @office.send(Server.sections.change(was.id, renaming))
+}
+
+// While every stop has the same name, the sections join up in any order.
+pub fn Depot.set_stops_alike(self, are_alike: Bool) {
+  for (code, from, to, _) in listed {
+    if are_alike { @rename_stops(code, "Stop", "Stop") } else { @rename_stops(code, from, to) }
+  }
 }
 
 pub fn in_new_crew(name: Str, crew_name: Str) -> TestClient {

@@ -17,7 +17,11 @@ pub data PaperBook {
     PaperRoute { name: "2", battery: 1_000, ends: :charge, codes: "CFG" },
   ],
   entries: List<Entry> = [],
+  are_stops_alike: Bool = false,
 }
+
+// The two ends of each section from A on, with a letter for each stop.
+const street_map: [Str] = ["np", "pd", "dm", "ms", "sz", "lm", "li"]
 
 pub type Verdict =
   | saved
@@ -25,9 +29,24 @@ pub type Verdict =
   | out_of_turn
   | blocked(routes: List<Text>, numbers: List<Int>)
   | no_room
+  | unjoined
 
 pub fn PaperBook.is_open(self, entry: Entry) -> Bool {
   entry.mark is :off or (entry.mark is :booked and @now < entry.end)
+}
+
+// Sends a bus along the route from either end of its first section.
+pub fn PaperBook.joins_up(self, route: PaperRoute) -> Bool {
+  @are_stops_alike or street_map[route.codes[0] - 'A'].bytes.any(start => {
+    var stop = start
+    for code in route.codes.bytes {
+      ends = street_map[code - 'A']
+      if not ends.has(stop) { return false }
+      stop = if stop == ends[0] { ends[1] } else { ends[0] }
+    }
+
+    route.ends is not :ring or stop == start
+  })
 }
 
 // Sends a bus along the route, and gives the dead sections behind it each time that it's stranded.

@@ -42,6 +42,7 @@ type Deed =
   | set_length(Wire, Small)
   | set_route(Small, layout: Small, Ends, battery: Small)
   | remove_route(Small)
+  | set_stops_alike(Bool)
   | wait_an_hour
   | restart
 
@@ -86,6 +87,10 @@ fn Day.take_step(edit self, deed: Deed) {
       codes: layouts[layout],
     })
     :remove_route(number) => @remove_route("{number + 1}")
+    :set_stops_alike(are_alike) => {
+      @depot.set_stops_alike(are_alike)
+      @paper.are_stops_alike = are_alike
+    }
     :wait_an_hour => {
       wait(1h)
       @paper.now += 1
@@ -217,6 +222,12 @@ fn Day.set_route(edit self, route: PaperRoute) {
     }
   })
 
+  is_same_way = @paper.routes.any(it => PaperRoute { ..it, battery: route.battery } == route)
+  if not is_same_way and not @paper.joins_up(route) {
+    _ = @agree("set route", :unjoined, refusal)
+    return
+  }
+
   routes = @paper.routes.filter(it => it.name != route.name) + [route]
   @change_network(
     "set route",
@@ -249,7 +260,7 @@ fn Day.agree(edit self, step: Str, expected: Verdict, refusal: CallError?) -> Bo
   @outcomes.add(match expected {
     :saved => "{step}: saved"
     :blocked(..) | :no_room => "{step}: blocked"
-    :forbidden | :out_of_turn => "{step}: refused"
+    :forbidden | :out_of_turn | :unjoined => "{step}: refused"
   })
 
   expected is :saved
@@ -259,6 +270,7 @@ fn Day.verdict_in(self, refusal: CallError?) -> Verdict {
   error = refusal else return :saved
   if error.kind is :forbidden { return :forbidden }
   expect error.kind is :invalid
+  if error.message.contains(" missing") { return :unjoined }
   if error.code != "blocked" { return :out_of_turn }
   if error.message.starts_with("That leaves no room") { return :no_room }
   :blocked(
@@ -306,7 +318,7 @@ fn likely_deed(paper: PaperBook, edit dice: random.Rng) -> Deed {
   (wire, first, second, third) = (dice.below(12), dice.below(4), dice.below(4), dice.below(4))
   (booked, off) = (likely_target(paper, :booked, edit dice), likely_target(paper, :off, edit dice))
   asking = Asking { wire, delay: first, more_hours: second }
-  match dice.below(30) {
+  match dice.below(32) {
     0..=5 => :reserve(who, asking)
     6 => :start_now(who, wire)
     7 => :hand_over(1, if second == 0 { wire } else { 0 }, third < 2)  // usually D and then C
@@ -316,8 +328,9 @@ fn likely_deed(paper: PaperBook, edit dice: random.Rng) -> Deed {
     16..=18 => :extend(who, off, first)
     19..=21 => :release(who, off)
     22 => :set_length(wire, first)
-    23..=24 => :set_route(third, first, Ends.all[wire % 3], second)
-    25 => if wire < 6 { :restart } else { :remove_route(third) }
+    23..=25 => :set_route(third, first, Ends.all[wire % 3], second)
+    26 => :set_stops_alike(first > 0)
+    27 => if wire < 6 { :restart } else { :remove_route(third) }
     else => :wait_an_hour
   }
 }
@@ -348,7 +361,7 @@ test "in several days on end, each kind of step is saved, and each is turned dow
       expect outcomes.has("{step}: saved") and outcomes.has("{step}: blocked")
     }
 
-    for step in ["change", "cancel", "switch off", "extend", "release"] {
+    for step in ["change", "cancel", "switch off", "extend", "release", "set route"] {
       expect outcomes.has("{step}: saved") and outcomes.has("{step}: refused")
     }
   })

@@ -76,5 +76,14 @@ fn joined_route_rule(before: State, after: State, edit tx: saved_state.Tx) {
 }
 
 fn State.break_along(self, section_ids: [Text], ends: Ends) -> Text? {
+  claim (result is none) == joins_up(@saved_sections(section_ids), ends)
+
   stops.break_in(stops.passes(@saved_sections(section_ids)), ends)
+}
+
+// This lets a proof see that a mutation and the rule get the same answer.
+spec fn joins_up(sections: [Section], ends: Ends) -> Bool {
+  opaque
+
+  stops.break_in(stops.passes(sections), ends) is none
 }

@@ -92,6 +92,7 @@ test "a booking beside a late crew is drawn as held up, and not as dead" with te
 test "stretches at a terminus and round a ring are drawn as the bus meets them" with test_tabs {
   play(() => {
     depot = Depot()
+    depot.rename_stops("E", "Škola", "Nádraží")
     _ = depot.office.send(Server.bus_routes.add(depot.route("3", 900, "ABCDE", ends: :ring)))
     _ = depot.office.send(Server.bus_routes.add(depot.route("4", 900, "ABC", ends: :turn_back)))
     _ = depot.reserve(depot.ann, "AE", 10, 11)

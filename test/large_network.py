@@ -45,7 +45,7 @@ def sign_in():
 
 def add_network():
     ids = [
-        call("sections/add", details={"code": f"{n}", "from": f"Stop {n}", "to": f"Stop {n + 1}", "meters": METERS})
+        call("sections/add", details={"code": f"{n}", "from": f"Stop {n}", "to": f"Stop {(n + 1) % SECTIONS}", "meters": METERS})
         for n in range(SECTIONS)
     ]
     routes = [(ids + ids)[n * 10 :][:ROUTE_SIZE] for n in range(ROUTES)]
