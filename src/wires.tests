@@ -244,3 +244,36 @@ test "a booking's link shows its wire as off, whenever it's followed and whateve
     expect tab.texts(css(".holders .badge")) == ["#1 Wires: off"]
   })
 }
+
+// ## A screen that's out of date
+
+const out_of_date = css(".out-of-date")
+
+fn dismiss_all(tab: BrowserTab) {
+  while tab.is_visible("Dismiss") { tab.click("Dismiss") }
+}
+
+test "a phone with no signal says since when it's been out of date, until an update arrives"
+    with test_tabs {
+  (address, once_back) = each(
+    ("/", "Monday 1 March 2027 · All wire live"),
+    ("/work", "No wire is off or reserved."),
+    ("/book/1", "Released"),
+  )
+  play(() => {
+    depot = Depot.with_sample()
+    depot.switch_off(depot.ann, depot.reserve(depot.ann, "14 15", 10, 12))
+    phone = depot.ann.open_tab(address)
+    phone.set_network(:offline)
+    wait(5m)
+    depot.release(depot.office, 1)
+    wait(10m)
+    dismiss_all(phone)
+    expect phone.screen().contains("out of date since 10:00 on Mon 1 Mar")
+    expect not phone.screen().contains("The wires now")
+
+    phone.set_network(:ok)
+    expect becomes_true(10s, () => phone.is_visible(once_back) and phone.count(out_of_date) == 0)
+    if address == "/" { expect phone.is_visible("The wires now, 10:15") }
+  })
+}
