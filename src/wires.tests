@@ -1,7 +1,7 @@
 // The diagram, read back from the page.
 import calls { Seen }
 import test_tabs { BrowserTab, css, open_blank_tab }
-import server/scenarios { becomes_true, wait }
+import server/scenarios { becomes_true, kill, start, wait }
 import ../share/request { Hours, Request }
 import ./account { sign_in_by_form, signed_in }
 import ./depot { Depot, crew_of, hour }
@@ -275,5 +275,55 @@ test "a phone with no signal says since when it's been out of date, until an upd
     phone.set_network(:ok)
     expect becomes_true(10s, () => phone.is_visible(once_back) and phone.count(out_of_date) == 0)
     if address == "/" { expect phone.is_visible("The wires now, 10:15") }
+  })
+}
+
+// These are all the screens that show whether wire is off. Booking #2 is reserved, and isn't off.
+const screens_with_wire: [Str] = [
+  "/", "/?day=2027-03-02", "/work", "/book", "/book/1", "/book/2/change", "/reserve",
+]
+
+type Breakdown = no_signal | server_down | locked_with_no_signal | back_from_another_screen
+
+test "whichever way updates fail, every screen that shows wire says so first, and since when"
+    with test_tabs {
+  set_time_limit(5m)
+  address = screens_with_wire[each(0..screens_with_wire.size)]
+  breakdown = Breakdown.all[each(0..Breakdown.all.size)]
+  play(() => {
+    depot = Depot()
+    for codes in ["C", "E"] { _ = depot.reserve(depot.ann, codes, 10, 12) }
+    depot.switch_off(depot.ann, 1)
+    tab = depot.ann.open_tab(address)
+    wait(150s)
+    expect not tab.screen().contains("out of date")
+
+    match breakdown {
+      :no_signal => tab.set_network(:offline)
+      :server_down => kill()
+      :locked_with_no_signal => {
+        tab.hide()
+        wait(10m)
+        tab.set_network(:offline)
+        tab.show()
+      }
+      :back_from_another_screen => {
+        // Back shows the screen as it was left, which is older than the last update.
+        tab.click("Network")
+        wait(2m)
+        tab.set_network(:offline)
+        wait(10s)
+        dismiss_all(tab)
+        tab.back()
+      }
+    }
+
+    wait(1m)
+    dismiss_all(tab)
+    expect tab.has_text(css("main > :first-child"), "out of date since 10:02 on Mon 1 Mar")
+    expect not tab.screen().contains("The wires now")
+
+    if breakdown is :server_down { start([]) } else { tab.set_network(:ok) }
+    expect becomes_true(10s, () => not tab.screen().contains("out of date"))
   })
 }
