@@ -44,6 +44,7 @@ The brief leaves these open. Each has the answer that the app gives today.
 - Section numbers, route numbers and crews' names are each unique. A person is in one crew at most, and a crew can be renamed but not removed.
 - People choose their own names, and two may have the same one. A booking's history saves the account too.
 - A request or a route that's half typed stays on that device, for that account, until it's saved or discarded.
+- Once an update has failed, the diagram, Work, the book, a booking's page and the request forms say at their top that they're out of date, and since when. That can't be dismissed, and the diagram doesn't say "now", until an update arrives. A connection that dies with no sign can take about 40 seconds to count as failed.
 - The book lists a booking under the month that it starts in.
 - A section can't be removed while a route or an open booking has it. Old bookings still name it afterward.
 - The diagram shows what really happened for past hours, and the plan for later ones, both on today's routes. Wire that went off and came back between two quarter hours is only shown on the day's timeline. In the plan, a crew that isn't late yet is taken to finish on time.

@@ -50,6 +50,7 @@ The page's own code, which hands those their arguments and draws the answers, is
 **Only tested:**
 - That a step with room is saved. src/random_day.tests takes random steps on the server and in a plain model, which have to agree on what's saved, and on which routes and bookings a refusal names.
 - Who may use the dispatchers' and admins' calls, and the accounts.
+- That a screen says when it's out of date, on each screen that shows wire and for several kinds of outage (src/wires.tests).
 - Prague's clock changes, the next free time, the month's list, and the words of a route's warning.
 - That a check's work keeps in step with the number of open bookings, however they overlap (share/book.tests). Finding the next free time, and explaining a refusal, can still grow with its square.
 - Races, lost replies and restarts. Each race tries only a few orders, so test/large_network.py adds eight real clients, with 300 sections, 30 routes and 1,000 requests, and then 120 wide bookings that all overlap.

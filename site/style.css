@@ -12,6 +12,9 @@
 .apart { margin-inline-end: auto }
 .draft > button + button { margin-inline-start: 0.5rem }
 
+/* It stays in sight under the bar, however far the screen is scrolled. */
+.out-of-date { position: sticky; top: 3.5rem; z-index: 5 }
+
 .notice { max-width: 36rem; margin: 3rem auto; padding-inline: 1rem }
 
 .welcome {

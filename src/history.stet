@@ -21,7 +21,7 @@ pub data Entry {
 
 pub Entry is fields.Fields
 
-pub data Month { month: time.YearMonth, entries: List<Entry> }
+pub data Month { month: time.YearMonth, entries: List<Entry>, now: Moment }
 
 // A booking is listed in the month that it starts in.
 export query month(user: User, db: State, now: Now, wanted: time.YearMonth?) -> Month {
@@ -41,7 +41,7 @@ export query month(user: User, db: State, now: Now, wanted: time.YearMonth?) -> 
     }
   })
 
-  Month { month: chosen, entries }
+  Month { month: chosen, entries, now: now.round_down(1m) }
 }
 
 // `plan` is as it was after the step.

@@ -1,7 +1,7 @@
 // The diagram, read back from the page.
 import calls { Seen }
 import test_tabs { BrowserTab, css, open_blank_tab }
-import server/scenarios { becomes_true, kill, start, wait }
+import server/scenarios { becomes_true, consistently, kill, start, wait }
 import ../share/request { Hours, Request }
 import ./account { sign_in_by_form, signed_in }
 import ./depot { Depot, crew_of, hour }
@@ -320,10 +320,43 @@ test "whichever way updates fail, every screen that shows wire says so first, an
 
     wait(1m)
     dismiss_all(tab)
-    expect tab.has_text(css("main > :first-child"), "out of date since 10:02 on Mon 1 Mar")
+    expect tab.texts(css("main > *"))[0].contains("out of date since 10:02 on Mon 1 Mar")
     expect not tab.screen().contains("The wires now")
 
     if breakdown is :server_down { start([]) } else { tab.set_network(:ok) }
     expect becomes_true(10s, () => not tab.screen().contains("out of date"))
+  })
+}
+
+test "the notice outlasts a message that's dismissed in a dialog, and ends with a short outage"
+    with test_tabs {
+  play(() => {
+    depot = Depot()
+    depot.switch_off(depot.ann, depot.reserve(depot.ann, "C", 10, 12))
+    tab = depot.ann.open_tab("/work")
+    tab.click("Release #1")
+    tab.set_network(:offline)
+    wait(10s)
+    tab.click("Dismiss")
+    tab.press("escape")
+    expect consistently(10s, () => tab.count(out_of_date) == 1)
+    tab.set_network(:ok)
+    expect becomes_true(5s, () => tab.count(out_of_date) == 0)
+    expect consistently(3m, () => tab.count(out_of_date) == 0)
+  })
+}
+
+test "a screen is out of date while its own updates fail, even if other calls get through"
+    with test_tabs {
+  dismissed_after = each(45s, 5m)
+  play(() => {
+    tab = Depot().ann.open_tab("/")
+    tab.hide()
+    tab.set_network(:lost_request(10_000), only: "day_view")
+    tab.show()
+    wait(dismissed_after)
+    dismiss_all(tab)
+    wait(3m)
+    expect tab.count(out_of_date) == 1
   })
 }

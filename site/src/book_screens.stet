@@ -7,6 +7,7 @@ import ../../share/prague
 import ../../src/history { Happening }
 import ./layout { Shell }
 import ./shutdown_card { PhaseBadge, ShutdownCard }
+import ./staleness { OutOfDateNotice }
 
 const columns = [
   data_table.column("work", "Booking", cell_class: "wrap", also_shows: ["number"]),
@@ -25,6 +26,7 @@ view BookScreen(edit month: time.YearMonth? = none) at "/book" in Shell {
     data_table.table(@page.entries, entry => "{entry.number}", columns, default_sort: "start")
 
   <title>"Book"</title>
+  <OutOfDateNotice as_of={@page.now}/>
   <header>
     <h1>"The book for {time.month_names[@page.month.month - 1]} {@page.month.year}"</h1>
     <div class="row">
@@ -57,6 +59,7 @@ view BookingScreen(number: Int) at "/book/{number}" in Shell {
   live start = first_seen(@story.shutdown.booking, @story.book.now)
 
   <title>"Booking #{number}"</title>
+  <OutOfDateNotice as_of={@story.book.now}/>
   <header>
     <h1>"Booking #{number}"</h1>
     <a class="button" href="/?day={prague.day_of(@start)}&quarter={prague.quarter_of_day(@start)}">

@@ -8,6 +8,7 @@ import ../../share/prague { quarter_hour }
 import ../../share/words
 import ../../src/wires
 import ./layout { Shell }
+import ./staleness { OutOfDateNotice, is_out_of_date }
 import ./strip { Legend, RouteStrip, standing_text }
 import ./timeline { Timeline }
 
@@ -21,10 +22,11 @@ view DiagramScreen(edit day: time.Date? = none, edit quarter: Int? = none) at "/
     picture_at(lines_of(@book.network), @shutdowns.map(it => it.booking), @at, @book.now)
 
   <title>"Diagram"</title>
+  <OutOfDateNotice as_of={@book.now}/>
   <header>
     <hgroup>
       <h1>
-        if @at == @book.now {
+        if @at == @book.now and not is_out_of_date(@book.now) {
           "The wires now, {prague.clock_text(@at)}"
         } else {
           "The wires at {prague.clock_text(@at)}"

@@ -9,6 +9,7 @@ import widgets/tooltips
 import ../../share/network { Network }
 import ../../src/account
 import ./sign_in { SignInAgain }
+import ./staleness { WatchUpdates }
 
 // Goes around every screen.
 pub view Layout(children: view()) {
@@ -53,6 +54,7 @@ pub view Shell(children: view()) in Layout {
       <drafts.UnsavedDrafts/>
     </main>
   </div>
+  <WatchUpdates/>
   <dialog.ConfirmDialog/>
   <toasts.ToastList/>
   <tooltips.Tooltips/>

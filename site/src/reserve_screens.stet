@@ -14,6 +14,7 @@ import ../../src/crews
 import ../../src/wires
 import ./layout { Shell }
 import ./request_form { RequestFields }
+import ./staleness { OutOfDateNotice }
 import ./timeline { chosen_moment }
 
 // The diagram passes on the hour that it was showing.
@@ -26,6 +27,7 @@ view ReserveScreen(day: time.Date? = none, quarter: Int? = none) at "/reserve" i
   var draft = Draft<Request>.blank().preset((edit new) => new.hours.set(Hours(@start, @start + 2h)))
 
   <title>"Reserve wire"</title>
+  <OutOfDateNotice as_of={@book.now}/>
   <h1>"Reserve wire"</h1>
   <form
     class="full-width"
@@ -61,6 +63,7 @@ view ChangeScreen(number: Int) at "/book/{number}/change" in Shell {
   live book = await Server.wires.open_book()
 
   <title>"Change booking #{number}"</title>
+  <OutOfDateNotice as_of={@book.now}/>
   <h1>"Change booking #{number}"</h1>
   if @book.shutdown(number) is some(shutdown)
       and shutdown.may_act

@@ -6,6 +6,7 @@ import ../../src/account
 import ../../src/wires
 import ./layout { Shell }
 import ./shutdown_card { ShutdownCard }
+import ./staleness { OutOfDateNotice }
 
 const cards_at_a_time = 24
 
@@ -20,6 +21,7 @@ view WorkScreen() at "/work" in Shell {
     .sorted_by(it => (Int(it.booking.phase(@book.now)), it.booking.plan.start))
 
   <title>"Work"</title>
+  <OutOfDateNotice as_of={@book.now}/>
   <header>
     <hgroup>
       <h1>
