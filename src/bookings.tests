@@ -6,6 +6,7 @@ import ./main { play }
 import ./switching { with_late_crew }
 import ./wires { gaps, legs }
 import ./bus_routes
+import ./history
 import ./sections
 
 with scenarios
@@ -318,5 +319,59 @@ test "a crew is told if a section that it has chosen is removed meanwhile" with 
     tab.click("Go on without it")
     tab.click("Reserve")
     expect tab.texts(css(".sections .code")) == ["G"]
+  })
+}
+
+// ## Asking for less
+
+// It's 11:10. Ann's crew is late with #1, which holds up Bo's #2.
+fn held_up_on_sample() -> Depot {
+  depot = Depot.with_sample()
+  depot.switch_off(depot.ann, depot.reserve(depot.ann, "14 15", 10, 11))
+  _ = depot.reserve(depot.bo, "24", 11, 15)
+  wait(70m)
+  depot
+}
+
+fn is_about_late_crew(message: Str) -> Bool {
+  message.contains("Route 2 would have 1,580 m") and message.contains("booking #1 (Wires, overdue")
+}
+
+test "a booking that's held up can be shortened and reworded, but not lengthened or switched off" {
+  play(() => {
+    depot = held_up_on_sample()
+    whole = depot.request("24", 11, 15)
+    less = Request { ..depot.request("24", 11, 14), work: "Only the limes" }
+    _ = depot.bo.send(Server.bookings.change(2, Edit.of(whole, less)))
+    expect depot.bo.send(Server.history.story(2)).happenings
+        .map(it => (it.step.label, Request(it.plan)))
+      == [("Reserved", whole), ("Changed", less)]
+
+    expect depot.bo.send(Server.bookings.change(2, Edit.of(less, whole))) fails e
+      and is_about_late_crew(e.message)
+    expect depot.switch_off(depot.bo, 2) fails e and is_about_late_crew(e.message)
+    depot.release(depot.ann, 1)
+    depot.switch_off(depot.bo, 2)
+  })
+}
+
+test "the form lets a held-up booking ask for less, and doesn't say that there's room"
+    with test_tabs {
+  play(() => {
+    tab = held_up_on_sample().bo.open_tab("/book/2/change")
+    tab.type("End", "15:15")
+    expect is_about_late_crew(tab.texts(css(".verdict .danger")).join(""))
+    expect not tab.has_text(css(".verdict"), "can be saved")
+
+    tab.type("End", "14:00")
+    tab.type("What's the work?", "Only the limes")
+    expect tab.has_text(css(".verdict"), "This asks for no new wire or time, so it can be saved.")
+    expect is_about_late_crew(tab.texts(css(".verdict .warning")).join(""))
+    expect tab.count(css(".verdict :is(.success, .danger)")) == 0
+
+    tab.click("Save")
+    expect tab.is_visible("#2 Only the limes") and tab.is_visible("Held up")
+    expect tab.texts(css(".period")) == ["Mon 1 Mar 11:00 – 14:00"]
+      and tab.is_disabled("Switch off #2")
   })
 }
