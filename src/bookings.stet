@@ -18,6 +18,16 @@ export mutation reserve(edit db: State, edit tx: Tx, crew_id: Text, request: Req
 }
 
 export mutation change(edit db: State, edit tx: Tx, number: Int, typed: Edit<Request>) -> Request {
+  // A change is checked for room exactly when it takes a new section or a new moment.
+  claim before check_room(_, wanted, _) {
+    last State.booking_to_change returned was and takes_more(wanted, was.plan)
+  }
+
+  claim before State.record(_, _, _, _, wanted, _) {
+    last State.booking_to_change returned was
+      and (not takes_more(wanted, was.plan) or check_room(plan: wanted) returned _)
+  }
+
   viewer = db.changer(tx)
   saved = db.booking_to_change(viewer, number)
   check_not_begun(saved, tx.now)
@@ -28,6 +38,12 @@ export mutation change(edit db: State, edit tx: Tx, number: Int, typed: Edit<Req
   }
 
   Request(plan)
+}
+
+spec fn takes_more(wanted: Plan, was: Plan) -> Bool {
+  (any id in wanted.section_ids { not was.section_ids.has(id) }) or any at: Moment {
+    wanted.start <= at < wanted.end and not (was.start <= at < was.end)
+  }
 }
 
 export mutation cancel(edit db: State, edit tx: Tx, seen: Seen<Booking>) {

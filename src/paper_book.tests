@@ -7,7 +7,15 @@ pub data PaperRoute { name: Text, battery: Int, ends: Ends, codes: Text }
 
 pub type Mark = booked | off | released | canceled
 
-pub data Entry { number: Int, owner: Text, codes: Text, start: Int, end: Int, mark: Mark = :booked }
+pub data Entry {
+  number: Int,
+  owner: Text,
+  codes: Text,
+  start: Int,
+  end: Int,
+  mark: Mark = :booked,
+  work: Text = "Work",
+}
 
 pub data PaperBook {
   now: Int = 10,
@@ -94,6 +102,12 @@ pub fn PaperBook.room_for(self, wanted: Entry) -> Verdict {
   var company = List<List<Entry>>()
   for hour in max(wanted.start, @now)..wanted.end { company.push(@planned_at(hour) + late) }
   @room_among(wanted, company)
+}
+
+pub fn PaperBook.room_to_change(self, was: Entry, wanted: Entry) -> Verdict {
+  has_new_section = wanted.codes.bytes.any(code => not was.codes.has(code))
+  has_new_hour = wanted.start < was.start or wanted.end > was.end
+  if has_new_section or has_new_hour { @room_for(wanted) } else { :saved }
 }
 
 pub fn PaperBook.room_to_switch_off(self, wanted: Entry) -> Verdict {

@@ -30,11 +30,23 @@ const layouts: [Str] = ["ABCDE", "CFG", "EGA", "BCFCD"]
 
 data Asking { wire: Wire, delay: Small, more_hours: Small }
 
+// Small changes to a booking. Some ask for less, and some for a little more.
+type Tweak =
+  | reword
+  | start_later
+  | start_earlier
+  | end_earlier
+  | end_later
+  | drop_section
+  | add_section
+
 type Deed =
   | reserve(Who, Asking)
   | start_now(Who, Wire)
   | hand_over(Wire, Wire, is_late: Bool)
   | change(Who, Back, Asking)
+  | tweak(Who, Back, Tweak)
+  | tweak_when_held_up(Tweak)
   | cancel(Who, Back)
   | switch_off(Who, Back)
   | extend(Who, Back, hours: Small)
@@ -74,7 +86,14 @@ fn Day.take_step(edit self, deed: Deed) {
       if is_late { @take_step(:wait_an_hour) }
       @take_step(if is_late { :switch_off(:bo, 0) } else { :extend(:ann, 1, 1) })
     }
+    :tweak_when_held_up(tweak) => {
+      @take_step(:start_now(:ann, 1))  // D, which leaves no room for B and C
+      @take_step(:reserve(:bo, Asking { wire: 7, delay: 2, more_hours: 1 }))
+      @take_step(:wait_an_hour)
+      @take_step(:tweak(:bo, 0, tweak))
+    }
     :change(who, back, _)
+      | :tweak(who, back, _)
       | :cancel(who, back)
       | :switch_off(who, back)
       | :extend(who, back, _)
@@ -117,8 +136,23 @@ fn Day.asked(self, entry: Entry, asking: Asking) -> Entry {
   }
 }
 
+fn Day.tweaked(self, was: Entry, tweak: Tweak) -> Entry {
+  var entry = copy was
+  match tweak {
+    :reword => entry.work.add("!")
+    :start_later => entry.start = max(was.start + 1, @paper.now)
+    :start_earlier => entry.start = max(was.start - 1, @paper.now)
+    :end_earlier => entry.end = max(was.end - 1, @paper.now + 1)
+    :end_later => entry.end += 1
+    :drop_section => entry.codes = was.codes[was.codes.size - 1..]
+    :add_section => if not was.codes.has('G') { entry.codes.add("G") }
+  }
+
+  if entry.start < entry.end { entry } else { was }
+}
+
 fn Day.request(self, entry: Entry) -> Request {
-  @depot.request(entry.codes, entry.start, entry.end)
+  Request { ..@depot.request(entry.codes, entry.start, entry.end), work: entry.work }
 }
 
 // The dispatcher reserves for Bo's crew.
@@ -144,11 +178,15 @@ fn Day.step_on(edit self, who: Who, back: Int, deed: Deed) {
   is_waiting = was.mark is :booked and now < was.end
   var entry = copy was
   (name, verdict, refusal): (Str, Verdict, CallError?) = match deed {
-    :change(_, _, asking) => {
-      entry = @asked(was, asking)
+    :change(..) | :tweak(..) => {
+      if deed is :change(_, _, asking) { entry = @asked(was, asking) }
+      if deed is :tweak(_, _, tweak) { entry = @tweaked(was, tweak) }
       call = Server.bookings.change(was.number, Edit.of(@request(was), @request(entry)))
-      room: Verdict = if entry == was { :saved } else { @paper.room_for(entry) }
-      ("change", in_turn(is_waiting, room), refusal_of(() => { _ = client.send(call) }))
+      (
+        "change",
+        in_turn(is_waiting, @paper.room_to_change(was, entry)),
+        refusal_of(() => { _ = client.send(call) }),
+      )
     }
     :cancel(..) => {
       entry.mark = :canceled
@@ -310,6 +348,20 @@ test "whatever people do, in whatever order, the server agrees with a paper book
   })
 }
 
+test "a held-up booking may ask for less in every way, and for more in none, and still waits" {
+  tweak = Tweak.all[each(0..Tweak.all.size)]
+  play(() => {
+    var day = Day { depot: Depot() }
+    day.take_step(:tweak_when_held_up(tweak))
+    is_less = tweak is :reword | :start_later | :end_earlier | :drop_section
+    expect day.outcomes.has(if is_less { "change: saved" } else { "change: blocked" })
+
+    for _ in day.paper.now..day.paper.entries[1].start { day.take_step(:wait_an_hour) }
+    day.take_step(:switch_off(:bo, 0))
+    expect day.outcomes.has("switch off: blocked")
+  })
+}
+
 // ## Longer days
 // Generated lists are short, and seldom get as far as a late crew that holds up a neighbor.
 
@@ -318,10 +370,11 @@ fn likely_deed(paper: PaperBook, edit dice: random.Rng) -> Deed {
   (wire, first, second, third) = (dice.below(12), dice.below(4), dice.below(4), dice.below(4))
   (booked, off) = (likely_target(paper, :booked, edit dice), likely_target(paper, :off, edit dice))
   asking = Asking { wire, delay: first, more_hours: second }
-  match dice.below(32) {
+  tweak = Tweak.all[dice.below(Tweak.all.size)]
+  match dice.below(37) {
     0..=5 => :reserve(who, asking)
     6 => :start_now(who, wire)
-    7 => :hand_over(1, if second == 0 { wire } else { 0 }, third < 2)  // usually D and then C
+    7 | 31 => :hand_over(1, if second == 0 { wire } else { 0 }, third < 2)  // usually D and then C
     8..=10 => :change(who, booked, asking)
     11 => :cancel(who, booked)
     12..=15 => :switch_off(who, booked)
@@ -331,6 +384,8 @@ fn likely_deed(paper: PaperBook, edit dice: random.Rng) -> Deed {
     23..=25 => :set_route(third, first, Ends.all[wire % 3], second)
     26 => :set_stops_alike(first > 0)
     27 => if wire < 6 { :restart } else { :remove_route(third) }
+    28..=29 => :tweak(who, booked, tweak)
+    30 => :tweak_when_held_up(tweak)
     else => :wait_an_hour
   }
 }
