@@ -3,7 +3,6 @@
 ## Open questions
 The brief leaves these open. Each has the answer that the app gives today.
 
-- **May a booking that's held up by a late crew be made smaller?** Not today. Any change is checked as a new request would be, so until the late crew has released, a neighbor can't shorten next week's booking or correct its words, and can only cancel it. The alternative is to let through a change that asks for no new wire or hours.
 - **How much may one crew book?** There's no limit on a booking's length, or on how many a crew has. So a mistyped year keeps neighbors away until someone notices, and once that wire is off it's never shown as late. Thousands of wide bookings would also slow every change and every screen, and would have to be canceled one by one. The alternative is a longest booking, and a most for each crew.
 
 ## Rules that must always hold
@@ -17,12 +16,13 @@ The brief leaves these open. Each has the answer that the app gives today.
 7. Every step of a booking is recorded, with who took it, when, and the plan that it left. Nothing is ever erased from the book, a booking keeps its crew, and a booking that's released, canceled or lapsed never changes.
 8. A booking's crew and sections stay on record, and an open booking's sections stay in the network.
 9. No route is added, or given other sections or ends, unless its stops join up.
+10. Asking for less is never refused for lack of room, and never lets wire go off where a bus couldn't cross.
 
 ### Who may do what
-10. Someone who has only made an account sees nothing of the network, the crews or the book, until a dispatcher puts them in a crew.
-11. A crew's members see the whole book, and change only their own crew's bookings.
-12. Only a dispatcher changes sections, routes and crews. A dispatcher may also act on any crew's booking, in their own name.
-13. Only dispatchers see email addresses. Only an admin gives out roles, and an admin is a dispatcher too.
+11. Someone who has only made an account sees nothing of the network, the crews or the book, until a dispatcher puts them in a crew.
+12. A crew's members see the whole book, and change only their own crew's bookings.
+13. Only a dispatcher changes sections, routes and crews. A dispatcher may also act on any crew's booking, in their own name.
+14. Only dispatchers see email addresses. Only an admin gives out roles, and an admin is a dispatcher too.
 
 ## Other rules that a user would notice
 - The app is in English.
@@ -39,6 +39,7 @@ The brief leaves these open. Each has the answer that the app gives today.
 - A late crew's wire counts as off at every later hour, until it's released or extended. A neighbor has to wait, even if its booking was accepted earlier.
 - If a late crew leaves room for only one of two neighbors, the first to switch off gets it. Until then the diagram draws the earlier booking as reserved, and the later as held up.
 - A booking that's never switched off lapses at its end. One that's held up by a late crew keeps its place, and isn't drawn as dead.
+- A change to a reservation asks for less if it has no new section and no new time, so other words count too. Any other change is checked whole, as a new request is. The form says when a change can be saved but may still have to wait.
 - Wire that's off is extended only as far as there's room. Releasing it early makes room at once.
 - A change to a section or a route is refused if a booking would no longer fit, so that booking has to be changed or ended first. The refusal names the earliest stretch that would be too long, and every booking in it.
 - Section numbers, route numbers and crews' names are each unique. A person is in one crew at most, and a crew can be renamed but not removed.

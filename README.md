@@ -35,6 +35,8 @@ Two more rules are checked on every change, and not proved: a route's sections a
 - A route is only added, or given other sections or ends, if it gets no warning. Such a route is proved to drive each section from the stop where the last one ended, and a ring to get back to its start (share/stops.stet). That a whole route gets no warning is only tested.
 - A booking never names a crew or a section that has no row. It can't take a removed section, and a section isn't removed while an open booking has it.
 
+**Proved of changing a reservation** (src/bookings.stet). It's checked for room exactly when it takes a new section or a new moment. One that takes neither can't spoil a plan that was safe, so the battery check can't stop it either. That the form agrees is only tested.
+
 **Proved of a refusal's reasons** (share/blocks.stet). Given the routes and the other bookings, a route is named exactly when the request would be part of a stretch on it that's too long. Each stretch that's named is real, and is found with exactly the bookings that add to it. A booking that has already been named for that route is then left out, which is proved to leave no route or booking unnamed. Where the route could run without the request, that agrees with the battery rule. Choosing which open bookings count, naming all of them when different ones block at different hours, explaining a refused change to the network, and putting it into words are only tested.
 
 **Proved of the diagram's logic** (share/picture.stet, share/stretches.stet and src/booking_access.stet):

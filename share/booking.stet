@@ -77,3 +77,10 @@ pub fn Booking.expected_outage(self, now: Moment) -> Outage {
 pub fn Plan.outage_from(self, now: Moment) -> Outage {
   Outage { section_ids: @section_ids, start: max(@start, now), end: @end }
 }
+
+// Whether `wanted` asks for no section and no time that this plan hasn't got.
+pub fn Plan.covers(self, wanted: Outage) -> Bool {
+  @start <= wanted.start and wanted.end <= @end and wanted.section_ids.all(id => @section_ids.has(id))
+}
+
+pub fn Plan.outage(self) -> Outage { Outage { section_ids: @section_ids, start: @start, end: @end } }

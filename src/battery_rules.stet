@@ -222,3 +222,28 @@ pub proof fn ending_keeps_plan_safe(before: State, after: State, now: Moment) {
     )
   }
 }
+
+// So the plan's check can't stop a crew that only asks for less.
+pub proof fn asking_for_less_keeps_plan_safe(before: State, after: State, now: Moment) {
+  require after.has_network_of(before) and before.is_plan_safe_from(now)
+  require every number: Int {
+    after.bookings.row(number) == before.bookings.row(number)
+      or (before.bookings.row(number)?.booking is some(was)
+        and after.bookings.row(number)?.booking is some(booking)
+        and was.status is :booked
+        and was.plan.covers(booking.plan.outage()))
+  }
+
+  claim after.is_plan_safe_from(now)
+
+  prove every moment: Moment {
+    if moment >= now { after.lets_buses_through(after.planned_wire(moment)) }
+  } by {
+    less_wire_lets_buses_through(
+      before,
+      after,
+      before.planned_wire(moment),
+      after.planned_wire(moment),
+    )
+  }
+}

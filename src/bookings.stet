@@ -33,7 +33,15 @@ export mutation change(edit db: State, edit tx: Tx, number: Int, typed: Edit<Req
   check_not_begun(saved, tx.now)
   plan = typed.over(Request(saved.plan)).read(tx.now, kept_start: saved.plan.start)
   if plan != saved.plan {
-    check_room(db.book(viewer, tx.now), plan, except: number)
+    book = db.book(viewer, tx.now)
+
+    // A booking that's held up has no room, but may still give some up. Switching off checks again.
+    if saved.plan.covers(plan.outage()) {
+      check_listed(book, plan)
+    } else {
+      check_room(book, plan, except: number)
+    }
+
     db.record(tx, number, :changed, plan, :booked)
   }
 
@@ -67,11 +75,14 @@ pub fn check_not_begun(saved: Booking, now: Moment) {
 }
 
 pub fn check_room(book: Book, plan: Plan, except: Int? = none) {
+  check_listed(book, plan)
+  refuse_if_blocked(book, book.blocks(plan.outage_from(book.now), except))
+}
+
+fn check_listed(book: Book, plan: Plan) {
   if plan.section_ids.any(id => book.network.section(id) is none) {
     fail calls.invalid("One of those sections has been removed from the network.")
   }
-
-  refuse_if_blocked(book, book.blocks(plan.outage_from(book.now), except))
 }
 
 pub fn refuse_if_blocked(book: Book, blocks: [Block]) {

@@ -14,6 +14,7 @@ pub type Verdict =
   | incomplete(reason: Text)
   | fits(length: Duration)
   | blocked(blocks: List<Block>, free: Outage?)
+  | held_up(blocks: List<Block>, free: Outage?)  // It has no room, but asks for nothing new.
 
 // `picture` is the other bookings at the moment `at`, when the request has the least room.
 pub data Preview { verdict: Verdict, at: Moment, picture: Picture }
@@ -27,7 +28,9 @@ pub fn preview_of(book: Book, section_ids: [Text], hours: Hours?, changing: Book
     return preview_at(book, except, book.now, :incomplete(refusal.message))
   }
 
-  wanted = Outage { section_ids, start: max(start, book.now), end }
+  asked = Outage { section_ids, start, end }
+  is_nothing_new = changing is some(was) and was.plan.covers(asked)
+  wanted = Outage { ..asked, start: max(start, book.now) }
   if section_ids.is_empty() {
     return preview_at(book, except, wanted.start, :incomplete("Choose the sections that you need."))
   }
@@ -35,8 +38,9 @@ pub fn preview_of(book: Book, section_ids: [Text], hours: Hours?, changing: Book
   found = book.blocks(wanted, except)
   first = found.first()
     else return preview_at(book, except, tightest_moment(book, except, wanted), :fits(end - start))
-  free = free_slot(book, except, Outage { section_ids, start, end })
-  preview_at(book, except, first.at, :blocked(found, free))
+  free = free_slot(book, except, asked)
+  verdict: Verdict = if is_nothing_new { :held_up(found, free) } else { :blocked(found, free) }
+  preview_at(book, except, first.at, verdict)
 }
 
 fn preview_at(book: Book, except: Int?, at: Moment, take verdict: Verdict) -> Preview {
@@ -44,7 +48,7 @@ fn preview_at(book: Book, except: Int?, at: Moment, take verdict: Verdict) -> Pr
   var drawn = picture_at(lines_of(book.network), others, at, book.now)
 
   // A booking that's held up keeps its place, so it's drawn as dead where it blocks this one.
-  if verdict is :blocked(found, _) {
+  if verdict is :blocked(found, _) | :held_up(found, _) {
     drawn.dead.append(found.filter(it => it.at == at).flat_map(it => it.stretch.section_ids))
   }
 

@@ -120,9 +120,15 @@ view VerdictNote(book: Book, verdict: Verdict, on.move: Hours) {
       :fits(length) => <p class="alert success">
         "There's room. Every bus can get through for the whole {locale.duration(length)}."
       </p>
-      :blocked(blocks, free) => {
+      :blocked(blocks, free) | :held_up(blocks, free) => {
+        is_held_up = verdict is :held_up(..)
+        if is_held_up {
+          <p class="alert">
+            "This asks for no new wire or time, so it can be saved. But it may have to wait for a late crew before it's switched off."
+          </p>
+        }
         for at, block in blocks key at {
-          <div class="alert danger blocked">
+          <div class="alert blocked" class.danger={not is_held_up} class.warning={is_held_up}>
             <p>{book.explain(block)}</p>
             for number in block.numbers {
               if book.shutdown(number) is some(other) { <CrewLine crew={other.crew}/> }
