@@ -55,9 +55,12 @@ pub fn Depot.new() -> Depot {
 pub fn Depot.with_sample() -> Depot {
   office = signed_in("admin")
   office.send(Server.sample.load())
-  sections = office.send(Server.wires.whole_network()).sections
-  section_ids = Map.of(sections, it => (Text(it.details.code), it.id))
+  section_ids = listed_ids(office)
   Depot { office, ann: in_new_crew("ann", "Wires"), bo: in_new_crew("bo", "Trees"), section_ids }
+}
+
+pub fn listed_ids(office: TestClient) -> Map<Text, Text> {
+  Map.of(office.send(Server.wires.whole_network()).sections, it => (Text(it.details.code), it.id))
 }
 
 // Each letter is a section's number. On the sample network each word is, as in "11 12".
@@ -111,6 +114,12 @@ pub fn in_new_crew(name: Str, crew_name: Str) -> TestClient {
 // A scene starts on Monday 1 March at 10:00 in Prague. Hours from 24 on are on the following days.
 pub fn hour(number: Int) -> Moment {
   (time.parse("2027-02-28T23:00:00Z") else never) + 1h * number
+}
+
+// A time in Prague, as in "2027-03-02 08:00".
+pub fn at(text: Str) -> Moment {
+  day = time.Date.parse(text[..10]) else never
+  (prague.moments_at(day, time.TimeOfDay.parse(text[11..]) else never) else never).0
 }
 
 pub fn Depot.request(self, codes: Str, start: Int, end: Int) -> Request {
