@@ -375,3 +375,34 @@ test "the form lets a held-up booking ask for less, and doesn't say that there's
       and tab.is_disabled("Switch off #2")
   })
 }
+
+// ## The longest booking
+
+const too_long_from_2_march = "That's too long. A booking's last day can be at most 31 days after its first, so it has to end by Fri 2 Apr 23:45."
+
+test "a booking's last day is at most 31 days after its first, when it's made or changed" {
+  play(() => {
+    depot = Depot.with_sample()
+    end = each("2027-04-03 00:00", "2028-03-02 12:00", "9999-12-31 23:45")
+    expect depot.reserve_between(depot.ann, "25", "2027-03-02 08:00", end) fails e
+      and e.message == too_long_from_2_march
+    expect depot.reserve_between(depot.ann, "25", "2027-03-02 08:00", "2027-04-02 23:45") == 1
+
+    was = Request(depot.seen(1).value.plan)
+    longer = depot.request_between("25", "2027-03-02 08:00", end)
+    expect depot.ann.send(Server.bookings.change(1, Edit.of(was, longer))) fails e
+      and e.message == too_long_from_2_march
+  })
+}
+
+test "the form gives the limit before a request that's too long is sent" with test_tabs {
+  play(() => {
+    tab = Depot.with_sample().ann.open_tab("/reserve?day=2027-03-02&quarter=32")
+    tab.type("Last day", "2028-03-02")
+    expect tab.has_text(css(".verdict"), too_long_from_2_march)
+    pick(tab, "2", "25")
+    expect tab.has_text(css(".verdict"), too_long_from_2_march)
+    tab.type("Last day", "2027-04-02")
+    expect tab.has_text(css(".verdict"), "There's room.")
+  })
+}

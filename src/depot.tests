@@ -130,10 +130,18 @@ pub fn Depot.request(self, codes: Str, start: Int, end: Int) -> Request {
   }
 }
 
+pub fn Depot.request_between(self, codes: Str, start: Str, end: Str) -> Request {
+  Request { ..@request(codes, 0, 1), hours: Hours(at(start), at(end)) }
+}
+
 pub fn crew_of(member: TestClient) -> Text { (member.send(Server.account.me()).crew else never).id }
 
 pub fn Depot.reserve(self, member: TestClient, codes: Str, start: Int, end: Int) -> Int {
   member.send(Server.bookings.reserve(crew_of(member), @request(codes, start, end)))
+}
+
+pub fn Depot.reserve_between(self, member: TestClient, codes: Str, start: Str, end: Str) -> Int {
+  member.send(Server.bookings.reserve(crew_of(member), @request_between(codes, start, end)))
 }
 
 pub fn Depot.open_numbers(self) -> List<Int> {
@@ -156,6 +164,10 @@ pub fn Depot.release(self, member: TestClient, number: Int) {
 }
 
 pub fn Depot.extend(self, member: TestClient, number: Int, end: Int) {
-  (day, clock) = (prague.day_of(hour(end)), prague.time_of(hour(end)))
+  @extend_to(member, number, hour(end))
+}
+
+pub fn Depot.extend_to(self, member: TestClient, number: Int, end: Moment) {
+  (day, clock) = (prague.day_of(end), prague.time_of(end))
   member.send(Server.switching.extend(@seen(number), day, clock))
 }

@@ -1,7 +1,7 @@
 import tasks
 import test_tabs { css }
 import server/scenarios { becomes_true, kill, start, wait }
-import ./depot { Depot, hour }
+import ./depot { Depot, at, hour }
 import ./main { play }
 
 with scenarios
@@ -46,6 +46,21 @@ test "a crew extends its hours only as far as there's room" {
     wait(150m)
     depot.extend(depot.ann, 1, 13)
     expect depot.seen(1).value.plan.end == hour(13)
+  })
+}
+
+const too_far_from_1_march = "That's too long. An extension's last day can be at most 31 days after today, so it has to end by Thu 1 Apr 23:45."
+
+test "an extension goes at most 31 days past today, so a long job is extended again and again" {
+  play(() => {
+    depot = Depot.with_sample()
+    depot.switch_off(depot.ann, depot.reserve(depot.ann, "11", 10, 12))
+    expect depot.extend_to(depot.ann, 1, at("2027-04-02 08:00")) fails e
+      and e.message == too_far_from_1_march
+    depot.extend_to(depot.ann, 1, at("2027-04-01 23:45"))
+    wait(14h)  // It's midnight in Prague, and still 1 March in UTC.
+    depot.extend_to(depot.ann, 1, at("2027-04-02 08:00"))
+    depot.release(depot.ann, 1)
   })
 }
 
@@ -158,6 +173,25 @@ test "a crew switches off, extends and releases its wire" with test_tabs {
     tab.click("All clear, release it")
     expect becomes_true(45s, () => tab.is_visible("Booking #1 has been released."))
     expect tab.is_visible("No wire is off or reserved.") and depot.open_numbers() == [2]
+  })
+}
+
+test "the form to extend gives the limit beforehand, and suggests nothing past it" with test_tabs {
+  play(() => {
+    depot = Depot()
+    depot.switch_off(
+      depot.ann,
+      depot.reserve_between(depot.ann, "A", "2027-03-01 10:00", "2027-04-01 23:00"),
+    )
+    tab = depot.ann.open_tab("/work")
+    tab.click("Extend #1")
+    expect tab.value("Last day") == "2027-04-01" and tab.value("New end") == "23:45"
+    tab.type("Last day", "2027-04-02")
+    expect tab.has_text(css("dialog"), too_far_from_1_march)
+    tab.type("Last day", "2027-04-01")
+    expect not tab.has_text(css("dialog"), "too long")
+    tab.click("Extend it")
+    expect tab.texts(css(".period")) == ["Mon 1 Mar 10:00 – Thu 1 Apr 23:45"]
   })
 }
 
