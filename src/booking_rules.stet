@@ -43,6 +43,16 @@ fn booking_rules(before: State, after: State, edit tx: saved_state.Tx) {
   kept_hours = tx.keeps_rule("wire is only switched off as it was booked", is_in_hours)
   proved require kept_hours
 
+  // This isn't an invariant, since longer bookings were saved before there was a limit.
+  is_in_limit = bookings.all_changes(before.bookings, (_, old_row, new_row) => {
+    new_row is not some(saved)
+      or (old_row is some(was) and takes_nothing_new(was.booking.plan, saved.booking.plan))
+      or ends_within_31_days(saved.booking, tx.now)
+  })
+
+  kept_limit = tx.keeps_rule("a booking only takes more if it ends within 31 days", is_in_limit)
+  proved require kept_limit
+
   was_off = bookings.all_changes(before.bookings, (_, old_row, new_row) => {
     new_row?.booking.status is not some(:released(..)) or old_row?.booking.status is some(:off(_))
   })
@@ -81,6 +91,18 @@ fn goes_off_as_booked(was: Booking, booking: Booking, now: Moment) -> Bool {
   was.status is :booked
     and was.plan.start <= now < was.plan.end
     and booking == Booking { ..was, status: :off(now) }
+}
+
+fn takes_nothing_new(was: Plan, plan: Plan) -> Bool {
+  was.start <= plan.start
+    and plan.end <= was.end
+    and plan.section_ids.all(id => was.section_ids.has(id))
+}
+
+// Wire that's off can only be extended, and that counts from today.
+fn ends_within_31_days(booking: Booking, now: Moment) -> Bool {
+  first = if booking.status is :off(_) { now } else { booking.plan.start }
+  time.days_between(prague.day_of(first), prague.day_of(booking.plan.end)) <= 31
 }
 
 // This doesn't use `Booking.phase`, so a slip there can't fool both a mutation and a rule.

@@ -38,6 +38,7 @@ pub type Verdict =
   | blocked(routes: List<Text>, numbers: List<Int>)
   | no_room
   | unjoined
+  | too_long
 
 pub fn PaperBook.is_open(self, entry: Entry) -> Bool {
   entry.mark is :off or (entry.mark is :booked and @now < entry.end)
@@ -97,17 +98,25 @@ pub fn PaperBook.is_safe(self) -> Bool {
 }
 
 // A late crew counts as off at every hour.
-pub fn PaperBook.room_for(self, wanted: Entry) -> Verdict {
+fn PaperBook.room_for(self, wanted: Entry) -> Verdict {
   late = @switched_off().filter(entry => entry.end <= @now)
   var company = List<List<Entry>>()
   for hour in max(wanted.start, @now)..wanted.end { company.push(@planned_at(hour) + late) }
   @room_among(wanted, company)
 }
 
-pub fn PaperBook.room_to_change(self, was: Entry, wanted: Entry) -> Verdict {
+// Hour 0 is the midnight before 1 March. The clocks go forward on the 28th, at 02:00.
+fn day_of(hour: Int) -> Int { (if hour < 27 * 24 + 2 { hour } else { hour + 1 }) / 24 }
+
+// A new booking's days count from its start, and an extension's from now.
+pub fn PaperBook.verdict_on(self, wanted: Entry, counted_from: Int) -> Verdict {
+  if day_of(wanted.end) - day_of(counted_from) > 31 { :too_long } else { @room_for(wanted) }
+}
+
+pub fn PaperBook.verdict_on_change(self, was: Entry, wanted: Entry) -> Verdict {
   has_new_section = wanted.codes.bytes.any(code => not was.codes.has(code))
   has_new_hour = wanted.start < was.start or wanted.end > was.end
-  if has_new_section or has_new_hour { @room_for(wanted) } else { :saved }
+  if has_new_section or has_new_hour { @verdict_on(wanted, wanted.start) } else { :saved }
 }
 
 pub fn PaperBook.room_to_switch_off(self, wanted: Entry) -> Verdict {

@@ -51,6 +51,7 @@ type Deed =
   | switch_off(Who, Back)
   | extend(Who, Back, hours: Small)
   | release(Who, Back)
+  | try_a_month(Wire, Small)
   | set_length(Wire, Small)
   | set_route(Small, layout: Small, Ends, battery: Small)
   | remove_route(Small)
@@ -73,10 +74,10 @@ fn Day.client(self, who: Who) -> TestClient {
 
 fn Day.take_step(edit self, deed: Deed) {
   match deed {
-    :reserve(who, asking) => @reserve(who, asking)
+    :reserve(who, asking) => @reserve(who, @asked(blank, asking))
     :start_now(who, wire) => {
       count = @paper.entries.size
-      @reserve(who, Asking { wire, delay: 0, more_hours: 0 })
+      @reserve(who, @asked(blank, Asking { wire, delay: 0, more_hours: 0 }))
       if @paper.entries.size > count { @step_on(who, 0, :switch_off(who, 0)) }
     }
     :hand_over(first, next, is_late) => {
@@ -98,6 +99,7 @@ fn Day.take_step(edit self, deed: Deed) {
       | :switch_off(who, back)
       | :extend(who, back, _)
       | :release(who, back) => @step_on(who, back, deed)
+    :try_a_month(wire, more_hours) => @try_a_month(wire, more_hours)
     :set_length(wire, steps) => @set_length(wire % 7, 200 + steps * 300)
     :set_route(number, layout, ends, steps) => @set_route(PaperRoute {
       name: "{number + 1}",
@@ -125,6 +127,8 @@ fn Day.take_step(edit self, deed: Deed) {
 }
 
 // ## Bookings
+
+const blank = Entry { number: 0, owner: "", codes: "", start: 0, end: 0 }
 
 fn Day.asked(self, entry: Entry, asking: Asking) -> Entry {
   from = @paper.now + asking.delay
@@ -156,20 +160,33 @@ fn Day.request(self, entry: Entry) -> Request {
 }
 
 // The dispatcher reserves for Bo's crew.
-fn Day.reserve(edit self, who: Who, asking: Asking) {
+fn Day.reserve(edit self, who: Who, wanted: Entry) {
   owner: Who = if who is :ann { :ann } else { :bo }
-  blank = Entry { number: @paper.entries.size + 1, owner: owner.name, codes: "", start: 0, end: 0 }
-  entry = @asked(blank, asking)
+  entry = Entry { ..wanted, number: @paper.entries.size + 1, owner: owner.name }
   refusal = refusal_of(() => {
     call = Server.bookings.reserve(crew_of(@client(owner)), @request(entry))
     number = @client(who).send(call)
     expect number == entry.number
   })
 
-  if @agree("reserve", @paper.room_for(entry), refusal) { @paper.entries.push(entry) }
+  if @agree("reserve", @paper.verdict_on(entry, entry.start), refusal) {
+    @paper.entries.push(entry)
+  }
 }
 
-fn Day.step_on(edit self, who: Who, back: Int, deed: Deed) {
+// Asks for wire until an hour near the midnight that's the limit, first outright and then as an
+// extension. It gives the wire back, which would otherwise fill the book for the rest of the test.
+fn Day.try_a_month(edit self, wire: Wire, more_hours: Small) {
+  (count, end) = (@paper.entries.size, (@paper.now / 24 + 32) * 24 - 3 + more_hours)
+  @reserve(:ann, Entry { ..blank, codes: choices_of_wire[wire], start: @paper.now, end })
+  if @paper.entries.size > count { @take_step(:cancel(:ann, 0)) }
+
+  @take_step(:start_now(:ann, wire))
+  @step_on(:ann, 0, :extend(:ann, 0, 0), from_hour: end - 1)
+  @take_step(:release(:ann, 0))
+}
+
+fn Day.step_on(edit self, who: Who, back: Int, deed: Deed, from_hour: Int? = none) {
   count = @paper.entries.size
   if count == 0 { return }
   was = copy @paper.entries[count - 1 - back % count]
@@ -184,7 +201,7 @@ fn Day.step_on(edit self, who: Who, back: Int, deed: Deed) {
       call = Server.bookings.change(was.number, Edit.of(@request(was), @request(entry)))
       (
         "change",
-        in_turn(is_waiting, @paper.room_to_change(was, entry)),
+        in_turn(is_waiting, @paper.verdict_on_change(was, entry)),
         refusal_of(() => { _ = client.send(call) }),
       )
     }
@@ -202,13 +219,13 @@ fn Day.step_on(edit self, who: Who, back: Int, deed: Deed) {
       ("switch off", room, refusal_of(() => client.send(Server.switching.switch_off(seen))))
     }
     :extend(_, _, hours) => {
-      entry.end = now + 1 + hours
+      entry.end = (from_hour else now) + 1 + hours
       call = Server.switching.extend(
         seen,
         prague.day_of(hour(entry.end)),
         prague.time_of(hour(entry.end)),
       )
-      room = @paper.room_for(Entry { ..entry, start: was.end })
+      room = @paper.verdict_on(Entry { ..entry, start: was.end }, now)
       (
         "extend",
         in_turn(was.mark is :off and entry.end > was.end, room),
@@ -298,7 +315,7 @@ fn Day.agree(edit self, step: Str, expected: Verdict, refusal: CallError?) -> Bo
   @outcomes.add(match expected {
     :saved => "{step}: saved"
     :blocked(..) | :no_room => "{step}: blocked"
-    :forbidden | :out_of_turn | :unjoined => "{step}: refused"
+    :forbidden | :out_of_turn | :unjoined | :too_long => "{step}: refused"
   })
 
   expected is :saved
@@ -309,6 +326,7 @@ fn Day.verdict_in(self, refusal: CallError?) -> Verdict {
   if error.kind is :forbidden { return :forbidden }
   expect error.kind is :invalid
   if error.message.contains(" missing") { return :unjoined }
+  if error.message.starts_with("That's too long.") { return :too_long }
   if error.code != "blocked" { return :out_of_turn }
   if error.message.starts_with("That leaves no room") { return :no_room }
   :blocked(
@@ -359,6 +377,17 @@ test "a held-up booking may ask for less in every way, and for more in none, and
     for _ in day.paper.now..day.paper.entries[1].start { day.take_step(:wait_an_hour) }
     day.take_step(:switch_off(:bo, 0))
     expect day.outcomes.has("switch off: blocked")
+  })
+}
+
+test "the server and the paper book agree on the hour at which a booking gets too long" {
+  more_hours = each<Small>(1, 2)
+  play(() => {
+    var day = Day { depot: Depot() }
+    day.take_step(:try_a_month(0, more_hours))
+    for step in ["reserve", "extend"] {
+      expect day.outcomes.has("{step}: refused") == (more_hours == 2)
+    }
   })
 }
 

@@ -9,6 +9,7 @@ part reference_rules
 part rules
 
 import calls
+import time
 import unicode
 import server/backend { Staff, User }
 import server/members

@@ -191,6 +191,33 @@ test "wire is only switched off as it was booked" {
   expect broken_by_switching(1, plan("1", 9, 12), each(9, 11)) == as_booked
 }
 
+const within_limit = "a booking only takes more if it ends within 31 days"
+
+// Prague is an hour ahead, so this is its first hour that's 32 days after the sample's day.
+const past_the_limit = 32 * 24 - 1
+
+test "a booking is only made, changed or extended so that it ends within 31 days" {
+  for (end, broken) in [(past_the_limit - 1, none), (past_the_limit, some(within_limit))] {
+    expect broken_rule("bo", db => { _ = db.add_booking(tx_of("bo"), "trees", plan("2", 12, end)) })
+      == broken
+    expect broken_rule("dana", db => set(edit db, 1, :changed, plan("1", 9, end), :booked))
+      == broken
+    expect broken_once_off(db => set(edit db, 1, :extended, plan("1", 9, end), :off(hour(9))))
+      == broken
+  }
+}
+
+test "a booking that was too long already may take less, but nothing new" {
+  var before = sample_state()
+  set(edit before, 1, :changed, plan("1", 11, 9_000), :booked)
+  expect broken_from(before, "dana", db => set(edit db, 1, :changed, plan("1", 12, 8_000), :booked))
+    is none
+  for more in [plan("1", 10, 8_000), plan("1", 12, 9_001), plan("2", 12, 8_000)] {
+    expect broken_from(before, "dana", db => set(edit db, 1, :changed, more, :booked))
+      == within_limit
+  }
+}
+
 test "only wire that's off is released" {
   made_up = Status.released(hour(9), hour(10))
   expect broken_rule("dana", db => set(edit db, 1, :released, plan("1", 9, 12), made_up))

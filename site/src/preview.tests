@@ -29,9 +29,8 @@ fn Job.hours(self, evening: Moment) -> Hours {
   Hours(start, start + 15m * (1 + @more_quarters))
 }
 
-// The clocks go forward on the first of these nights, and back on the second.
-test "a blocked request is offered hours that fit, and that are no shorter" (jobs: Jobs, own: Job) {
-  evening = time.parse(each("2027-03-27T22:00:00Z", "2027-10-30T22:00:00Z")) else never
+// Each job has section A.
+fn book_with(jobs: Jobs, evening: Moment) -> Book {
   var book = Book { network: street, open: [], now: evening - 1h }
   for number, job in jobs {
     (start, end) = job.hours(evening).read(book.now)
@@ -43,10 +42,35 @@ test "a blocked request is offered hours that fit, and that are no shorter" (job
     })
   }
 
+  book
+}
+
+// The clocks go forward on the first of these nights, and back on the second.
+test "a blocked request is offered hours that fit, and that are no shorter" (jobs: Jobs, own: Job) {
+  evening = time.parse(each("2027-03-27T22:00:00Z", "2027-10-30T22:00:00Z")) else never
+  book = book_with(jobs, evening)
   if preview_of(book, ["B"], own.hours(evening), none).verdict is :blocked(_, free) {
     (start, end) = own.hours(evening).read(book.now)
     expect free is some(slot)
       and preview_of(book, ["B"], Hours(slot.start, slot.end), none).verdict is :fits(length)
       and length >= end - start
   }
+}
+
+fn days_of(hours: Hours) -> Int { time.days_between(hours.start_day, hours.end_day) }
+
+// These begin on an evening, and end near a midnight 31 days later. The clocks change meanwhile,
+// except in June.
+test "the form takes just the hours that keep to 31 days, and offers no others" (
+  jobs: Jobs,
+  own: Job,
+) {
+  evening = time.parse(each("2027-03-01T17:00:00Z", "2027-06-01T17:00:00Z", "2027-10-01T17:00:00Z"))
+    else never
+  book = book_with(jobs, evening)
+  (start, end) = own.hours(evening).read(book.now)
+  hours = Hours(start, end + 24h * 31)
+  verdict = preview_of(book, ["B"], hours, none).verdict
+  if verdict is :blocked(_, some(slot)) { expect days_of(Hours(slot.start, slot.end)) <= 31 }
+  expect (verdict is :incomplete(_)) == (days_of(hours) > 31)
 }
