@@ -1,9 +1,7 @@
 # Notes
 
 ## Open questions
-The brief leaves these open. Each has the answer that the app gives today.
-
-- **How much may one crew book?** There's no limit on a booking's length, or on how many a crew has. So a mistyped year keeps neighbors away until someone notices, and once that wire is off it's never shown as late. Thousands of wide bookings would also slow every change and every screen, and would have to be canceled one by one. The alternative is a longest booking, and a most for each crew.
+None.
 
 ## Rules that must always hold
 ### The wire
@@ -17,18 +15,21 @@ The brief leaves these open. Each has the answer that the app gives today.
 8. A booking's crew and sections stay on record, and an open booking's sections stay in the network.
 9. No route is added, or given other sections or ends, unless its stops join up.
 10. Asking for less is never refused for lack of room, and never lets wire go off where a bus couldn't cross.
+11. Everything that's already saved still opens, and wire that's off can always be released.
 
 ### Who may do what
-11. Someone who has only made an account sees nothing of the network, the crews or the book, until a dispatcher puts them in a crew.
-12. A crew's members see the whole book, and change only their own crew's bookings.
-13. Only a dispatcher changes sections, routes and crews. A dispatcher may also act on any crew's booking, in their own name.
-14. Only dispatchers see email addresses. Only an admin gives out roles, and an admin is a dispatcher too.
+12. Someone who has only made an account sees nothing of the network, the crews or the book, until a dispatcher puts them in a crew.
+13. A crew's members see the whole book, and change only their own crew's bookings.
+14. Only a dispatcher changes sections, routes and crews. A dispatcher may also act on any crew's booking, in their own name.
+15. Only dispatchers see email addresses. Only an admin gives out roles, and an admin is a dispatcher too.
 
 ## Other rules that a user would notice
 - The app is in English.
 - All times are Prague's, whatever the device says. Bookings start and end on a quarter hour.
 - A time that the clocks skip in March is refused. One that comes twice in October is read so that the booking is longer, unless that start has passed. So the next free time that's offered never starts in the second of those hours.
 - A booking may start in the quarter hour that's under way, but no earlier. One may start at the moment when another ends.
+- A booking's last day is at most 31 days after its first, and an extension's at most 31 days after today, by Prague's calendar. An end at 00:00 is on the day that begins then. A refusal gives the limit, the forms say so beforehand, and no free time that breaks it is offered. There's no limit on the number of bookings.
+- A longer booking that was saved earlier stays good. It can be switched off and released, and can ask for less even if it's still too long.
 - A refusal names each booking once for each route, at the first hour when it's in the way. If a request is too long for a route by itself, no booking is named for that route.
 - A stretch that's exactly as long as the battery distance is allowed.
 - Any live section between two stretches, however short, recharges a bus. Every route is taken to run at every hour.

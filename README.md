@@ -29,6 +29,7 @@ Two more rules are checked on every change, and not proved: a route's sections a
 **Proved for every mutation** (src/rules.stet, booking_rules.stet and reference_rules.stet):
 - Wire is only switched off within its booked hours, and the time that's saved is the time of that change.
 - Wire that's off stays off, on the same sections and for the same crew, until it's released. Its hours only change by getting a later end. Nothing else can be released, and a release saves the true times.
+- A booking is only made, or given more wire or time, if its last day is at most 31 days after its first, or after today for an extension. Which day it is in Prague is only tested, and so is that hours within the limit are accepted.
 - A released, canceled or lapsed booking never changes, and no booking is given to another crew.
 - Only its crew or a dispatcher changes a booking, and only a dispatcher changes the network or the crews.
 - Every change to a booking adds a line to its history, with who made it, when, the right step and the plan as it was saved. No booking or line is erased.
@@ -53,6 +54,7 @@ The page's own code, which hands those their arguments and draws the answers, is
 - That a step with room is saved. src/random_day.tests takes random steps on the server and in a plain model, which have to agree on what's saved, and on which routes and bookings a refusal names.
 - Who may use the dispatchers' and admins' calls, and the accounts.
 - That a screen says when it's out of date, on each screen that shows wire and for several kinds of outage (src/wires.tests).
+- That the server starts on a broken route and a year-long booking that an earlier release saved, and keeps them good (src/old_data.tests).
 - Prague's clock changes, the next free time, the month's list, and the words of a route's warning.
 - That a check's work keeps in step with the number of open bookings, however they overlap (share/book.tests). Finding the next free time, and explaining a refusal, can still grow with its square.
 - Races, lost replies and restarts. Each race tries only a few orders, so test/large_network.py adds eight real clients, with 300 sections, 30 routes and 1,000 requests, and then 120 wide bookings that all overlap.

@@ -1,6 +1,6 @@
 // Finds what stands in a request's way: the route, the stretch, and the other bookings in it.
 import ./battery { Line, Outage, Peak, is_passable, peaks_of }
-import ./request { typable_end, typable_start }
+import ./request { is_too_long, typable_end, typable_start }
 import ./stretches { Stretch, is_measured, stretches_on }
 
 // The wire that a booking takes, and when.
@@ -206,16 +206,13 @@ pub fn first_misfit(lines: [Line], holds: [Hold], now: Moment) -> Block? {
 }
 
 // The first start after `wanted`'s at which the same work would fit. Room is only made when
-// another hold ends, so those are the times to try.
+// another hold ends, so those are the times to try. Moved hours may take in one day too many.
 pub fn next_free_start(lines: [Line], others: [Hold], wanted: Outage, horizon: Moment) -> Moment? {
   length = wanted.end - wanted.start
   ends = others.map(other => other.outage.end).filter(end => wanted.start < end <= horizon)
   ends.map(typable_start).sorted().first_where(start => {
-    blocks_for(lines, others, Outage {
-      section_ids: copy wanted.section_ids,
-      start,
-      end: typable_end(start + length),
-    }).is_empty()
+    moved = Outage { section_ids: copy wanted.section_ids, start, end: typable_end(start + length) }
+    not is_too_long(start, moved.end) and blocks_for(lines, others, moved).is_empty()
   })
 }
 

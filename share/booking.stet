@@ -80,7 +80,11 @@ pub fn Plan.outage_from(self, now: Moment) -> Outage {
 
 // Whether `wanted` asks for no section and no time that this plan hasn't got.
 pub fn Plan.covers(self, wanted: Outage) -> Bool {
-  @start <= wanted.start and wanted.end <= @end and wanted.section_ids.all(id => @section_ids.has(id))
+  @start <= wanted.start
+    and wanted.end <= @end
+    and wanted.section_ids.all(id => @section_ids.has(id))
 }
 
-pub fn Plan.outage(self) -> Outage { Outage { section_ids: @section_ids, start: @start, end: @end } }
+pub fn Plan.outage(self) -> Outage {
+  Outage { section_ids: @section_ids, start: @start, end: @end }
+}

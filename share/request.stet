@@ -46,7 +46,21 @@ pub fn Hours.read(self, now: Moment, kept_start: Moment? = none) -> (Moment, Mom
   (start, end)
 }
 
-pub fn read_end(day: time.Date, clock: time.TimeOfDay, now: Moment) -> Moment {
+// The new end for wire that's off.
+pub fn read_extension(plan: Plan, day: time.Date, clock: time.TimeOfDay, now: Moment) -> Moment {
+  end = read_end(day, clock, now)
+  if end <= plan.end {
+    fail calls.invalid("Choose a later end. To finish early, just release the wire.")
+  }
+
+  if is_too_long(now, end) {
+    fail calls.invalid("That's too long. {extension_limit(now)}")
+  }
+
+  end
+}
+
+fn read_end(day: time.Date, clock: time.TimeOfDay, now: Moment) -> Moment {
   (_, end) = read_time(day, clock)
   if end <= now { fail calls.invalid("That end has already passed.") }
   end
@@ -82,4 +96,29 @@ pub fn Request.read(self, now: Moment, kept_start: Moment? = none) -> Plan {
 
   (start, end) = @hours.read(now, kept_start)
   Plan { section_ids: @section_ids, start, end, work: @work }
+}
+
+// ## The longest booking
+
+const max_days = 31
+
+// An end at midnight is on the day that's typed with it, which is the one that begins then.
+pub fn is_too_long(start: Moment, end: Moment) -> Bool {
+  time.days_between(prague.day_of(start), prague.day_of(end)) > max_days
+}
+
+pub fn latest_end(start: Moment) -> Moment {
+  last_day = prague.day_of(start).plus_days(max_days) else panic("it's today, or has a later end")
+  prague.span_of(last_day).end - quarter_hour
+}
+
+pub fn check_length(start: Moment, end: Moment, now: Moment) {
+  if not is_too_long(start, end) { return }
+  fail calls.invalid(
+    "That's too long. A booking's last day can be at most {max_days} days after its first, so it has to end by {prague.text(latest_end(start), now)}."
+  )
+}
+
+pub fn extension_limit(now: Moment) -> Text {
+  "An extension's last day can be at most {max_days} days after today, so it has to end by {prague.text(latest_end(now), now)}."
 }

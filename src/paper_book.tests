@@ -106,7 +106,9 @@ fn PaperBook.room_for(self, wanted: Entry) -> Verdict {
 }
 
 // Hour 0 is the midnight before 1 March. The clocks go forward on the 28th, at 02:00.
-fn day_of(hour: Int) -> Int { (if hour < 27 * 24 + 2 { hour } else { hour + 1 }) / 24 }
+fn day_of(hour: Int) -> Int {
+  (if hour < 27 * 24 + 2 { hour } else { hour + 1 }) / 24
+}
 
 // A new booking's days count from its start, and an extension's from now.
 pub fn PaperBook.verdict_on(self, wanted: Entry, counted_from: Int) -> Verdict {

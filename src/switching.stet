@@ -36,10 +36,7 @@ export mutation extend(
   saved = db.booking_to_change(viewer, number)
   _ = off_since(saved)
   seen.check_unchanged(saved)
-  end = request.read_end(day, clock, tx.now)
-  if end <= saved.plan.end {
-    fail calls.invalid("Choose a later end. To finish early, just release the wire.")
-  }
+  end = request.read_extension(saved.plan, day, clock, tx.now)
 
   // The hours that it already has aren't in question.
   added = Plan { ..saved.plan, start: saved.plan.end, end }

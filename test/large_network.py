@@ -67,14 +67,14 @@ def reserve(crew_id, ids, seed):
 
 
 def pile_up(crew_id, ids):
-    """Each of these has every other section, and starts a day after the one before."""
+    """Each of these has every other section, and starts six hours after the one before."""
     first_day = datetime.date.today() + datetime.timedelta(days=DAYS + 5)
-    last_day = str(first_day + datetime.timedelta(days=PILE))
+    last_day = str(first_day + datetime.timedelta(days=31))
     for n in range(PILE):
-        day = str(first_day + datetime.timedelta(days=n))
-        hours = {"start_day": day, "start_time": "08:00:00", "end_day": last_day, "end_time": "08:00:00"}
+        day = str(first_day + datetime.timedelta(days=n // 4))
+        hours = {"start_day": day, "start_time": f"{n % 4 * 6:02}:00:00", "end_day": last_day, "end_time": "08:00:00"}
         call("bookings/reserve", crew_id=crew_id, request={"section_ids": ids[::2], "hours": hours, "work": "Masts"})
-    return hours | {"start_day": str(first_day)}
+    return hours | {"start_day": str(first_day), "start_time": "00:00:00"}
 
 
 def check_beside_pile(crew_id, ids, routes, hours):

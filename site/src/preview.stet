@@ -4,7 +4,7 @@ import ../../share/blocks { Block, next_free_start }
 import ../../share/book { Book }
 import ../../share/booking { Booking }
 import ../../share/picture { Picture, picture_at }
-import ../../share/request { Hours }
+import ../../share/request { Hours, check_length }
 import ../../share/stretches { stretches_on }
 
 // A free slot that's further off than this is no help to anyone.
@@ -24,23 +24,41 @@ pub fn preview_of(book: Book, section_ids: [Text], hours: Hours?, changing: Book
   except = changing?.number
   typed = hours
     else return preview_at(book, except, book.now, :incomplete("Fill in the start and the end."))
-  (start, end) = typed.read(book.now, changing?.plan.start) catch refusal {
+  asked = read_request(section_ids, typed, book.now, changing) catch refusal {
     return preview_at(book, except, book.now, :incomplete(refusal.message))
   }
 
-  asked = Outage { section_ids, start, end }
-  is_nothing_new = changing is some(was) and was.plan.covers(asked)
-  wanted = Outage { ..asked, start: max(start, book.now) }
+  wanted = Outage { ..asked, start: max(asked.start, book.now) }
   if section_ids.is_empty() {
     return preview_at(book, except, wanted.start, :incomplete("Choose the sections that you need."))
   }
 
   found = book.blocks(wanted, except)
-  first = found.first()
-    else return preview_at(book, except, tightest_moment(book, except, wanted), :fits(end - start))
+  first = found.first() else return preview_at(
+    book,
+    except,
+    tightest_moment(book, except, wanted),
+    :fits(asked.end - asked.start),
+  )
   free = free_slot(book, except, asked)
-  verdict: Verdict = if is_nothing_new { :held_up(found, free) } else { :blocked(found, free) }
+  verdict: Verdict = if is_nothing_new(asked, changing) {
+    :held_up(found, free)
+  } else {
+    :blocked(found, free)
+  }
+
   preview_at(book, except, first.at, verdict)
+}
+
+fn read_request(section_ids: [Text], hours: Hours, now: Moment, changing: Booking?) -> Outage {
+  (start, end) = hours.read(now, changing?.plan.start)
+  asked = Outage { section_ids, start, end }
+  if not is_nothing_new(asked, changing) { check_length(start, end, now) }
+  asked
+}
+
+fn is_nothing_new(asked: Outage, changing: Booking?) -> Bool {
+  changing is some(was) and was.plan.covers(asked)
 }
 
 fn preview_at(book: Book, except: Int?, at: Moment, take verdict: Verdict) -> Preview {

@@ -6,8 +6,9 @@ import time
 import widgets/dialog
 import widgets/toasts
 import ../../share/book { Book, Shutdown }
-import ../../share/booking { Booking }
+import ../../share/booking { Booking, Plan }
 import ../../share/prague { quarter_hour }
+import ../../share/request { extension_limit, latest_end, read_extension }
 import ../../share/words
 import ../../src/bookings
 import ../../src/switching
@@ -77,22 +78,11 @@ pub view Actions(book: Book, shutdown: Shutdown, is_held_up: Bool) {
     }
   </div>
   if @is_extending and @booking.status is :off(_) {
-    suggested = max(@booking.plan.end, book.now.round_up(quarter_hour)) + 1h
     <dialog.Dialog aria-label="Extend a booking" on.close={@is_extending = false}>
       // allow(unchecked-edit): the booking that was seen goes with the new end.
       <form on.submit={await extend(form)}>
         <h2>"Keep the wire off until"</h2>
-        <div class="field-pair">
-          <Field label="Last day" name="day" type="date" value={prague.day_of(suggested)} required/>
-          <Field
-            label="New end"
-            name="clock"
-            type="time"
-            step="900"
-            value={prague.time_of(suggested)}
-            required
-          />
-        </div>
+        <ExtensionFields plan={@booking.plan} now={book.now}/>
         <footer>
           <button type="button" on.click={@is_extending = false}>"Back"</button>
           <button class="primary">"Extend it"</button>
@@ -100,6 +90,26 @@ pub view Actions(book: Book, shutdown: Shutdown, is_held_up: Bool) {
       </form>
     </dialog.Dialog>
   }
+}
+
+view ExtensionFields(plan: Plan, now: Moment) {
+  live suggested = min(max(plan.end, now.round_up(quarter_hour)) + 1h, latest_end(now))
+  var day: time.Date? = prague.day_of(@suggested)
+  var clock: time.TimeOfDay? = prague.time_of(@suggested)
+
+  <div class="field-pair">
+    <Field label="Last day" name="day" type="date" value={edit @day} required/>
+    <Field label="New end" name="clock" type="time" step="900" value={edit @clock} required/>
+  </div>
+  <p class="alert" role="status">{extension_note(plan, @day, @clock, now)}</p>
+}
+
+fn extension_note(plan: Plan, day: time.Date?, clock: time.TimeOfDay?, now: Moment) -> Text {
+  if (day, clock) is (some(last_day), some(end)) {
+    _ = read_extension(plan, last_day, end, now) catch refusal { return refusal.message }
+  }
+
+  extension_limit(now)
 }
 
 // Another crew may release a moment later, so a shared section is no safer than the rest.
