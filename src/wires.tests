@@ -4,7 +4,7 @@ import test_tabs { BrowserTab, css, open_blank_tab }
 import server/scenarios { becomes_true, consistently, kill, start, wait }
 import ../share/request { Hours, Request }
 import ./account { sign_in_by_form, signed_in }
-import ./depot { Depot, crew_of, hour }
+import ./depot { Depot, crew_of, hour, in_new_crew }
 import ./main { play }
 import ./switching { with_late_crew }
 import ./bookings
@@ -243,6 +243,41 @@ test "a booking's link shows its wire as off, whenever it's followed and whateve
     expect tab.is_visible("Monday 1 March 2027 · 1 section off (400 m)")
     expect tab.texts(css(".holders .badge")) == ["#1 Wires: off"]
   })
+}
+
+// ## Who has which section
+
+// Each of these crews switches section 15 off.
+fn sharing_15(crews: [Text]) -> BrowserTab {
+  depot = Depot.with_sample()
+  for number, name in crews {
+    member = in_new_crew("member{number}", name)
+    depot.switch_off(member, depot.reserve(member, "15", 10, 12))
+  }
+
+  depot.ann.open_tab("/")
+}
+
+// The section's name takes one line and its length another, and each crew is whole and in sight.
+fn expect_readable(tab: BrowserTab, crews: [Text], width: Int) {
+  tab.resize(width, 800)
+  expect tab.texts(css(".holders li > div")) == ["Náměstí Míru – Tržnice 520 m"]
+  name = tab.bounding_box(css(".holders li > div"))
+  expect name.width > 150.0 and name.height < 50.0
+
+  expect tab.texts(css(".holders .badge"))
+    == List.filled_by(crews.size, at => "#{at + 1} {crews[at]}: off")
+  for badge in tab.bounding_boxes(css(".holders .badge")) {
+    expect badge.x >= 0.0 and badge.x + badge.width <= F64(width) and not badge.overlaps(name)
+  }
+
+  expect not tab.overflows_horizontally(css("html, .holders li, .holders .badge"))
+}
+
+test "a section that two or three crews share can be read on a phone" with test_tabs {
+  names: List<Text> = ["Vrchní vedení 1", "Vrchní vedení 2", "Městská zeleň"]
+  crews = names[..each(2, 3)]
+  play(() => expect_readable(sharing_15(crews), crews, 390))
 }
 
 // ## A screen that's out of date
