@@ -280,6 +280,23 @@ test "a section that two or three crews share can be read on a phone" with test_
   play(() => expect_readable(sharing_15(crews), crews, 390))
 }
 
+test "a section can be read at any width, however many crews share it and whatever they're called"
+    with test_tabs {
+  set_time_limit(5m)
+  (count, name) = each(
+    (1, "Zeleň"),
+    (2, "Vrchní vedení"),
+    (7, "Zeleň"),
+    (2, "Vrchní vedení ".repeat(4)),
+    (1, "W".repeat(58)),
+  )
+  crews = List.filled_by(count, at => "{name.trim()} {at}")
+  play(() => {
+    tab = sharing_15(crews)
+    for width in [320, 390, 768, 1_280] { expect_readable(tab, crews, width) }
+  })
+}
+
 // ## A screen that's out of date
 
 const out_of_date = css(".out-of-date")
