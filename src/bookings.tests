@@ -1,6 +1,7 @@
 import tasks
-import test_tabs { BrowserTab, css }
+import test_tabs { BrowserTab, css, open_blank_tab }
 import server/scenarios { becomes_true, kill, start, wait }
+import ./account { sign_in_by_form }
 import ./depot { Depot, crew_of, hour, in_new_crew }
 import ./main { play }
 import ./switching { with_late_crew }
@@ -404,5 +405,28 @@ test "the form gives the limit before a request that's too long is sent" with te
     expect tab.has_text(css(".verdict"), too_long_from_2_march)
     tab.type("Last day", "2027-04-02")
     expect tab.has_text(css(".verdict"), "There's room.")
+  })
+}
+
+// ## Hours as the app writes them
+
+fn anns_device(language: Str, zone: Str, address: Str) -> BrowserTab {
+  tab = open_blank_tab()
+  tab.set_language(language)
+  tab.set_time_zone(zone)
+  tab.visit(address)
+  sign_in_by_form(tab, "ann", "a-password")
+  tab
+}
+
+test "the request form repeats its hours on a device that's set to American English"
+    with test_tabs {
+  play(() => {
+    _ = Depot.with_sample()
+    tab = anns_device("en-US", "Europe/Prague", "/reserve")
+    pick(tab, "1", "16")
+    tab.type("Start", "11:00")
+    tab.type("End", "13:00")
+    expect tab.is_visible("Mon 1 Mar 11:00 – 13:00")
   })
 }
