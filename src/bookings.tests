@@ -430,3 +430,32 @@ test "the request form repeats its hours on a device that's set to American Engl
     expect tab.is_visible("Mon 1 Mar 11:00 – 13:00")
   })
 }
+
+test "every form that takes hours repeats them in Prague's time, just while they're valid"
+    with test_tabs {
+  (language, zone) = each(("en-US", "America/Denver"), ("cs", "Asia/Tokyo"))
+  (opener, end_field, start) = each(
+    ("Reserve wire", "End", "10:00"),
+    ("Change #2", "End", "12:00"),
+    ("Extend #1", "New end", "10:00"),
+  )
+  play(() => {
+    depot = Depot()
+    depot.switch_off(depot.ann, depot.reserve(depot.ann, "A", 10, 11))
+    _ = depot.reserve(depot.ann, "C", 12, 14)
+    _ = depot.reserve(depot.bo, "D", 15, 16)
+    tab = anns_device(language, zone, "/work")
+    tab.click(opener)
+    for (day, end, repeated) in [
+      ("2027-03-01", "13:00", some("Mon 1 Mar {start} – 13:00")),
+      ("2027-03-01", "09:00", none),
+      ("2027-03-04", "17:15", some("Mon 1 Mar {start} – Thu 4 Mar 17:15")),
+      ("2027-03-04", "", none),
+      ("2027-04-03", "17:15", none),
+    ] {
+      tab.type("Last day", day)
+      tab.type(end_field, end)
+      expect tab.texts(css("form .period")).first() == repeated
+    }
+  })
+}
