@@ -25,7 +25,7 @@ None.
 
 ## Other rules that a user would notice
 - The app is in English.
-- All times are Prague's, whatever the device says. Bookings start and end on a quarter hour.
+- All times are Prague's, whatever the device says. A form's fields follow the device, so it repeats valid hours as the rest of the app writes them. Bookings start and end on a quarter hour.
 - A time that the clocks skip in March is refused. One that comes twice in October is read so that the booking is longer, unless that start has passed. So the next free time that's offered never starts in the second of those hours.
 - A booking may start in the quarter hour that's under way, but no earlier. One may start at the moment when another ends.
 - A booking's last day is at most 31 days after its first, and an extension's at most 31 days after today, by Prague's calendar. An end at 00:00 is on the day that begins then. A refusal gives the limit, the forms say so beforehand, and no free time that breaks it is offered. There's no limit on the number of bookings.

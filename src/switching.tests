@@ -192,6 +192,9 @@ test "the form to extend gives the limit beforehand, and suggests nothing past i
     expect not tab.has_text(css("dialog"), "too long")
     tab.click("Extend it")
     expect tab.texts(css(".period")) == ["Mon 1 Mar 10:00 – Thu 1 Apr 23:45"]
+
+    tab.click("Extend #1")
+    expect tab.has_text(css("dialog"), "at most 31 days after today")
   })
 }
 

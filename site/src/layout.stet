@@ -7,6 +7,7 @@ import widgets/dialog
 import widgets/toasts
 import widgets/tooltips
 import ../../share/network { Network }
+import ../../share/prague
 import ../../src/account
 import ./sign_in { SignInAgain }
 import ./staleness { WatchUpdates }
@@ -79,6 +80,13 @@ pub view RemovedSections(network: Network, ids: List<Text>, on.change: List<Text
       </span>
     </p>
   }
+}
+
+pub view PeriodLine(start: Moment, end: Moment, now: Moment) {
+  <p class="with-icon">
+    <Icon name={icons.clock}/>
+    <span class="period">{prague.period_text(start, end, now)}</span>
+  </p>
 }
 
 // An input and its label. If what's typed is refused, Stet puts the reason after the label, inside

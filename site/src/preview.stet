@@ -34,12 +34,9 @@ pub fn preview_of(book: Book, section_ids: [Text], hours: Hours?, changing: Book
   }
 
   found = book.blocks(wanted, except)
-  first = found.first() else return preview_at(
-    book,
-    except,
-    tightest_moment(book, except, wanted),
-    :fits(asked.end - asked.start),
-  )
+  length = asked.end - asked.start
+  first = found.first()
+    else return preview_at(book, except, tightest_moment(book, except, wanted), :fits(length))
   free = free_slot(book, except, asked)
   verdict: Verdict = if is_nothing_new(asked, changing) {
     :held_up(found, free)
@@ -48,6 +45,11 @@ pub fn preview_of(book: Book, section_ids: [Text], hours: Hours?, changing: Book
   }
 
   preview_at(book, except, first.at, verdict)
+}
+
+// Returns none until the hours are valid.
+pub fn typed_period(section_ids: [Text], hours: Hours?, now: Moment, changing: Booking?) -> Outage? {
+  read_request(section_ids, try hours, now, changing) catch _ { return none }
 }
 
 fn read_request(section_ids: [Text], hours: Hours, now: Moment, changing: Booking?) -> Outage {

@@ -11,8 +11,8 @@ import ../../share/booking { Booking }
 import ../../share/network { Network, Section, SectionIds }
 import ../../share/prague
 import ../../share/request { Hours, Request }
-import ./layout { Field, RemovedSections }
-import ./preview { Verdict, preview_of }
+import ./layout { Field, PeriodLine, RemovedSections }
+import ./preview { Verdict, preview_of, typed_period }
 import ./shutdown_card { CrewLine }
 import ./strip { Legend, RouteStrip }
 
@@ -41,6 +41,10 @@ pub view RequestFields(
       <SectionChips network={book.network} picked={@picked} on.change={choose(value)}/>
       <RemovedSections network={book.network} ids={@picked} on.change={choose(value)}/>
       <HoursFields hours={edit @request.hours}/>
+      // The fields write dates and times in the device's way, which can be misread.
+      if typed_period(@picked, @request.hours.value(), book.now, changing) is some(period) {
+        <PeriodLine start={period.start} end={period.end} now={book.now}/>
+      }
       <Field label="What's the work?" value={edit @request.work} required/>
       <VerdictNote book={book} verdict={@preview.verdict} on.move={@request.hours.set(value)}/>
       children()

@@ -12,7 +12,7 @@ import ../../share/request { extension_limit, latest_end, read_extension }
 import ../../share/words
 import ../../src/bookings
 import ../../src/switching
-import ./layout { Field }
+import ./layout { Field, PeriodLine }
 
 pub view Actions(book: Book, shutdown: Shutdown, is_held_up: Bool) {
   live booking = shutdown.booking
@@ -96,20 +96,27 @@ view ExtensionFields(plan: Plan, now: Moment) {
   live suggested = min(max(plan.end, now.round_up(quarter_hour)) + 1h, latest_end(now))
   var day: time.Date? = prague.day_of(@suggested)
   var clock: time.TimeOfDay? = prague.time_of(@suggested)
+  live typed = read_typed(plan, @day, @clock, now)
+  live limit = extension_limit(now)
 
   <div class="field-pair">
     <Field label="Last day" name="day" type="date" value={edit @day} required/>
     <Field label="New end" name="clock" type="time" step="900" value={edit @clock} required/>
   </div>
-  <p class="alert" role="status">{extension_note(plan, @day, @clock, now)}</p>
+  <div class="stack" role="status">
+    match @typed {
+      :ends(end) => <PeriodLine start={plan.start} end={end} now={now}/>
+      :invalid(reason) => <p class="alert">{reason}</p>
+    }
+    if not (@typed is :invalid(said) and said.contains(@limit)) { <small class="muted">{@limit}</small> }
+  </div>
 }
 
-fn extension_note(plan: Plan, day: time.Date?, clock: time.TimeOfDay?, now: Moment) -> Text {
-  if (day, clock) is (some(last_day), some(end)) {
-    _ = read_extension(plan, last_day, end, now) catch refusal { return refusal.message }
-  }
+type Extension = ends(Moment) | invalid(reason: Text)
 
-  extension_limit(now)
+fn read_typed(plan: Plan, day: time.Date?, clock: time.TimeOfDay?, now: Moment) -> Extension {
+  (some(last_day), some(end)) = (day, clock) else return :invalid("Fill in the new end.")
+  :ends(read_extension(plan, last_day, end, now) catch refusal { return :invalid(refusal.message) })
 }
 
 // Another crew may release a moment later, so a shared section is no safer than the rest.

@@ -1,11 +1,10 @@
 // One booking, with whatever its crew can do next.
-import icons { Icon }
 import ../../share/book { Book, Shutdown }
 import ../../share/booking { Booking, Phase }
 import ../../share/crew { CrewDetails }
-import ../../share/prague
 import ../../share/words
 import ./crew_list { TradeIcon }
+import ./layout { PeriodLine }
 import ./shutdown_actions { Actions }
 
 pub view PhaseBadge(phase: Phase) {
@@ -47,12 +46,7 @@ pub view ShutdownCard(book: Book, shutdown: Shutdown, ...article) {
         <span class="badge danger">"Held up"</span>
       }
     </div>
-    <p class="with-icon">
-      <Icon name={icons.clock}/>
-      <span class="period">
-        {prague.period_text(@booking.plan.start, @booking.plan.end, book.now)}
-      </span>
-    </p>
+    <PeriodLine start={@booking.plan.start} end={@booking.plan.end} now={book.now}/>
     <CrewLine crew={shutdown.crew}/>
     <Sections book={book} booking={@booking}/>
     if @phase is :due and @obstacles.is_empty() {
