@@ -198,6 +198,16 @@ test "the form to extend gives the limit beforehand, and suggests nothing past i
   })
 }
 
+test "the form to extend opens in the middle of the window" with test_tabs {
+  play(() => {
+    tab = with_late_crew().ann.open_tab("/work")
+    tab.resize(1_000, 800)
+    tab.click("Extend #1")
+    box = tab.bounding_box(css("dialog"))
+    expect (box.x + box.width / 2.0 - 500.0).abs() < 10.0
+  })
+}
+
 test "a crew that's held up is told by whom, and can go on as soon as they release" with test_tabs {
   play(() => {
     depot = with_late_crew()
