@@ -60,7 +60,7 @@ fieldset[name=code] { display: contents }
 .shutdown { display: flex; flex-direction: column; gap: 0.5rem; min-width: 0; overflow-wrap: anywhere }
 .shutdown.is-off { box-shadow: inset 4px 0 var(--dead) }
 .shutdown.is-overdue { box-shadow: inset 4px 0 var(--alarm) }
-.shutdown > * { margin: 0 }
+.shutdown > :where(:not(dialog)) { margin: 0 }
 .shutdown > .top { display: flex; align-items: start; justify-content: space-between; gap: 0.75rem }
 .shutdown > .top > .badge { flex: none }
 .shutdown h3 { margin: 0; font-size: 1rem }
