@@ -48,7 +48,12 @@ pub fn preview_of(book: Book, section_ids: [Text], hours: Hours?, changing: Book
 }
 
 // Returns none until the hours are valid.
-pub fn typed_period(section_ids: [Text], hours: Hours?, now: Moment, changing: Booking?) -> Outage? {
+pub fn typed_period(
+  section_ids: [Text],
+  hours: Hours?,
+  now: Moment,
+  changing: Booking?,
+) -> Outage? {
   read_request(section_ids, try hours, now, changing) catch _ { return none }
 }
 

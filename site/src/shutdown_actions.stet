@@ -108,7 +108,9 @@ view ExtensionFields(plan: Plan, now: Moment) {
       :ends(end) => <PeriodLine start={plan.start} end={end} now={now}/>
       :invalid(reason) => <p class="alert">{reason}</p>
     }
-    if not (@typed is :invalid(said) and said.contains(@limit)) { <small class="muted">{@limit}</small> }
+    if not (@typed is :invalid(said) and said.contains(@limit)) {
+      <small class="muted">{@limit}</small>
+    }
   </div>
 }
 
