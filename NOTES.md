@@ -1,7 +1,7 @@
 # Notes
 
 ## Open questions
-None.
+- **Should a route that starts by going out and back be tried both ways round?** If its first two sections have the same two stops, the first is taken to run from its From to its To. Such a route can then get the warning, and so be refused, although it would join up the other way round. Swapping that section's From and To gets it saved.
 
 ## Rules that must always hold
 ### The wire
