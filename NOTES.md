@@ -1,12 +1,13 @@
 # Notes
 
 ## Open questions
-- **Should a route that starts by going out and back be tried both ways round?** If its first two sections have the same two stops, the first is taken to run from its From to its To. Such a route can then get the warning, and so be refused, although it would join up the other way round. Swapping that section's From and To gets it saved.
+- **Should a dispatcher's change be refused if it makes a hold worse, but no longer?** The ticket only refuses one that holds a route at a new time. So while a route is held, a section in the stretch can be given a greater length, and the buses a shorter battery distance, as long as the crews that are on time still fit.
+- **Should less rest be refused if it holds up a reservation beside a late crew?** It's saved, as such a change to a route always has been, since a late crew only counts against wire that's off. That reservation then has to wait, or end earlier.
 
 ## Rules that must always hold
 ### The wire
-1. No continuous dead stretch is ever longer than the battery distance of a route that runs through it. That holds for the wire that's really off, and for every hour of the plan from now on.
-2. Rule 1 holds when two crews book or switch off at the same moment, and when a dispatcher changes a section or a route.
+1. No continuous dead stretch is ever longer than the battery distance of a route that's due, unless a crew in that stretch is late. That holds for the wire that's really off, and for every hour of the plan from now on.
+2. Rule 1 holds when two crews book or switch off at the same moment, and when a dispatcher changes a section, a route or a rest.
 3. A request that's blocked is told which route blocks it, and which other bookings.
 4. A section that several crews share is shown as off until the last of them has released it. The clock never releases anything.
 5. Wire is switched off only during the hours that were booked for it, and only wire that's off is released. The book has the times at which those really happened.
@@ -14,14 +15,21 @@
 7. Every step of a booking is recorded, with who took it, when, and the plan that it left. Nothing is ever erased from the book, a booking keeps its crew, and a booking that's released, canceled or lapsed never changes.
 8. A booking's crew and sections stay on record, and an open booking's sections stay in the network.
 9. No route is added, or given other sections or ends, unless its stops join up.
-10. Asking for less is never refused for lack of room, and never lets wire go off where a bus couldn't cross.
+10. Asking for less is never refused for lack of room, and never lets wire go off where a due route's bus couldn't cross.
 11. Everything that's already saved still opens, and wire that's off can always be released.
 
+### Rests and holds
+12. A route whose buses couldn't cross the wire that's off is never shown as running. It's either resting or held.
+13. Only the clock holds a route, by making a crew late or ending a rest. No step holds one at a time when it otherwise wouldn't be, and no crew joins or extends a stretch that holds one.
+14. Giving a route more rest is never refused for lack of room.
+15. Every step of a suspension is recorded, with who took it and when. It keeps its route, reason and start, and the part of it that has passed never changes.
+16. A route with no rests gets the same answers as if there were no such thing.
+
 ### Who may do what
-12. Someone who has only made an account sees nothing of the network, the crews or the book, until a dispatcher puts them in a crew.
-13. A crew's members see the whole book, and change only their own crew's bookings.
-14. Only a dispatcher changes sections, routes and crews. A dispatcher may also act on any crew's booking, in their own name.
-15. Only dispatchers see email addresses. Only an admin gives out roles, and an admin is a dispatcher too.
+17. Someone who has only made an account sees nothing of the network, the crews or the book, until a dispatcher puts them in a crew.
+18. A crew's members see the whole book, and change only their own crew's bookings.
+19. Only a dispatcher changes sections, routes, rests and crews. A dispatcher may also act on any crew's booking, in their own name.
+20. Only dispatchers see email addresses. Only an admin gives out roles, and an admin is a dispatcher too.
 
 ## Other rules that a user would notice
 - The app is in English.
@@ -30,23 +38,30 @@
 - A booking may start in the quarter hour that's under way, but no earlier. One may start at the moment when another ends.
 - A booking's last day is at most 31 days after its first, and an extension's at most 31 days after today, by Prague's calendar. An end at 00:00 is on the day that begins then. A refusal gives the limit, the forms say so beforehand, and no free time that breaks it is offered. There's no limit on the number of bookings.
 - A longer booking that was saved earlier stays good. It can be switched off and released, and can ask for less even if it's still too long.
-- A refusal names each booking once for each route, at the first hour when it's in the way. If a request is too long for a route by itself, no booking is named for that route.
+- A refusal names each booking once for each route, at the first time when it's in the way and the route is due. If a request is too long for a route by itself, no booking is named for that route.
 - A stretch that's exactly as long as the battery distance is allowed.
-- Any live section between two stretches, however short, recharges a bus. Every route is taken to run at every hour.
+- Any live section between two stretches, however short, recharges a bus.
+- A route rests from the start of its daily break or of a suspension, up to its end, and is otherwise due. Rests may touch or overlap. Requests, changes and extensions are checked against a route only while it's due, and a held route is due.
+- A route has at most one daily break, between two different quarter hours. It starts with none. A break's time that's skipped in March means 03:00. A rest's time that comes twice in October is read so that the rest is shorter, which can leave nothing of a break that night.
+- A suspension has a reason, and its hours follow a booking's rules. Until it's over, it can be called off, or given another end that hasn't passed. Once it has begun, the 31 days count from today, as for an extension. One that's called off while it's under way ends at the start of that minute.
+- Network lists every suspension that isn't over, and then the latest of the rest, with a button for earlier ones. They stay there when their route is removed.
+- A free time that's offered begins when another booking ends or a rest begins, within 14 days.
+- When a booking fits only because a route rests, the form, Work and its page name the route and each time that it's due again.
 - The dispatcher says, for each route, whether its buses charge at both ends, turn back without charging, or go round a ring. A bus that turns back crosses a stretch at the terminus twice, and on a ring the last section runs into the first. Both of those always need one live section.
-- Sections are neighbors when a route lists one straight after the other. Stop names only decide whether a route joins up, which for a ring includes getting back to its start. Their case and accents don't count.
+- Sections are neighbors when a route lists one straight after the other. Stop names only decide whether a route joins up, which for a ring includes getting back to its start. Their case and accents don't count. A route that starts out and back is tried both ways round, and if neither joins up, the warning is about the one that gets further.
 - A stop is renamed one section at a time, so a saved route may not join up. It then has a warning, its buses are still protected as it's listed, and its number and battery distance can still be changed. Any other change has to mend it, or is refused in the warning's words.
-- A booking is a place in the plan. Its wire goes off only when its crew or a dispatcher records that, which is checked again. Either may release it, so a dispatcher may release any crew's wire.
+- A booking is a place in the plan. Its wire goes off only when its crew or a dispatcher records that, which is checked again, against the wire that's off, up to the booking's end. Either may release it, so a dispatcher may release any crew's wire.
 - A late crew's wire counts as off at every later hour, until it's released or extended. A neighbor has to wait, even if its booking was accepted earlier.
+- A due route is held whenever the wire that's off is too long for it. The diagram and Work say so at the top, to everyone, with the stretch, its bookings and their crews' phones. From when a crew is late, they also warn of any route that will be held. A hold ends when enough wire is released or the route rests, and stops no work elsewhere.
 - If a late crew leaves room for only one of two neighbors, the first to switch off gets it. Until then the diagram draws the earlier booking as reserved, and the later as held up.
 - A booking that's never switched off lapses at its end. One that's held up by a late crew keeps its place, and isn't drawn as dead.
 - A change to a reservation asks for less if it has no new section and no new time, so other words count too. Any other change is checked whole, as a new request is. The form says when a change can be saved but may still have to wait.
 - Wire that's off is extended only as far as there's room. Releasing it early makes room at once.
-- A change to a section or a route is refused if a booking would no longer fit, so that booking has to be changed or ended first. The refusal names the earliest stretch that would be too long, and every booking in it.
+- A change to a section, a route or a rest is refused if a booking would no longer fit, or if a late crew would then hold a route at a time when it otherwise wouldn't. That booking has to be changed or ended first. The refusal names the earliest stretch that would be too long, and every booking in it.
 - Section numbers, route numbers and crews' names are each unique. A person is in one crew at most, and a crew can be renamed but not removed.
 - People choose their own names, and two may have the same one. A booking's history saves the account too.
 - A request or a route that's half typed stays on that device, for that account, until it's saved or discarded.
 - Once an update has failed, the diagram, Work, the book, a booking's page and the request forms say at their top that they're out of date, and since when. That can't be dismissed, and the diagram doesn't say "now", until an update arrives. A connection that dies with no sign can take about 40 seconds to count as failed.
 - The book lists a booking under the month that it starts in.
 - A section can't be removed while a route or an open booking has it. Old bookings still name it afterward.
-- The diagram shows what really happened for past hours, and the plan for later ones, both on today's routes. Wire that went off and came back between two quarter hours is only shown on the day's timeline. In the plan, a crew that isn't late yet is taken to finish on time.
+- The diagram shows what really happened for past hours, and the plan for later ones, both on today's routes and breaks. It says which routes rest or are held at that hour, and never marks a resting route's stretch as too long. Wire that went off and came back between two quarter hours is only shown on the day's timeline. In the plan, a crew that isn't late yet is taken to finish on time.
