@@ -33,7 +33,7 @@ Two more rules are checked on every change, and not proved: a route's sections a
 - A released, canceled or lapsed booking never changes, and no booking is given to another crew.
 - Only its crew or a dispatcher changes a booking, and only a dispatcher changes the network or the crews.
 - Every change to a booking adds a line to its history, with who made it, when, the right step and the plan as it was saved. No booking or line is erased.
-- A route is only added, or given other sections or ends, if it gets no warning. Such a route is proved to drive each section from the stop where the last one ended, and a ring to get back to its start (share/stops.stet). That a whole route gets no warning is only tested, and NOTES.md has an exception.
+- A route is only added, or given other sections or ends, if it gets no warning. Such a route is proved to drive each section from the stop where the last one ended, and a ring to get back to its start (share/stops.stet). That a whole route gets no warning is only tested.
 - A booking never names a crew or a section that has no row. It can't take a removed section, and a section isn't removed while an open booking has it.
 
 **Proved of changing a reservation** (src/bookings.stet). It's checked for room exactly when it takes a new section or a new moment. One that takes neither can't spoil a plan that was safe, so the battery check can't stop it either. That the form agrees is only tested.

@@ -5,12 +5,22 @@ import ./network { Ends, Section }
 pub data Pass { section: Section, from: Text, to: Text, joins_previous: Bool }
 
 pub fn passes(sections: [Section]) -> List<Pass> {
-  // Each section is driven in its turn, from one of its ends to the other.
-  claim result.size == sections.size
-  claim every at, pass in result { pass.section == sections[at] and pass.goes_end_to_end() }
-  claim every at in 1..result.size {
-    result[at].joins_previous == is_same_stop(result[at].from, result[at - 1].to)
-  }
+  claim is_walk_along(sections, result)
+
+  as_listed = passes_from(sections)
+  if joined_count(as_listed) == sections.size { return as_listed }
+
+  // If a route starts out and back, its second section doesn't show which way the first is driven.
+  turned = passes_from(sections, starts_reversed: true)
+  if joined_count(turned) > joined_count(as_listed) { turned } else { as_listed }
+}
+
+fn joined_count(walked: [Pass]) -> Int {
+  walked.find_where(pass => not pass.joins_previous) else walked.size
+}
+
+fn passes_from(sections: [Section], starts_reversed: Bool = false) -> List<Pass> {
+  claim is_walk_along(sections, result)
 
   var found = List<Pass>()
   for at, section in sections {
@@ -20,7 +30,8 @@ pub fn passes(sections: [Section]) -> List<Pass> {
     is_reversed = if joins_previous and arrival is some(start) {
       not is_same_stop(from, start)
     } else {
-      sections.get(at + 1) is some(next) and touches(next, from) and not touches(next, to)
+      (at == 0 and starts_reversed)
+        or (sections.get(at + 1) is some(next) and touches(next, from) and not touches(next, to))
     }
 
     found.push(Pass {
@@ -32,6 +43,15 @@ pub fn passes(sections: [Section]) -> List<Pass> {
   }
 
   found
+}
+
+// Each section is driven in its turn, from one of its ends to the other.
+spec fn is_walk_along(sections: [Section], walked: [Pass]) -> Bool {
+  walked.size == sections.size
+    and (every at, pass in walked { pass.section == sections[at] and pass.goes_end_to_end() })
+    and every at in 1..walked.size {
+      walked[at].joins_previous == is_same_stop(walked[at].from, walked[at - 1].to)
+    }
 }
 
 spec fn Pass.goes_end_to_end(self) -> Bool {

@@ -42,3 +42,35 @@ test "a whole route gets no warning, and one that lacks a section does" (
     expect break_in(walk(listed.join(" ")), ends) is not none
   }
 }
+
+test "a route that starts out and back is tried both ways round" {
+  walked = walk(each("ab ab bc", "ba ba bc", "ab ba cb"))
+  expect walked.map(pass => "{pass.from}{pass.to}") == ["ba", "ab", "bc"]
+  expect break_in(walked, :charge) is none
+}
+
+test "if neither way round joins up, the warning is about the one that gets further" {
+  expect break_in(walk("ab ab bc de"), :charge)
+    == "Section de doesn't start at c. Is one missing, or out of order?"
+}
+
+type Corner = a | b | c
+type Streets = List<(Corner, Corner)> where it.size <= 5
+
+test "a route gets no warning just when a bus could drive it from some stop" (
+  streets: Streets,
+  ends: Ends,
+) {
+  can_drive = Corner.all.any(start => {
+    var stop = start
+    for (from, to) in streets {
+      if stop != from and stop != to { return false }
+      stop = if stop == from { to } else { from }
+    }
+
+    ends is not :ring or stop == start
+  })
+
+  walked = walk(streets.map(((from, to)) => "{from.name}{to.name}").join(" "))
+  expect (break_in(walked, ends) is none) == can_drive
+}

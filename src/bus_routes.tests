@@ -242,3 +242,15 @@ test "while a stop is half renamed, a route is warned of and protected, and keep
     depot.change_route(without_18)
   })
 }
+
+test "a route that starts out and back is saved with no warning, whichever way it sets off"
+    with test_tabs {
+  (codes, termini) =
+    each(("12 12 13", "Lipová alej – Divadlo"), ("12 12 11", "Poliklinika – Sídliště Sever"))
+  play(() => {
+    depot = Depot.with_sample()
+    _ = depot.office.send(Server.bus_routes.add(depot.route("8", 2_000, codes)))
+    tab = depot.ann.open_tab("/network")
+    expect tab.texts(css(".route-card h2")).last() == termini and tab.count(css(".alert")) == 0
+  })
+}
