@@ -36,6 +36,26 @@ pub fn moments_at(date: time.Date, clock: time.TimeOfDay) -> (Moment, Moment)? {
   }
 }
 
+// The clocks show no time from here on.
+pub const end_of_calendar = time.parse("9999-12-31T23:00:00Z") else panic("that's a valid time")
+
+// The latest times of day that the clocks have shown by some moment, in milliseconds from midnight.
+// They only differ in the hour that comes twice.
+pub data Shown { at_least_once: Int, for_the_last_time: Int }
+
+pub fn shown_by(moment: Moment) -> Shown {
+  local = local_zone.to_local(moment)
+  clock = local.time.ms_since_midnight()
+  :ambiguous(first, _) = local_zone.to_moment(local)
+    else return Shown { at_least_once: clock, for_the_last_time: clock }
+  hour_before = clock - clock % 1h.ms() - 1
+  if moment == first {
+    Shown { at_least_once: clock, for_the_last_time: hour_before }
+  } else {
+    Shown { at_least_once: hour_before + 1h.ms(), for_the_last_time: clock }
+  }
+}
+
 pub fn clock_text(moment: Moment) -> Text { local_zone.format("%H:%M", moment) }
 
 pub fn day_text(moment: Moment) -> Text { local_zone.format("%a %-d %b", moment) }
