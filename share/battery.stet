@@ -1,11 +1,18 @@
 // The battery rule. The spec functions say what it means, and the checks are proved to agree with
 // them exactly, so they neither pass a stretch that's too long nor refuse one that isn't.
 import ./network { BatteryDistance, Ends, Length, Network, Route }
+import ./rest { Rests }
 
 pub data Leg { section_id: Text, meters: Length }
 
 // A route with its sections' lengths looked up.
-pub data Line { route: Text, battery: BatteryDistance, ends: Ends, legs: List<Leg> }
+pub data Line {
+  route: Text,
+  battery: BatteryDistance,
+  ends: Ends,
+  legs: List<Leg>,
+  rests: Rests = Rests {},
+}
 
 // Sections that are dead from `start` up to, but not including, `end`.
 pub data Outage { section_ids: List<Text>, start: Moment, end: Moment }
@@ -84,8 +91,9 @@ pub spec fn dead_then(outages: [Outage], moment: Moment) -> [Text] {
   outages.flat_map(outage => outage.section_ids).filter(id => is_dead(outages, id, moment))
 }
 
-pub spec fn is_safe_at(lines: [Line], outages: [Outage], moment: Moment) -> Bool {
-  every line in lines { is_passable(line, dead_then(outages, moment)) }
+// A route that rests has no buses to strand.
+pub spec fn is_safe_at(line: Line, outages: [Outage], moment: Moment) -> Bool {
+  not line.rests.is_due(moment) or is_passable(line, dead_then(outages, moment))
 }
 
 // ## The checks
@@ -116,7 +124,7 @@ fn can_cross(legs: [Leg], battery: BatteryDistance, dead: [Text]) -> Bool {
   true
 }
 
-fn can_run(line: Line, dead: [Text]) -> Bool {
+pub fn can_run(line: Line, dead: [Text]) -> Bool {
   claim result == is_passable(line, dead)
 
   legs = line.legs
@@ -135,28 +143,32 @@ pub fn all_can_run(lines: [Line], dead: [Text]) -> Bool {
   lines.all(line => can_run(line, dead))
 }
 
-// The sections that are dead at a moment when a stretch may have just grown.
+pub fn runs_through(line: Line, section_ids: [Text]) -> Bool {
+  line.legs.any(leg => section_ids.has(leg.section_id))
+}
+
+// The sections that are dead at a moment when a stretch may have just come into a route's way.
 pub data Peak { at: Moment, dead: List<Text> }
 
 // A stretch only grows when an outage starts, so the moments to try are `from` and each later
-// start. This goes through the outages once, however many of them overlap.
-pub fn peaks_of(outages: [Outage], from: Moment) -> List<Peak> {
+// start, or the end of the rest that they're in. This goes through the outages once, however many
+// of them overlap.
+pub fn peaks_of(outages: [Outage], from: Moment, rests: Rests = Rests {}) -> List<Peak> {
   claim every peak in result {
-    is_true_to(outages, peak) and is_start(outages, from, peak.at)
+    is_true_to(outages, peak) and from <= peak.at and rests.is_due(peak.at)
   }
 
-  claim every at: Moment {
-    if is_start(outages, from, at) {
-      any peak in result { peak.at == at }
+  claim every moment: Moment {
+    if from <= moment and rests.is_due(moment) {
+      any peak in result { only_ends_between(outages, peak.at, moment) }
     }
   }
 
   in_order = outages.sorted_by(outage => outage.start)
-  var peaks = List<Peak>(), at = from, dead_until = Map<Text, Moment>()
+  var peaks = List<Peak>(), at = rests.due_from(from), dead_until = Map<Text, Moment>()
   for done, outage in in_order {
-    invariant is_start(outages, from, at)
+    invariant from <= at and rests.is_due(at)
     invariant every earlier in in_order[..done] { earlier.start <= at }
-    invariant at == from or every later in in_order[done..] { at <= later.start }
     invariant every id: Text {
       every moment: Moment {
         if moment >= at {
@@ -166,18 +178,18 @@ pub fn peaks_of(outages: [Outage], from: Moment) -> List<Peak> {
     }
 
     invariant every peak in peaks {
-      is_true_to(outages, peak) and is_start(outages, from, peak.at)
+      is_true_to(outages, peak) and from <= peak.at and rests.is_due(peak.at)
     }
 
-    invariant every start: Moment {
-      if is_start(in_order[..done], from, start) {
-        start == at or any peak in peaks { peak.at == start }
+    invariant every moment: Moment {
+      if from <= moment < at and rests.is_due(moment) {
+        any peak in peaks { only_ends_between(outages, peak.at, moment) }
       }
     }
 
     if outage.start > at {
       peaks.push(peak_at(dead_until, at))
-      at = outage.start
+      at = rests.due_from(outage.start)
     }
 
     keep_dead(edit dead_until, outage)
@@ -230,68 +242,32 @@ pub spec fn is_true_to(outages: [Outage], peak: Peak) -> Bool {
   every id: Text { peak.dead.has(id) == is_dead(outages, id, peak.at) }
 }
 
-pub spec fn is_start(outages: [Outage], from: Moment, at: Moment) -> Bool {
-  at == from or (from < at and any outage in outages { outage.start == at })
+// No outage starts after `earlier` and by `later`, so no more wire is dead at the later moment.
+pub spec fn only_ends_between(outages: [Outage], earlier: Moment, later: Moment) -> Bool {
+  earlier <= later and every outage in outages { not (earlier < outage.start <= later) }
 }
 
-fn can_run_at(lines: [Line], outages: [Outage], peak: Peak) -> Bool {
-  proved require is_true_to(outages, peak)
-  claim result == is_safe_at(lines, outages, peak.at)
-
-  prove every line in lines {
-    is_passable(line, peak.dead) == is_passable(line, dead_then(outages, peak.at))
-  } by {
-    less_dead_wire_is_safe(line, dead_then(outages, peak.at), peak.dead)
+fn is_safe_line(line: Line, outages: [Outage], now: Moment) -> Bool {
+  claim result == every moment: Moment {
+    if moment >= now { is_safe_at(line, outages, moment) }
   }
 
-  all_can_run(lines, peak.dead)
+  own = outages.filter(outage => runs_through(line, outage.section_ids))
+  peaks_of(own, now, rests: line.rests).all(peak => can_run(line, peak.dead))
 }
 
-// Whether every route can run at every moment from `now` on.
+// Whether every route can run whenever it's due, from `now` on.
 pub fn is_safe_plan(lines: [Line], outages: [Outage], now: Moment) -> Bool {
   claim result == every moment: Moment {
-    if moment >= now { is_safe_at(lines, outages, moment) }
+    if moment >= now {
+      every line in lines { is_safe_at(line, outages, moment) }
+    }
   }
 
-  for peak in peaks_of(outages, now) {
-    if not can_run_at(lines, outages, peak) { return false }
-  }
-
-  prove every moment: Moment {
-    if moment >= now { is_safe_at(lines, outages, moment) }
-  } by {
-    safe_until_next_start(lines, outages, last_start(outages, now, moment), moment)
-  }
-
-  true
+  lines.all(line => is_safe_line(line, outages, now))
 }
 
 // ## Lemmas
-
-// The latest moment up to `moment` at which an outage starts, or else `now`.
-pub spec fn last_start(outages: [Outage], now: Moment, moment: Moment) -> Moment {
-  decreases outages.size
-  claim result == now
-    or (now < result <= moment and any outage in outages { outage.start == result })
-  claim every outage in outages { not (result < outage.start <= moment) }
-
-  last = outages.last() else return now
-  earlier = last_start(outages[..outages.size - 1], now, moment)
-  if earlier < last.start <= moment { last.start } else { earlier }
-}
-
-proof fn safe_until_next_start(lines: [Line], outages: [Outage], earlier: Moment, later: Moment) {
-  require earlier <= later and every outage in outages { not (earlier < outage.start <= later) }
-  claim if is_safe_at(lines, outages, earlier) { is_safe_at(lines, outages, later) }
-
-  prove every line in lines {
-    if is_passable(line, dead_then(outages, earlier)) {
-      is_passable(line, dead_then(outages, later))
-    }
-  } by {
-    less_dead_wire_is_safe(line, dead_then(outages, earlier), dead_then(outages, later))
-  }
-}
 
 // Switching wire back on never strands a bus, so a release or a cancellation needs no check.
 pub proof fn less_dead_wire_is_safe(line: Line, more: [Text], fewer: [Text]) {

@@ -1,5 +1,6 @@
 // The proofs cover the checks, but not whether `drive` is what a bus really does. So these tests
 // send a bus round, and see whether its battery runs out.
+import ./rest { suspended }
 
 pub type SectionNumber = Int where 0 <= it <= 5
 pub type FewSections = List<SectionNumber> where it.size <= 7
@@ -54,4 +55,18 @@ test "outages that only touch in time aren't joined" {
   overlapping = Outage { ..morning, end: noon + 1ms }
   expect not is_safe_plan([line], [afternoon, overlapping], Moment.epoch())
   expect is_safe_plan([line], [afternoon, overlapping], noon + 1ms)
+}
+
+test "a stretch may be too long for as long as its route rests, and no longer" {
+  (start, end) = (Moment.epoch() + 8h, Moment.epoch() + 12h)
+  line = Line {
+    ..small_line([0, 1, 2], 4, :charge),
+    rests: Rests { suspensions: [suspended(start, end)] },
+  }
+
+  work = Outage { section_ids: ids([1, 2]), start, end }
+  expect is_safe_plan([line], [work], Moment.epoch())
+  expect not is_safe_plan([line], [Outage { ..work, start: start - 1ms }], Moment.epoch())
+  expect not is_safe_plan([line], [Outage { ..work, end: end + 1ms }], Moment.epoch())
+  expect not is_safe_plan([line, Line { ..line, rests: Rests {} }], [work], Moment.epoch())
 }

@@ -1,5 +1,5 @@
 // Finds what stands in a request's way: the route, the stretch, and the other bookings in it.
-import ./battery { Line, Outage, Peak, is_passable, peaks_of }
+import ./battery { Line, Outage, Peak, is_passable, peaks_of, runs_through }
 import ./request { is_too_long, typable_end, typable_start }
 import ./stretches { Stretch, is_measured, stretches_on }
 
@@ -10,7 +10,7 @@ pub data Block {
   route: Text,
   battery: Int,
   stretch: Stretch,
-  at: Moment,          // when the stretch would first be too long
+  at: Moment,          // when the stretch would first be too long while the route is due
   numbers: List<Int>,  // the other bookings that make it so
 }
 
@@ -54,14 +54,10 @@ fn route_blocks(line: Line, others: [Hold], wanted: Outage) -> List<Block> {
 
   claim if is_blocked(line, others, wanted) { not result.is_empty() }
 
-  if not runs_through(line, wanted) { return [] }
+  if not runs_through(line, wanted.section_ids) { return [] }
   alone = line_blocks(line, [], wanted)
   if not alone.is_empty() { return alone }
-  line_blocks(line, others.filter(other => runs_through(line, other.outage)), wanted)
-}
-
-fn runs_through(line: Line, outage: Outage) -> Bool {
-  line.legs.any(leg => outage.section_ids.has(leg.section_id))
+  line_blocks(line, others.filter(other => runs_through(line, other.outage.section_ids)), wanted)
 }
 
 fn line_blocks(line: Line, others: [Hold], wanted: Outage) -> List<Block> {
@@ -73,7 +69,7 @@ fn line_blocks(line: Line, others: [Hold], wanted: Outage) -> List<Block> {
   claim if is_blocked(line, others, wanted) { not result.is_empty() }
 
   outages = others.map(other => other.outage) + [wanted]
-  peaks = peaks_of(outages, wanted.start)
+  peaks = peaks_of(outages, wanted.start, rests: line.rests).filter(peak => peak.at < wanted.end)
   var found = List<Block>()
   for done, peak in peaks {
     invariant if found.is_empty() {
@@ -86,9 +82,8 @@ fn line_blocks(line: Line, others: [Hold], wanted: Outage) -> List<Block> {
   prove every at: Moment {
     if is_blocked_at(line, others, wanted, at) { not found.is_empty() }
   } by {
-    start = battery.last_start(outages, wanted.start, at)
-    prove battery.is_start(outages, wanted.start, start)
-    blocked_since_last_start(line, others, wanted, start, at)
+    peak = peaks.first_where(it => battery.only_ends_between(outages, it.at, at)) else never
+    blocked_since_last_peak(line, others, wanted, peak.at, at)
   }
 
   found
@@ -96,7 +91,7 @@ fn line_blocks(line: Line, others: [Hold], wanted: Outage) -> List<Block> {
 
 fn blocks_at(line: Line, others: [Hold], wanted: Outage, peak: Peak) -> List<Block> {
   proved require battery.is_true_to(others.map(other => other.outage) + [wanted], peak)
-  claim if wanted.start <= peak.at < wanted.end {
+  claim if wanted.start <= peak.at < wanted.end and line.rests.is_due(peak.at) {
     every block in result { is_block(line, others, wanted, block) }
   }
 
@@ -192,17 +187,29 @@ spec fn is_cut_from(kept: Block, block: Block) -> Bool {
     and every number in kept.numbers { block.numbers.has(number) }
 }
 
-// The first stretch from `now` on that's too long, with every booking that's in it.
+// The first stretch from `now` on that's too long for a route that's due.
 pub fn first_misfit(lines: [Line], holds: [Hold], now: Moment) -> Block? {
-  for peak in peaks_of(holds.map(hold => hold.outage), now) {
-    for line in lines {
-      stretch = stretches_on(line, peak.dead).first_where(it => it.is_too_long(line)) else continue
-      numbers = holders_of(holds, stretch.section_ids, peak.at)
-      return Block { route: line.route, battery: line.battery, stretch, at: peak.at, numbers }
-    }
+  lines.filter_map(line => line_misfit(line, holds, now)).min_by(block => block.at)
+}
+
+fn line_misfit(line: Line, holds: [Hold], now: Moment) -> Block? {
+  outages = holds.filter(it => runs_through(line, it.outage.section_ids)).map(it => it.outage)
+  for peak in peaks_of(outages, now, rests: line.rests) {
+    if misfits_at(line, holds, peak).first() is some(block) { return block }
   }
 
   none
+}
+
+// Each stretch that's too long then, with every booking that's in it.
+pub fn misfits_at(line: Line, holds: [Hold], peak: Peak) -> List<Block> {
+  stretches_on(line, peak.dead).filter(it => it.is_too_long(line)).map(stretch => Block {
+    route: line.route,
+    battery: line.battery,
+    stretch,
+    at: peak.at,
+    numbers: holders_of(holds, stretch.section_ids, peak.at),
+  })
 }
 
 // The first start after `wanted`'s at which the same work would fit. Room is only made when
@@ -222,7 +229,8 @@ spec fn Hold.has(self, section_id: Text, at: Moment) -> Bool {
   @outage.start <= at < @outage.end and @outage.section_ids.has(section_id)
 }
 
-// At that moment in the request's hours, it would be part of this stretch, which is too long.
+// At that moment in the request's hours, the route is due, and the request would be part of this
+// stretch, which is too long.
 pub spec fn strands(
   line: Line,
   others: [Hold],
@@ -231,6 +239,7 @@ pub spec fn strands(
   stretch: Stretch,
 ) -> Bool {
   wanted.start <= at < wanted.end
+    and line.rests.is_due(at)
     and is_measured(line, stretch)
     and stretch.is_too_long(line)
     and (any id in stretch.section_ids { wanted.section_ids.has(id) })
@@ -289,7 +298,8 @@ pub proof fn blocks_agree_with_the_rule(
   claim every dead: List<Text> {
     if (every id: Text { dead.has(id) == (held.has(id) or wanted.section_ids.has(id)) })
         and stretches_on(line, dead) returns _ {
-      is_blocked_at(line, others, wanted, at) == not is_passable(line, dead)
+      is_blocked_at(line, others, wanted, at)
+        == (line.rests.is_due(at) and not is_passable(line, dead))
     }
   } by {
     prove every stretch: Stretch {
@@ -300,7 +310,7 @@ pub proof fn blocks_agree_with_the_rule(
   }
 }
 
-proof fn blocked_since_last_start(
+proof fn blocked_since_last_peak(
   line: Line,
   others: [Hold],
   wanted: Outage,
@@ -308,6 +318,7 @@ proof fn blocked_since_last_start(
   at: Moment,
 ) {
   require wanted.start <= start <= at
+    and line.rests.is_due(start)
     and every hold in others { not (start < hold.outage.start <= at) }
   claim if is_blocked_at(line, others, wanted, at) { is_blocked_at(line, others, wanted, start) }
 }

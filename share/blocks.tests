@@ -1,5 +1,6 @@
 import ./battery { FewSections, Hundreds, SectionNumber, ids, is_safe_plan, small_line }
 import ./network { Ends }
+import ./rest { Rests, suspended }
 
 type Hour = Int where 0 <= it <= 6
 
@@ -14,9 +15,15 @@ fn outage(sections: [SectionNumber], start: Int, end: Int) -> Outage {
 // The sections are 100 to 600 m long, and the buses can go 1,000 m.
 const six_sections = [small_line([0, 1, 2, 3, 4, 5], 10, :charge)]
 
-fn found(others: [Outage], wanted: Outage) -> List<Text> {
+// Each pair is a suspension's first hour and its end.
+fn resting(hours: [(Int, Int)]) -> List<Line> {
+  suspensions = hours.map(((start, end)) => suspended(hour(start), hour(end)))
+  [Line { ..six_sections[0], rests: Rests { suspensions } }]
+}
+
+fn found(others: [Outage], wanted: Outage, rests: [(Int, Int)] = []) -> List<Text> {
   holds = List.filled_by(others.size, at => Hold { number: at + 1, outage: others[at] })
-  blocks_for(six_sections, holds, wanted).map(block => {
+  blocks_for(resting(rests), holds, wanted).map(block => {
     numbers = block.numbers.map(number => " #{number}").join("")
     "{block.stretch.meters} m at {block.at.seconds() / 3600}{numbers}"
   })
@@ -40,6 +47,18 @@ test "a stretch that's too long elsewhere on the route doesn't block" {
   expect found([outage([4], 0, 9), outage([5], 0, 9)], outage([0], 2, 4)).is_empty()
 }
 
+test "a request is blocked from the first time that its route is due" {
+  expect found([], outage([4, 5], 2, 6), rests: [(2, 4), (4, 6)]).is_empty()
+  expect found([], outage([4, 5], 2, 6), rests: [(3, 6)]) == ["1100 m at 2"]
+  expect found([], outage([4, 5], 2, 6), rests: [(0, 3), (4, 9)]) == ["1100 m at 3"]
+}
+
+test "a booking that's gone by the end of a rest isn't named, and nor is one after the request" {
+  others = [outage([5], 1, 4), outage([5], 2, 5), outage([4, 5], 0, 9)]
+  expect found(others[..2], outage([4], 1, 6), rests: [(1, 4)]) == ["1100 m at 4 #2"]
+  expect found(others, outage([4], 1, 3), rests: [(0, 4)]).is_empty()
+}
+
 test "the next free start skips a gap that's too short" {
   others = [
     Hold { number: 1, outage: outage([5], 0, 3) },
@@ -55,8 +74,13 @@ test "a request is blocked just when the proved check would refuse it" (
   other_route: FewSections,
   battery: Hundreds,
   ends: Ends,
+  pauses: List<(Hour, Hour)>,
 ) {
-  lines = [small_line([0, 1, 2, 3, 4, 5], battery, ends), small_line(other_route, 12, :charge)]
+  rests = resting(pauses.map(((start, more_hours)) => (start, start + more_hours + 1)))[0].rests
+  lines = [
+    Line { ..small_line([0, 1, 2, 3, 4, 5], battery, ends), rests },
+    small_line(other_route, 12, :charge),
+  ]
   var accepted = List<Hold>()
   for number, job in jobs {
     wanted = outage([job.first, job.second], job.start, job.start + job.more_hours + 1)

@@ -132,7 +132,7 @@ fn State.has_safe_plan(self, now: Moment) -> Bool {
   lines = @current_lines()
   prove every moment: Moment {
     if moment >= now {
-      battery.is_safe_at(lines, outages, moment) == @lets_buses_through(@planned_wire(moment))
+      (every line in lines { battery.is_safe_at(line, outages, moment) }) == @lets_buses_through(@planned_wire(moment))
     }
   } by {
     lines_agree(self, lines, battery.dead_then(outages, moment), @planned_wire(moment))
