@@ -21,6 +21,15 @@ pub fn DailyBreak.has(self, moment: Moment) -> Bool {
 
 fn DailyBreak.is_overnight(self) -> Bool { @end.ms_since_midnight() < @start.ms_since_midnight() }
 
+fn DailyBreak.covers(self, other: DailyBreak) -> Bool {
+  claim if result { every moment: Moment { @has(moment) or not other.has(moment) } }
+
+  starts_first = @start.ms_since_midnight() <= other.start.ms_since_midnight()
+  ends_last = other.end.ms_since_midnight() <= @end.ms_since_midnight()
+  if @is_overnight() == other.is_overnight() { return starts_first and ends_last }
+  @is_overnight() and (starts_first or ends_last)
+}
+
 fn next_quarter(moment: Moment) -> Moment { moment.round_down(quarter_hour) + quarter_hour }
 
 // ## Suspensions
@@ -77,4 +86,38 @@ pub fn Rests.due_from(self, from: Moment) -> Moment {
       return at
     }
   }
+}
+
+// The first moment from `from` up to `until` at which the route is due, but rested under `was`.
+pub fn Rests.first_lost(self, was: Rests, from: Moment, until: Moment) -> Moment? {
+  claim if result is some(at) { from <= at < until and @is_due(at) and not was.is_due(at) }
+  claim every moment: Moment {
+    if from <= moment < until and @is_due(moment) and not was.is_due(moment) {
+      result is some(at) and at <= moment
+    }
+  }
+
+  var first = if was.daily_break is some(daily) { @first_due_in(daily, from, until) } else { until }
+  for suspension in was.suspensions {
+    if @suspensions.has(suspension) { continue }
+    at = @due_from(max(from, suspension.start))
+    if suspension.has(at) { first = min(first, at) }
+  }
+
+  if first < until { first } else { none }
+}
+
+// Returns `until` or later if there's no such moment before it.
+fn Rests.first_due_in(self, daily: DailyBreak, from: Moment, until: Moment) -> Moment {
+  claim if result < until { from <= result and @is_due(result) and daily.has(result) }
+  claim every moment: Moment {
+    if from <= moment < min(result, until) { not (@is_due(moment) and daily.has(moment)) }
+  }
+
+  if @daily_break is some(own) and own.covers(daily) { return until }
+
+  // Some quarter hour of each day is lost, so this soon ends once the suspensions have.
+  var at = @due_from(from)
+  while at < until and not daily.has(at) { at = @due_from(next_quarter(at)) }
+  at
 }

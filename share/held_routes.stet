@@ -1,0 +1,90 @@
+// A route that's due is held whenever the wire that's off is too long for it. Here `off` is that
+// wire, each booking's until it's expected back, so there's only ever less of it as time goes on.
+import ./battery { Line, Outage, Peak, can_run, dead_then, is_passable }
+import ./blocks { Block, Hold, misfits_at }
+import ./booking { forever }
+
+// The stretches that hold the route now, or else those that will when it's next due.
+pub fn holding_stretches(line: Line, off: [Hold], now: Moment) -> List<Block> {
+  spec outages = off.map(hold => hold.outage)
+  require every hold in off { hold.outage.start <= now }
+
+  // No hold goes untold, or is told as later than it is. So one that's under way is told as such.
+  claim every moment: Moment {
+    if now <= moment and not line.legs.is_empty() and is_held(line, outages, moment) {
+      any block in result { block.at <= moment }
+    }
+  }
+
+  claim every block in result {
+    block.route == line.route and now <= block.at and is_held(line, outages, block.at)
+  }
+
+  misfits_at(line, off, peak_at(off.map(hold => hold.outage), line.rests.due_from(now)))
+}
+
+// Finds the first time at which a dispatcher's change from `was` to `line` would hold the route,
+// when it otherwise wouldn't be held. `was` is none for a new route.
+pub fn new_hold(was: Line?, line: Line, off: [Hold], now: Moment) -> Block? {
+  if was == line { return none }
+  outages = off.map(hold => hold.outage)
+  at = try first_new_hold(was, line, outages, now)
+  misfits_at(line, off, peak_at(outages, at)).first() else panic("a held route has such a stretch")
+}
+
+fn first_new_hold(was: Line?, line: Line, off: [Outage], now: Moment) -> Moment? {
+  require every outage in off { outage.start <= now }
+  claim if result is some(at) { now <= at and is_newly_held(was, line, off, at) }
+  claim every moment: Moment {
+    if now <= moment < forever and is_newly_held(was, line, off, moment) {
+      result is some(at) and at <= moment
+    }
+  }
+
+  // Until then it's held whenever it's due. That's new if it used to have room, or used to rest.
+  until = clear_from(line, off, now)
+  had_room =
+    line.rests.due_from(if was is some(earlier) { clear_from(earlier, off, now) } else { now })
+  rested = if was is some(earlier) {
+    line.rests.first_lost(earlier.rests, now, until)
+  } else {
+    none
+  }
+
+  at = min(had_room, rested else forever)
+  if at < until { at } else { none }
+}
+
+// When enough wire is expected back for the route's buses to get through.
+fn clear_from(line: Line, off: [Outage], now: Moment) -> Moment {
+  require every outage in off { outage.start <= now }
+  claim now <= result or result == forever
+  claim result <= forever
+  claim every moment: Moment {
+    if now <= moment < forever {
+      is_passable(line, dead_then(off, moment)) == (result <= moment)
+    }
+  }
+
+  var clear = forever
+  for at in [now] + off.map(outage => outage.end) {
+    if now <= at < clear and can_run(line, peak_at(off, at).dead) { clear = at }
+  }
+
+  clear
+}
+
+fn peak_at(off: [Outage], at: Moment) -> Peak {
+  claim result.at == at and battery.is_true_to(off, result)
+
+  dead = off.filter(outage => outage.start <= at < outage.end).flat_map(it => it.section_ids)
+  Peak { at, dead }
+}
+
+spec fn is_held(line: Line, off: [Outage], moment: Moment) -> Bool {
+  line.rests.is_due(moment) and not is_passable(line, dead_then(off, moment))
+}
+
+spec fn is_newly_held(was: Line?, line: Line, off: [Outage], moment: Moment) -> Bool {
+  is_held(line, off, moment) and not (was is some(earlier) and is_held(earlier, off, moment))
+}
