@@ -25,7 +25,14 @@ pub fn line_for(network: Network, route: Route) -> Line {
     Leg { section_id, meters: section.details.meters }
   })
 
-  Line { route: route.details.name, battery: route.details.battery, ends: route.details.ends, legs }
+  rests = Rests { daily_break: route.daily_break }
+  Line {
+    route: route.details.name,
+    battery: route.details.battery,
+    ends: route.details.ends,
+    legs,
+    rests,
+  }
 }
 
 pub fn lines_of(network: Network) -> List<Line> {
@@ -35,11 +42,12 @@ pub fn lines_of(network: Network) -> List<Line> {
   network.routes.map(route => line_for(network, route))
 }
 
-// The line has the route's own number, battery and ends, and each of its sections, in order, with
-// the length that the network gives it.
+// The line has the route's own number, battery, ends and rests, and each of its sections, in order,
+// with the length that the network gives it.
 pub spec fn is_line_for(network: Network, route: Route, line: Line) -> Bool {
   details = route.details
   (line.route, line.battery, line.ends) == (details.name, details.battery, details.ends)
+    and line.rests == Rests { daily_break: route.daily_break }
     and line.legs.size == details.section_ids.size
     and every at, leg in line.legs {
       leg.section_id == details.section_ids[at] and any section in network.sections {

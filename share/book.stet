@@ -1,10 +1,11 @@
 // The open bookings, and whether there's room among them for another. The server decides with
 // this, and the page uses it to say so beforehand.
-import ./battery { Outage, lines_of }
+import ./battery { Line, Outage, line_for, lines_of }
 import ./blocks { Block, Hold, blocks_for, first_misfit, without_repeats }
-import ./booking { Booking, forever }
+import ./booking { Booking }
 import ./crew { CrewDetails }
-import ./network { Network }
+import ./held_routes { new_hold }
+import ./network { Network, Route }
 import ./prague
 import ./words
 
@@ -17,6 +18,10 @@ pub fn Book.shutdown(self, number: Int) -> read Shutdown? {
   @open.first_where(it => it.booking.number == number)
 }
 
+pub fn Book.line(self, route: Route) -> Line { line_for(@network, route) }
+
+pub fn Book.lines(self) -> List<Line> { lines_of(@network) }
+
 // `except` is the booking that's being changed, which mustn't stand in its own way.
 pub fn Book.holds(self, except: Int? = none) -> List<Hold> {
   @open
@@ -25,23 +30,20 @@ pub fn Book.holds(self, except: Int? = none) -> List<Hold> {
 }
 
 pub fn Book.blocks(self, wanted: Outage, except: Int? = none) -> List<Block> {
-  without_repeats(blocks_for(lines_of(@network), @holds(except), wanted))
+  without_repeats(blocks_for(@lines(), @holds(except), wanted))
 }
 
-// What would be too long if this booking's wire went off now, beside the wire that already is.
+// What would be too long before this booking's end if its wire went off now, beside the wire that
+// already is.
 pub fn Book.switching_blocks(self, booking: Booking) -> List<Block> {
   others = @switched_off().filter(hold => hold.number != booking.number)
-  without_repeats(blocks_for(lines_of(@network), others, @from_now_on(booking)))
+  without_repeats(blocks_for(@lines(), others, booking.plan.outage_from(@now)))
 }
 
 fn Book.switched_off(self) -> List<Hold> {
   @open
     .filter(it => it.booking.status is :off(_))
-    .map(it => Hold { number: it.booking.number, outage: @from_now_on(it.booking) })
-}
-
-fn Book.from_now_on(self, booking: Booking) -> Outage {
-  Outage { section_ids: booking.plan.section_ids, start: @now, end: forever }
+    .map(it => Hold { number: it.booking.number, outage: it.booking.expected_outage(@now) })
 }
 
 // What keeps an accepted booking from being switched off. Only a late crew can.
@@ -62,13 +64,17 @@ pub fn Book.others_holding_off(self, section_id: Str, except: Int) -> List<Shutd
   )
 }
 
-// Finds bookings that no longer fit after the network has changed. A late crew holding up a
-// neighbor isn't the change's doing, so late crews only count against wire that's off.
-pub fn Book.misfit(self) -> Block? {
-  lines = lines_of(@network)
+// Finds the first stretch that a dispatcher's change since `before` leaves no room for. A late crew
+// holding up a neighbor isn't the change's doing, so late crews only count against wire that's off.
+pub fn Book.misfit(self, before: Book) -> Block? {
+  off = @switched_off()
+  newly_held = @network.routes.filter_map(route => {
+    new_hold(before.network.route(route.id).map(was => before.line(was)), @line(route), off, @now)
+  })
+
   on_time = Book { ..self, open: @open.filter(it => it.booking.phase(@now) is not :overdue) }
-  if first_misfit(lines, @switched_off(), @now) is some(block) { return block }
-  first_misfit(lines, on_time.holds(), @now)
+  in_plan = first_misfit(@lines(), on_time.holds(), @now)
+  (newly_held + if in_plan is some(block) { [block] } else { [] }).min_by(block => block.at)
 }
 
 // ## In words

@@ -53,7 +53,7 @@ fn work_of(check: Check, book: Book) -> Int {
     has_room = match check {
       :plan => is_safe_plan(lines, outages, book.now)
       :request => book.blocks(wanted).is_empty()
-      :network => book.misfit() is none
+      :network => book.misfit(book) is none
       :diagram =>
         picture_at(lines, bookings, hour(500), book.now).present.all(it => it.standing is :reserved)
     }

@@ -1,4 +1,5 @@
 // The overhead wire, as the dispatcher lists it. A form shows the message after each `where`.
+import ./rest { DailyBreak }
 
 pub type Code = Text
   where not it.is_blank() and it.char_count() <= 8, "Enter up to 8 characters, such as 12 or A4."
@@ -28,11 +29,13 @@ pub table Ends | label: Str                    | effect: Str {
 // The sections are in the order that a bus drives them, and one may come more than once.
 pub data RouteDetails { name: Code, battery: BatteryDistance, ends: Ends, section_ids: SectionIds }
 
-pub data Route { key id: Text, details: RouteDetails }
+pub data Route { key id: Text, details: RouteDetails, daily_break: DailyBreak? = none }
 
 pub data Network { sections: List<Section>, routes: List<Route> }
 
 pub fn Network.section(self, id: Str) -> read Section? { @sections.first_where(it => it.id == id) }
+
+pub fn Network.route(self, id: Str) -> read Route? { @routes.first_where(it => it.id == id) }
 
 pub fn Network.sections_with(self, ids: [Text]) -> List<Section> {
   ids.filter_map(id => copy @section(id))

@@ -1,9 +1,11 @@
-// What a crew types to reserve wire. The page reads it for its preview as the server does.
+// What a crew types to reserve wire, and a dispatcher to rest a route. The page reads it for its
+// preview as the server does.
 import calls
 import time
 import ./booking { Plan, Work }
 import ./network { SectionIds }
 import ./prague { quarter_hour }
+import ./rest { DailyBreak }
 
 pub data Hours {
   start_day: time.Date,
@@ -67,12 +69,15 @@ fn read_end(day: time.Date, clock: time.TimeOfDay, now: Moment) -> Moment {
 }
 
 fn read_time(day: time.Date, clock: time.TimeOfDay) -> (Moment, Moment) {
+  check_quarter_hour(clock)
+  prague.moments_at(day, clock)
+    else fail calls.invalid("The clocks skip from 02:00 to 03:00 that night. Choose another time.")
+}
+
+fn check_quarter_hour(clock: time.TimeOfDay) {
   if clock.ms_since_midnight() % quarter_hour.ms() != 0 {
     fail calls.invalid("Times go by quarter hours, such as 08:00 or 08:15.")
   }
-
-  prague.moments_at(day, clock)
-    else fail calls.invalid("The clocks skip from 02:00 to 03:00 that night. Choose another time.")
 }
 
 // In the hour that comes twice, a start is read as the first time round and an end as the second.
@@ -96,6 +101,18 @@ pub fn Request.read(self, now: Moment, kept_start: Moment? = none) -> Plan {
 
   (start, end) = @hours.read(now, kept_start)
   Plan { section_ids: @section_ids, start, end, work: @work }
+}
+
+// ## A route's rests
+
+pub fn read_break(start: time.TimeOfDay, end: time.TimeOfDay) -> DailyBreak {
+  check_quarter_hour(start)
+  check_quarter_hour(end)
+  if start == end {
+    fail calls.invalid("A break has to start and end at different times.")
+  }
+
+  DailyBreak { start, end }
 }
 
 // ## The longest booking

@@ -22,7 +22,9 @@ pub fn DailyBreak.has(self, moment: Moment) -> Bool {
 fn DailyBreak.is_overnight(self) -> Bool { @end.ms_since_midnight() < @start.ms_since_midnight() }
 
 fn DailyBreak.covers(self, other: DailyBreak) -> Bool {
-  claim if result { every moment: Moment { @has(moment) or not other.has(moment) } }
+  claim if result {
+    every moment: Moment { @has(moment) or not other.has(moment) }
+  }
 
   starts_first = @start.ms_since_midnight() <= other.start.ms_since_midnight()
   ends_last = other.end.ms_since_midnight() <= @end.ms_since_midnight()

@@ -83,10 +83,11 @@ fn State.current_network(self) -> Network {
     }
   }
 
-  Network {
-    sections,
-    routes: @routes.all().map(row => Route { id: row.key(), details: row.value().details }),
-  }
+  Network { sections, routes: @routes.all().map(row => row.value().shown(row.key())) }
+}
+
+fn SavedRoute.shown(self, id: Str) -> Route {
+  Route { id, details: @details, daily_break: @daily_break }
 }
 
 // It has every section that hasn't been removed and every route, as they were saved, and no other.
@@ -99,9 +100,13 @@ spec fn State.is_shown_by(self, network: Network) -> Bool {
         network.sections.has(Section { id, details: saved.details })
       }
     })
-    and (every route in network.routes { @routes.row(route.id)?.details == route.details })
+    and (every route in network.routes {
+      @routes.row(route.id) == SavedRoute { details: route.details, daily_break: route.daily_break }
+    })
     and every id: Text {
-      if @routes.row(id) is some(saved) { network.routes.has(Route { id, details: saved.details }) }
+      if @routes.row(id) is some(saved) {
+        network.routes.has(Route { id, details: saved.details, daily_break: saved.daily_break })
+      }
     }
 }
 
@@ -131,8 +136,8 @@ pub fn State.put_section(edit self, _dispatcher: Staff, id: Str, take section: S
   @sections.put(id, section)
 }
 
-pub fn State.route_to_change(self, _dispatcher: Staff, id: Str) -> RouteDetails {
-  @routes.get(id)?.details else fail calls.not_found("That route has been removed.")
+pub fn State.route_to_change(self, _dispatcher: Staff, id: Str) -> Route {
+  @routes.get(id)?.shown(id) else fail calls.not_found("That route has been removed.")
 }
 
 pub fn State.put_route(edit self, _dispatcher: Staff, id: Str, take route: RouteDetails) {
@@ -148,7 +153,12 @@ pub fn State.put_route(edit self, _dispatcher: Staff, id: Str, take route: Route
     fail calls.invalid(warning)
   }
 
-  @routes.put(id, SavedRoute { details: route })
+  @routes.put(id, SavedRoute { details: route, daily_break: @routes.get(id)?.daily_break })
+}
+
+pub fn State.put_break(edit self, _dispatcher: Staff, id: Str, daily_break: DailyBreak?) {
+  saved = @routes.get(id) else panic("it has just been read")
+  @routes.put(id, SavedRoute { ..saved, daily_break })
 }
 
 pub fn State.remove_route(edit self, _dispatcher: Staff, id: Str) { @routes.remove(id) }

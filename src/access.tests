@@ -144,6 +144,7 @@ fn set_up_users(name: Str) -> Customer {
     staff: [copy admin, copy clerk],
     staff_only: [
       "/_calls/people/*", "/_calls/sections/*", "/_calls/bus_routes/*", "/_calls/sample/*",
+      "/_calls/rests/*",
     ],
     refused: [
       (signed_out, "/_calls/account/me /_calls/wires/*"),

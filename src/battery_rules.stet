@@ -14,6 +14,9 @@ fn battery_rule(before: State, after: State, edit tx: saved_state.Tx) {
     only_ends_bookings or after.has_safe_plan(tx.now),
   )
 
+  // The clock can hold a route, so this isn't an invariant, which would stop every other change.
+  tx.guard_rule("no change holds a route", holds_no_new_route(before, after, tx.now))
+
   // A change that isn't measured is one that `ending_keeps_plan_safe` proves can't spoil the plan.
   if not tx.skips_proof {
     proved require if only_ends_bookings { after.has_only_ended_bookings_of(before) }
@@ -30,14 +33,20 @@ spec fn State.legs_of(self, route: RouteDetails) -> [Leg] {
   })
 }
 
-spec fn State.lets_buses_through(self, dead: [Text]) -> Bool {
+spec fn State.is_due(self, route_id: Text, moment: Moment) -> Bool {
+  not (@routes.row(route_id)?.daily_break is some(daily) and daily.has(moment))
+}
+
+spec fn State.strands(self, route_id: Text, dead: [Text], moment: Moment) -> Bool {
+  @routes.row(route_id)?.details is some(route)
+    and @is_due(route_id, moment)
+    and not battery.gets_through(@legs_of(route), route.ends, route.battery, dead)
+}
+
+spec fn State.lets_buses_through(self, dead: [Text], moment: Moment) -> Bool {
   opaque
 
-  every id: Text {
-    if @routes.row(id)?.details is some(route) {
-      battery.gets_through(@legs_of(route), route.ends, route.battery, dead)
-    }
-  }
+  every id: Text { not @strands(id, dead, moment) }
 }
 
 spec fn State.is_off(self, section_id: Text) -> Bool {
@@ -73,24 +82,29 @@ spec fn State.planned_wire(self, moment: Moment) -> [Text] {
   @ever_booked().filter(id => @is_planned(id, moment))
 }
 
-spec fn State.is_wire_safe(self) -> Bool {
+spec fn State.is_held(self, route_id: Text, now: Moment) -> Bool {
   opaque
 
-  @lets_buses_through(@off_wire())
+  @strands(route_id, @off_wire(), now)
 }
 
 spec fn State.is_plan_safe_from(self, now: Moment) -> Bool {
   opaque
 
   every moment: Moment {
-    if moment >= now { @lets_buses_through(@planned_wire(moment)) }
+    if moment >= now { @lets_buses_through(@planned_wire(moment), moment) }
   }
 }
 
-// The harm, in the brief's own words and with nothing from battery.stet: wherever a route's
+// The harm, in the brief's own words and with nothing from battery.stet: wherever a due route's
 // sections are dead one after another, their saved lengths add up to no more than its battery.
-pub proof fn no_stretch_exceeds_a_battery(state: State, dead: [Text], route_id: Text) {
-  require state.lets_buses_through(dead)
+pub proof fn no_stretch_exceeds_a_battery(
+  state: State,
+  dead: [Text],
+  route_id: Text,
+  moment: Moment,
+) {
+  require state.lets_buses_through(dead, moment) and state.is_due(route_id, moment)
   claim if state.routes.row(route_id)?.details is some(route) {
     every last in 0..=route.section_ids.size {
       every first in 0..=last {
@@ -105,18 +119,28 @@ pub proof fn no_stretch_exceeds_a_battery(state: State, dead: [Text], route_id: 
 
 // ## The checks
 
+// The wire that's off is only too long for a route that's due if it already was.
+fn holds_no_new_route(before: State, after: State, now: Moment) -> Bool {
+  claim result == every id: Text { before.is_held(id, now) or not after.is_held(id, now) }
+
+  held = after.held_route_ids(now)
+  if held.is_empty() { return true }
+  were_held = before.held_route_ids(now)
+  held.all(id => were_held.has(id))
+}
+
 // Unlike the plan, this counts a late crew's wire.
-fn State.has_safe_wire(self) -> Bool {
-  claim result == @is_wire_safe()
+fn State.held_route_ids(self, now: Moment) -> List<Text> {
+  claim every id: Text { result.has(id) == @is_held(id, now) }
 
   switched_off = @bookings.all_with_key(it => it.over_at, forever).values()
   dead = switched_off
     .filter(saved => saved.booking.status is :off(_))
     .flat_map(saved => saved.booking.plan.section_ids)
   prove every id: Text { dead.has(id) == @is_off(id) }
-  lines = @current_lines()
-  proof lines_agree(self, lines, dead, @off_wire())
-  battery.all_can_run(lines, dead)
+  @current_lines()
+    .filter(((_, line)) => line.rests.is_due(now) and not battery.can_run(line, dead))
+    .map(((id, _)) => copy id)
 }
 
 fn State.has_safe_plan(self, now: Moment) -> Bool {
@@ -129,53 +153,35 @@ fn State.has_safe_plan(self, now: Moment) -> Bool {
     end: booking.plan.end,
   })
 
-  lines = @current_lines()
-  prove every moment: Moment {
-    if moment >= now {
-      (every line in lines { battery.is_safe_at(line, outages, moment) }) == @lets_buses_through(@planned_wire(moment))
-    }
-  } by {
-    lines_agree(self, lines, battery.dead_then(outages, moment), @planned_wire(moment))
-  }
-
+  lines = @current_lines().map(((_, line)) => copy line)
   battery.is_safe_plan(lines, outages, now)
 }
 
-fn State.current_lines(self) -> List<Line> {
+// Each comes with its route's id.
+fn State.current_lines(self) -> List<(Text, Line)> {
   claim @has_lines(result)
 
-  battery.lines_of(@current_network())
+  network = @current_network()
+  network.routes.map(route => (copy route.id, battery.line_for(network, route)))
 }
 
-spec fn State.is_line_of(self, route: RouteDetails, line: Line) -> Bool {
-  (line.route, line.battery, line.ends) == (route.name, route.battery, route.ends)
+spec fn State.is_line_of(self, route_id: Text, line: Line) -> Bool {
+  @routes.row(route_id)?.details is some(route)
+    and (line.route, line.battery, line.ends) == (route.name, route.battery, route.ends)
     and line.legs == @legs_of(route)
+    and every moment: Moment { line.rests.is_due(moment) == @is_due(route_id, moment) }
 }
 
 // Every route has a line, and every line is a route's.
-spec fn State.has_lines(self, lines: [Line]) -> Bool {
+spec fn State.has_lines(self, lines: [(Text, Line)]) -> Bool {
   (every id: Text {
-    if @routes.row(id)?.details is some(route) {
-      any line in lines { @is_line_of(route, line) }
+    if @routes.row(id) is not none {
+      any pair in lines { pair.0 == id }
     }
-  })
-    and every line in lines {
-      any id: Text {
-        @routes.row(id)?.details is some(route) and @is_line_of(route, line)
-      }
-    }
+  }) and every pair in lines { @is_line_of(pair.0, pair.1) }
 }
 
 // ## Lemmas
-
-proof fn lines_agree(state: State, lines: [Line], dead: [Text], same: [Text]) {
-  require state.has_lines(lines) and every id: Text { dead.has(id) == same.has(id) }
-  claim (every line in lines { battery.is_passable(line, dead) }) == state.lets_buses_through(same)
-
-  prove every line in lines {
-    battery.is_passable(line, dead) == battery.is_passable(line, same)
-  }
-}
 
 spec fn State.has_network_of(self, before: State) -> Bool {
   every id: Text {
@@ -183,16 +189,18 @@ spec fn State.has_network_of(self, before: State) -> Bool {
   }
 }
 
-proof fn less_wire_lets_buses_through(before: State, after: State, more: [Text], fewer: [Text]) {
+proof fn less_wire_lets_buses_through(
+  before: State,
+  after: State,
+  more: [Text],
+  fewer: [Text],
+  moment: Moment,
+) {
   require after.has_network_of(before)
-  require before.lets_buses_through(more) and every id in fewer { more.has(id) }
-  claim after.lets_buses_through(fewer)
+  require before.lets_buses_through(more, moment) and every id in fewer { more.has(id) }
+  claim after.lets_buses_through(fewer, moment)
 
-  prove every id: Text {
-    if after.routes.row(id)?.details is some(route) {
-      battery.gets_through(after.legs_of(route), route.ends, route.battery, fewer)
-    }
-  } by {
+  prove every id: Text { not after.strands(id, fewer, moment) } by {
     if after.routes.row(id)?.details is some(route) {
       prove after.legs_of(route) == before.legs_of(route)
     }
@@ -212,13 +220,14 @@ pub proof fn ending_keeps_plan_safe(before: State, after: State, now: Moment) {
   claim after.is_plan_safe_from(now)
 
   prove every moment: Moment {
-    if moment >= now { after.lets_buses_through(after.planned_wire(moment)) }
+    if moment >= now { after.lets_buses_through(after.planned_wire(moment), moment) }
   } by {
     less_wire_lets_buses_through(
       before,
       after,
       before.planned_wire(moment),
       after.planned_wire(moment),
+      moment,
     )
   }
 }
@@ -237,13 +246,14 @@ pub proof fn asking_for_less_keeps_plan_safe(before: State, after: State, now: M
   claim after.is_plan_safe_from(now)
 
   prove every moment: Moment {
-    if moment >= now { after.lets_buses_through(after.planned_wire(moment)) }
+    if moment >= now { after.lets_buses_through(after.planned_wire(moment), moment) }
   } by {
     less_wire_lets_buses_through(
       before,
       after,
       before.planned_wire(moment),
       after.planned_wire(moment),
+      moment,
     )
   }
 }

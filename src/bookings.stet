@@ -92,10 +92,13 @@ pub fn refuse_if_blocked(book: Book, blocks: [Block]) {
   fail calls.invalid(blocks.map(block => book.explain(block)).join(" ")).with_code("blocked")
 }
 
-// A mutation that changes the network calls this afterward. If it fails, the change is undone.
-pub fn check_all_still_fit(db: State, tx: Tx) {
-  book = db.book(db.changer(tx), tx.now)
-  block = book.misfit() else return
+pub fn current_book(db: State, tx: Tx) -> Book { db.book(db.changer(tx), tx.now) }
+
+// A mutation that changes the network or a rest calls this afterward, with the book as it was. If
+// it fails, the change is undone.
+pub fn check_all_still_fit(before: Book, db: State, tx: Tx) {
+  book = current_book(db, tx)
+  block = book.misfit(before) else return
   fail calls.invalid(
     "That leaves no room for {book.mention_all(block.numbers)}. {book.describe(block)}"
   ).with_code("blocked")

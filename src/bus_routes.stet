@@ -2,7 +2,7 @@
 import calls { Edit, Seen }
 import server/backend { Staff, Tx }
 import ../share/network { Route, RouteDetails }
-import ./bookings { check_all_still_fit }
+import ./bookings { check_all_still_fit, current_book }
 import ./state { State }
 
 export mutation add(staff: Staff, edit db: State, edit tx: Tx, details: RouteDetails) -> Text {
@@ -18,24 +18,24 @@ export mutation change(
   id: Text,
   typed: Edit<RouteDetails>,
 ) -> RouteDetails {
-  details = typed.over(db.route_to_change(staff, id))
+  details = typed.over(db.route_to_change(staff, id).details)
   save(staff, edit db, tx, id, details)
   details
 }
 
 export mutation remove(staff: Staff, edit db: State, seen: Seen<Route>) {
   id = seen.value.id
-  seen.check_unchanged(Route { id, details: db.route_to_change(staff, id) })
+  seen.check_unchanged(db.route_to_change(staff, id))
   db.remove_route(staff, id)
 }
 
 fn save(staff: Staff, edit db: State, tx: Tx, id: Str, details: RouteDetails) {
   if details.section_ids.is_empty() { fail calls.invalid("A route needs at least one section.") }
-  listed = db.network_to_change(staff)
-  if details.section_ids.any(section_id => listed.section(section_id) is none) {
+  before = current_book(db, tx)
+  if details.section_ids.any(section_id => before.network.section(section_id) is none) {
     fail calls.invalid("One of those sections has been removed. Take it off the route.")
   }
 
   db.put_route(staff, id, details)
-  check_all_still_fit(db, tx)
+  check_all_still_fit(before, db, tx)
 }

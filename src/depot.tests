@@ -8,8 +8,9 @@ import server/scenarios { TestClient }
 import ../share/booking { Booking }
 import ../share/prague
 import ../share/request { Hours, Request }
+import ../share/rest { clock }
 import ../share/crew { CrewDetails }
-import ../share/network { Ends, RouteDetails, SectionDetails }
+import ../share/network { Ends, Route, RouteDetails, SectionDetails }
 import ./account { joined, signed_in }
 import ./people { id_of }
 import ./sections
@@ -19,6 +20,7 @@ import ./bookings
 import ./wires
 import ./switching
 import ./sample
+import ./rests
 
 // Ann is in the crew Wires, and Bo in Trees.
 pub data Depot { office: TestClient, ann: TestClient, bo: TestClient, section_ids: Map<Text, Text> }
@@ -88,6 +90,28 @@ pub fn Depot.change_route(self, details: RouteDetails) {
   routes = @office.send(Server.wires.whole_network()).routes
   was = routes.first_where(it => it.details.name == details.name) else panic("no such route")
   _ = @office.send(Server.bus_routes.change(was.id, Edit.of(was.details, details)))
+}
+
+pub fn Depot.seen_route(self, name: Str) -> Seen<Route> {
+  routes = @office.send(Server.wires.whole_network()).routes
+  Seen.of(routes.first_where(it => it.details.name == name) else panic("no such route"))
+}
+
+pub fn Depot.set_break(self, name: Str, start: Str, end: Str) {
+  @office.send(Server.rests.set_break(@seen_route(name), clock(start), clock(end)))
+}
+
+pub fn Depot.remove_break(self, name: Str) {
+  @office.send(Server.rests.remove_break(@seen_route(name)))
+}
+
+pub fn Depot.set_length(self, code: Str, meters: Int) {
+  network = @office.send(Server.wires.whole_network())
+  was = network.section(@ids(code)[0]) else panic("no such section")
+  _ = @office.send(Server.sections.change(was.id, Edit.of(was.details, SectionDetails {
+    ..was.details,
+    meters,
+  })))
 }
 
 pub fn Depot.rename_stops(self, code: Str, from: Str, to: Str) {
@@ -168,6 +192,5 @@ pub fn Depot.extend(self, member: TestClient, number: Int, end: Int) {
 }
 
 pub fn Depot.extend_to(self, member: TestClient, number: Int, end: Moment) {
-  (day, clock) = (prague.day_of(end), prague.time_of(end))
-  member.send(Server.switching.extend(@seen(number), day, clock))
+  member.send(Server.switching.extend(@seen(number), prague.day_of(end), prague.time_of(end)))
 }

@@ -10,6 +10,8 @@ import ./account { signed_in }
 import ./depot { Depot, at, listed_ids }
 import ./main { play }
 import ./bookings
+import ./bus_routes
+import ./wires
 
 with scenarios
 
@@ -79,5 +81,19 @@ test "a booking that's too long is switched off and released, but not extended" 
     expect depot.extend_to(depot.ann, 1, at("2028-03-02 09:00")) fails e
       and e.message.starts_with("That's too long.")
     depot.release(depot.ann, 1)
+  })
+}
+
+test "routes that were saved before have no break, and can be given one" {
+  play_on_old_data(depot => {
+    expect depot.office.send(Server.wires.whole_network()).routes.all(it => it.daily_break is none)
+    expect depot.reserve(depot.bo, "25 26", 25, 27) fails e
+      and e.message.starts_with("Route 2 would have 2,150 m")
+    depot.set_break("2", "23:30", "04:30")
+    expect depot.reserve(depot.bo, "25 26", 25, 27) == 2
+
+    _ = depot.office.send(Server.bus_routes.add(depot.route("8", 2_000, "12 12 13")))
+    expect depot.office.send(Server.bus_routes.add(depot.route("10", 2_000, "11 13 14"))) fails e
+      and e.message.starts_with("Section 13 doesn't start at Poliklinika.")
   })
 }

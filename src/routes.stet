@@ -9,6 +9,7 @@ import ./crews
 import ./history
 import ./people
 import ./reset
+import ./rests
 import ./sample
 import ./sections
 import ./state { database }
@@ -31,6 +32,7 @@ pub fn add(edit router: backend.Router) {
   history.add_routes(edit router)
   people.add_routes(edit router)
   reset.add_routes(edit router)
+  rests.add_routes(edit router)
   sample.add_routes(edit router)
   sections.add_routes(edit router)
   switching.add_routes(edit router)

@@ -66,10 +66,6 @@ pub State is saved_state.Stored {
 
     are_listed = has_same_network(before, after) or after.has_whole_routes()
     checks.guard_rule("a route's sections are listed", are_listed)
-    checks.guard_rule(
-      "no stretch that's switched off is too long",
-      not are_listed or after.has_safe_wire(),
-    )
   }
 }
 
@@ -80,5 +76,7 @@ fn has_same_network(before: State, after: State) -> Bool {
 
 pub proof fn new_state_is_valid() {
   claim State {}.has_readable_book()
-  claim State {}.is_wire_safe() and every now: Moment { State {}.is_plan_safe_from(now) }
+  claim every now: Moment {
+    State {}.is_plan_safe_from(now) and every id: Text { not State {}.is_held(id, now) }
+  }
 }

@@ -4,7 +4,7 @@ import server/backend { Staff, Tx }
 import ../share/book { Book }
 import ../share/network { Section, SectionDetails }
 import ../share/words
-import ./bookings { check_all_still_fit }
+import ./bookings { check_all_still_fit, current_book }
 import ./state { SavedSection, State }
 
 export mutation add(staff: Staff, edit db: State, edit tx: Tx, details: SectionDetails) -> Text {
@@ -21,8 +21,9 @@ export mutation change(
   typed: Edit<SectionDetails>,
 ) -> SectionDetails {
   details = typed.over(db.section_to_change(staff, id))
+  before = current_book(db, tx)
   db.put_section(staff, id, SavedSection { details })
-  check_all_still_fit(db, tx)
+  check_all_still_fit(before, db, tx)
   details
 }
 
@@ -30,7 +31,7 @@ export mutation remove(staff: Staff, edit db: State, edit tx: Tx, seen: Seen<Sec
   id = seen.value.id
   details = db.section_to_change(staff, id)
   seen.check_unchanged(Section { id, details })
-  check_unused(db.book(db.changer(tx), tx.now), id)
+  check_unused(current_book(db, tx), id)
   db.put_section(staff, id, SavedSection { details, is_removed: true })
 }
 

@@ -21,6 +21,7 @@ import ../share/booking { Booking, Plan, Status, Step, forever }
 import ../share/crew { Crew, CrewDetails }
 import ../share/network { Ends, Network, Route, RouteDetails, Section, SectionDetails }
 import ../share/prague { DaySpan }
+import ../share/rest { DailyBreak }
 import ../share/stops
 import ./roles { Role }
 
@@ -39,7 +40,7 @@ SectionIndexes is store.Indexes<Text, SavedSection> {
   }
 }
 
-data SavedRoute { details: RouteDetails }
+data SavedRoute { details: RouteDetails, daily_break: DailyBreak? = none }
 
 data RouteIndexes { name: store.Index<Text> }
 

@@ -1,5 +1,6 @@
 // These tests break each rule in rules.stet on purpose. The mutations never do, so nothing else
 // would notice if a rule were weakened or removed.
+import ../share/rest { daily }
 
 fn section(code: Str, meters: Int) -> SavedSection {
   SavedSection { details: SectionDetails { code, from: "Here", to: "There", meters } }
@@ -70,6 +71,8 @@ test "only a dispatcher changes the network" {
 }
 
 test "only a dispatcher changes a route" {
+  expect broken_rule("ann", db => db.routes.put("7", with_break(1_200, "23:30", "04:30")))
+    == "only a dispatcher changes the network"
   expect broken_rule("dana", db => db.routes.remove("7")) is none
   expect broken_rule("ann", db => db.routes.remove("7")) == "only a dispatcher changes the network"
 }
@@ -280,6 +283,8 @@ test "a new booking begins as reserved" {
   }) == untrue
 }
 
+const new_hold = "no change holds a route"
+
 test "no stretch that's switched off is too long, even if the plan says that it's over" {
   var before = sample_state()
   set(edit before, 2, :switched_off, plan("2", 5, 6), :off(hour(5)))
@@ -287,7 +292,34 @@ test "no stretch that's switched off is too long, even if the plan says that it'
   set(edit before, third, :switched_off, plan("3", 5, 6), :off(hour(5)))
   expect broken_from(before, "dana", db => {
     set(edit db, 1, :switched_off, plan("1", 9, 12), :off(hour(10)))
-  }) == "no stretch that's switched off is too long"
+  }) == new_hold
+}
+
+// It's 11:00 in Prague.
+fn with_break(battery: Int, start: Str, end: Str) -> SavedRoute {
+  SavedRoute { ..route(battery, ["1", "2", "3"]), daily_break: daily(start, end) }
+}
+
+test "a stretch in the plan may only be too long during a break" {
+  // The two bookings overlap from 12:00 to 13:00 in Prague.
+  expect broken_rule("dana", db => db.routes.put("7", with_break(600, "12:00", "13:00"))) is none
+  (start, end) = each(("12:15", "13:00"), ("12:00", "12:45"))
+  expect broken_rule("dana", db => db.routes.put("7", with_break(600, start, end)))
+    == "no stretch in the plan is too long"
+}
+
+test "a route that's held stops no other change, but no change holds one" {
+  var before = sample_state()
+  set(edit before, 1, :canceled, plan("1", 9, 12), :canceled)
+  set(edit before, 2, :switched_off, plan("2", 5, 6), :off(hour(5)))
+  (resting, held) = (with_break(599, "06:00", "11:15"), with_break(599, "06:00", "11:00"))
+  before.routes.put("7", resting)
+  expect broken_from(before, "dana", db => db.routes.put("7", held)) == new_hold
+
+  before.routes.put("7", held)
+  expect broken_from(before, "dana", db => db.sections.put("1", section("1", 500))) is none
+  twin = SavedRoute { details: RouteDetails { ..held.details, name: "8" } }
+  expect broken_from(before, "dana", db => db.routes.put("8", twin)) == new_hold
 }
 
 test "a crew or a section keeps its row" {

@@ -51,7 +51,7 @@ view ChangeRoute(id: Text) at "/network/routes/{id}" in Shell {
   live network = await Server.wires.whole_network()
 
   <title>"Change a route"</title>
-  if @network.routes.first_where(it => it.id == id) is some(route) {
+  if @network.route(id) is some(route) {
     <RouteEditor key={route.id} network={@network} route={route}/>
   } else {
     <h1>"That route has been removed."</h1>
