@@ -1,7 +1,7 @@
 // The battery rule. The spec functions say what it means, and the checks are proved to agree with
 // them exactly, so they neither pass a stretch that's too long nor refuse one that isn't.
 import ./network { BatteryDistance, Ends, Length, Network, Route }
-import ./rest { Rests }
+import ./rest { Rests, Suspension }
 
 pub data Leg { section_id: Text, meters: Length }
 
@@ -17,15 +17,19 @@ pub data Line {
 // Sections that are dead from `start` up to, but not including, `end`.
 pub data Outage { section_ids: List<Text>, start: Moment, end: Moment }
 
-pub fn line_for(network: Network, route: Route) -> Line {
-  claim is_line_for(network, route, result)
+pub fn line_for(network: Network, suspensions: [Suspension], route: Route) -> Line {
+  claim is_line_for(network, suspensions, route, result)
 
   legs = route.details.section_ids.map(section_id => {
     section = network.section(section_id) else panic("a route's sections are listed")
     Leg { section_id, meters: section.details.meters }
   })
 
-  rests = Rests { daily_break: route.daily_break }
+  rests = Rests {
+    daily_break: route.daily_break,
+    suspensions: suspensions.filter(it => it.route_id == route.id),
+  }
+
   Line {
     route: route.details.name,
     battery: route.details.battery,
@@ -35,19 +39,25 @@ pub fn line_for(network: Network, route: Route) -> Line {
   }
 }
 
-pub fn lines_of(network: Network) -> List<Line> {
+pub fn lines_of(network: Network, suspensions: [Suspension]) -> List<Line> {
   claim result.size == network.routes.size
-  claim every at, line in result { is_line_for(network, network.routes[at], line) }
+  claim every at, line in result { is_line_for(network, suspensions, network.routes[at], line) }
 
-  network.routes.map(route => line_for(network, route))
+  network.routes.map(route => line_for(network, suspensions, route))
 }
 
 // The line has the route's own number, battery, ends and rests, and each of its sections, in order,
 // with the length that the network gives it.
-pub spec fn is_line_for(network: Network, route: Route, line: Line) -> Bool {
+pub spec fn is_line_for(
+  network: Network,
+  suspensions: [Suspension],
+  route: Route,
+  line: Line,
+) -> Bool {
   details = route.details
   (line.route, line.battery, line.ends) == (details.name, details.battery, details.ends)
-    and line.rests == Rests { daily_break: route.daily_break }
+    and line.rests.daily_break == route.daily_break
+    and line.rests.suspensions == suspensions.filter(it => it.route_id == route.id)
     and line.legs.size == details.section_ids.size
     and every at, leg in line.legs {
       leg.section_id == details.section_ids[at] and any section in network.sections {

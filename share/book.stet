@@ -7,20 +7,22 @@ import ./crew { CrewDetails }
 import ./held_routes { new_hold }
 import ./network { Network, Route }
 import ./prague
+import ./rest { Suspension }
 import ./words
 
 // A booking as someone is shown it. `may_act` says whether it's theirs to change.
 pub data Shutdown { booking: Booking, crew: CrewDetails, may_act: Bool }
 
-pub data Book { network: Network, open: List<Shutdown>, now: Moment }
+// `suspensions` has at least those that aren't over.
+pub data Book { network: Network, suspensions: List<Suspension>, open: List<Shutdown>, now: Moment }
 
 pub fn Book.shutdown(self, number: Int) -> read Shutdown? {
   @open.first_where(it => it.booking.number == number)
 }
 
-pub fn Book.line(self, route: Route) -> Line { line_for(@network, route) }
+pub fn Book.line(self, route: Route) -> Line { line_for(@network, @suspensions, route) }
 
-pub fn Book.lines(self) -> List<Line> { lines_of(@network) }
+pub fn Book.lines(self) -> List<Line> { lines_of(@network, @suspensions) }
 
 // `except` is the booking that's being changed, which mustn't stand in its own way.
 pub fn Book.holds(self, except: Int? = none) -> List<Hold> {

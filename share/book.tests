@@ -38,14 +38,19 @@ fn book_of(shape: Shape, count: Int) -> Book {
     }
   })
 
-  Book { network: Network { sections, routes: [Route { id: "1", details }] }, open, now: hour(0) }
+  Book {
+    network: Network { sections, routes: [Route { id: "1", details }] },
+    suspensions: [],
+    open,
+    now: hour(0),
+  }
 }
 
 type Check = plan | request | network | diagram
 
 // The bytes that a check allocates stand for its work, since they're the same on every machine.
 fn work_of(check: Check, book: Book) -> Int {
-  (lines, outages) = (lines_of(book.network), book.holds().map(hold => hold.outage))
+  (lines, outages) = (book.lines(), book.holds().map(hold => hold.outage))
   wanted = Outage { section_ids: ["5"], start: hour(0), end: hour(2_000) }
   bookings = book.open.map(it => it.booking)
   var has_room = false

@@ -115,6 +115,39 @@ pub fn read_break(start: time.TimeOfDay, end: time.TimeOfDay) -> DailyBreak {
   DailyBreak { start, end }
 }
 
+// These follow a booking's rules, but a time that comes twice is read so that the rest is shorter.
+pub fn Hours.read_suspension(self, now: Moment) -> (Moment, Moment) {
+  claim if succeeds {
+    now.round_down(quarter_hour) <= result.0 < result.1 and now < result.1
+  }
+
+  (_, start) = read_time(@start_day, @start_time)
+  if start < now.round_down(quarter_hour) { fail calls.invalid("That start has already passed.") }
+  (start, read_suspension_end(start, @end_day, @end_time, now))
+}
+
+// Once a suspension has begun, its days count from today, as an extension's do.
+pub fn read_suspension_end(
+  start: Moment,
+  day: time.Date,
+  clock: time.TimeOfDay,
+  now: Moment,
+) -> Moment {
+  claim if succeeds { start < result and now < result }
+
+  (end, _) = read_time(day, clock)
+  if end <= now { fail calls.invalid("That end has already passed.") }
+  if end <= start { fail calls.invalid("The end has to be after the start.") }
+  from = max(start, now)
+  if is_too_long(from, end) {
+    fail calls.invalid(
+      "That's too long. A suspension's last day can be at most {max_days} days after {if start <= now { "today" } else { "its first" }}, so it has to end by {prague.text(latest_end(from), now)}."
+    )
+  }
+
+  end
+}
+
 // ## The longest booking
 
 const max_days = 31

@@ -55,6 +55,15 @@ pub fn Suspension.until(self) -> Moment {
 
 pub fn Suspension.has(self, moment: Moment) -> Bool { @start <= moment < @until() }
 
+pub fn Suspension.is_open(self, now: Moment) -> Bool { @called_off_at is none and now < @end }
+
+// What someone did to a suspension, for its history.
+pub table SuspensionStep | label: Str {
+  suspended              | "Suspended"
+  end_changed            | "End changed"
+  called_off             | "Called off"
+}
+
 // ## All of a route's rests
 
 pub data Rests { daily_break: DailyBreak? = none, suspensions: List<Suspension> = [] }

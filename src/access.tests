@@ -16,6 +16,8 @@ import ./bus_routes
 import ./switching
 import ./history
 import ./reset
+import ./rests
+import ./wires
 import ./crews
 import ./sample
 
@@ -167,7 +169,13 @@ fn use_the_book(admin: TestClient, member: TestClient, name: Str) {
     admin.send(Server.bus_routes.remove(Seen.of(Route { id, details: trial })))
   }
 
-  _ = admin.send(Server.bus_routes.add(details))
+  route_id = admin.send(Server.bus_routes.add(details))
+  for _ in 0..2 {
+    admin.send(Server.rests.suspend(route_id, Hours(hour(12), hour(14)), name))
+  }
+
+  suspensions = admin.send(Server.wires.open_book()).suspensions
+  admin.send(Server.rests.call_off(Seen.of(suspensions.last() else never)))
   _ = member.send(Server.history.month(time.date(hour(10)).year_month()))
 
   request = Request { section_ids: [section_id], hours: Hours(hour(10), hour(14)), work: name }

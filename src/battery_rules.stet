@@ -35,6 +35,11 @@ spec fn State.legs_of(self, route: RouteDetails) -> [Leg] {
 
 spec fn State.is_due(self, route_id: Text, moment: Moment) -> Bool {
   not (@routes.row(route_id)?.daily_break is some(daily) and daily.has(moment))
+    and not any number: Int {
+      @suspensions.row(number)?.suspension is some(suspension)
+        and suspension.route_id == route_id
+        and suspension.has(moment)
+    }
 }
 
 spec fn State.strands(self, route_id: Text, dead: [Text], moment: Moment) -> Bool {
@@ -138,7 +143,7 @@ fn State.held_route_ids(self, now: Moment) -> List<Text> {
     .filter(saved => saved.booking.status is :off(_))
     .flat_map(saved => saved.booking.plan.section_ids)
   prove every id: Text { dead.has(id) == @is_off(id) }
-  @current_lines()
+  @current_lines(now)
     .filter(((_, line)) => line.rests.is_due(now) and not battery.can_run(line, dead))
     .map(((id, _)) => copy id)
 }
@@ -153,40 +158,42 @@ fn State.has_safe_plan(self, now: Moment) -> Bool {
     end: booking.plan.end,
   })
 
-  lines = @current_lines().map(((_, line)) => copy line)
+  lines = @current_lines(now).map(((_, line)) => copy line)
   battery.is_safe_plan(lines, outages, now)
 }
 
 // Each comes with its route's id.
-fn State.current_lines(self) -> List<(Text, Line)> {
-  claim @has_lines(result)
+fn State.current_lines(self, now: Moment) -> List<(Text, Line)> {
+  claim @has_lines(result, now)
 
-  network = @current_network()
-  network.routes.map(route => (copy route.id, battery.line_for(network, route)))
+  (network, suspensions) = (@current_network(), @suspensions_after(now))
+  network.routes.map(route => (copy route.id, battery.line_for(network, suspensions, route)))
 }
 
-spec fn State.is_line_of(self, route_id: Text, line: Line) -> Bool {
+spec fn State.is_line_of(self, route_id: Text, line: Line, now: Moment) -> Bool {
   @routes.row(route_id)?.details is some(route)
     and (line.route, line.battery, line.ends) == (route.name, route.battery, route.ends)
     and line.legs == @legs_of(route)
-    and every moment: Moment { line.rests.is_due(moment) == @is_due(route_id, moment) }
+    and every moment: Moment {
+      if moment >= now { line.rests.is_due(moment) == @is_due(route_id, moment) }
+    }
 }
 
 // Every route has a line, and every line is a route's.
-spec fn State.has_lines(self, lines: [(Text, Line)]) -> Bool {
+spec fn State.has_lines(self, lines: [(Text, Line)], now: Moment) -> Bool {
   (every id: Text {
     if @routes.row(id) is not none {
       any pair in lines { pair.0 == id }
     }
-  }) and every pair in lines { @is_line_of(pair.0, pair.1) }
+  }) and every pair in lines { @is_line_of(pair.0, pair.1, now) }
 }
 
 // ## Lemmas
 
 spec fn State.has_network_of(self, before: State) -> Bool {
-  every id: Text {
+  (every id: Text {
     @sections.row(id) == before.sections.row(id) and @routes.row(id) == before.routes.row(id)
-  }
+  }) and every number: Int { @suspensions.row(number) == before.suspensions.row(number) }
 }
 
 proof fn less_wire_lets_buses_through(

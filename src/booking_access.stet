@@ -5,8 +5,9 @@ part of state
 fn Viewer.acts_for(self, crew_id: Str) -> Bool { @is_dispatcher or @crew_id == crew_id }
 
 pub fn State.book(self, viewer: Viewer, now: Moment) -> Book {
-  // Whoever is looking, the book has the whole network, and every booking that isn't over.
-  claim @is_shown_by(result.network)
+  // Whoever is looking, the book has the whole network, and every booking and suspension that
+  // isn't over.
+  claim @is_shown_by(result.network) and @has_suspensions_after(now, result.suspensions)
   claim every number: Int {
     if now < forever
         and @bookings.row(number) is some(saved)
@@ -20,7 +21,7 @@ pub fn State.book(self, viewer: Viewer, now: Moment) -> Book {
   }
 
   open = @open_bookings(now).map(booking => @shutdown_for(viewer, booking))
-  Book { network: @current_network(), open, now }
+  Book { network: @current_network(), suspensions: @suspensions_after(now), open, now }
 }
 
 spec fn State.is_saved(self, booking: Booking) -> Bool {

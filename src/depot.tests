@@ -8,7 +8,7 @@ import server/scenarios { TestClient }
 import ../share/booking { Booking }
 import ../share/prague
 import ../share/request { Hours, Request }
-import ../share/rest { clock }
+import ../share/rest { Suspension, clock }
 import ../share/crew { CrewDetails }
 import ../share/network { Ends, Route, RouteDetails, SectionDetails }
 import ./account { joined, signed_in }
@@ -103,6 +103,26 @@ pub fn Depot.set_break(self, name: Str, start: Str, end: Str) {
 
 pub fn Depot.remove_break(self, name: Str) {
   @office.send(Server.rests.remove_break(@seen_route(name)))
+}
+
+pub fn Depot.suspend(self, name: Str, start: Moment, end: Moment, reason: Str = "Diesel buses") {
+  @office.send(Server.rests.suspend(@seen_route(name).value.id, Hours(start, end), reason))
+}
+
+// Suspensions are numbered from 1, as bookings are.
+pub fn Depot.seen_suspension(self, number: Int) -> Seen<Suspension> {
+  open = @office.send(Server.wires.open_book()).suspensions
+  Seen.of(open.first_where(it => it.number == number) else panic("no such suspension"))
+}
+
+pub fn Depot.change_end(self, number: Int, end: Moment) {
+  @office.send(
+    Server.rests.change_end(@seen_suspension(number), prague.day_of(end), prague.time_of(end))
+  )
+}
+
+pub fn Depot.call_off(self, number: Int) {
+  @office.send(Server.rests.call_off(@seen_suspension(number)))
 }
 
 pub fn Depot.set_length(self, code: Str, meters: Int) {

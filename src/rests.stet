@@ -3,8 +3,8 @@ import calls { Seen }
 import time
 import server/backend { Staff, Tx }
 import ../share/network { Route }
-import ../share/request { read_break }
-import ../share/rest { DailyBreak }
+import ../share/request { Hours, read_break, read_suspension_end }
+import ../share/rest { DailyBreak, Reason, Suspension }
 import ./bookings { check_all_still_fit, current_book }
 import ./state { State }
 
@@ -28,4 +28,52 @@ fn save_break(staff: Staff, edit db: State, tx: Tx, seen: Seen<Route>, daily_bre
   before = current_book(db, tx)
   db.put_break(staff, seen.value.id, daily_break)
   check_all_still_fit(before, db, tx)
+}
+
+// This only adds rest, so it isn't checked for room.
+export mutation suspend(
+  staff: Staff,
+  edit db: State,
+  edit tx: Tx,
+  route_id: Text,
+  hours: Hours,
+  reason: Reason,
+) {
+  route = db.route_to_change(staff, route_id)
+  (start, end) = hours.read_suspension(tx.now)
+  db.add_suspension(staff, tx, route, reason, start, end)
+}
+
+export mutation change_end(
+  staff: Staff,
+  edit db: State,
+  edit tx: Tx,
+  seen: Seen<Suspension>,
+  day: time.Date,
+  clock: time.TimeOfDay,
+) {
+  saved = open_suspension(staff, db, tx.now, seen)
+  end = read_suspension_end(saved.start, day, clock, tx.now)
+  if end == saved.end { return }
+  before = current_book(db, tx)
+  db.record_suspension(staff, tx, seen.value.number, :end_changed, Suspension { ..saved, end })
+  check_all_still_fit(before, db, tx)
+}
+
+export mutation call_off(staff: Staff, edit db: State, edit tx: Tx, seen: Seen<Suspension>) {
+  called_off = Suspension { ..open_suspension(staff, db, tx.now, seen), called_off_at: tx.now }
+  before = current_book(db, tx)
+  db.record_suspension(staff, tx, seen.value.number, :called_off, called_off)
+  check_all_still_fit(before, db, tx)
+}
+
+fn open_suspension(staff: Staff, db: State, now: Moment, seen: Seen<Suspension>) -> Suspension {
+  saved = db.suspension_to_change(staff, seen.value.number)
+  if saved.called_off_at is not none { fail calls.invalid("That suspension has been called off.") }
+  if saved.end <= now {
+    fail calls.invalid("That suspension is over. Make a new one.")
+  }
+
+  seen.check_unchanged(saved)
+  saved
 }

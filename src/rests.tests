@@ -1,12 +1,14 @@
 // Breaks and suspensions, on the sample network. Sections 25 and 26 are 2,150 m together, and route
 // 2's buses can go 1,500 m.
 import calls { Edit }
+import tasks
 import server/scenarios { wait }
 import ../share/request { Hours, Request }
 import ../share/rest { clock }
-import ./depot { Depot, at }
+import ./depot { Depot, at, crew_of, hour }
 import ./main { play }
 import ./bookings
+import ./wires
 
 with scenarios
 
@@ -114,5 +116,143 @@ test "a crew may switch off beside one that's on time, and will be gone when the
     expect depot.extend(depot.ann, 1, 29) fails e
       and e.message.starts_with(too_much("from Tue 2 Mar 04:30"))
     depot.extend_to(depot.ann, 1, at("2027-03-02 04:30"))
+  })
+}
+
+// ## Suspensions
+
+// Booking #1 has 25 and 26 from Friday night's break to the end of Sunday night's.
+fn with_weekend_work() -> Depot {
+  depot = with_night_break()
+  depot.suspend("2", at("2027-03-06 04:30"), at("2027-03-07 23:30"))
+  expect reserve_both(depot, "03-05 23:30", "03-08 04:30") == 1
+  depot
+}
+
+fn leaves_no_room_for_1(message: Str, when: Str) -> Bool {
+  message == "That leaves no room for booking #1 (Wires, until Mon 8 Mar 04:30). {too_much(when)}"
+}
+
+test "rest that a booking needs can't be taken away, but more can be given" {
+  play(() => {
+    depot = with_weekend_work()
+    expect depot.change_end(1, at("2027-03-07 23:15")) fails e
+      and leaves_no_room_for_1(e.message, "from Sun 7 Mar 23:15")
+    expect depot.call_off(1) fails e and leaves_no_room_for_1(e.message, "from Sat 6 Mar 04:30")
+    expect depot.remove_break("2") fails e
+      and leaves_no_room_for_1(e.message, "from Fri 5 Mar 23:30")
+
+    depot.set_break("2", "23:00", "05:00")
+    depot.change_end(1, at("2027-03-07 23:00"))
+    depot.suspend("2", at("2027-03-06 00:00"), at("2027-03-08 00:00"))
+    depot.call_off(1)
+  })
+}
+
+test "a dispatcher takes a rest away just as a crew books wire for it, and only one may" {
+  is_removing_break = each(false, true)
+  play(() => {
+    depot = with_weekend_work()
+    depot.ann.send(Server.bookings.cancel(depot.seen(1)))
+    request = depot.request_between("25 26", "2027-03-05 23:30", "2027-03-08 04:30")
+    asking = Server.bookings.reserve(crew_of(depot.bo), request)
+    (suspension, route) = (depot.seen_suspension(1), depot.seen_route("2"))
+    simulate(only: [], () => {
+      replies = tasks.map_index(2, turn => {
+        if turn == 0 { return depot.bo.post_call(asking) }
+        if is_removing_break {
+          return depot.office.post_call(Server.rests.remove_break(route))
+        }
+
+        depot.office.post_call(Server.rests.call_off(suspension))
+      })
+
+      expect replies.map(reply => reply.status()).sorted() == [200, 400]
+      book = depot.office.send(Server.wires.open_book())
+      has_both_rests = book.suspensions.size == 1 and depot.seen_route("2").value == route.value
+      is_booked = replies[0].status() == 200
+      expect has_both_rests == is_booked and book.open.size == if is_booked { 1 } else { 0 }
+    })
+  })
+}
+
+test "a crew can't change a break or a suspension" {
+  play(() => {
+    depot = with_weekend_work()
+    (route, suspension) = (depot.seen_route("2"), depot.seen_suspension(1))
+    hours = Hours(hour(12), hour(24 * 9))
+    for reply in [
+      depot.ann.post_call(Server.rests.set_break(route, clock("22:00"), clock("06:00"))),
+      depot.ann.post_call(Server.rests.remove_break(route)),
+      depot.ann.post_call(Server.rests.suspend(route.value.id, hours, "Limes")),
+      depot.ann.post_call(Server.rests.change_end(suspension, hours.end_day, hours.end_time)),
+      depot.ann.post_call(Server.rests.call_off(suspension)),
+    ] {
+      expect reply.status() == 403
+    }
+  })
+}
+
+test "a suspension's hours follow a booking's rules" {
+  play(() => {
+    depot = Depot.with_sample()
+    wait(10m)
+    for (start, end, reason) in [
+      ("03-01 09:45", "03-01 12:00", "That start has already passed."),
+      ("03-01 12:05", "03-01 13:00", "Times go by quarter hours, such as 08:00 or 08:15."),
+      ("03-01 12:00", "03-01 12:00", "The end has to be after the start."),
+      (
+        "03-02 08:00",
+        "04-03 00:00",
+        "That's too long. A suspension's last day can be at most 31 days after its first, so it has to end by Fri 2 Apr 23:45.",
+      ),
+    ] {
+      expect depot.suspend("2", at("2027-{start}"), at("2027-{end}")) fails e
+        and e.message == reason
+    }
+
+    skipped = Hours {
+      ..Hours(at("2027-03-28 01:00"), at("2027-03-28 04:00")),
+      start_time: clock("02:30"),
+    }
+
+    expect depot.office.send(
+      Server.rests.suspend(depot.seen_route("2").value.id, skipped, "Masts")
+    ) fails e and e.message.starts_with("The clocks skip")
+
+    depot.suspend("2", hour(10), at("2027-04-01 23:45"))
+    expect depot.change_end(1, at("2027-04-02 08:00")) fails e
+      and e.message.contains("31 days after today, so it has to end by Thu 1 Apr 23:45.")
+    wait(14h)
+    depot.change_end(1, at("2027-04-02 08:00"))
+    expect depot.change_end(1, hour(24)) fails e and e.message == "That end has already passed."
+  })
+}
+
+test "a suspension's time that comes twice is read so that it's shorter" {
+  play(() => {
+    depot = Depot.with_sample()
+    twice = at("2027-10-31 02:30")
+    depot.suspend("2", twice - 2h, twice)
+    depot.suspend("2", twice, twice + 3h)
+    expect depot.seen_suspension(1).value.end == twice
+    expect depot.seen_suspension(2).value.start == twice + 1h
+  })
+}
+
+test "a suspension that's over, called off or changed meanwhile isn't changed again" {
+  play(() => {
+    depot = Depot.with_sample()
+    for _ in 0..3 { depot.suspend("2", hour(10), hour(11)) }
+    seen = [1, 2, 3].map(number => depot.seen_suspension(number))
+    depot.call_off(2)
+    depot.change_end(3, hour(12))
+    wait(1h)
+    expect depot.office.send(Server.rests.call_off(seen[0])) fails e
+      and e.message == "That suspension is over. Make a new one."
+    expect depot.office.send(Server.rests.call_off(seen[1])) fails e
+      and e.message == "That suspension has been called off."
+    expect depot.office.send(Server.rests.call_off(seen[2])) fails e
+      and e.code == "changed_elsewhere"
   })
 }

@@ -9,7 +9,7 @@ pub State is saved_state.Stored {
 
   fn rules(before: State, after: State, edit tx: saved_state.Tx) {
     // A new table won't compile until it's listed here.
-    State { names, crews, crew_ids, sections: _, routes: _, bookings: _ } = after
+    State { names, crews, crew_ids, sections: _, routes: _, bookings: _, suspensions: _ } = after
     is_dispatcher = tx.role >= Role.dispatcher.rank()
 
     only_own_name = names.all_changes(before.names, (member_id, _, _) => member_id == tx.user_id)
@@ -31,6 +31,7 @@ pub State is saved_state.Stored {
     if is_measurable { battery_rule(before, after, edit tx) }
 
     booking_rules(before, after, edit tx)
+    suspension_rules(before, after, edit tx)
     listed_section_rules(before, after, edit tx)
     if is_measurable { joined_route_rule(before, after, edit tx) }
 
@@ -72,6 +73,7 @@ pub State is saved_state.Stored {
 fn has_same_network(before: State, after: State) -> Bool {
   after.sections.all_changes(before.sections, (_, _, _) => false)
     and after.routes.all_changes(before.routes, (_, _, _) => false)
+    and after.suspensions.all_changes(before.suspensions, (_, _, _) => false)
 }
 
 pub proof fn new_state_is_valid() {

@@ -1,5 +1,5 @@
 // What the server saves. The tables are private to this module, so the rest of the server reaches
-// them only through access.stet and booking_access.stet. rules.stet says what every change has to
+// them only through the parts whose names end in access. rules.stet says what every change has to
 // keep true.
 part access
 part battery_rules
@@ -7,6 +7,8 @@ part booking_access
 part booking_rules
 part reference_rules
 part rules
+part suspension_access
+part suspension_rules
 
 import calls
 import time
@@ -19,9 +21,9 @@ import ../share/battery { Leg, Line, Outage }
 import ../share/book { Book, Shutdown }
 import ../share/booking { Booking, Plan, Status, Step, forever }
 import ../share/crew { Crew, CrewDetails }
-import ../share/network { Ends, Network, Route, RouteDetails, Section, SectionDetails }
+import ../share/network { Code, Ends, Network, Route, RouteDetails, Section, SectionDetails }
 import ../share/prague { DaySpan }
-import ../share/rest { DailyBreak }
+import ../share/rest { DailyBreak, Reason, Suspension, SuspensionStep }
 import ../share/stops
 import ./roles { Role }
 
@@ -80,6 +82,24 @@ BookingIndexes is store.Indexes<Int, SavedBooking> {
   }
 }
 
+// `end` is the suspension's as it was after the step.
+pub data SuspensionEvent { step: SuspensionStep, at: Moment, user_id: Text, end: Moment }
+
+// `route_name` is for the record, once the route has been removed.
+pub data SavedSuspension {
+  suspension: Suspension,
+  route_name: Code,
+  history: List<SuspensionEvent>,
+}
+
+data SuspensionIndexes { until: store.Index<Moment> }
+
+SuspensionIndexes is store.Indexes<Int, SavedSuspension> {
+  fn add_keys(edit self, _number: Int, saved: SavedSuspension) {
+    @until.add(saved.suspension.until())
+  }
+}
+
 pub type State {
   // By user id. Show these to others, and not email addresses.
   pub names: store.Table<Text, UserName> = store.Table(),
@@ -88,6 +108,7 @@ pub type State {
   sections: store.Table<Text, SavedSection, store.InMemory, SectionIndexes> = store.Table(),
   routes: store.Table<Text, SavedRoute, store.InMemory, RouteIndexes> = store.Table(),
   bookings: store.Table<Int, SavedBooking, store.InMemory, BookingIndexes> = store.Table(),
+  suspensions: store.Table<Int, SavedSuspension, store.InMemory, SuspensionIndexes> = store.Table(),
 }
 
 pub State is store.Tables

@@ -375,3 +375,87 @@ test "a section isn't removed until its bookings are over, even if no route has 
   broken = broken_from(before, "dana", db => db.sections.put("1", removed))
   if is_over { expect broken is none } else { expect broken == unlisted }
 }
+
+// ## Suspensions
+
+// This saves a step of route 7's only suspension, whatever the step does.
+fn suspend(edit db: State, user_id: Str, step: SuspensionStep, suspension: Suspension) {
+  event = SuspensionEvent { step, at: hour(10), user_id, end: suspension.end }
+  history = (db.suspensions.get(1)?.history else []) + [event]
+  db.suspensions.put(1, SavedSuspension { suspension, route_name: "7", history })
+}
+
+fn hours_off(start: Int, end: Int) -> Suspension {
+  Suspension {
+    number: 1,
+    route_id: "7",
+    reason: "Diesel buses",
+    start: hour(start),
+    end: hour(end),
+  }
+}
+
+fn broken_once_suspended(was: Suspension, make_edit: fn(edit State)) -> Text? {
+  var before = sample_state()
+  suspend(edit before, "dana", :suspended, was)
+  broken_from(before, "dana", make_edit)
+}
+
+test "only a dispatcher suspends a route" {
+  expect broken_rule("dana", db => suspend(edit db, "dana", :suspended, hours_off(10, 12))) is none
+  expect broken_rule("ann", db => suspend(edit db, "ann", :suspended, hours_off(10, 12)))
+    == "only a dispatcher changes the network"
+}
+
+test "a suspension only changes by a step that's recorded" {
+  (was, unrecorded) = (hours_off(8, 12), "a suspension only changes by a step that's recorded")
+  called_off = Suspension { ..was, called_off_at: hour(10) }
+  for (user_id, step, suspension, is_allowed) in [
+    ("dana", SuspensionStep.end_changed, hours_off(8, 11), true),
+    ("dana", SuspensionStep.called_off, called_off, true),
+    ("ann", SuspensionStep.called_off, called_off, false),
+    ("dana", SuspensionStep.end_changed, called_off, false),
+    ("dana", SuspensionStep.suspended, hours_off(8, 11), false),
+    ("dana", SuspensionStep.end_changed, hours_off(9, 11), false),
+    ("dana", SuspensionStep.called_off, Suspension { ..called_off, reason: "Snow" }, false),
+    ("dana", SuspensionStep.called_off, Suspension { ..was, called_off_at: hour(9) }, false),
+  ] {
+    broken = broken_once_suspended(was, db => suspend(edit db, user_id, step, suspension))
+    if is_allowed { expect broken is none } else { expect broken == unrecorded }
+  }
+
+  expect broken_once_suspended(was, db => db.suspensions.remove(1)) == unrecorded
+  expect broken_once_suspended(was, db => {
+    db.suspensions.remove(1)
+    suspend(edit db, "dana", :called_off, called_off)
+  }) == unrecorded
+}
+
+test "what has passed of a suspension stays as it was" {
+  rewritten = "what has passed of a suspension stays as it was"
+  expect broken_rule("dana", db => suspend(edit db, "dana", :suspended, hours_off(9, 12)))
+    == rewritten
+  (was, end) = each(
+    (hours_off(8, 12), 9),
+    (hours_off(8, 10), 12),
+    (Suspension { ..hours_off(8, 12), called_off_at: hour(9) }, 13),
+  )
+  expect broken_once_suspended(was, db => suspend(edit db, "dana", :end_changed, hours_off(8, end)))
+    == rewritten
+}
+
+test "a suspension that the plan needs isn't cut short" {
+  var before = sample_state()
+  before.routes.put("7", route(600, ["1", "2", "3"]))
+  suspend(edit before, "dana", :suspended, hours_off(10, 13))
+  expect broken_from(
+    before,
+    "dana",
+    db => suspend(edit db, "dana", :end_changed, hours_off(10, 12)),
+  ) is none
+  expect broken_from(
+    before,
+    "dana",
+    db => suspend(edit db, "dana", :end_changed, hours_off(10, 11)),
+  ) == "no stretch in the plan is too long"
+}

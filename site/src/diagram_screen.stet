@@ -1,7 +1,6 @@
 // The first screen: every route's gaps, now or at any quarter hour.
 import icons { Icon }
 import time
-import ../../share/battery { lines_of }
 import ../../share/book { Book, Shutdown }
 import ../../share/picture { Picture, picture_at }
 import ../../share/prague { quarter_hour }
@@ -18,8 +17,7 @@ view DiagramScreen(edit day: time.Date? = none, edit quarter: Int? = none) at "/
   live book = @shown.book
   live at = timeline.chosen_moment(@shown.day, @quarter, @book.now)
   live shutdowns = @shown.finished + @book.open
-  live picture =
-    picture_at(lines_of(@book.network), @shutdowns.map(it => it.booking), @at, @book.now)
+  live picture = picture_at(@book.lines(), @shutdowns.map(it => it.booking), @at, @book.now)
 
   <title>"Diagram"</title>
   <OutOfDateNotice as_of={@book.now}/>
@@ -64,7 +62,7 @@ view DiagramScreen(edit day: time.Date? = none, edit quarter: Int? = none) at "/
   } else {
     <div class="card strips">
       for route in @book.network.routes {
-        <RouteStrip network={@book.network} route={route} picture={@picture}/>
+        <RouteStrip book={@book} route={route} picture={@picture}/>
       }
     </div>
     <Legend><li class="held-up"><i></i>"Held up by a late crew"</li></Legend>

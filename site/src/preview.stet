@@ -1,5 +1,5 @@
 // What the reservation form says about a request before it's sent. The server decides again.
-import ../../share/battery { Line, Outage, lines_of, peaks_of }
+import ../../share/battery { Line, Outage, peaks_of }
 import ../../share/blocks { Block, next_free_start }
 import ../../share/book { Book }
 import ../../share/booking { Booking }
@@ -70,7 +70,7 @@ fn is_nothing_new(asked: Outage, changing: Booking?) -> Bool {
 
 fn preview_at(book: Book, except: Int?, at: Moment, take verdict: Verdict) -> Preview {
   others = book.open.map(it => it.booking).filter(booking => booking.number != except)
-  var drawn = picture_at(lines_of(book.network), others, at, book.now)
+  var drawn = picture_at(book.lines(), others, at, book.now)
 
   // A booking that's held up keeps its place, so it's drawn as dead where it blocks this one.
   if verdict is :blocked(found, _) | :held_up(found, _) {
@@ -81,18 +81,13 @@ fn preview_at(book: Book, except: Int?, at: Moment, take verdict: Verdict) -> Pr
 }
 
 fn free_slot(book: Book, except: Int?, wanted: Outage) -> Outage? {
-  start = try next_free_start(
-    lines_of(book.network),
-    book.holds(except),
-    wanted,
-    wanted.start + search_limit,
-  )
+  start = try next_free_start(book.lines(), book.holds(except), wanted, wanted.start + search_limit)
   Outage { ..wanted, start, end: start + (wanted.end - wanted.start) }
 }
 
 // When the stretches that the request is part of are longest.
 fn tightest_moment(book: Book, except: Int?, wanted: Outage) -> Moment {
-  (lines, outages) = (lines_of(book.network), book.holds(except).map(hold => hold.outage))
+  (lines, outages) = (book.lines(), book.holds(except).map(hold => hold.outage))
   peaks = peaks_of(outages, wanted.start).filter(peak => peak.at < wanted.end)
   tightest = peaks.min_by(peak => -dead_meters(lines, peak.dead, wanted))
     else panic("the request's start is a peak")

@@ -31,7 +31,7 @@ fn Job.hours(self, evening: Moment) -> Hours {
 
 // Each job has section A.
 fn book_with(jobs: Jobs, evening: Moment) -> Book {
-  var book = Book { network: street, open: [], now: evening - 1h }
+  var book = Book { network: street, suspensions: [], open: [], now: evening - 1h }
   for number, job in jobs {
     (start, end) = job.hours(evening).read(book.now)
     plan = Plan { section_ids: ["A"], start, end, work: "Work" }

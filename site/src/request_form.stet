@@ -56,7 +56,7 @@ pub view RequestFields(
       <div class="card strips">
         for route in book.network.routes {
           <RouteStrip
-            network={book.network}
+            book={book}
             route={route}
             picture={@preview.picture}
             picked={@picked}

@@ -1,6 +1,7 @@
 // One route as a line diagram, with its dead stretches measured against its battery distance.
-import ../../share/battery { Line, line_for }
-import ../../share/network { Network, Route }
+import ../../share/battery { Line }
+import ../../share/book { Book }
+import ../../share/network { Route }
 import ../../share/picture { Picture, Standing }
 import ../../share/stops { Pass }
 import ../../share/stretches { Stretch, stretches_on }
@@ -15,14 +16,14 @@ pub table standing_text(standing: Standing?) -> Str {
 
 // With `picked`, each section is a button, and the picked ones count as dead.
 pub view RouteStrip(
-  network: Network,
+  book: Book,
   route: Route,
   picture: Picture,
   picked: List<Text>? = none,
   on.pick: Text,
 ) {
-  live line = line_for(network, route)
-  live walked = stops.passes(network.sections_with(route.details.section_ids))
+  live line = book.line(route)
+  live walked = stops.passes(book.network.sections_with(route.details.section_ids))
   live gaps = stretches_on(@line, picture.dead + (picked else []))
 
   <section class="strip" aria-label="Route {route.details.name}">

@@ -1,0 +1,56 @@
+// Every viewer may read the suspensions, and only a dispatcher may change one.
+part of state
+
+fn State.suspensions_after(self, from: Moment) -> List<Suspension> {
+  claim @has_suspensions_after(from, result)
+
+  @suspensions.all_by(it => it.until).after(from).values().map(saved => saved.suspension)
+}
+
+// It has every suspension whose rest isn't over by `from`, and none that's made up.
+spec fn State.has_suspensions_after(self, from: Moment, found: [Suspension]) -> Bool {
+  (every number: Int {
+    if @suspensions.row(number) is some(saved) and from < saved.suspension.until() {
+      found.has(saved.suspension)
+    }
+  })
+    and every suspension in found {
+      any number: Int { @suspensions.row(number)?.suspension == suspension }
+    }
+}
+
+pub fn State.suspension_to_change(self, _dispatcher: Staff, number: Int) -> Suspension {
+  @suspensions.get(number)?.suspension else fail calls.not_found("There's no such suspension.")
+}
+
+// No suspension is ever removed, so they're numbered in order.
+pub fn State.add_suspension(
+  edit self,
+  _dispatcher: Staff,
+  tx: saved_state.Tx,
+  route: Route,
+  reason: Reason,
+  start: Moment,
+  end: Moment,
+) {
+  number = @suspensions.size() + 1
+  @suspensions.insert(number, SavedSuspension {
+    suspension: Suspension { number, route_id: route.id, reason, start, end },
+    route_name: route.details.name,
+    history: [SuspensionEvent { step: :suspended, at: tx.now, user_id: tx.user_id, end }],
+  })
+}
+
+pub fn State.record_suspension(
+  edit self,
+  _dispatcher: Staff,
+  tx: saved_state.Tx,
+  number: Int,
+  step: SuspensionStep,
+  take suspension: Suspension,
+) {
+  var saved = @suspensions.get(number) else panic("it has just been read")
+  saved.history.push(SuspensionEvent { step, at: tx.now, user_id: tx.user_id, end: suspension.end })
+  saved.suspension = suspension
+  @suspensions.put(number, saved)
+}
