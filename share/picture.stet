@@ -1,7 +1,8 @@
 // What the diagram shows at one moment: what really happened if that's past, and otherwise the wire
 // that's off now, with what's booked to follow.
-import ./battery { Line, all_can_run, is_passable }
-import ./booking { Booking, Status }
+import ./battery { Line, can_run, is_passable, runs_through }
+import ./booking { Booking, Plan, Status }
+import ./stretches { Stretch, is_too_long_and_dead, stretches_on }
 
 // Whether this booking has its wire off at `at`. Until it's released it's off now, whatever its
 // hours were. For later hours, a crew that's on time is taken to finish on time.
@@ -62,28 +63,27 @@ pub type Standing = off | reserved | held_up
 pub data Presence { booking: Booking, standing: Standing }
 
 // `dead` is the sections that are off or reserved.
-pub data Picture { off: List<Text>, dead: List<Text>, present: List<Presence> }
+pub data Picture { at: Moment, off: List<Text>, dead: List<Text>, present: List<Presence> }
 
 // A booking that a late crew leaves no room for won't be let switch off, so it isn't drawn as dead.
 pub fn picture_at(lines: [Line], bookings: [Booking], at: Moment, now: Moment) -> Picture {
-  // Adding what's reserved never draws a stretch that's too long.
-  claim if all_can_run(lines, result.off) { all_can_run(lines, result.dead) }
+  claim result.at == at
+
+  // Reserved wire never makes a stretch too long for a route that's due, or adds to one that is.
+  claim every line in lines {
+    if line.rests.is_due(at) { is_only_too_long_within(line, result.dead, result.off) }
+  }
 
   // All the wire that's off is drawn as dead, and no other wire is unless it's reserved.
   claim every id: Text { result.off.has(id) == is_any_off(bookings, id, at, now) }
   claim every id in result.off { result.dead.has(id) }
   claim every id in result.dead { result.off.has(id) or is_any_reserved(bookings, id, at, now) }
 
-  // Reserved wire is only left out if there isn't room for all of it.
-  claim every id: Text {
-    if is_any_reserved(bookings, id, at, now) and has_room_for_all(lines, bookings, at, now) {
-      result.dead.has(id)
-    }
-  }
-
   // One booking that's held up doesn't hide another: each is drawn unless it has no room itself.
   claim every booking in bookings {
-    if is_reserved_at(booking, at, now) { is_drawn_or_has_no_room(lines, result.dead, booking) }
+    if is_reserved_at(booking, at, now) {
+      is_drawn_or_has_no_room(lines, bookings, result.dead, booking.plan, at, now)
+    }
   }
 
   // The list of who is there has every crew whose wire is off, and calls no other off.
@@ -96,59 +96,87 @@ pub fn picture_at(lines: [Line], bookings: [Booking], at: Moment, now: Moment) -
   var present = bookings
     .filter(it => is_off_at(it, at, now))
     .map(booking => Presence { booking, standing: :off })
-  for done, booking in bookings {
-    invariant every earlier in bookings[..done] {
-      if is_reserved_at(earlier, at, now) { is_drawn_or_has_no_room(lines, dead, earlier) }
-    }
+  var outlooks = lines.map(line => {
+    due = line.rests.due_from(at)
+    Outlook { due, dead: off_sections(bookings, due, now) }
+  })
 
-    invariant if all_can_run(lines, off) { all_can_run(lines, dead) }
-    invariant every id in dead { off.has(id) or is_any_reserved(bookings, id, at, now) }
-
+  for booking in bookings {
     if not is_reserved_at(booking, at, now) { continue }
-    with_it = dead + booking.plan.section_ids.filter(id => not dead.has(id))
-    has_room = all_can_run(lines, with_it)
-    prove every line in lines {
-      if is_passable(line, all_wanted(bookings, at, now)) { is_passable(line, with_it) }
-    } by {
-      battery.less_dead_wire_is_safe(line, all_wanted(bookings, at, now), with_it)
+    has_room = has_room_for(lines, outlooks, booking.plan)
+    if has_room {
+      add_new(edit dead, booking.plan.section_ids)
+      take_up(edit outlooks, booking.plan)
     }
 
-    prove every earlier in bookings[..=done] {
-      every line in lines {
-        if is_passable(line, with_it + earlier.plan.section_ids) {
-          is_passable(line, dead + earlier.plan.section_ids)
-        }
-      }
-    }
-
-    prove every line in lines {
-      if is_passable(line, dead + booking.plan.section_ids) { is_passable(line, with_it) }
-    }
-
-    if has_room { dead = with_it }
     present.push(Presence { booking, standing: if has_room { :reserved } else { :held_up } })
   }
 
-  Picture { off, dead, present }
+  Picture { at, off, dead, present }
 }
 
-spec fn is_drawn_or_has_no_room(lines: [Line], dead: [Text], booking: Booking) -> Bool {
-  (every id in booking.plan.section_ids { dead.has(id) })
-    or any line in lines { not is_passable(line, dead + booking.plan.section_ids) }
-}
+// When a route is next due, and which of the wire that's drawn is still dead then.
+data Outlook { due: Moment, dead: List<Text> }
 
-spec fn has_room_for_all(lines: [Line], bookings: [Booking], at: Moment, now: Moment) -> Bool {
-  every line in lines { is_passable(line, all_wanted(bookings, at, now)) }
-}
-
-spec fn all_wanted(bookings: [Booking], at: Moment, now: Moment) -> [Text] {
-  claim every id: Text {
-    result.has(id) == (is_any_off(bookings, id, at, now) or is_any_reserved(bookings, id, at, now))
+// Only a stretch that the plan is part of stands in its way, so a hold elsewhere doesn't.
+fn has_room_for(lines: [Line], outlooks: [Outlook], plan: Plan) -> Bool {
+  for at, line in lines {
+    if outlooks[at].due >= plan.end or not runs_through(line, plan.section_ids) { continue }
+    gaps = stretches_on(line, outlooks[at].dead + copy plan.section_ids)
+    if gaps.any(
+      gap => gap.is_too_long(line) and gap.section_ids.any(id => plan.section_ids.has(id))
+    ) {
+      return false
+    }
   }
 
-  bookings
-    .flat_map(booking => booking.plan.section_ids)
-    .filter(id => is_any_off(bookings, id, at, now) or is_any_reserved(bookings, id, at, now))
+  true
+}
+
+fn take_up(edit outlooks: List<Outlook>, plan: Plan) {
+  for edit outlook in outlooks {
+    if outlook.due < plan.end { add_new(edit outlook.dead, plan.section_ids) }
+  }
+}
+
+fn add_new(edit dead: List<Text>, section_ids: [Text]) {
+  dead.append(section_ids.filter(id => not dead.has(id)))
+}
+
+spec fn is_only_too_long_within(line: Line, dead: [Text], off: [Text]) -> Bool {
+  every piece: Stretch {
+    if is_too_long_and_dead(line, dead, piece) {
+      every id in piece.section_ids { off.has(id) }
+    }
+  }
+}
+
+// It has no room if, when some route is next due, it would still be there, and would be part of a
+// stretch that's too long. The rest of that stretch is drawn, and would still be dead too.
+spec fn is_drawn_or_has_no_room(
+  lines: [Line],
+  bookings: [Booking],
+  dead: [Text],
+  plan: Plan,
+  at: Moment,
+  now: Moment,
+) -> Bool {
+  (every id in plan.section_ids { dead.has(id) }) or any line in lines {
+    any due: Moment {
+      at <= due < plan.end and line.rests.is_due(due) and any piece: Stretch {
+        stretches.is_measured(line, piece)
+          and piece.is_too_long(line)
+          and (any id in piece.section_ids { plan.section_ids.has(id) })
+          and every id in piece.section_ids {
+            plan.section_ids.has(id) or (dead.has(id) and is_any_wanted(bookings, id, due, now))
+          }
+      }
+    }
+  }
+}
+
+spec fn is_any_wanted(bookings: [Booking], section_id: Text, at: Moment, now: Moment) -> Bool {
+  is_any_off(bookings, section_id, at, now) or is_any_reserved(bookings, section_id, at, now)
 }
 
 fn is_reserved_at(booking: Booking, at: Moment, now: Moment) -> Bool {
@@ -162,4 +190,13 @@ pub fn Picture.standing_of(self, section_id: Str) -> Standing? {
   if @off.has(section_id) { return :off }
   if @dead.has(section_id) { return :reserved }
   if @present.any(it => it.booking.plan.section_ids.has(section_id)) { :held_up } else { none }
+}
+
+pub type Service = running | resting | held
+
+pub fn Picture.service_of(self, line: Line) -> Service {
+  claim (result is :resting) == not line.rests.is_due(@at)
+  claim (result is :running) == (line.rests.is_due(@at) and is_passable(line, @off))
+
+  if not line.rests.is_due(@at) { :resting } else if can_run(line, @off) { :running } else { :held }
 }

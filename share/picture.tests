@@ -1,5 +1,6 @@
 import ./battery { small_line }
 import ./booking { Plan, Status }
+import ./rest { Rests, suspended }
 
 fn hour(number: Int) -> Moment { Moment.epoch() + 1h * number }
 
@@ -10,8 +11,8 @@ fn booking(section_id: Str, start: Int, end: Int, status: Status) -> Booking {
 
 // Gives a letter for each hour from 8:00 to 15:00, as they look at noon. Sections 1 and 2 together
 // are too long.
-fn through_the_day(section_id: Str, bookings: [Booking]) -> Text {
-  lines = [small_line([0, 1, 2], 4, :charge)]
+fn through_the_day(section_id: Str, bookings: [Booking], rests: Rests = Rests {}) -> Text {
+  lines = [Line { ..small_line([0, 1, 2], 4, :charge), rests }]
   List
     .filled_by(
       8,
@@ -48,4 +49,41 @@ test "a booking beside a late crew is held up, and one further off isn't" {
   ]
   expect through_the_day("2", bookings) == ".....hh."
   expect through_the_day("0", bookings) == ".....r.."
+}
+
+const rests_until_14 = Rests { suspensions: [suspended(hour(9), hour(14))] }
+
+test "beside a late crew, a booking is only held up if it's still there when the route is due" {
+  late = booking("1", 9, 11, :off(hour(9)))
+  expect through_the_day("2", [late, booking("2", 12, 14, :booked)], rests: rests_until_14)
+    == "....rr.."
+  expect through_the_day("2", [late, booking("2", 12, 15, :booked)], rests: rests_until_14)
+    == "....hhh."
+}
+
+test "a neighbor that will be gone when the route is due holds nobody up" {
+  neighbor = booking("1", 11, 14, each(:booked, :off(hour(11))))
+  expect through_the_day("2", [neighbor, booking("2", 12, 15, :booked)], rests: rests_until_14)
+    == "....rrr."
+}
+
+test "if a late crew leaves room for one of two neighbors, the later is held up even during a rest" {
+  lines = [Line { ..small_line([0, 1, 2], 5, :charge), rests: rests_until_14 }]
+  bookings = [
+    booking("1", 9, 11, :off(hour(9))), booking("2", 12, 15, :booked),
+    booking("0", 12, 15, :booked),
+  ]
+  expect picture_at(lines, bookings, hour(each(12, 14)), hour(12)).present.map(it => it.standing)
+    == [:off, :reserved, :held_up]
+}
+
+test "a route is held while it's due and the wire is too long, and work elsewhere on it goes on" {
+  line = Line { ..small_line([0, 1, 2, 3], 3, :charge), rests: rests_until_14 }
+  bookings = [
+    booking("3", 9, 11, :off(hour(9))), booking("0", 14, 15, :booked),
+    booking("2", 14, 15, :booked),
+  ]
+  pictures = [8, 12, 14].map(at => picture_at([line], bookings, hour(at), hour(12)))
+  expect pictures.map(it => it.service_of(line)) == [:running, :resting, :held]
+  expect pictures[2].present.map(it => it.standing) == [:off, :reserved, :held_up]
 }

@@ -69,7 +69,11 @@ pub fn text(moment: Moment, now: Moment) -> Text {
   "{day_text(moment)}{year_text} {clock_text(moment)}"
 }
 
+// The day is only given if it isn't the same as at `start`.
+pub fn end_text(start: Moment, end: Moment, now: Moment) -> Text {
+  if day_of(start) == day_of(end) { clock_text(end) } else { text(end, now) }
+}
+
 pub fn period_text(start: Moment, end: Moment, now: Moment) -> Text {
-  end_text = if day_of(start) == day_of(end) { clock_text(end) } else { text(end, now) }
-  "{text(start, now)} – {end_text}"
+  "{text(start, now)} – {end_text(start, end, now)}"
 }

@@ -47,6 +47,12 @@ button.wire:hover > b { border-color: var(--foreground) }
 .brace > small { position: absolute; top: 5px; color: inherit; font-size: 0.75rem; font-weight: 600; white-space: nowrap }
 .brace.too-long, .gauge.too-long, .gauge.too-long b { color: var(--alarm) }
 
+.service { align-items: start; margin: 0.375rem 0 0; font-size: 0.85rem }
+.service > svg { margin-top: 0.15em }
+.service > span { min-width: 0; overflow-wrap: anywhere }
+.service > span > span { display: block }
+.service.held, .service.held > svg { color: var(--alarm) }
+
 .gauge { display: flex; align-items: center; gap: 0.5rem; margin: 0; font-size: 0.85rem; color: var(--muted-foreground) }
 .gauge b { color: var(--foreground) }
 .gauge .cell { display: flex; width: 4rem; height: 0.9rem; padding: 1.5px; border: 1.5px solid; border-radius: 3px }

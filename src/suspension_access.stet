@@ -1,6 +1,12 @@
 // Every viewer may read the suspensions, and only a dispatcher may change one.
 part of state
 
+pub fn State.suspensions_from(self, _viewer: Viewer, from: Moment) -> List<Suspension> {
+  claim @has_suspensions_after(from, result)
+
+  @suspensions_after(from)
+}
+
 fn State.suspensions_after(self, from: Moment) -> List<Suspension> {
   claim @has_suspensions_after(from, result)
 

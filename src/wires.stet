@@ -13,14 +13,18 @@ export query open_book(user: User, db: State, now: Now) -> Book {
   book_for(db, db.viewer(user), now, [])
 }
 
-// `finished` is the released bookings whose wire was off at some time that day.
+// `finished` is the released bookings whose wire was off at some time that day. The book's
+// suspensions go back to that day too.
 pub data DayView { day: time.Date, book: Book, finished: List<Shutdown> }
 
 export query day_view(user: User, db: State, now: Now, wanted: time.Date?) -> DayView {
   viewer = db.viewer(user)
   day = wanted else prague.day_of(now)
-  finished = db.released_during(viewer, prague.span_of(day))
-  DayView { day, book: book_for(db, viewer, now, finished), finished }
+  span = prague.span_of(day)
+  finished = db.released_during(viewer, span)
+  var book = book_for(db, viewer, now, finished)
+  book.suspensions = db.suspensions_from(viewer, min(span.start, book.now))
+  DayView { day, book, finished }
 }
 
 // The time goes by whole minutes, so that a page isn't redrawn each time that it asks.

@@ -4,8 +4,9 @@ import test_tabs { BrowserTab, css, open_blank_tab }
 import server/scenarios { becomes_true, consistently, kill, start, wait }
 import ../share/request { Hours, Request }
 import ./account { sign_in_by_form, signed_in }
-import ./depot { Depot, crew_of, hour, in_new_crew }
+import ./depot { Depot, at, crew_of, hour, in_new_crew }
 import ./main { play }
+import ./rests { with_night_break }
 import ./switching { with_late_crew }
 import ./bookings
 import ./bus_routes
@@ -19,6 +20,11 @@ pub fn legs(tab: BrowserTab, route: Str, standing: Str) -> Text {
 
 pub fn gaps(tab: BrowserTab, route: Str) -> List<Text> {
   tab.texts(css("[aria-label='Route {route}'] .brace small"))
+}
+
+// What the diagram says of a route that isn't running.
+pub fn service(tab: BrowserTab, route: Str) -> List<Text> {
+  tab.texts(css("[aria-label='Route {route}'] :is(.service.held, .service > span > span)"))
 }
 
 fn slide_to(tab: BrowserTab, hours: Int) { tab.type("Time of day", "{hours * 4}") }
@@ -155,6 +161,71 @@ test "a booking's page links to an hour at which its wire was off" with test_tab
     tab = depot.bo.open_tab("/book/1")
     tab.click("See it on the diagram")
     expect tab.is_visible("The wires at 10:30") and legs(tab, "1", "off") == "C"
+  })
+}
+
+// ## Routes that rest
+
+test "a route in its break is drawn with its stretch, which isn't too long" with test_tabs {
+  play(() => {
+    depot = with_night_break()
+    _ = depot.reserve_between(depot.ann, "25 26", "2027-03-01 23:30", "2027-03-02 02:30")
+    tab = depot.bo.open_tab("/?day=2027-03-02&quarter=4")
+    expect service(tab, "2") == ["In its break until 04:30"] and tab.count(css(".service")) == 1
+    expect legs(tab, "2", "reserved") == "2526" and gaps(tab, "2") == ["2,150 m"]
+    expect tab.count(css(".too-long")) == 0 and tab.is_visible("2,150 m dead · no buses out")
+
+    tab.type("Time of day", "18")
+    expect service(tab, "2").is_empty()
+    tab.visit("/?day=2027-03-01&quarter=94")
+    expect service(tab, "2") == ["In its break until Tue 2 Mar 04:30"]
+    tab.visit("/?day=2027-02-20&quarter=4")
+    expect service(tab, "2") == ["In its break until 04:30"]
+  })
+}
+
+test "the diagram says why a route is suspended, and until when rests that join up last"
+    with test_tabs {
+  play(() => {
+    depot = with_night_break()
+    depot.suspend("2", at("2027-03-06 04:30"), at("2027-03-07 23:30"))
+    tab = depot.bo.open_tab("/?day=2027-03-06&quarter=4")
+    due_again = "Not due again until Mon 8 Mar 04:30"
+    expect service(tab, "2") == ["In its break until 04:30", due_again]
+    slide_to(tab, 12)
+    expect service(tab, "2") == ["Suspended until Sun 7 Mar 23:30: Diesel buses", due_again]
+    tab.visit("/?day=2027-03-07&quarter=4")
+    expect service(tab, "2")
+      == ["Suspended until 23:30: Diesel buses", "In its break until 04:30", due_again]
+    expect service(tab, "7").is_empty()
+  })
+}
+
+test "a suspension that's called off ends at once, and past hours still show it" with test_tabs {
+  play(() => {
+    depot = Depot.with_sample()
+    depot.suspend("2", hour(10), hour(20))
+    wait(70m + 20s)
+    depot.call_off(1)
+    expect service(depot.bo.open_tab("/"), "2").is_empty()
+    wait(48h)
+    expect service(depot.bo.open_tab("/?day=2027-03-01&quarter=44"), "2")
+      == ["Suspended until 11:10: Diesel buses"]
+  })
+}
+
+test "a route's long reason for resting can be read on a phone" with test_tabs {
+  play(() => {
+    depot = with_night_break()
+    depot.suspend(
+      "2",
+      hour(10),
+      hour(48),
+      reason: each("Diesel buses ".repeat(15), "W".repeat(200)),
+    )
+    tab = depot.bo.open_tab("/")
+    tab.resize(320, 800)
+    expect not tab.overflows_horizontally(css("html, .strip, .service"))
   })
 }
 

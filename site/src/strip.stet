@@ -1,8 +1,11 @@
 // One route as a line diagram, with its dead stretches measured against its battery distance.
+import icons { Icon }
 import ../../share/battery { Line }
 import ../../share/book { Book }
 import ../../share/network { Route }
 import ../../share/picture { Picture, Standing }
+import ../../share/prague
+import ../../share/rest { Rests }
 import ../../share/stops { Pass }
 import ../../share/stretches { Stretch, stretches_on }
 import ../../share/words
@@ -25,6 +28,7 @@ pub view RouteStrip(
   live line = book.line(route)
   live walked = stops.passes(book.network.sections_with(route.details.section_ids))
   live gaps = stretches_on(@line, picture.dead + (picked else []))
+  live service = picture.service_of(@line)
 
   <section class="strip" aria-label="Route {route.details.name}">
     <div class="heading">
@@ -32,8 +36,20 @@ pub view RouteStrip(
         <span class="route-number">{route.details.name}</span>
         <h3>{stops.termini(@walked)}</h3>
       </div>
-      <Gauge line={@line} longest={@gaps.max_by(gap => gap.meters)}/>
+      <Gauge
+        line={@line}
+        longest={@gaps.max_by(gap => gap.meters)}
+        is_due={@service is not :resting}
+      />
     </div>
+    match @service {
+      :running => {}
+      :resting => <RestLine rests={@line.rests} at={picture.at} now={book.now}/>
+      :held => <p class="service held with-icon">
+        <Icon name={icons.octagon_x}/>
+        <span><b>"Held."</b> " Its buses can't cross the wire that's off."</span>
+      </p>
+    }
     <ol>
       for position, pass in @walked key position {
         <Leg
@@ -43,7 +59,7 @@ pub view RouteStrip(
           on.pick={on.pick(pass.section.id)}
         >
           if @gaps.first_where(gap => gap.positions.has(position)) is some(gap) {
-            <Brace line={@line} gap={gap} position={position}/>
+            <Brace line={@line} gap={gap} position={position} is_due={@service is not :resting}/>
           }
         </Leg>
       }
@@ -52,6 +68,35 @@ pub view RouteStrip(
       </li>
     </ol>
   </section>
+}
+
+view RestLine(rests: Rests, at: Moment, now: Moment) {
+  <p class="service with-icon">
+    <Icon
+      name={if rests.suspensions.any(it => it.has(at)) { icons.circle_pause } else { icons.moon }}
+    />
+    <span>
+      for index, sentence in rest_sentences(rests, at, now) key index { <span>{sentence}</span> }
+    </span>
+  </p>
+}
+
+// Each rest that's under way gives its own end. Another may carry on from the last of those.
+fn rest_sentences(rests: Rests, at: Moment, now: Moment) -> List<Text> {
+  under_way = rests.suspensions.filter(it => it.has(at))
+  var sentences =
+    under_way.map(it => "Suspended until {prague.end_text(at, it.until(), now)}: {it.reason}")
+  break_end = Rests { daily_break: rests.daily_break }.due_from(at)
+  if break_end > at {
+    sentences.push("In its break until {prague.end_text(at, break_end, now)}")
+  }
+
+  due = rests.due_from(at)
+  if due > break_end and under_way.all(it => due > it.until()) {
+    sentences.push("Not due again until {prague.end_text(at, due, now)}")
+  }
+
+  sentences
 }
 
 // `is_picked` is none where nothing can be picked.
@@ -95,12 +140,12 @@ view Leg(pass: Pass, standing: Standing?, is_picked: Bool?, on.pick, children: v
 }
 
 // Each dead leg draws its own piece of the brace under a stretch, and the first adds the length.
-view Brace(line: Line, gap: Stretch, position: Int) {
+view Brace(line: Line, gap: Stretch, position: Int, is_due: Bool) {
   <span
     class="brace"
     class.opens={not gap.positions.has(position - 1)}
     class.closes={not gap.positions.has(position + 1)}
-    class.too-long={gap.is_too_long(line)}
+    class.too-long={is_due and gap.is_too_long(line)}
   >
     if gap.positions.first() == position { <small>{length_text(line, gap)}</small> }
   </span>
@@ -113,11 +158,13 @@ fn length_text(line: Line, gap: Stretch) -> Text {
   "{words.distance(gap.meters)}{if wraps { " ↻" } else { "" }}"
 }
 
-view Gauge(line: Line, longest: Stretch?) {
+view Gauge(line: Line, longest: Stretch?, is_due: Bool) {
   live battery = words.distance(line.battery)
 
-  <p class="gauge" class.too-long={longest?.is_too_long(line) == true}>
-    if longest is some(gap) {
+  <p class="gauge" class.too-long={is_due and longest?.is_too_long(line) == true}>
+    if longest is some(gap) and not is_due {
+      <span><b>{words.distance(gap.meters)}</b> " dead · no buses out"</span>
+    } else if longest is some(gap) {
       <span><b>{words.distance(gap.meters)}</b> " of {@battery} on batteries"</span>
       <span class="cell" aria-hidden="true">
         <span style.width="{min(100, gap.meters * 100 / max(line.battery, 1))}%"></span>
