@@ -4,10 +4,11 @@ import ./battery { Line, Outage, line_for, lines_of }
 import ./blocks { Block, Hold, blocks_for, first_misfit, without_repeats }
 import ./booking { Booking }
 import ./crew { CrewDetails }
-import ./held_routes { new_hold }
+import ./held_routes { holding_stretches, new_hold }
 import ./network { Network, Route }
 import ./prague
 import ./rest { Suspension }
+import ./stretches { Stretch }
 import ./words
 
 // A booking as someone is shown it. `may_act` says whether it's theirs to change.
@@ -58,6 +59,12 @@ pub fn Book.obstacles(self, booking: Booking) -> List<Block> {
   }
 }
 
+// The stretches that hold a route now, and then those that will when their route is next due.
+pub fn Book.holding_stretches(self) -> List<Block> {
+  off = @switched_off()
+  @lines().flat_map(line => holding_stretches(line, off, @now)).sorted_by(block => block.at)
+}
+
 pub fn Book.others_holding_off(self, section_id: Str, except: Int) -> List<Shutdown> {
   @open.filter(
     it => it.booking.number != except
@@ -97,11 +104,13 @@ pub fn Book.describe(self, block: Block) -> Text {
     return "Route {block.route} would have no live wire to charge on {when}."
   }
 
-  codes = @network.codes(block.stretch.section_ids)
-  twice = if block.stretch.is_driven_twice { ", there and back" } else { "" }
-  stretch =
-    "{words.distance(block.stretch.meters)} of dead wire ({words.named("section", codes)}{twice})"
-  "Route {block.route} would have {stretch} {when}, but its buses can go only {words.distance(block.battery)} on batteries."
+  "Route {block.route} would have {@stretch_text(block.stretch)} {when}, but its buses can go only {words.distance(block.battery)} on batteries."
+}
+
+pub fn Book.stretch_text(self, stretch: Stretch) -> Text {
+  codes = @network.codes(stretch.section_ids)
+  twice = if stretch.is_driven_twice { ", there and back" } else { "" }
+  "{words.distance(stretch.meters)} of dead wire ({words.named("section", codes)}{twice})"
 }
 
 pub fn Book.mention_all(self, numbers: [Int]) -> Text {
@@ -110,11 +119,10 @@ pub fn Book.mention_all(self, numbers: [Int]) -> Text {
 
 fn Book.mention(self, number: Int) -> Text {
   other = @shutdown(number) else panic("a block names only open bookings")
-  when = if other.booking.phase(@now) is :overdue {
-    "overdue and not released"
-  } else {
-    "until {prague.text(other.booking.plan.end, @now)}"
-  }
+  "booking #{number} ({other.crew.name}, {@until_text(other.booking)})"
+}
 
-  "booking #{number} ({other.crew.name}, {when})"
+pub fn Book.until_text(self, booking: Booking) -> Text {
+  if booking.phase(@now) is :overdue { return "overdue and not released" }
+  "until {prague.text(booking.plan.end, @now)}"
 }

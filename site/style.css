@@ -15,6 +15,10 @@
 /* It stays in sight under the bar, however far the screen is scrolled. */
 .out-of-date { position: sticky; top: 3.5rem; z-index: 5 }
 
+.hold { display: grid; gap: 0.375rem; overflow-wrap: anywhere }
+.hold p { margin: 0 }
+.hold > .row { gap: 0.125rem 1rem }
+
 .notice { max-width: 36rem; margin: 3rem auto; padding-inline: 1rem }
 
 .welcome {

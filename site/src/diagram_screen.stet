@@ -6,6 +6,7 @@ import ../../share/picture { Picture, picture_at }
 import ../../share/prague { quarter_hour }
 import ../../share/words
 import ../../src/wires
+import ./hold_notices { HoldNotices }
 import ./layout { Shell }
 import ./staleness { OutOfDateNotice, is_out_of_date }
 import ./strip { Legend, RouteStrip, standing_text }
@@ -21,6 +22,7 @@ view DiagramScreen(edit day: time.Date? = none, edit quarter: Int? = none) at "/
 
   <title>"Diagram"</title>
   <OutOfDateNotice as_of={@book.now}/>
+  <HoldNotices book={@book}/>
   <header>
     <hgroup>
       <h1>

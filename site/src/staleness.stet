@@ -46,7 +46,7 @@ pub view OutOfDateNotice(as_of: Moment) {
       <b>
         "This screen has been out of date since {prague.clock_text(as_of)} on {prague.day_text(as_of)}."
       </b>
-      " Wire that it shows as off may be live."
+      " Wire that it shows as off may be live. A route that it shows as running may be held."
     </span>
   </p>
 }

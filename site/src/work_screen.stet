@@ -4,6 +4,7 @@ import ../../share/book { Book, Shutdown }
 import ../../share/booking { Phase }
 import ../../src/account
 import ../../src/wires
+import ./hold_notices { HoldNotices }
 import ./layout { Shell }
 import ./shutdown_card { ShutdownCard }
 import ./staleness { OutOfDateNotice }
@@ -22,6 +23,7 @@ view WorkScreen() at "/work" in Shell {
 
   <title>"Work"</title>
   <OutOfDateNotice as_of={@book.now}/>
+  <HoldNotices book={@book}/>
   <header>
     <hgroup>
       <h1>
