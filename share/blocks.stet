@@ -1,6 +1,7 @@
 // Finds what stands in a request's way: the route, the stretch, and the other bookings in it.
 import ./battery { Line, Outage, Peak, is_passable, peaks_of, runs_through }
 import ./request { is_too_long, typable_end, typable_start }
+import ./rest { Rests }
 import ./stretches { Stretch, is_measured, stretches_on }
 
 // The wire that a booking takes, and when.
@@ -213,14 +214,29 @@ pub fn misfits_at(line: Line, holds: [Hold], peak: Peak) -> List<Block> {
 }
 
 // The first start after `wanted`'s at which the same work would fit. Room is only made when
-// another hold ends, so those are the times to try. Moved hours may take in one day too many.
+// another hold ends or a rest begins, so those are the times to try. Moved hours may take in one
+// day too many.
 pub fn next_free_start(lines: [Line], others: [Hold], wanted: Outage, horizon: Moment) -> Moment? {
   length = wanted.end - wanted.start
   ends = others.map(other => other.outage.end).filter(end => wanted.start < end <= horizon)
-  ends.map(typable_start).sorted().first_where(start => {
+  rests = lines
+    .filter(line => runs_through(line, wanted.section_ids))
+    .flat_map(line => line.rests.starts_between(wanted.start, horizon))
+  Set.of((ends + rests).map(typable_start)).keys().sorted().first_where(start => {
     moved = Outage { section_ids: copy wanted.section_ids, start, end: typable_end(start + length) }
     not is_too_long(start, moved.end) and blocks_for(lines, others, moved).is_empty()
   })
+}
+
+// If `wanted` only fits because the route rests, these are the times at which those rests end.
+pub fn ends_of_needed_rests(line: Line, others: [Hold], wanted: Outage) -> List<Moment> {
+  if line.rests == Rests {} or not blocks_for([line], others, wanted).is_empty() { return [] }
+  var ends = List<Moment>()
+  for block in blocks_for([Line { ..line, rests: Rests {} }], others, wanted) {
+    if ends.all(end => end <= block.at) { ends.push(line.rests.due_from(block.at)) }
+  }
+
+  ends
 }
 
 // ## What blocks a request

@@ -69,6 +69,25 @@ test "the next free start skips a gap that's too short" {
   expect next_free_start(six_sections, others, outage([4], 1, 3), hour(5)) is none
 }
 
+test "the next free start may be when a rest begins" {
+  lines = resting([(3, 4), (8, 9), (6, 8)])
+  expect next_free_start(lines, [], outage([4, 5], 1, 2), hour(99)) == hour(3)
+  expect next_free_start(lines, [], outage([4, 5], 1, 4), hour(99)) == hour(6)
+  expect next_free_start(lines, [], outage([4, 5], 1, 5), hour(99)) is none
+}
+
+test "only the rests that a request needs are named, each once" {
+  line = resting([(1, 3), (4, 5), (6, 7), (7, 9)])[0]
+  others = [outage([5], 1, 2), outage([5], 2, 3), outage([5], 6, 8)].map(it => Hold {
+    number: 1,
+    outage: it,
+  })
+
+  expect ends_of_needed_rests(line, others, outage([4], 0, 12)) == [hour(3), hour(9)]
+  expect ends_of_needed_rests(line, others, outage([0], 0, 12)).is_empty()
+  expect ends_of_needed_rests(line, others, outage([4, 5], 1, 4)).is_empty()
+}
+
 test "a request is blocked just when the proved check would refuse it" (
   jobs: List<Job>,
   other_route: FewSections,

@@ -1,7 +1,7 @@
 // The open bookings, and whether there's room among them for another. The server decides with
 // this, and the page uses it to say so beforehand.
 import ./battery { Line, Outage, line_for, lines_of }
-import ./blocks { Block, Hold, blocks_for, first_misfit, without_repeats }
+import ./blocks { Block, Hold, blocks_for, ends_of_needed_rests, first_misfit, without_repeats }
 import ./booking { Booking }
 import ./crew { CrewDetails }
 import ./held_routes { holding_stretches, new_hold }
@@ -96,6 +96,17 @@ pub fn Book.explain(self, block: Block) -> Text {
   }
 
   "{@describe(block)} {cause}"
+}
+
+// A sentence for each route that `wanted` would be too much for, if it didn't rest.
+pub fn Book.rests_needed(self, wanted: Outage, except: Int?) -> List<Text> {
+  others = @holds(except)
+  through = @network.routes.filter(route => route.details.section_ids.any(id => wanted.section_ids.has(id)))
+  through.filter_map(route => {
+    ends = ends_of_needed_rests(@line(route), others, wanted).map(end => prague.text(end, @now))
+    if ends.is_empty() { return none }
+    "This fits only because route {route.details.name} rests. It's due again {words.list(ends)}."
+  })
 }
 
 pub fn Book.describe(self, block: Block) -> Text {

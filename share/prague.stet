@@ -36,6 +36,14 @@ pub fn moments_at(date: time.Date, clock: time.TimeOfDay) -> (Moment, Moment)? {
   }
 }
 
+// The last moment at which the clocks show this time, or 03:00 if they skip it.
+pub fn last_moment_at(date: time.Date, clock: time.TimeOfDay) -> Moment {
+  match local_zone.to_moment(zone.LocalTime { date, time: clock }) {
+    :unique(last) | :ambiguous(_, last) => last
+    :skipped(_, later) => later.round_down(1h)
+  }
+}
+
 // The clocks show no time from here on.
 pub const end_of_calendar = time.parse("9999-12-31T23:00:00Z") else panic("that's a valid time")
 

@@ -76,6 +76,20 @@ pub fn Rests.is_due(self, moment: Moment) -> Bool {
   not @is_in_break(moment) and not @suspensions.any(it => it.has(moment))
 }
 
+// When each rest begins, after `from` and up to `last`.
+pub fn Rests.starts_between(self, from: Moment, last: Moment) -> List<Moment> {
+  var starts = @suspensions.map(it => it.start)
+  if @daily_break is some(daily) {
+    first_day = prague.day_of(from)
+    for days in 0..=time.days_between(first_day, prague.day_of(last)) {
+      day = first_day.plus_days(days) else panic("it's no later than the last day")
+      starts.push(prague.last_moment_at(day, daily.start))
+    }
+  }
+
+  starts.filter(start => from < start <= last)
+}
+
 // The first moment from `from` on at which the route is due, however its rests touch or overlap.
 pub fn Rests.due_from(self, from: Moment) -> Moment {
   claim from <= result and @is_due(result)

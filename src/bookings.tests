@@ -4,6 +4,8 @@ import server/scenarios { becomes_true, kill, start, wait }
 import ./account { sign_in_by_form }
 import ./depot { Depot, crew_of, hour, in_new_crew }
 import ./main { play }
+import ./held_routes { with_late_night_crew }
+import ./rests { with_night_break }
 import ./switching { with_late_crew }
 import ./wires { gaps, legs }
 import ./bus_routes
@@ -320,6 +322,63 @@ test "a crew is told if a section that it has chosen is removed meanwhile" with 
     tab.click("Go on without it")
     tab.click("Reserve")
     expect tab.texts(css(".sections .code")) == ["G"]
+  })
+}
+
+// ## While a route rests
+
+test "the form offers the route's break, and it's said everywhere when the route is due again"
+    with test_tabs {
+  play(() => {
+    tab = with_night_break().ann.open_tab("/reserve")
+    for code in ["25", "26"] { pick(tab, "2", code) }
+    tab.type("Start", "12:00")
+    tab.type("End", "18:00")
+    expect tab.has_text(css(".verdict"), "Route 2 would have 2,150 m")
+      and tab.count(css(".verdict button")) == 0
+
+    tab.type("End", "15:00")
+    tab.click("Move to Mon 1 Mar 23:30")
+    expect tab.texts(css(".period")) == ["Mon 1 Mar 23:30 – Tue 2 Mar 02:30"]
+    due_again = "This fits only because route 2 rests. It's due again Tue 2 Mar 04:30."
+    expect tab.texts(css(".verdict p")) == ["There's room for the whole 3h.", due_again]
+    expect gaps(tab, "2") == ["2,150 m"] and tab.count(css(".too-long")) == 0
+
+    tab.type("What's the work?", "New wire")
+    tab.click("Reserve")
+    expect tab.address() == "/book/1" and tab.texts(css(".rest-needed")) == [due_again]
+    tab.click("Work")
+    expect tab.texts(css(".rest-needed")) == [due_again]
+  })
+}
+
+test "a booking only names a route's rest while it needs it" with test_tabs {
+  play(() => {
+    depot = with_night_break()
+    _ = depot.reserve(depot.ann, "25", 25, 27)
+    tab = depot.ann.open_tab("/work")
+    expect tab.count(css(".rest-needed")) == 0
+    _ = depot.reserve(depot.bo, "26", 26, 28)
+    expect becomes_true(5s, () => tab.count(css(".rest-needed")) == 1)
+    tab.close()
+
+    wait(16h)
+    for number in [1, 2] { depot.switch_off(depot.office, number) }
+    expect depot.ann.open_tab("/book/2").count(css(".rest-needed")) == 1
+    depot.release(depot.ann, 1)
+    expect depot.office.open_tab(each("/work", "/book/1", "/book/2")).count(css(".rest-needed"))
+      == 0
+  })
+}
+
+test "the form doesn't say that every bus can get through while a route is held" with test_tabs {
+  play(() => {
+    depot = with_late_night_crew()
+    wait(30m)
+    tab = depot.bo.open_tab("/reserve")
+    pick(tab, "2", "21")
+    expect tab.texts(css(".verdict p")) == ["There's room for the whole 2h."]
+    expect tab.count(css("[aria-label='Route 2'] .service.held")) == 1
   })
 }
 

@@ -12,7 +12,7 @@ const search_limit = 24h * 14
 
 pub type Verdict =
   | incomplete(reason: Text)
-  | fits(length: Duration)
+  | fits(length: Duration, rests_needed: List<Text>)
   | blocked(blocks: List<Block>, free: Outage?)
   | held_up(blocks: List<Block>, free: Outage?)  // It has no room, but asks for nothing new.
 
@@ -35,8 +35,11 @@ pub fn preview_of(book: Book, section_ids: [Text], hours: Hours?, changing: Book
 
   found = book.blocks(wanted, except)
   length = asked.end - asked.start
-  first = found.first()
-    else return preview_at(book, except, tightest_moment(book, except, wanted), :fits(length))
+  first = found.first() else {
+    at = tightest_moment(book, except, wanted)
+    return preview_at(book, except, at, :fits(length, book.rests_needed(wanted, except)))
+  }
+
   free = free_slot(book, except, asked)
   verdict: Verdict = if is_nothing_new(asked, changing) {
     :held_up(found, free)

@@ -2,6 +2,7 @@ import time
 import ../../share/book { Shutdown }
 import ../../share/booking { Plan }
 import ../../share/crew { CrewDetails }
+import ../../share/rest { DailyBreak }
 import ../../share/network { Network, Route, RouteDetails, Section, SectionDetails }
 
 type Quarters = Int where 0 <= it <= 23
@@ -52,9 +53,42 @@ test "a blocked request is offered hours that fit, and that are no shorter" (job
   if preview_of(book, ["B"], own.hours(evening), none).verdict is :blocked(_, free) {
     (start, end) = own.hours(evening).read(book.now)
     expect free is some(slot)
-      and preview_of(book, ["B"], Hours(slot.start, slot.end), none).verdict is :fits(length)
+      and preview_of(book, ["B"], Hours(slot.start, slot.end), none).verdict is :fits(length, _)
       and length >= end - start
   }
+}
+
+fn clock_of(quarters: Quarters) -> time.TimeOfDay {
+  time.TimeOfDay.from_ms_since_midnight((15m * quarters).ms())
+}
+
+test "the free time that's offered is the first that fits, whether a booking ends or a rest begins" (
+  jobs: Jobs,
+  own: Job,
+  break_start: Quarters,
+  break_end: Quarters,
+) {
+  if break_start == break_end { return }
+  evening = time.parse(each("2027-03-27T22:00:00Z", "2027-06-01T22:00:00Z", "2027-10-30T22:00:00Z"))
+    else never
+  var book = book_with(jobs, evening)
+  book.network.routes[0].daily_break = DailyBreak {
+    start: clock_of(break_start),
+    end: clock_of(break_end),
+  }
+
+  section_ids: List<Text> = if each(true, false) { ["B"] } else { ["A", "B"] }
+  :blocked(_, free) = preview_of(book, section_ids, own.hours(evening), none).verdict else return
+
+  // This tries each quarter hour of three days, as it would be read once it had been typed.
+  (start, end) = own.hours(evening).read(book.now)
+  first = List.filled_by(3 * 96, at => start + 15m * (at + 1)).first_where(moved => {
+    (from, until) = Hours(moved, moved + (end - start)).read(book.now) catch _ { return false }
+    from == moved
+      and book.blocks(Outage { section_ids: copy section_ids, start: from, end: until }).is_empty()
+  })
+
+  expect free?.start == first
 }
 
 fn days_of(hours: Hours) -> Int { time.days_between(hours.start_day, hours.end_day) }

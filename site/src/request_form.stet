@@ -13,7 +13,7 @@ import ../../share/prague
 import ../../share/request { Hours, Request }
 import ./layout { Field, PeriodLine, RemovedSections }
 import ./preview { Verdict, preview_of, typed_period }
-import ./shutdown_card { CrewLine }
+import ./shutdown_card { CrewLine, RestsNeeded }
 import ./strip { Legend, RouteStrip }
 
 // `children` is the form's last fields and its buttons.
@@ -121,9 +121,16 @@ view VerdictNote(book: Book, verdict: Verdict, on.move: Hours) {
   <div class="verdict stack" role="status">
     match verdict {
       :incomplete(reason) => <p class="alert">{reason}</p>
-      :fits(length) => <p class="alert success">
-        "There's room. Every bus can get through for the whole {locale.duration(length)}."
-      </p>
+      :fits(length, rests_needed) => {
+        <p class="alert success">
+          if rests_needed.is_empty() and book.holding_stretches().is_empty() {
+            "There's room. Every bus can get through for the whole {locale.duration(length)}."
+          } else {
+            "There's room for the whole {locale.duration(length)}."
+          }
+        </p>
+        <RestsNeeded sentences={rests_needed}/>
+      }
       :blocked(blocks, free) | :held_up(blocks, free) => {
         is_held_up = verdict is :held_up(..)
         if is_held_up {

@@ -32,6 +32,10 @@ pub view CrewLine(crew: CrewDetails) {
   </p>
 }
 
+pub view RestsNeeded(sentences: List<Text>) {
+  for at, sentence in sentences key at { <p class="alert warning rest-needed">{sentence}</p> }
+}
+
 pub view ShutdownCard(book: Book, shutdown: Shutdown, ...article) {
   live booking = shutdown.booking
   live phase = @booking.phase(book.now)
@@ -53,6 +57,9 @@ pub view ShutdownCard(book: Book, shutdown: Shutdown, ...article) {
       <p class="muted">"Treat the wire as live until this booking has been switched off."</p>
     }
     for at, block in @obstacles key at { <p class="alert danger">{book.explain(block)}</p> }
+    if @phase is :upcoming | :due | :off and @obstacles.is_empty() {
+      <RestsNeeded sentences={book.rests_needed(@booking.expected_outage(book.now), @booking.number)}/>
+    }
     if shutdown.may_act and @booking.is_open(book.now) {
       <Actions book={book} shutdown={shutdown} is_held_up={not @obstacles.is_empty()}/>
     }
