@@ -101,7 +101,8 @@ pub fn Book.explain(self, block: Block) -> Text {
 // A sentence for each route that `wanted` would be too much for, if it didn't rest.
 pub fn Book.rests_needed(self, wanted: Outage, except: Int?) -> List<Text> {
   others = @holds(except)
-  through = @network.routes.filter(route => route.details.section_ids.any(id => wanted.section_ids.has(id)))
+  through =
+    @network.routes.filter(route => route.details.section_ids.any(id => wanted.section_ids.has(id)))
   through.filter_map(route => {
     ends = ends_of_needed_rests(@line(route), others, wanted).map(end => prague.text(end, @now))
     if ends.is_empty() { return none }

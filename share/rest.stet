@@ -19,6 +19,10 @@ pub fn DailyBreak.has(self, moment: Moment) -> Bool {
   if @is_overnight() { has_started or not has_ended } else { has_started and not has_ended }
 }
 
+pub fn DailyBreak.text(self) -> Text {
+  [@start, @end].map(clock => "{clock.hour.zero_pad(2)}:{clock.minute.zero_pad(2)}").join(" – ")
+}
+
 fn DailyBreak.is_overnight(self) -> Bool { @end.ms_since_midnight() < @start.ms_since_midnight() }
 
 fn DailyBreak.covers(self, other: DailyBreak) -> Bool {

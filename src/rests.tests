@@ -2,7 +2,8 @@
 // 2's buses can go 1,500 m.
 import calls { Edit }
 import tasks
-import server/scenarios { wait }
+import test_tabs { css }
+import server/scenarios { becomes_true, wait }
 import ../share/request { Hours, Request }
 import ../share/rest { clock }
 import ./depot { Depot, at, crew_of, hour }
@@ -116,6 +117,38 @@ test "a crew may switch off beside one that's on time, and will be gone when the
     expect depot.extend(depot.ann, 1, 29) fails e
       and e.message.starts_with(too_much("from Tue 2 Mar 04:30"))
     depot.extend_to(depot.ann, 1, at("2027-03-02 04:30"))
+  })
+}
+
+test "a dispatcher gives a route a break, changes it and removes it, and crews see that"
+    with test_tabs {
+  play(() => {
+    depot = Depot.with_sample()
+    (tab, crew) = (depot.office.open_tab("/network"), depot.ann.open_tab("/network"))
+    expect crew.texts(css(".daily-break")) == List.filled(4, Text("No daily break"))
+    tab.click("Set break for route 2")
+    tab.type("Start", "04:30")
+    tab.type("End", "04:30")
+    expect tab.is_visible("A break has to start and end at different times.")
+      and not tab.is_visible("Remove")
+    tab.type("Start", "23:30")
+    expect tab.is_visible("Every day, 23:30 – 04:30")
+    tab.click("Save")
+    expect becomes_true(5s, () => crew.texts(css(".daily-break"))[1] == "Daily break 23:30 – 04:30")
+    expect crew.count(css(".route-card button")) == 0
+
+    _ = depot.reserve(depot.ann, "25 26", 25, 28)
+    tab.click("Set break for route 2")
+    expect tab.value("Start") == "23:30"
+    tab.type("End", "03:45")
+    tab.click("Save")
+    expect tab.has_text(css(".form-error"), "That leaves no room for booking #1")
+    tab.click("Remove")
+    expect tab.screen().contains("from Tue 2 Mar 01:00")
+
+    depot.ann.send(Server.bookings.cancel(depot.seen(1)))
+    tab.click("Remove")
+    expect tab.texts(css(".daily-break"))[1] == "No daily break" and tab.count(css("dialog")) == 0
   })
 }
 

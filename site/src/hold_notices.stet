@@ -16,7 +16,12 @@ pub view HoldNotices(book: Book) {
 view HoldNotice(book: Book, block: Block) {
   live is_held = block.at <= book.now
 
-  <div class="alert hold full-width" class.danger={@is_held} class.warning={not @is_held} role="alert">
+  <div
+    class="alert hold full-width"
+    class.danger={@is_held}
+    class.warning={not @is_held}
+    role="alert"
+  >
     <p>
       <b>
         if @is_held {
@@ -36,7 +41,9 @@ view HoldNotice(book: Book, block: Block) {
     for number in block.numbers {
       shutdown = book.shutdown(number) else panic("a block names only open bookings")
       <div class="row">
-        <span><a href="/book/{number}">"Booking #{number}"</a> ", {book.until_text(shutdown.booking)}"</span>
+        <span>
+          <a href="/book/{number}">"Booking #{number}"</a> ", {book.until_text(shutdown.booking)}"
+        </span>
         <CrewLine crew={shutdown.crew}/>
       </div>
     }

@@ -7,6 +7,7 @@ import ../../src/account
 import ../../src/sample
 import ../../src/wires
 import ./layout { Shell }
+import ./rest_forms { BreakForm }
 import ./section_table { SectionTable }
 
 view NetworkScreen() at "/network" in Shell {
@@ -17,7 +18,7 @@ view NetworkScreen() at "/network" in Shell {
   <header>
     <hgroup>
       <h1>"Network"</h1>
-      <p>"Every request is checked against these routes."</p>
+      <p>"Every request is checked against these routes, except while they rest."</p>
     </hgroup>
     if @me.is_dispatcher and not @network.sections.is_empty() {
       <a class="button primary" href="/network/new-route"><Icon name={icons.plus}/>"Add a route"</a>
@@ -40,6 +41,7 @@ view NetworkScreen() at "/network" in Shell {
 }
 
 view RouteCard(network: Network, route: Route, may_change: Bool) {
+  var is_setting_break = false
   live walked = stops.passes(network.sections_with(route.details.section_ids))
   live length = @walked.sum(pass => pass.section.details.meters)
 
@@ -66,6 +68,28 @@ view RouteCard(network: Network, route: Route, may_change: Bool) {
     </p>
     if stops.break_in(@walked, route.details.ends) is some(warning) {
       <p class="alert warning">{warning}</p>
+    }
+    <p class="with-icon daily-break">
+      <Icon name={icons.moon}/>
+      if route.daily_break is some(daily) {
+        "Daily break {daily.text()}"
+      } else {
+        <span class="muted">"No daily break"</span>
+      }
+    </p>
+    if may_change {
+      <div class="row">
+        <button
+          class="small"
+          aria-label="Set break for route {route.details.name}"
+          on.click={@is_setting_break = true}
+        >
+          "Set break"
+        </button>
+      </div>
+      if @is_setting_break {
+        <BreakForm route={route} on.close={@is_setting_break = false}/>
+      }
     }
   </li>
 }

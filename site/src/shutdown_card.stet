@@ -58,7 +58,9 @@ pub view ShutdownCard(book: Book, shutdown: Shutdown, ...article) {
     }
     for at, block in @obstacles key at { <p class="alert danger">{book.explain(block)}</p> }
     if @phase is :upcoming | :due | :off and @obstacles.is_empty() {
-      <RestsNeeded sentences={book.rests_needed(@booking.expected_outage(book.now), @booking.number)}/>
+      <RestsNeeded
+        sentences={book.rests_needed(@booking.expected_outage(book.now), @booking.number)}
+      />
     }
     if shutdown.may_act and @booking.is_open(book.now) {
       <Actions book={book} shutdown={shutdown} is_held_up={not @obstacles.is_empty()}/>
