@@ -1,10 +1,11 @@
-// The whole book, a month at a time, and each booking's own history.
+// The whole book, a month at a time, and each booking's and suspension's own history.
 import fields
 import time
 import server/backend { Now, User }
 import ../share/book { Book, Shutdown }
 import ../share/booking { Phase, Plan, Step }
 import ../share/prague
+import ../share/rest { Suspension, SuspensionStep }
 import ./account
 import ./state { State, Viewer }
 import ./wires { book_for }
@@ -61,6 +62,35 @@ export query story(user: User, db: State, now: Now, number: Int) -> Story {
   })
 
   Story { book: book_for(db, viewer, now, [shutdown]), shutdown, happenings }
+}
+
+// `end` is the suspension's as it was after the step.
+pub data SuspensionHappening { step: SuspensionStep, at: Moment, by: Text, end: Moment }
+
+pub data SuspensionRecord { suspension: Suspension, route: Text, steps: List<SuspensionHappening> }
+
+pub data SuspensionRecords { records: List<SuspensionRecord>, has_earlier: Bool, now: Moment }
+
+export query suspensions(user: User, db: State, now: Now, past_count: u32) -> SuspensionRecords {
+  (viewer, minute) = (db.viewer(user), now.round_down(1m))
+  network = db.network(viewer)
+  (found, has_earlier) = db.recorded_suspensions(viewer, minute, past_count)
+  records = found.map(saved => SuspensionRecord {
+    suspension: saved.suspension,
+    route: if network.route(saved.suspension.route_id) is some(route) {
+      route.details.name
+    } else {
+      "{saved.route_name} (removed)"
+    },
+    steps: saved.history.map(event => SuspensionHappening {
+      step: event.step,
+      at: event.at,
+      by: account.name_of(db, event.user_id),
+      end: event.end,
+    }),
+  })
+
+  SuspensionRecords { records, has_earlier, now: minute }
 }
 
 fn codes(db: State, viewer: Viewer, plan: Plan) -> Text {

@@ -20,6 +20,7 @@ pub type Query =
   | day_view(time.Date?)
   | month(time.YearMonth?)
   | story(Int)
+  | suspensions(u32)
   | crews
 
 fn ask(query: Query, user: User, db: State, now: Now) {
@@ -33,6 +34,7 @@ fn ask(query: Query, user: User, db: State, now: Now) {
     :day_view(day) => _ = wires.day_view(user, db, now, day)
     :month(wanted) => _ = history.month(user, db, now, wanted)
     :story(number) => _ = history.story(user, db, now, number)
+    :suspensions(past_count) => _ = history.suspensions(user, db, now, past_count)
     :crews => _ = crews.list(user, db)
   }
 }

@@ -6,9 +6,13 @@ import test_tabs { css }
 import server/scenarios { becomes_true, wait }
 import ../share/request { Hours, Request }
 import ../share/rest { clock }
+import ./account { joined }
 import ./depot { Depot, at, crew_of, hour }
 import ./main { play }
+import ./people { invited }
 import ./bookings
+import ./bus_routes
+import ./history
 import ./wires
 
 with scenarios
@@ -287,5 +291,87 @@ test "a suspension that's over, called off or changed meanwhile isn't changed ag
       and e.message == "That suspension has been called off."
     expect depot.office.send(Server.rests.call_off(seen[2])) fails e
       and e.code == "changed_elsewhere"
+  })
+}
+
+// ## Suspensions on Network
+
+test "a dispatcher suspends a route, moves the end and calls it off, and crews see who did what"
+    with test_tabs {
+  play(() => {
+    depot = Depot.with_sample()
+    (dana, _) = invited("dana", :dispatcher)
+    tab = dana.open_tab("/network")
+    tab.click("Suspend route 2")
+    tab.type("End", "09:00")
+    expect tab.is_visible("That end has already passed.")
+    tab.type("End", "18:00")
+    expect tab.is_visible("Mon 1 Mar 10:00 – 18:00")
+    tab.type("Why?", "Diesel buses")
+    tab.set_network(each(:ok, :lost_reply(1)))
+    tab.click("Suspend it")
+    expect becomes_true(45s, () => tab.count(css("dialog")) == 0)
+    expect tab.texts(css(".suspension .badge")) == ["Under way"]
+
+    wait(5m)
+    name = "route 2's suspension from Mon 1 Mar 10:00"
+    tab.click("Change end of {name}")
+    tab.type("Last day", "2027-03-02")
+    expect tab.texts(css("dialog .period")) == ["Mon 1 Mar 10:00 – Tue 2 Mar 18:00"]
+    tab.click("Save")
+    crew = depot.ann.open_tab("/network")
+    expect crew.texts(css(".suspension h3")) == ["Route 2: Diesel buses"]
+      and crew.count(css(".suspension button")) == 0
+
+    wait(5m)
+    tab.click("Call off {name}")
+    tab.click("Call it off")
+    expect becomes_true(5s, () => crew.texts(css(".suspension .badge")) == ["Called off"])
+    expect crew.texts(css(".suspension .period")) == ["Mon 1 Mar 10:00 – 10:10"]
+    expect crew.texts(css(".steps li")) == [
+      "Suspended by dana, Mon 1 Mar 10:00 · until Mon 1 Mar 18:00",
+      "End changed by dana, Mon 1 Mar 10:05 · until Tue 2 Mar 18:00",
+      "Called off by dana, Mon 1 Mar 10:10",
+    ]
+    expect tab.count(css(".suspension button")) == 0
+  })
+}
+
+test "suspensions that are over come last and a few at a time, and outlast their route"
+    with test_tabs {
+  play(() => {
+    depot = Depot.with_sample()
+    for start in [40, 30, 10, 11, 12, 13, 14, 15, 16] {
+      depot.suspend(
+        if start == 16 { "7" } else { "2" },
+        hour(start),
+        hour(start + 1),
+        reason: "At {start}",
+      )
+    }
+
+    wait(7h)
+    depot.office.send(Server.bus_routes.remove(depot.seen_route("7")))
+    tab = depot.ann.open_tab("/network")
+    expect tab.texts(css(".suspension h3"))[..4]
+      == ["Route 2: At 30", "Route 2: At 40", "Route 7 (removed): At 16", "Route 2: At 15"]
+    expect tab.texts(css(".suspension .badge"))[1..3] == ["Planned", "Over"]
+      and tab.count(css(".suspension")) == 8
+    tab.click("Show earlier suspensions")
+    expect tab.texts(css(".suspension h3")).last() == "Route 2: At 10"
+      and not tab.is_visible("Show earlier suspensions")
+  })
+}
+
+test "someone in no crew sees neither a break nor a suspension" with test_tabs {
+  play(() => {
+    _ = with_weekend_work()
+    stranger = joined("mal")
+    expect stranger.send(Server.history.suspensions(9)) fails e and e.code == "no_crew"
+    expect stranger.send(Server.wires.whole_network()) fails e and e.code == "no_crew"
+    shown = stranger.open_tab("/network").screen()
+    expect shown.contains("You're nearly in")
+      and not shown.contains("23:30")
+      and not shown.contains("Diesel")
   })
 }

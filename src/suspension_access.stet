@@ -25,6 +25,20 @@ spec fn State.has_suspensions_after(self, from: Moment, found: [Suspension]) -> 
     }
 }
 
+// Those that aren't over come first, by their starts, and then up to `past_count` of the others,
+// the latest first. The Bool says whether any were left out.
+pub fn State.recorded_suspensions(
+  self,
+  _viewer: Viewer,
+  now: Moment,
+  past_count: u32,
+) -> (List<SavedSuspension>, Bool) {
+  open =
+    @suspensions.all_by(it => it.until).after(now).values().sorted_by(it => it.suspension.start)
+  past = @suspensions.all_by(it => it.until).through(now).reversed().limit(past_count).values()
+  (open + past, open.size + past.size < @suspensions.size())
+}
+
 pub fn State.suspension_to_change(self, _dispatcher: Staff, number: Int) -> Suspension {
   @suspensions.get(number)?.suspension else fail calls.not_found("There's no such suspension.")
 }

@@ -4,14 +4,20 @@ import ../../share/network { Network, Route }
 import ../../share/stops
 import ../../share/words
 import ../../src/account
+import ../../src/history
 import ../../src/sample
 import ../../src/wires
 import ./layout { Shell }
-import ./rest_forms { BreakForm }
+import ./rest_forms { BreakForm, SuspendForm }
 import ./section_table { SectionTable }
+import ./suspension_list { SuspensionList }
 
-view NetworkScreen() at "/network" in Shell {
+const past_at_a_time: u32 = 6
+
+// `past` is how many of the suspensions that are over to list.
+view NetworkScreen(edit past: u32 = past_at_a_time) at "/network" in Shell {
   live network = await Server.wires.whole_network()
+  live suspensions = await Server.history.suspensions(@past)
   live me = await Server.account.me()
 
   <title>"Network"</title>
@@ -34,14 +40,25 @@ view NetworkScreen() at "/network" in Shell {
   }
   <ul class="cards">
     for route in @network.routes {
-      <RouteCard network={@network} route={route} may_change={@me.is_dispatcher}/>
+      <RouteCard
+        network={@network}
+        route={route}
+        now={@suspensions.now}
+        may_change={@me.is_dispatcher}
+      />
     }
   </ul>
+  <SuspensionList
+    found={@suspensions}
+    may_change={@me.is_dispatcher}
+    on.more={@past += past_at_a_time}
+  />
   <SectionTable network={@network} may_change={@me.is_dispatcher}/>
 }
 
-view RouteCard(network: Network, route: Route, may_change: Bool) {
+view RouteCard(network: Network, route: Route, now: Moment, may_change: Bool) {
   var is_setting_break = false
+  var is_suspending = false
   live walked = stops.passes(network.sections_with(route.details.section_ids))
   live length = @walked.sum(pass => pass.section.details.meters)
 
@@ -86,7 +103,17 @@ view RouteCard(network: Network, route: Route, may_change: Bool) {
         >
           "Set break"
         </button>
+        <button
+          class="small"
+          aria-label="Suspend route {route.details.name}"
+          on.click={@is_suspending = true}
+        >
+          "Suspend"
+        </button>
       </div>
+      if @is_suspending {
+        <SuspendForm route={route} now={now} on.close={@is_suspending = false}/>
+      }
       if @is_setting_break {
         <BreakForm route={route} on.close={@is_setting_break = false}/>
       }

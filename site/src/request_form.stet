@@ -90,7 +90,7 @@ view SectionChips(network: Network, picked: List<Text>, on.change: List<Text>) {
   </div>
 }
 
-view HoursFields(edit hours: Draft<Hours>) {
+pub view HoursFields(edit hours: Draft<Hours>) {
   // The last day moves with the first, so that choosing another day doesn't stretch the booking.
   fn move_to(day: time.Date?) {
     first_day = day else return

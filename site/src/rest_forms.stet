@@ -1,11 +1,15 @@
 // The dispatcher's forms for a route's break and its suspensions.
 import calls
+import editing { Draft }
 import time
 import widgets/dialog
 import ../../share/network { Route }
-import ../../share/request { read_break }
+import ../../share/prague { quarter_hour }
+import ../../share/request { Hours, read_break, read_suspension_end }
+import ../../share/rest { Reason, Suspension }
 import ../../src/rests
-import ./layout { Field }
+import ./layout { Field, PeriodLine }
+import ./request_form { HoursFields }
 
 pub view BreakForm(route: Route, on.close) {
   var start: time.TimeOfDay? = route.daily_break?.start
@@ -54,4 +58,84 @@ fn break_note(start: time.TimeOfDay?, end: time.TimeOfDay?) -> Text {
   (some(from), some(until)) = (start, end) else return "Fill in the start and the end."
   daily = read_break(from, until) catch refusal { return refusal.message }
   "Every day, {daily.text()}"
+}
+
+data NewSuspension { hours: Hours, reason: Reason }
+
+pub view SuspendForm(route: Route, now: Moment, on.close) {
+  live start = now.round_down(quarter_hour)
+  var draft =
+    Draft<NewSuspension>.blank().preset((edit new) => new.hours.set(Hours(@start, @start + 2h)))
+
+  fn suspend(typed: NewSuspension) {
+    await Server.rests.suspend(route.id, typed.hours, typed.reason)
+    await on.close()
+  }
+
+  <dialog.Dialog aria-label="Suspend a route" on.close={on.close()}>
+    <form edits={edit @draft} key={route.id} on.submit={await suspend(form)}>
+      <h2>"Suspend route {route.details.name}"</h2>
+      <p class="muted">"No trolleybus of this route is out in these hours."</p>
+      <HoursFields hours={edit @draft.hours}/>
+      <PeriodNote typed={typed_hours(@draft.hours.value(), now)} now={now}/>
+      <Field label="Why?" value={edit @draft.reason} required/>
+      <footer>
+        <button type="button" on.click={on.close()}>"Cancel"</button>
+        <button class="primary">"Suspend it"</button>
+      </footer>
+    </form>
+  </dialog.Dialog>
+}
+
+pub view EndForm(suspension: Suspension, route: Str, now: Moment, on.close) {
+  var day: time.Date? = prague.day_of(suspension.end)
+  var clock: time.TimeOfDay? = prague.time_of(suspension.end)
+  live decision = calls.deciding_on(suspension)
+
+  <dialog.Dialog aria-label="Change a suspension's end" on.close={on.close()}>
+    // allow(unchecked-edit): the suspension that was seen goes with the new end.
+    <form
+      on.submit={
+        await Server.rests.change_end(@decision.seen, form)
+        await on.close()
+      }
+    >
+      <h2>"Suspend route {route} until"</h2>
+      <div class="field-pair">
+        <Field label="Last day" name="day" type="date" value={edit @day} required/>
+        <Field label="New end" name="clock" type="time" step="900" value={edit @clock} required/>
+      </div>
+      <PeriodNote typed={typed_end(suspension.start, @day, @clock, now)} now={now}/>
+      <footer>
+        <button type="button" on.click={on.close()}>"Cancel"</button>
+        <button class="primary">"Save"</button>
+      </footer>
+    </form>
+  </dialog.Dialog>
+}
+
+type Typed = period(start: Moment, end: Moment) | invalid(reason: Text)
+
+fn typed_hours(hours: Hours?, now: Moment) -> Typed {
+  typed = hours else return :invalid("Fill in the start and the end.")
+  (start, end) = typed.read_suspension(now) catch refusal { return :invalid(refusal.message) }
+  :period(start, end)
+}
+
+fn typed_end(start: Moment, day: time.Date?, clock: time.TimeOfDay?, now: Moment) -> Typed {
+  (some(last_day), some(typed)) = (day, clock) else return :invalid("Fill in the new end.")
+  end = read_suspension_end(start, last_day, typed, now) catch refusal {
+    return :invalid(refusal.message)
+  }
+
+  :period(start, end)
+}
+
+view PeriodNote(typed: Typed, now: Moment) {
+  <div role="status">
+    match typed {
+      :period(start, end) => <PeriodLine start={start} end={end} now={now}/>
+      :invalid(reason) => <p class="alert">{reason}</p>
+    }
+  </div>
 }
