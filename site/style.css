@@ -74,7 +74,7 @@ fieldset[name=code] { display: contents }
 .sections { display: grid; gap: 0.25rem; padding: 0; list-style: none }
 .sections > li { display: flex; align-items: baseline; gap: 0.5rem; margin: 0 }
 .sections .code { flex: none }
-.steps { padding: 0; list-style: none; font-size: 0.8rem }
+.steps { display: grid; gap: 0.25rem; padding: 0; list-style: none; font-size: 0.85rem }
 .with-icon { display: flex; align-items: center; gap: 0.5rem }
 .with-icon > svg { flex: none; color: var(--muted-foreground) }
 .phone { white-space: nowrap }

@@ -329,8 +329,8 @@ test "a dispatcher suspends a route, moves the end and calls it off, and crews s
     expect becomes_true(5s, () => crew.texts(css(".suspension .badge")) == ["Called off"])
     expect crew.texts(css(".suspension .period")) == ["Mon 1 Mar 10:00 – 10:10"]
     expect crew.texts(css(".steps li")) == [
-      "Suspended by dana, Mon 1 Mar 10:00 · until Mon 1 Mar 18:00",
-      "End changed by dana, Mon 1 Mar 10:05 · until Tue 2 Mar 18:00",
+      "Suspended by dana, Mon 1 Mar 10:00 Until Mon 1 Mar 18:00",
+      "End changed by dana, Mon 1 Mar 10:05 Until Tue 2 Mar 18:00",
       "Called off by dana, Mon 1 Mar 10:10",
     ]
     expect tab.count(css(".suspension button")) == 0

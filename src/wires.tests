@@ -173,7 +173,7 @@ test "a route in its break is drawn with its stretch, which isn't too long" with
     tab = depot.bo.open_tab("/?day=2027-03-02&quarter=4")
     expect service(tab, "2") == ["In its break until 04:30"] and tab.count(css(".service")) == 1
     expect legs(tab, "2", "reserved") == "2526" and gaps(tab, "2") == ["2,150 m"]
-    expect tab.count(css(".too-long")) == 0 and tab.is_visible("2,150 m dead · no buses out")
+    expect tab.count(css(".too-long")) == 0 and tab.is_visible("Longest gap 2,150 m · no buses out")
 
     tab.type("Time of day", "18")
     expect service(tab, "2").is_empty()

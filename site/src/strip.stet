@@ -163,7 +163,7 @@ view Gauge(line: Line, longest: Stretch?, is_due: Bool) {
 
   <p class="gauge" class.too-long={is_due and longest?.is_too_long(line) == true}>
     if longest is some(gap) and not is_due {
-      <span><b>{words.distance(gap.meters)}</b> " dead · no buses out"</span>
+      <span>"Longest gap " <b>{words.distance(gap.meters)}</b> " · no buses out"</span>
     } else if longest is some(gap) {
       <span><b>{words.distance(gap.meters)}</b> " of {@battery} on batteries"</span>
       <span class="cell" aria-hidden="true">

@@ -50,11 +50,11 @@ view SuspensionCard(record: SuspensionRecord, now: Moment, may_change: Bool) {
       <span class="badge" class.primary={@suspension.has(now)}>{status_of(@suspension, now)}</span>
     </div>
     <PeriodLine start={@suspension.start} end={@end} now={now}/>
-    <ol class="steps muted">
+    <ol class="steps">
       for at, step in record.steps key at {
-        <li>
+        <li class="two-lines">
           "{step.step.label} by {step.by}, {prague.text(step.at, now)}"
-          if step.step is not :called_off { " · until {prague.text(step.end, now)}" }
+          if step.step is not :called_off { <small>"Until {prague.text(step.end, now)}"</small> }
         </li>
       }
     </ol>
