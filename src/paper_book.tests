@@ -17,6 +17,9 @@ pub data Entry {
   work: Text = "Work",
 }
 
+// A suspension. Its route's name is rubbed out if the route is removed.
+pub data Pause { route: Text, start: Int, end: Int, is_called_off: Bool = false }
+
 pub data PaperBook {
   now: Int = 10,
   meters: List<Int> = [400, 700, 800, 900, 300, 250, 500],  // of the sections from A on
@@ -24,6 +27,8 @@ pub data PaperBook {
     PaperRoute { name: "1", battery: 1_500, ends: :charge, codes: "ABCDE" },
     PaperRoute { name: "2", battery: 1_000, ends: :charge, codes: "CFG" },
   ],
+  breaks: Map<Text, (Int, Int)> = Map(),  // each route's start and end, by the clock
+  pauses: List<Pause> = [],
   entries: List<Entry> = [],
   are_stops_alike: Bool = false,
 }
@@ -83,32 +88,69 @@ fn PaperBook.strandings(self, route: PaperRoute, dead: Str) -> List<Text> {
 
 fn codes_of(entries: [Entry]) -> Text { entries.map(entry => entry.codes).join("") }
 
-fn PaperBook.switched_off(self) -> List<Entry> { @entries.filter(entry => entry.mark is :off) }
+// A late crew counts as off at every hour.
+fn PaperBook.off_at(self, hour: Int) -> List<Entry> {
+  @entries.filter(entry => entry.mark is :off and (entry.end <= @now or hour < entry.end))
+}
+
+fn PaperBook.is_due(self, route: PaperRoute, hour: Int) -> Bool {
+  if @breaks.get(route.name) is some((start, end))
+      and (by_the_clock(hour) - start).floor_mod(24) < (end - start).floor_mod(24) {
+    return false
+  }
+
+  not @pauses.any(it => it.route == route.name and not it.is_called_off and it.start <= hour < it.end)
+}
+
+fn PaperBook.is_stopped(self, route: PaperRoute, hour: Int, dead: [Entry]) -> Bool {
+  @is_due(route, hour) and not @strandings(route, codes_of(dead)).is_empty()
+}
 
 fn PaperBook.planned_at(self, hour: Int) -> List<Entry> {
   @entries.filter(entry => @is_open(entry) and entry.start <= hour < entry.end)
 }
 
-// The rule that the app is for.
+// The rule that the app is for, in the plan and on the wire.
 pub fn PaperBook.is_safe(self) -> Bool {
-  last = @entries.map(entry => entry.end).max() else @now
-  var dead: List<Text> = [codes_of(@switched_off())]
-  for hour in @now..last { dead.push(codes_of(@planned_at(hour))) }
-  dead.all(codes => @routes.all(route => @strandings(route, codes).is_empty()))
+  on_time = @off_at(@now).filter(entry => @now < entry.end)
+  if @routes.any(route => @is_stopped(route, @now, on_time)) { return false }
+  for hour in @now..(@entries.map(entry => entry.end).max() else @now) {
+    planned = @planned_at(hour)
+    if @routes.any(route => @is_stopped(route, hour, planned)) { return false }
+  }
+
+  true
 }
 
-// A late crew counts as off at every hour.
+// Each route with each hour at which it's held. The days after these would be just like them.
+pub fn PaperBook.holds(self) -> List<(Text, Int)> {
+  var found = List<(Text, Int)>()
+  for route in @routes {
+    if @strandings(route, codes_of(@off_at(@now))).is_empty() { continue }
+    for hour in @now..@now + 60 {
+      if @is_stopped(route, hour, @off_at(hour)) { found.push((copy route.name, hour)) }
+    }
+  }
+
+  found
+}
+
+pub fn PaperBook.holds_nothing_new(self, before: PaperBook) -> Bool {
+  were_held = before.holds()
+  @holds().all(hold => were_held.has(hold))
+}
+
 fn PaperBook.room_for(self, wanted: Entry) -> Verdict {
-  late = @switched_off().filter(entry => entry.end <= @now)
-  var company = List<List<Entry>>()
-  for hour in max(wanted.start, @now)..wanted.end { company.push(@planned_at(hour) + late) }
-  @room_among(wanted, company)
+  late = @off_at(@now).filter(entry => entry.end <= @now)
+  @room_among(wanted, hour => @planned_at(hour) + late)
 }
 
 // Hour 0 is the midnight before 1 March. The clocks go forward on the 28th, at 02:00.
-fn day_of(hour: Int) -> Int {
-  (if hour < 27 * 24 + 2 { hour } else { hour + 1 }) / 24
+fn by_the_clock(hour: Int) -> Int {
+  if hour < 27 * 24 + 2 { hour } else { hour + 1 }
 }
+
+fn day_of(hour: Int) -> Int { by_the_clock(hour) / 24 }
 
 // A new booking's days count from its start, and an extension's from now.
 pub fn PaperBook.verdict_on(self, wanted: Entry, counted_from: Int) -> Verdict {
@@ -122,20 +164,22 @@ pub fn PaperBook.verdict_on_change(self, was: Entry, wanted: Entry) -> Verdict {
 }
 
 pub fn PaperBook.room_to_switch_off(self, wanted: Entry) -> Verdict {
-  @room_among(wanted, [@switched_off()])
+  @room_among(wanted, hour => @off_at(hour))
 }
 
-// `company` has, for each hour that matters, the bookings whose wire is dead then.
-fn PaperBook.room_among(self, wanted: Entry, company: [List<Entry>]) -> Verdict {
+// `company` gives the bookings whose wire is dead at an hour.
+fn PaperBook.room_among(self, wanted: Entry, company: fn(Int) -> List<Entry>) -> Verdict {
   var routes = Set<Text>(), numbers = Set<Int>()
   for route in @routes {
-    if not @strandings(route, wanted.codes).is_empty() {
-      routes.add(route.name)
-      continue
-    }
+    is_too_much = not @strandings(route, wanted.codes).is_empty()
+    for hour in max(wanted.start, @now)..wanted.end {
+      if not @is_due(route, hour) { continue }
+      if is_too_much {
+        routes.add(route.name)
+        break
+      }
 
-    for everyone in company {
-      others = everyone.filter(entry => entry.number != wanted.number)
+      others = company(hour).filter(entry => entry.number != wanted.number)
       for behind in @strandings(route, codes_of(others) + wanted.codes) {
         if not behind.bytes.any(code => wanted.codes.has(code)) { continue }
         routes.add(route.name)

@@ -10,10 +10,11 @@ import ../share/prague
 import ../share/request { Request }
 import ./depot { Depot, crew_of, hour }
 import ./main { play }
-import ./paper_book { Entry, Mark, PaperBook, PaperRoute, Verdict }
+import ./paper_book { Entry, Mark, PaperBook, PaperRoute, Pause, Verdict }
 import ./bookings
 import ./bus_routes
 import ./history
+import ./rests
 import ./sections
 import ./switching
 import ./wires
@@ -55,6 +56,11 @@ type Deed =
   | set_length(Wire, Small)
   | set_route(Small, layout: Small, Ends, battery: Small)
   | remove_route(Small)
+  | set_break(Small, delay: Small, hours: Small)
+  | suspend(Small, delay: Small, more_hours: Small)
+  | change_end(Back, more_hours: Small)
+  | call_off(Back)
+  | overrun_rest(is_break: Bool, is_shared: Bool, hours_waited: Small)
   | set_stops_alike(Bool)
   | wait_an_hour
   | restart
@@ -108,6 +114,24 @@ fn Day.take_step(edit self, deed: Deed) {
       codes: layouts[layout],
     })
     :remove_route(number) => @remove_route("{number + 1}")
+    :set_break(number, delay, hours) => @set_break("{number + 1}", @paper.now + delay - 1, hours)
+    :suspend(number, delay, more_hours) =>
+      @suspend("{number + 1}", @paper.now + delay, 1 + more_hours)
+    :change_end(back, more_hours) => @change_suspension(back, @paper.now + 1 + more_hours)
+    :call_off(back) => @change_suspension(back, none)
+    :overrun_rest(is_break, is_shared, hours_waited) => {
+      // Route 1 rests for two or three hours, and C and D go off for the first of them. A
+      // suspension is then cut short, if it can be.
+      @take_step(if is_break { :set_break(0, 1, 2) } else { :suspend(0, 0, 2) })
+      for wire in if is_shared { [0, 1][..] } else { [11][..] } {
+        @take_step(:start_now(:ann, wire))
+      }
+
+      for _ in 0..hours_waited { @take_step(:wait_an_hour) }
+      if not is_break {
+        @take_step(if is_shared { :change_end(0, 0) } else { :call_off(0) })
+      }
+    }
     :set_stops_alike(are_alike) => {
       @depot.set_stops_alike(are_alike)
       @paper.are_stops_alike = are_alike
@@ -122,6 +146,7 @@ fn Day.take_step(edit self, deed: Deed) {
     }
   }
 
+  if @paper.holds().any(it => it.1 == @paper.now) { @outcomes.add("a route is held") }
   @expect_same_book()
   expect @paper.is_safe()
 }
@@ -244,7 +269,9 @@ fn Day.step_on(edit self, who: Who, back: Int, deed: Deed, from_hour: Int? = non
 
   is_allowed = who is :office or who.name == was.owner
   if @agree(name, if is_allowed { verdict } else { :forbidden }, refusal) {
+    before = copy @paper
     @paper.entries[was.number - 1] = entry
+    expect @paper.holds_nothing_new(before)
   }
 }
 
@@ -296,10 +323,71 @@ fn Day.remove_route(edit self, name: Str) {
   route = listed.first_where(it => it.details.name == name) else return
   @depot.office.send(Server.bus_routes.remove(Seen.of(route)))
   @paper.routes.retain(it => it.name != name)
+  _ = @paper.breaks.swap_remove(name)
+  for edit pause in @paper.pauses {
+    if pause.route == name { pause.route = "" }
+  }
 }
 
 fn Day.change_network(edit self, name: Str, changed: PaperBook, refusal: CallError?) {
-  if @agree(name, if changed.is_safe() { :saved } else { :no_room }, refusal) { @paper = changed }
+  has_room = changed.is_safe() and changed.holds_nothing_new(@paper)
+  if @agree(name, if has_room { :saved } else { :no_room }, refusal) { @paper = changed }
+}
+
+// ## Rests
+
+// A break of no hours is none at all.
+fn Day.set_break(edit self, route: Str, from: Int, hours: Int) {
+  if not @paper.routes.any(it => it.name == route) { return }
+  (first, end) = (from % 24, (from + hours) % 24)
+  var changed = copy @paper
+  if hours == 0 {
+    _ = changed.breaks.swap_remove(route)
+  } else {
+    changed.breaks[route] = (first, end)
+  }
+
+  refusal = refusal_of(() => {
+    if hours == 0 { return @depot.remove_break(route) }
+    @depot.set_break(route, "{first.zero_pad(2)}:00", "{end.zero_pad(2)}:00")
+  })
+
+  @change_network("set break", changed, refusal)
+}
+
+// More rest is never refused.
+fn Day.suspend(edit self, route: Str, from: Int, hours: Int) {
+  if not @paper.routes.any(it => it.name == route) { return }
+  @depot.suspend(route, hour(from), hour(from + hours))
+  @paper.pauses.push(Pause { route, start: from, end: from + hours })
+}
+
+// With no new end, it's called off.
+fn Day.change_suspension(edit self, back: Int, new_end: Int?) {
+  count = @paper.pauses.size
+  if count == 0 { return }
+  number = count - back % count
+  records = @depot.office.send(Server.history.suspensions(1_000)).records
+  seen = Seen.of((records.first_where(it => it.suspension.number == number) else never).suspension)
+  refusal = refusal_of(() => {
+    end = hour(new_end else return @depot.office.send(Server.rests.call_off(seen)))
+    @depot.office.send(Server.rests.change_end(seen, prague.day_of(end), prague.time_of(end)))
+  })
+
+  (name, was) =
+    (if new_end is none { "call off" } else { "change end" }, copy @paper.pauses[number - 1])
+  var changed = copy @paper
+  changed.pauses[number - 1] = Pause {
+    ..was,
+    end: new_end else was.end,
+    is_called_off: new_end is none,
+  }
+
+  if was.is_called_off or was.end <= @paper.now or (new_end else was.end) <= was.start {
+    _ = @agree(name, :out_of_turn, refusal)
+  } else {
+    @change_network(name, changed, refusal)
+  }
 }
 
 // ## Comparing
@@ -356,6 +444,13 @@ fn Day.expect_same_book(self) {
   expect book.open.map(
     it => (it.booking.number, mark_of(it.booking), Request(it.booking.plan), it.may_act)
   ) == open.map(it => (it.number, it.mark, @request(it), it.owner == "ann"))
+
+  // The notices are of each route that's held or will be, and from the same hour.
+  (holding, holds) = (book.holding_stretches(), @paper.holds())
+  for route in @paper.routes {
+    expect holding.first_where(it => it.route == route.name)?.at.round_down(1h)
+      == holds.first_where(it => it.0 == route.name).map(it => hour(it.1))
+  }
 }
 
 test "whatever people do, in whatever order, the server agrees with a paper book" (deeds: Deeds) {
@@ -391,6 +486,17 @@ test "the server and the paper book agree on the hour at which a booking gets to
   })
 }
 
+test "the server and the paper book agree on a suspension that late crews need, and on the hold" {
+  (is_shared, step) = each((true, "change end"), (false, "call off"))
+  play(() => {
+    var day = Day { depot: Depot() }
+    day.take_step(:overrun_rest(false, is_shared, 1))
+    expect day.outcomes.has("{step}: blocked") and not day.outcomes.has("a route is held")
+    for _ in 0..2 { day.take_step(:wait_an_hour) }
+    expect day.outcomes.has("a route is held")
+  })
+}
+
 // ## Longer days
 // Generated lists are short, and seldom get as far as a late crew that holds up a neighbor.
 
@@ -400,7 +506,7 @@ fn likely_deed(paper: PaperBook, edit dice: random.Rng) -> Deed {
   (booked, off) = (likely_target(paper, :booked, edit dice), likely_target(paper, :off, edit dice))
   asking = Asking { wire, delay: first, more_hours: second }
   tweak = Tweak.all[dice.below(Tweak.all.size)]
-  match dice.below(37) {
+  match dice.below(46) {
     0..=5 => :reserve(who, asking)
     6 => :start_now(who, wire)
     7 | 31 => :hand_over(1, if second == 0 { wire } else { 0 }, third < 2)  // usually D and then C
@@ -415,6 +521,12 @@ fn likely_deed(paper: PaperBook, edit dice: random.Rng) -> Deed {
     27 => if wire < 6 { :restart } else { :remove_route(third) }
     28..=29 => :tweak(who, booked, tweak)
     30 => :tweak_when_held_up(tweak)
+    37..=38 => :set_break(third / 2, first, second)
+    39 => :suspend(third / 2, first, second)
+    40..=41 => :change_end(u8(third / 3), first)
+    42 => :call_off(u8(third / 3))
+    43..=44 => :overrun_rest(third < 2, second < 2, first)
+    45 => :release(:office, off)
     else => :wait_an_hour
   }
 }
@@ -441,7 +553,10 @@ test "in several days on end, each kind of step is saved, and each is turned dow
   set_time_limit(5m)
   play(() => {
     outcomes = long_day(1, 600)
-    for step in ["reserve", "change", "switch off", "extend", "set length", "set route"] {
+    expect outcomes.has("a route is held")
+    for step in [
+      "reserve", "change", "switch off", "extend", "set length", "set route", "set break",
+    ] {
       expect outcomes.has("{step}: saved") and outcomes.has("{step}: blocked")
     }
 
