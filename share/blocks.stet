@@ -230,7 +230,7 @@ pub fn next_free_start(lines: [Line], others: [Hold], wanted: Outage, horizon: M
 
 // If `wanted` only fits because the route rests, these are the times at which those rests end.
 pub fn ends_of_needed_rests(line: Line, others: [Hold], wanted: Outage) -> List<Moment> {
-  if line.rests == Rests {} or not blocks_for([line], others, wanted).is_empty() { return [] }
+  if not blocks_for([line], others, wanted).is_empty() { return [] }
   var ends = List<Moment>()
   for block in blocks_for([Line { ..line, rests: Rests {} }], others, wanted) {
     if ends.all(end => end <= block.at) { ends.push(line.rests.due_from(block.at)) }
