@@ -1,8 +1,9 @@
 #!/usr/bin/env python3
 """Runs the built server with a network the size of a large city's, and a season of bookings.
 
-Eight clients book at once. The script then measures every accepted stretch for itself. Last, one
-crew piles up wide bookings that all overlap, which mustn't keep anyone else from their work.
+Eight clients book at once. The script then measures every accepted stretch for itself. Next, one
+crew piles up wide bookings that all overlap, which mustn't keep anyone else from their work. Last,
+every route gets rests, and the clients book wire that only fits in those.
 """
 import datetime, http.client, json, os, random, subprocess, tempfile, time, uuid
 from concurrent.futures import ThreadPoolExecutor
@@ -10,6 +11,7 @@ from concurrent.futures import ThreadPoolExecutor
 SECTIONS, ROUTES, ROUTE_SIZE, REQUESTS, DAYS = 300, 30, 25, 1000, 60
 METERS, BATTERY = 600, 2000
 PILE = 120
+NIGHTS, SUSPENSIONS = 200, 150
 PORT = int(os.environ["PORT"])
 headers = {"content-type": "application/json", "origin": f"http://127.0.0.1:{PORT}"}
 slowest = {}
@@ -88,6 +90,39 @@ def check_beside_pile(crew_id, ids, routes, hours):
     assert result.get("code") == "blocked", (reply.status, result)
 
 
+def reserve_night(crew_id, ids, seed):
+    """Each of these is too long for a route that's due, and every other one outlasts the break."""
+    dice = random.Random(seed)
+    day = str(datetime.date.today() + datetime.timedelta(days=2 + dice.randrange(DAYS)))
+    first, is_in_break = dice.randrange(SECTIONS - 5), seed % 2 == 0
+    hours = {"start_day": day, "start_time": "00:00:00", "end_day": day, "end_time": "04:30:00" if is_in_break else "04:45:00"}
+    request = {"section_ids": ids[first : first + 5], "hours": hours, "work": "New wire"}
+    reply, result = post("bookings/reserve", crew_id=crew_id, request=request)
+    assert reply.status == 200 if is_in_break else result.get("code") == "blocked", (reply.status, result)
+
+
+def check_rests(crew_id, ids):
+    for route in call("wires/whole_network")["routes"]:
+        call("rests/set_break", seen=route, start="23:30:00", end="04:30:00")
+    with ThreadPoolExecutor(8) as clients:
+        list(clients.map(lambda seed: reserve_night(crew_id, ids, seed), range(NIGHTS)))
+
+    # These touch, and so make one long rest that begins under the pile.
+    route = call("wires/whole_network")["routes"][0]
+    for n in range(SUSPENSIONS):
+        first, last = (str(datetime.date.today() + datetime.timedelta(days=DAYS + 5 + n + more)) for more in (0, 1))
+        hours = {"start_day": first, "start_time": "12:00:00", "end_day": last, "end_time": "12:00:00"}
+        call("rests/suspend", route_id=route["id"], hours=hours, reason="Diesel buses")
+
+    records = call("history/suspensions", past_count=6)["records"]
+    assert len(records) == SUSPENSIONS, len(records)
+    call("rests/change_end", seen=records[-1]["suspension"], day=last, clock="13:00:00")
+    call("rests/call_off", seen=records[-2]["suspension"])
+    call("wires/day_view", wanted=None)
+    reply, result = post("rests/remove_break", seen=route)
+    assert result.get("code") == "blocked", (reply.status, result)
+
+
 def check_stretches(routes, plans):
     for moment in {plan["start"] for plan in plans}:
         dead = {id for plan in plans if plan["start"] <= moment < plan["end"] for id in plan["section_ids"]}
@@ -112,6 +147,7 @@ def run():
     # A change to the network is checked against every booking.
     call("bus_routes/add", details={"name": "X", "battery": BATTERY, "ends": "charge", "section_ids": routes[0]})
     check_beside_pile(crew_id, ids, routes, pile_up(crew_id, ids))
+    check_rests(crew_id, ids)
     print(f"{accepted} accepted. Slowest calls:", {name: round(seconds, 2) for name, seconds in slowest.items()})
 
 
