@@ -271,7 +271,20 @@ fn is_safe_line(line: Line, outages: [Outage], now: Moment) -> Bool {
   }
 
   own = outages.filter(outage => runs_through(line, outage.section_ids))
-  peaks_of(own, now, rests: line.rests).all(peak => can_run(line, peak.dead))
+  peaks = peaks_of(own, now, rests: line.rests)
+  for peak in peaks {
+    proof only_own_wire_matters(line, dead_then(outages, peak.at), peak.dead)
+    if not can_run(line, peak.dead) { return false }
+  }
+
+  prove every moment: Moment {
+    if moment >= now and line.rests.is_due(moment) { is_passable(line, dead_then(outages, moment)) }
+  } by {
+    peak = peaks.first_where(it => only_ends_between(own, it.at, moment)) else never
+    only_own_wire_matters(line, peak.dead, dead_then(outages, moment))
+  }
+
+  true
 }
 
 // Whether every route can run whenever it's due, from `now` on.
@@ -291,4 +304,20 @@ pub fn is_safe_plan(lines: [Line], outages: [Outage], now: Moment) -> Bool {
 pub proof fn less_dead_wire_is_safe(line: Line, more: [Text], fewer: [Text]) {
   require every id in fewer { more.has(id) }
   claim if is_passable(line, more) { is_passable(line, fewer) }
+}
+
+// The same, looking only at the route's own sections.
+proof fn only_own_wire_matters(line: Line, more: [Text], fewer: [Text]) {
+  require every leg in line.legs { more.has(leg.section_id) or not fewer.has(leg.section_id) }
+  claim if is_passable(line, more) { is_passable(line, fewer) }
+
+  prove every leg in drive(line.legs, line.ends) { line.legs.has(leg) }
+}
+
+pub proof fn same_wire_is_as_safe(line: Line, dead: [Text], same: [Text]) {
+  require (every id in dead { same.has(id) }) and every id in same { dead.has(id) }
+  claim is_passable(line, dead) == is_passable(line, same)
+
+  less_dead_wire_is_safe(line, dead, same)
+  less_dead_wire_is_safe(line, same, dead)
 }

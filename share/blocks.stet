@@ -204,6 +204,10 @@ fn line_misfit(line: Line, holds: [Hold], now: Moment) -> Block? {
 
 // Each stretch that's too long then, with every booking that's in it.
 pub fn misfits_at(line: Line, holds: [Hold], peak: Peak) -> List<Block> {
+  claim every block in result { block.route == line.route and block.at == peak.at }
+  claim if not result.is_empty() { not is_passable(line, peak.dead) }
+  claim if result.is_empty() and not line.legs.is_empty() { is_passable(line, peak.dead) }
+
   stretches_on(line, peak.dead).filter(it => it.is_too_long(line)).map(stretch => Block {
     route: line.route,
     battery: line.battery,

@@ -101,7 +101,9 @@ pub fn Book.explain(self, block: Block) -> Text {
 // A sentence for each route that `wanted` would be too much for, if it didn't rest.
 pub fn Book.rests_needed(self, wanted: Outage, except: Int?) -> List<Text> {
   resting = @network.routes
-    .filter(route => route.daily_break is not none or @suspensions.any(it => it.route_id == route.id))
+    .filter(
+      route => route.daily_break is not none or @suspensions.any(it => it.route_id == route.id)
+    )
     .filter(route => route.details.section_ids.any(id => wanted.section_ids.has(id)))
   if resting.is_empty() { return [] }
 

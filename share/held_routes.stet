@@ -20,39 +20,48 @@ pub fn holding_stretches(line: Line, off: [Hold], now: Moment) -> List<Block> {
     block.route == line.route and now <= block.at and is_held(line, outages, block.at)
   }
 
-  misfits_at(line, off, peak_at(off.map(hold => hold.outage), line.rests.due_from(now)))
+  peak = peak_at(off.map(hold => hold.outage), line.rests.due_from(now))
+  proof battery.same_wire_is_as_safe(line, peak.dead, dead_then(outages, peak.at))
+  prove every moment: Moment {
+    if peak.at <= moment and is_passable(line, peak.dead) {
+      is_passable(line, dead_then(outages, moment))
+    }
+  } by {
+    battery.less_dead_wire_is_safe(line, peak.dead, dead_then(outages, moment))
+  }
+
+  misfits_at(line, off, peak)
 }
 
 // Finds the first time at which a dispatcher's change from `was` to `line` would hold the route,
 // when it otherwise wouldn't be held. `was` is none for a new route.
 pub fn new_hold(was: Line?, line: Line, off: [Hold], now: Moment) -> Block? {
-  if was == line { return none }
-  outages = off.map(hold => hold.outage)
-  at = try first_new_hold(was, line, outages, now)
-  misfits_at(line, off, peak_at(outages, at)).first() else panic("a held route has such a stretch")
-}
+  spec wire = off.map(hold => hold.outage)
+  require every hold in off { hold.outage.start <= now }
+  claim if result is some(block) {
+    block.route == line.route and now <= block.at and is_newly_held(was, line, wire, block.at)
+  }
 
-fn first_new_hold(was: Line?, line: Line, off: [Outage], now: Moment) -> Moment? {
-  require every outage in off { outage.start <= now }
-  claim if result is some(at) { now <= at and is_newly_held(was, line, off, at) }
   claim every moment: Moment {
-    if now <= moment < forever and is_newly_held(was, line, off, moment) {
-      result is some(at) and at <= moment
+    if now <= moment < forever and is_newly_held(was, line, wire, moment) {
+      result is some(block) and block.at <= moment
     }
   }
 
+  if was == line { return none }
+  outages = off.map(hold => hold.outage)
+
   // Until then it's held whenever it's due. That's new if it used to have room, or used to rest.
-  until = clear_from(line, off, now)
-  had_room =
-    line.rests.due_from(if was is some(earlier) { clear_from(earlier, off, now) } else { now })
-  rested = if was is some(earlier) {
-    line.rests.first_lost(earlier.rests, now, until)
+  until = clear_from(line, outages, now)
+  at = if was is some(earlier) {
+    had_room = line.rests.due_from(clear_from(earlier, outages, now))
+    min(had_room, line.rests.first_lost(earlier.rests, now, until) else until)
   } else {
-    none
+    line.rests.due_from(now)
   }
 
-  at = min(had_room, rested else forever)
-  if at < until { at } else { none }
+  if at >= until { return none }
+  misfits_at(line, off, peak_at(outages, at)).first() else panic("a held route has such a stretch")
 }
 
 // When enough wire is expected back for the route's buses to get through.
@@ -66,9 +75,33 @@ fn clear_from(line: Line, off: [Outage], now: Moment) -> Moment {
     }
   }
 
+  ends = [now] + off.map(outage => outage.end)
   var clear = forever
-  for at in [now] + off.map(outage => outage.end) {
-    if now <= at < clear and can_run(line, peak_at(off, at).dead) { clear = at }
+  for done, at in ends {
+    invariant clear == forever
+      or (now <= clear < forever and is_passable(line, dead_then(off, clear)))
+    invariant every end in ends[..done] {
+      if now <= end < clear { not is_passable(line, dead_then(off, end)) }
+    }
+
+    if not now <= at < clear { continue }
+    dead = peak_at(off, at).dead
+    proof battery.same_wire_is_as_safe(line, dead, dead_then(off, at))
+    if can_run(line, dead) { clear = at }
+  }
+
+  // The wire stays as it is from one end to the next.
+  prove every moment: Moment {
+    if now <= moment < forever {
+      is_passable(line, dead_then(off, moment)) == (clear <= moment)
+    }
+  } by {
+    if clear <= moment {
+      battery.less_dead_wire_is_safe(line, dead_then(off, clear), dead_then(off, moment))
+    } else {
+      last_end = ends.filter(end => end <= moment).max() else never
+      battery.less_dead_wire_is_safe(line, dead_then(off, moment), dead_then(off, last_end))
+    }
   }
 
   clear

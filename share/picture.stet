@@ -101,7 +101,23 @@ pub fn picture_at(lines: [Line], bookings: [Booking], at: Moment, now: Moment) -
     Outlook { due, dead: off_sections(bookings, due, now) }
   })
 
-  for booking in bookings {
+  for done, booking in bookings {
+    invariant every id in off { dead.has(id) }
+    invariant every id in dead { off.has(id) or is_any_reserved(bookings, id, at, now) }
+    invariant outlooks.size == lines.size and every index, outlook in outlooks {
+      outlook.is_for(lines[index], at) and (at < now or outlook.is_true_to(bookings, dead, at, now))
+    }
+
+    invariant every line in lines {
+      if line.rests.is_due(at) { is_only_too_long_within(line, dead, off) }
+    }
+
+    invariant every earlier in bookings[..done] {
+      if is_reserved_at(earlier, at, now) {
+        is_drawn_or_has_no_room(lines, bookings, dead, earlier.plan, at, now)
+      }
+    }
+
     if not is_reserved_at(booking, at, now) { continue }
     has_room = has_room_for(lines, outlooks, booking.plan)
     if has_room {
@@ -118,14 +134,30 @@ pub fn picture_at(lines: [Line], bookings: [Booking], at: Moment, now: Moment) -
 // When a route is next due, and which of the wire that's drawn is still dead then.
 data Outlook { due: Moment, dead: List<Text> }
 
-// Only a stretch that the plan is part of stands in its way, so a hold elsewhere doesn't.
+spec fn Outlook.is_for(self, line: Line, at: Moment) -> Bool {
+  at <= @due and line.rests.is_due(@due) and (@due == at or not line.rests.is_due(at))
+}
+
+spec fn Outlook.is_true_to(
+  self,
+  bookings: [Booking],
+  drawn: [Text],
+  at: Moment,
+  now: Moment,
+) -> Bool {
+  (every id in @dead { drawn.has(id) and is_any_wanted(bookings, id, @due, now) })
+    and (@due > at or every id in drawn { @dead.has(id) })
+}
+
 fn has_room_for(lines: [Line], outlooks: [Outlook], plan: Plan) -> Bool {
+  proved require outlooks.size == lines.size
+  claim result == every at, line in lines {
+    plan.end <= outlooks[at].due
+      or not any piece: Stretch { would_join(plan, line, outlooks[at].dead, piece) }
+  }
+
   for at, line in lines {
-    if outlooks[at].due >= plan.end or not runs_through(line, plan.section_ids) { continue }
-    gaps = stretches_on(line, outlooks[at].dead + copy plan.section_ids)
-    if gaps.any(
-      gap => gap.is_too_long(line) and gap.section_ids.any(id => plan.section_ids.has(id))
-    ) {
+    if outlooks[at].due < plan.end and joins_too_much(plan, line, outlooks[at].dead) {
       return false
     }
   }
@@ -133,13 +165,45 @@ fn has_room_for(lines: [Line], outlooks: [Outlook], plan: Plan) -> Bool {
   true
 }
 
+// Only a stretch that the plan is part of stands in its way, so a hold elsewhere doesn't.
+fn joins_too_much(plan: Plan, line: Line, dead: [Text]) -> Bool {
+  claim result == any piece: Stretch { would_join(plan, line, dead, piece) }
+
+  if not runs_through(line, plan.section_ids) { return false }
+  with_it = dead + plan.section_ids
+  prove every piece: Stretch {
+    if would_join(plan, line, dead, piece) { is_too_long_and_dead(line, with_it, piece) }
+  }
+
+  stretches_on(line, with_it)
+    .any(gap => gap.is_too_long(line) and gap.section_ids.any(id => plan.section_ids.has(id)))
+}
+
+spec fn would_join(plan: Plan, line: Line, dead: [Text], piece: Stretch) -> Bool {
+  stretches.is_measured(line, piece)
+    and piece.is_too_long(line)
+    and (any id in piece.section_ids { plan.section_ids.has(id) })
+    and every id in piece.section_ids { plan.section_ids.has(id) or dead.has(id) }
+}
+
 fn take_up(edit outlooks: List<Outlook>, plan: Plan) {
+  claim outlooks.size == (old outlooks).size
+  claim every at, outlook in outlooks {
+    was = (old outlooks)[at]
+    outlook.due == was.due and every id: Text {
+      outlook.dead.has(id)
+        == (was.dead.has(id) or (was.due < plan.end and plan.section_ids.has(id)))
+    }
+  }
+
   for edit outlook in outlooks {
     if outlook.due < plan.end { add_new(edit outlook.dead, plan.section_ids) }
   }
 }
 
 fn add_new(edit dead: List<Text>, section_ids: [Text]) {
+  claim every id: Text { dead.has(id) == ((old dead).has(id) or section_ids.has(id)) }
+
   dead.append(section_ids.filter(id => not dead.has(id)))
 }
 
@@ -199,4 +263,25 @@ pub fn Picture.service_of(self, line: Line) -> Service {
   claim (result is :running) == (line.rests.is_due(@at) and is_passable(line, @off))
 
   if not line.rests.is_due(@at) { :resting } else if can_run(line, @off) { :running } else { :held }
+}
+
+// The harm, from a driver's side: if a route is shown as running now, its buses get through any
+// wire that has been switched off and not released, whatever its hours were.
+pub proof fn running_buses_get_through(
+  lines: [Line],
+  bookings: [Booking],
+  now: Moment,
+  line: Line,
+  dead: [Text],
+) {
+  require every id in dead {
+    any booking in bookings {
+      booking.status is :off(_) and booking.plan.section_ids.has(id)
+    }
+  }
+
+  claim if picture_at(lines, bookings, now, now) returns drawn
+      and drawn.service_of(line) returns :running {
+    is_passable(line, dead)
+  }
 }

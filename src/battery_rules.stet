@@ -122,6 +122,29 @@ pub proof fn no_stretch_exceeds_a_battery(
   }
 }
 
+// The same on the wire, as the clock runs on with nothing else changing: whichever wire is off,
+// only that of a crew that's late by then can make it too long for a route that's due.
+pub proof fn only_a_late_crew_holds_a_route(
+  state: State,
+  now: Moment,
+  later: Moment,
+  dead: [Text],
+) {
+  require state.is_plan_safe_from(now) and now <= later
+  require every id in dead {
+    any number: Int {
+      state.bookings.row(number)?.booking is some(booking)
+        and booking.status is :off(_)
+        and booking.plan.start <= later < booking.plan.end
+        and booking.plan.section_ids.has(id)
+    }
+  }
+
+  claim state.lets_buses_through(dead, later)
+
+  less_wire_lets_buses_through(state, state, state.planned_wire(later), dead, later)
+}
+
 // ## The checks
 
 // The wire that's off is only too long for a route that's due if it already was.
@@ -143,7 +166,14 @@ fn State.held_route_ids(self, now: Moment) -> List<Text> {
     .filter(saved => saved.booking.status is :off(_))
     .flat_map(saved => saved.booking.plan.section_ids)
   prove every id: Text { dead.has(id) == @is_off(id) }
-  @current_lines(now)
+  lines = @current_lines(now)
+  prove every pair in lines {
+    @is_held(pair.0, now) == (pair.1.rests.is_due(now) and not battery.is_passable(pair.1, dead))
+  } by {
+    battery.same_wire_is_as_safe(pair.1, dead, @off_wire())
+  }
+
+  lines
     .filter(((_, line)) => line.rests.is_due(now) and not battery.can_run(line, dead))
     .map(((id, _)) => copy id)
 }
@@ -158,7 +188,26 @@ fn State.has_safe_plan(self, now: Moment) -> Bool {
     end: booking.plan.end,
   })
 
-  lines = @current_lines(now).map(((_, line)) => copy line)
+  pairs = @current_lines(now)
+  lines = pairs.map(((_, line)) => copy line)
+  prove every moment: Moment {
+    if moment >= now {
+      (every line in lines { battery.is_safe_at(line, outages, moment) })
+        == @lets_buses_through(@planned_wire(moment), moment)
+    }
+  } by {
+    prove every pair in pairs {
+      battery.is_safe_at(pair.1, outages, moment)
+        == not @strands(pair.0, @planned_wire(moment), moment)
+    } by {
+      battery.same_wire_is_as_safe(
+        pair.1,
+        battery.dead_then(outages, moment),
+        @planned_wire(moment),
+      )
+    }
+  }
+
   battery.is_safe_plan(lines, outages, now)
 }
 
@@ -208,9 +257,7 @@ proof fn less_wire_lets_buses_through(
   claim after.lets_buses_through(fewer, moment)
 
   prove every id: Text { not after.strands(id, fewer, moment) } by {
-    if after.routes.row(id)?.details is some(route) {
-      prove after.legs_of(route) == before.legs_of(route)
-    }
+    strands_as_before(before, after, id, more, fewer, moment)
   }
 }
 
@@ -262,5 +309,58 @@ pub proof fn asking_for_less_keeps_plan_safe(before: State, after: State, now: M
       after.planned_wire(moment),
       moment,
     )
+  }
+}
+
+// So neither of the checks can stop a dispatcher who only gives routes more rest.
+pub proof fn more_rest_strands_no_bus(before: State, after: State, now: Moment) {
+  require every number: Int { after.bookings.row(number) == before.bookings.row(number) }
+  require every id: Text {
+    after.sections.row(id) == before.sections.row(id)
+      and after.routes.row(id)?.details == before.routes.row(id)?.details
+      and every moment: Moment { before.is_due(id, moment) or not after.is_due(id, moment) }
+  }
+
+  claim if before.is_plan_safe_from(now) { after.is_plan_safe_from(now) }
+  claim every id: Text { before.is_held(id, now) or not after.is_held(id, now) }
+
+  prove every moment: Moment {
+    every id: Text {
+      if after.strands(id, after.planned_wire(moment), moment) {
+        before.strands(id, before.planned_wire(moment), moment)
+      }
+    }
+  } by {
+    strands_as_before(
+      before,
+      after,
+      id,
+      before.planned_wire(moment),
+      after.planned_wire(moment),
+      moment,
+    )
+  }
+
+  prove every id: Text { before.is_held(id, now) or not after.is_held(id, now) } by {
+    strands_as_before(before, after, id, before.off_wire(), after.off_wire(), now)
+  }
+}
+
+proof fn strands_as_before(
+  before: State,
+  after: State,
+  route_id: Text,
+  more: [Text],
+  fewer: [Text],
+  moment: Moment,
+) {
+  require every id: Text { after.sections.row(id) == before.sections.row(id) }
+  require after.routes.row(route_id)?.details == before.routes.row(route_id)?.details
+  require before.is_due(route_id, moment) or not after.is_due(route_id, moment)
+  require every id in fewer { more.has(id) }
+  claim if after.strands(route_id, fewer, moment) { before.strands(route_id, more, moment) }
+
+  if after.routes.row(route_id)?.details is some(route) {
+    prove after.legs_of(route) == before.legs_of(route)
   }
 }

@@ -99,7 +99,9 @@ fn PaperBook.is_due(self, route: PaperRoute, hour: Int) -> Bool {
     return false
   }
 
-  not @pauses.any(it => it.route == route.name and not it.is_called_off and it.start <= hour < it.end)
+  not @pauses.any(
+    it => it.route == route.name and not it.is_called_off and it.start <= hour < it.end
+  )
 }
 
 fn PaperBook.is_stopped(self, route: PaperRoute, hour: Int, dead: [Entry]) -> Bool {
