@@ -154,13 +154,6 @@ pub fn can_run(line: Line, dead: [Text]) -> Bool {
   }
 }
 
-// Whether every route can run while these sections are dead.
-pub fn all_can_run(lines: [Line], dead: [Text]) -> Bool {
-  claim result == every line in lines { is_passable(line, dead) }
-
-  lines.all(line => can_run(line, dead))
-}
-
 pub fn runs_through(line: Line, section_ids: [Text]) -> Bool {
   line.legs.any(leg => section_ids.has(leg.section_id))
 }

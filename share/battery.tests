@@ -37,7 +37,7 @@ test "a route can run just when no bus would be stranded" (
   ends: Ends,
 ) {
   line = small_line([first] + rest, battery, ends)
-  expect all_can_run([line], ids(dead)) == not strands_a_bus(line, ids(dead))
+  expect can_run(line, ids(dead)) == not strands_a_bus(line, ids(dead))
 }
 
 test "a stretch may be exactly as long as the battery distance" {

@@ -3,13 +3,14 @@ import ./battery { is_safe_plan }
 import ./booking { Plan }
 import ./network { Route, RouteDetails, Section, SectionDetails }
 import ./picture { picture_at }
+import ./rest { DailyBreak, daily }
 
 type Width = Int where 1 <= it <= 6
 type Hours = Int where 0 <= it <= 3
 
 // Each booking has `width` sections, and starts `stagger` hours after the one before. A long one
 // overlaps all the rest.
-data Shape { width: Width, stagger: Hours, is_long: Bool }
+data Shape { width: Width, stagger: Hours, is_long: Bool, has_break: Bool }
 
 fn hour(number: Int) -> Moment { Moment.epoch() + 1h * number }
 
@@ -22,6 +23,7 @@ fn book_of(shape: Shape, count: Int) -> Book {
   })
 
   details = RouteDetails { name: "1", battery: 300, ends: :charge, section_ids: ids }
+  daily_break: DailyBreak? = if shape.has_break { daily("23:30", "04:30") } else { none }
   open = List.filled_by(count, number => {
     start = hour(1 + number * shape.stagger)
     plan = Plan {
@@ -39,7 +41,7 @@ fn book_of(shape: Shape, count: Int) -> Book {
   })
 
   Book {
-    network: Network { sections, routes: [Route { id: "1", details }] },
+    network: Network { sections, routes: [Route { id: "1", details, daily_break }] },
     suspensions: [],
     open,
     now: hour(0),
@@ -77,7 +79,7 @@ test "a check's work keeps in step with the number of bookings, however they ove
 }
 
 test "a refusal names each booking in the way once, however they overlap" (shape: Shape) {
-  book = book_of(shape, 30)
+  book = book_of(Shape { ..shape, has_break: false }, 30)
   wanted = Outage { section_ids: ["1", "2", "3"], start: hour(0), end: hour(2_000) }
   in_the_way = book.open
     .filter(it => it.booking.plan.section_ids.any(id => id is "0" | "4"))
