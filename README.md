@@ -20,8 +20,8 @@ Sign in as that admin. On **Network**, list your sections and routes, or load th
 ## What's proved, and what's only tested
 The proofs take Stet's store at its word, and say nothing of a call that panics.
 
-**The battery rule is checked on every change, by a check that's proved** (src/battery_rules.stet). A change isn't saved if it would leave a stretch too long for a route that's due, at any moment of the plan from now on, or if it would hold a route that isn't held already. The checks are proved to pass exactly when that's so, going by every saved route, length, rest and booking. It follows, and is proved, that the wire of crews that are within their hours is never too long for a route that's due. Releasing or canceling a booking skips the plan's check, and is proved not to need it. More rest is proved to fail neither check.
-- Which moments a break has by Prague's clock is only tested (share/rest.tests). Given that, finding when a route is next due is proved, however its rests touch or overlap.
+**The battery rule is checked on every change, by a check that's proved** (src/battery_rules.stet). A change isn't saved if it would leave a stretch too long for a route that's due, at any moment of the plan from now on, or if it would hold a route that isn't held already. The checks are proved to fail in exactly those cases, going by every saved route, length, rest and booking. It follows, and is proved, that the wire of crews that are within their hours is never too long for a route that's due. Releasing or canceling a booking skips the plan's check, and is proved not to need it. More rest is proved to fail neither check.
+- Which moments a break has by Prague's clock, and when a suspension that's called off ends, are only tested (share/rest.tests). Given those, finding when a route is next due is proved, however its rests touch or overlap.
 - That the check is run whenever the network changes is only tested, in src/state.tests, which breaks each rule on purpose.
 - It isn't proved that a mutation always refuses before that check does. If one didn't, the caller would get a server error in place of a reason.
 - How a bus turns back or goes round a ring is written into the rule, and tested against a simulated bus.
