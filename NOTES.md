@@ -1,21 +1,20 @@
 # Notes
 
 ## Open questions
-- **Should a dispatcher's change be refused if it makes a hold worse, but no longer?** The ticket only refuses one that holds a route at a new time. So while a route is held, a section in the stretch can be given a greater length, and the buses a shorter battery distance, as long as the crews that are on time still fit.
-- **Should less rest be refused if it holds up a reservation beside a late crew?** It's saved, as such a change to a route always has been, since a late crew only counts against wire that's off. That reservation then has to wait, or end earlier.
+There are none.
 
 ## Rules that must always hold
 ### The wire
 1. No continuous dead stretch is ever longer than the battery distance of a route that's due, unless a crew in that stretch is late. That holds for the wire that's really off, and for every hour of the plan from now on.
 2. Rule 1 holds when two crews book or switch off at the same moment, and when a dispatcher changes a section, a route or a rest.
 3. A request that's blocked is told which route blocks it, and which other bookings.
-4. A section that several crews share is shown as off until the last of them has released it. The clock never releases anything.
-5. Wire is switched off only during the hours that were booked for it, and only wire that's off is released. The book has the times at which those really happened.
-6. Wire that's off leaves its booking only by being released. The booking can't be canceled, moved to other sections or given to another crew, and its hours only change by getting a later end.
+4. A section that several crews share is shown as off until the last of them has released it or handed it back. The clock never releases anything.
+5. Wire is switched off only during the hours that were booked for it, and only wire that's off is released or handed back. The book has the times at which those really happened.
+6. Wire that's off leaves its booking only by being released or handed back. A section that wasn't ticked stays off, and a refused step hands back nothing. The booking can't be canceled, moved to other sections or given to another crew, and its hours only change by getting a later end.
 7. Every step of a booking is recorded, with who took it, when, and the plan that it left. Nothing is ever erased from the book, a booking keeps its crew, and a booking that's released, canceled or lapsed never changes.
 8. A booking's crew and sections stay on record, and an open booking's sections stay in the network.
 9. No route is added, or given other sections or ends, unless its stops join up.
-10. Asking for less is never refused for lack of room, and never lets wire go off where a due route's bus couldn't cross.
+10. Asking for less or handing back is never refused for lack of room, even while a route is held, and never lets wire go off where a due route's bus couldn't cross.
 11. Everything that's already saved still opens, and wire that's off can always be released.
 
 ### Rests and holds
@@ -51,13 +50,18 @@
 - Sections are neighbors when a route lists one straight after the other. Stop names only decide whether a route joins up, which for a ring includes getting back to its start. Their case and accents don't count. A route that starts out and back is tried both ways round, and if neither joins up, the warning is about the one that gets further.
 - A stop is renamed one section at a time, so a saved route may not join up. It then has a warning, its buses are still protected as it's listed, and its number and battery distance can still be changed. Any other change has to mend it, or is refused in the warning's words.
 - A booking is a place in the plan. Its wire goes off only when its crew or a dispatcher records that, which is checked again, against the wire that's off, up to the booking's end. Either may release it, so a dispatcher may release any crew's wire.
-- A late crew's wire counts as off at every later hour, until it's released or extended. A neighbor has to wait, even if its booking was accepted earlier.
-- A due route is held whenever the wire that's off is too long for it. The diagram and Work say so at the top, to everyone, with the stretch, its bookings and their crews' phones. From when a crew is late, they also warn of any route that will be held. A hold ends when enough wire is released or the route rests, and stops no work elsewhere.
+- A booking with two or more sections off can hand back some of them, late or not and as often as needed. Its crew or a dispatcher ticks them, and is asked whether everyone is clear of those. The booking goes on with the rest, under the same number and with the same hours, and only the rest count for room, extensions and holds. Needing a section again takes a new request.
+- Handing back all that remain is an ordinary release. Handing back none is refused, and so is a section that the booking hasn't got off, or a booking that has changed since it was shown.
+- Wire that was handed back stays on record. The booking's history and the book's list name it, the diagram's past hours show it as off, and it has a bar of its own on the day's timeline.
+- Work counts an overdue booking under both Overdue and Wire off.
+- A late crew's wire counts as off at every later hour, until it's released, handed back or extended. A neighbor has to wait, even if its booking was accepted earlier.
+- A due route is held whenever the wire that's off is too long for it. The diagram and Work say so at the top, to everyone, with the stretch, its bookings and their crews' phones. From when a crew is late, they also warn of any route that will be held. A hold ends when enough wire is released or handed back, or the route rests, and stops no work elsewhere.
 - If a late crew leaves room for only one of two neighbors, the first to switch off gets it. Until then the diagram draws the earlier booking as reserved, and the later as held up.
 - A booking that's never switched off lapses at its end. One that's held up by a late crew keeps its place, and isn't drawn as dead.
 - A change to a reservation asks for less if it has no new section and no new time, so other words count too. Any other change is checked whole, as a new request is. The form says when a change can be saved but may still have to wait.
 - Wire that's off is extended only as far as there's room. Releasing it early makes room at once.
 - A change to a section, a route or a rest is refused if a booking would no longer fit, or if a late crew would then hold a route at a time when it otherwise wouldn't. That booking has to be changed or ended first. The refusal names the earliest stretch that would be too long, and every booking in it.
+- Such a change is saved if it makes a hold worse but no longer, or if it only holds up a reservation beside a late crew.
 - Section numbers, route numbers and crews' names are each unique. A person is in one crew at most, and a crew can be renamed but not removed.
 - People choose their own names, and two may have the same one. A booking's history saves the account too.
 - A request or a route that's half typed stays on that device, for that account, until it's saved or discarded.
