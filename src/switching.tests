@@ -239,11 +239,21 @@ test "a dispatcher sees every crew's work, the most urgent first, and cancels on
     wait(61m)
     tab = depot.office.open_tab("/work")
     expect tab.texts(css("article h3")).map(title => Text(title[..2])) == ["#4", "#3", "#2", "#1"]
-    expect tab.texts(css(".stats dd")) == ["1", "0", "1", "2"]
+    expect tab.texts(css(".stats dd")) == ["1", "1", "1", "2"]
       and not tab.is_visible("Switch off #2")
     tab.click("Cancel #2")
     tab.click("Cancel it")
     expect depot.open_numbers() == [1, 3, 4]
+  })
+}
+
+test "Work counts wire as off whether its crew is late or on time" with test_tabs {
+  play(() => {
+    depot = with_late_crew()
+    depot.switch_off(depot.ann, depot.reserve(depot.ann, "A", 11, 12))
+    tab = depot.ann.open_tab("/work")
+    expect tab.texts(css(".stats dt")) == ["Overdue", "Wire off", "Due to start", "Reserved"]
+    expect tab.texts(css(".stats dd")) == ["1", "2", "0", "0"]
   })
 }
 

@@ -95,6 +95,22 @@ test "a booking beside a late crew is drawn as held up, and not as dead" with te
   })
 }
 
+test "every screen that draws held-up wire says what that means" with test_tabs {
+  (address, more) = each<(Str, List<Text>)>(
+    ("/", []),
+    ("/reserve", ["This request"]),
+    ("/book/3/change", ["This request"]),
+  )
+  play(() => {
+    depot = with_late_crew()
+    _ = depot.reserve(depot.bo, "A", 12, 13)
+    tab = depot.bo.open_tab(address)
+    expect legs(tab, "1", "held-up") == "D"
+    expect tab.texts(css(".legend li"))
+      == ["Live", "Off", "Reserved", "Held up by a late crew"] + more
+  })
+}
+
 test "stretches at a terminus and round a ring are drawn as the bus meets them" with test_tabs {
   play(() => {
     depot = Depot()

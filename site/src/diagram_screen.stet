@@ -67,7 +67,7 @@ view DiagramScreen(edit day: time.Date? = none, edit quarter: Int? = none) at "/
         <RouteStrip book={@book} route={route} picture={@picture}/>
       }
     </div>
-    <Legend><li class="held-up"><i></i>"Held up by a late crew"</li></Legend>
+    <Legend/>
   }
   <WhoIsThere book={@book} shutdowns={@shutdowns} picture={@picture}/>
 }

@@ -180,6 +180,7 @@ pub view Legend(children: view()) {
     <li><i></i>"Live"</li>
     <li class="off"><i></i>"Off"</li>
     <li class="reserved"><i></i>"Reserved"</li>
+    <li class="held-up"><i></i>"Held up by a late crew"</li>
     children()
   </ul>
 }

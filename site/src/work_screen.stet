@@ -35,7 +35,7 @@ view WorkScreen() at "/work" in Shell {
   </header>
   <dl class="stats">
     for phase in [Phase.overdue, :off, :due, :upcoming] key phase {
-      count = @mine.count(it => it.booking.phase(@book.now) == phase)
+      count = @mine.count(it => counts_as(it.booking.phase(@book.now), phase))
       <div>
         <dt>{phase.label}</dt><dd class.danger={phase is :overdue and count > 0}>"{count}"</dd>
       </div>
@@ -50,4 +50,9 @@ view WorkScreen() at "/work" in Shell {
   if @mine.size > @card_count {
     <p><button on.click={@card_count += cards_at_a_time}>"Show later bookings"</button></p>
   }
+}
+
+// An overdue booking's wire is still off.
+fn counts_as(phase: Phase, heading: Phase) -> Bool {
+  phase == heading or (phase is :overdue and heading is :off)
 }
