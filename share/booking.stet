@@ -1,5 +1,5 @@
 // A booking is a crew's place in the plan. Its wire only goes dead when someone switches it off,
-// and stays dead until someone releases it.
+// and stays dead until someone releases it, or hands back that part of it.
 import ./battery { Outage }
 import ./network { SectionIds }
 
@@ -19,6 +19,7 @@ pub table Step | label: Str {
   changed      | "Changed"
   switched_off | "Switched off"
   extended     | "Extended"
+  handed_back  | "Handed back"
   released     | "Released"
   canceled     | "Canceled"
 }

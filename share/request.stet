@@ -62,6 +62,16 @@ pub fn read_extension(plan: Plan, day: time.Date, clock: time.TimeOfDay, now: Mo
   end
 }
 
+// The sections that stay off once the ticked ones have been handed back.
+pub fn read_hand_back(plan: Plan, ticked: [Text]) -> SectionIds {
+  if ticked.is_empty() { fail calls.invalid("Tick at least one section.") }
+  if ticked.any(id => not plan.section_ids.has(id)) {
+    fail calls.invalid("That booking hasn't got one of those sections off.")
+  }
+
+  plan.section_ids.filter(id => not ticked.has(id))
+}
+
 fn read_end(day: time.Date, clock: time.TimeOfDay, now: Moment) -> Moment {
   (_, end) = read_time(day, clock)
   if end <= now { fail calls.invalid("That end has already passed.") }

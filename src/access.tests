@@ -64,6 +64,7 @@ test "only a dispatcher can tell what a member's email address is" with scenario
         _ = outsider.post_call(
           Server.switching.extend(seen, blocked.hours.end_day, blocked.hours.end_time)
         )
+        _ = outsider.post_call(Server.switching.hand_back(seen, blocked.section_ids))
       }
     }
 
@@ -114,6 +115,7 @@ test "someone who isn't in a crew can't tell that wire is booked" with scenarios
       _ = outsider.post_call(
         Server.switching.extend(guess, beside.hours.end_day, beside.hours.end_time)
       )
+      _ = outsider.post_call(Server.switching.hand_back(guess, beside.section_ids))
     }
 
     accept_invitations(depot, [copy stranger, anonymous()])
@@ -178,7 +180,9 @@ fn use_the_book(admin: TestClient, member: TestClient, name: Str) {
   admin.send(Server.rests.call_off(Seen.of(suspensions.last() else never)))
   _ = member.send(Server.history.month(time.date(hour(10)).year_month()))
 
-  request = Request { section_ids: [section_id], hours: Hours(hour(10), hour(14)), work: name }
+  siding = SectionDetails { code: "{code}2", from: name, to: name, meters: 100 }
+  section_ids: List<Text> = [section_id, admin.send(Server.sections.add(siding))]
+  request = Request { section_ids, hours: Hours(hour(10), hour(14)), work: name }
   number = member.send(Server.bookings.reserve(crew_of(member), request))
   shorter = Request { ..request, hours: Hours(hour(10), hour(13)) }
   _ = member.send(Server.bookings.change(number, Edit.of(request, shorter)))
@@ -186,6 +190,7 @@ fn use_the_book(admin: TestClient, member: TestClient, name: Str) {
   member.send(
     Server.switching.extend(seen_by(member, number), request.hours.end_day, request.hours.end_time)
   )
+  member.send(Server.switching.hand_back(seen_by(member, number), [section_id]))
   member.send(Server.switching.release(seen_by(member, number)))
   _ = member.send(Server.bookings.reserve(crew_of(member), request))
 }

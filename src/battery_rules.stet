@@ -4,22 +4,25 @@
 part of state
 
 fn battery_rule(before: State, after: State, edit tx: saved_state.Tx) {
-  only_ends_bookings = has_same_network(before, after)
-    and after.bookings.all_changes(
-      before.bookings,
-      (_, _, new) => new?.booking.status is some(:released(..) | :canceled),
-    )
+  only_gives_back = has_same_network(before, after)
+    and after.bookings.all_changes(before.bookings, (_, old_row, new_row) => {
+      new_row?.booking.status is some(:released(..) | :canceled)
+        or (old_row is some(was)
+          and new_row is some(saved)
+          and keeps_only_some_off(was.booking, saved.booking))
+    })
+
   tx.guard_rule(
     "no stretch in the plan is too long",
-    only_ends_bookings or after.has_safe_plan(tx.now),
+    only_gives_back or after.has_safe_plan(tx.now),
   )
 
   // The clock can hold a route, so this isn't an invariant, which would stop every other change.
   tx.guard_rule("no change holds a route", holds_no_new_route(before, after, tx.now))
 
-  // A change that isn't measured is one that `ending_keeps_plan_safe` proves can't spoil the plan.
+  // A change that isn't measured is one that `giving_back_strands_no_bus` proves to be harmless.
   if not tx.skips_proof {
-    proved require if only_ends_bookings { after.has_only_ended_bookings_of(before) }
+    proved require if only_gives_back { after.has_only_given_back_since(before) }
   }
 }
 
@@ -261,15 +264,19 @@ proof fn less_wire_lets_buses_through(
   }
 }
 
-spec fn State.has_only_ended_bookings_of(self, before: State) -> Bool {
+spec fn State.has_only_given_back_since(self, before: State) -> Bool {
   every number: Int {
     @bookings.row(number) == before.bookings.row(number)
       or @bookings.row(number)?.booking.status is some(:released(..) | :canceled)
+      or (before.bookings.row(number)?.booking is some(was)
+        and @bookings.row(number)?.booking is some(booking)
+        and was.status is :off(_)
+        and was.plan.covers(booking.plan.outage()))
   }
 }
 
-pub proof fn ending_keeps_plan_safe(before: State, after: State, now: Moment) {
-  require after.has_network_of(before) and after.has_only_ended_bookings_of(before)
+pub proof fn giving_back_strands_no_bus(before: State, after: State, now: Moment) {
+  require after.has_network_of(before) and after.has_only_given_back_since(before)
   require before.is_plan_safe_from(now)
   claim after.is_plan_safe_from(now)
 

@@ -27,9 +27,13 @@ fn booking_rules(before: State, after: State, edit tx: saved_state.Tx) {
     old_row is not some(was)
       or was.booking.status is not :off(_)
       or (new_row is some(saved) and is_still_off_or_released(was.booking, saved.booking, tx.now))
+      or (new_row is some(saved)
+        and saved.history.last()?.step == Step.handed_back
+        and keeps_only_some_off(was.booking, saved.booking))
   })
 
-  kept_off = tx.keeps_rule("wire that's off stays off until it's released", stays_off)
+  kept_off =
+    tx.keeps_rule("wire that's off stays off until it's released or handed back", stays_off)
   proved require kept_off
 
   is_in_hours = bookings.all_changes(before.bookings, (_, old_row, new_row) => {
@@ -87,6 +91,16 @@ fn is_still_off_or_released(was: Booking, booking: Booking, now: Moment) -> Bool
     }
 }
 
+// It has lost a section but not all of them, and nothing else about it has changed.
+fn keeps_only_some_off(was: Booking, booking: Booking) -> Bool {
+  (had, has) = (was.plan.section_ids, booking.plan.section_ids)
+  was.status is :off(_)
+    and booking == Booking { ..was, plan: Plan { ..was.plan, section_ids: has } }
+    and not has.is_empty()
+    and has.all(id => had.has(id))
+    and had.any(id => not has.has(id))
+}
+
 fn goes_off_as_booked(was: Booking, booking: Booking, now: Moment) -> Bool {
   was.status is :booked
     and was.plan.start <= now < was.plan.end
@@ -121,6 +135,7 @@ fn describes(step: Step, earlier: Booking?, booking: Booking) -> Bool {
     :changed => was.status is :booked and booking.status is :booked
     :switched_off => was.status is :booked and booking.status is :off(_)
     :extended => booking.status is :off(_) and booking.plan.end > was.plan.end
+    :handed_back => keeps_only_some_off(was, booking)
     :released => booking.status is :released(..)
     :canceled => booking.status is :canceled and booking.plan == was.plan
   }

@@ -67,7 +67,8 @@ export mutation cancel(edit db: State, edit tx: Tx, seen: Seen<Booking>) {
 pub fn check_not_begun(saved: Booking, now: Moment) {
   reason = match saved.phase(now) {
     :upcoming | :due => return
-    :off | :overdue => "That booking's wire is already off. It can only be extended or released."
+    :off | :overdue =>
+      "That booking's wire is already off. It can only be extended, handed back or released."
     :released => "That booking has already been released."
     :lapsed => "That booking's hours are over. Make a new one."
     :canceled => "That booking has been canceled."
@@ -81,7 +82,7 @@ pub fn check_room(book: Book, plan: Plan, except: Int? = none) {
   refuse_if_blocked(book, book.blocks(plan.outage_from(book.now), except))
 }
 
-fn check_listed(book: Book, plan: Plan) {
+pub fn check_listed(book: Book, plan: Plan) {
   if plan.section_ids.any(id => book.network.section(id) is none) {
     fail calls.invalid("One of those sections has been removed from the network.")
   }

@@ -207,6 +207,10 @@ pub fn Depot.release(self, member: TestClient, number: Int) {
   member.send(Server.switching.release(@seen(number)))
 }
 
+pub fn Depot.hand_back(self, member: TestClient, number: Int, codes: Str) {
+  member.send(Server.switching.hand_back(@seen(number), @ids(codes)))
+}
+
 pub fn Depot.extend(self, member: TestClient, number: Int, end: Int) {
   @extend_to(member, number, hour(end))
 }

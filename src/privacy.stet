@@ -6,6 +6,7 @@ import time
 import server/backend { Now, Tx, User }
 import server/members
 import ../share/booking { Booking }
+import ../share/network { SectionIds }
 import ../share/request { Request }
 import ./bookings
 import ./crews
@@ -64,6 +65,7 @@ pub type Mutation =
   | cancel(Seen<Booking>)
   | switch_off(Seen<Booking>)
   | extend(Seen<Booking>, time.Date, time.TimeOfDay)
+  | hand_back(Seen<Booking>, SectionIds)
   | release(Seen<Booking>)
 
 fn send(mutation: Mutation, edit db: State, edit tx: Tx) {
@@ -77,6 +79,7 @@ fn send(mutation: Mutation, edit db: State, edit tx: Tx) {
     :cancel(seen) => bookings.cancel(edit db, edit tx, seen)
     :switch_off(seen) => switching.switch_off(edit db, edit tx, seen)
     :extend(seen, day, clock) => switching.extend(edit db, edit tx, seen, day, clock)
+    :hand_back(seen, ticked) => switching.hand_back(edit db, edit tx, seen, ticked)
     :release(seen) => switching.release(edit db, edit tx, seen)
   }
 }

@@ -151,7 +151,7 @@ fn set(edit db: State, number: Int, step: Step, new_plan: Plan, status: Status) 
   db.record(tx_of("dana"), number, step, new_plan, status)
 }
 
-const stays_off = "wire that's off stays off until it's released"
+const stays_off = "wire that's off stays off until it's released or handed back"
 
 test "wire that's off stays off until it's released" {
   (booked, released) = (plan("1", 9, 12), Status.released(hour(9), hour(10)))
@@ -180,6 +180,53 @@ test "the times at which wire went off and came back aren't rewritten" {
   expect broken_once_off(db => {
     set(edit db, 1, :released, plan("1", 9, 13), :released(hour(9), hour(10)))
   }) == stays_off
+}
+
+fn plan_of(section_ids: List<Text>) -> Plan { Plan { ..plan("1", 9, 12), section_ids } }
+
+// In these, the first booking has sections 1 and 2.
+fn broken_with_two(was: Status, step: Step, new_plan: Plan, status: Status) -> Text? {
+  var before = sample_state()
+  set(edit before, 1, :changed, plan_of(["1", "2"]), was)
+  broken_from(before, "dana", db => set(edit db, 1, step, new_plan, status))
+}
+
+test "a section only leaves wire that's off by a step that says it was handed back" {
+  (off, kept) = (Status.off(hour(9)), plan_of([each("1", "2")]))
+  for step in Step.all {
+    broken = broken_with_two(off, step, kept, off)
+    if step is :handed_back { expect broken is none } else { expect broken == stays_off }
+    expect broken_with_two(off, step, kept, :released(hour(9), hour(10))) == stays_off
+  }
+}
+
+test "handing back takes some sections off a booking, and changes nothing else" {
+  off = Status.off(hour(9))
+  for changed in [
+    plan_of([]),
+    plan_of(["3"]),
+    plan_of(["2", "1"]),
+    plan("1", 9, 13),
+    plan("1", 9, 11),
+    plan("1", 8, 12),
+    Plan { ..plan("1", 9, 12), work: "Other work" },
+  ] {
+    expect broken_with_two(off, :handed_back, changed, off) == stays_off
+  }
+
+  expect broken_with_two(off, :handed_back, plan_of(["1"]), each(:off(hour(10)), :booked))
+    == stays_off
+  expect broken_with_two(off, :handed_back, plan_of(["1", "2"]), off) == untrue
+  expect broken_with_two(:booked, :handed_back, plan_of(["1"]), :booked) == untrue
+}
+
+test "handing back is let through even if the plan is too long, and a route is held" {
+  var before = sample_state()
+  set(edit before, 1, :switched_off, plan_of(["1", "2", "3"]), :off(hour(9)))
+  before.routes.put("7", route(100, ["1", "2", "3"]))
+  expect broken_from(before, "dana", db => {
+    set(edit db, 1, :handed_back, plan_of(["1", "2"]), :off(hour(9)))
+  }) is none
 }
 
 fn broken_by_switching(number: Int, new_plan: Plan, since: Int) -> Text? {

@@ -3,9 +3,10 @@ import calls { Seen }
 import time
 import server/backend { Tx }
 import ../share/booking { Booking, Plan }
+import ../share/network { SectionIds }
 import ../share/prague
 import ../share/request
-import ./bookings { check_not_begun, check_room, refuse_if_blocked }
+import ./bookings { check_listed, check_not_begun, check_room, refuse_if_blocked }
 import ./state { State }
 
 // The plan had room for this, but a neighbor may be late, so it's checked against the real wire.
@@ -51,6 +52,21 @@ export mutation release(edit db: State, edit tx: Tx, seen: Seen<Booking>) {
   since = off_since(saved)
   seen.check_unchanged(saved)
   db.record(tx, number, :released, saved.plan, :released(since, tx.now))
+}
+
+// Less dead wire can't be too much, so there's no check for room.
+export mutation hand_back(edit db: State, edit tx: Tx, seen: Seen<Booking>, ticked: SectionIds) {
+  (viewer, number) = (db.changer(tx), seen.value.number)
+  saved = db.booking_to_change(viewer, number)
+  since = off_since(saved)
+  seen.check_unchanged(saved)
+  remaining = Plan { ..saved.plan, section_ids: request.read_hand_back(saved.plan, ticked) }
+  if remaining.section_ids.is_empty() {
+    db.record(tx, number, :released, saved.plan, :released(since, tx.now))
+  } else {
+    check_listed(db.book(viewer, tx.now), remaining)
+    db.record(tx, number, :handed_back, remaining, saved.status)
+  }
 }
 
 fn off_since(saved: Booking) -> Moment {

@@ -1,0 +1,143 @@
+// A crew hands back the sections that it has finished, on the sample network.
+import tasks
+import server/scenarios { TestClient, kill, start, wait }
+import ./depot { Depot, crew_of }
+import ./main { play }
+import ./people { invited }
+import ./rests { with_night_break }
+import ./crews
+import ./history
+import ./switching
+import ./wires
+
+with scenarios
+
+// Ann's crew has these off as #1, from 10:00 to 14:00.
+fn with_day_work(codes: Str) -> Depot {
+  depot = with_night_break()
+  depot.switch_off(depot.ann, depot.reserve(depot.ann, codes, 10, 14))
+  depot
+}
+
+// It's 01:00 on Tuesday, and Ann's crew has these off as #1 until 04:00. Route 2 is due at 04:30.
+fn with_night_work(codes: Str) -> Depot {
+  depot = with_night_break()
+  _ = depot.reserve(depot.ann, codes, 25, 28)
+  wait(15h)
+  depot.switch_off(depot.ann, 1)
+  depot
+}
+
+fn wire_off(depot: Depot) -> Text {
+  book = depot.bo.send(Server.wires.open_book())
+  off = book.open.filter(it => it.booking.status is :off(_))
+  book.network.codes(off.flat_map(it => it.booking.plan.section_ids)).join(" ")
+}
+
+fn holds(depot: Depot) -> List<Text> {
+  book = depot.bo.send(Server.wires.open_book())
+  book.holding_stretches().map(block => "{block.route}: {book.stretch_text(block.stretch)}")
+}
+
+test "a held route runs once enough is handed back, and the rest stays off after a restart" {
+  play(() => {
+    depot = with_night_work("24 25 26")
+    wait(220m)
+    depot.hand_back(depot.ann, 1, "26")
+    expect holds(depot) == ["2: 1,560 m of dead wire (sections 24 and 25)"]
+    depot.hand_back(depot.office, 1, "24")
+    expect holds(depot).is_empty()
+
+    kill()
+    start([])
+    expect wire_off(depot) == "25"
+    depot.release(depot.ann, 1)
+    expect wire_off(depot) == ""
+  })
+}
+
+test "only the remaining sections count for an extension, and one that's needed again is checked" {
+  play(() => {
+    depot = with_night_work("24 25 26")
+    wait(2h)
+    too_much =
+      "Route 2 would have 2,760 m of dead wire (sections 24, 25 and 26) from Tue 2 Mar 04:30"
+    expect depot.extend(depot.ann, 1, 32) fails e and e.message.starts_with(too_much)
+    depot.hand_back(depot.ann, 1, "25")
+    depot.extend(depot.ann, 1, 32)
+    expect depot.reserve(depot.ann, "25", 27, 29) fails e
+      and e.message.starts_with(too_much)
+      and e.message.ends_with("booking #1 (Wires, until Tue 2 Mar 08:00).")
+  })
+}
+
+test "a refused step hands back nothing, and ticking all that remain is a release" {
+  play(() => {
+    depot = with_night_break()
+    _ = depot.reserve(depot.ann, "13 14 15", 10, 14)
+    expect depot.hand_back(depot.ann, 1, "13") fails e
+      and e.message == "That booking's wire hasn't been switched off."
+
+    depot.switch_off(depot.ann, 1)
+    expect depot.hand_back(depot.ann, 1, "") fails e and e.message == "Tick at least one section."
+    expect depot.hand_back(depot.ann, 1, "13 16") fails e
+      and e.message == "That booking hasn't got one of those sections off."
+    expect depot.hand_back(depot.bo, 1, "13") fails e and e.kind is :forbidden
+    expect wire_off(depot) == "13 14 15"
+
+    off = depot.seen(1)
+    depot.hand_back(depot.ann, 1, "15 13 14")
+    story = depot.ann.send(Server.history.story(1))
+    expect story.shutdown.booking.status is :released(..)
+      and story.shutdown.booking.plan == off.value.plan
+    expect story.happenings.map(it => it.step) == [:reserved, :switched_off, :released]
+    expect depot.ann.send(Server.switching.hand_back(off, depot.ids("13"))) fails e
+      and e.message == "That booking has already been released."
+  })
+}
+
+test "a section is handed back once, however often it's named" {
+  play(() => {
+    depot = with_day_work("13 14 15")
+    depot.hand_back(depot.ann, 1, "13 13 13")
+    expect depot.hand_back(depot.ann, 1, "13") fails e and e.message.contains("hasn't got")
+    expect wire_off(depot) == "14 15"
+  })
+}
+
+test "nobody hands back from a booking that has changed, or releases one after a hand-back unawares" {
+  play(() => {
+    depot = with_day_work("13 14 15")
+    before_extending = depot.seen(1)
+    depot.extend(depot.ann, 1, 15)
+    ticked = depot.ids(each("13", "13 14 15"))
+    expect depot.office.send(Server.switching.hand_back(before_extending, ticked)) fails e
+      and e.code == "changed_elsewhere"
+
+    before_handing_back = depot.seen(1)
+    depot.hand_back(depot.ann, 1, "15")
+    expect depot.office.send(Server.switching.release(before_handing_back)) fails e
+      and e.code == "changed_elsewhere"
+    expect wire_off(depot) == "13 14"
+  })
+}
+
+fn crew_mate(depot: Depot) -> TestClient {
+  (mate, id) = invited("cy", :member)
+  depot.office.send(Server.crews.assign(id, crew_of(depot.ann)))
+  mate
+}
+
+test "two of a crew hand back different sections at once, and only one is saved" {
+  play(() => {
+    depot = with_day_work("13 14 15")
+    members = [copy depot.ann, crew_mate(depot)]
+    handing = ["13", "15"].map(code => Server.switching.hand_back(depot.seen(1), depot.ids(code)))
+    simulate(only: [], () => {
+      replies = tasks.map_index(2, at => members[at].post_call(handing[at]))
+      expect replies.count(reply => reply.status() == 200) == 1
+      expect replies.count(reply => reply.contains("changed_elsewhere")) == 1
+      expect wire_off(depot) == if replies[0].status() == 200 { "14 15" } else { "13 14" }
+    })
+  })
+}
