@@ -59,12 +59,43 @@ spec fn was_released_after_work_in(booking: Booking, span: DaySpan) -> Bool {
   booking.status is :released(since, until) and since < span.end and span.start < until
 }
 
-pub fn State.starting_between(self, viewer: Viewer, start: Moment, end: Moment) -> List<Shutdown> {
-  @bookings
-    .all_by(it => it.start)
-    .from(start)
-    .before(end)
-    .map(row => @shutdown_for(viewer, row.value().booking))
+// The wire that was off at some time in the span, and that has since been handed back.
+pub fn State.handed_back_during(self, viewer: Viewer, span: DaySpan) -> List<Shutdown> {
+  recent = @bookings.all_by(it => it.last_hand_back).after(span.start).values()
+  parts = recent.flat_map(saved => saved.parts_handed_back(span))
+  parts.map(part => Shutdown { ..@shutdown_for(viewer, part), is_handed_back: true })
+}
+
+fn SavedBooking.parts_handed_back(self, span: DaySpan) -> List<Booking> {
+  (:off(since) | :released(since, _)) = @booking.status else return []
+  var parts = List<Booking>()
+  for index, event in @history {
+    if event.step is :handed_back and since < span.end and span.start < event.at {
+      plan = Plan { ..event.plan, section_ids: handed_back_by(@history, index) }
+      parts.push(Booking { ..@booking, plan, status: :released(since, event.at) })
+    }
+  }
+
+  parts
+}
+
+// The sections that the step at `index` handed back. Any other kind of step has none.
+pub fn handed_back_by(history: [Event], index: Int) -> SectionIds {
+  if index == 0 or history[index].step is not :handed_back { return [] }
+  kept = Set.of(history[index].plan.section_ids)
+  history[index - 1].plan.section_ids.filter(id => not kept.has(id))
+}
+
+pub fn State.starting_between(
+  self,
+  viewer: Viewer,
+  start: Moment,
+  end: Moment,
+) -> List<(Shutdown, List<Event>)> {
+  @bookings.all_by(it => it.start).from(start).before(end).map(row => {
+    saved = row.value()
+    (@shutdown_for(viewer, saved.booking), saved.history)
+  })
 }
 
 pub fn State.with_history(self, viewer: Viewer, number: Int) -> (Shutdown, List<Event>) {

@@ -1,14 +1,17 @@
 // A crew hands back the sections that it has finished, on the sample network.
+import calls { Seen }
 import tasks
+import test_tabs { css }
 import server/scenarios { TestClient, kill, start, wait }
 import ./depot { Depot, crew_of }
 import ./main { play }
 import ./people { invited }
 import ./rests { with_night_break }
+import ./wires { legs }
 import ./crews
 import ./history
+import ./sections
 import ./switching
-import ./wires
 
 with scenarios
 
@@ -139,5 +142,94 @@ test "two of a crew hand back different sections at once, and only one is saved"
       expect replies.count(reply => reply.contains("changed_elsewhere")) == 1
       expect wire_off(depot) == if replies[0].status() == 200 { "14 15" } else { "13 14" }
     })
+  })
+}
+
+// ## What stays on record
+
+// Ann's crew hands back 14 at 10:40, and the dispatcher 13 at 11:40. It's now 12:00.
+fn with_two_hand_backs() -> Depot {
+  depot = with_day_work("13 14 15")
+  wait(40m)
+  depot.hand_back(depot.ann, 1, "14")
+  wait(1h)
+  depot.hand_back(depot.office, 1, "13")
+  wait(20m)
+  depot
+}
+
+test "past hours show a section as off until it was handed back, whatever happens later"
+    with test_tabs {
+  (is_released, hours_waited) = (each(false, true), each(0, 48))
+  play(() => {
+    depot = with_two_hand_backs()
+    if is_released { depot.release(depot.ann, 1) }
+    wait(1h * hours_waited)
+    tab = depot.bo.open_tab("/?day=2027-03-01")
+    for (quarter, off) in [(39, ""), (41, "131415"), (42, "131415"), (43, "1315"), (47, "15")] {
+      tab.type("Time of day", "{quarter}")
+      expect legs(tab, "1", "off") == off
+      expect tab.count(css(".holders .badge", text: "#1 Wires: off")) == off.size / 2
+    }
+
+    tab.type("Time of day", "52")
+    expect legs(tab, "1", "off") == if is_released { "" } else { "15" }
+  })
+}
+
+test "each hand-back has a bar on the timeline, on just the days when its wire was off"
+    with test_tabs {
+  play(() => {
+    depot = with_day_work("13 14 15")
+    wait(5m)
+    depot.hand_back(depot.ann, 1, "14")
+    wait(24h)
+    depot.hand_back(depot.ann, 1, "13")
+    (first, second, kept) =
+      ("#1 Wires · 14 · Handed back", "#1 Wires · 13 · Handed back", "#1 Wires · 15 · Overdue")
+    days: List<(Str, List<Text>)> = [
+      ("02-28", []),
+      ("03-01", [first, second, kept]),
+      ("03-02", [second, kept]),
+      ("03-03", [kept]),
+    ]
+    for (day, tips) in days {
+      tab = depot.bo.open_tab("/?day=2027-{day}")
+      expect tab.count(css(".bar")) == tips.size
+      for tip in tips { expect tab.count(css(".bar[data-tip='{tip}']")) == 1 }
+    }
+  })
+}
+
+test "the history and the book's list say what was handed back" with test_tabs {
+  play(() => {
+    depot = with_two_hand_backs()
+    tab = depot.bo.open_tab("/book/1")
+    expect tab.texts(css(".sections .code")) == ["15"]
+    expect tab.texts(css(".history li"))[2..] == [
+      "Handed back by ann 14 · kept 13, 15 off Mon 1 Mar 10:40",
+      "Handed back by Admin 13 · kept 15 off Mon 1 Mar 11:40",
+    ]
+
+    depot.release(depot.ann, 1)
+    expect depot.bo.open_tab("/book").is_visible("15 (14, 13 handed back)")
+  })
+}
+
+test "a section that was handed back can be removed, and the record still names it" with test_tabs {
+  play(() => {
+    depot = with_day_work("11 12")
+    wait(40m)
+    depot.hand_back(depot.ann, 1, "11")
+    depot.change_route(depot.route("1", 2_000, "12 13 14"))
+    network = depot.office.send(Server.wires.whole_network())
+    depot.office.send(Server.sections.remove(Seen.of(network.sections[0])))
+    wait(20m)
+
+    tab = depot.bo.open_tab("/?quarter=42")
+    expect tab.is_visible("Monday 1 March 2027 · 2 sections off (1,700 m)")
+    expect tab.texts(css(".bar")) == ["#1 Wires · 11", "#1 Wires · 12"]
+    expect depot.bo.open_tab("/book/1").is_visible("11 · kept 12 off")
+    expect depot.bo.open_tab("/book").is_visible("12 (11 handed back)")
   })
 }

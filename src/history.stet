@@ -7,7 +7,7 @@ import ../share/booking { Phase, Plan, Step }
 import ../share/prague
 import ../share/rest { Suspension, SuspensionStep }
 import ./account
-import ./state { State, Viewer }
+import ./state { Event, State, Viewer, handed_back_by }
 import ./wires { book_for }
 
 pub data Entry {
@@ -29,13 +29,13 @@ export query month(user: User, db: State, now: Now, wanted: time.YearMonth?) -> 
   viewer = db.viewer(user)
   chosen = wanted else prague.day_of(now).year_month()
   (start, end) = (prague.span_of(chosen.first_day()).start, prague.span_of(chosen.last_day()).end)
-  entries = db.starting_between(viewer, start, end).map(shutdown => {
+  entries = db.starting_between(viewer, start, end).map(((shutdown, events)) => {
     plan = shutdown.booking.plan
     Entry {
       number: shutdown.booking.number,
       start: plan.start,
       period: prague.period_text(plan.start, plan.end, now),
-      sections: codes(db, viewer, plan),
+      sections: all_codes(db, viewer, plan, events),
       work: plan.work,
       crew: shutdown.crew.name,
       phase: shutdown.booking.phase(now),
@@ -46,19 +46,30 @@ export query month(user: User, db: State, now: Now, wanted: time.YearMonth?) -> 
 }
 
 // `plan` is as it was after the step.
-pub data Happening { step: Step, at: Moment, by: Text, sections: Text, plan: Plan }
+pub data Happening {
+  step: Step,
+  at: Moment,
+  by: Text,
+  sections: Text,
+  handed_back: Text,
+  plan: Plan,
+}
 
 pub data Story { book: Book, shutdown: Shutdown, happenings: List<Happening> }
 
 export query story(user: User, db: State, now: Now, number: Int) -> Story {
   viewer = db.viewer(user)
   (shutdown, events) = db.with_history(viewer, number)
-  happenings = events.map(event => Happening {
-    step: event.step,
-    at: event.at,
-    by: account.name_of(db, event.user_id),
-    sections: codes(db, viewer, event.plan),
-    plan: event.plan,
+  happenings = List.filled_by(events.size, index => {
+    event = events[index]
+    Happening {
+      step: event.step,
+      at: event.at,
+      by: account.name_of(db, event.user_id),
+      sections: codes(db, viewer, event.plan.section_ids),
+      handed_back: codes(db, viewer, handed_back_by(events, index)),
+      plan: event.plan,
+    }
   })
 
   Story { book: book_for(db, viewer, now, [shutdown]), shutdown, happenings }
@@ -93,6 +104,18 @@ export query suspensions(user: User, db: State, now: Now, past_count: u32) -> Su
   SuspensionRecords { records, has_earlier, now: minute }
 }
 
-fn codes(db: State, viewer: Viewer, plan: Plan) -> Text {
-  db.sections_ever(viewer, plan.section_ids).map(section => section.details.code).join(", ")
+// A search of the book for a section still finds a booking that handed it back.
+fn all_codes(db: State, viewer: Viewer, plan: Plan, events: [Event]) -> Text {
+  var handed_back = List<Text>()
+  for index in 0..events.size { handed_back.append(handed_back_by(events, index)) }
+  kept = codes(db, viewer, plan.section_ids)
+  if handed_back.is_empty() {
+    kept
+  } else {
+    "{kept} ({codes(db, viewer, handed_back)} handed back)"
+  }
+}
+
+fn codes(db: State, viewer: Viewer, section_ids: [Text]) -> Text {
+  db.sections_ever(viewer, section_ids).map(section => section.details.code).join(", ")
 }

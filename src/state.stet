@@ -21,7 +21,9 @@ import ../share/battery { Leg, Line, Outage }
 import ../share/book { Book, Shutdown }
 import ../share/booking { Booking, Plan, Status, Step, forever }
 import ../share/crew { Crew, CrewDetails }
-import ../share/network { Code, Ends, Network, Route, RouteDetails, Section, SectionDetails }
+import ../share/network {
+  Code, Ends, Network, Route, RouteDetails, Section, SectionDetails, SectionIds,
+}
 import ../share/prague { DaySpan }
 import ../share/rest { DailyBreak, Reason, Suspension, SuspensionStep }
 import ../share/stops
@@ -68,7 +70,11 @@ pub data Event { step: Step, at: Moment, user_id: Text, plan: Plan }
 pub data SavedBooking { booking: Booking, history: List<Event> }
 
 // `over_at` is when a booking ceases to matter, so that a check needn't read the whole book.
-data BookingIndexes { start: store.Index<Moment>, over_at: store.Index<Moment> }
+data BookingIndexes {
+  start: store.Index<Moment>,
+  over_at: store.Index<Moment>,
+  last_hand_back: store.Index<Moment>,
+}
 
 BookingIndexes is store.Indexes<Int, SavedBooking> {
   fn add_keys(edit self, _number: Int, saved: SavedBooking) {
@@ -79,6 +85,9 @@ BookingIndexes is store.Indexes<Int, SavedBooking> {
       :released(_, until) => @over_at.add(until)
       :canceled => {}
     }
+
+    times = saved.history.filter(event => event.step is :handed_back).map(event => event.at)
+    if times.max() is some(latest) { @last_hand_back.add(latest) }
   }
 }
 

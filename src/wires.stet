@@ -13,15 +13,15 @@ export query open_book(user: User, db: State, now: Now) -> Book {
   book_for(db, db.viewer(user), now, [])
 }
 
-// `finished` is the released bookings whose wire was off at some time that day. The book's
-// suspensions go back to that day too.
+// `finished` is the wire that was off at some time that day, and has been released or handed back.
+// The book's suspensions go back to that day too.
 pub data DayView { day: time.Date, book: Book, finished: List<Shutdown> }
 
 export query day_view(user: User, db: State, now: Now, wanted: time.Date?) -> DayView {
   viewer = db.viewer(user)
   day = wanted else prague.day_of(now)
   span = prague.span_of(day)
-  finished = db.released_during(viewer, span)
+  finished = db.released_during(viewer, span) + db.handed_back_during(viewer, span)
   var book = book_for(db, viewer, now, finished)
   book.suspensions = db.suspensions_from(viewer, min(span.start, book.now))
   DayView { day, book, finished }

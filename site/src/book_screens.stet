@@ -96,6 +96,8 @@ view HistoryRow(happening: Happening, now: Moment) {
         <small>
           "{happening.sections} · {prague.period_text(happening.plan.start, happening.plan.end, now)}"
         </small>
+      } else if happening.step is :handed_back {
+        <small>"{happening.handed_back} · kept {happening.sections} off"</small>
       }
     </div>
     <span class="muted">{prague.text(happening.at, now)}</span>

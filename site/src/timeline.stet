@@ -92,11 +92,16 @@ view Ticks(span: DaySpan) {
 view BookingBar(network: Network, span: DaySpan, now: Moment, bar: Bar) {
   live booking = bar.shutdown.booking
   live label = "#{@booking.number} {bar.shutdown.crew.name} · {network.codes(@booking.plan.section_ids).join(", ")}"
+  live standing = if bar.shutdown.is_handed_back {
+    "Handed back"
+  } else {
+    @booking.phase(now).label
+  }
 
   <a
     class="bar is-{@booking.phase(now).name}"
     href="/book/{@booking.number}"
-    data-tip="{@label} · {@booking.phase(now).label}"
+    data-tip="{@label} · {@standing}"
     style.left="{percent_of(span, bar.start - span.start)}%"
     style.width="{percent_of(span, bar.end - bar.start)}%"
   >
