@@ -1,13 +1,13 @@
 // A crew hands back the sections that it has finished, on the sample network.
 import calls { Seen }
 import tasks
-import test_tabs { css }
-import server/scenarios { TestClient, kill, start, wait }
+import test_tabs { BrowserTab, css }
+import server/scenarios { TestClient, becomes_true, kill, start, wait }
 import ./depot { Depot, crew_of }
 import ./main { play }
 import ./people { invited }
 import ./rests { with_night_break }
-import ./wires { legs }
+import ./wires { gaps, legs, service }
 import ./crews
 import ./history
 import ./sections
@@ -231,5 +231,173 @@ test "a section that was handed back can be removed, and the record still names 
     expect tab.texts(css(".bar")) == ["#1 Wires · 11", "#1 Wires · 12"]
     expect depot.bo.open_tab("/book/1").is_visible("11 · kept 12 off")
     expect depot.bo.open_tab("/book").is_visible("12 (11 handed back)")
+  })
+}
+
+// ## Through the page
+
+// This stops at the question.
+fn tick(tab: BrowserTab, codes: Str) {
+  tab.click("Hand back some of #1")
+  for code in codes.words() { tab.click("Section {code}") }
+  tab.click("Hand back")
+}
+
+const confirm = "All clear, hand back"
+
+test "a section that's handed back is live on every screen, and makes room" with test_tabs {
+  address = each("/work", "/book/1")
+  play(() => {
+    depot = with_day_work("11 12")
+    wait(30m + 20s)
+    expect depot.reserve(depot.bo, "13", 11, 13) fails e
+      and e.message.starts_with("Route 1 would have 2,340 m")
+      and e.message.contains("booking #1")
+
+    (tab, diagram) = (depot.ann.open_tab(address), depot.bo.open_tab("/"))
+    tick(tab, "11")
+    expect tab.is_visible("Is everyone in Wires clear of section 11?")
+      and tab.screen().contains("The booking keeps section 12 off.")
+    tab.set_network(each(:ok, :lost_reply(1)))
+    tab.click(confirm)
+    expect becomes_true(45s, () => tab.is_visible("Booking #1 has handed back section 11."))
+    expect tab.texts(css(".sections .code")) == ["12"]
+      and tab.texts(css(".period")) == ["Mon 1 Mar 10:00 – 14:00"]
+      and tab.texts(css("article .badge")) == ["Wire off"]
+    expect tab.texts(css("article button")) == ["Release", "Extend"]
+
+    expect becomes_true(5s, () => legs(diagram, "1", "off") == "12")
+    expect gaps(diagram, "1") == ["780 m"] and diagram.texts(css(".holders .code")) == ["12"]
+    expect depot.reserve(depot.bo, "13", 11, 13) == 2
+  })
+}
+
+test "a late crew ends a hold from a phone, once it has said that everyone is clear"
+    with test_tabs {
+  play(() => {
+    depot = with_night_work("25 26")
+    wait(220m)
+    (phone, diagram) = (depot.ann.open_tab("/work"), depot.bo.open_tab("/"))
+    phone.resize(390, 800)
+    expect phone.texts(css(".stats dd")) == ["1", "1", "0", "0"]
+      and diagram.count(css(".hold")) == 1
+
+    tick(phone, "26")
+    expect phone.is_visible("Is everyone in Wires clear of section 26?")
+      and not phone.overflows_horizontally(css("html, dialog"))
+    phone.click("Go back")
+    phone.click("Back")
+    expect wire_off(depot) == "25 26" and holds(depot).size == 1
+
+    tick(phone, "26")
+    phone.click(confirm)
+    expect becomes_true(5s, () => diagram.count(css(".hold")) == 0)
+    expect service(diagram, "2").is_empty() and gaps(diagram, "2") == ["950 m"]
+    expect phone.texts(css("article .badge")) == ["Overdue"]
+    depot.extend(depot.ann, 1, 30)
+  })
+}
+
+test "handing back the middle section leaves two gaps" with test_tabs {
+  play(() => {
+    depot = with_night_work("24 25 26")
+    wait(2h)
+    diagram = depot.bo.open_tab("/")
+    depot.hand_back(depot.ann, 1, "25")
+    expect becomes_true(5s, () => gaps(diagram, "2") == ["610 m", "1,200 m"])
+  })
+}
+
+test "the form is only for wire that's off, starts with no ticks, and needs one" with test_tabs {
+  play(() => {
+    depot = with_night_break()
+    _ = depot.reserve(depot.ann, "15 13 14", 10, 14)
+    tab = depot.ann.open_tab("/work")
+    expect not tab.is_visible("Hand back some of #1")
+    depot.switch_off(depot.ann, 1)
+    expect becomes_true(5s, () => tab.is_visible("Hand back some of #1"))
+    expect not depot.bo.open_tab("/book/1").is_visible("Hand back some of #1")
+
+    tab.click("Hand back some of #1")
+    for code in ["13", "14", "13"] { tab.click("Section {code}") }
+    expect tab.is_checked("Section 14") and not tab.is_checked("Section 13")
+    if each(true, false) { tab.reload() } else { tab.click("Back") }
+
+    tab.click("Hand back some of #1")
+    expect tab.texts(css("dialog .code")) == ["13", "14", "15"]
+    expect not tab.is_checked("Section 14") and tab.is_disabled("Hand back")
+  })
+}
+
+test "ticking every section says that it's a release, and is one" with test_tabs {
+  play(() => {
+    depot = with_day_work("13 14 15")
+    tab = depot.ann.open_tab("/book/1")
+    tick(tab, "15 13 14")
+    expect tab.is_visible("Is everyone in Wires clear of sections 13, 14 and 15?")
+      and tab.screen().contains("the booking will be released.")
+    tab.click(confirm)
+    expect tab.is_visible("Booking #1 has been released.")
+      and tab.texts(css("article .badge")) == ["Released"]
+  })
+}
+
+test "a shared section stays off for the other crew, which the question only mentions if it's ticked"
+    with test_tabs {
+  play(() => {
+    depot = with_day_work("13 14 15")
+    depot.switch_off(depot.bo, depot.reserve(depot.bo, "14 15", 10, 12))
+    tab = depot.ann.open_tab("/work")
+    tick(tab, "13 14")
+    expect tab.screen().contains("Another crew still has section 14 off, but don't rely on that.")
+    tab.click(confirm)
+    expect legs(depot.office.open_tab("/"), "1", "off") == "1415"
+  })
+}
+
+test "of two who are asked at once, the slower is told that the booking has changed"
+    with test_tabs {
+  has_heard = each(true, false)
+  play(() => {
+    depot = with_day_work("13 14 15")
+    (first, second) = (depot.ann.open_tab("/work"), crew_mate(depot).open_tab("/book/1"))
+    tick(first, "13")
+    tick(second, "15")
+    if not has_heard {
+      second.set_network(:late_request(5s))
+      second.click(confirm)
+    }
+
+    first.click(confirm)
+    wait(10s)
+    if has_heard { second.click(confirm) }
+    expect second.has_text(css("dialog"), "changed") and wire_off(depot) == "14 15"
+
+    second.set_network(:ok)
+    expect becomes_true(10s, () => second.texts(css("dialog .code")) == ["14", "15"])
+    second.click("Hand back")
+    second.click(confirm)
+    expect wire_off(depot) == "14"
+  })
+}
+
+test "a neighbor stays held up until enough has been handed back" with test_tabs {
+  play(() => {
+    depot = with_night_break()
+    _ = depot.reserve(depot.ann, "25 26", 25, 28)
+    _ = depot.reserve(depot.bo, "24", 29, 31)
+    wait(15h)
+    depot.switch_off(depot.ann, 1)
+    wait(4h)
+    (form, work) = (depot.ann.open_tab("/reserve"), depot.bo.open_tab("/work"))
+    form.click("Section 11")
+    expect form.texts(css(".period")) == ["Tue 2 Mar 05:00 – 07:00"]
+    expect legs(form, "2", "held-up") == "24"
+      and form.texts(css(".legend .held-up")) == ["Held up by a late crew"]
+
+    depot.hand_back(depot.ann, 1, "26")
+    expect becomes_true(5s, () => legs(form, "2", "off") == "25")
+    expect legs(form, "2", "held-up") == "24" and work.is_disabled("Switch off #2")
+    expect work.has_text(css("article .alert"), "Route 2 would have 1,560 m")
   })
 }
