@@ -165,6 +165,18 @@ pub fn PaperBook.verdict_on_change(self, was: Entry, wanted: Entry) -> Verdict {
   if has_new_section or has_new_hour { @verdict_on(wanted, wanted.start) } else { :saved }
 }
 
+// The entry once those sections are handed back, or none if that's refused. Room plays no part.
+pub fn Entry.handing_back(self, ticked: Str) -> Entry? {
+  if @mark is not :off or ticked.is_empty() { return none }
+  var entry = copy self
+  for code in ticked.chars {
+    if not @codes.contains("{code}") { return none }
+    entry.codes = entry.codes.replace("{code}", "")
+  }
+
+  if entry.codes.is_empty() { Entry { ..self, mark: :released } } else { entry }
+}
+
 pub fn PaperBook.room_to_switch_off(self, wanted: Entry) -> Verdict {
   @room_among(wanted, hour => @off_at(hour))
 }

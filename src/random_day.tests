@@ -41,6 +41,9 @@ type Tweak =
   | drop_section
   | add_section
 
+// Which of a booking's sections are ticked.
+type Ticks = first | last | every_one | nothing | first_and_g
+
 type Deed =
   | reserve(Who, Asking)
   | start_now(Who, Wire)
@@ -51,6 +54,7 @@ type Deed =
   | cancel(Who, Back)
   | switch_off(Who, Back)
   | extend(Who, Back, hours: Small)
+  | hand_back(Who, Back, Ticks)
   | release(Who, Back)
   | try_a_month(Wire, Small)
   | set_length(Wire, Small)
@@ -104,6 +108,7 @@ fn Day.take_step(edit self, deed: Deed) {
       | :cancel(who, back)
       | :switch_off(who, back)
       | :extend(who, back, _)
+      | :hand_back(who, back, _)
       | :release(who, back) => @step_on(who, back, deed)
     :try_a_month(wire, more_hours) => @try_a_month(wire, more_hours)
     :set_length(wire, steps) => @set_length(wire % 7, 200 + steps * 300)
@@ -180,6 +185,16 @@ fn Day.tweaked(self, was: Entry, tweak: Tweak) -> Entry {
   if entry.start < entry.end { entry } else { was }
 }
 
+fn ticked_of(codes: Str, ticks: Ticks) -> Text {
+  match ticks {
+    :first => codes[..1]
+    :last => codes[codes.size - 1..]
+    :every_one => codes
+    :nothing => ""
+    :first_and_g => "{codes[..1]}G"
+  }
+}
+
 fn Day.request(self, entry: Entry) -> Request {
   Request { ..@depot.request(entry.codes, entry.start, entry.end), work: entry.work }
 }
@@ -254,6 +269,17 @@ fn Day.step_on(edit self, who: Who, back: Int, deed: Deed, from_hour: Int? = non
       (
         "extend",
         in_turn(was.mark is :off and entry.end > was.end, room),
+        refusal_of(() => client.send(call)),
+      )
+    }
+    :hand_back(_, _, ticks) => {
+      ticked = ticked_of(was.codes, ticks)
+      left = was.handing_back(ticked)
+      entry = left else was
+      call = Server.switching.hand_back(seen, @depot.ids(ticked))
+      (
+        if entry.mark is :released { "hand back all" } else { "hand back" },
+        in_turn(left is not none, :saved),
         refusal_of(() => client.send(call)),
       )
     }
@@ -497,6 +523,17 @@ test "the server and the paper book agree on a suspension that late crews need, 
   })
 }
 
+test "the server and the paper book agree on each way to hand back wire that holds a route" {
+  ticks = Ticks.all[each(0..Ticks.all.size)]
+  play(() => {
+    var day = Day { depot: Depot() }
+    day.take_step(:overrun_rest(false, false, 3))
+    expect day.outcomes.has("a route is held")
+    day.take_step(:hand_back(:ann, 0, ticks))
+    expect day.paper.holds().is_empty() == (ticks is :first | :last | :every_one)
+  })
+}
+
 // ## Longer days
 // Generated lists are short, and seldom get as far as a late crew that holds up a neighbor.
 
@@ -506,7 +543,7 @@ fn likely_deed(paper: PaperBook, edit dice: random.Rng) -> Deed {
   (booked, off) = (likely_target(paper, :booked, edit dice), likely_target(paper, :off, edit dice))
   asking = Asking { wire, delay: first, more_hours: second }
   tweak = Tweak.all[dice.below(Tweak.all.size)]
-  match dice.below(46) {
+  match dice.below(50) {
     0..=5 => :reserve(who, asking)
     6 => :start_now(who, wire)
     7 | 31 => :hand_over(1, if second == 0 { wire } else { 0 }, third < 2)  // usually D and then C
@@ -527,6 +564,7 @@ fn likely_deed(paper: PaperBook, edit dice: random.Rng) -> Deed {
     42 => :call_off(u8(third / 3))
     43..=44 => :overrun_rest(third < 2, second < 2, first)
     45 => :release(:office, off)
+    46..=49 => :hand_back(who, off, Ticks.all[dice.below(Ticks.all.size)])
     else => :wait_an_hour
   }
 }
@@ -552,7 +590,7 @@ test "the server agrees with a paper book through a long day" (seed: u32) {
 test "in several days on end, each kind of step is saved, and each is turned down" {
   set_time_limit(5m)
   play(() => {
-    outcomes = long_day(1, 600)
+    outcomes = long_day(1, 1200)
     expect outcomes.has("a route is held")
     for step in [
       "reserve", "change", "switch off", "extend", "set length", "set route", "set break",
@@ -560,7 +598,7 @@ test "in several days on end, each kind of step is saved, and each is turned dow
       expect outcomes.has("{step}: saved") and outcomes.has("{step}: blocked")
     }
 
-    for step in ["change", "cancel", "switch off", "extend", "release", "set route"] {
+    for step in ["change", "cancel", "switch off", "extend", "hand back", "release", "set route"] {
       expect outcomes.has("{step}: saved") and outcomes.has("{step}: refused")
     }
   })
