@@ -4,6 +4,8 @@
 Eight clients book at once. The script then measures every accepted stretch for itself. Next, one
 crew piles up wide bookings that all overlap, which mustn't keep anyone else from their work. Last,
 every route gets rests, and the clients book wire that only fits in those.
+
+In a book of its own, the widest booking there can be is then handed back a section at a time.
 """
 import datetime, http.client, json, os, random, subprocess, tempfile, time, uuid
 from concurrent.futures import ThreadPoolExecutor
@@ -12,6 +14,7 @@ SECTIONS, ROUTES, ROUTE_SIZE, REQUESTS, DAYS = 300, 30, 25, 1000, 60
 METERS, BATTERY = 600, 2000
 PILE = 120
 NIGHTS, SUSPENSIONS = 200, 150
+WIDEST = 500
 PORT = int(os.environ["PORT"])
 headers = {"content-type": "application/json", "origin": f"http://127.0.0.1:{PORT}"}
 slowest = {}
@@ -151,11 +154,53 @@ def run():
     print(f"{accepted} accepted. Slowest calls:", {name: round(seconds, 2) for name, seconds in slowest.items()})
 
 
-with tempfile.TemporaryDirectory() as folder:
-    settings = {"DATA": f"{folder}/data", "ADMIN_EMAIL": "admin@example.com", "ADMIN_PASSWORD": "a-long-password"}
-    server = subprocess.Popen([os.environ["PROGRAM"]], env=os.environ | settings, cwd=folder, stderr=subprocess.DEVNULL)
-    try:
-        run()
-    finally:
-        server.terminate()
-        server.wait()
+def reserve_now(crew_id, section_ids):
+    """Prague is one or two hours ahead. Each is tried twice, in case a quarter hour has just ended."""
+    for ahead in (1, 1, 2, 2):
+        now = datetime.datetime.now(datetime.timezone(datetime.timedelta(hours=ahead)))
+        start, last_day = f"{now.hour:02}:{now.minute // 15 * 15:02}:00", str(now.date() + datetime.timedelta(days=1))
+        hours = {"start_day": str(now.date()), "start_time": start, "end_day": last_day, "end_time": "06:00:00"}
+        reply, result = post("bookings/reserve", crew_id=crew_id, request={"section_ids": section_ids, "hours": hours, "work": "Masts"})
+        if reply.status == 200:
+            return result
+    raise SystemExit(f"no booking could start now: {result}")
+
+
+def hand_back_widest():
+    sign_in()
+    ids, _ = add_network()
+    crew_id = call("crews/add", details={"name": "Wires", "trade": "maintenance", "phone": ""})
+    sidings = [
+        call("sections/add", details={"code": f"S{n}", "from": "Depot", "to": "Depot", "meters": METERS})
+        for n in range(WIDEST - len(ids[::2]))
+    ]
+    wire = ids[::2] + sidings
+    number = reserve_now(crew_id, wire)
+    call("switching/switch_off", seen=call("history/story", number=number)["shutdown"]["booking"])
+    booking = call("history/story", number=number)["shutdown"]["booking"]
+    for at in range(WIDEST - 1):
+        call("switching/hand_back", seen=booking, ticked=[wire[at]])
+        booking["plan"]["section_ids"] = wire[at + 1 :]
+
+    story = call("history/story", number=number)
+    assert story["shutdown"]["booking"] == booking and len(story["happenings"]) == WIDEST + 1
+
+    # Midnight may have passed meanwhile, and they were all off on the first day.
+    days = [call("wires/day_view", wanted=str(datetime.date.today() + datetime.timedelta(days=n))) for n in (-1, 0, 1)]
+    finished = max((day["finished"] for day in days), key=len)
+    assert [part["booking"]["plan"]["section_ids"] for part in finished] == [[id] for id in wire[:-1]]
+    call("history/month", wanted=None)
+    call("switching/hand_back", seen=booking, ticked=wire[-1:])
+    print("Slowest calls:", {name: round(seconds, 2) for name, seconds in slowest.items()})
+
+
+for scene in (run, hand_back_widest):
+    slowest.clear()
+    with tempfile.TemporaryDirectory() as folder:
+        settings = {"DATA": f"{folder}/data", "ADMIN_EMAIL": "admin@example.com", "ADMIN_PASSWORD": "a-long-password"}
+        server = subprocess.Popen([os.environ["PROGRAM"]], env=os.environ | settings, cwd=folder, stderr=subprocess.DEVNULL)
+        try:
+            scene()
+        finally:
+            server.terminate()
+            server.wait()
