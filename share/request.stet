@@ -64,6 +64,13 @@ pub fn read_extension(plan: Plan, day: time.Date, clock: time.TimeOfDay, now: Mo
 
 // The sections that stay off once the ticked ones have been handed back.
 pub fn read_hand_back(plan: Plan, ticked: [Text]) -> SectionIds {
+  claim succeeds == (ticked.size > 0 and every id in ticked { plan.section_ids.has(id) })
+  claim if succeeds {
+    every id: Text {
+      result.has(id) == (plan.section_ids.has(id) and not ticked.has(id))
+    }
+  }
+
   if ticked.is_empty() { fail calls.invalid("Tick at least one section.") }
   if ticked.any(id => not plan.section_ids.has(id)) {
     fail calls.invalid("That booking hasn't got one of those sections off.")

@@ -275,21 +275,29 @@ spec fn State.has_only_given_back_since(self, before: State) -> Bool {
   }
 }
 
+// So a release or a hand-back needs no check of the plan, and can't fail the one for holds, even
+// while a route is held.
 pub proof fn giving_back_strands_no_bus(before: State, after: State, now: Moment) {
   require after.has_network_of(before) and after.has_only_given_back_since(before)
-  require before.is_plan_safe_from(now)
-  claim after.is_plan_safe_from(now)
+  claim if before.is_plan_safe_from(now) { after.is_plan_safe_from(now) }
+  claim every id: Text { before.is_held(id, now) or not after.is_held(id, now) }
 
-  prove every moment: Moment {
-    if moment >= now { after.lets_buses_through(after.planned_wire(moment), moment) }
-  } by {
-    less_wire_lets_buses_through(
-      before,
-      after,
-      before.planned_wire(moment),
-      after.planned_wire(moment),
-      moment,
-    )
+  if before.is_plan_safe_from(now) {
+    prove every moment: Moment {
+      if moment >= now { after.lets_buses_through(after.planned_wire(moment), moment) }
+    } by {
+      less_wire_lets_buses_through(
+        before,
+        after,
+        before.planned_wire(moment),
+        after.planned_wire(moment),
+        moment,
+      )
+    }
+  }
+
+  prove every id: Text { before.is_held(id, now) or not after.is_held(id, now) } by {
+    strands_as_before(before, after, id, before.off_wire(), after.off_wire(), now)
   }
 }
 

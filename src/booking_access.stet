@@ -61,12 +61,59 @@ spec fn was_released_after_work_in(booking: Booking, span: DaySpan) -> Bool {
 
 // The wire that was off at some time in the span, and that has since been handed back.
 pub fn State.handed_back_during(self, viewer: Viewer, span: DaySpan) -> List<Shutdown> {
+  // It finds every such hand-back, and nothing else.
+  claim every number: Int {
+    if @bookings.row(number) is some(saved) {
+      every index in 0..saved.history.size {
+        if saved.hands_back_after_work_in(index, span) {
+          any shutdown in result { saved.is_shown_as(index, shutdown.booking) }
+        }
+      }
+    }
+  }
+
+  claim every shutdown in result {
+    any number: Int {
+      @bookings.row(number) is some(saved) and any index in 0..saved.history.size {
+        saved.hands_back_after_work_in(index, span) and saved.is_shown_as(index, shutdown.booking)
+      }
+    }
+  }
+
   recent = @bookings.all_by(it => it.last_hand_back).after(span.start).values()
+  prove every number: Int {
+    if @bookings.row(number) is some(saved) {
+      every index in 0..saved.history.size {
+        if saved.hands_back_after_work_in(index, span) { recent.has(saved) }
+      }
+    }
+  }
+
   parts = recent.flat_map(saved => saved.parts_handed_back(span))
+  prove every saved in recent {
+    every index in 0..saved.history.size {
+      if saved.hands_back_after_work_in(index, span) {
+        any part in parts { saved.is_shown_as(index, part) }
+      }
+    }
+  }
+
   parts.map(part => Shutdown { ..@shutdown_for(viewer, part), is_handed_back: true })
 }
 
 fn SavedBooking.parts_handed_back(self, span: DaySpan) -> List<Booking> {
+  claim every index in 0..@history.size {
+    if @hands_back_after_work_in(index, span) {
+      any part in result { @is_shown_as(index, part) }
+    }
+  }
+
+  claim every part in result {
+    any index in 0..@history.size {
+      @hands_back_after_work_in(index, span) and @is_shown_as(index, part)
+    }
+  }
+
   (:off(since) | :released(since, _)) = @booking.status else return []
   var parts = List<Booking>()
   for index, event in @history {
@@ -77,6 +124,31 @@ fn SavedBooking.parts_handed_back(self, span: DaySpan) -> List<Booking> {
   }
 
   parts
+}
+
+spec fn SavedBooking.hands_back_after_work_in(self, index: Int, span: DaySpan) -> Bool {
+  0 <= index < @history.size
+    and @history[index].step is :handed_back
+    and @booking.status is :off(since) | :released(since, _)
+    and since < span.end
+    and span.start < @history[index].at
+}
+
+// The part has the sections that the booking lost at that step, as off from the start until then.
+spec fn SavedBooking.is_shown_as(self, index: Int, part: Booking) -> Bool {
+  0 <= index < @history.size
+    and part.number == @booking.number
+    and @booking.status is :off(since) | :released(since, _)
+    and part.status == :released(since, @history[index].at)
+    and every id: Text {
+      part.plan.section_ids.has(id) == is_lost_at(@history, index, id)
+    }
+}
+
+spec fn is_lost_at(history: [Event], index: Int, section_id: Text) -> Bool {
+  0 < index < history.size
+    and history[index - 1].plan.section_ids.has(section_id)
+    and not history[index].plan.section_ids.has(section_id)
 }
 
 // The sections that the step at `index` handed back. Any other kind of step has none.

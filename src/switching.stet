@@ -54,8 +54,26 @@ export mutation release(edit db: State, edit tx: Tx, seen: Seen<Booking>) {
   db.record(tx, number, :released, saved.plan, :released(since, tx.now))
 }
 
-// Less dead wire can't be too much, so there's no check for room.
+// Ticking all that remain is an ordinary release.
 export mutation hand_back(edit db: State, edit tx: Tx, seen: Seen<Booking>, ticked: SectionIds) {
+  // Exactly the ticked sections leave the booking, and the rest stay off as they were.
+  claim before State.record(_, _, number, _, plan, status) {
+    last State.booking_to_change returned was
+      and number == seen.value.number
+      and was == seen.value
+      and every id in was.plan.section_ids {
+        (plan.section_ids.has(id) and status == was.status) == not ticked.has(id)
+      }
+  }
+
+  claim before State.record(_, _, _, _, _, _) {
+    not ticked.is_empty() and every id in ticked { seen.value.plan.section_ids.has(id) }
+  }
+
+  // A step that's refused hands back nothing, and lack of room is never the reason.
+  claim if fails { State.record never called } else { State.record called }
+  claim never uses refuse_if_blocked
+
   (viewer, number) = (db.changer(tx), seen.value.number)
   saved = db.booking_to_change(viewer, number)
   since = off_since(saved)
@@ -64,6 +82,7 @@ export mutation hand_back(edit db: State, edit tx: Tx, seen: Seen<Booking>, tick
   if remaining.section_ids.is_empty() {
     db.record(tx, number, :released, saved.plan, :released(since, tx.now))
   } else {
+    prove saved.plan.section_ids.has(ticked[0]) and not remaining.section_ids.has(ticked[0])
     check_listed(db.book(viewer, tx.now), remaining)
     db.record(tx, number, :handed_back, remaining, saved.status)
   }
