@@ -13,58 +13,65 @@ Sign in as that admin. On **Network**, list your sections and routes, or load th
 ## Its limits
 - **The app can't stop a held route's buses itself.** If a late crew's wire is too long for a route that's due, the diagram and Work say that its buses must not run, but only to people who have them open. Someone has to tell the drivers.
 - It takes a dispatcher's word that no trolleybus is out during a break or a suspension.
-- A route is refused unless its stops join up. But a missing first or last section can't be noticed, except on a ring, and that route's buses aren't protected there.
+- A route is refused unless its stops join up. But a missing first or last section can't be noticed, except on a ring, and that route's buses aren't protected there. If a section is split in two, a route's buses aren't protected on the new half until that's added to the route, and only Network warns of it.
 - A dispatcher may release or hand back any crew's wire. The app can't tell whether that crew is clear of it.
 - Any live section, however short, is taken to recharge a bus fully. A dispatcher who doubts that should enter a shorter battery distance.
 
 ## What's proved, and what's only tested
-The proofs take Stet's store at its word, and say nothing of a call that panics.
+The proofs are about the functions that decide. Unless a rule below says otherwise, **the code that gives them their inputs, and that words or draws their answers, is only tested.** That's all of the page, and the server's code that puts a screen's data together. Prague's clock is only tested too: which day it is, and which moments a break has. The proofs take Stet's store at its word, and say nothing of a call that panics.
 
-**The battery rule is checked on every change, by a check that's proved** (src/battery_rules.stet). A change isn't saved if it would leave a stretch too long for a route that's due, at any moment of the plan from now on, or if it would hold a route that isn't held already. The checks are proved to fail in exactly those cases, going by every saved route, length, rest and booking. It follows, and is proved, that the wire of crews that are within their hours is never too long for a route that's due. Releasing, handing back or canceling skips the plan's check, and is proved not to need it, and never to fail the check for holds. More rest is proved to fail neither check.
-- Which moments a break has by Prague's clock, and when a suspension that's called off ends, are only tested (share/rest.tests). Given those, finding when a route is next due is proved, however its rests touch or overlap.
-- That the check is run whenever the network changes is only tested, in src/state.tests, which breaks each rule on purpose.
-- It isn't proved that a mutation always refuses before that check does. If one didn't, the caller would get a server error in place of a reason.
-- How a bus turns back or goes round a ring is written into the rule, and tested against a simulated bus.
-- In the plan, the check takes each booking at its booked hours. That a late crew also keeps new bookings away, and stops a switch-off that would hold a route later or add to a hold, is only tested.
+**The battery rule is checked on every change, by checks that are proved** (src/battery_rules.stet). A change isn't saved if it would do either of these:
+- Leave a stretch too long for a route that's due, at any moment from now on, if every booking keeps to its hours.
+- Hold a route at once, when it isn't held already.
+
+The checks are proved to fail in exactly those cases, going by every saved route, length, rest and booking. So the wire of crews that are within their hours is never too long for a route that's due, as that route is listed. It's also proved that releasing, handing back, canceling and giving a route more rest can't fail either check, and that asking for less can't fail the first. Finding when a route is next due is proved, however its rests touch or overlap.
+
+These parts of the battery rule are only tested:
+- A late crew keeps new bookings and extensions away, and stops a switch-off that would hold a route later or add to a hold.
+- Every change to the network or a rest gets the first check, which a release, a hand-back or a cancellation skips.
+- A change that would fail a check is refused first, with a reason. Otherwise the caller would get a server error.
+- A bus turns back or goes round a ring in the way that the rule measures.
+- A suspension that's called off ends at the right time.
 
 Two more rules are checked on every change, and not proved: a route's sections are listed, and only a dispatcher sets someone else's name.
 
-**Proved for every mutation** (src/rules.stet, and the other files there whose names end in rules):
-- Wire is only switched off within its booked hours, and the time that's saved is the time of that change.
-- Wire that's off stays off, for the same crew, until it's released or handed back. A hand-back is recorded as one, takes away some sections but not all, and changes nothing else. Otherwise the sections stay the same, and the hours only change by getting a later end. Nothing else can be released, and a release saves the true times.
-- A booking is only made, or given more wire or time, if its last day is at most 31 days after its first, or after today for an extension. Which day it is in Prague is only tested, and so is that hours within the limit are accepted.
+**Proved of every change that's saved** (the files in src/ whose names end in rules):
+- Wire is only switched off within its booked hours, and only wire that's off is released. The book gets the true time of each.
+- Wire that's off stays off until it's released or handed back. Meanwhile its booking can only get a later end, or hand back some of its sections but not all.
+- A booking is only made, or given more wire or time, if its last day is at most 31 days after its first, or after today for an extension.
 - A released, canceled or lapsed booking never changes, and no booking is given to another crew.
 - Only its crew or a dispatcher changes a booking, and only a dispatcher changes the network, its rests or the crews.
-- Every change to a booking adds a line to its history, with who made it, when, the right step and the plan as it was saved. No booking or line is erased.
-- Every change to a suspension adds a line to its history, with who made it, when and the right step, and none is erased. It keeps its route, reason and start, starts no earlier than the quarter hour under way, and only changes until it's over or called off. A new end is never in the past. Its 31 days are only tested.
-- A route is only added, or given other sections or ends, if it gets no warning. Such a route is proved to drive each section from the stop where the last one ended, and a ring to get back to its start (share/stops.stet). That a whole route gets no warning is only tested.
-- A booking never names a crew or a section that has no row. It can't take a removed section, and a section isn't removed while an open booking has it.
+- Every change to a booking or a suspension adds a line to its history, with who made it, when, the right step and what was saved. Nothing is erased.
+- A suspension keeps its route, reason and start, and never changes once it's over or called off. It starts no earlier than the quarter hour under way, and a new end is never in the past. Its 31 days are only tested.
+- A route is only added, or given other sections or ends, if each section starts where the last one ended, and a ring gets back to its start (share/stops.stet). Changing a section's stops can still break a route that's saved.
+- A booking's crew and sections stay on record. It can't take a removed section, and a section isn't removed while an open booking has it.
 
-**Proved of changing a reservation** (src/bookings.stet). It's checked for room exactly when it takes a new section or a new moment. One that takes neither can't spoil a plan that was safe, so the battery check can't stop it either. That the form agrees is only tested.
+**Proved of changing a reservation** (src/bookings.stet). It's checked for room exactly when it asks for a new section or a new time.
 
-**Proved of handing back** (src/switching.stet). Exactly the ticked sections leave the booking, and the rest stay off. It's only saved if the booking is as it was shown, and at least one section is ticked and all of them are the booking's. A refused step records nothing, and the step never runs the check that refuses a request for lack of room. That every other hand-back is saved, and that the page asks about and sends the sections that were ticked, are only tested.
+**Proved of handing back** (src/switching.stet). Exactly the sections that were sent leave the booking, and the rest stay off. It's only saved if at least one was sent, all of them are the booking's, and the booking is still as the page sent it. A refused step records nothing, and the step is never checked for room as a request is.
 
-**Proved of a refusal's reasons** (share/blocks.stet). Given the routes and the other bookings, a route is named exactly when the request would be part of a stretch on it that's too long while it's due. Each stretch that's named is real, and is found with exactly the bookings that add to it. A booking that has already been named for that route is then left out, which is proved to leave no route or booking unnamed. Where the route could run without the request, that agrees with the battery rule. Choosing which open bookings count, naming the first time that's blocked, naming all of them when different ones block at different hours, explaining a refused change to the network, and putting it into words are only tested.
+**Proved of a refusal's reasons** (share/blocks.stet). A route is named exactly when the request would be part of a stretch that's too long for it while it's due. Each stretch that's named is real, and is found with exactly the bookings that add to it. Naming a booking just once for each route leaves none of those out. It's only tested that the time that's named is the first, that every booking is named when different ones block at different hours, and that a refused change to the network is explained correctly.
 
-**Proved of holds** (share/held_routes.stet). Given the wire that's off and when it's expected back, a route gets a notice exactly when it's held or will be, with the first such time. A dispatcher's change to it is caught exactly when it would be held at a time when it otherwise wouldn't, however far off. Handing those the right wire, refusing the change, and the stretch and bookings that a notice names are only tested.
+**Proved of holds** (share/held_routes.stet). A route gets a notice exactly when it's held or will be, with the first such time. A dispatcher's change is caught exactly when it would hold the route at a time when it otherwise wouldn't be, however far off. Refusing that change, and the stretch and bookings that a notice names, are only tested.
 
-**Proved of the diagram's logic** (share/picture.stet, share/stretches.stet and src/booking_access.stet):
-- The server fetches the whole network, every open booking, every suspension from a given time on, and every released booking whose wire was off that day. It also fetches each hand-back whose wire was off that day, with its true sections and times, and those are drawn as released wire is.
-- A section is off now exactly when some booking that has it is switched off and not yet released. Past hours show what happened. At later hours, a crew that's on time is gone after its end, and a late one stays.
-- All the wire that's off is drawn as dead, and no other unless it's reserved for that moment. Reserved wire is never part of a stretch that's too long for a route that's due. A booking is only left out if, at some time before its end when a route is due, it would be part of such a stretch beside what's drawn. The list of who has which section has every booking whose wire is off, and calls no other off. Its other entries are only tested.
-- A route counts as running exactly when it's due and its buses can cross the wire that's off at that hour.
-- Each stretch is a whole run of dead sections with its true length, none is left out, and one is too long exactly when the battery rule fails.
+**Proved of the diagram, for a given moment** (share/picture.stet, share/stretches.stet and src/booking_access.stet):
+- A section is off now exactly when some booking that has it is switched off. Past hours go by when wire really went off and came back. At later hours, a crew that's on time is gone after its end, and a late one stays.
+- All the wire that's off counts as dead, and no other unless it's reserved for that moment. The list of who has which section has every booking whose wire is off, and calls no other off.
+- Reserved wire is never part of a stretch that's too long for a route that's due. A booking is only left out if it would be part of one before its end.
+- A route counts as running exactly when it's due and its buses can cross the wire that's off.
+- Each stretch is a whole run of dead sections with its true length, and none is left out. One is too long exactly when the battery rule fails.
+- The server's lookups miss nothing: the network, the open bookings, the suspensions, and the wire that was off on a day and has since been released or handed back.
 
-The page's own code, which hands those their arguments and draws the answers, is only tested.
+It isn't proved that all of those lookups reach the screen, or that the screen shows the moment that someone meant.
 
-**Proved of privacy** (src/privacy.stet). Someone who isn't a dispatcher or in a crew is refused each of the fourteen calls that crews use, in the same words whatever the book holds. The compiler checks that none of those calls looks up a member's record, which is where email addresses are, and that only the dispatchers' list of people fetches them all. A new call has to be added to that file by hand. Until it is, src/access.tests covers it, by playing a scene with and without each secret and comparing every reply.
+**Proved of privacy** (src/privacy.stet). Someone who isn't a dispatcher or in a crew is refused each of the fourteen calls that crews use, in the same words whatever the book holds. None of those calls looks up a member's record, which is where email addresses are, and only the dispatchers' list of people fetches them all. A new call has to be added to that file by hand, and until then it's only tested for leaks, by src/access.tests.
 
 **Only tested:**
-- That a step with room is saved. src/random_day.tests takes random steps on the server and in a plain model, which have to agree on what's saved, on which routes and bookings a refusal names, and on which routes are held from when.
+- That a step that's allowed is saved, such as a request with room, a hand-back, more rest or a route that joins up. src/random_day.tests takes random steps on the server and in a plain model, which have to agree on what's saved, on which routes and bookings a refusal names, and on which routes are held from when.
 - Who may use the dispatchers' and admins' calls, and the accounts.
 - That a screen says when it's out of date, on each screen that shows wire and for several kinds of outage (src/wires.tests).
 - That the server starts on a broken route and a year-long booking that an earlier release saved, and keeps them good (src/old_data.tests).
-- Prague's clock changes, the next free time, which rests a booking needs, the month's list, the words of a booking's history, and the words of a route's warning.
+- The next free time, which rests a booking needs, the month's list, the words of a booking's history, and the words of a route's warning.
 - That a check's work keeps in step with the number of open bookings, however they overlap (share/book.tests). Finding the next free time, and explaining a refusal, can still grow with its square.
 - Races, lost replies and restarts. Each race tries only a few orders, so test/large_network.py adds eight real clients, with 300 sections, 30 routes and 1,000 requests, then 120 wide bookings that all overlap, and then a break on every route and 150 suspensions. It also hands back a booking of 500 sections, one at a time.
 
