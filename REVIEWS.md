@@ -35,3 +35,42 @@ README.md or NOTES.md names each of these gaps. I tried them, and each could hur
 - **One live meter recharges a bus.** With 11 and 13 at 2,000 m each and 12 at 1 m, both can be reserved at once on route 1, whose buses can go 2,000 m.
 - **A hold is only announced on an open diagram or Work.** The late booking's own page, where the notice's link leads, doesn't mention it, and nor do the book and Network.
 - **A silent outage passes for "now" for over half a minute.** With the server frozen, the diagram took 36 seconds to say that it was out of date.
+
+## 9 January 2027, a second look, at ad56979
+I found four more bugs, all in the page. The first two let a screen that has stopped updating pass for the wire as it is. The code hasn't changed since the review above, so its bugs still stand, and I didn't try them again.
+
+**What I tried**
+- In Chromium against the built server: a line that fails during a save, another release under an open tab, a double click and a held Enter on the safety questions, dates that are typed through an impossible day, long section numbers on a phone, and a blocked request among 900 bookings.
+- In scenes: two people changing one booking or route, drafts that come back after a reload or someone else's change, a diagram that's left open over midnight and until a hold begins, and the searches.
+- On the built server: joining with an invited address, inviting someone twice, a member's address as ADMIN_EMAIL, section numbers that differ only in spaces, two servers on one data folder, and a folder that's reached through a link or moved while in use. I found nothing wrong there.
+
+### Bugs, worst first
+Each starts on the sample network, unless it says otherwise.
+
+**1. If the line fails during a save, the screen never says that it's out of date.**
+- Input: a crew has 14 and 15 off, and has Work open on a phone. The signal dies with no sign. Five seconds later the crew presses Extend it. A dispatcher then releases the booking.
+- Right answer: within about 40 seconds, the notice at the top that can't be dismissed, "This screen has been out of date since…". NOTES.md promises it, and the same outage with no press had brought it by 45 seconds.
+- What it did: after five minutes, Work still said "Wire off" for 14 and 15, with no such notice. It only said "Waiting for the server" and "The server isn't answering, so your change may not have been saved". Once the dialog was closed and those were dismissed, it looked just like a screen that's up to date.
+- It did the same when the connection was cut, or the server killed, just before the press. In a scene, the crew handed back 14, which was saved, and lost its signal before the reply. An hour later, Work still listed 14 as off, with no such notice. It caught up once the signal was back.
+
+**2. When the server is replaced by a release that an open page can't talk to, the diagram freezes and goes on saying "The wires now".**
+- Input: 14 and 15 are off, and the diagram is open. Stop the server, and start the release from before handing back (bb48c9e) on the same data. Then release the booking. An upgrade does it too, which I tried with a copy of this release that has one field of a booking's data renamed.
+- Right answer: the same notice, and no "now" in the heading. NOTES.md says that once an update has failed, that can't be dismissed until an update arrives.
+- What it did: it showed "The wires now, 10:05 · 2 sections off (970 m)", with only "This page is out of date. Please reload it." at the bottom. That has a Dismiss button. Three minutes after that was pressed, the heading was the same, the released wire was still drawn as off, and there was no warning at all. Work, the booking's page and the request form also went without the notice.
+
+**3. On a phone, long section numbers are printed over each other.**
+- Input: a route of 25 sections of 600 m, numbered TÚ-100a, TÚ-101a and so on, with the first two off. Open the diagram 390 pixels wide.
+- Right answer: numbers that can be read. A number may have 8 characters, and a phone hides the stops, so the number is all that names a section on the line.
+- What it did: the end of each number was covered by the start of the next, all along the route. On the request form, with ten sections from TÚ-101 on, the last digit of each number lay over the next section's button.
+
+**4. The book's search can't find a booking by its number as the app writes it.**
+- Input: make three bookings, open Book, and search for "#2".
+- Right answer: booking #2. Its row begins with "#2", and refusals and hold notices name it that way.
+- What it did: it listed nothing. Nor did the row's whole title, "#2 Work on 21", find it. A plain "2" listed all three.
+
+### For the owner to decide
+README.md or NOTES.md names each of these gaps, and the review above doesn't. I tried them.
+- **Changing a break rewrites past holds, under the words "What really happened".** With a break from 23:30 to 04:30, a crew kept 25 and 26 off until 05:00, and the diagram for 04:45 showed route 2 as held. Once the break was changed to end at 05:30, that same hour said "In its break". Once it was removed, the crew's proper work at 02:00 was shown as holding the route. That could clear or blame the wrong people after an incident. Should breaks have a history, or past hours say that they use today's?
+- **A booking's history can't tell two people with one name apart.** A crew member joined as "Admin" and switched wire off. The history had Admin for that step, just as for the real admin's. The account is saved, but no screen shows it.
+- **A month's page can be empty while wire is booked for most of that month.** With a booking from 31 March to 25 April, April only says "No booking starts in this month".
+- **A blocked request can make its form too slow to type in.** With 300 sections, 30 routes with breaks, and 900 bookings in two weeks, I picked eight sections that were blocked. Each letter of "What's the work?" then took 2.4 seconds for a request of three weeks, and 0.3 seconds for one of eight hours, on a desktop.
