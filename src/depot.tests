@@ -4,7 +4,7 @@
 //     route 2, 1,000 m on batteries:                   C 800 - F 250 - G 500
 import calls { Edit, Seen }
 import time
-import server/scenarios { TestClient }
+import server/scenarios { TestClient, checkpoint, wait }
 import ../share/booking { Booking }
 import ../share/prague
 import ../share/request { Hours, Request }
@@ -164,6 +164,11 @@ pub fn hour(number: Int) -> Moment {
 pub fn at(text: Str) -> Moment {
   day = time.Date.parse(text[..10]) else never
   (prague.moments_at(day, time.TimeOfDay.parse(text[11..]) else never) else never).0
+}
+
+// The pages get a few seconds more, to hear of the new minute.
+pub fn wait_until(minute: Moment) {
+  wait(minute + 5s - (Moment.checked_from_ms(checkpoint().at) else never))
 }
 
 pub fn Depot.request(self, codes: Str, start: Int, end: Int) -> Request {
