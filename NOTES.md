@@ -30,6 +30,9 @@ There are none.
 19. Only a dispatcher changes sections, routes, rests and crews. A dispatcher may also act on any crew's booking, in their own name.
 20. Only dispatchers see email addresses. Only an admin gives out roles, and an admin is a dispatcher too.
 
+### What a screen says
+21. A diagram that says "now" shows the wire as it is, and never goes back in time by itself.
+
 ## Other rules that a user would notice
 - The app is in English.
 - All times are Prague's, whatever the device says. A form's fields follow the device, so it repeats valid hours as the rest of the app writes them. Bookings start and end on a quarter hour.
@@ -68,4 +71,5 @@ There are none.
 - Once an update has failed, the diagram, Work, the book, a booking's page and the request forms say at their top that they're out of date, and since when. That can't be dismissed, and the diagram doesn't say "now", until an update arrives. A connection that dies with no sign can take about 40 seconds to count as failed.
 - The book lists a booking under the month that it starts in.
 - A section can't be removed while a route or an open booking has it. Old bookings still name it afterward.
+- Once the diagram says "now", however it got there, it follows the clock until someone chooses another time, also over midnight and after a reload. A past hour stays. A later one stays until the clock reaches it, and the diagram then follows the clock, even if the device slept meanwhile. An address that's opened after its hour has passed shows that past hour.
 - The diagram shows what really happened for past hours, and the plan for later ones, both on today's routes and breaks. It says which routes rest or are held at that hour, and never marks a resting route's stretch as too long. Wire that went off and came back between two quarter hours is only shown on the day's timeline. In the plan, a crew that isn't late yet is taken to finish on time.

@@ -58,11 +58,18 @@ view BookingScreen(number: Int) at "/book/{number}" in Shell {
   live story = await Server.history.story(number)
   live start = first_seen(@story.shutdown.booking, @story.book.now)
 
+  // The quarter hour that's under way may be over by the time that the link is followed.
+  live diagram: Href = if @start == @story.book.now {
+    "/"
+  } else {
+    "/?day={prague.day_of(@start)}&quarter={prague.quarter_of_day(@start)}"
+  }
+
   <title>"Booking #{number}"</title>
   <OutOfDateNotice as_of={@story.book.now}/>
   <header>
     <h1>"Booking #{number}"</h1>
-    <a class="button" href="/?day={prague.day_of(@start)}&quarter={prague.quarter_of_day(@start)}">
+    <a class="button" href={@diagram}>
       <Icon name={icons.cable}/>"See it on the diagram"
     </a>
   </header>

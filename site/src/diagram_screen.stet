@@ -20,6 +20,21 @@ view DiagramScreen(edit day: time.Date? = none, edit quarter: Int? = none) at "/
   live shutdowns = @shown.finished + @book.open
   live picture = picture_at(@book.lines(), @shutdowns.map(it => it.booking), @at, @book.now)
 
+  // This is ahead of `at` while another day is loading.
+  live asked = timeline.chosen_moment(@day else prague.day_of(@book.now), @quarter, @book.now)
+
+  // Only a past hour stays. Any other gives way to the clock once that has reached it, even if the
+  // tab slept through that quarter hour.
+  task join_the_clock {
+    restart on @day, @quarter
+
+    // An hour with no day would move on at midnight.
+    if @quarter is not none { @day = prague.day_of(@asked) }
+    if @asked < @book.now { return }
+    await until @asked <= @book.now
+    (@day, @quarter) = (none, none)
+  }
+
   <title>"Diagram"</title>
   <OutOfDateNotice as_of={@book.now}/>
   <HoldNotices book={@book}/>
