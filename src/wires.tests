@@ -1,7 +1,7 @@
 // The diagram, read back from the page.
 import calls { Seen }
 import test_tabs { BrowserTab, css, open_blank_tab }
-import server/scenarios { becomes_true, consistently, kill, start, wait }
+import server/scenarios { becomes_true, consistently, kill, main_host, start, wait }
 import ../share/request { Hours, Request }
 import ./account { sign_in_by_form, signed_in }
 import ./depot { Depot, at, crew_of, hour, in_new_crew }
@@ -497,5 +497,72 @@ test "a screen is out of date while its own updates fail, even if other calls ge
     dismiss_all(tab)
     wait(3m)
     expect tab.count(out_of_date) == 1
+  })
+}
+
+// ## A line that fails during a save
+
+// The crew Wires has 14 and 15 off until 14:00, as #1.
+fn with_14_and_15_off() -> Depot {
+  depot = Depot.with_sample()
+  depot.switch_off(depot.ann, depot.reserve(depot.ann, "14 15", 10, 14))
+  depot
+}
+
+fn starts_with_notice(tab: BrowserTab) -> Bool {
+  tab.texts(css("main > *"))[0].contains("out of date since 10:00 on Mon 1 Mar")
+}
+
+test "Work is out of date if the signal is lost before a hand-back's reply" with test_tabs {
+  play(() => {
+    depot = with_14_and_15_off()
+    phone = depot.ann.open_tab("/work")
+    phone.click("Hand back some of #1")
+    phone.click("Section 14")
+    phone.click("Hand back")
+    phone.set_network(:lost_reply(1))
+    phone.click("All clear, hand back")
+    phone.set_network(:offline)
+    expect depot.seen(1).value.plan.section_ids == depot.ids("15")
+    wait(1m)
+    expect starts_with_notice(phone)
+
+    wait(1h)
+    dismiss_all(phone)
+    phone.press("escape")
+    dismiss_all(phone)
+    expect starts_with_notice(phone) and phone.count(css("dialog[open]")) == 0
+
+    phone.set_network(:ok)
+    expect becomes_true(15s, () => phone.count(out_of_date) == 0)
+    expect phone.texts(css(".sections .code")) == ["15"]
+  })
+}
+
+test "a booking's page is out of date if the server stops just before an extension" with test_tabs {
+  play(() => {
+    tab = with_14_and_15_off().ann.open_tab("/book/1")
+    tab.click("Extend #1")
+    main_host().pause(5m)
+    wait(5s)
+    tab.click("Extend it")
+    wait(55s)
+    expect starts_with_notice(tab)
+  })
+}
+
+test "an extension on a good line brings no notice at any time" with test_tabs {
+  play(() => {
+    tab = with_14_and_15_off().ann.open_tab("/book/1")
+    always(
+      () => tab.count(out_of_date) == 0,
+      () => {
+        tab.click("Extend #1")
+        tab.click("Extend it")
+        wait(3m)
+      },
+    )
+
+    expect tab.is_visible("Mon 1 Mar 10:00 – 15:00")
   })
 }
