@@ -389,7 +389,12 @@ test "a section can be read at any width, however many crews share it and whatev
 const out_of_date = css(".out-of-date")
 
 fn dismiss_all(tab: BrowserTab) {
-  while tab.is_visible("Dismiss") { tab.click("Dismiss") }
+  for kind in ["alert", "status"] {
+    button = css("[role={kind}] button", text: "Dismiss")
+    while tab.is_visible(button) { tab.click(button) }
+  }
+
+  expect not tab.is_visible("Dismiss")
 }
 
 test "a phone with no signal says since when it's been out of date, until an update arrives"
@@ -564,5 +569,61 @@ test "an extension on a good line brings no notice at any time" with test_tabs {
     )
 
     expect tab.is_visible("Mon 1 Mar 10:00 – 15:00")
+  })
+}
+
+// Each save that a screen with wire on it can make. It's sent by the last of its presses.
+const saves: [(Str, [Str])] = [
+  ("/work", ["Release #1", "All clear, release it"]),
+  ("/work", ["Hand back some of #1", "Section C", "Hand back", "All clear, hand back"]),
+  ("/work", ["Cancel #2", "Cancel it"]),
+  ("/book/1", ["Extend #1", "Extend it"]),
+  ("/book/2", ["Switch off #2", "Switch it off"]),
+  ("/book/2/change", ["Section A", "Save"]),
+  ("/reserve", ["Section A", "Reserve"]),
+]
+
+type Cut = no_signal | reply_lost | server_down | server_silent
+
+test "whatever is being saved as the line fails, the notice comes as it does on an idle screen"
+    with test_tabs {
+  set_time_limit(5m)
+  (address, presses) = saves[each(0..saves.size)]
+  cut = Cut.all[each(0..Cut.all.size)]
+  play(() => {
+    depot = Depot()
+    for codes in ["CE", "G"] { _ = depot.reserve(depot.ann, codes, 10, 12) }
+    depot.switch_off(depot.ann, 1)
+    (tab, idle) = (depot.ann.open_tab(address), depot.ann.open_tab(address, browser: "idle"))
+    if address == "/reserve" { tab.type("What's the work?", "Trimming") }
+    for press in presses[..presses.size - 1] { tab.click(press) }
+
+    match cut {
+      :no_signal => tab.set_network(:offline)
+      :reply_lost => tab.set_network(:lost_reply(1))
+      :server_down => kill()
+      :server_silent => main_host().pause(2m)
+    }
+
+    tab.click(presses[presses.size - 1])
+    if cut is :no_signal | :reply_lost {
+      for phone in [tab, idle] { phone.set_network(:offline) }
+    }
+
+    // Stet takes a second longer to speak of a slow save than of a failed query.
+    expect becomes_true(1m, () => starts_with_notice(idle))
+    expect becomes_true(2s, () => starts_with_notice(tab))
+    for _ in 0..3 {
+      dismiss_all(tab)
+      expect consistently(20s, () => starts_with_notice(tab))
+    }
+
+    match cut {
+      :no_signal | :reply_lost => tab.set_network(:ok)
+      :server_down => start([])
+      :server_silent => wait(1m)
+    }
+
+    expect becomes_true(15s, () => tab.count(out_of_date) == 0)
   })
 }
