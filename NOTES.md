@@ -68,7 +68,7 @@ There are none.
 - Section numbers, route numbers and crews' names are each unique. A person is in one crew at most, and a crew can be renamed but not removed.
 - People choose their own names, and two may have the same one. A booking's history saves the account too.
 - A request or a route that's half typed stays on that device, for that account, until it's saved or discarded.
-- Once an update has failed, the diagram, Work, the book, a booking's page and the request forms say at their top that they're out of date, and since when. That can't be dismissed, and the diagram doesn't say "now", until an update arrives. A connection that dies with no sign can take about 40 seconds to count as failed.
+- Once an update has failed, the diagram, Work, the book, a booking's page and the request forms say at their top that they're out of date, and since when. That can't be dismissed, and the diagram doesn't say "now", until an update arrives. A save that has had no answer for four seconds counts as a failed update, since it holds them all up. A connection that dies with no sign can take about 40 seconds to count as failed.
 - The book lists a booking under the month that it starts in.
 - A section can't be removed while a route or an open booking has it. Old bookings still name it afterward.
 - Once the diagram says "now", however it got there, it follows the clock until someone chooses another time, also over midnight and after a reload. A past hour stays. A later one stays until the clock reaches it, and the diagram then follows the clock, even if the device slept meanwhile. An address that's opened after its hour has passed shows that past hour.

@@ -10,10 +10,11 @@ var fresh_from = Moment.epoch()
 // `as_of` is the server's time in a screen's data, which goes by whole minutes.
 pub fn is_out_of_date(as_of: Moment) -> Bool { as_of < @fresh_from }
 
-// Stet's own notice says when an update has failed. It may go because it was dismissed, so the
-// server is then asked what time an up-to-date screen would have.
+// Stet's own notice says when an update has failed, or when a save is unanswered, which holds up
+// every update. It may go because it was dismissed, so the server is then asked what time an
+// up-to-date screen would have.
 pub view WatchUpdates() {
-  live has_notice = notices.all.any(notice => notice.kind is :out_of_date | :saved_but_out_of_date)
+  live has_notice = notices.all.any(notice => notice.kind is :out_of_date | :saved_but_out_of_date | :waiting)
 
   task watch {
     restart on @has_notice
