@@ -5,7 +5,7 @@ import server/scenarios { becomes_true, consistently, kill, main_host, start, wa
 import ../share/request { Hours, Request }
 import ./account { sign_in_by_form, signed_in }
 import ./depot { Depot, at, crew_of, hour, in_new_crew }
-import ./main { play }
+import ./main { play, replace_with_release_without }
 import ./rests { with_night_break }
 import ./switching { with_late_crew }
 import ./bookings
@@ -625,5 +625,40 @@ test "whatever is being saved as the line fails, the notice comes as it does on 
     }
 
     expect becomes_true(15s, () => tab.count(out_of_date) == 0)
+  })
+}
+
+// ## A release that the page can't talk to
+
+fn says_to_reload(tab: BrowserTab) -> Bool {
+  starts_with_notice(tab)
+    and tab.texts(out_of_date)[0].contains("reload")
+    and not tab.screen().contains("The wires now")
+}
+
+test "once the server is replaced, each open screen is out of date until it's reloaded"
+    with test_tabs {
+  set_time_limit(2m)
+  play(() => {
+    depot = with_14_and_15_off()
+    addresses: List<Text> = ["/", "/work", "/book", "/book/1", "/reserve"]
+    tabs = addresses.map(address => depot.ann.open_tab(address, browser: address))
+    replace_with_release_without("wires history")
+    wait(1m)
+    for tab in tabs {
+      expect says_to_reload(tab)
+      dismiss_all(tab)
+    }
+
+    wait(3m)
+    expect tabs.all(says_to_reload)
+
+    start([])
+    for tab in tabs {
+      tab.reload()
+      expect tab.count(out_of_date) == 0
+    }
+
+    expect tabs[0].is_visible("The wires now, 10:04")
   })
 }
