@@ -20,9 +20,8 @@ pub fn play(files: [(Str, [u8])] = [], scene: fn()) {
 }
 
 // A server refuses a page as out of date if it lacks the export, just as if that had changed.
-pub fn replace_with_release_without(files: Str) {
-  scenarios.kill()
-  _ = scenarios.start_command("", program: files)
+pub fn start_release_without(files: Str) -> scenarios.HostProcess {
+  scenarios.start_command("", program: files)
 }
 
 fn other_release(files: Str) -> u8 {

@@ -5,7 +5,7 @@ import server/scenarios { becomes_true, consistently, kill, main_host, start, wa
 import ../share/request { Hours, Request }
 import ./account { sign_in_by_form, signed_in }
 import ./depot { Depot, at, crew_of, hour, in_new_crew }
-import ./main { play, replace_with_release_without }
+import ./main { play, start_release_without }
 import ./rests { with_night_break }
 import ./switching { with_late_crew }
 import ./bookings
@@ -572,6 +572,14 @@ test "an extension on a good line brings no notice at any time" with test_tabs {
   })
 }
 
+// The crew Wires has C and E off as #1, and G reserved as #2.
+fn with_two_bookings() -> Depot {
+  depot = Depot()
+  for codes in ["CE", "G"] { _ = depot.reserve(depot.ann, codes, 10, 12) }
+  depot.switch_off(depot.ann, 1)
+  depot
+}
+
 // Each save that a screen with wire on it can make. It's sent by the last of its presses.
 const saves: [(Str, [Str])] = [
   ("/work", ["Release #1", "All clear, release it"]),
@@ -591,9 +599,7 @@ test "whatever is being saved as the line fails, the notice comes as it does on 
   (address, presses) = saves[each(0..saves.size)]
   cut = Cut.all[each(0..Cut.all.size)]
   play(() => {
-    depot = Depot()
-    for codes in ["CE", "G"] { _ = depot.reserve(depot.ann, codes, 10, 12) }
-    depot.switch_off(depot.ann, 1)
+    depot = with_two_bookings()
     (tab, idle) = (depot.ann.open_tab(address), depot.ann.open_tab(address, browser: "idle"))
     if address == "/reserve" { tab.type("What's the work?", "Trimming") }
     for press in presses[..presses.size - 1] { tab.click(press) }
@@ -643,7 +649,8 @@ test "once the server is replaced, each open screen is out of date until it's re
     depot = with_14_and_15_off()
     addresses: List<Text> = ["/", "/work", "/book", "/book/1", "/reserve"]
     tabs = addresses.map(address => depot.ann.open_tab(address, browser: address))
-    replace_with_release_without("wires history")
+    kill()
+    other = start_release_without("wires history")
     wait(1m)
     for tab in tabs {
       expect says_to_reload(tab)
@@ -653,6 +660,7 @@ test "once the server is replaced, each open screen is out of date until it's re
     wait(3m)
     expect tabs.all(says_to_reload)
 
+    other.signal(:kill)
     start([])
     for tab in tabs {
       tab.reload()
@@ -660,5 +668,103 @@ test "once the server is replaced, each open screen is out of date until it's re
     }
 
     expect tabs[0].is_visible("The wires now, 10:04")
+  })
+}
+
+type Upgrade = changes_every_call | changes_just_its_own | follows_an_outage
+
+test "whatever a release has changed, the notice says to reload, and stays until an update arrives"
+    with test_tabs {
+  set_time_limit(5m)
+  address = screens_with_wire[each(0..screens_with_wire.size)]
+  upgrade = Upgrade.all[each(0..Upgrade.all.size)]
+  play(() => {
+    tab = with_two_bookings().ann.open_tab(address)
+    own = if address is "/book" | "/book/1" { "history" } else { "wires" }
+    kill()
+    if upgrade is :follows_an_outage {
+      wait(10s)
+      dismiss_all(tab)
+    }
+
+    other = start_release_without(
+      if upgrade is :changes_every_call { "account crews history switching wires" } else { own }
+    )
+
+    expect becomes_true(1m, () => says_to_reload(tab))
+    for _ in 0..3 {
+      dismiss_all(tab)
+      expect consistently(30s, () => says_to_reload(tab))
+    }
+
+    // Going back to the first release mends it too, and a reload wouldn't help with an outage.
+    other.signal(:kill)
+    start([])
+    expect becomes_true(15s, () => tab.count(out_of_date) == 0)
+    tab.set_network(:offline)
+    wait(10s)
+    expect not tab.texts(out_of_date)[0].contains("reload")
+  })
+}
+
+test "a screen that a release leaves alone stays up to date, even if its save is refused"
+    with test_tabs {
+  play(() => {
+    tab = with_two_bookings().ann.open_tab("/work")
+    kill()
+    _ = start_release_without("history switching")
+    wait(15s)
+    expect consistently(1m, () => tab.count(out_of_date) == 0)
+    for press in ["Release #1", "All clear, release it"] { tab.click(press) }
+    wait(15s)
+    expect tab.screen().contains("Please reload it.")
+    expect consistently(1m, () => tab.count(out_of_date) == 0)
+  })
+}
+
+// ## Updates that stop with no message at all
+
+test "a screen says so within a minute of its last update, though nothing has failed"
+    with test_tabs {
+  set_time_limit(5m)
+  address = screens_with_wire[each(0..screens_with_wire.size)]
+  play(() => {
+    tab = with_two_bookings().ann.open_tab(address)
+
+    // A hidden tab asks for nothing, and this one wakes on a line that stays silent.
+    tab.hide()
+    wait(1m)
+    main_host().pause(20s)
+    tab.show()
+    expect starts_with_notice(tab) and not tab.screen().contains("The wires now")
+    expect becomes_true(30s, () => tab.count(out_of_date) == 0)
+  })
+}
+
+test "a screen whose own updates fail stays out of date, however soon the message is dismissed"
+    with test_tabs {
+  play(() => {
+    tab = with_two_bookings().ann.open_tab("/")
+    tab.hide()
+    tab.set_network(:lost_request(10_000), only: "day_view")
+    tab.show()
+    expect becomes_true(10s, () => starts_with_notice(tab))
+    dismiss_all(tab)
+    expect consistently(2m, () => starts_with_notice(tab))
+  })
+}
+
+test "Back and Forward don't pass for an update" with test_tabs {
+  play(() => {
+    tab = with_two_bookings().ann.open_tab("/?day=2027-03-02")
+    tab.click("Diagram")
+    wait(20s)
+    tab.set_network(:offline)
+    wait(10s)
+    dismiss_all(tab)
+    tab.back()
+    expect starts_with_notice(tab)
+    tab.forward()
+    expect starts_with_notice(tab) and not tab.screen().contains("The wires now")
   })
 }
