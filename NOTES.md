@@ -32,6 +32,7 @@ There are none.
 
 ### What a screen says
 21. A diagram that says "now" shows the wire as it is, and never goes back in time by itself.
+22. A screen that shows wire and has stopped getting updates says so within a minute, whatever stopped them.
 
 ## Other rules that a user would notice
 - The app is in English.
@@ -68,7 +69,8 @@ There are none.
 - Section numbers, route numbers and crews' names are each unique. A person is in one crew at most, and a crew can be renamed but not removed.
 - People choose their own names, and two may have the same one. A booking's history saves the account too.
 - A request or a route that's half typed stays on that device, for that account, until it's saved or discarded.
-- Once an update has failed, the diagram, Work, the book, a booking's page and the request forms say at their top that they're out of date, and since when. That can't be dismissed, and the diagram doesn't say "now", until an update arrives. A save that has had no answer for four seconds counts as a failed update, since it holds them all up. A connection that dies with no sign can take about 40 seconds to count as failed.
+- The diagram, Work, the book, a booking's page and the request forms get an update every ten seconds, even if nothing has changed. They say at their top that they're out of date, and since when, once an update has failed, a save has had no answer for four seconds, or nothing has come for 40. That can't be dismissed, and the diagram doesn't say "now", until an update arrives. The notice says to reload only if the server has refused the page as being from another release.
+- A hidden tab gets no updates, so it has that notice when it's shown again, until it has caught up. So does a screen that Back returns to after 40 seconds away from the wire. If the server's clock is set back, open screens have it until the clock has caught up or they're reloaded.
 - The book lists a booking under the month that it starts in.
 - A section can't be removed while a route or an open booking has it. Old bookings still name it afterward.
 - Once the diagram says "now", however it got there, it follows the clock until someone chooses another time, also over midnight and after a reload. A past hour stays. A later one stays until the clock reaches it, and the diagram then follows the clock, even if the device slept meanwhile. An address that's opened after its hour has passed shows that past hour.

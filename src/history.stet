@@ -8,7 +8,7 @@ import ../share/prague
 import ../share/rest { Suspension, SuspensionStep }
 import ./account
 import ./state { Event, State, Viewer, handed_back_by }
-import ./wires { book_for }
+import ./wires { book_for, pulse }
 
 pub data Entry {
   number: Int,
@@ -22,6 +22,7 @@ pub data Entry {
 
 pub Entry is fields.Fields
 
+// `now` is the pulse.
 pub data Month { month: time.YearMonth, entries: List<Entry>, now: Moment }
 
 // A booking is listed in the month that it starts in.
@@ -42,7 +43,7 @@ export query month(user: User, db: State, now: Now, wanted: time.YearMonth?) -> 
     }
   })
 
-  Month { month: chosen, entries, now: now.round_down(1m) }
+  Month { month: chosen, entries, now: pulse(now) }
 }
 
 // `plan` is as it was after the step.
@@ -55,7 +56,7 @@ pub data Happening {
   plan: Plan,
 }
 
-pub data Story { book: Book, shutdown: Shutdown, happenings: List<Happening> }
+pub data Story { book: Book, shutdown: Shutdown, happenings: List<Happening>, pulse: Moment }
 
 export query story(user: User, db: State, now: Now, number: Int) -> Story {
   viewer = db.viewer(user)
@@ -72,7 +73,7 @@ export query story(user: User, db: State, now: Now, number: Int) -> Story {
     }
   })
 
-  Story { book: book_for(db, viewer, now, [shutdown]), shutdown, happenings }
+  Story { book: book_for(db, viewer, now, [shutdown]), shutdown, happenings, pulse: pulse(now) }
 }
 
 // `end` is the suspension's as it was after the step.

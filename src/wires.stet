@@ -13,9 +13,19 @@ export query open_book(user: User, db: State, now: Now) -> Book {
   book_for(db, db.viewer(user), now, [])
 }
 
+// A screen that shows wire gets this with its data, so that it can tell a quiet network from a dead
+// line. It isn't in the Book, or the page would work everything out again each time.
+pub fn pulse(now: Moment) -> Moment { now.round_down(10s) }
+
+pub data BookView { book: Book, pulse: Moment }
+
+export query open_book_view(user: User, db: State, now: Now) -> BookView {
+  BookView { book: open_book(user, db, now), pulse: pulse(now) }
+}
+
 // `finished` is the wire that was off at some time that day, and has been released or handed back.
 // The book's suspensions go back to that day too.
-pub data DayView { day: time.Date, book: Book, finished: List<Shutdown> }
+pub data DayView { day: time.Date, book: Book, finished: List<Shutdown>, pulse: Moment }
 
 export query day_view(user: User, db: State, now: Now, wanted: time.Date?) -> DayView {
   viewer = db.viewer(user)
@@ -24,7 +34,7 @@ export query day_view(user: User, db: State, now: Now, wanted: time.Date?) -> Da
   finished = db.released_during(viewer, span) + db.handed_back_during(viewer, span)
   var book = book_for(db, viewer, now, finished)
   book.suspensions = db.suspensions_from(viewer, min(span.start, book.now))
-  DayView { day, book, finished }
+  DayView { day, book, finished, pulse: pulse(now) }
 }
 
 // The time goes by whole minutes, so that a page isn't redrawn each time that it asks.

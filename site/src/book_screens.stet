@@ -22,11 +22,11 @@ const columns = [
 
 view BookScreen(edit month: time.YearMonth? = none) at "/book" in Shell {
   live page = await Server.history.month(@month)
-  live table =
-    data_table.table(@page.entries, entry => "{entry.number}", columns, default_sort: "start")
+  live entries = @page.entries  // so that a pulse doesn't sort them again
+  live table = data_table.table(@entries, entry => "{entry.number}", columns, default_sort: "start")
 
   <title>"Book"</title>
-  <OutOfDateNotice as_of={@page.now}/>
+  <OutOfDateNotice pulse={@page.now}/>
   <header>
     <h1>"The book for {time.month_names[@page.month.month - 1]} {@page.month.year}"</h1>
     <div class="row">
@@ -66,7 +66,7 @@ view BookingScreen(number: Int) at "/book/{number}" in Shell {
   }
 
   <title>"Booking #{number}"</title>
-  <OutOfDateNotice as_of={@story.book.now}/>
+  <OutOfDateNotice pulse={@story.pulse}/>
   <header>
     <h1>"Booking #{number}"</h1>
     <a class="button" href={@diagram}>

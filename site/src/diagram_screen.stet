@@ -36,12 +36,12 @@ view DiagramScreen(edit day: time.Date? = none, edit quarter: Int? = none) at "/
   }
 
   <title>"Diagram"</title>
-  <OutOfDateNotice as_of={@book.now}/>
+  <OutOfDateNotice pulse={@shown.pulse}/>
   <HoldNotices book={@book}/>
   <header>
     <hgroup>
       <h1>
-        if @at == @book.now and not is_out_of_date(@book.now) {
+        if @at == @book.now and not is_out_of_date(@shown.pulse) {
           "The wires now, {prague.clock_text(@at)}"
         } else {
           "The wires at {prague.clock_text(@at)}"

@@ -10,7 +10,6 @@ import ../../share/network { Network }
 import ../../share/prague
 import ../../src/account
 import ./sign_in { SignInAgain }
-import ./staleness { WatchUpdates }
 
 // Goes around every screen.
 pub view Layout(children: view()) {
@@ -55,7 +54,6 @@ pub view Shell(children: view()) in Layout {
       <drafts.UnsavedDrafts/>
     </main>
   </div>
-  <WatchUpdates/>
   <dialog.ConfirmDialog/>
   <toasts.ToastList/>
   <tooltips.Tooltips/>

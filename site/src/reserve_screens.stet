@@ -19,7 +19,8 @@ import ./timeline { chosen_moment }
 
 // The diagram passes on the hour that it was showing.
 view ReserveScreen(day: time.Date? = none, quarter: Int? = none) at "/reserve" in Shell {
-  live book = await Server.wires.open_book()
+  live shown = await Server.wires.open_book_view()
+  live book = @shown.book
   live me = await Server.account.me()
   live all_crews = await Server.crews.list()
   live start = max(chosen_moment(day else prague.day_of(@book.now), quarter, @book.now), @book.now)
@@ -27,7 +28,7 @@ view ReserveScreen(day: time.Date? = none, quarter: Int? = none) at "/reserve" i
   var draft = Draft<Request>.blank().preset((edit new) => new.hours.set(Hours(@start, @start + 2h)))
 
   <title>"Reserve wire"</title>
-  <OutOfDateNotice as_of={@book.now}/>
+  <OutOfDateNotice pulse={@shown.pulse}/>
   <h1>"Reserve wire"</h1>
   <form
     class="full-width"
@@ -60,10 +61,11 @@ view ReserveScreen(day: time.Date? = none, quarter: Int? = none) at "/reserve" i
 }
 
 view ChangeScreen(number: Int) at "/book/{number}/change" in Shell {
-  live book = await Server.wires.open_book()
+  live shown = await Server.wires.open_book_view()
+  live book = @shown.book
 
   <title>"Change booking #{number}"</title>
-  <OutOfDateNotice as_of={@book.now}/>
+  <OutOfDateNotice pulse={@shown.pulse}/>
   <h1>"Change booking #{number}"</h1>
   if @book.shutdown(number) is some(shutdown)
       and shutdown.may_act

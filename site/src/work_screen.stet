@@ -12,7 +12,8 @@ import ./staleness { OutOfDateNotice }
 const cards_at_a_time = 24
 
 view WorkScreen() at "/work" in Shell {
-  live book = await Server.wires.open_book()
+  live shown = await Server.wires.open_book_view()
+  live book = @shown.book
   live me = await Server.account.me()
   var card_count = cards_at_a_time
 
@@ -22,7 +23,7 @@ view WorkScreen() at "/work" in Shell {
     .sorted_by(it => (Int(it.booking.phase(@book.now)), it.booking.plan.start))
 
   <title>"Work"</title>
-  <OutOfDateNotice as_of={@book.now}/>
+  <OutOfDateNotice pulse={@shown.pulse}/>
   <HoldNotices book={@book}/>
   <header>
     <hgroup>
