@@ -1,0 +1,54 @@
+// What everyone is told while a route doesn't join up.
+import test_tabs { BrowserTab, css }
+import server/scenarios { wait }
+import ../share/network { SectionDetails }
+import ./depot { Depot, listed_ids }
+import ./main { play }
+import ./sections
+
+with scenarios
+
+const promise = "Every bus can get through"
+
+fn warnings(tab: BrowserTab) -> List<Text> { tab.texts(css("main > .broken-route")) }
+
+fn toggle(tab: BrowserTab, codes: Str) {
+  for code in codes.words() {
+    tab.click(css("[aria-label='Route 1'] [aria-label='Section {code}']"))
+  }
+}
+
+test "while a split section is missing from its route, a crew is warned and promised nothing"
+    with test_tabs {
+  play(() => {
+    var depot = Depot.with_sample()
+    addresses: List<Text> = ["/", "/work", "/reserve"]
+    tabs = addresses.map(address => depot.ann.open_tab(address, browser: address))
+    depot.rename_stops("12", "Poliklinika", "Park")
+    depot.set_length("12", 300)
+    half = SectionDetails { code: "12b", from: "Park", to: "Lipová alej", meters: 480 }
+    _ = depot.office.send(Server.sections.add(half))
+    wait(3s)
+
+    form = tabs[2]
+    form.type("Sections", "12b")
+    form.click("12b Park – Lipová alej")
+    form.press("escape")
+    toggle(form, "13 14 15")
+    expect form.texts(css(".verdict")) == ["There's room for the whole 2h."]
+    for tab in tabs {
+      expect warnings(tab) == [
+        "Route 1 doesn't join up, so its dead stretches may be longer than shown. Section 13 doesn't start at Park. Is one missing, or out of order?",
+      ]
+      expect not tab.is_visible("Dismiss")
+    }
+
+    depot.section_ids = listed_ids(depot.office)
+    depot.change_route(depot.route("1", 2_000, "11 12 12b 13 14 15 16 17 18"))
+    wait(3s)
+    expect tabs.all(tab => warnings(tab).is_empty())
+    expect form.texts(css(".blocked"))[0].starts_with("Route 1 would have 2,090 m of dead wire")
+    toggle(form, "12b 14 15")
+    expect form.is_visible("There's room. {promise} for the whole 2h.")
+  })
+}
