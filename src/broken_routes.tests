@@ -5,6 +5,7 @@ import ../share/network { SectionDetails }
 import ./depot { Depot, listed_ids }
 import ./main { play }
 import ./sections
+import ./bus_routes
 
 with scenarios
 
@@ -50,5 +51,54 @@ test "while a split section is missing from its route, a crew is warned and prom
     expect form.texts(css(".blocked"))[0].starts_with("Route 1 would have 2,090 m of dead wire")
     toggle(form, "12b 14 15")
     expect form.is_visible("There's room. {promise} for the whole 2h.")
+  })
+}
+
+type Listed = Int where 0 <= it <= 6
+type Place = Int where 0 <= it <= 7
+data Renaming { section: Listed, from: Place, to: Place }
+
+const places: [Str] = [
+  "Nádraží", "Pošta", "Divadlo", "Náměstí", "Škola", "Zoo", "Lázně", "Sídliště",
+]
+
+// Network's warnings are held to a model of a bus in share/stops.tests.
+fn expect_warnings_of(network: BrowserTab, tabs: [BrowserTab]) {
+  names = network.texts(css(".route-card:has(.alert) .route-number"))
+  reasons = network.texts(css(".route-card .alert"))
+  for tab in tabs {
+    said = warnings(tab)
+    expect said.size == names.size and tab.texts(css("main > *"))[..said.size] == said
+    for at, warning in said {
+      expect warning.starts_with("Route {names[at]} ") and warning.ends_with(reasons[at])
+    }
+
+    if tab.count(css(".verdict")) > 0 { expect tab.screen().contains(promise) == names.is_empty() }
+  }
+}
+
+test "whichever routes Network warns of, so do the diagram, Work and both forms" (
+  renamings: List<Renaming>,
+) with test_tabs {
+  set_time_limit(5m)
+  play(() => {
+    depot = Depot()
+    depot.rename_stops("E", "Škola", "Nádraží")
+    _ = depot.office.send(Server.bus_routes.add(depot.route("3", 900, "ABCDE", ends: :ring)))
+    _ = depot.reserve(depot.ann, "G", 10, 12)
+    addresses: List<Text> = ["/network", "/reserve", "/book/1/change", "/", "/work"]
+    tabs = addresses.map(address => depot.ann.open_tab(address, browser: address))
+    toggle(tabs[1], "A")
+    for change in renamings[..min(renamings.size, 3)] {
+      code = "ABCDEFG"[change.section..change.section + 1]
+      depot.rename_stops(code, places[change.from], places[change.to])
+      wait(1s)
+      expect_warnings_of(tabs[0], tabs[1..])
+    }
+
+    depot.set_stops_alike(true)
+    wait(1s)
+    expect tabs[0].count(css(".route-card .alert")) == 0
+    expect_warnings_of(tabs[0], tabs[1..])
   })
 }
