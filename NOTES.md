@@ -53,6 +53,7 @@ There are none.
 - The dispatcher says, for each route, whether its buses charge at both ends, turn back without charging, or go round a ring. A bus that turns back crosses a stretch at the terminus twice, and on a ring the last section runs into the first. Both of those always need one live section.
 - Sections are neighbors when a route lists one straight after the other. Stop names only decide whether a route joins up, which for a ring includes getting back to its start. Their case and accents don't count. A route that starts out and back is tried both ways round, and if neither joins up, the warning is about the one that gets further.
 - A stop is renamed one section at a time, so a saved route may not join up. It then has a warning, its buses are still protected as it's listed, and its number and battery distance can still be changed. Any other change has to mend it, or is refused in the warning's words.
+- While any route doesn't join up, the diagram, Work and the request forms say so near the top, to everyone. The warning names each such route, gives Network's words for it, and says that its dead stretches may be longer than shown. It can't be dismissed, and comes and goes with no reload. Meanwhile no form says that every bus can get through, whichever sections it has.
 - A booking is a place in the plan. Its wire goes off only when its crew or a dispatcher records that, which is checked again, against the wire that's off, up to the booking's end. Either may release it, so a dispatcher may release any crew's wire.
 - A booking with two or more sections off can hand back some of them, late or not and as often as needed. Its crew or a dispatcher ticks them, and is asked whether everyone is clear of those. The booking goes on with the rest, under the same number and with the same hours, and only the rest count for room, extensions and holds. Needing a section again takes a new request.
 - Handing back all that remain is an ordinary release. Handing back none is refused, and so is a section that the booking hasn't got off, or a booking that has changed since it was shown.

@@ -13,7 +13,7 @@ Sign in as that admin. On **Network**, list your sections and routes, or load th
 ## Its limits
 - **The app can't stop a held route's buses itself.** If a late crew's wire is too long for a route that's due, the diagram and Work say that its buses must not run, but only to people who have them open. Someone has to tell the drivers.
 - It takes a dispatcher's word that no trolleybus is out during a break or a suspension.
-- A route is refused unless its stops join up. But a missing first or last section can't be noticed, except on a ring, and that route's buses aren't protected there. If a section is split in two, a route's buses aren't protected on the new half until that's added to the route, and only Network warns of it.
+- A route is refused unless its stops join up. But a missing first or last section can't be noticed, except on a ring, and that route's buses aren't protected there. If a section is split in two, a route's buses aren't protected on the new half until that's added to the route. Meanwhile the diagram, Work and the forms warn that the route doesn't join up, but nothing is refused for it, so a stretch there can be longer than is shown, and too long for its buses. There's no warning if the route still joins up without the new half, as when that's its first or last.
 - A dispatcher may release or hand back any crew's wire. The app can't tell whether that crew is clear of it.
 - Any live section, however short, is taken to recharge a bus fully. A dispatcher who doubts that should enter a shorter battery distance.
 

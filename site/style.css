@@ -18,6 +18,7 @@
 .hold { display: grid; gap: 0.375rem; overflow-wrap: anywhere }
 .hold p { margin: 0 }
 .hold > .row { gap: 0.125rem 1rem }
+.broken-route { overflow-wrap: anywhere }
 
 .notice { max-width: 36rem; margin: 3rem auto; padding-inline: 1rem }
 

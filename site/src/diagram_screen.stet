@@ -6,6 +6,7 @@ import ../../share/picture { Picture, picture_at }
 import ../../share/prague { quarter_hour }
 import ../../share/words
 import ../../src/wires
+import ./broken_routes { BrokenRouteNotices }
 import ./hold_notices { HoldNotices }
 import ./layout { Shell }
 import ./staleness { OutOfDateNotice, is_out_of_date }
@@ -38,6 +39,7 @@ view DiagramScreen(edit day: time.Date? = none, edit quarter: Int? = none) at "/
   <title>"Diagram"</title>
   <OutOfDateNotice pulse={@shown.pulse}/>
   <HoldNotices book={@book}/>
+  <BrokenRouteNotices network={@book.network}/>
   <header>
     <hgroup>
       <h1>

@@ -11,6 +11,7 @@ import ../../share/booking { Booking }
 import ../../share/network { Network, Section, SectionIds }
 import ../../share/prague
 import ../../share/request { Hours, Request }
+import ./broken_routes { all_join_up }
 import ./layout { Field, PeriodLine, RemovedSections }
 import ./preview { Verdict, preview_of, typed_period }
 import ./shutdown_card { CrewLine, RestsNeeded }
@@ -118,12 +119,14 @@ pub view HoursFields(edit hours: Draft<Hours>) {
 }
 
 view VerdictNote(book: Book, verdict: Verdict, on.move: Hours) {
+  live is_joined_up = all_join_up(book.network)
+
   <div class="verdict stack" role="status">
     match verdict {
       :incomplete(reason) => <p class="alert">{reason}</p>
       :fits(length, rests_needed) => {
         <p class="alert success">
-          if rests_needed.is_empty() and book.holding_stretches().is_empty() {
+          if @is_joined_up and rests_needed.is_empty() and book.holding_stretches().is_empty() {
             "There's room. Every bus can get through for the whole {locale.duration(length)}."
           } else {
             "There's room for the whole {locale.duration(length)}."

@@ -12,6 +12,7 @@ import ../../src/account
 import ../../src/bookings
 import ../../src/crews
 import ../../src/wires
+import ./broken_routes { BrokenRouteNotices }
 import ./layout { Shell }
 import ./request_form { RequestFields }
 import ./staleness { OutOfDateNotice }
@@ -29,6 +30,7 @@ view ReserveScreen(day: time.Date? = none, quarter: Int? = none) at "/reserve" i
 
   <title>"Reserve wire"</title>
   <OutOfDateNotice pulse={@shown.pulse}/>
+  <BrokenRouteNotices network={@book.network}/>
   <h1>"Reserve wire"</h1>
   <form
     class="full-width"
@@ -66,6 +68,7 @@ view ChangeScreen(number: Int) at "/book/{number}/change" in Shell {
 
   <title>"Change booking #{number}"</title>
   <OutOfDateNotice pulse={@shown.pulse}/>
+  <BrokenRouteNotices network={@book.network}/>
   <h1>"Change booking #{number}"</h1>
   if @book.shutdown(number) is some(shutdown)
       and shutdown.may_act

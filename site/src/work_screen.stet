@@ -4,6 +4,7 @@ import ../../share/book { Book, Shutdown }
 import ../../share/booking { Phase }
 import ../../src/account
 import ../../src/wires
+import ./broken_routes { BrokenRouteNotices }
 import ./hold_notices { HoldNotices }
 import ./layout { Shell }
 import ./shutdown_card { ShutdownCard }
@@ -25,6 +26,7 @@ view WorkScreen() at "/work" in Shell {
   <title>"Work"</title>
   <OutOfDateNotice pulse={@shown.pulse}/>
   <HoldNotices book={@book}/>
+  <BrokenRouteNotices network={@book.network}/>
   <header>
     <hgroup>
       <h1>
