@@ -1,4 +1,5 @@
 // Section numbers along a route, as a real browser lays them out.
+import random
 import test_tabs { BoundingBox, BrowserTab, css }
 import server/scenarios
 import ../share/network { RouteDetails, SectionDetails }
@@ -77,6 +78,53 @@ test "long section numbers can be read and pressed, on a phone too" with test_ta
         tab.resize(width, 800)
         expect_readable(tab, listed.map(it => Text(it.code)))
         if address == "/reserve" { expect_either_end_picks(tab, sixth) }
+      }
+    }
+  })
+}
+
+// Narrow and wide ones, and those at which a browser would break a line.
+const characters: [Str] = ["1", "i", "W", "Ú", "Ж", "東", "🚎", "-", "/", "W W"]
+
+fn any_code(edit dice: random.Rng) -> Text {
+  size = [1, 3, 5, 8, 8][dice.below(5)]
+  var code = ""
+  while code.char_count() < size {
+    longer = code + characters[dice.below(characters.size)]
+    if longer.char_count() <= 8 { code = longer }
+  }
+
+  code
+}
+
+test "any number that's allowed is whole and over its own section, however short that is"
+    with test_tabs {
+  set_time_limit(5m)
+  count = each(2, 7, 30)
+  var dice = random.new(count), codes = Set<Text>()
+  _ = codes.add("WWWWWWWW")
+  while codes.size < count {
+    code = any_code(edit dice)
+    if code.to_int() is none { _ = codes.add(code) }  // The sample has the plain numbers.
+  }
+
+  var listed = List<SectionDetails>()
+  for code in codes {
+    meters = if listed.is_empty() { 1 } else { [1, 600, 1_000_000][dice.below(3)] }
+    listed.push(section(code, listed.size, meters))
+  }
+
+  play(() => {
+    depot = with_route(listed)
+    depot.switch_off(depot.ann, depot.reserve(depot.ann, "WWWWWWWW", 10, 12))
+    _ = depot.reserve(depot.ann, "WWWWWWWW", 12, 14)
+    for address in ["/", "/reserve", "/book/2/change"] {
+      tab = depot.ann.open_tab(address)
+
+      // The style sheets change the layout at 640 and 960.
+      for width in [320, 390, 640, 641, 960, 961, 1_280] {
+        tab.resize(width, 800)
+        expect_readable(tab, codes.keys())
       }
     }
   })
