@@ -72,6 +72,7 @@ There are none.
 - A request or a route that's half typed stays on that device, for that account, until it's saved or discarded.
 - The diagram, Work, the book, a booking's page and the request forms get an update every ten seconds, even if nothing has changed. They say at their top that they're out of date, and since when, once an update has failed, a save has had no answer for four seconds, or nothing has come for 40. That can't be dismissed, and the diagram doesn't say "now", until an update arrives. The notice says to reload only if the server has refused the page as being from another release.
 - A hidden tab gets no updates, so it has that notice when it's shown again, until it has caught up. So does a screen that Back returns to after 40 seconds away from the wire. If the server's clock is set back, open screens have it until the clock has caught up or they're reloaded.
+- Along a route, every section number is whole and clear of its neighbors at any width from 320 pixels, and on a form it lies over its own button alone. A section is never drawn narrower than its number, so a route may scroll sideways, but the page doesn't.
 - The book lists a booking under the month that it starts in.
 - A section can't be removed while a route or an open booking has it. Old bookings still name it afterward.
 - Once the diagram says "now", however it got there, it follows the clock until someone chooses another time, also over midnight and after a reload. A past hour stays. A later one stays until the clock reaches it, and the diagram then follows the clock, even if the device slept meanwhile. An address that's opened after its hour has passed shows that past hour.

@@ -24,20 +24,29 @@
 .strip > .heading { display: flex; flex-wrap: wrap; align-items: center; justify-content: space-between; gap: 0.25rem 1rem }
 .strip > ol { display: flex; margin: 0.5rem 0 0; padding: 0; list-style: none; overflow-x: auto }
 .strip li { display: grid; grid-template: 1.1rem 2rem 1.6rem / minmax(0, 1fr); margin: 0 }
-.leg { flex-basis: 0; min-width: 4.25rem }
+
+/* A section is drawn to scale, but never narrower than its number. Its stop is cut short instead. */
+.strip .leg { flex-basis: 0; min-width: min-content; grid-template-columns: minmax(min-content, 1fr) }
+.leg > .stop { contain: inline-size }
+.leg > .wire { min-width: var(--least-leg, 4.25rem) }
 .terminus { flex: none; min-width: 3.5rem; max-width: 7rem }
 .stop { padding-inline-end: 0.4rem; overflow: hidden; font-size: 0.72rem; color: var(--muted-foreground); text-overflow: ellipsis; white-space: nowrap }
 
-.wire, .dot { position: relative; display: grid; place-items: center; min-height: 0; padding: 0 0 0 12px }
+.wire, .dot { --middle: 50%; position: relative; display: grid; place-items: center; min-height: 0; padding: 0 0 0 12px }
 .wire::before {
-  content: ""; position: absolute; inset: calc(50% - var(--thickness) / 2) 1px auto 13px; height: var(--thickness);
+  content: ""; position: absolute; inset: calc(var(--middle) - var(--thickness) / 2) 1px auto 13px; height: var(--thickness);
   border-radius: 3px; background: var(--paint); outline: var(--edge); outline-offset: 3px;
 }
 .wire::after, .dot::after {
-  content: ""; position: absolute; inset: calc(50% - 6px) auto auto 0; width: 12px; height: 12px; box-sizing: border-box;
+  content: ""; position: absolute; inset: calc(var(--middle) - 6px) auto auto 0; width: 12px; height: 12px; box-sizing: border-box;
   border: 2.5px solid var(--foreground); border-radius: 50%; background: var(--card);
 }
-.wire > b { position: relative; padding: 0 0.35rem; border: 1px solid var(--border); border-radius: 0.25rem; background: var(--card); font-size: 0.75rem; line-height: 1.4 }
+
+/* The margin leaves some wire in sight at each end, to show whether it's off. */
+.wire > b {
+  position: relative; margin-inline: 0.5rem; padding: 0 0.35rem; border: 1px solid var(--border); border-radius: 0.25rem;
+  background: var(--card); font-size: 0.75rem; line-height: 1.4; white-space: nowrap;
+}
 button.wire { cursor: pointer }
 button.wire:hover > b { border-color: var(--foreground) }
 
@@ -62,10 +71,11 @@ button.wire:hover > b { border-color: var(--foreground) }
 /* A phone has no room for the stops, and it matters more to see the whole route. */
 @media (max-width: 40rem) {
   .stop { display: none }
-  .strip li { grid-template-rows: 2.5rem 1.6rem; padding-top: 0.25rem }
-  .leg { min-width: 2.1rem }
+  .strip li { grid-template-rows: 2.85rem 1.6rem }
+  .leg { --least-leg: 2.1rem }
   .terminus { min-width: 12px }
-  .wire > b { top: -1.05rem; padding: 0; border: 0; background: none }
+  .wire, .dot { --middle: 1.6rem }
+  .wire > b { align-self: start; margin: 0; padding: 0; border: 0; background: none }
   .brace > small { font-size: 0.68rem }
 }
 

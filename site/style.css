@@ -83,14 +83,14 @@ fieldset[name=code] { display: contents }
 .request { display: grid; grid-template-columns: 22.5rem minmax(0, 1fr); gap: 1.5rem; align-items: start }
 .request > .stack:not(.card), .chips, .verdict { --gap: 0.5rem }
 .request .field-pair { grid-template-columns: 1.25fr 1fr; gap: 0.75rem }
-.request .leg { min-width: 3.25rem }
+.request .leg { --least-leg: 3.25rem }
 .chips { display: grid; gap: 0.375rem }
 .blocked { display: grid; gap: 0.5rem }
 .blocked > p { margin: 0 }
 
 @media (max-width: 60rem) {
   .request { grid-template-columns: minmax(0, 1fr) }
-  .request .leg { min-width: 2.1rem }
+  .request .leg { --least-leg: 2.1rem }
 }
 
 .booking { --column-width: 20rem; align-items: start }

@@ -48,6 +48,10 @@ fn expect_readable(tab: BrowserTab, codes: [Text]) {
 
   for at, wire in tab.bounding_boxes(css("[aria-label='Route 9'] .wire")) {
     expect is_within(numbers[at], wire) and numbers[at].height < 24.0
+
+    // It mustn't hide whether the wire is off.
+    is_above_wire = numbers[at].y + numbers[at].height < wire.y + wire.height / 2.0
+    expect is_above_wire or numbers[at].x + numbers[at].width + 6.0 <= wire.x + wire.width
   }
 
   expect not tab.overflows_horizontally(css("html, .wire, .wire > b"))
