@@ -14,6 +14,7 @@ Sign in as that admin. On **Network**, list your sections and routes, or load th
 - **The app can't stop a held route's buses itself.** If a late crew's wire is too long for a route that's due, the diagram and Work say that its buses must not run, but only to people who have them open. Someone has to tell the drivers.
 - It takes a dispatcher's word that no trolleybus is out during a break or a suspension.
 - A route is refused unless its stops join up. But a missing first or last section can't be noticed, except on a ring, and that route's buses aren't protected there. If a section is split in two, a route's buses aren't protected on the new half until that's added to the route. Meanwhile the diagram, Work and the forms warn that the route doesn't join up, but nothing is refused for it, so a stretch there can be longer than is shown, and too long for its buses. There's no warning if the route still joins up without the new half, as when that's its first or last.
+- A screen can take 40 seconds to notice a line that has died with no sign, and passes for up to date meanwhile.
 - A dispatcher may release or hand back any crew's wire. The app can't tell whether that crew is clear of it.
 - Any live section, however short, is taken to recharge a bus fully. A dispatcher who doubts that should enter a shorter battery distance.
 
@@ -64,12 +65,15 @@ Two more rules are checked on every change, and not proved: a route's sections a
 
 It isn't proved that all of those lookups reach the screen, or that the screen shows the moment that someone meant.
 
-**Proved of privacy** (src/privacy.stet). Someone who isn't a dispatcher or in a crew is refused each of the fourteen calls that crews use, in the same words whatever the book holds. None of those calls looks up a member's record, which is where email addresses are, and only the dispatchers' list of people fetches them all. A new call has to be added to that file by hand, and until then it's only tested for leaks, by src/access.tests.
+**Proved of privacy** (src/privacy.stet). Someone who isn't a dispatcher or in a crew is refused each of the fifteen calls that crews use, in the same words whatever the book holds. None of those calls looks up a member's record, which is where email addresses are, and only the dispatchers' list of people fetches them all. A new call has to be added to that file by hand, and until then it's only tested for leaks, by src/access.tests.
 
 **Only tested:**
 - That a step that's allowed is saved, such as a request with room, a hand-back, more rest or a route that joins up. src/random_day.tests takes random steps on the server and in a plain model, which have to agree on what's saved, on which routes and bookings a refusal names, and on which routes are held from when.
 - Who may use the dispatchers' and admins' calls, and the accounts.
-- That a screen says when it's out of date, on each screen that shows wire and for several kinds of outage (src/wires.tests).
+- That a screen says when it's out of date, on each screen that shows wire: in several kinds of outage, during each kind of save, after a sleep, and once the server has been replaced (src/wires.tests).
+- That a diagram which says "now" follows the clock, and that a past hour stays (src/following_the_clock.tests).
+- That the diagram, Work and the forms warn of just the routes that don't join up (src/broken_routes.tests).
+- That section numbers can be read at any width, in Chromium alone (src/section_numbers.tests).
 - That the server starts on a broken route and a year-long booking that an earlier release saved, and keeps them good (src/old_data.tests).
 - The next free time, which rests a booking needs, the month's list, the words of a booking's history, and the words of a route's warning.
 - That a check's work keeps in step with the number of open bookings, however they overlap (share/book.tests). Finding the next free time, and explaining a refusal, can still grow with its square.
@@ -81,7 +85,7 @@ It isn't proved that all of those lookups reach the screen, or that the screen s
 - site/ is the page, which starts in site/src/app.stet. The page's scenes are beside the exports that they use, in src/*.tests.
 - Run `stet accept` after changing a saved type.
 
-The page uses Stet's look, data_table, sortable, combobox, dialog, drafts, menus, toasts and tooltips. It leaves out zoomable, since a line diagram's sections are buttons that reflow to fit, and a very long one scrolls sideways. It leaves out range_slider too, since the diagram shows one moment, and a booking may span several days. The notices that a screen is out of date and that a route is held aren't toasts or Stet's notices, since those can be dismissed. Handing back has plain checkboxes and not a MultiSelect, so that every section that's off is in sight, ticked or not. Suspensions are cards and not a table, since each has its own history and buttons.
+The page uses Stet's look, data_table, sortable, combobox, dialog, drafts, menus, toasts and tooltips. It leaves out zoomable, since a line diagram's sections are buttons that reflow to fit, and a very long one scrolls sideways. It leaves out range_slider too, since the diagram shows one moment, and a booking may span several days. The notices that a screen is out of date, and that a route is held or doesn't join up, aren't toasts or Stet's notices, since those can be dismissed. Handing back has plain checkboxes and not a MultiSelect, so that every section that's off is in sight, ticked or not. Suspensions are cards and not a table, since each has its own history and buttons.
 
 ## Putting it online
 Stet's pages are experimental.

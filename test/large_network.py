@@ -122,6 +122,7 @@ def check_rests(crew_id, ids):
     call("rests/change_end", seen=records[-1]["suspension"], day=last, clock="13:00:00")
     call("rests/call_off", seen=records[-2]["suspension"])
     call("wires/day_view", wanted=None)
+    call("wires/open_book_view")
     reply, result = post("rests/remove_break", seen=route)
     assert result.get("code") == "blocked", (reply.status, result)
 
