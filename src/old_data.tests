@@ -68,7 +68,9 @@ test "the form lets a booking that's too long ask for less" with test_tabs {
     tab.type("Last day", "2028-03-03")
     expect tab.has_text(css(".verdict"), "That's too long.")
     tab.type("Last day", "2027-06-01")
-    expect tab.has_text(css(".verdict"), "There's room.")
+
+    // This data has a route that doesn't join up, so nothing is promised of the buses.
+    expect tab.texts(css(".verdict")) == ["There's room for the whole 90d 23h."]
     tab.click("Save")
     expect tab.texts(css(".period")) == ["Tue 2 Mar 08:00 – Tue 1 Jun 08:00"]
   })
