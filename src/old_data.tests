@@ -8,7 +8,7 @@ import server/scenarios { wait }
 import ../share/request { Request }
 import ./account { signed_in }
 import ./depot { Depot, at, listed_ids }
-import ./main { play }
+import ./main { play_with_files }
 import ./bookings
 import ./bus_routes
 import ./wires
@@ -21,7 +21,7 @@ fn play_on_old_data(scene: fn(Depot)) {
   paths = old_files.map(((name, _)) => Text("data/{name}"))
   files: List<(Str, [u8])> =
     List.filled_by(paths.size, index => (paths[index][..], old_files[index].1))
-  play(files: files, () => {
+  play_with_files(files, () => {
     office = signed_in("admin")
     scene(Depot {
       office,
