@@ -1,12 +1,11 @@
 import ./battery { FewSections, Hundreds, SectionNumber, ids, is_safe_plan, small_line }
 import ./network { Ends }
 import ./rest { Rests, suspended }
+import ./times { hour }
 
 type Hour = Int where 0 <= it <= 6
 
 data Job { first: SectionNumber, second: SectionNumber, start: Hour, more_hours: Hour }
-
-fn hour(number: Int) -> Moment { Moment.epoch() + 1h * number }
 
 fn outage(sections: [SectionNumber], start: Int, end: Int) -> Outage {
   Outage { section_ids: ids(sections), start: hour(start), end: hour(end) }
@@ -25,7 +24,7 @@ fn found(others: [Outage], wanted: Outage, rests: [(Int, Int)] = []) -> List<Tex
   holds = List.filled_by(others.size, at => Hold { number: at + 1, outage: others[at] })
   blocks_for(resting(rests), holds, wanted).map(block => {
     numbers = block.numbers.map(number => " #{number}").join("")
-    "{block.stretch.meters} m at {block.at.seconds() / 3600}{numbers}"
+    "{block.stretch.meters} m at {(block.at - hour(0)).ms() / 1h.ms()}{numbers}"
   })
 }
 

@@ -4,6 +4,7 @@ import ./booking { Plan }
 import ./network { Route, RouteDetails, Section, SectionDetails }
 import ./picture { picture_at }
 import ./rest { DailyBreak, daily }
+import ./times { hour }
 
 type Width = Int where 1 <= it <= 6
 type Hours = Int where 0 <= it <= 3
@@ -11,8 +12,6 @@ type Hours = Int where 0 <= it <= 3
 // Each booking has `width` sections, and starts `stagger` hours after the one before. A long one
 // overlaps all the rest.
 data Shape { width: Width, stagger: Hours, is_long: Bool, has_break: Bool }
-
-fn hour(number: Int) -> Moment { Moment.epoch() + 1h * number }
 
 // The bookings take only even sections, so they all fit, and so does any one odd section.
 fn book_of(shape: Shape, count: Int) -> Book {

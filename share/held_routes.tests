@@ -1,7 +1,6 @@
 import ./battery { Hundreds, SectionNumber, ids, small_line, strands_a_bus }
-import ./rest { DailyBreak, Rests, at, daily, suspended }
-
-fn hour(number: Int) -> Moment { at("2027-03-01 00:00") + 1h * number }
+import ./rest { DailyBreak, Rests, daily, suspended }
+import ./times { at, hour }
 
 // The sections are 100 to 600 m long.
 fn line_with(hundreds: Hundreds, rests: Rests) -> Line {

@@ -1,8 +1,7 @@
 import ./battery { small_line }
 import ./booking { Plan, Status }
 import ./rest { Rests, suspended }
-
-fn hour(number: Int) -> Moment { Moment.epoch() + 1h * number }
+import ./times { hour }
 
 fn booking(section_id: Str, start: Int, end: Int, status: Status) -> Booking {
   plan = Plan { section_ids: [section_id], start: hour(start), end: hour(end), work: "Work" }

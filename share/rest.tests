@@ -1,9 +1,4 @@
-// A time in Prague, as in "2027-03-02 08:00". One that comes twice is the first.
-pub fn at(text: Str) -> Moment {
-  (prague.moments_at(time.Date.parse(text[..10]) else never, clock(text[11..])) else never).0
-}
-
-pub fn clock(text: Str) -> time.TimeOfDay { time.TimeOfDay.parse(text) else never }
+import ./times { at, clock }
 
 pub fn daily(start: Str, end: Str) -> DailyBreak {
   DailyBreak { start: clock(start), end: clock(end) }

@@ -6,8 +6,9 @@ import server/two_worlds
 import ../share/booking { Booking }
 import ../share/network { Ends, Route, RouteDetails, SectionDetails }
 import ../share/request { Hours, Request }
+import ../share/times { hour }
 import ./account { joined, mailed_code, signed_in }
-import ./depot { Depot, crew_of, hour, in_new_crew, seen_by }
+import ./depot { Depot, crew_of, in_new_crew, seen_by }
 import ./main { play }
 import ./people { id_of, invited }
 import ./bookings

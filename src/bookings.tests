@@ -1,8 +1,9 @@
 import tasks
 import test_tabs { BrowserTab, css, open_blank_tab }
 import server/scenarios { becomes_true, kill, start, wait }
+import ../share/times { hour }
 import ./account { sign_in_by_form }
-import ./depot { Depot, crew_of, hour, in_new_crew }
+import ./depot { Depot, crew_of, in_new_crew }
 import ./main { play }
 import ./held_routes { with_late_night_crew }
 import ./rests { with_night_break }

@@ -3,12 +3,12 @@
 //     route 1, 1,500 m on batteries:   A 400 - B 700 - C 800 - D 900 - E 300
 //     route 2, 1,000 m on batteries:                   C 800 - F 250 - G 500
 import calls { Edit, Seen }
-import time
 import server/scenarios { TestClient, checkpoint, wait }
 import ../share/booking { Booking }
 import ../share/prague
 import ../share/request { Hours, Request }
-import ../share/rest { Suspension, clock }
+import ../share/rest { Suspension }
+import ../share/times { at, clock, hour }
 import ../share/crew { CrewDetails }
 import ../share/network { Ends, Route, RouteDetails, SectionDetails }
 import ./account { joined, signed_in }
@@ -153,17 +153,6 @@ pub fn in_new_crew(name: Str, crew_name: Str) -> TestClient {
   details = CrewDetails { name: crew_name, trade: :maintenance, phone: "602 000 111" }
   office.send(Server.crews.assign(id_of(office, name), office.send(Server.crews.add(details))))
   member
-}
-
-// A scene starts on Monday 1 March at 10:00 in Prague. Hours from 24 on are on the following days.
-pub fn hour(number: Int) -> Moment {
-  (time.parse("2027-02-28T23:00:00Z") else never) + 1h * number
-}
-
-// A time in Prague, as in "2027-03-02 08:00".
-pub fn at(text: Str) -> Moment {
-  day = time.Date.parse(text[..10]) else never
-  (prague.moments_at(day, time.TimeOfDay.parse(text[11..]) else never) else never).0
 }
 
 // The pages get a few seconds more, to hear of the new minute.

@@ -3,7 +3,8 @@ import test_tabs { BrowserTab, css }
 import server/scenarios { checkpoint, move_clock, wait }
 import ../share/prague
 import ../share/request { Hours, Request }
-import ./depot { Depot, at, crew_of, hour, wait_until }
+import ../share/times { at, hour }
+import ./depot { Depot, crew_of, wait_until }
 import ./main { play }
 import ./wires { legs }
 import ./bookings

@@ -4,8 +4,8 @@ import tasks
 import test_tabs { BrowserTab, css }
 import server/scenarios { becomes_true, kill, start, wait }
 import ../share/network { RouteDetails }
-import ../share/rest { clock }
-import ./depot { Depot, at, hour, in_new_crew }
+import ../share/times { at, clock, hour }
+import ./depot { Depot, in_new_crew }
 import ./main { play }
 import ./rests { with_night_break }
 import ./wires { legs, service }

@@ -6,7 +6,8 @@ import ./history
 import ./switching
 import ./wires
 
-// Starts the server and runs a scene. `stet eval` only finds this if it takes nothing but the scene.
+// Starts the server and runs a scene. `stet eval` only finds this if it takes nothing but the
+// scene.
 pub fn play(scene: fn()) { play_with_files([], scene) }
 
 // Put any settings that the server needs here, as in "LIMIT=5".

@@ -6,8 +6,9 @@ import calls { Edit }
 import test_tabs { css }
 import server/scenarios { wait }
 import ../share/request { Request }
+import ../share/times { at }
 import ./account { signed_in }
-import ./depot { Depot, at, listed_ids }
+import ./depot { Depot, listed_ids }
 import ./main { play_with_files }
 import ./bookings
 import ./bus_routes

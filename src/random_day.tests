@@ -8,7 +8,8 @@ import ../share/booking { Booking }
 import ../share/network { Ends, SectionDetails }
 import ../share/prague
 import ../share/request { Request }
-import ./depot { Depot, crew_of, hour }
+import ../share/times { hour }
+import ./depot { Depot, crew_of }
 import ./main { play }
 import ./paper_book { Entry, Mark, PaperBook, PaperRoute, Pause, Verdict }
 import ./bookings

@@ -5,9 +5,9 @@ import tasks
 import test_tabs { css }
 import server/scenarios { becomes_true, wait }
 import ../share/request { Hours, Request }
-import ../share/rest { clock }
+import ../share/times { at, clock, hour }
 import ./account { joined }
-import ./depot { Depot, at, crew_of, hour }
+import ./depot { Depot, crew_of }
 import ./main { play }
 import ./people { invited }
 import ./bookings

@@ -1,6 +1,7 @@
 // These tests break each rule in rules.stet on purpose. The mutations never do, so nothing else
 // would notice if a rule were weakened or removed.
 import ../share/rest { daily }
+import ../share/times { hour }
 
 fn section(code: Str, meters: Int) -> SavedSection {
   SavedSection { details: SectionDetails { code, from: "Here", to: "There", meters } }
@@ -9,8 +10,6 @@ fn section(code: Str, meters: Int) -> SavedSection {
 fn route(battery: Int, section_ids: List<Text>) -> SavedRoute {
   SavedRoute { details: RouteDetails { name: "7", battery, ends: :charge, section_ids } }
 }
-
-fn hour(number: Int) -> Moment { Moment.epoch() + 1h * number }
 
 fn plan(section_id: Str, start: Int, end: Int) -> Plan {
   Plan { section_ids: [section_id], start: hour(start), end: hour(end), work: "Work" }
@@ -243,7 +242,7 @@ test "wire is only switched off as it was booked" {
 
 const within_limit = "a booking only takes more if it ends within 31 days"
 
-// Prague is an hour ahead, so this is its first hour that's 32 days after the sample's day.
+// The clocks go forward meanwhile, so this is the first hour that's 32 days after the sample's day.
 const past_the_limit = 32 * 24 - 1
 
 test "a booking is only made, changed or extended so that it ends within 31 days" {
@@ -342,15 +341,14 @@ test "no stretch that's switched off is too long, even if the plan says that it'
   }) == new_hold
 }
 
-// It's 11:00 in Prague.
 fn with_break(battery: Int, start: Str, end: Str) -> SavedRoute {
   SavedRoute { ..route(battery, ["1", "2", "3"]), daily_break: daily(start, end) }
 }
 
 test "a stretch in the plan may only be too long during a break" {
-  // The two bookings overlap from 12:00 to 13:00 in Prague.
-  expect broken_rule("dana", db => db.routes.put("7", with_break(600, "12:00", "13:00"))) is none
-  (start, end) = each(("12:15", "13:00"), ("12:00", "12:45"))
+  // The two bookings overlap from 11:00 to 12:00.
+  expect broken_rule("dana", db => db.routes.put("7", with_break(600, "11:00", "12:00"))) is none
+  (start, end) = each(("11:15", "12:00"), ("11:00", "11:45"))
   expect broken_rule("dana", db => db.routes.put("7", with_break(600, start, end)))
     == "no stretch in the plan is too long"
 }
@@ -359,7 +357,7 @@ test "a route that's held stops no other change, but no change holds one" {
   var before = sample_state()
   set(edit before, 1, :canceled, plan("1", 9, 12), :canceled)
   set(edit before, 2, :switched_off, plan("2", 5, 6), :off(hour(5)))
-  (resting, held) = (with_break(599, "06:00", "11:15"), with_break(599, "06:00", "11:00"))
+  (resting, held) = (with_break(599, "05:00", "10:15"), with_break(599, "05:00", "10:00"))
   before.routes.put("7", resting)
   expect broken_from(before, "dana", db => db.routes.put("7", held)) == new_hold
 

@@ -1,7 +1,8 @@
 import tasks
 import test_tabs { css }
 import server/scenarios { becomes_true, kill, start, wait }
-import ./depot { Depot, at, hour }
+import ../share/times { at, hour }
+import ./depot { Depot }
 import ./main { play }
 
 with scenarios

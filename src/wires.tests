@@ -3,8 +3,9 @@ import calls { Seen }
 import test_tabs { BrowserTab, css, open_blank_tab }
 import server/scenarios { becomes_true, consistently, kill, main_host, start, wait }
 import ../share/request { Hours, Request }
+import ../share/times { at, hour }
 import ./account { sign_in_by_form, signed_in }
-import ./depot { Depot, at, crew_of, hour, in_new_crew }
+import ./depot { Depot, crew_of, in_new_crew }
 import ./main { play, start_release_without }
 import ./rests { with_night_break }
 import ./switching { with_late_crew }
