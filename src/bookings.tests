@@ -5,13 +5,12 @@ import ../share/times { hour }
 import ./account { sign_in_by_form }
 import ./depot { Depot, crew_of, in_new_crew }
 import ./main { play }
-import ./held_routes { with_late_night_crew }
-import ./rests { with_night_break }
-import ./switching { with_late_crew }
-import ./wires { gaps, legs }
+import ./page_helpers { gaps, legs, pick }
+import ./set_ups { with_late_crew, with_late_night_crew, with_night_break }
 import ./bus_routes
 import ./history
 import ./sections
+import ./wires
 
 with scenarios
 
@@ -168,10 +167,6 @@ test "a request is saved once through crashes, and still blocks after a restart"
 }
 
 // ## Through the page
-
-fn pick(tab: BrowserTab, route: Str, code: Str) {
-  tab.click(css("[aria-label='Route {route}'] [aria-label='Section {code}']"))
-}
 
 test "a crew is told what blocks it while it chooses, and takes the next free time" with test_tabs {
   play(() => {
@@ -332,7 +327,7 @@ test "the form offers the route's break, and it's said everywhere when the route
     with test_tabs {
   play(() => {
     tab = with_night_break().ann.open_tab("/reserve")
-    for code in ["25", "26"] { pick(tab, "2", code) }
+    pick(tab, "2", "25 26")
     tab.type("Start", "12:00")
     tab.type("End", "18:00")
     expect tab.has_text(css(".verdict"), "Route 2 would have 2,150 m")
@@ -385,24 +380,15 @@ test "the form doesn't say that every bus can get through while a route is held"
 
 // ## Asking for less
 
-// It's 11:10. Ann's crew is late with #1, which holds up Bo's #2.
-fn held_up_on_sample() -> Depot {
-  depot = Depot.with_sample()
-  depot.switch_off(depot.ann, depot.reserve(depot.ann, "14 15", 10, 11))
-  _ = depot.reserve(depot.bo, "24", 11, 15)
-  wait(70m)
-  depot
-}
-
 fn is_about_late_crew(message: Str) -> Bool {
-  message.contains("Route 2 would have 1,580 m") and message.contains("booking #1 (Wires, overdue")
+  message.contains("Route 1 would have 1,700 m") and message.contains("booking #1 (Wires, overdue")
 }
 
 test "a booking that's held up can be shortened and reworded, but not lengthened or switched off" {
   play(() => {
-    depot = held_up_on_sample()
-    whole = depot.request("24", 11, 15)
-    less = Request { ..depot.request("24", 11, 14), work: "Only the limes" }
+    depot = with_late_crew()
+    whole = depot.request("D", 11, 14)
+    less = Request { ..depot.request("D", 11, 13), work: "Only the limes" }
     _ = depot.bo.send(Server.bookings.change(2, Edit.of(whole, less)))
     expect depot.bo.send(Server.history.story(2)).happenings
         .map(it => (it.step.label, Request(it.plan)))
@@ -419,12 +405,12 @@ test "a booking that's held up can be shortened and reworded, but not lengthened
 test "the form lets a held-up booking ask for less, and doesn't say that there's room"
     with test_tabs {
   play(() => {
-    tab = held_up_on_sample().bo.open_tab("/book/2/change")
-    tab.type("End", "15:15")
+    tab = with_late_crew().bo.open_tab("/book/2/change")
+    tab.type("End", "14:15")
     expect is_about_late_crew(tab.texts(css(".verdict .danger")).join(""))
     expect not tab.has_text(css(".verdict"), "can be saved")
 
-    tab.type("End", "14:00")
+    tab.type("End", "13:00")
     tab.type("What's the work?", "Only the limes")
     expect tab.has_text(css(".verdict"), "This asks for no new wire or time, so it can be saved.")
     expect is_about_late_crew(tab.texts(css(".verdict .warning")).join(""))
@@ -432,7 +418,7 @@ test "the form lets a held-up booking ask for less, and doesn't say that there's
 
     tab.click("Save")
     expect tab.is_visible("#2 Only the limes") and tab.is_visible("Held up")
-    expect tab.texts(css(".period")) == ["Mon 1 Mar 11:00 – 14:00"]
+    expect tab.texts(css(".period")) == ["Mon 1 Mar 11:00 – 13:00"]
       and tab.is_disabled("Switch off #2")
   })
 }

@@ -4,6 +4,7 @@ import server/scenarios { wait }
 import ../share/network { SectionDetails }
 import ./depot { Depot, listed_ids }
 import ./main { play }
+import ./page_helpers { pick }
 import ./sections
 import ./bus_routes
 
@@ -12,12 +13,6 @@ with scenarios
 const promise = "Every bus can get through"
 
 fn warnings(tab: BrowserTab) -> List<Text> { tab.texts(css("main > .broken-route")) }
-
-fn toggle(tab: BrowserTab, codes: Str) {
-  for code in codes.words() {
-    tab.click(css("[aria-label='Route 1'] [aria-label='Section {code}']"))
-  }
-}
 
 test "while a split section is missing from its route, a crew is warned and promised nothing"
     with test_tabs {
@@ -35,7 +30,7 @@ test "while a split section is missing from its route, a crew is warned and prom
     form.type("Sections", "12b")
     form.click("12b Park – Lipová alej")
     form.press("escape")
-    toggle(form, "13 14 15")
+    pick(form, "1", "13 14 15")
     expect form.texts(css(".verdict")) == ["There's room for the whole 2h."]
     for tab in tabs {
       expect warnings(tab) == [
@@ -49,7 +44,7 @@ test "while a split section is missing from its route, a crew is warned and prom
     wait(3s)
     expect tabs.all(tab => warnings(tab).is_empty())
     expect form.texts(css(".blocked"))[0].starts_with("Route 1 would have 2,090 m of dead wire")
-    toggle(form, "12b 14 15")
+    pick(form, "1", "12b 14 15")
     expect form.is_visible("There's room. {promise} for the whole 2h.")
   })
 }
@@ -88,7 +83,7 @@ test "whichever routes Network warns of, so do the diagram, Work and both forms"
     _ = depot.reserve(depot.ann, "G", 10, 12)
     addresses: List<Text> = ["/network", "/reserve", "/book/1/change", "/", "/work"]
     tabs = addresses.map(address => depot.ann.open_tab(address, browser: address))
-    toggle(tabs[1], "A")
+    pick(tabs[1], "1", "A")
     for change in renamings[..min(renamings.size, 3)] {
       code = "ABCDEFG"[change.section..change.section + 1]
       depot.rename_stops(code, places[change.from], places[change.to])

@@ -3,7 +3,7 @@ import server/scenarios
 import ../share/network { Ends }
 import ./depot { Depot }
 import ./main { play }
-import ./switching { with_late_crew }
+import ./set_ups { with_late_crew }
 import ./wires
 import ./sections
 

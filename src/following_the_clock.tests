@@ -6,7 +6,8 @@ import ../share/request { Hours, Request }
 import ../share/times { at, hour }
 import ./depot { Depot, crew_of, wait_until }
 import ./main { play }
-import ./wires { legs }
+import ./page_helpers { legs }
+import ./set_ups { with_day_work }
 import ./bookings
 
 with scenarios
@@ -40,8 +41,7 @@ test "a return to the present follows the clock, a past hour stays, and a later 
     with test_tabs {
   set_time_limit(2m)
   play(() => {
-    depot = Depot.with_sample()
-    depot.switch_off(depot.ann, depot.reserve(depot.ann, "14 15", 10, 14))
+    depot = with_day_work("14 15")
     wait_until(at("2027-03-01 11:02"))
     [by_days, by_slider, past, later] = List.filled_by(4, _ => depot.bo.open_tab("/")) else never
     by_days.click("Day after")

@@ -5,31 +5,16 @@ import test_tabs { BrowserTab, css }
 import server/scenarios { TestClient, becomes_true, kill, start, wait }
 import ./depot { Depot, crew_of }
 import ./main { play }
+import ./page_helpers { gaps, legs, service }
+import ./set_ups { with_day_work, with_night_break, with_night_work }
 import ./people { invited }
-import ./rests { with_night_break }
-import ./wires { gaps, legs, service }
 import ./crews
 import ./history
 import ./sections
 import ./switching
+import ./wires
 
 with scenarios
-
-// Ann's crew has these off as #1, from 10:00 to 14:00.
-fn with_day_work(codes: Str) -> Depot {
-  depot = with_night_break()
-  depot.switch_off(depot.ann, depot.reserve(depot.ann, codes, 10, 14))
-  depot
-}
-
-// It's 01:00 on Tuesday, and Ann's crew has these off as #1 until 04:00. Route 2 is due at 04:30.
-fn with_night_work(codes: Str) -> Depot {
-  depot = with_night_break()
-  _ = depot.reserve(depot.ann, codes, 25, 28)
-  wait(15h)
-  depot.switch_off(depot.ann, 1)
-  depot
-}
 
 fn wire_off(depot: Depot) -> Text {
   book = depot.bo.send(Server.wires.open_book())

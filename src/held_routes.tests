@@ -7,24 +7,14 @@ import ../share/network { RouteDetails }
 import ../share/times { at, clock, hour }
 import ./depot { Depot, in_new_crew }
 import ./main { play }
-import ./rests { with_night_break }
-import ./wires { legs, service }
+import ./page_helpers { legs, service }
+import ./set_ups { with_late_night_crew, with_night_break }
 import ./bus_routes
 import ./switching
+import ./rests
+import ./wires
 
 with scenarios
-
-// It's 04:10 on Tuesday, and route 2's break ends at 04:30. Ann's crew was due back at 04:00 with
-// #1, which has 25 and 26. Bo's has 21 as #2 and 24 as #3, both from 05:00 to 07:00.
-pub fn with_late_night_crew() -> Depot {
-  depot = with_night_break()
-  _ = depot.reserve(depot.ann, "25 26", 25, 28)
-  for code in ["21", "24"] { _ = depot.reserve(depot.bo, code, 29, 31) }
-  wait(15h)
-  depot.switch_off(depot.ann, 1)
-  wait(190m)
-  depot
-}
 
 fn headlines(tab: BrowserTab) -> List<Text> { tab.texts(css(".hold > p > b")) }
 

@@ -9,6 +9,7 @@ import ../share/times { at, clock, hour }
 import ./account { joined }
 import ./depot { Depot, crew_of }
 import ./main { play }
+import ./set_ups { with_night_break }
 import ./people { invited }
 import ./bookings
 import ./bus_routes
@@ -16,12 +17,6 @@ import ./history
 import ./wires
 
 with scenarios
-
-pub fn with_night_break() -> Depot {
-  depot = Depot.with_sample()
-  depot.set_break("2", "23:30", "04:30")
-  depot
-}
 
 fn reserve_both(depot: Depot, start: Str, end: Str) -> Int {
   depot.reserve_between(depot.ann, "25 26", "2027-{start}", "2027-{end}")

@@ -4,17 +4,9 @@ import server/scenarios { becomes_true, kill, start, wait }
 import ../share/times { at, hour }
 import ./depot { Depot }
 import ./main { play }
+import ./set_ups { with_late_crew }
 
 with scenarios
-
-// Ann has C until 11:00 and hasn't released it. Bo has D, which adjoins it, from 11:00.
-pub fn with_late_crew() -> Depot {
-  depot = Depot()
-  depot.switch_off(depot.ann, depot.reserve(depot.ann, "C", 10, 11))
-  _ = depot.reserve(depot.bo, "D", 11, 14)
-  wait(70m)
-  depot
-}
 
 test "a crew can't switch off beside a late neighbor, until that one has released" {
   play(() => {

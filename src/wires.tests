@@ -7,26 +7,13 @@ import ../share/times { at, hour }
 import ./account { sign_in_by_form, signed_in }
 import ./depot { Depot, crew_of, in_new_crew }
 import ./main { play, start_release_without }
-import ./rests { with_night_break }
-import ./switching { with_late_crew }
+import ./page_helpers { gaps, legs, service }
+import ./set_ups { with_day_work, with_late_crew, with_night_break }
 import ./bookings
 import ./bus_routes
 import ./sections
 
 with scenarios
-
-pub fn legs(tab: BrowserTab, route: Str, standing: Str) -> Text {
-  tab.texts(css("[aria-label='Route {route}'] .leg.{standing} .wire")).join("")
-}
-
-pub fn gaps(tab: BrowserTab, route: Str) -> List<Text> {
-  tab.texts(css("[aria-label='Route {route}'] .brace small"))
-}
-
-// What the diagram says of a route that isn't running.
-pub fn service(tab: BrowserTab, route: Str) -> List<Text> {
-  tab.texts(css("[aria-label='Route {route}'] :is(.service.held, .service > span > span)"))
-}
 
 fn slide_to(tab: BrowserTab, hours: Int) { tab.type("Time of day", "{hours * 4}") }
 
@@ -508,20 +495,13 @@ test "a screen is out of date while its own updates fail, even if other calls ge
 
 // ## A line that fails during a save
 
-// The crew Wires has 14 and 15 off until 14:00, as #1.
-fn with_14_and_15_off() -> Depot {
-  depot = Depot.with_sample()
-  depot.switch_off(depot.ann, depot.reserve(depot.ann, "14 15", 10, 14))
-  depot
-}
-
 fn starts_with_notice(tab: BrowserTab) -> Bool {
   tab.texts(css("main > *"))[0].contains("out of date since 10:00 on Mon 1 Mar")
 }
 
 test "Work is out of date if the signal is lost before a hand-back's reply" with test_tabs {
   play(() => {
-    depot = with_14_and_15_off()
+    depot = with_day_work("14 15")
     phone = depot.ann.open_tab("/work")
     phone.click("Hand back some of #1")
     phone.click("Section 14")
@@ -547,7 +527,7 @@ test "Work is out of date if the signal is lost before a hand-back's reply" with
 
 test "a booking's page is out of date if the server stops just before an extension" with test_tabs {
   play(() => {
-    tab = with_14_and_15_off().ann.open_tab("/book/1")
+    tab = with_day_work("14 15").ann.open_tab("/book/1")
     tab.click("Extend #1")
     main_host().pause(5m)
     wait(5s)
@@ -559,7 +539,7 @@ test "a booking's page is out of date if the server stops just before an extensi
 
 test "an extension on a good line brings no notice at any time" with test_tabs {
   play(() => {
-    tab = with_14_and_15_off().ann.open_tab("/book/1")
+    tab = with_day_work("14 15").ann.open_tab("/book/1")
     always(
       () => tab.count(out_of_date) == 0,
       () => {
@@ -647,7 +627,7 @@ test "once the server is replaced, each open screen is out of date until it's re
     with test_tabs {
   set_time_limit(2m)
   play(() => {
-    depot = with_14_and_15_off()
+    depot = with_day_work("14 15")
     addresses: List<Text> = ["/", "/work", "/book", "/book/1", "/reserve"]
     tabs = addresses.map(address => depot.ann.open_tab(address, browser: address))
     kill()
