@@ -70,7 +70,7 @@ It isn't proved that all of those lookups reach the screen, or that the screen s
 **Only tested:**
 - That a step that's allowed is saved, such as a request with room, a hand-back, more rest or a route that joins up. src/random_day.tests takes random steps on the server and in a plain model, which have to agree on what's saved, on which routes and bookings a refusal names, and on which routes are held from when.
 - Who may use the dispatchers' and admins' calls, and the accounts.
-- That a screen says when it's out of date, on each screen that shows wire: in several kinds of outage, during each kind of save, after a sleep, and once the server has been replaced (src/wires.tests).
+- That a screen says when it's out of date, on each screen that shows wire: in several kinds of outage, during each kind of save, after a sleep, and once the server has been replaced (src/out_of_date.tests).
 - That a diagram which says "now" follows the clock, and that a past hour stays (src/following_the_clock.tests).
 - That the diagram, Work and the forms warn of just the routes that don't join up (src/broken_routes.tests).
 - That section numbers can be read at any width, in Chromium alone (src/section_numbers.tests).
