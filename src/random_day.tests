@@ -24,7 +24,7 @@ with scenarios
 
 type Small = Int where 0 <= it <= 3
 type Wire = Int where 0 <= it <= 11
-type Back = u8  // how many bookings before the newest, counting round again if there are fewer
+type Back = u16  // how many bookings before the newest, counting round again if there are fewer
 type Who = ann | bo | office
 
 const choices_of_wire: [Str] = ["C", "D", "B", "A", "E", "F", "G", "BC", "AB", "AE", "FG", "CD"]
@@ -544,37 +544,42 @@ fn likely_deed(paper: PaperBook, edit dice: random.Rng) -> Deed {
   (booked, off) = (likely_target(paper, :booked, edit dice), likely_target(paper, :off, edit dice))
   asking = Asking { wire, delay: first, more_hours: second }
   tweak = Tweak.all[dice.below(Tweak.all.size)]
-  match dice.below(50) {
-    0..=5 => :reserve(who, asking)
-    6 => :start_now(who, wire)
-    7 | 31 => :hand_over(1, if second == 0 { wire } else { 0 }, third < 2)  // usually D and then C
-    8..=10 => :change(who, booked, asking)
-    11 => :cancel(who, booked)
-    12..=15 => :switch_off(who, booked)
-    16..=18 => :extend(who, off, first)
-    19..=21 => :release(who, off)
-    22 => :set_length(wire, first)
-    23..=25 => :set_route(third, first, Ends.all[wire % 3], second)
-    26 => :set_stops_alike(first > 0)
-    27 => if wire < 6 { :restart } else { :remove_route(third) }
-    28..=29 => :tweak(who, booked, tweak)
-    30 => :tweak_when_held_up(tweak)
-    37..=38 => :set_break(third / 2, first, second)
-    39 => :suspend(third / 2, first, second)
-    40..=41 => :change_end(u8(third / 3), first)
-    42 => :call_off(u8(third / 3))
-    43..=44 => :overrun_rest(third < 2, second < 2, first)
-    45 => :release(:office, off)
-    46..=49 => :hand_back(who, off, Ticks.all[dice.below(Ticks.all.size)])
-    else => :wait_an_hour
-  }
+  ticks = Ticks.all[dice.below(Ticks.all.size)]
+
+  // Each deed comes with its odds, as a share of their total.
+  odds: List<(Int, Deed)> = [
+    (6, :reserve(who, asking)),
+    (1, :start_now(who, wire)),
+    (2, :hand_over(1, if second == 0 { wire } else { 0 }, third < 2)),  // usually D and then C
+    (3, :change(who, booked, asking)),
+    (2, :tweak(who, booked, tweak)),
+    (1, :tweak_when_held_up(tweak)),
+    (1, :cancel(who, booked)),
+    (4, :switch_off(who, booked)),
+    (3, :extend(who, off, first)),
+    (4, :hand_back(who, off, ticks)),
+    (3, :release(who, off)),
+    (1, :release(:office, off)),
+    (1, :set_length(wire, first)),
+    (3, :set_route(third, first, Ends.all[wire % 3], second)),
+    (1, :set_stops_alike(first > 0)),
+    (2, :set_break(third / 2, first, second)),
+    (1, :suspend(third / 2, first, second)),
+    (2, :change_end(u16(third / 3), first)),
+    (1, :call_off(u16(third / 3))),
+    (2, :overrun_rest(third < 2, second < 2, first)),
+    (1, if wire < 6 { :restart } else { :remove_route(third) }),
+    (5, :wait_an_hour),
+  ]
+  lots = odds.flat_map(((count, deed)) => List.filled(count, deed))
+  lots[dice.below(lots.size)]
 }
 
 // This is usually an open booking with that mark, and otherwise any recent one.
 fn likely_target(paper: PaperBook, mark: Mark, edit dice: random.Rng) -> Back {
   suited = paper.entries.filter(entry => paper.is_open(entry) and entry.mark == mark)
-  if suited.is_empty() or dice.below(6) == 0 { return u8(dice.below(6)) }
-  u8(paper.entries.size - suited[dice.below(suited.size)].number)
+  if suited.is_empty() or dice.below(6) == 0 { return u16(dice.below(6)) }
+  u16(paper.entries.size - suited[dice.below(suited.size)].number)
 }
 
 fn long_day(seed: Int, steps: Int) -> Set<Text> {
@@ -588,10 +593,11 @@ test "the server agrees with a paper book through a long day" (seed: u32) {
   play(() => { _ = long_day(seed, 60) })
 }
 
+// About one seed in four reaches every outcome, so a change to the odds may need another.
 test "in several days on end, each kind of step is saved, and each is turned down" {
   set_time_limit(5m)
   play(() => {
-    outcomes = long_day(1, 1200)
+    outcomes = long_day(8, 1200)
     expect outcomes.has("a route is held")
     for step in [
       "reserve", "change", "switch off", "extend", "set length", "set route", "set break",
