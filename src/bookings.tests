@@ -272,6 +272,25 @@ test "a crew changes its booking, which another crew can't" with test_tabs {
   })
 }
 
+test "a change that's left is forgotten, and its form gives way once the wire is off"
+    with test_tabs {
+  play(() => {
+    depot = Depot.with_sample()
+    _ = depot.reserve(depot.ann, "14 15", 10, 14)
+    tab = depot.ann.open_tab("/book/1/change")
+    tab.type("End", "16:00")
+    tab.click("Leave it as it was")
+    expect tab.address() == "/book/1" and tab.texts(css(".period")) == ["Mon 1 Mar 10:00 – 14:00"]
+    tab.click("Change #1")
+    expect tab.value("End") == "14:00"
+
+    depot.switch_off(depot.ann, 1)
+    too_late =
+      "A booking can only be changed by its crew, and only until it's switched off or over."
+    expect becomes_true(5s, () => tab.is_visible(too_late)) and tab.count(css("form")) == 0
+  })
+}
+
 test "a request that's half typed is still there after a reload or Back, until it's saved"
     with test_tabs {
   (opener, button, picked) = each(("Reserve wire", "Reserve", "A"), ("Change #1", "Save", "AE"))

@@ -8,7 +8,7 @@ import ./account { sign_in_by_form, signed_in }
 import ./depot { Depot, crew_of, in_new_crew }
 import ./main { play }
 import ./page_helpers { gaps, legs, service }
-import ./set_ups { with_late_crew, with_night_break }
+import ./set_ups { with_day_work, with_late_crew, with_night_break }
 import ./bookings
 import ./bus_routes
 import ./sections
@@ -43,6 +43,24 @@ test "the diagram joins neighboring shutdowns, at whichever hour is chosen" with
     expect tab.is_visible("The wires at 12:00") and legs(tab, "1", "reserved") == "C"
     tab.click("Now")
     expect gaps(tab, "1").is_empty() and tab.address() == "/"
+  })
+}
+
+test "the diagram says whether it shows the present, the plan or the past" with test_tabs {
+  play(() => {
+    depot = with_day_work("14 15")
+    _ = depot.reserve(depot.bo, "31", 12, 13)
+    wait(1h)
+    tab = depot.ann.open_tab("/")
+    expect tab.is_visible("Drag along the day to see another hour")
+
+    slide_to(tab, 12)
+    expect tab.is_visible("The plan")
+      and tab.is_visible("Monday 1 March 2027 · 2 sections off (970 m), 1 more reserved")
+
+    tab.type("Time of day", "42")
+    expect tab.is_visible("What really happened")
+      and tab.is_visible("Monday 1 March 2027 · 2 sections off (970 m)")
   })
 }
 

@@ -67,6 +67,20 @@ test "a return to the present follows the clock, a past hour stays, and a later 
   })
 }
 
+test "a later hour that passes while another screen is open is a past hour after Back"
+    with test_tabs {
+  play(() => {
+    depot = Depot.with_sample()
+    wait_until(hour(11))
+    tab = depot.ann.open_tab("/")
+    tab.type("Time of day", "46")
+    tab.click("Work")
+    wait_until(at("2027-03-01 11:46"))
+    tab.back()
+    expect tab.is_visible("The wires at 11:30") and tab.is_visible("What really happened")
+  })
+}
+
 // ## Any way of choosing, and any wait
 
 type Quarters = Int where -2 <= it <= 2

@@ -5,9 +5,9 @@ import test_tabs { BrowserTab, css }
 import server/scenarios { becomes_true, kill, start, wait }
 import ../share/network { RouteDetails }
 import ../share/times { at, clock, hour }
-import ./depot { Depot, in_new_crew }
+import ./depot { Depot, in_new_crew, wait_until }
 import ./main { play }
-import ./page_helpers { legs, service }
+import ./page_helpers { gaps, legs, service }
 import ./set_ups { with_late_night_crew, with_night_break }
 import ./bus_routes
 import ./switching
@@ -122,6 +122,31 @@ test "suspending a held route lets the late crew extend, as far as the suspensio
       and e.message.contains("from Tue 2 Mar 08:00")
     depot.extend(depot.ann, 1, 32)
     expect becomes_true(5s, () => headlines(tab).is_empty())
+  })
+}
+
+test "a ring with no live wire is warned of, until enough has been handed back" with test_tabs {
+  play(() => {
+    depot = Depot.with_sample()
+    for route in ["2", "4"] { depot.suspend(route, hour(10), hour(12)) }
+    depot.switch_off(depot.ann, depot.reserve(depot.ann, "14 15 16 23 31 32 33", 10, 11))
+    tab = depot.ann.open_tab("/")
+    expect tab.is_visible("Monday 1 March 2027 · 7 sections off (4,520 m)")
+    expect gaps(tab, "4") == ["No live wire left"]
+
+    wait_until(hour(11) + 10m)
+    from_noon = "will be held from Mon 1 Mar 12:00, unless enough wire is released."
+    expect headlines(tab) == ["Route 2 {from_noon}", "Route 4 {from_noon}"]
+    expect tab.texts(css(".hold"))[1].contains("It has no live wire to charge on.")
+
+    depot.hand_back(depot.ann, 1, "23 32")
+    expect becomes_true(5s, () => headlines(tab) == ["Route 4 {from_noon}"])
+    expect tab.has_text(css(".hold"), "2,410 m of dead wire (sections 14, 15, 16 and 31)")
+    expect gaps(tab, "4") == ["670 m", "2,410 m ↻"]
+
+    depot.hand_back(depot.ann, 1, "31")
+    expect becomes_true(5s, () => headlines(tab).is_empty())
+    expect gaps(tab, "4") == ["670 m", "1,670 m ↻"]
   })
 }
 

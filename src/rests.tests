@@ -332,6 +332,29 @@ test "a dispatcher suspends a route, moves the end and calls it off, and crews s
   })
 }
 
+test "the form for a suspension's end gives no limit, and one that's called off keeps its hours"
+    with test_tabs {
+  play(() => {
+    depot = Depot.with_sample()
+    depot.suspend("2", hour(32), hour(36))
+    tab = depot.office.open_tab("/network")
+    name = "route 2's suspension from Tue 2 Mar 08:00"
+    note = css("dialog [role=status] > :is(p, small)")
+    tab.click("Change end of {name}")
+    expect tab.texts(note) == ["Tue 2 Mar 08:00 – 12:00"]
+    tab.type("New end", "07:00")
+    expect tab.texts(note) == ["The end has to be after the start."]
+    tab.type("Last day", "")
+    expect tab.texts(note) == ["Fill in the new end."]
+
+    tab.click("Cancel")
+    tab.click("Call off {name}")
+    tab.click("Call it off")
+    expect tab.texts(css(".suspension .badge")) == ["Called off"]
+      and tab.texts(css(".suspension .period")) == ["Tue 2 Mar 08:00 – 12:00"]
+  })
+}
+
 test "suspensions that are over come last and a few at a time, and outlast their route"
     with test_tabs {
   play(() => {

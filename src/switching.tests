@@ -4,7 +4,7 @@ import server/scenarios { becomes_true, kill, start, wait }
 import ../share/times { at, hour }
 import ./depot { Depot }
 import ./main { play }
-import ./set_ups { with_late_crew }
+import ./set_ups { with_day_work, with_late_crew }
 
 with scenarios
 
@@ -42,7 +42,10 @@ test "a crew extends its hours only as far as there's room" {
   })
 }
 
-const too_far_from_1_march = "That's too long. An extension's last day can be at most 31 days after today, so it has to end by Thu 1 Apr 23:45."
+const limit_on_1_march =
+  "An extension's last day can be at most 31 days after today, so it has to end by Thu 1 Apr 23:45."
+
+const too_far_from_1_march = "That's too long. {limit_on_1_march}"
 
 test "an extension goes at most 31 days past today, so a long job is extended again and again" {
   play(() => {
@@ -166,6 +169,41 @@ test "a crew switches off, extends and releases its wire" with test_tabs {
     tab.click("All clear, release it")
     expect becomes_true(45s, () => tab.is_visible("Booking #1 has been released."))
     expect tab.is_visible("No wire is off or reserved.") and depot.open_numbers() == [2]
+  })
+}
+
+test "a crew is asked before it switches off, and before it releases" with test_tabs {
+  play(() => {
+    depot = Depot.with_sample()
+    _ = depot.reserve(depot.ann, "14 15", 10, 14)
+    tab = depot.ann.open_tab("/work")
+    tab.click("Switch off #1")
+    expect tab.is_visible("Switch off sections 14 and 15?")
+    expect tab.is_visible(
+      "It will be in the book as off until Wires has released it. The book doesn't cut the power, so test and earth the wire as always."
+    )
+
+    tab.click("Switch it off")
+    tab.click("Release #1")
+    expect tab.is_visible("Is everyone in Wires clear of the wire?")
+    expect tab.is_visible("From then on, the power may come back at any moment.")
+  })
+}
+
+test "the form to extend repeats the hours or says what's wrong, and gives the limit once"
+    with test_tabs {
+  play(() => {
+    tab = with_day_work("14 15").ann.open_tab("/work")
+    note = css("dialog [role=status] > :is(p, small)")
+    tab.click("Extend #1")
+    expect tab.texts(note) == ["Mon 1 Mar 10:00 – 15:00", limit_on_1_march]
+    tab.type("New end", "14:00")
+    expect tab.texts(note)
+      == ["Choose a later end. To finish early, just release the wire.", limit_on_1_march]
+    tab.type("Last day", "")
+    expect tab.texts(note) == ["Fill in the new end.", limit_on_1_march]
+    tab.type("Last day", "2027-04-02")
+    expect tab.texts(note) == [too_far_from_1_march]
   })
 }
 
