@@ -1,11 +1,11 @@
 // Finds what stands in a request's way: the route, the stretch, and the other bookings in it.
 import ./battery { Line, Outage, Peak, is_passable, peaks_of, runs_through }
-import ./request { is_too_long, typable_end, typable_start }
+import ./request { exceeds_day_limit, typable_end, typable_start }
 import ./rest { Rests }
 import ./stretches { Stretch, is_measured, stretches_on }
 
 // The wire that a booking takes, and when.
-pub data Hold { number: Int, outage: Outage }
+pub data BookedOutage { number: Int, outage: Outage }
 
 pub data Block {
   route: Text,
@@ -16,7 +16,7 @@ pub data Block {
 }
 
 // Only a stretch that `wanted` is part of can block it, so a late crew across town doesn't.
-pub fn blocks_for(lines: [Line], others: [Hold], wanted: Outage) -> List<Block> {
+pub fn blocks_for(lines: [Line], others: [BookedOutage], wanted: Outage) -> List<Block> {
   // Every block is real, and names its route and exactly the other bookings in it.
   claim if wanted.start < wanted.end {
     every block in result {
@@ -47,7 +47,7 @@ pub fn blocks_for(lines: [Line], others: [Hold], wanted: Outage) -> List<Block> 
   found
 }
 
-fn route_blocks(line: Line, others: [Hold], wanted: Outage) -> List<Block> {
+fn route_blocks(line: Line, others: [BookedOutage], wanted: Outage) -> List<Block> {
   proved require every other in others { other.outage.start < wanted.end }
   claim if wanted.start < wanted.end {
     every block in result { is_block(line, others, wanted, block) }
@@ -61,7 +61,7 @@ fn route_blocks(line: Line, others: [Hold], wanted: Outage) -> List<Block> {
   line_blocks(line, others.filter(other => runs_through(line, other.outage.section_ids)), wanted)
 }
 
-fn line_blocks(line: Line, others: [Hold], wanted: Outage) -> List<Block> {
+fn line_blocks(line: Line, others: [BookedOutage], wanted: Outage) -> List<Block> {
   proved require every other in others { other.outage.start < wanted.end }
   claim if wanted.start < wanted.end {
     every block in result { is_block(line, others, wanted, block) }
@@ -90,7 +90,7 @@ fn line_blocks(line: Line, others: [Hold], wanted: Outage) -> List<Block> {
   found
 }
 
-fn blocks_at(line: Line, others: [Hold], wanted: Outage, peak: Peak) -> List<Block> {
+fn blocks_at(line: Line, others: [BookedOutage], wanted: Outage, peak: Peak) -> List<Block> {
   proved require battery.is_true_to(others.map(other => other.outage) + [wanted], peak)
   claim if wanted.start <= peak.at < wanted.end and line.rests.is_due(peak.at) {
     every block in result { is_block(line, others, wanted, block) }
@@ -120,24 +120,25 @@ fn blocks_at(line: Line, others: [Hold], wanted: Outage, peak: Peak) -> List<Blo
 }
 
 // A crew that only shares the wanted sections adds nothing to the stretch.
-fn culprits(others: [Hold], wanted: Outage, stretch: Stretch, at: Moment) -> List<Int> {
+fn culprits(others: [BookedOutage], wanted: Outage, stretch: Stretch, at: Moment) -> List<Int> {
   claim are_culprits(result, others, wanted, stretch, at)
 
-  holders_of(others, stretch.section_ids.filter(id => not wanted.section_ids.has(id)), at)
+  numbers_on(others, stretch.section_ids.filter(id => not wanted.section_ids.has(id)), at)
 }
 
-fn holders_of(holds: [Hold], section_ids: [Text], at: Moment) -> List<Int> {
+// The bookings that have any of these sections at that moment.
+fn numbers_on(bookings: [BookedOutage], section_ids: [Text], at: Moment) -> List<Int> {
   claim every number: Int {
-    result.has(number) == any hold in holds {
-      hold.number == number and any id in section_ids { hold.has(id, at) }
+    result.has(number) == any booked in bookings {
+      booked.number == number and any id in section_ids { booked.has(id, at) }
     }
   }
 
   var numbers = List<Int>()
-  for hold in holds {
-    outage = hold.outage
+  for booked in bookings {
+    outage = booked.outage
     if outage.start <= at < outage.end and outage.section_ids.any(id => section_ids.has(id)) {
-      numbers.push(hold.number)
+      numbers.push(booked.number)
     }
   }
 
@@ -189,21 +190,21 @@ spec fn is_cut_from(kept: Block, block: Block) -> Bool {
 }
 
 // The first stretch from `now` on that's too long for a route that's due.
-pub fn first_misfit(lines: [Line], holds: [Hold], now: Moment) -> Block? {
-  lines.filter_map(line => line_misfit(line, holds, now)).min_by(block => block.at)
+pub fn first_misfit(lines: [Line], bookings: [BookedOutage], now: Moment) -> Block? {
+  lines.filter_map(line => line_misfit(line, bookings, now)).min_by(block => block.at)
 }
 
-fn line_misfit(line: Line, holds: [Hold], now: Moment) -> Block? {
-  outages = holds.filter(it => runs_through(line, it.outage.section_ids)).map(it => it.outage)
+fn line_misfit(line: Line, bookings: [BookedOutage], now: Moment) -> Block? {
+  outages = bookings.filter(it => runs_through(line, it.outage.section_ids)).map(it => it.outage)
   for peak in peaks_of(outages, now, rests: line.rests) {
-    if misfits_at(line, holds, peak).first() is some(block) { return block }
+    if misfits_at(line, bookings, peak).first() is some(block) { return block }
   }
 
   none
 }
 
 // Each stretch that's too long then, with every booking that's in it.
-pub fn misfits_at(line: Line, holds: [Hold], peak: Peak) -> List<Block> {
+pub fn misfits_at(line: Line, bookings: [BookedOutage], peak: Peak) -> List<Block> {
   claim every block in result { block.route == line.route and block.at == peak.at }
   claim if not result.is_empty() { not is_passable(line, peak.dead) }
   claim if result.is_empty() and not line.legs.is_empty() { is_passable(line, peak.dead) }
@@ -213,14 +214,19 @@ pub fn misfits_at(line: Line, holds: [Hold], peak: Peak) -> List<Block> {
     battery: line.battery,
     stretch,
     at: peak.at,
-    numbers: holders_of(holds, stretch.section_ids, peak.at),
+    numbers: numbers_on(bookings, stretch.section_ids, peak.at),
   })
 }
 
 // The first start after `wanted`'s at which the same work would fit. Room is only made when
-// another hold ends or a rest begins, so those are the times to try. Moved hours may take in one
+// another booking ends or a rest begins, so those are the times to try. Moved hours may take in one
 // day too many.
-pub fn next_free_start(lines: [Line], others: [Hold], wanted: Outage, horizon: Moment) -> Moment? {
+pub fn next_free_start(
+  lines: [Line],
+  others: [BookedOutage],
+  wanted: Outage,
+  horizon: Moment,
+) -> Moment? {
   length = wanted.end - wanted.start
   ends = others.map(other => other.outage.end).filter(end => wanted.start < end <= horizon)
   rests = lines
@@ -228,12 +234,12 @@ pub fn next_free_start(lines: [Line], others: [Hold], wanted: Outage, horizon: M
     .flat_map(line => line.rests.starts_between(wanted.start, horizon))
   Set.of((ends + rests).map(typable_start)).keys().sorted().first_where(start => {
     moved = Outage { section_ids: copy wanted.section_ids, start, end: typable_end(start + length) }
-    not is_too_long(start, moved.end) and blocks_for(lines, others, moved).is_empty()
+    not exceeds_day_limit(start, moved.end) and blocks_for(lines, others, moved).is_empty()
   })
 }
 
 // If `wanted` only fits because the route rests, these are the times at which those rests end.
-pub fn ends_of_needed_rests(line: Line, others: [Hold], wanted: Outage) -> List<Moment> {
+pub fn ends_of_needed_rests(line: Line, others: [BookedOutage], wanted: Outage) -> List<Moment> {
   if not blocks_for([line], others, wanted).is_empty() { return [] }
   var ends = List<Moment>()
   for block in blocks_for([Line { ..line, rests: Rests {} }], others, wanted) {
@@ -245,7 +251,7 @@ pub fn ends_of_needed_rests(line: Line, others: [Hold], wanted: Outage) -> List<
 
 // ## What blocks a request
 
-spec fn Hold.has(self, section_id: Text, at: Moment) -> Bool {
+spec fn BookedOutage.has(self, section_id: Text, at: Moment) -> Bool {
   @outage.start <= at < @outage.end and @outage.section_ids.has(section_id)
 }
 
@@ -253,7 +259,7 @@ spec fn Hold.has(self, section_id: Text, at: Moment) -> Bool {
 // stretch, which is too long.
 pub spec fn strands(
   line: Line,
-  others: [Hold],
+  others: [BookedOutage],
   wanted: Outage,
   at: Moment,
   stretch: Stretch,
@@ -264,19 +270,19 @@ pub spec fn strands(
     and stretch.is_too_long(line)
     and (any id in stretch.section_ids { wanted.section_ids.has(id) })
     and every id in stretch.section_ids {
-      wanted.section_ids.has(id) or any hold in others { hold.has(id, at) }
+      wanted.section_ids.has(id) or any other in others { other.has(id, at) }
     }
 }
 
-pub spec fn is_blocked_at(line: Line, others: [Hold], wanted: Outage, at: Moment) -> Bool {
+pub spec fn is_blocked_at(line: Line, others: [BookedOutage], wanted: Outage, at: Moment) -> Bool {
   any stretch: Stretch { strands(line, others, wanted, at, stretch) }
 }
 
-pub spec fn is_blocked(line: Line, others: [Hold], wanted: Outage) -> Bool {
+pub spec fn is_blocked(line: Line, others: [BookedOutage], wanted: Outage) -> Bool {
   any at: Moment { is_blocked_at(line, others, wanted, at) }
 }
 
-pub spec fn is_block(line: Line, others: [Hold], wanted: Outage, block: Block) -> Bool {
+pub spec fn is_block(line: Line, others: [BookedOutage], wanted: Outage, block: Block) -> Bool {
   block.route == line.route
     and block.battery == line.battery
     and strands(line, others, wanted, block.at, block.stretch)
@@ -286,15 +292,15 @@ pub spec fn is_block(line: Line, others: [Hold], wanted: Outage, block: Block) -
 // These are the bookings that add a section to the stretch, and no others.
 spec fn are_culprits(
   numbers: [Int],
-  others: [Hold],
+  others: [BookedOutage],
   wanted: Outage,
   stretch: Stretch,
   at: Moment,
 ) -> Bool {
   every number: Int {
-    numbers.has(number) == any hold in others {
-      hold.number == number
-        and any id in stretch.section_ids { not wanted.section_ids.has(id) and hold.has(id, at) }
+    numbers.has(number) == any other in others {
+      other.number == number
+        and any id in stretch.section_ids { not wanted.section_ids.has(id) and other.has(id, at) }
     }
   }
 }
@@ -305,19 +311,20 @@ spec fn are_culprits(
 // fail with it. So a request is refused only when it has to be, and always with a reason.
 pub proof fn blocks_agree_with_the_rule(
   line: Line,
-  others: [Hold],
+  others: [BookedOutage],
   wanted: Outage,
   at: Moment,
-  held: [Text],
+  taken: [Text],
 ) {
   require every id: Text {
-    held.has(id) == any hold in others { hold.has(id, at) }
+    taken.has(id) == any other in others { other.has(id, at) }
   }
 
-  require wanted.start <= at < wanted.end and is_passable(line, held)
+  require wanted.start <= at < wanted.end and is_passable(line, taken)
   claim every dead: List<Text> {
-    if (every id: Text { dead.has(id) == (held.has(id) or wanted.section_ids.has(id)) })
-        and stretches_on(line, dead) returns _ {
+    if (every id: Text {
+      dead.has(id) == (taken.has(id) or wanted.section_ids.has(id))
+    }) and stretches_on(line, dead) returns _ {
       is_blocked_at(line, others, wanted, at)
         == (line.rests.is_due(at) and not is_passable(line, dead))
     }
@@ -332,13 +339,13 @@ pub proof fn blocks_agree_with_the_rule(
 
 proof fn blocked_since_last_peak(
   line: Line,
-  others: [Hold],
+  others: [BookedOutage],
   wanted: Outage,
   start: Moment,
   at: Moment,
 ) {
   require wanted.start <= start <= at
     and line.rests.is_due(start)
-    and every hold in others { not (start < hold.outage.start <= at) }
+    and every other in others { not (start < other.outage.start <= at) }
   claim if is_blocked_at(line, others, wanted, at) { is_blocked_at(line, others, wanted, start) }
 }

@@ -21,8 +21,8 @@ fn resting(hours: [(Int, Int)]) -> List<Line> {
 }
 
 fn found(others: [Outage], wanted: Outage, rests: [(Int, Int)] = []) -> List<Text> {
-  holds = List.filled_by(others.size, at => Hold { number: at + 1, outage: others[at] })
-  blocks_for(resting(rests), holds, wanted).map(block => {
+  booked = List.filled_by(others.size, at => BookedOutage { number: at + 1, outage: others[at] })
+  blocks_for(resting(rests), booked, wanted).map(block => {
     numbers = block.numbers.map(number => " #{number}").join("")
     "{block.stretch.meters} m at {(block.at - hour(0)).ms() / 1h.ms()}{numbers}"
   })
@@ -60,8 +60,8 @@ test "a booking that's gone by the end of a rest isn't named, and nor is one aft
 
 test "the next free start skips a gap that's too short" {
   others = [
-    Hold { number: 1, outage: outage([5], 0, 3) },
-    Hold { number: 2, outage: outage([5], 4, 6) },
+    BookedOutage { number: 1, outage: outage([5], 0, 3) },
+    BookedOutage { number: 2, outage: outage([5], 4, 6) },
   ]
   expect next_free_start(six_sections, others, outage([4], 1, 2), hour(99)) == hour(3)
   expect next_free_start(six_sections, others, outage([4], 1, 3), hour(99)) == hour(6)
@@ -77,7 +77,7 @@ test "the next free start may be when a rest begins" {
 
 test "only the rests that a request needs are named, each once" {
   line = resting([(1, 3), (4, 5), (6, 7), (7, 9)])[0]
-  others = [outage([5], 1, 2), outage([5], 2, 3), outage([5], 6, 8)].map(it => Hold {
+  others = [outage([5], 1, 2), outage([5], 2, 3), outage([5], 6, 8)].map(it => BookedOutage {
     number: 1,
     outage: it,
   })
@@ -99,11 +99,11 @@ test "a request is blocked just when the proved check would refuse it" (
     Line { ..small_line([0, 1, 2, 3, 4, 5], battery, ends), rests },
     small_line(other_route, 12, :charge),
   ]
-  var accepted = List<Hold>()
+  var accepted = List<BookedOutage>()
   for number, job in jobs {
     wanted = outage([job.first, job.second], job.start, job.start + job.more_hours + 1)
-    is_safe = is_safe_plan(lines, accepted.map(hold => hold.outage) + [wanted], hour(0))
+    is_safe = is_safe_plan(lines, accepted.map(it => it.outage) + [wanted], hour(0))
     expect blocks_for(lines, accepted, wanted).is_empty() == is_safe
-    if is_safe { accepted.push(Hold { number, outage: wanted }) }
+    if is_safe { accepted.push(BookedOutage { number, outage: wanted }) }
   }
 }

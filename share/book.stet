@@ -1,7 +1,9 @@
 // The open bookings, and whether there's room among them for another. The server decides with
 // this, and the page uses it to say so beforehand.
 import ./battery { Line, Outage, line_for, lines_of }
-import ./blocks { Block, Hold, blocks_for, ends_of_needed_rests, first_misfit, without_repeats }
+import ./blocks {
+  Block, BookedOutage, blocks_for, ends_of_needed_rests, first_misfit, without_repeats,
+}
 import ./booking { Booking }
 import ./crew { CrewDetails }
 import ./held_routes { holding_stretches, new_hold }
@@ -32,27 +34,27 @@ pub fn Book.line(self, route: Route) -> Line { line_for(@network, @suspensions, 
 pub fn Book.lines(self) -> List<Line> { lines_of(@network, @suspensions) }
 
 // `except` is the booking that's being changed, which mustn't stand in its own way.
-pub fn Book.holds(self, except: Int? = none) -> List<Hold> {
+pub fn Book.booked_outages(self, except: Int? = none) -> List<BookedOutage> {
   @open
     .filter(it => it.booking.number != except)
-    .map(it => Hold { number: it.booking.number, outage: it.booking.expected_outage(@now) })
+    .map(it => BookedOutage { number: it.booking.number, outage: it.booking.expected_outage(@now) })
 }
 
 pub fn Book.blocks(self, wanted: Outage, except: Int? = none) -> List<Block> {
-  without_repeats(blocks_for(@lines(), @holds(except), wanted))
+  without_repeats(blocks_for(@lines(), @booked_outages(except), wanted))
 }
 
 // What would be too long before this booking's end if its wire went off now, beside the wire that
 // already is.
 pub fn Book.switching_blocks(self, booking: Booking) -> List<Block> {
-  others = @switched_off().filter(hold => hold.number != booking.number)
+  others = @switched_off().filter(it => it.number != booking.number)
   without_repeats(blocks_for(@lines(), others, booking.plan.outage_from(@now)))
 }
 
-fn Book.switched_off(self) -> List<Hold> {
+fn Book.switched_off(self) -> List<BookedOutage> {
   @open
     .filter(it => it.booking.status is :off(_))
-    .map(it => Hold { number: it.booking.number, outage: it.booking.expected_outage(@now) })
+    .map(it => BookedOutage { number: it.booking.number, outage: it.booking.expected_outage(@now) })
 }
 
 // What keeps an accepted booking from being switched off. Only a late crew can.
@@ -71,7 +73,7 @@ pub fn Book.holding_stretches(self) -> List<Block> {
   @lines().flat_map(line => holding_stretches(line, off, @now)).sorted_by(block => block.at)
 }
 
-pub fn Book.others_holding_off(self, section_id: Str, except: Int) -> List<Shutdown> {
+pub fn Book.others_keeping_off(self, section_id: Str, except: Int) -> List<Shutdown> {
   @open.filter(
     it => it.booking.number != except
       and it.booking.status is :off(_)
@@ -88,7 +90,7 @@ pub fn Book.misfit(self, before: Book) -> Block? {
   })
 
   on_time = Book { ..self, open: @open.filter(it => it.booking.phase(@now) is not :overdue) }
-  in_plan = first_misfit(@lines(), on_time.holds(), @now)
+  in_plan = first_misfit(@lines(), on_time.booked_outages(), @now)
   (newly_held + if in_plan is some(block) { [block] } else { [] }).min_by(block => block.at)
 }
 
@@ -113,7 +115,7 @@ pub fn Book.rests_needed(self, wanted: Outage, except: Int?) -> List<Text> {
     .filter(route => route.details.section_ids.any(id => wanted.section_ids.has(id)))
   if resting.is_empty() { return [] }
 
-  others = @holds(except)
+  others = @booked_outages(except)
   resting.filter_map(route => {
     ends = ends_of_needed_rests(@line(route), others, wanted).map(end => prague.text(end, @now))
     if ends.is_empty() { return none }

@@ -51,7 +51,7 @@ type Check = plan | request | network | diagram
 
 // The bytes that a check allocates stand for its work, since they're the same on every machine.
 fn work_of(check: Check, book: Book) -> Int {
-  (lines, outages) = (book.lines(), book.holds().map(hold => hold.outage))
+  (lines, outages) = (book.lines(), book.booked_outages().map(it => it.outage))
   wanted = Outage { section_ids: ["5"], start: hour(0), end: hour(2_000) }
   bookings = book.open.map(it => it.booking)
   var has_room = false

@@ -1,13 +1,13 @@
 // A route that's due is held whenever the wire that's off is too long for it. Here `off` is that
 // wire, each booking's until it's expected back, so there's only ever less of it as time goes on.
 import ./battery { Line, Outage, Peak, can_run, dead_then, is_passable }
-import ./blocks { Block, Hold, misfits_at }
+import ./blocks { Block, BookedOutage, misfits_at }
 import ./booking { forever }
 
 // The stretches that hold the route now, or else those that will when it's next due.
-pub fn holding_stretches(line: Line, off: [Hold], now: Moment) -> List<Block> {
-  spec outages = off.map(hold => hold.outage)
-  require every hold in off { hold.outage.start <= now }
+pub fn holding_stretches(line: Line, off: [BookedOutage], now: Moment) -> List<Block> {
+  spec outages = off.map(it => it.outage)
+  require every booked in off { booked.outage.start <= now }
 
   // No hold goes untold, or is told as later than it is. So one that's under way is told as such.
   claim every moment: Moment {
@@ -20,7 +20,7 @@ pub fn holding_stretches(line: Line, off: [Hold], now: Moment) -> List<Block> {
     block.route == line.route and now <= block.at and is_held(line, outages, block.at)
   }
 
-  peak = peak_at(off.map(hold => hold.outage), line.rests.due_from(now))
+  peak = peak_at(off.map(it => it.outage), line.rests.due_from(now))
   proof battery.same_wire_is_as_safe(line, peak.dead, dead_then(outages, peak.at))
   prove every moment: Moment {
     if peak.at <= moment and is_passable(line, peak.dead) {
@@ -35,9 +35,9 @@ pub fn holding_stretches(line: Line, off: [Hold], now: Moment) -> List<Block> {
 
 // Finds the first time at which a dispatcher's change from `was` to `line` would hold the route,
 // when it otherwise wouldn't be held. `was` is none for a new route.
-pub fn new_hold(was: Line?, line: Line, off: [Hold], now: Moment) -> Block? {
-  spec wire = off.map(hold => hold.outage)
-  require every hold in off { hold.outage.start <= now }
+pub fn new_hold(was: Line?, line: Line, off: [BookedOutage], now: Moment) -> Block? {
+  spec wire = off.map(it => it.outage)
+  require every booked in off { booked.outage.start <= now }
   claim if result is some(block) {
     block.route == line.route and now <= block.at and is_newly_held(was, line, wire, block.at)
   }
@@ -49,7 +49,7 @@ pub fn new_hold(was: Line?, line: Line, off: [Hold], now: Moment) -> Block? {
   }
 
   if was == line { return none }
-  outages = off.map(hold => hold.outage)
+  outages = off.map(it => it.outage)
 
   // Until then it's held whenever it's due. That's new if it used to have room, or used to rest.
   until = clear_from(line, outages, now)

@@ -7,8 +7,8 @@ fn line_with(hundreds: Hundreds, rests: Rests) -> Line {
   Line { ..small_line([0, 1, 2, 3, 4, 5], hundreds, :charge), rests }
 }
 
-fn off_until(number: Int, sections: [SectionNumber], end: Moment) -> Hold {
-  Hold { number, outage: Outage { section_ids: ids(sections), start: hour(0), end } }
+fn off_until(number: Int, sections: [SectionNumber], end: Moment) -> BookedOutage {
+  BookedOutage { number, outage: Outage { section_ids: ids(sections), start: hour(0), end } }
 }
 
 const nights = Rests { daily_break: daily("23:00", "04:00") }
@@ -51,7 +51,7 @@ fn Timetable.line(self) -> Line {
   line_with(@battery / 2, Rests { daily_break, suspensions })
 }
 
-fn is_stranded(line: Line, off: [Hold], moment: Moment) -> Bool {
+fn is_stranded(line: Line, off: [BookedOutage], moment: Moment) -> Bool {
   dead = off.filter(it => moment < it.outage.end).flat_map(it => it.outage.section_ids)
   line.rests.is_due(moment) and strands_a_bus(line, dead)
 }

@@ -55,7 +55,7 @@ pub fn read_extension(plan: Plan, day: time.Date, clock: time.TimeOfDay, now: Mo
     fail calls.invalid("Choose a later end. To finish early, just release the wire.")
   }
 
-  if is_too_long(now, end) {
+  if exceeds_day_limit(now, end) {
     fail calls.invalid("That's too long. {extension_limit(now)}")
   }
 
@@ -156,7 +156,7 @@ pub fn read_suspension_end(
   if end <= now { fail calls.invalid("That end has already passed.") }
   if end <= start { fail calls.invalid("The end has to be after the start.") }
   from = max(start, now)
-  if is_too_long(from, end) {
+  if exceeds_day_limit(from, end) {
     fail calls.invalid(
       "That's too long. A suspension's last day can be at most {max_days} days after {if start <= now { "today" } else { "its first" }}, so it has to end by {prague.text(latest_end(from), now)}."
     )
@@ -170,7 +170,7 @@ pub fn read_suspension_end(
 const max_days = 31
 
 // An end at midnight is on the day that's typed with it, which is the one that begins then.
-pub fn is_too_long(start: Moment, end: Moment) -> Bool {
+pub fn exceeds_day_limit(start: Moment, end: Moment) -> Bool {
   time.days_between(prague.day_of(start), prague.day_of(end)) > max_days
 }
 
@@ -179,8 +179,8 @@ pub fn latest_end(start: Moment) -> Moment {
   prague.span_of(last_day).end - quarter_hour
 }
 
-pub fn check_length(start: Moment, end: Moment, now: Moment) {
-  if not is_too_long(start, end) { return }
+pub fn check_day_limit(start: Moment, end: Moment, now: Moment) {
+  if not exceeds_day_limit(start, end) { return }
   fail calls.invalid(
     "That's too long. A booking's last day can be at most {max_days} days after its first, so it has to end by {prague.text(latest_end(start), now)}."
   )

@@ -97,13 +97,13 @@ button.wire:hover > b { border-color: var(--foreground) }
 .bar.is-overdue { border-color: var(--alarm); background: var(--alarm); color: var(--background) }
 .bar.is-released { border-color: var(--border); background: var(--muted); color: var(--muted-foreground) }
 .cursor { position: absolute; inset-block: -0.25rem; width: 2px; margin-left: -1px; background: var(--primary); pointer-events: none }
-.holders { display: grid; grid-template-columns: repeat(auto-fill, minmax(min(28rem, 100%), 1fr)); column-gap: 3rem }
-.holders > li { flex-wrap: wrap; padding-block: 0.5rem; border: 0; border-bottom: 1px solid var(--border) }
+.who-is-there { display: grid; grid-template-columns: repeat(auto-fill, minmax(min(28rem, 100%), 1fr)); column-gap: 3rem }
+.who-is-there > li { flex-wrap: wrap; padding-block: 0.5rem; border: 0; border-bottom: 1px solid var(--border) }
 
 /* The crews go under the name before they squeeze it, and then take as many lines as they need. */
-.holders > li > div { flex: 1 1 12rem }
-.holders > li > .row { flex: 0 1 auto; flex-wrap: wrap; min-width: 0 }
-.holders .badge { max-width: 100%; white-space: normal; overflow-wrap: anywhere; text-decoration: none }
+.who-is-there > li > div { flex: 1 1 12rem }
+.who-is-there > li > .row { flex: 0 1 auto; flex-wrap: wrap; min-width: 0 }
+.who-is-there .badge { max-width: 100%; white-space: normal; overflow-wrap: anywhere; text-decoration: none }
 
 @media (max-width: 40rem) {
   .ticks > span:not(:nth-child(3n + 1)) { visibility: hidden }

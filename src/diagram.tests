@@ -73,11 +73,12 @@ test "a shared section is shown as off until the last crew has released it" with
     expect legs(tab, "1", "off") == "BC"
       and tab.is_visible("Monday 1 March 2027 · 2 sections off (1,500 m)")
 
-    expect tab.texts(css(".holders .badge")) == ["#1 Wires: off", "#1 Wires: off", "#2 Trees: off"]
+    expect tab.texts(css(".who-is-there .badge"))
+      == ["#1 Wires: off", "#1 Wires: off", "#2 Trees: off"]
 
     depot.release(depot.ann, 1)
     expect becomes_true(5s, () => legs(tab, "1", "off") == "C")
-    expect tab.texts(css(".holders .badge")) == ["#2 Trees: off"]
+    expect tab.texts(css(".who-is-there .badge")) == ["#2 Trees: off"]
 
     tab.close()
     wait(3h)
@@ -277,7 +278,7 @@ test "a late crew is shown even while there are no routes" with test_tabs {
     remove_routes(depot, 2)
     tab = depot.bo.open_tab("/")
     expect tab.is_visible("Booking #1 was due back Mon 1 Mar 11:00. Wires still has section C off.")
-    expect tab.texts(css(".holders .badge")) == ["#1 Wires: off", "#2 Trees: reserved"]
+    expect tab.texts(css(".who-is-there .badge")) == ["#1 Wires: off", "#2 Trees: reserved"]
   })
 }
 
@@ -335,7 +336,7 @@ test "a booking's link shows its wire as off, whenever it's followed and whateve
     tab = depot.bo.open_tab("/book/1")
     tab.click("See it on the diagram")
     expect tab.is_visible("Monday 1 March 2027 · 1 section off (400 m)")
-    expect tab.texts(css(".holders .badge")) == ["#1 Wires: off"]
+    expect tab.texts(css(".who-is-there .badge")) == ["#1 Wires: off"]
   })
 }
 
@@ -355,17 +356,17 @@ fn sharing_15(crews: [Text]) -> BrowserTab {
 // The section's name takes one line and its length another, and each crew is whole and in sight.
 fn expect_readable(tab: BrowserTab, crews: [Text], width: Int) {
   tab.resize(width, 800)
-  expect tab.texts(css(".holders li > div")) == ["Náměstí Míru – Tržnice 520 m"]
-  name = tab.bounding_box(css(".holders li > div"))
+  expect tab.texts(css(".who-is-there li > div")) == ["Náměstí Míru – Tržnice 520 m"]
+  name = tab.bounding_box(css(".who-is-there li > div"))
   expect name.width > 150.0 and name.height < 50.0
 
-  expect tab.texts(css(".holders .badge"))
+  expect tab.texts(css(".who-is-there .badge"))
     == List.filled_by(crews.size, at => "#{at + 1} {crews[at]}: off")
-  for badge in tab.bounding_boxes(css(".holders .badge")) {
+  for badge in tab.bounding_boxes(css(".who-is-there .badge")) {
     expect badge.x >= 0.0 and badge.x + badge.width <= F64(width) and not badge.overlaps(name)
   }
 
-  expect not tab.overflows_horizontally(css("html, .holders li, .holders .badge"))
+  expect not tab.overflows_horizontally(css("html, .who-is-there li, .who-is-there .badge"))
 }
 
 test "a section that two or three crews share can be read on a phone" with test_tabs {

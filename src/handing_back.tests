@@ -154,7 +154,7 @@ test "past hours show a section as off until it was handed back, whatever happen
     for (quarter, off) in [(39, ""), (41, "131415"), (42, "131415"), (43, "1315"), (47, "15")] {
       tab.type("Time of day", "{quarter}")
       expect legs(tab, "1", "off") == off
-      expect tab.count(css(".holders .badge", text: "#1 Wires: off")) == off.size / 2
+      expect tab.count(css(".who-is-there .badge", text: "#1 Wires: off")) == off.size / 2
     }
 
     tab.type("Time of day", "52")
@@ -252,7 +252,7 @@ test "a section that's handed back is live on every screen, and makes room" with
     expect tab.texts(css("article button")) == ["Release", "Extend"]
 
     expect becomes_true(5s, () => legs(diagram, "1", "off") == "12")
-    expect gaps(diagram, "1") == ["780 m"] and diagram.texts(css(".holders .code")) == ["12"]
+    expect gaps(diagram, "1") == ["780 m"] and diagram.texts(css(".who-is-there .code")) == ["12"]
     expect depot.reserve(depot.bo, "13", 11, 13) == 2
   })
 }

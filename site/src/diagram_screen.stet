@@ -107,7 +107,7 @@ view WhoIsThere(book: Book, shutdowns: List<Shutdown>, picture: Picture) {
   if @taken.is_empty() { return }
   <section>
     <h2>"Who has which section"</h2>
-    <ul class="list holders">
+    <ul class="list who-is-there">
       for section in @taken {
         <li>
           <span class="code">{section.details.code}</span>
@@ -118,14 +118,14 @@ view WhoIsThere(book: Book, shutdowns: List<Shutdown>, picture: Picture) {
             )
                 key presence.booking.number {
               number = presence.booking.number
-              holder = shutdowns.first_where(it => it.booking.number == number) else continue
+              shutdown = shutdowns.first_where(it => it.booking.number == number) else continue
               <a
                 class="badge"
                 class.warning={presence.standing is :off}
                 class.danger={presence.standing is :held_up}
                 href="/book/{number}"
               >
-                "#{number} {holder.crew.name}: {standing_text(presence.standing)}"
+                "#{number} {shutdown.crew.name}: {standing_text(presence.standing)}"
               </a>
             }
           </span>

@@ -4,7 +4,7 @@ import ../../share/blocks { Block, next_free_start }
 import ../../share/book { Book }
 import ../../share/booking { Booking }
 import ../../share/picture { Picture, picture_at }
-import ../../share/request { Hours, check_length }
+import ../../share/request { Hours, check_day_limit }
 import ../../share/stretches { stretches_on }
 
 // A free slot that's further off than this is no help to anyone.
@@ -63,7 +63,7 @@ pub fn typed_period(
 fn read_request(section_ids: [Text], hours: Hours, now: Moment, changing: Booking?) -> Outage {
   (start, end) = hours.read(now, changing?.plan.start)
   asked = Outage { section_ids, start, end }
-  if not is_nothing_new(asked, changing) { check_length(start, end, now) }
+  if not is_nothing_new(asked, changing) { check_day_limit(start, end, now) }
   asked
 }
 
@@ -84,13 +84,18 @@ fn preview_at(book: Book, except: Int?, at: Moment, take verdict: Verdict) -> Pr
 }
 
 fn free_slot(book: Book, except: Int?, wanted: Outage) -> Outage? {
-  start = try next_free_start(book.lines(), book.holds(except), wanted, wanted.start + search_limit)
+  start = try next_free_start(
+    book.lines(),
+    book.booked_outages(except),
+    wanted,
+    wanted.start + search_limit,
+  )
   Outage { ..wanted, start, end: start + (wanted.end - wanted.start) }
 }
 
 // When the stretches that the request is part of are longest.
 fn tightest_moment(book: Book, except: Int?, wanted: Outage) -> Moment {
-  (lines, outages) = (book.lines(), book.holds(except).map(hold => hold.outage))
+  (lines, outages) = (book.lines(), book.booked_outages(except).map(it => it.outage))
   peaks = peaks_of(outages, wanted.start).filter(peak => peak.at < wanted.end)
   tightest = peaks.min_by(peak => -dead_meters(lines, peak.dead, wanted))
     else panic("the request's start is a peak")

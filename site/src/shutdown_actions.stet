@@ -200,7 +200,7 @@ fn read_typed(plan: Plan, day: time.Date?, clock: time.TimeOfDay?, now: Moment) 
 // Another crew may release a moment later, so a shared section is no safer than the rest.
 fn release_warning(book: Book, number: Int, section_ids: [Text]) -> Text {
   warning = "From then on, the power may come back at any moment."
-  shared = section_ids.filter(id => not book.others_holding_off(id, number).is_empty())
+  shared = section_ids.filter(id => not book.others_keeping_off(id, number).is_empty())
   if shared.is_empty() { return warning }
   "{warning} Another crew still has {words.named("section", book.network.codes(shared))} off, but don't rely on that."
 }

@@ -71,7 +71,7 @@ pub view ShutdownCard(book: Book, shutdown: Shutdown, ...article) {
 view Sections(book: Book, booking: Booking) {
   <ul class="sections">
     for section in book.network.sections.filter(it => booking.plan.section_ids.has(it.id)) {
-      others = book.others_holding_off(section.id, booking.number).map(it => it.crew.name)
+      others = book.others_keeping_off(section.id, booking.number).map(it => it.crew.name)
       <li>
         <span class="code">{section.details.code}</span>
         <span>
