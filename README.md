@@ -65,7 +65,7 @@ Two more rules are checked on every change, and not proved: a route's sections a
 
 It isn't proved that all of those lookups reach the screen, or that the screen shows the moment that someone meant.
 
-**Proved of privacy** (src/privacy.stet). Someone who isn't a dispatcher or in a crew is refused each of the fifteen calls that crews use, in the same words whatever the book holds. None of those calls looks up a member's record, which is where email addresses are, and only the dispatchers' list of people fetches them all. A new call has to be added to that file by hand, and until then it's only tested for leaks, by src/access.tests.
+**Proved of privacy** (src/privacy.stet). Someone who isn't a dispatcher or in a crew is refused each of the fourteen calls that crews use, in the same words whatever the book holds. None of those calls looks up a member's record, which is where email addresses are, and only the dispatchers' list of people fetches them all. A new call has to be added to that file by hand, and until then it's only tested for leaks, by src/access.tests.
 
 **Only tested:**
 - That a step that's allowed is saved, such as a request with room, a hand-back, more rest or a route that joins up. src/random_day.tests takes random steps on the server and in a plain model, which have to agree on what's saved, on which routes and bookings a refusal names, and on which routes are held from when.

@@ -8,7 +8,7 @@ import ../share/network { Ends, Route, RouteDetails, SectionDetails }
 import ../share/request { Hours, Request }
 import ../share/times { hour }
 import ./account { joined, mailed_code, signed_in }
-import ./depot { Depot, crew_of, in_new_crew, seen_by }
+import ./depot { Depot, book_of, crew_of, in_new_crew, seen_by }
 import ./main { play }
 import ./people { id_of, invited }
 import ./bookings
@@ -18,7 +18,6 @@ import ./switching
 import ./history
 import ./reset
 import ./rests
-import ./wires
 import ./crews
 import ./sample
 
@@ -177,7 +176,7 @@ fn use_the_book(admin: TestClient, member: TestClient, name: Str) {
     admin.send(Server.rests.suspend(route_id, Hours(hour(12), hour(14)), name))
   }
 
-  suspensions = admin.send(Server.wires.open_book()).suspensions
+  suspensions = book_of(admin).suspensions
   admin.send(Server.rests.call_off(Seen.of(suspensions.last() else never)))
   _ = member.send(Server.history.month(time.date(hour(10)).year_month()))
 

@@ -4,6 +4,7 @@
 //     route 2, 1,000 m on batteries:                   C 800 - F 250 - G 500
 import calls { Edit, Seen }
 import server/scenarios { TestClient, checkpoint, wait }
+import ../share/book { Book }
 import ../share/booking { Booking }
 import ../share/prague
 import ../share/request { Hours, Request }
@@ -111,7 +112,7 @@ pub fn Depot.suspend(self, name: Str, start: Moment, end: Moment, reason: Str = 
 
 // Suspensions are numbered from 1, as bookings are.
 pub fn Depot.seen_suspension(self, number: Int) -> Seen<Suspension> {
-  open = @office.send(Server.wires.open_book()).suspensions
+  open = book_of(@office).suspensions
   Seen.of(open.first_where(it => it.number == number) else panic("no such suspension"))
 }
 
@@ -172,6 +173,8 @@ pub fn Depot.request_between(self, codes: Str, start: Str, end: Str) -> Request 
   Request { ..@request(codes, 0, 1), hours: Hours(at(start), at(end)) }
 }
 
+pub fn book_of(viewer: TestClient) -> Book { viewer.send(Server.wires.open_book_view()).book }
+
 pub fn crew_of(member: TestClient) -> Text { (member.send(Server.account.me()).crew else never).id }
 
 pub fn Depot.reserve(self, member: TestClient, codes: Str, start: Int, end: Int) -> Int {
@@ -183,14 +186,14 @@ pub fn Depot.reserve_between(self, member: TestClient, codes: Str, start: Str, e
 }
 
 pub fn Depot.open_numbers(self) -> List<Int> {
-  @office.send(Server.wires.open_book()).open.map(it => it.booking.number)
+  book_of(@office).open.map(it => it.booking.number)
 }
 
 // An open booking, as it would be on a screen that's up to date.
 pub fn Depot.seen(self, number: Int) -> Seen<Booking> { seen_by(@office, number) }
 
 pub fn seen_by(viewer: TestClient, number: Int) -> Seen<Booking> {
-  Seen.of((viewer.send(Server.wires.open_book()).shutdown(number) else never).booking)
+  Seen.of((book_of(viewer).shutdown(number) else never).booking)
 }
 
 pub fn Depot.switch_off(self, member: TestClient, number: Int) {

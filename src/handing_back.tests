@@ -3,7 +3,7 @@ import calls { Seen }
 import tasks
 import test_tabs { BrowserTab, css }
 import server/scenarios { TestClient, becomes_true, kill, start, wait }
-import ./depot { Depot, crew_of }
+import ./depot { Depot, book_of, crew_of }
 import ./main { play }
 import ./page_helpers { gaps, legs, service }
 import ./set_ups { with_day_work, with_night_break, with_night_work }
@@ -17,13 +17,13 @@ import ./wires
 with scenarios
 
 fn wire_off(depot: Depot) -> Text {
-  book = depot.bo.send(Server.wires.open_book())
+  book = book_of(depot.bo)
   off = book.open.filter(it => it.booking.status is :off(_))
   book.network.codes(off.flat_map(it => it.booking.plan.section_ids)).join(" ")
 }
 
 fn holds(depot: Depot) -> List<Text> {
-  book = depot.bo.send(Server.wires.open_book())
+  book = book_of(depot.bo)
   book.holding_stretches().map(block => "{block.route}: {book.stretch_text(block.stretch)}")
 }
 

@@ -5,14 +5,13 @@ import test_tabs { BrowserTab, css }
 import server/scenarios { becomes_true, kill, start, wait }
 import ../share/network { RouteDetails }
 import ../share/times { at, clock, hour }
-import ./depot { Depot, in_new_crew, wait_until }
+import ./depot { Depot, book_of, in_new_crew, wait_until }
 import ./main { play }
 import ./page_helpers { gaps, legs, service }
 import ./set_ups { with_late_night_crew, with_night_break }
 import ./bus_routes
 import ./switching
 import ./rests
-import ./wires
 
 with scenarios
 
@@ -183,7 +182,7 @@ test "a break is cut short just as a crew switches off beside a late one, and on
       })
 
       expect replies.map(reply => reply.status()).sorted() == [200, 400]
-      expect depot.office.send(Server.wires.open_book()).holding_stretches().is_empty()
+      expect book_of(depot.office).holding_stretches().is_empty()
     })
   })
 }

@@ -22,8 +22,7 @@ pub data Entry {
 
 pub Entry is fields.Fields
 
-// `now` is the pulse.
-pub data Month { month: time.YearMonth, entries: List<Entry>, now: Moment }
+pub data Month { month: time.YearMonth, entries: List<Entry>, pulse: Moment }
 
 // A booking is listed in the month that it starts in.
 export query month(user: User, db: State, now: Now, wanted: time.YearMonth?) -> Month {
@@ -43,7 +42,7 @@ export query month(user: User, db: State, now: Now, wanted: time.YearMonth?) -> 
     }
   })
 
-  Month { month: chosen, entries, now: pulse(now) }
+  Month { month: chosen, entries, pulse: pulse(now) }
 }
 
 // `plan` is as it was after the step.

@@ -17,7 +17,6 @@ import ./wires
 
 pub type Query =
   | whole_network
-  | open_book
   | open_book_view
   | day_view(time.Date?)
   | month(time.YearMonth?)
@@ -32,7 +31,6 @@ fn ask(query: Query, user: User, db: State, now: Now) {
 
   match query {
     :whole_network => _ = wires.whole_network(user, db)
-    :open_book => _ = wires.open_book(user, db, now)
     :open_book_view => _ = wires.open_book_view(user, db, now)
     :day_view(day) => _ = wires.day_view(user, db, now, day)
     :month(wanted) => _ = history.month(user, db, now, wanted)

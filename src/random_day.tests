@@ -9,7 +9,7 @@ import ../share/network { Ends, SectionDetails }
 import ../share/prague
 import ../share/request { Request }
 import ../share/times { hour }
-import ./depot { Depot, crew_of }
+import ./depot { Depot, book_of, crew_of }
 import ./main { play }
 import ./paper_book { Entry, Mark, PaperBook, PaperRoute, Pause, Verdict }
 import ./bookings
@@ -462,7 +462,7 @@ fn mark_of(booking: Booking) -> Mark {
 }
 
 fn Day.expect_same_book(self) {
-  book = @depot.ann.send(Server.wires.open_book())
+  book = book_of(@depot.ann)
   expect book.network.sections.map(it => Int(it.details.meters)) == @paper.meters
   expect book.network.routes.map(it => it.details)
     == @paper.routes.map(it => @depot.route(it.name, it.battery, it.codes, ends: it.ends))

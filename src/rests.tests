@@ -7,7 +7,7 @@ import server/scenarios { becomes_true, wait }
 import ../share/request { Hours, Request }
 import ../share/times { at, clock, hour }
 import ./account { joined }
-import ./depot { Depot, crew_of }
+import ./depot { Depot, book_of, crew_of }
 import ./main { play }
 import ./set_ups { with_night_break }
 import ./people { invited }
@@ -200,7 +200,7 @@ test "a dispatcher takes a rest away just as a crew books wire for it, and only 
       })
 
       expect replies.map(reply => reply.status()).sorted() == [200, 400]
-      book = depot.office.send(Server.wires.open_book())
+      book = book_of(depot.office)
       has_both_rests = book.suspensions.size == 1 and depot.seen_route("2").value == route.value
       is_booked = replies[0].status() == 200
       expect has_both_rests == is_booked and book.open.size == if is_booked { 1 } else { 0 }

@@ -2,7 +2,7 @@ import tasks
 import test_tabs { BrowserTab, css }
 import server/scenarios
 import ./account { signed_in }
-import ./depot { Depot, crew_of }
+import ./depot { Depot, book_of, crew_of }
 import ./main { play }
 import ./wires
 import ./bus_routes
@@ -103,7 +103,7 @@ test "a dispatcher lengthens or removes a section just as a crew books it, and o
       })
 
       expect replies.map(reply => reply.status()).sorted() == [200, 400]
-      book = depot.office.send(Server.wires.open_book())
+      book = book_of(depot.office)
       is_booked = replies[0].status() == 200
       expect book.open.size == if is_booked { 1 } else { 0 }
       expect (book.network.section(section.id)?.details == section.details) == is_booked

@@ -9,18 +9,14 @@ import ./state { State, Viewer }
 
 export query whole_network(user: User, db: State) -> Network { sorted(db.network(db.viewer(user))) }
 
-export query open_book(user: User, db: State, now: Now) -> Book {
-  book_for(db, db.viewer(user), now, [])
-}
-
-// A screen that shows wire gets this with its data, so that it can tell a quiet network from a dead
-// line. It isn't in the Book, or the page would work everything out again each time.
+// Each answer that shows wire has this as its `pulse`, so that a screen can tell a quiet network
+// from a dead line. It isn't in the Book, or the page would work everything out again each time.
 pub fn pulse(now: Moment) -> Moment { now.round_down(10s) }
 
 pub data BookView { book: Book, pulse: Moment }
 
 export query open_book_view(user: User, db: State, now: Now) -> BookView {
-  BookView { book: open_book(user, db, now), pulse: pulse(now) }
+  BookView { book: book_for(db, db.viewer(user), now, []), pulse: pulse(now) }
 }
 
 // `finished` is the wire that was off at some time that day, and has been released or handed back.

@@ -144,7 +144,7 @@ def run():
     with ThreadPoolExecutor(8) as clients:
         accepted = sum(clients.map(lambda seed: reserve(crew_id, ids, seed), range(REQUESTS)))
 
-    plans = [shutdown["booking"]["plan"] for shutdown in call("wires/open_book")["open"]]
+    plans = [shutdown["booking"]["plan"] for shutdown in call("wires/open_book_view")["book"]["open"]]
     assert REQUESTS * 0.9 < len(plans) == accepted < REQUESTS, (len(plans), accepted)
     check_stretches(routes, plans)
 

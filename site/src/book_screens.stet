@@ -26,7 +26,7 @@ view BookScreen(edit month: time.YearMonth? = none) at "/book" in Shell {
   live table = data_table.table(@entries, entry => "{entry.number}", columns, default_sort: "start")
 
   <title>"Book"</title>
-  <OutOfDateNotice pulse={@page.now}/>
+  <OutOfDateNotice pulse={@page.pulse}/>
   <header>
     <h1>"The book for {time.month_names[@page.month.month - 1]} {@page.month.year}"</h1>
     <div class="row">
