@@ -185,9 +185,7 @@ pub fn Depot.reserve_between(self, member: TestClient, codes: Str, start: Str, e
   member.send(Server.bookings.reserve(crew_of(member), @request_between(codes, start, end)))
 }
 
-pub fn Depot.open_numbers(self) -> List<Int> {
-  book_of(@office).open.map(it => it.booking.number)
-}
+pub fn Depot.open_numbers(self) -> List<Int> { book_of(@office).open.map(it => it.booking.number) }
 
 // An open booking, as it would be on a screen that's up to date.
 pub fn Depot.seen(self, number: Int) -> Seen<Booking> { seen_by(@office, number) }

@@ -20,6 +20,7 @@ view DiagramScreen(edit day: time.Date? = none, edit quarter: Int? = none) at "/
   live at = timeline.chosen_moment(@shown.day, @quarter, @book.now)
   live shutdowns = @shown.finished + @book.open
   live picture = picture_at(@book.lines(), @shutdowns.map(it => it.booking), @at, @book.now)
+  live is_current = not is_out_of_date(@shown.pulse)
 
   // This is ahead of `at` while another day is loading.
   live asked = timeline.chosen_moment(@day else prague.day_of(@book.now), @quarter, @book.now)
@@ -43,7 +44,7 @@ view DiagramScreen(edit day: time.Date? = none, edit quarter: Int? = none) at "/
   <header>
     <hgroup>
       <h1>
-        if @at == @book.now and not is_out_of_date(@shown.pulse) {
+        if @at == @book.now and @is_current {
           "The wires now, {prague.clock_text(@at)}"
         } else {
           "The wires at {prague.clock_text(@at)}"

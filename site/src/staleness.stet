@@ -1,50 +1,48 @@
-// A screen that has stopped getting updates mustn't pass for the wire as it is. Its data has a
-// pulse, from `wires.pulse`, and only a later pulse shows that an update has arrived.
+// A screen that has stopped getting updates mustn't pass for the wire as it is. The tasks here only
+// report what happens, and contact.stet says what that means.
 import notices
 import tab
 import ../../share/prague
+import ./contact { Contact, Trouble }
 
 // This is several pulses, so that a slow line doesn't count as a dead one.
 const longest_silence = 40s
 
-// These outlast a screen, since Back shows an old one at once.
-var last_pulse = Moment.epoch()
-var heard_at = Moment.epoch()  // by the device's clock, which may be wrong
-var has_stopped = false
-var needs_reload = false
+// This outlasts a screen, since Back shows an old one at once.
+var contact = Contact()
 
 // Stet's own notices only tell of some causes, and can be dismissed, but they come sooner. An
-// unanswered save holds up every update.
-live is_told_to_reload = notices.all.any(notice => notice.is_page_out_of_date)
-
-live is_told_of_trouble = @is_told_to_reload
-  or notices.all.any(notice => notice.kind is :out_of_date | :saved_but_out_of_date | :waiting)
+// unanswered save delays every update.
+live reported: Trouble? = if notices.all.any(it => it.is_page_out_of_date) {
+  :refusal
+} else if notices.all.any(it => it.kind is :out_of_date | :saved_but_out_of_date | :waiting) {
+  :delay
+} else {
+  none
+}
 
 task heed_notices {
-  restart on @is_told_of_trouble, @is_told_to_reload
+  restart on @reported
 
-  if @is_told_of_trouble { @has_stopped = true }
-  if @is_told_to_reload { @needs_reload = true }
+  if @reported is some(trouble) { @contact.lose(trouble) }
 }
 
 task notice_silence {
   // A locked phone may stop its timers.
-  restart on @heard_at, tab.visible
+  restart on @contact.heard_at, tab.visible
 
-  await sleep(longest_silence - max(Clock.now() - @heard_at, 0s))
-  @has_stopped = true
+  await sleep(longest_silence - max(Clock.now() - @contact.heard_at, 0s))
+  @contact.lose(:delay)
 }
 
-pub fn is_out_of_date(pulse: Moment) -> Bool { @has_stopped and pulse <= @last_pulse }
+pub fn is_out_of_date(pulse: Moment) -> Bool { @contact.is_out_of_date(pulse) }
 
 // This goes at the top of each screen that shows whether wire is off.
 pub view OutOfDateNotice(pulse: Moment) {
   task listen {
     restart on pulse
 
-    if pulse <= @last_pulse { return }
-    (@last_pulse, @heard_at) = (pulse, Clock.now())
-    (@has_stopped, @needs_reload) = (false, @is_told_to_reload)
+    @contact.hear(pulse, Clock.now(), @reported)
   }
 
   if not is_out_of_date(pulse) { return }
@@ -54,7 +52,9 @@ pub view OutOfDateNotice(pulse: Moment) {
         "This screen has been out of date since {prague.clock_text(pulse)} on {prague.day_text(pulse)}."
       </b>
       " Wire that it shows as off may be live. A route that it shows as running may be held."
-      if @needs_reload { <b>" The app has changed, so reload this page."</b> }
+      if @contact.freshness is :stopped_and_refused {
+        <b>" The app has changed, so reload this page."</b>
+      }
     </span>
   </p>
 }
