@@ -2,9 +2,10 @@
 import icons { Icon }
 import time
 import extra/data_table { DataTable, FilterOption }
-import ../../share/booking { Booking, Phase }
+import ../../share/booking { Phase }
 import ../../share/prague
 import ../../src/history { Happening }
+import ./diagram_time { first_time_with }
 import ./layout { Shell }
 import ./shutdown_card { PhaseBadge, ShutdownCard }
 import ./staleness { OutOfDateNotice }
@@ -56,14 +57,7 @@ view BookScreen(edit month: time.YearMonth? = none) at "/book" in Shell {
 
 view BookingScreen(number: Int) at "/book/{number}" in Shell {
   live story = await Server.history.story(number)
-  live start = first_seen(@story.shutdown.booking, @story.book.now)
-
-  // The quarter hour that's under way may be over by the time that the link is followed.
-  live diagram: Href = if @start == @story.book.now {
-    "/"
-  } else {
-    "/?day={prague.day_of(@start)}&quarter={prague.quarter_of_day(@start)}"
-  }
+  live diagram = first_time_with(@story.shutdown.booking, @story.book.now).address()
 
   <title>"Booking #{number}"</title>
   <OutOfDateNotice pulse={@story.pulse}/>
@@ -84,15 +78,6 @@ view BookingScreen(number: Int) at "/book/{number}" in Shell {
       </ol>
     </section>
   </div>
-}
-
-// The diagram's first quarter hour that has this booking in it.
-fn first_seen(booking: Booking, now: Moment) -> Moment {
-  match booking.status {
-    :off(since) | :released(since, _) => min(since.round_up(prague.quarter_hour), now)
-    :booked if booking.is_open(now) => max(booking.plan.start, now)
-    else => booking.plan.start
-  }
 }
 
 view HistoryRow(happening: Happening, now: Moment) {

@@ -3,48 +3,37 @@ import icons { Icon }
 import time
 import ../../share/book { Book, Shutdown }
 import ../../share/picture { Picture, picture_at }
-import ../../share/prague { quarter_hour }
+import ../../share/prague
 import ../../share/words
 import ../../src/wires
 import ./broken_routes { BrokenRouteNotices }
+import ./diagram_time { JoinTheClock, time_in_address }
 import ./hold_notices { HoldNotices }
 import ./layout { Shell }
 import ./staleness { OutOfDateNotice, is_out_of_date }
 import ./strip { Legend, RouteStrip, standing_text }
 import ./timeline { Timeline }
 
-// `quarter` counts quarter hours from midnight. With neither it nor a day, this follows the clock.
 view DiagramScreen(edit day: time.Date? = none, edit quarter: Int? = none) at "/" in Shell {
   live shown = await Server.wires.day_view(@day)
   live book = @shown.book
-  live at = timeline.chosen_moment(@shown.day, @quarter, @book.now)
+
+  // While another day is loading, this is still on the one that's shown.
+  live chosen = time_in_address(@shown.day, @quarter, @book.now)
+  live at = @chosen.moment(@book.now)
   live shutdowns = @shown.finished + @book.open
   live picture = picture_at(@book.lines(), @shutdowns.map(it => it.booking), @at, @book.now)
   live is_current = not is_out_of_date(@shown.pulse)
 
-  // This is ahead of `at` while another day is loading.
-  live asked = timeline.chosen_moment(@day else prague.day_of(@book.now), @quarter, @book.now)
-
-  // Only a past hour stays. Any other gives way to the clock once that has reached it, even if the
-  // tab slept through that quarter hour.
-  task join_the_clock {
-    restart on @day, @quarter
-
-    // An hour with no day would move on at midnight.
-    if @quarter is not none { @day = prague.day_of(@asked) }
-    if @asked < @book.now { return }
-    await until @asked <= @book.now
-    (@day, @quarter) = (none, none)
-  }
-
   <title>"Diagram"</title>
+  <JoinTheClock day={edit @day} quarter={edit @quarter} now={@book.now}/>
   <OutOfDateNotice pulse={@shown.pulse}/>
   <HoldNotices book={@book}/>
   <BrokenRouteNotices network={@book.network}/>
   <header>
     <hgroup>
       <h1>
-        if @at == @book.now and @is_current {
+        if @chosen is :present and @is_current {
           "The wires now, {prague.clock_text(@at)}"
         } else {
           "The wires at {prague.clock_text(@at)}"
@@ -67,7 +56,7 @@ view DiagramScreen(edit day: time.Date? = none, edit quarter: Int? = none) at "/
   }
   <Timeline
     day={@shown.day}
-    at={@at}
+    chosen={@chosen}
     now={@book.now}
     network={@book.network}
     shutdowns={@shutdowns}

@@ -13,10 +13,10 @@ import ../../src/bookings
 import ../../src/crews
 import ../../src/wires
 import ./broken_routes { BrokenRouteNotices }
+import ./diagram_time { time_in_address }
 import ./layout { Shell }
 import ./request_form { RequestFields }
 import ./staleness { OutOfDateNotice }
-import ./timeline { chosen_moment }
 
 // The diagram passes on the hour that it was showing.
 view ReserveScreen(day: time.Date? = none, quarter: Int? = none) at "/reserve" in Shell {
@@ -24,8 +24,10 @@ view ReserveScreen(day: time.Date? = none, quarter: Int? = none) at "/reserve" i
   live book = @shown.book
   live me = await Server.account.me()
   live all_crews = await Server.crews.list()
-  live start = max(chosen_moment(day else prague.day_of(@book.now), quarter, @book.now), @book.now)
-    .round_down(quarter_hour)
+  live start = match time_in_address(day, quarter, @book.now) {
+    :later(at) => at
+    :past(_) | :present => @book.now.round_down(quarter_hour)
+  }
   var draft = Draft<Request>.blank().preset((edit new) => new.hours.set(Hours(@start, @start + 2h)))
 
   <title>"Reserve wire"</title>

@@ -3,30 +3,22 @@ import icons { Icon }
 import time
 import ../../share/book { Shutdown }
 import ../../share/network { Network }
-import ../../share/prague { DaySpan, quarter_hour }
+import ../../share/prague { DaySpan }
+import ./diagram_time { DiagramTime, last_quarter }
 import ./lanes { Bar, lanes_for, percent_of }
-
-fn last_quarter(span: DaySpan) -> Int { (span.end - span.start).ms() / quarter_hour.ms() - 1 }
-
-// The quarter hour that's under way stands for now, so that it shows the wire as it is.
-pub fn chosen_moment(day: time.Date, quarter: Int?, now: Moment) -> Moment {
-  span = prague.span_of(day)
-  wanted = quarter else prague.quarter_of_day(now)
-  moment = span.start + quarter_hour * wanted.clamp(0, last_quarter(span))
-  if moment == now.round_down(quarter_hour) { now } else { moment }
-}
 
 // `on.choose` gets a day and a quarter hour, or neither for now.
 pub view Timeline(
   day: time.Date,
-  at: Moment,
+  chosen: DiagramTime,
   now: Moment,
   network: Network,
   shutdowns: List<Shutdown>,
   on.choose: (time.Date?, Int?),
 ) {
   live span = prague.span_of(day)
-  live quarter = prague.quarter_of_day(at)
+  live at = chosen.moment(now)
+  live quarter = prague.quarter_of_day(@at)
 
   <div class="card timeline">
     <div class="row">
@@ -45,14 +37,12 @@ pub view Timeline(
       >
         <Icon name={icons.chevron_right}/>
       </button>
-      <button disabled={at == now} on.click={on.choose((none, none))}>"Now"</button>
+      <button disabled={chosen is :present} on.click={on.choose((none, none))}>"Now"</button>
       <small class="muted end wide-only">
-        if at < now {
-          "What really happened"
-        } else if at > now {
-          "The plan"
-        } else {
-          "Drag along the day to see another hour"
+        match chosen {
+          :past(_) => "What really happened"
+          :present => "Drag along the day to see another hour"
+          :later(_) => "The plan"
         }
       </small>
     </div>
@@ -60,7 +50,7 @@ pub view Timeline(
       <input
         type="range"
         aria-label="Time of day"
-        aria-valuetext={prague.clock_text(at)}
+        aria-valuetext={prague.clock_text(@at)}
         min="0"
         max={last_quarter(@span) + 1}
         value={@quarter}
@@ -75,7 +65,7 @@ pub view Timeline(
             }
           </div>
         }
-        <span class="cursor" style.left="{percent_of(@span, at - @span.start)}%"></span>
+        <span class="cursor" style.left="{percent_of(@span, @at - @span.start)}%"></span>
       </div>
     </div>
   </div>
