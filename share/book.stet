@@ -13,14 +13,8 @@ import ./rest { Suspension }
 import ./stretches { Stretch }
 import ./words
 
-// A booking as someone is shown it. `may_act` says whether it's theirs to change. With
-// `is_handed_back`, it's only some sections that left the booking, shown as released at that time.
-pub data Shutdown {
-  booking: Booking,
-  crew: CrewDetails,
-  may_act: Bool,
-  is_handed_back: Bool = false,
-}
+// A booking as someone is shown it. `may_act` says whether it's theirs to change.
+pub data Shutdown { booking: Booking, crew: CrewDetails, may_act: Bool }
 
 // `suspensions` has at least those that aren't over.
 pub data Book { network: Network, suspensions: List<Suspension>, open: List<Shutdown>, now: Moment }

@@ -2,6 +2,7 @@
 // that's off now, with what's booked to follow.
 import ./battery { Line, can_run, is_passable, runs_through }
 import ./booking { Booking, Plan, Status }
+import ./past_outage { PastOutage }
 import ./stretches { Stretch, is_too_long_and_dead, stretches_on }
 
 // Whether this booking has its wire off at `at`. Until it's released it's off now, whatever its
@@ -50,6 +51,16 @@ spec fn is_any_off(bookings: [Booking], section_id: Text, at: Moment, now: Momen
   }
 }
 
+spec fn was_under_way(past: PastOutage, at: Moment, now: Moment) -> Bool {
+  past.outage.start <= at and at < min(past.outage.end, now)
+}
+
+spec fn was_any_off(finished: [PastOutage], section_id: Text, at: Moment, now: Moment) -> Bool {
+  any past in finished {
+    was_under_way(past, at, now) and past.outage.section_ids.has(section_id)
+  }
+}
+
 spec fn is_any_reserved(bookings: [Booking], section_id: Text, at: Moment, now: Moment) -> Bool {
   now <= at and any booking in bookings {
     booking.status is :booked
@@ -62,11 +73,22 @@ pub type Standing = off | reserved | held_up
 
 pub data Presence { booking: Booking, standing: Standing }
 
-// `dead` is the sections that are off or reserved.
-pub data Picture { at: Moment, off: List<Text>, dead: List<Text>, present: List<Presence> }
+pub data Picture {
+  at: Moment,
+  off: List<Text>,
+  dead: List<Text>,  // the sections that are off or reserved
+  present: List<Presence>,
+  off_then: List<PastOutage>,  // what was off at that moment, and has since come back
+}
 
 // A booking that a late crew leaves no room for won't be let switch off, so it isn't drawn as dead.
-pub fn picture_at(lines: [Line], bookings: [Booking], at: Moment, now: Moment) -> Picture {
+pub fn picture_at(
+  lines: [Line],
+  bookings: [Booking],
+  at: Moment,
+  now: Moment,
+  finished: [PastOutage] = [],
+) -> Picture {
   claim result.at == at
 
   // Reserved wire never makes a stretch too long for a route that's due, or adds to one that is.
@@ -75,7 +97,10 @@ pub fn picture_at(lines: [Line], bookings: [Booking], at: Moment, now: Moment) -
   }
 
   // All the wire that's off is drawn as dead, and no other wire is unless it's reserved.
-  claim every id: Text { result.off.has(id) == is_any_off(bookings, id, at, now) }
+  claim every id: Text {
+    result.off.has(id) == (is_any_off(bookings, id, at, now) or was_any_off(finished, id, at, now))
+  }
+
   claim every id in result.off { result.dead.has(id) }
   claim every id in result.dead { result.off.has(id) or is_any_reserved(bookings, id, at, now) }
 
@@ -91,7 +116,13 @@ pub fn picture_at(lines: [Line], bookings: [Booking], at: Moment, now: Moment) -
     is_off_at(booking, at, now) == result.present.has(Presence { booking, standing: :off })
   }
 
-  off = off_sections(bookings, at, now)
+  claim every past: PastOutage {
+    result.off_then.has(past) == (finished.has(past) and was_under_way(past, at, now))
+  }
+
+  off_then = finished.filter(it => at < now and it.outage.start <= at < it.outage.end)
+  off = Set.of(off_then.flat_map(it => it.outage.section_ids) + off_sections(bookings, at, now))
+    .keys()
   var dead = copy off
   var present = bookings
     .filter(it => is_off_at(it, at, now))
@@ -128,7 +159,7 @@ pub fn picture_at(lines: [Line], bookings: [Booking], at: Moment, now: Moment) -
     present.push(Presence { booking, standing: if has_room { :reserved } else { :held_up } })
   }
 
-  Picture { at, off, dead, present }
+  Picture { at, off, dead, present, off_then }
 }
 
 // When a route is next due, and which of the wire that's drawn is still dead then.

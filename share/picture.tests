@@ -1,4 +1,4 @@
-import ./battery { small_line }
+import ./battery { Outage, small_line }
 import ./booking { Plan, Status }
 import ./rest { Rests, suspended }
 import ./times { hour }
@@ -29,6 +29,16 @@ test "past hours show what happened, and not what was booked" {
   expect through_the_day("1", [booking("1", 8, 15, :released(hour(9), hour(11)))]) == ".OO....."
   expect through_the_day("1", [booking("1", 8, 14, :booked)]) == "....rr.."
   expect through_the_day("1", [booking("1", 8, 14, :canceled)]) == "........"
+}
+
+test "wire that has come back is off in just the past hours when it was, beside what's still off" {
+  outage = Outage { section_ids: ["1"], start: hour(9), end: hour(each(11, 14)) }
+  past = PastOutage { booking_number: 1, crew_name: "Wires", outage, ending: :handed_back }
+  kept = [booking("2", 9, 15, :off(hour(9)))]
+  for (at, off) in [(8, ""), (9, "12"), (10, "12"), (12, "2"), (13, "2")] {
+    drawn = picture_at([], kept, hour(at), hour(12), finished: [past])
+    expect drawn.off.join("") == off and drawn.off_then.has(past) == (off == "12")
+  }
 }
 
 test "wire that's off is expected back at its end, unless that has passed" {

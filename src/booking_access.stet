@@ -28,16 +28,20 @@ spec fn State.is_saved(self, booking: Booking) -> Bool {
   any number: Int { @bookings.row(number)?.booking == booking }
 }
 
-pub fn State.released_during(self, viewer: Viewer, span: DaySpan) -> List<Shutdown> {
+pub fn State.released_during(self, _viewer: Viewer, span: DaySpan) -> List<PastOutage> {
   // It finds every released booking whose wire was off at some time in the span, and no other.
   claim every number: Int {
     if @bookings.row(number) is some(saved) and was_released_after_work_in(saved.booking, span) {
-      any shutdown in result { shutdown.booking == saved.booking }
+      any past in result { is_release_of(saved.booking, past) }
     }
   }
 
-  claim every shutdown in result {
-    was_released_after_work_in(shutdown.booking, span) and @is_saved(shutdown.booking)
+  claim every past in result {
+    any booking: Booking {
+      @is_saved(booking)
+        and was_released_after_work_in(booking, span)
+        and is_release_of(booking, past)
+    }
   }
 
   recent = @bookings.all_by(it => it.over_at).after(span.start).values().map(saved => saved.booking)
@@ -49,10 +53,23 @@ pub fn State.released_during(self, viewer: Viewer, span: DaySpan) -> List<Shutdo
 
   prove every booking in recent { @is_saved(booking) }
 
-  finished = recent.filter(
-    booking => booking.status is :released(since, until) and span.start < until and since < span.end
-  )
-  finished.map(booking => @shutdown_for(viewer, booking))
+  recent.filter_map(booking => {
+    :released(since, until) = booking.status else return none
+    if until <= span.start or span.end <= since { return none }
+    PastOutage {
+      booking_number: booking.number,
+      crew_name: @crew_of(booking).name,
+      outage: Outage { section_ids: booking.plan.section_ids, start: since, end: until },
+      ending: :released,
+    }
+  })
+}
+
+spec fn is_release_of(booking: Booking, past: PastOutage) -> Bool {
+  past.ending is :released
+    and past.booking_number == booking.number
+    and past.outage.section_ids == booking.plan.section_ids
+    and booking.status == :released(past.outage.start, past.outage.end)
 }
 
 spec fn was_released_after_work_in(booking: Booking, span: DaySpan) -> Bool {
@@ -60,22 +77,22 @@ spec fn was_released_after_work_in(booking: Booking, span: DaySpan) -> Bool {
 }
 
 // The wire that was off at some time in the span, and that has since been handed back.
-pub fn State.handed_back_during(self, viewer: Viewer, span: DaySpan) -> List<Shutdown> {
+pub fn State.handed_back_during(self, _viewer: Viewer, span: DaySpan) -> List<PastOutage> {
   // It finds every such hand-back, and nothing else.
   claim every number: Int {
     if @bookings.row(number) is some(saved) {
       every index in 0..saved.history.size {
         if saved.hands_back_after_work_in(index, span) {
-          any shutdown in result { saved.is_shown_as(index, shutdown.booking) }
+          any part in result { saved.is_shown_as(index, part) }
         }
       }
     }
   }
 
-  claim every shutdown in result {
+  claim every part in result {
     any number: Int {
       @bookings.row(number) is some(saved) and any index in 0..saved.history.size {
-        saved.hands_back_after_work_in(index, span) and saved.is_shown_as(index, shutdown.booking)
+        saved.hands_back_after_work_in(index, span) and saved.is_shown_as(index, part)
       }
     }
   }
@@ -89,7 +106,7 @@ pub fn State.handed_back_during(self, viewer: Viewer, span: DaySpan) -> List<Shu
     }
   }
 
-  parts = recent.flat_map(saved => saved.parts_handed_back(span))
+  parts = recent.flat_map(saved => saved.parts_handed_back(span, @crew_of(saved.booking).name))
   prove every saved in recent {
     every index in 0..saved.history.size {
       if saved.hands_back_after_work_in(index, span) {
@@ -98,10 +115,10 @@ pub fn State.handed_back_during(self, viewer: Viewer, span: DaySpan) -> List<Shu
     }
   }
 
-  parts.map(part => Shutdown { ..@shutdown_for(viewer, part), is_handed_back: true })
+  parts
 }
 
-fn SavedBooking.parts_handed_back(self, span: DaySpan) -> List<Booking> {
+fn SavedBooking.parts_handed_back(self, span: DaySpan, crew_name: Str) -> List<PastOutage> {
   claim every index in 0..@history.size {
     if @hands_back_after_work_in(index, span) {
       any part in result { @is_shown_as(index, part) }
@@ -115,11 +132,16 @@ fn SavedBooking.parts_handed_back(self, span: DaySpan) -> List<Booking> {
   }
 
   (:off(since) | :released(since, _)) = @booking.status else return []
-  var parts = List<Booking>()
+  var parts = List<PastOutage>()
   for index, event in @history {
     if event.step is :handed_back and since < span.end and span.start < event.at {
-      plan = Plan { ..event.plan, section_ids: handed_back_by(@history, index) }
-      parts.push(Booking { ..@booking, plan, status: :released(since, event.at) })
+      outage = Outage { section_ids: handed_back_by(@history, index), start: since, end: event.at }
+      parts.push(PastOutage {
+        booking_number: @booking.number,
+        crew_name,
+        outage,
+        ending: :handed_back,
+      })
     }
   }
 
@@ -135,13 +157,14 @@ spec fn SavedBooking.hands_back_after_work_in(self, index: Int, span: DaySpan) -
 }
 
 // The part has the sections that the booking lost at that step, as off from the start until then.
-spec fn SavedBooking.is_shown_as(self, index: Int, part: Booking) -> Bool {
+spec fn SavedBooking.is_shown_as(self, index: Int, part: PastOutage) -> Bool {
   0 <= index < @history.size
-    and part.number == @booking.number
+    and part.ending is :handed_back
+    and part.booking_number == @booking.number
     and @booking.status is :off(since) | :released(since, _)
-    and part.status == :released(since, @history[index].at)
+    and (part.outage.start, part.outage.end) == (since, @history[index].at)
     and every id: Text {
-      part.plan.section_ids.has(id) == is_lost_at(@history, index, id)
+      part.outage.section_ids.has(id) == is_lost_at(@history, index, id)
     }
 }
 
@@ -176,8 +199,11 @@ pub fn State.with_history(self, viewer: Viewer, number: Int) -> (Shutdown, List<
 }
 
 fn State.shutdown_for(self, viewer: Viewer, booking: Booking) -> Shutdown {
-  crew = @crews.get(booking.crew_id) else panic("a booking's crew exists")
-  Shutdown { booking, crew: crew.details, may_act: viewer.acts_for(booking.crew_id) }
+  Shutdown { booking, crew: @crew_of(booking), may_act: viewer.acts_for(booking.crew_id) }
+}
+
+fn State.crew_of(self, booking: Booking) -> CrewDetails {
+  @crews.get(booking.crew_id)?.details else panic("a booking's crew exists")
 }
 
 // These are in the order of their numbers.

@@ -72,7 +72,8 @@ export query story(user: User, db: State, now: Now, number: Int) -> Story {
     }
   })
 
-  Story { book: book_for(db, viewer, now, [shutdown]), shutdown, happenings, pulse: pulse(now) }
+  book = book_for(db, viewer, now, shutdown.booking.plan.section_ids)
+  Story { book, shutdown, happenings, pulse: pulse(now) }
 }
 
 // `end` is the suspension's as it was after the step.

@@ -24,6 +24,7 @@ import ../share/crew { Crew, CrewDetails }
 import ../share/network {
   Code, Ends, Network, Route, RouteDetails, Section, SectionDetails, SectionIds,
 }
+import ../share/past_outage { PastOutage }
 import ../share/prague { DaySpan }
 import ../share/rest { DailyBreak, Reason, Suspension, SuspensionStep }
 import ../share/stops

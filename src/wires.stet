@@ -2,8 +2,9 @@
 import time
 import extra/text_order
 import server/backend { Now, User }
-import ../share/book { Book, Shutdown }
+import ../share/book { Book }
 import ../share/network { Network }
+import ../share/past_outage { PastOutage }
 import ../share/prague
 import ./state { State, Viewer }
 
@@ -21,24 +22,23 @@ export query open_book_view(user: User, db: State, now: Now) -> BookView {
 
 // `finished` is the wire that was off at some time that day, and has been released or handed back.
 // The book's suspensions go back to that day too.
-pub data DayView { day: time.Date, book: Book, finished: List<Shutdown>, pulse: Moment }
+pub data DayView { day: time.Date, book: Book, finished: List<PastOutage>, pulse: Moment }
 
 export query day_view(user: User, db: State, now: Now, wanted: time.Date?) -> DayView {
   viewer = db.viewer(user)
   day = wanted else prague.day_of(now)
   span = prague.span_of(day)
   finished = db.released_during(viewer, span) + db.handed_back_during(viewer, span)
-  var book = book_for(db, viewer, now, finished)
+  var book = book_for(db, viewer, now, finished.flat_map(it => it.outage.section_ids))
   book.suspensions = db.suspensions_from(viewer, min(span.start, book.now))
   DayView { day, book, finished, pulse: pulse(now) }
 }
 
 // The time goes by whole minutes, so that a page isn't redrawn each time that it asks.
-// `also_shown` is any old bookings that are sent with it, whose sections may have been removed.
-pub fn book_for(db: State, viewer: Viewer, now: Moment, also_shown: [Shutdown]) -> Book {
+// `also_named` is the sections of any old wire that's sent with it, which may have been removed.
+pub fn book_for(db: State, viewer: Viewer, now: Moment, also_named: [Text]) -> Book {
   var found = db.book(viewer, now.round_down(1m))
-  named = Set.of(also_shown.flat_map(it => it.booking.plan.section_ids)).keys()
-  removed = named.filter(id => found.network.section(id) is none)
+  removed = Set.of(also_named).keys().filter(id => found.network.section(id) is none)
   found.network.sections.append(db.sections_ever(viewer, removed))
   found.network = sorted(found.network)
   found

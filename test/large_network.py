@@ -189,7 +189,7 @@ def hand_back_widest():
     # Midnight may have passed meanwhile, and they were all off on the first day.
     days = [call("wires/day_view", wanted=str(datetime.date.today() + datetime.timedelta(days=n))) for n in (-1, 0, 1)]
     finished = max((day["finished"] for day in days), key=len)
-    assert [part["booking"]["plan"]["section_ids"] for part in finished] == [[id] for id in wire[:-1]]
+    assert [part["outage"]["section_ids"] for part in finished] == [[id] for id in wire[:-1]]
     call("history/month", wanted=None)
     call("switching/hand_back", seen=booking, ticked=wire[-1:])
     print("Slowest calls:", {name: round(seconds, 2) for name, seconds in slowest.items()})

@@ -2,7 +2,7 @@
 import icons { Icon }
 import time
 import ../../share/book { Book, Shutdown }
-import ../../share/picture { Picture, picture_at }
+import ../../share/picture { Picture, Standing, picture_at }
 import ../../share/prague
 import ../../share/words
 import ../../src/wires
@@ -21,8 +21,9 @@ view DiagramScreen(edit day: time.Date? = none, edit quarter: Int? = none) at "/
   // While another day is loading, this is still on the one that's shown.
   live chosen = time_in_address(@shown.day, @quarter, @book.now)
   live at = @chosen.moment(@book.now)
-  live shutdowns = @shown.finished + @book.open
-  live picture = picture_at(@book.lines(), @shutdowns.map(it => it.booking), @at, @book.now)
+  live finished = @shown.finished
+  live picture =
+    picture_at(@book.lines(), @book.open.map(it => it.booking), @at, @book.now, finished: @finished)
   live is_current = not is_out_of_date(@shown.pulse)
 
   <title>"Diagram"</title>
@@ -57,9 +58,8 @@ view DiagramScreen(edit day: time.Date? = none, edit quarter: Int? = none) at "/
   <Timeline
     day={@shown.day}
     chosen={@chosen}
-    now={@book.now}
-    network={@book.network}
-    shutdowns={@shutdowns}
+    book={@book}
+    finished={@finished}
     on.choose={(@day, @quarter) = value}
   />
   if @book.network.routes.is_empty() {
@@ -76,7 +76,7 @@ view DiagramScreen(edit day: time.Date? = none, edit quarter: Int? = none) at "/
     </div>
     <Legend/>
   }
-  <WhoIsThere book={@book} shutdowns={@shutdowns} picture={@picture}/>
+  <WhoIsThere book={@book} picture={@picture}/>
 }
 
 view LateNotice(book: Book, late: Shutdown) {
@@ -91,7 +91,7 @@ view LateNotice(book: Book, late: Shutdown) {
 }
 
 // This also has any section that's on no route, and so on no diagram.
-view WhoIsThere(book: Book, shutdowns: List<Shutdown>, picture: Picture) {
+view WhoIsThere(book: Book, picture: Picture) {
   live taken = book.network.sections.filter(it => picture.standing_of(it.id) is not none)
 
   if @taken.is_empty() { return }
@@ -103,26 +103,34 @@ view WhoIsThere(book: Book, shutdowns: List<Shutdown>, picture: Picture) {
           <span class="code">{section.details.code}</span>
           <div>{section.span()}<small>{words.distance(section.details.meters)}</small></div>
           <span class="row">
+            for past in picture.off_then.filter(it => it.outage.section_ids.has(section.id))
+                key past.booking_number {
+              <CrewBadge number={past.booking_number} crew={past.crew_name} standing={:off}/>
+            }
             for presence in picture.present.filter(
               it => it.booking.plan.section_ids.has(section.id)
             )
                 key presence.booking.number {
               number = presence.booking.number
-              shutdown = shutdowns.first_where(it => it.booking.number == number) else continue
-              <a
-                class="badge"
-                class.warning={presence.standing is :off}
-                class.danger={presence.standing is :held_up}
-                href="/book/{number}"
-              >
-                "#{number} {shutdown.crew.name}: {standing_text(presence.standing)}"
-              </a>
+              shutdown = book.shutdown(number) else continue
+              <CrewBadge number={number} crew={shutdown.crew.name} standing={presence.standing}/>
             }
           </span>
         </li>
       }
     </ul>
   </section>
+}
+
+view CrewBadge(number: Int, crew: Str, standing: Standing) {
+  <a
+    class="badge"
+    class.warning={standing is :off}
+    class.danger={standing is :held_up}
+    href="/book/{number}"
+  >
+    "#{number} {crew}: {standing_text(standing)}"
+  </a>
 }
 
 fn summary(book: Book, picture: Picture) -> Text {

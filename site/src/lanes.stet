@@ -1,29 +1,50 @@
 // Lays a day's bookings out as bars, in as few lanes as they fit.
-import ../../share/book { Shutdown }
-import ../../share/booking { Booking, forever }
+import ../../share/battery { Outage }
+import ../../share/book { Book, Shutdown }
+import ../../share/booking { Phase, forever }
+import ../../share/past_outage { PastOutage }
 import ../../share/prague { DaySpan }
 
-// `start` and `end` are cut to the day.
-pub data Bar { shutdown: Shutdown, start: Moment, end: Moment }
+// The outage is when the wire was really off, as far as that's known. `look` chooses the color.
+pub data Bar { number: Int, crew_name: Text, outage: Outage, look: Phase, standing: Text }
 
-// This is when the wire was really off, as far as that's known.
-fn hours_of(booking: Booking, now: Moment) -> (Moment, Moment) {
-  match booking.status {
-    :off(since) => (since, if booking.plan.end <= now { forever } else { booking.plan.end })
-    :released(since, until) => (since, until)
-    :booked | :canceled => (booking.plan.start, booking.plan.end)
+fn finished_bar(past: PastOutage) -> Bar {
+  Bar {
+    number: past.booking_number,
+    crew_name: past.crew_name,
+    outage: past.outage,
+    look: :released,
+    standing: past.ending.label,
   }
 }
 
-pub fn lanes_for(shutdowns: [Shutdown], day: DaySpan, now: Moment) -> List<List<Bar>> {
-  bars = shutdowns.map(shutdown => {
-    (start, end) = hours_of(shutdown.booking, now)
-    Bar { shutdown, start: max(start, day.start), end: min(end, day.end) }
-  })
+fn open_bar(shutdown: Shutdown, now: Moment) -> Bar {
+  booking = shutdown.booking
+  phase = booking.phase(now)
+  var outage = booking.plan.outage()
+  if booking.status is :off(since) { outage.start = since }
+  if phase is :overdue { outage.end = forever }
+  Bar {
+    number: booking.number,
+    crew_name: shutdown.crew.name,
+    outage,
+    look: phase,
+    standing: phase.label,
+  }
+}
+
+// Each bar is cut to the day.
+pub fn lanes_for(finished: [PastOutage], book: Book, day: DaySpan) -> List<List<Bar>> {
+  var bars = finished.map(finished_bar) + book.open.map(it => open_bar(it, book.now))
+  for edit bar in bars {
+    bar.outage.start = max(bar.outage.start, day.start)
+    bar.outage.end = min(bar.outage.end, day.end)
+  }
 
   var lanes = List<List<Bar>>()
-  for bar in bars.filter(it => it.start < it.end).sorted_by(it => it.start) {
-    if edit lanes.first_where(lane => lane[lane.size - 1].end <= bar.start) is some(lane) {
+  for bar in bars.filter(it => it.outage.start < it.outage.end).sorted_by(it => it.outage.start) {
+    if edit lanes.first_where(lane => lane[lane.size - 1].outage.end <= bar.outage.start)
+        is some(lane) {
       lane.push(bar)
     } else {
       lanes.push([bar])

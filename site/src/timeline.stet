@@ -1,8 +1,9 @@
 // A day's bookings, and the slider that chooses which moment the diagram shows.
 import icons { Icon }
 import time
-import ../../share/book { Shutdown }
+import ../../share/book { Book }
 import ../../share/network { Network }
+import ../../share/past_outage { PastOutage }
 import ../../share/prague { DaySpan }
 import ./diagram_time { DiagramTime, last_quarter }
 import ./lanes { Bar, lanes_for, percent_of }
@@ -11,13 +12,12 @@ import ./lanes { Bar, lanes_for, percent_of }
 pub view Timeline(
   day: time.Date,
   chosen: DiagramTime,
-  now: Moment,
-  network: Network,
-  shutdowns: List<Shutdown>,
+  book: Book,
+  finished: List<PastOutage>,
   on.choose: (time.Date?, Int?),
 ) {
   live span = prague.span_of(day)
-  live at = chosen.moment(now)
+  live at = chosen.moment(book.now)
   live quarter = prague.quarter_of_day(@at)
 
   <div class="card timeline">
@@ -58,10 +58,10 @@ pub view Timeline(
       />
       <div class="day">
         <Ticks span={@span}/>
-        for number, lane in lanes_for(shutdowns, @span, now) key number {
+        for number, lane in lanes_for(finished, book, @span) key number {
           <div class="lane">
-            for bar in lane key bar.shutdown.booking.number {
-              <BookingBar network={network} span={@span} now={now} bar={bar}/>
+            for bar in lane key bar.number {
+              <BookingBar network={book.network} span={@span} bar={bar}/>
             }
           </div>
         }
@@ -79,21 +79,15 @@ view Ticks(span: DaySpan) {
   </div>
 }
 
-view BookingBar(network: Network, span: DaySpan, now: Moment, bar: Bar) {
-  live booking = bar.shutdown.booking
-  live label = "#{@booking.number} {bar.shutdown.crew.name} · {network.codes(@booking.plan.section_ids).join(", ")}"
-  live standing = if bar.shutdown.is_handed_back {
-    "Handed back"
-  } else {
-    @booking.phase(now).label
-  }
+view BookingBar(network: Network, span: DaySpan, bar: Bar) {
+  live label = "#{bar.number} {bar.crew_name} · {network.codes(bar.outage.section_ids).join(", ")}"
 
   <a
-    class="bar is-{@booking.phase(now).name}"
-    href="/book/{@booking.number}"
-    data-tip="{@label} · {@standing}"
-    style.left="{percent_of(span, bar.start - span.start)}%"
-    style.width="{percent_of(span, bar.end - bar.start)}%"
+    class="bar is-{bar.look.name}"
+    href="/book/{bar.number}"
+    data-tip="{@label} · {bar.standing}"
+    style.left="{percent_of(span, bar.outage.start - span.start)}%"
+    style.width="{percent_of(span, bar.outage.end - bar.outage.start)}%"
   >
     {@label}
   </a>
