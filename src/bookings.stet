@@ -5,6 +5,7 @@ import server/backend { Tx }
 import ../share/blocks { Block }
 import ../share/book { Book }
 import ../share/booking { Booking, Plan }
+import ../share/network { Network }
 import ../share/request { Request, check_day_limit }
 import ./state { State }
 
@@ -38,7 +39,7 @@ export mutation change(edit db: State, edit tx: Tx, number: Int, typed: Edit<Req
 
     // A booking may ask for less even if it's held up or too long. Switching off checks again.
     if saved.plan.covers(plan.outage()) {
-      check_listed(book, plan)
+      check_listed(book.network, plan)
     } else {
       check_day_limit(plan.start, plan.end, tx.now)
       check_room(book, plan, except: number)
@@ -78,12 +79,12 @@ pub fn check_not_begun(saved: Booking, now: Moment) {
 }
 
 pub fn check_room(book: Book, plan: Plan, except: Int? = none) {
-  check_listed(book, plan)
+  check_listed(book.network, plan)
   refuse_if_blocked(book, book.blocks(plan.outage_from(book.now), except))
 }
 
-pub fn check_listed(book: Book, plan: Plan) {
-  if plan.section_ids.any(id => book.network.section(id) is none) {
+pub fn check_listed(network: Network, plan: Plan) {
+  if plan.section_ids.any(id => network.section(id) is none) {
     fail calls.invalid("One of those sections has been removed from the network.")
   }
 }

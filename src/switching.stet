@@ -51,7 +51,11 @@ export mutation release(edit db: State, edit tx: Tx, seen: Seen<Booking>) {
   saved = db.booking_to_change(db.changer(tx), number)
   since = off_since(saved)
   seen.check_unchanged(saved)
-  db.record(tx, number, :released, saved.plan, :released(since, tx.now))
+  record_release(edit db, tx, number, saved.plan, since)
+}
+
+fn record_release(edit db: State, tx: Tx, number: Int, plan: Plan, since: Moment) {
+  db.record(tx, number, :released, plan, :released(since, tx.now))
 }
 
 // Ticking all that remain is an ordinary release.
@@ -80,10 +84,13 @@ export mutation hand_back(edit db: State, edit tx: Tx, seen: Seen<Booking>, tick
   seen.check_unchanged(saved)
   remaining = Plan { ..saved.plan, section_ids: request.read_hand_back(saved.plan, ticked) }
   if remaining.section_ids.is_empty() {
-    db.record(tx, number, :released, saved.plan, :released(since, tx.now))
+    record_release(edit db, tx, number, saved.plan, since)
   } else {
     prove saved.plan.section_ids.has(ticked[0]) and not remaining.section_ids.has(ticked[0])
-    check_listed(db.book(viewer, tx.now), remaining)
+
+    // This never refuses, since an open booking's sections stay listed. But that rule is proved for
+    // any saved rows at all, so each step that saves other sections has to look.
+    check_listed(db.network(viewer), remaining)
     db.record(tx, number, :handed_back, remaining, saved.status)
   }
 }
