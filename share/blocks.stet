@@ -1,6 +1,7 @@
 // Finds what stands in a request's way: the route, the stretch, and the other bookings in it.
 import ./battery { Line, Outage, Peak, is_passable, peaks_of, runs_through }
-import ./request { exceeds_day_limit, typable_end, typable_start }
+import ./day_limit { exceeds_day_limit }
+import ./hours { typable_end, typable_start }
 import ./rest { Rests }
 import ./stretches { Stretch, is_measured, stretches_on }
 

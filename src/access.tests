@@ -4,8 +4,9 @@ import server/access_test { Customer }
 import server/scenarios { Reply, TestClient, anonymous, checkpoint }
 import server/two_worlds
 import ../share/booking { Booking }
+import ../share/hours { Hours }
 import ../share/network { Ends, Route, RouteDetails, SectionDetails }
-import ../share/request { Hours, Request }
+import ../share/request { Request }
 import ../share/times { hour }
 import ./account { joined, mailed_code, signed_in }
 import ./depot { Depot, book_of, crew_of, in_new_crew, seen_by }

@@ -5,8 +5,9 @@ import server/backend { Tx }
 import ../share/blocks { Block }
 import ../share/book { Book }
 import ../share/booking { Booking, Plan }
+import ../share/day_limit { booking_limit }
 import ../share/network { Network }
-import ../share/request { Request, check_day_limit }
+import ../share/request { Request }
 import ./state { State }
 
 // Returns the booking's number.
@@ -14,7 +15,7 @@ export mutation reserve(edit db: State, edit tx: Tx, crew_id: Text, request: Req
   viewer = db.changer(tx)
   db.check_acts_for(viewer, crew_id)
   plan = request.read(tx.now)
-  check_day_limit(plan.start, plan.end, tx.now)
+  booking_limit(plan.start).check(plan.end, tx.now)
   check_room(db.book(viewer, tx.now), plan)
   db.add_booking(tx, crew_id, plan)
 }
@@ -41,7 +42,7 @@ export mutation change(edit db: State, edit tx: Tx, number: Int, typed: Edit<Req
     if saved.plan.covers(plan.outage()) {
       check_listed(book.network, plan)
     } else {
-      check_day_limit(plan.start, plan.end, tx.now)
+      booking_limit(plan.start).check(plan.end, tx.now)
       check_room(book, plan, except: number)
     }
 

@@ -6,8 +6,9 @@ import calls { Edit, Seen }
 import server/scenarios { TestClient, checkpoint, wait }
 import ../share/book { Book }
 import ../share/booking { Booking }
+import ../share/hours { Hours }
 import ../share/prague
-import ../share/request { Hours, Request }
+import ../share/request { Request }
 import ../share/rest { Suspension }
 import ../share/times { at, clock, hour }
 import ../share/crew { CrewDetails }

@@ -2,7 +2,8 @@
 import calls { Seen }
 import test_tabs { BrowserTab, css, open_blank_tab }
 import server/scenarios { becomes_true, wait }
-import ../share/request { Hours, Request }
+import ../share/hours { Hours }
+import ../share/request { Request }
 import ../share/times { at, hour }
 import ./account { sign_in_by_form, signed_in }
 import ./depot { Depot, crew_of, in_new_crew }

@@ -1,8 +1,9 @@
 // Which moment the diagram shows while time passes.
 import test_tabs { BrowserTab, css }
 import server/scenarios { checkpoint, move_clock, wait }
+import ../share/hours { Hours }
 import ../share/prague
-import ../share/request { Hours, Request }
+import ../share/request { Request }
 import ../share/times { at, hour }
 import ./depot { Depot, crew_of, wait_until }
 import ./main { play }

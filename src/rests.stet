@@ -2,9 +2,10 @@
 import calls { Seen }
 import time
 import server/backend { Staff, Tx }
+import ../share/hours { Hours }
 import ../share/network { Route }
-import ../share/request { Hours, read_break, read_suspension_end }
 import ../share/rest { DailyBreak, Reason, Suspension }
+import ../share/rest_hours { read_break, read_suspension, read_suspension_end }
 import ./bookings { check_all_still_fit, current_book }
 import ./state { State }
 
@@ -40,7 +41,7 @@ export mutation suspend(
   reason: Reason,
 ) {
   route = db.route_to_change(staff, route_id)
-  (start, end) = hours.read_suspension(tx.now)
+  (start, end) = read_suspension(hours, tx.now)
   db.add_suspension(staff, tx, route, reason, start, end)
 }
 

@@ -4,7 +4,8 @@ import calls { Edit }
 import tasks
 import test_tabs { css }
 import server/scenarios { becomes_true, wait }
-import ../share/request { Hours, Request }
+import ../share/hours { Hours }
+import ../share/request { Request }
 import ../share/times { at, clock, hour }
 import ./account { joined }
 import ./depot { Depot, book_of, crew_of }

@@ -5,7 +5,7 @@ import server/backend { Tx }
 import ../share/booking { Booking, Plan }
 import ../share/network { SectionIds }
 import ../share/prague
-import ../share/request
+import ../share/while_off { read_extension, read_hand_back }
 import ./bookings { check_listed, check_not_begun, check_room, refuse_if_blocked }
 import ./state { State }
 
@@ -37,7 +37,7 @@ export mutation extend(
   saved = db.booking_to_change(viewer, number)
   _ = off_since(saved)
   seen.check_unchanged(saved)
-  end = request.read_extension(saved.plan, day, clock, tx.now)
+  end = read_extension(saved.plan, day, clock, tx.now)
 
   // The hours that it already has aren't in question.
   added = Plan { ..saved.plan, start: saved.plan.end, end }
@@ -82,7 +82,7 @@ export mutation hand_back(edit db: State, edit tx: Tx, seen: Seen<Booking>, tick
   saved = db.booking_to_change(viewer, number)
   since = off_since(saved)
   seen.check_unchanged(saved)
-  remaining = Plan { ..saved.plan, section_ids: request.read_hand_back(saved.plan, ticked) }
+  remaining = Plan { ..saved.plan, section_ids: read_hand_back(saved.plan, ticked) }
   if remaining.section_ids.is_empty() {
     record_release(edit db, tx, number, saved.plan, since)
   } else {

@@ -3,8 +3,9 @@ import ../../share/battery { Line, Outage, peaks_of }
 import ../../share/blocks { Block, next_free_start }
 import ../../share/book { Book }
 import ../../share/booking { Booking }
+import ../../share/day_limit { booking_limit }
+import ../../share/hours { Hours }
 import ../../share/picture { Picture, picture_at }
-import ../../share/request { Hours, check_day_limit }
 import ../../share/stretches { stretches_on }
 
 // A free slot that's further off than this is no help to anyone.
@@ -63,7 +64,7 @@ pub fn typed_period(
 fn read_request(section_ids: [Text], hours: Hours, now: Moment, changing: Booking?) -> Outage {
   (start, end) = hours.read(now, changing?.plan.start)
   asked = Outage { section_ids, start, end }
-  if not is_nothing_new(asked, changing) { check_day_limit(start, end, now) }
+  if not is_nothing_new(asked, changing) { booking_limit(start).check(end, now) }
   asked
 }
 

@@ -8,9 +8,10 @@ import time
 import widgets/combobox { MultiSelect, Option }
 import ../../share/book { Book }
 import ../../share/booking { Booking }
+import ../../share/hours { Hours }
 import ../../share/network { Network, Section, SectionIds }
 import ../../share/prague
-import ../../share/request { Hours, Request }
+import ../../share/request { Request }
 import ./broken_routes { all_join_up }
 import ./layout { Field, PeriodLine, RemovedSections }
 import ./preview { Verdict, preview_of, typed_period }

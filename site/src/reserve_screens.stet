@@ -6,8 +6,9 @@ import time
 import widgets/toasts
 import ../../share/book { Book }
 import ../../share/booking { Booking }
+import ../../share/hours { Hours }
 import ../../share/prague { quarter_hour }
-import ../../share/request { Hours, Request }
+import ../../share/request { Request }
 import ../../src/account
 import ../../src/bookings
 import ../../src/crews
@@ -28,6 +29,7 @@ view ReserveScreen(day: time.Date? = none, quarter: Int? = none) at "/reserve" i
     :later(at) => at
     :past(_) | :present => @book.now.round_down(quarter_hour)
   }
+
   var draft = Draft<Request>.blank().preset((edit new) => new.hours.set(Hours(@start, @start + 2h)))
 
   <title>"Reserve wire"</title>

@@ -3,10 +3,11 @@ import calls
 import editing { Draft }
 import time
 import widgets/dialog
+import ../../share/hours { Hours }
 import ../../share/network { Route }
 import ../../share/prague { quarter_hour }
-import ../../share/request { Hours, read_break, read_suspension_end }
 import ../../share/rest { Reason, Suspension }
+import ../../share/rest_hours { read_break, read_suspension, read_suspension_end }
 import ../../src/rests
 import ./layout { Field, PeriodLine }
 import ./request_form { HoursFields }
@@ -118,7 +119,7 @@ type Typed = period(start: Moment, end: Moment) | invalid(reason: Text)
 
 fn typed_hours(hours: Hours?, now: Moment) -> Typed {
   typed = hours else return :invalid("Fill in the start and the end.")
-  (start, end) = typed.read_suspension(now) catch refusal { return :invalid(refusal.message) }
+  (start, end) = read_suspension(typed, now) catch refusal { return :invalid(refusal.message) }
   :period(start, end)
 }
 

@@ -7,9 +7,10 @@ import widgets/dialog
 import widgets/toasts
 import ../../share/book { Book, Shutdown }
 import ../../share/booking { Booking, Plan }
+import ../../share/day_limit { extension_limit, latest_end }
 import ../../share/network { Section }
 import ../../share/prague { quarter_hour }
-import ../../share/request { extension_limit, latest_end, read_extension, read_hand_back }
+import ../../share/while_off { read_extension, read_hand_back }
 import ../../share/words
 import ../../src/bookings
 import ../../src/switching
@@ -173,7 +174,7 @@ view ExtensionFields(plan: Plan, now: Moment) {
   var day: time.Date? = prague.day_of(@suggested)
   var clock: time.TimeOfDay? = prague.time_of(@suggested)
   live typed = read_typed(plan, @day, @clock, now)
-  live limit = extension_limit(now)
+  live limit = extension_limit(now).text(now)
 
   <div class="field-pair">
     <Field label="Last day" name="day" type="date" value={edit @day} required/>
