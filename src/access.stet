@@ -122,6 +122,10 @@ fn State.saved_sections(self, ids: [Text]) -> List<Section> {
   })
 }
 
+pub fn State.has_section(self, _dispatcher: Staff, id: Str) -> Bool {
+  @sections.get(id) is some(saved) and not saved.is_removed
+}
+
 pub fn State.section_to_change(self, _dispatcher: Staff, id: Str) -> SectionDetails {
   if @sections.get(id) is some(saved) and not saved.is_removed { return saved.details }
   fail calls.not_found("That section has been removed.")

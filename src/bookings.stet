@@ -94,15 +94,3 @@ pub fn refuse_if_blocked(book: Book, blocks: [Block]) {
   if blocks.is_empty() { return }
   fail calls.invalid(blocks.map(block => book.explain(block)).join(" ")).with_code("blocked")
 }
-
-pub fn current_book(db: State, tx: Tx) -> Book { db.book(db.changer(tx), tx.now) }
-
-// A mutation that changes the network or a rest calls this afterward, with the book as it was. If
-// it fails, the change is undone.
-pub fn check_all_still_fit(before: Book, db: State, tx: Tx) {
-  book = current_book(db, tx)
-  block = book.misfit(before) else return
-  fail calls.invalid(
-    "That leaves no room for {book.mention_all(block.numbers)}. {book.describe(block)}"
-  ).with_code("blocked")
-}

@@ -2,7 +2,7 @@
 import calls { Edit, Seen }
 import server/backend { Staff, Tx }
 import ../share/network { Route, RouteDetails }
-import ./bookings { check_all_still_fit, current_book }
+import ./network_change { change_if_all_fit }
 import ./state { State }
 
 export mutation add(staff: Staff, edit db: State, edit tx: Tx, details: RouteDetails) -> Text {
@@ -31,11 +31,9 @@ export mutation remove(staff: Staff, edit db: State, seen: Seen<Route>) {
 
 fn save(staff: Staff, edit db: State, tx: Tx, id: Str, details: RouteDetails) {
   if details.section_ids.is_empty() { fail calls.invalid("A route needs at least one section.") }
-  before = current_book(db, tx)
-  if details.section_ids.any(section_id => before.network.section(section_id) is none) {
+  if details.section_ids.any(section_id => not db.has_section(staff, section_id)) {
     fail calls.invalid("One of those sections has been removed. Take it off the route.")
   }
 
-  db.put_route(staff, id, details)
-  check_all_still_fit(before, db, tx)
+  change_if_all_fit(edit db, tx, draft => draft.put_route(staff, id, details))
 }

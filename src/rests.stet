@@ -6,7 +6,7 @@ import ../share/hours { Hours }
 import ../share/network { Route }
 import ../share/rest { DailyBreak, Reason, Suspension }
 import ../share/rest_hours { read_break, read_suspension, read_suspension_end }
-import ./bookings { check_all_still_fit, current_book }
+import ./network_change { change_if_all_fit }
 import ./state { State }
 
 export mutation set_break(
@@ -26,9 +26,7 @@ export mutation remove_break(staff: Staff, edit db: State, edit tx: Tx, seen: Se
 
 fn save_break(staff: Staff, edit db: State, tx: Tx, seen: Seen<Route>, daily_break: DailyBreak?) {
   seen.check_unchanged(db.route_to_change(staff, seen.value.id))
-  before = current_book(db, tx)
-  db.put_break(staff, seen.value.id, daily_break)
-  check_all_still_fit(before, db, tx)
+  change_if_all_fit(edit db, tx, draft => draft.put_break(staff, seen.value.id, daily_break))
 }
 
 // This only adds rest, so it isn't checked for room.
@@ -56,16 +54,17 @@ export mutation change_end(
   saved = open_suspension(staff, db, tx.now, seen)
   end = read_suspension_end(saved.start, day, clock, tx.now)
   if end == saved.end { return }
-  before = current_book(db, tx)
-  db.record_suspension(staff, tx, seen.value.number, :end_changed, Suspension { ..saved, end })
-  check_all_still_fit(before, db, tx)
+  (number, moved) = (seen.value.number, Suspension { ..saved, end })
+  change_if_all_fit(edit db, tx, draft => {
+    draft.record_suspension(staff, tx, number, :end_changed, moved)
+  })
 }
 
 export mutation call_off(staff: Staff, edit db: State, edit tx: Tx, seen: Seen<Suspension>) {
   called_off = Suspension { ..open_suspension(staff, db, tx.now, seen), called_off_at: tx.now }
-  before = current_book(db, tx)
-  db.record_suspension(staff, tx, seen.value.number, :called_off, called_off)
-  check_all_still_fit(before, db, tx)
+  change_if_all_fit(edit db, tx, draft => {
+    draft.record_suspension(staff, tx, seen.value.number, :called_off, called_off)
+  })
 }
 
 fn open_suspension(staff: Staff, db: State, now: Moment, seen: Seen<Suspension>) -> Suspension {

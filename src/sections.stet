@@ -4,7 +4,7 @@ import server/backend { Staff, Tx }
 import ../share/book { Book }
 import ../share/network { Section, SectionDetails }
 import ../share/words
-import ./bookings { check_all_still_fit, current_book }
+import ./network_change { change_if_all_fit }
 import ./state { SavedSection, State }
 
 export mutation add(staff: Staff, edit db: State, edit tx: Tx, details: SectionDetails) -> Text {
@@ -21,9 +21,7 @@ export mutation change(
   typed: Edit<SectionDetails>,
 ) -> SectionDetails {
   details = typed.over(db.section_to_change(staff, id))
-  before = current_book(db, tx)
-  db.put_section(staff, id, SavedSection { details })
-  check_all_still_fit(before, db, tx)
+  change_if_all_fit(edit db, tx, draft => draft.put_section(staff, id, SavedSection { details }))
   details
 }
 
@@ -31,7 +29,7 @@ export mutation remove(staff: Staff, edit db: State, edit tx: Tx, seen: Seen<Sec
   id = seen.value.id
   details = db.section_to_change(staff, id)
   seen.check_unchanged(Section { id, details })
-  check_unused(current_book(db, tx), id)
+  check_unused(db.book(db.changer(tx), tx.now), id)
   db.put_section(staff, id, SavedSection { details, is_removed: true })
 }
 

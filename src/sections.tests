@@ -6,6 +6,7 @@ import ./depot { Depot, book_of, crew_of }
 import ./main { play }
 import ./wires
 import ./bus_routes
+import ./bookings
 
 with scenarios
 
