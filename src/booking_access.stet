@@ -53,16 +53,22 @@ pub fn State.released_during(self, _viewer: Viewer, span: DaySpan) -> List<PastO
 
   prove every booking in recent { @is_saved(booking) }
 
-  recent.filter_map(booking => {
-    :released(since, until) = booking.status else return none
-    if until <= span.start or span.end <= since { return none }
-    PastOutage {
-      booking_number: booking.number,
-      crew_name: @crew_of(booking).name,
-      outage: Outage { section_ids: booking.plan.section_ids, start: since, end: until },
-      ending: :released,
-    }
-  })
+  finished = recent.filter(
+    booking => booking.status is :released(since, until) and span.start < until and since < span.end
+  )
+  finished.map(booking => @release_of(booking))
+}
+
+fn State.release_of(self, booking: Booking) -> PastOutage {
+  claim is_release_of(booking, result)
+
+  :released(since, until) = booking.status else panic("only released bookings are passed")
+  PastOutage {
+    booking_number: booking.number,
+    crew_name: @crew_of(booking).name,
+    outage: Outage { section_ids: booking.plan.section_ids, start: since, end: until },
+    ending: :released,
+  }
 }
 
 spec fn is_release_of(booking: Booking, past: PastOutage) -> Bool {
