@@ -4,7 +4,6 @@ import editing { Draft }
 import icons { Icon }
 import locale
 import text_search
-import time
 import widgets/combobox { MultiSelect, Option }
 import ../../share/book { Book }
 import ../../share/booking { Booking }
@@ -14,6 +13,7 @@ import ../../share/prague
 import ../../share/request { Request }
 import ./broken_routes { all_join_up }
 import ./layout { Field, PeriodLine, RemovedSections }
+import ./period_fields { HoursFields }
 import ./preview { Verdict, preview_of, typed_period }
 import ./shutdown_card { CrewLine, RestsNeeded }
 import ./strip { Legend, RouteStrip }
@@ -89,33 +89,6 @@ view SectionChips(network: Network, picked: List<Text>, on.change: List<Text>) {
       on.search={@typed = value}
       on.change={on.change(value.map(option => option.value))}
     />
-  </div>
-}
-
-pub view HoursFields(edit hours: Draft<Hours>) {
-  // The last day moves with the first, so that choosing another day doesn't stretch the booking.
-  fn move_to(day: time.Date?) {
-    first_day = day else return
-    nights = match (@hours.start_day.value(), @hours.end_day.value()) {
-      (some(first), some(last)) => max(0, time.days_between(first, last))
-      else => 0
-    }
-
-    @hours.start_day.set(first_day)
-    @hours.end_day.set(first_day.plus_days(nights) else first_day)
-  }
-
-  <div class="field-pair">
-    <Field
-      label="First day"
-      type="date"
-      value={@hours.start_day.value()}
-      on.change={move_to(value)}
-      required
-    />
-    <Field label="Start" type="time" step="900" value={edit @hours.start_time} required/>
-    <Field label="Last day" type="date" value={edit @hours.end_day} required/>
-    <Field label="End" type="time" step="900" value={edit @hours.end_time} required/>
   </div>
 }
 

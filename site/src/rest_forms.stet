@@ -9,8 +9,8 @@ import ../../share/prague { quarter_hour }
 import ../../share/rest { Reason, Suspension }
 import ../../share/rest_hours { read_break, read_suspension, read_suspension_end }
 import ../../src/rests
-import ./layout { Field, PeriodLine }
-import ./request_form { HoursFields }
+import ./layout { Field }
+import ./period_fields { EndFields, HoursFields, PeriodNote, TypedPeriod }
 
 pub view BreakForm(route: Route, on.close) {
   var start: time.TimeOfDay? = route.daily_break?.start
@@ -89,8 +89,6 @@ pub view SuspendForm(route: Route, now: Moment, on.close) {
 }
 
 pub view EndForm(suspension: Suspension, route: Str, now: Moment, on.close) {
-  var day: time.Date? = prague.day_of(suspension.end)
-  var clock: time.TimeOfDay? = prague.time_of(suspension.end)
   live decision = calls.deciding_on(suspension)
 
   <dialog.Dialog aria-label="Change a suspension's end" on.close={on.close()}>
@@ -102,11 +100,12 @@ pub view EndForm(suspension: Suspension, route: Str, now: Moment, on.close) {
       }
     >
       <h2>"Suspend route {route} until"</h2>
-      <div class="field-pair">
-        <Field label="Last day" name="day" type="date" value={edit @day} required/>
-        <Field label="New end" name="clock" type="time" step="900" value={edit @clock} required/>
-      </div>
-      <PeriodNote typed={typed_end(suspension.start, @day, @clock, now)} now={now}/>
+      <EndFields
+        start={suspension.start}
+        suggested={suspension.end}
+        now={now}
+        read_end={(day, clock) => read_suspension_end(suspension.start, day, clock, now)}
+      />
       <footer>
         <button type="button" on.click={on.close()}>"Cancel"</button>
         <button class="primary">"Save"</button>
@@ -115,28 +114,8 @@ pub view EndForm(suspension: Suspension, route: Str, now: Moment, on.close) {
   </dialog.Dialog>
 }
 
-type Typed = period(start: Moment, end: Moment) | invalid(reason: Text)
-
-fn typed_hours(hours: Hours?, now: Moment) -> Typed {
+fn typed_hours(hours: Hours?, now: Moment) -> TypedPeriod {
   typed = hours else return :invalid("Fill in the start and the end.")
   (start, end) = read_suspension(typed, now) catch refusal { return :invalid(refusal.message) }
   :period(start, end)
-}
-
-fn typed_end(start: Moment, day: time.Date?, clock: time.TimeOfDay?, now: Moment) -> Typed {
-  (some(last_day), some(typed)) = (day, clock) else return :invalid("Fill in the new end.")
-  end = read_suspension_end(start, last_day, typed, now) catch refusal {
-    return :invalid(refusal.message)
-  }
-
-  :period(start, end)
-}
-
-view PeriodNote(typed: Typed, now: Moment) {
-  <div role="status">
-    match typed {
-      :period(start, end) => <PeriodLine start={start} end={end} now={now}/>
-      :invalid(reason) => <p class="alert">{reason}</p>
-    }
-  </div>
 }

@@ -6,7 +6,7 @@ import time
 import widgets/dialog
 import widgets/toasts
 import ../../share/book { Book, Shutdown }
-import ../../share/booking { Booking, Plan }
+import ../../share/booking { Booking }
 import ../../share/day_limit { extension_limit, latest_end }
 import ../../share/network { Section }
 import ../../share/prague { quarter_hour }
@@ -14,7 +14,7 @@ import ../../share/while_off { read_extension, read_hand_back }
 import ../../share/words
 import ../../src/bookings
 import ../../src/switching
-import ./layout { Field, PeriodLine }
+import ./period_fields { EndFields }
 
 pub view Actions(book: Book, shutdown: Shutdown, is_held_up: Bool) {
   live booking = shutdown.booking
@@ -114,7 +114,16 @@ pub view Actions(book: Book, shutdown: Shutdown, is_held_up: Bool) {
       // allow(unchecked-edit): the booking that was seen goes with the new end.
       <form on.submit={await extend(form)}>
         <h2>"Keep the wire off until"</h2>
-        <ExtensionFields plan={@booking.plan} now={book.now}/>
+        <EndFields
+          start={@booking.plan.start}
+          suggested={min(
+            max(@booking.plan.end, book.now.round_up(quarter_hour)) + 1h,
+            latest_end(book.now),
+          )}
+          now={book.now}
+          read_end={(day, clock) => read_extension(@booking.plan, day, clock, book.now)}
+          limit={extension_limit(book.now).text(book.now)}
+        />
         <footer>
           <button type="button" on.click={@is_extending = false}>"Back"</button>
           <button class="primary">"Extend it"</button>
@@ -167,35 +176,6 @@ view HandBackForm(sections: List<Section>, on.hand_back: List<Text>, on.close) {
       </footer>
     </form>
   </dialog.Dialog>
-}
-
-view ExtensionFields(plan: Plan, now: Moment) {
-  live suggested = min(max(plan.end, now.round_up(quarter_hour)) + 1h, latest_end(now))
-  var day: time.Date? = prague.day_of(@suggested)
-  var clock: time.TimeOfDay? = prague.time_of(@suggested)
-  live typed = read_typed(plan, @day, @clock, now)
-  live limit = extension_limit(now).text(now)
-
-  <div class="field-pair">
-    <Field label="Last day" name="day" type="date" value={edit @day} required/>
-    <Field label="New end" name="clock" type="time" step="900" value={edit @clock} required/>
-  </div>
-  <div class="stack" role="status">
-    match @typed {
-      :ends(end) => <PeriodLine start={plan.start} end={end} now={now}/>
-      :invalid(reason) => <p class="alert">{reason}</p>
-    }
-    if not (@typed is :invalid(said) and said.contains(@limit)) {
-      <small class="muted">{@limit}</small>
-    }
-  </div>
-}
-
-type Extension = ends(Moment) | invalid(reason: Text)
-
-fn read_typed(plan: Plan, day: time.Date?, clock: time.TimeOfDay?, now: Moment) -> Extension {
-  (some(last_day), some(end)) = (day, clock) else return :invalid("Fill in the new end.")
-  :ends(read_extension(plan, last_day, end, now) catch refusal { return :invalid(refusal.message) })
 }
 
 // Another crew may release a moment later, so a shared section is no safer than the rest.
