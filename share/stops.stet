@@ -1,8 +1,19 @@
 // Works out which way a bus drives each section, since a section is listed just one way round.
 import text_search
-import ./network { Ends, Section }
+import ./network { Ends, Network, Section }
 
 pub data Pass { section: Section, from: Text, to: Text, joins_previous: Bool }
+
+// A route as its buses drive it.
+pub data Course { passes: List<Pass>, ends: Ends }
+
+// This leaves out any section that has been removed.
+pub fn Course.new(network: Network, section_ids: [Text], ends: Ends) -> Course {
+  Course { passes: passes(network.sections_with(section_ids)), ends }
+}
+
+// Returns none if the route joins up.
+pub fn Course.warning(self) -> Text? { break_in(@passes, @ends) }
 
 pub fn passes(sections: [Section]) -> List<Pass> {
   claim is_walk_along(sections, result)

@@ -1,17 +1,14 @@
 // A route that doesn't join up may run under wire that it doesn't list, and the app can't tell
 // which.
 import ../../share/network { Network }
-import ../../share/stops
+import ../../share/stops { Course }
 
 data BrokenRoute { key name: Text, warning: Text }
 
 fn broken_routes(network: Network) -> List<BrokenRoute> {
   network.routes.filter_map(route => {
-    walked = stops.passes(network.sections_with(route.details.section_ids))
-    BrokenRoute {
-      name: route.details.name,
-      warning: try stops.break_in(walked, route.details.ends),
-    }
+    course = Course(network, route.details.section_ids, route.details.ends)
+    BrokenRoute { name: route.details.name, warning: try course.warning() }
   })
 }
 

@@ -1,7 +1,7 @@
 // The network as the dispatcher has listed it.
 import icons { Icon }
 import ../../share/network { Network, Route }
-import ../../share/stops
+import ../../share/stops { Course }
 import ../../share/words
 import ../../src/account
 import ../../src/history
@@ -59,13 +59,13 @@ view NetworkScreen(edit past: u32 = past_at_a_time) at "/network" in Shell {
 view RouteCard(network: Network, route: Route, now: Moment, may_change: Bool) {
   var is_setting_break = false
   var is_suspending = false
-  live walked = stops.passes(network.sections_with(route.details.section_ids))
-  live length = @walked.sum(pass => pass.section.details.meters)
+  live course = Course(network, route.details.section_ids, route.details.ends)
+  live length = @course.passes.sum(pass => pass.section.details.meters)
 
   <li class="card stack route-card">
     <div class="route-title">
       <span class="route-number">{route.details.name}</span>
-      <h2>{stops.termini(@walked)}</h2>
+      <h2>{stops.termini(@course.passes)}</h2>
       if may_change {
         <a
           class="button ghost icon small end"
@@ -77,13 +77,15 @@ view RouteCard(network: Network, route: Route, now: Moment, may_change: Bool) {
       }
     </div>
     <p class="codes">
-      for at, pass in @walked key at { <span class="code">{pass.section.details.code}</span> }
+      for at, pass in @course.passes key at {
+        <span class="code">{pass.section.details.code}</span>
+      }
     </p>
     <p class="two-lines">
       <span><b>{words.distance(route.details.battery)}</b> " on batteries"</span>
       <small>"{words.distance(@length)} long · {route.details.ends.label}"</small>
     </p>
-    if stops.break_in(@walked, route.details.ends) is some(warning) {
+    if @course.warning() is some(warning) {
       <p class="alert warning">{warning}</p>
     }
     <p class="with-icon daily-break">

@@ -9,7 +9,7 @@ import extra/sortable { Sortable }
 import widgets/combobox
 import widgets/dialog
 import ../../share/network { Ends, Network, Route, RouteDetails, Section, SectionIds }
-import ../../share/stops { Pass }
+import ../../share/stops { Course, Pass }
 import ../../share/words
 import ../../src/bus_routes
 import ../../src/wires
@@ -161,8 +161,8 @@ fn suggestions(network: Network, walked: [Pass], typed: Str) -> List<Section> {
 
 view SectionOrder(network: Network, ids: List<Text>, ends: Ends, on.change: SectionIds) {
   var typed = ""
-  live walked = stops.passes(network.sections_with(ids))
-  live steps = steps_for(@walked)
+  live course = Course(network, ids, ends)
+  live steps = steps_for(@course.passes)
 
   fn set(new_ids: List<Text>) {
     on.change(SectionIds.of(new_ids) else fail calls.invalid("That's too many sections."))
@@ -193,14 +193,14 @@ view SectionOrder(network: Network, ids: List<Text>, ends: Ends, on.change: Sect
         />
       }
     </Sortable>
-    if stops.break_in(@walked, ends) is some(warning) { <p class="alert warning">{warning}</p> }
+    if @course.warning() is some(warning) { <p class="alert warning">{warning}</p> }
     <RemovedSections network={network} ids={ids} on.change={set(value)}/>
     <combobox.Combobox
       aria-label="Add the next section"
       placeholder="Add the next section, by its number or a stop"
       mode={:auto_highlight}
       text={@typed}
-      options={suggestions(network, @walked, @typed)}
+      options={suggestions(network, @course.passes, @typed)}
       on.input={@typed = value}
       on.pick={
         set(@steps.map(step => step.pass.section.id) + [value.id])

@@ -6,7 +6,7 @@ import ../../share/network { Route }
 import ../../share/picture { Picture, Standing }
 import ../../share/prague
 import ../../share/rest { Rests }
-import ../../share/stops { Pass }
+import ../../share/stops { Course, Pass }
 import ../../share/stretches { Stretch, stretches_on }
 import ../../share/words
 
@@ -26,7 +26,7 @@ pub view RouteStrip(
   on.pick: Text,
 ) {
   live line = book.line(route)
-  live walked = stops.passes(book.network.sections_with(route.details.section_ids))
+  live course = Course(book.network, route.details.section_ids, route.details.ends)
   live gaps = stretches_on(@line, picture.dead + (picked else []))
   live service = picture.service_of(@line)
 
@@ -34,7 +34,7 @@ pub view RouteStrip(
     <div class="heading">
       <div class="route-title">
         <span class="route-number">{route.details.name}</span>
-        <h3>{stops.termini(@walked)}</h3>
+        <h3>{stops.termini(@course.passes)}</h3>
       </div>
       <Gauge
         line={@line}
@@ -51,7 +51,7 @@ pub view RouteStrip(
       </p>
     }
     <ol>
-      for position, pass in @walked key position {
+      for position, pass in @course.passes key position {
         <Leg
           pass={pass}
           standing={picture.standing_of(pass.section.id)}
@@ -64,7 +64,7 @@ pub view RouteStrip(
         </Leg>
       }
       <li class="terminus">
-        <span class="stop">{@walked.last()?.to else ""}</span><span class="dot"></span>
+        <span class="stop">{@course.passes.last()?.to else ""}</span><span class="dot"></span>
       </li>
     </ol>
   </section>
