@@ -4,7 +4,6 @@ import widgets/dialog
 import ../../share/booking { Booking, Plan }
 import ../../share/day_limit { extension_limit, latest_end }
 import ../../share/prague { quarter_hour }
-import ../../share/while_off { read_extension }
 import ../../src/switching
 import ./period_fields { EndFields }
 
@@ -19,10 +18,9 @@ pub view ExtendForm(plan: Plan, now: Moment, decision: calls.deciding_on<Booking
     >
       <h2>"Keep the wire off until"</h2>
       <EndFields
-        start={plan.start}
+        subject={:booking(copy plan)}
         suggested={min(max(plan.end, now.round_up(quarter_hour)) + 1h, latest_end(now))}
         now={now}
-        read_end={(day, clock) => read_extension(plan, day, clock, now)}
         limit={extension_limit(now).text(now)}
       />
       <footer>

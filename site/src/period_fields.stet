@@ -1,10 +1,13 @@
 // The fields for a period or for its new end. They write dates and times in the device's way, so a
 // note repeats what was typed, or says what's wrong with it.
-import calls { CallError }
 import editing { Draft }
 import time
+import ../../share/booking { Plan }
 import ../../share/hours { Hours }
 import ../../share/prague
+import ../../share/rest { Suspension }
+import ../../share/rest_hours { read_suspension_end }
+import ../../share/while_off { read_extension }
 import ./layout { Field, PeriodLine }
 
 pub view HoursFields(edit hours: Draft<Hours>) {
@@ -34,18 +37,15 @@ pub view HoursFields(edit hours: Draft<Hours>) {
   </div>
 }
 
-// The fields are named `day` and `clock`, and begin at `suggested`. `read_end` reads them as the
-// server will. `limit` is said beforehand, unless a refusal is already saying it.
-pub view EndFields(
-  start: Moment,
-  suggested: Moment,
-  now: Moment,
-  read_end: fn(time.Date, time.TimeOfDay) -> Moment fails CallError,
-  limit: Text? = none,
-) {
+// What's being given a new end.
+pub type Subject = booking(Plan) | suspension(Suspension)
+
+// The fields are named `day` and `clock`, and begin at `suggested`. `limit` is said beforehand,
+// unless a refusal is already saying it.
+pub view EndFields(subject: Subject, suggested: Moment, now: Moment, limit: Text? = none) {
   var day: time.Date? = prague.day_of(suggested)
   var clock: time.TimeOfDay? = prague.time_of(suggested)
-  live typed = typed_end(start, @day, @clock, read_end)
+  live typed = typed_end(subject, @day, @clock, now)
 
   <div class="field-pair">
     <Field label="Last day" name="day" type="date" value={edit @day} required/>
@@ -61,13 +61,19 @@ pub view EndFields(
 pub type TypedPeriod = period(start: Moment, end: Moment) | invalid(reason: Text)
 
 fn typed_end(
-  start: Moment,
+  subject: Subject,
   day: time.Date?,
   clock: time.TimeOfDay?,
-  read_end: fn(time.Date, time.TimeOfDay) -> Moment fails CallError,
+  now: Moment,
 ) -> TypedPeriod {
   (some(last_day), some(typed)) = (day, clock) else return :invalid("Fill in the new end.")
-  end = read_end(last_day, typed) catch refusal { return :invalid(refusal.message) }
+  (start, end) = match subject {
+    :booking(plan) => (plan.start, read_extension(plan, last_day, typed, now))
+    :suspension(was) => (was.start, read_suspension_end(was.start, last_day, typed, now))
+  } catch refusal {
+    return :invalid(refusal.message)
+  }
+
   :period(start, end)
 }
 

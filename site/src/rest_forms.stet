@@ -7,7 +7,7 @@ import ../../share/hours { Hours }
 import ../../share/network { Route }
 import ../../share/prague { quarter_hour }
 import ../../share/rest { Reason, Suspension }
-import ../../share/rest_hours { read_break, read_suspension, read_suspension_end }
+import ../../share/rest_hours { read_break, read_suspension }
 import ../../src/rests
 import ./layout { Field }
 import ./period_fields { EndFields, HoursFields, PeriodNote, TypedPeriod }
@@ -100,12 +100,7 @@ pub view EndForm(suspension: Suspension, route: Str, now: Moment, on.close) {
       }
     >
       <h2>"Suspend route {route} until"</h2>
-      <EndFields
-        start={suspension.start}
-        suggested={suspension.end}
-        now={now}
-        read_end={(day, clock) => read_suspension_end(suspension.start, day, clock, now)}
-      />
+      <EndFields subject={:suspension(suspension)} suggested={suspension.end} now={now}/>
       <footer>
         <button type="button" on.click={on.close()}>"Cancel"</button>
         <button class="primary">"Save"</button>
